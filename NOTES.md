@@ -1,0 +1,43 @@
+# Notes
+
+## Open questions
+The brief is silent on these, so each has an answer for now.
+
+- **Does a shared task that's left out of the plan count as time saved?** No. Only the shared tasks that are in the plan do.
+- **Is a pair with nothing in common suggested?** Yes, last, if their essentials fit.
+- **Can a scientist dive more than once?** They can choose several sites, and agree one dive at each. The app doesn't put dives on a calendar, or record that one has been made.
+- **Who may join?** Anyone with an email address, and they're then a scientist. To have leaders invite everyone, change share/joining.stet.
+
+## Rules that must always hold
+1. A task that both scientists want takes its time only once.
+2. No pair is suggested unless all of their essential tasks fit in the site's time on the bottom.
+3. No plan takes longer than the time on the bottom.
+4. Every plan has all of both scientists' essentials. Neither can remove the other's.
+5. Partners are ranked by the minutes that shared tasks save, most first.
+6. A dive is agreed only while both scientists have accepted the plan as it stands. After any change to its tasks, both have to accept again, even if the change is undone.
+7. Nobody accepts for someone else, or accepts a plan that they haven't seen.
+8. Nobody has two agreed dives at one site.
+9. Only you can change your list of tasks. A leader can only take it away whole, by removing the site or disabling your account.
+10. Only leaders change the sites and the standard tasks.
+11. Only its two scientists can change a plan, or see it before it's agreed. Only they can read their conversation.
+
+## Who may see and do what
+| Who | Sees | Does |
+|-|-|-|
+| A visitor | The sign-in form | Joins, or signs in |
+| A scientist | The sites, the standard tasks, who has chosen each site, and the agreed dives. At a site that they've chosen, their plan with each other scientist, which shows that person's list | Keeps a list at each site. Changes, accepts and discusses their own plans |
+| A leader | The same, and everyone's email address | The same. Lists the sites and tasks, and invites and disables scientists |
+| An admin | What a leader does | What a leader does, and gives out roles |
+
+## Other rules
+- A site has its own time on the bottom, from 30 minutes to 12 hours. A standard task takes the same time at every site, from 1 minute to 12 hours.
+- No two sites, and no two tasks, have the same name.
+- A list needs at least one task, and is refused if its own essentials don't fit.
+- The suggested plan has the essentials first. Then it has the shared optional tasks that save the most. What time is left goes to each scientist's own optional tasks, starting with whoever has had less time to themselves.
+- Partners who save the same are in order of name.
+- Either scientist can add, remove or reorder optional tasks, and can move essentials. To drop an essential of your own, change your list.
+- These count as a change to a plan: adding, removing or moving a task, a change to the tasks on either list, a leader's change to a task that's in it, and a new time on the bottom. A message, a new goal and a site's new description don't.
+- When either list changes, the pair's plan is suggested afresh. When a leader's change makes it too long, optional tasks that no longer fit are left out.
+- You can have accepted one plan at a site at a time. Accepting another takes back the first, unless it's agreed, in which case you have to withdraw first.
+- Someone who has an agreed dive at a site isn't suggested to others there.
+- A task can't be removed while it's on someone's list. Removing a site removes its lists, plans and conversations.
