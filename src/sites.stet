@@ -1,0 +1,49 @@
+// The dive sites, which leaders list.
+import calls { Edit, Seen }
+import fields
+import unicode
+import server/backend { Staff, Tx, User }
+import ../share/catalog { SiteDetails }
+import ./access
+import ./state { SiteRow, State }
+
+pub data Site { key id: Text, details: SiteDetails }
+
+pub Site is fields.Fields
+
+// Gives the shallowest first.
+export query list(_user: User, db: State) -> List<Site> {
+  sites = db.sites.all().map(row => Site { id: row.key(), details: row.value().details })
+  sites.sorted_by(site => site.details.depth)
+}
+
+export mutation add(_: Staff, edit db: State, edit tx: Tx, details: SiteDetails) -> Text {
+  id = tx.new_id()
+  check_name_is_free(db, id, details.name)
+  db.sites.insert(id, SiteRow { details })
+  id
+}
+
+export mutation update(
+  _: Staff,
+  edit db: State,
+  id: Text,
+  change: Edit<SiteDetails>,
+) -> SiteDetails {
+  details = change.over(access.site(db, id).details)
+  check_name_is_free(db, id, details.name)
+  db.sites.put(id, SiteRow { details })
+  details
+}
+
+export mutation remove(_: Staff, edit db: State, seen: Seen<Site>) {
+  id = seen.value.id
+  seen.check_unchanged(Site { id, details: access.site(db, id).details })
+  db.sites.remove(id)
+}
+
+fn check_name_is_free(db: State, own_id: Str, name: Str) {
+  if db.sites.find(it => it.name, unicode.name_key(name)) is some((id, _)) and id != own_id {
+    fail calls.invalid("There's already a site with that name.", field: "name")
+  }
+}

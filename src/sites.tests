@@ -1,0 +1,72 @@
+import test_tabs { css }
+import server/scenarios { anonymous }
+import ./account { joined, signed_in }
+import ./main { play }
+
+with scenarios
+
+fn details(name: Str, depth: Int = 1_700, bottom_minutes: Int = 240) -> SiteDetails {
+  SiteDetails { name, description: "", depth, bottom_minutes }
+}
+
+test "a leader adds, edits and removes a site" with test_tabs {
+  play(() => {
+    tab = signed_in("admin").open_tab("/setup")
+    tab.click("Add a site")
+    tab.type("Name", "Lucky Strike")
+    tab.type("Depth in meters", "1700")
+    tab.type("Minutes on the bottom", "5")
+    tab.click("Save")
+    expect tab.is_visible("Enter from 30 to 720 minutes.")
+    tab.type("Minutes on the bottom", "270")
+    tab.click("Save")
+    expect tab.texts(css("#sites td"))[..3] == ["Lucky Strike", "1,700 m", "4 h 30 min"]
+
+    tab.click("Edit Lucky Strike")
+    tab.type("Minutes on the bottom", "240")
+    tab.click("Save")
+    expect tab.texts(css("#sites td"))[..3] == ["Lucky Strike", "1,700 m", "4 h"]
+
+    tab.click("Remove Lucky Strike")
+    tab.click("Remove site")
+    expect not tab.is_visible("Lucky Strike")
+  })
+}
+
+test "scientists see the sites, shallowest first" with test_tabs {
+  play(() => {
+    (leader, tab) = (signed_in("admin"), joined("ann").open_tab("/"))
+    expect tab.is_visible("The expedition leader hasn't listed any dive sites yet.")
+    _ = leader.send(Server.sites.add(details("Rainbow", depth: 2_300, bottom_minutes: 200)))
+    _ = leader.send(Server.sites.add(details("Menez Gwen", depth: 850)))
+    tab.reload()
+    expect tab.texts(css(".site-card h2")) == ["Menez Gwen", "Rainbow"]
+    expect tab.texts(css(".site-card .facts span"))
+      == ["850 m deep", "4 h on the bottom", "2,300 m deep", "3 h 20 min on the bottom"]
+  })
+}
+
+test "a scientist can't change the sites, and a visitor can't see them" {
+  play(() => {
+    (id, ann) = (signed_in("admin").send(Server.sites.add(details("Rainbow"))), joined("ann"))
+    change = Edit.of(details("Rainbow"), details("Mine"))
+    seen = Seen.of(Site { id, details: details("Rainbow") })
+    expect ann.send(Server.sites.add(details("Mine"))) fails e and e.kind is :forbidden
+    expect ann.send(Server.sites.update(id, change)) fails e and e.kind is :forbidden
+    expect ann.send(Server.sites.remove(seen)) fails e and e.kind is :forbidden
+    expect anonymous().send(Server.sites.list()) fails e and e.kind is :signed_out
+  })
+}
+
+test "two sites can't share a name, and one that has changed isn't removed unseen" {
+  play(() => {
+    leader = signed_in("admin")
+    id = leader.send(Server.sites.add(details("Rainbow")))
+    expect leader.send(Server.sites.add(details(" rainbow"))) fails e
+      and e.message == "There's already a site with that name."
+
+    seen = Seen.of(leader.send(Server.sites.list())[0])
+    _ = leader.send(Server.sites.update(id, Edit.of(details("Rainbow"), details("Snake Pit"))))
+    expect leader.send(Server.sites.remove(seen)) fails e and e.code == "changed_elsewhere"
+  })
+}
