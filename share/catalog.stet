@@ -13,3 +13,14 @@ pub data SiteDetails {
   depth: Depth,
   bottom_minutes: BottomMinutes,
 }
+
+pub type TaskMinutes = Int where 1 <= it <= 720, "Enter from 1 to 720 minutes."
+
+pub table TaskKind | label: Str {
+  survey           | "Survey"
+  sampling         | "Sampling"
+  biology          | "Biology"
+  instrument       | "Instrument"
+}
+
+pub data TaskDetails { name: Name, kind: TaskKind = :survey, minutes: TaskMinutes }

@@ -4,7 +4,7 @@ import unicode
 import server/members
 import server/saved_state
 import server/store
-import ../share/catalog { SiteDetails }
+import ../share/catalog { SiteDetails, TaskDetails }
 import ./roles { Role }
 
 // A form shows the message that follows each `where`.
@@ -22,10 +22,22 @@ pub SiteIndexes is store.Indexes<Text, SiteRow> {
   }
 }
 
+pub data TaskRow { details: TaskDetails }
+
+// Nor do two tasks.
+pub data TaskIndexes { name: store.Index<Text> }
+
+pub TaskIndexes is store.Indexes<Text, TaskRow> {
+  fn add_keys(edit self, _id: Text, row: TaskRow) {
+    @name.add_unique(unicode.name_key(row.details.name))
+  }
+}
+
 pub type State {
   // By user id. Show these to others, and not email addresses.
   pub names: store.Table<Text, UserName> = store.Table(),
   pub sites: store.Table<Text, SiteRow, store.InMemory, SiteIndexes> = store.Table(),  // by id
+  pub tasks: store.Table<Text, TaskRow, store.InMemory, TaskIndexes> = store.Table(),  // by id
 }
 
 pub State is store.Tables
@@ -52,13 +64,17 @@ pub State is saved_state.Stored {
   // nothing is saved.
   fn rules(before: State, after: State, edit tx: saved_state.Tx) {
     // A new table won't compile until it's listed here.
-    State { names, sites } = after
+    State { names, sites, tasks } = after
     is_leader = tx.role >= Role.leader.rank()
 
     only_own_name = names.all_changes(before.names, (member_id, _, _) => member_id == tx.user_id)
     tx.guard_rule("only a leader can set someone else's name", only_own_name or is_leader)
 
     same_sites = sites.all_changes(before.sites, (_, _, _) => false)
-    tx.guard_rule("only a leader changes the sites", same_sites or is_leader)
+    same_tasks = tasks.all_changes(before.tasks, (_, _, _) => false)
+    tx.guard_rule(
+      "only a leader changes the sites and tasks",
+      is_leader or (same_sites and same_tasks),
+    )
   }
 }

@@ -7,9 +7,14 @@ fn site_row(bottom_minutes: Int) -> SiteRow {
   SiteRow { details: SiteDetails { name: "Vent", description: "", depth: 900, bottom_minutes } }
 }
 
+fn task_row(name: Str, minutes: Int) -> TaskRow {
+  TaskRow { details: TaskDetails { name, minutes } }
+}
+
 fn sample_state() -> State {
   var sample = State {}
   sample.sites.insert("vent", site_row(100))
+  sample.tasks.insert("cores", task_row("Cores", 30))
   sample
 }
 
@@ -33,4 +38,11 @@ test "only a leader changes the sites" {
   expect broken_rule("lee", leader, db => db.sites.put(id, site_row(90))) == ""
   expect broken_rule("ann", db => db.sites.put(id, site_row(90))).contains("only a leader")
   expect broken_rule("ann", db => db.sites.remove("vent")).contains("only a leader")
+}
+
+test "only a leader changes the tasks" {
+  id = each("cores", "rocks")
+  expect broken_rule("lee", leader, db => db.tasks.put(id, task_row(id, 5))) == ""
+  expect broken_rule("ann", db => db.tasks.put(id, task_row(id, 5))).contains("only a leader")
+  expect broken_rule("ann", db => db.tasks.remove("cores")).contains("only a leader")
 }

@@ -1,18 +1,21 @@
-// Where a leader lists the dive sites.
-import calls
+// Where a leader lists the dive sites and the standard tasks.
 import ../../src/account
 import ../../src/sites
+import ../../src/standard_tasks
 import ./layout { Shell }
 import ./setup_sites { SiteTable }
+import ./setup_tasks { TaskTable }
 
 view SetupScreen() at "/setup" in Shell {
   live is_leader = await Server.account.is_leader()
   live all_sites = await Server.sites.list()
+  live all_tasks = await Server.standard_tasks.list()
 
   <title>"Expedition setup"</title>
   <h1>"Expedition setup"</h1>
   if @is_leader {
     <SiteTable all_sites={@all_sites}/>
+    <TaskTable all_tasks={@all_tasks}/>
   } else {
     <p class="empty">"Only an expedition leader can change the sites and tasks."</p>
   }

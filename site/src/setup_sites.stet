@@ -8,6 +8,7 @@ import ../../share/catalog { SiteDetails }
 import ../../share/wording { duration }
 import ../../src/sites { Site }
 import ./layout { Field }
+import ./setup_parts { FormButtons, RowButtons }
 
 pub view SiteTable(all_sites: List<Site>) {
   var is_adding = false
@@ -54,12 +55,7 @@ view SiteButtons(site: Site, on.change) {
     }
   }
 
-  <button class="ghost icon small" aria-label="Edit {@name}" on.click={on.change()}>
-    <Icon name={icons.pencil}/>
-  </button>
-  <button class="ghost icon small" aria-label="Remove {@name}" on.click={remove()}>
-    <Icon name={icons.trash_2}/>
-  </button>
+  <RowButtons name={@name} on.change={on.change()} on.remove={remove()}/>
 }
 
 view NewSite(on.close) {
@@ -75,7 +71,8 @@ view NewSite(on.close) {
         on.close()
       }
     >
-      <SiteFields details={edit @draft} on.cancel={on.close()}/>
+      <SiteFields details={edit @draft}/>
+      <FormButtons on.cancel={on.close()}/>
     </form>
   </dialog.AlertDialog>
 }
@@ -93,12 +90,13 @@ view SiteEditor(site: Site, on.close) {
         on.close()
       }
     >
-      <SiteFields details={edit @draft} on.cancel={on.close()}/>
+      <SiteFields details={edit @draft}/>
+      <FormButtons on.cancel={on.close()}/>
     </form>
   </dialog.AlertDialog>
 }
 
-view SiteFields(edit details: Draft<SiteDetails>, on.cancel) {
+view SiteFields(edit details: Draft<SiteDetails>) {
   <Field label="Name" value={edit @details.name} required autofocus/>
   <div class="field-pair">
     <Field label="Depth in meters" inputmode="numeric" value={edit @details.depth} required/>
@@ -110,8 +108,4 @@ view SiteFields(edit details: Draft<SiteDetails>, on.cancel) {
     />
   </div>
   <div><label>"Description" <textarea value={edit @details.description}></textarea></label></div>
-  <footer>
-    <button type="button" on.click={on.cancel()}>"Cancel"</button>
-    <button class="primary">"Save"</button>
-  </footer>
 }

@@ -1,0 +1,18 @@
+// What the leader's two tables share.
+import icons { Icon }
+
+pub view RowButtons(name: Str, on.change, on.remove) {
+  <button class="ghost icon small" aria-label="Edit {name}" on.click={on.change()}>
+    <Icon name={icons.pencil}/>
+  </button>
+  <button class="ghost icon small" aria-label="Remove {name}" on.click={on.remove()}>
+    <Icon name={icons.trash_2}/>
+  </button>
+}
+
+pub view FormButtons(on.cancel) {
+  <footer>
+    <button type="button" on.click={on.cancel()}>"Cancel"</button>
+    <button class="primary">"Save"</button>
+  </footer>
+}

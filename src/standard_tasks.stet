@@ -1,0 +1,51 @@
+// The standard tasks, which leaders list. Each can be done at any site.
+import calls { Edit, Seen }
+import fields
+import unicode
+import server/backend { Staff, Tx, User }
+import ../share/catalog { TaskDetails }
+import ./access
+import ./state { State, TaskRow }
+
+pub data StandardTask { key id: Text, details: TaskDetails }
+
+pub StandardTask is fields.Fields
+
+// Gives them by kind, and then in the order that they were added.
+pub fn all(db: State) -> List<StandardTask> {
+  found = db.tasks.all().map(row => StandardTask { id: row.key(), details: row.value().details })
+  found.sorted_by(it => Int(it.details.kind))
+}
+
+export query list(_user: User, db: State) -> List<StandardTask> { all(db) }
+
+export mutation add(_: Staff, edit db: State, edit tx: Tx, details: TaskDetails) -> Text {
+  id = tx.new_id()
+  check_name_is_free(db, id, details.name)
+  db.tasks.insert(id, TaskRow { details })
+  id
+}
+
+export mutation update(
+  _: Staff,
+  edit db: State,
+  id: Text,
+  change: Edit<TaskDetails>,
+) -> TaskDetails {
+  details = change.over(access.standard_task(db, id).details)
+  check_name_is_free(db, id, details.name)
+  db.tasks.put(id, TaskRow { details })
+  details
+}
+
+export mutation remove(_: Staff, edit db: State, seen: Seen<StandardTask>) {
+  id = seen.value.id
+  seen.check_unchanged(StandardTask { id, details: access.standard_task(db, id).details })
+  db.tasks.remove(id)
+}
+
+fn check_name_is_free(db: State, own_id: Str, name: Str) {
+  if db.tasks.find(it => it.name, unicode.name_key(name)) is some((id, _)) and id != own_id {
+    fail calls.invalid("There's already a task with that name.", field: "name")
+  }
+}

@@ -1,0 +1,57 @@
+import test_tabs { css }
+import server/scenarios
+import ./account { joined, signed_in }
+import ./main { play }
+
+with scenarios
+
+test "a leader adds, edits and removes a standard task" with test_tabs {
+  play(() => {
+    tab = signed_in("admin").open_tab("/setup")
+    tab.click("Add a task")
+    tab.type("Name", "Push cores")
+    tab.type("Kind", "Sampling")
+    tab.type("Minutes", "0")
+    tab.click("Save")
+    expect tab.is_visible("Enter from 1 to 720 minutes.")
+    tab.type("Minutes", "25")
+    tab.click("Save")
+    expect tab.texts(css("#tasks td"))[..3] == ["Push cores", "Sampling", "25 min"]
+
+    tab.click("Edit Push cores")
+    tab.type("Minutes", "70")
+    tab.click("Save")
+    expect tab.texts(css("#tasks td"))[..3] == ["Push cores", "Sampling", "1 h 10 min"]
+
+    tab.click("Remove Push cores")
+    tab.click("Remove task")
+    expect tab.is_visible("There are no tasks yet.")
+  })
+}
+
+test "two tasks can't share a name" with test_tabs {
+  play(() => {
+    leader = signed_in("admin")
+    _ = leader.send(Server.standard_tasks.add(TaskDetails { name: "Push cores", minutes: 25 }))
+    tab = leader.open_tab("/setup")
+    tab.click("Add a task")
+    tab.type("Name", "PUSH CORES")
+    tab.type("Minutes", "30")
+    tab.click("Save")
+    expect tab.is_visible("There's already a task with that name.")
+  })
+}
+
+test "a scientist can't change the tasks" with test_tabs {
+  play(() => {
+    details = TaskDetails { name: "Push cores", minutes: 25 }
+    (id, ann) = (signed_in("admin").send(Server.standard_tasks.add(details)), joined("ann"))
+    change = Edit.of(details, TaskDetails { ..details, minutes: 1 })
+    seen = Seen.of(StandardTask { id, details })
+    expect ann.send(Server.standard_tasks.add(details)) fails e and e.kind is :forbidden
+    expect ann.send(Server.standard_tasks.update(id, change)) fails e and e.kind is :forbidden
+    expect ann.send(Server.standard_tasks.remove(seen)) fails e and e.kind is :forbidden
+    expect ann.open_tab("/setup")
+      .is_visible("Only an expedition leader can change the sites and tasks.")
+  })
+}
