@@ -49,6 +49,7 @@ fn set_up_users(name: Str) -> Customer {
     people: [user],
     staff: [copy admin, copy clerk],  // They may see every user's data.
     staff_only: [
+      "/_calls/examples/*",
       "/_calls/people/*",
       "/_calls/sites/* except /_calls/sites/list",
       "/_calls/standard_tasks/* except /_calls/standard_tasks/list",

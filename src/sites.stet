@@ -18,6 +18,10 @@ export query list(_user: User, db: State) -> List<Site> {
 }
 
 export mutation add(_: Staff, edit db: State, edit tx: Tx, details: SiteDetails) -> Text {
+  insert(edit db, edit tx, details)
+}
+
+pub fn insert(edit db: State, edit tx: Tx, details: SiteDetails) -> Text {
   id = tx.new_id()
   check_name_is_free(db, id, details.name)
   db.sites.insert(id, SiteRow { details })

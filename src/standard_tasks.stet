@@ -20,6 +20,10 @@ pub fn all(db: State) -> List<StandardTask> {
 export query list(_user: User, db: State) -> List<StandardTask> { all(db) }
 
 export mutation add(_: Staff, edit db: State, edit tx: Tx, details: TaskDetails) -> Text {
+  insert(edit db, edit tx, details)
+}
+
+pub fn insert(edit db: State, edit tx: Tx, details: TaskDetails) -> Text {
   id = tx.new_id()
   check_name_is_free(db, id, details.name)
   db.tasks.insert(id, TaskRow { details })
