@@ -15,3 +15,12 @@ fieldset[name=code] { display: contents }
 .field-pair { display: grid; grid-template-columns: 1fr 1fr; gap: 1rem }
 .facts { display: flex; flex-wrap: wrap; gap: .25rem 1rem; color: var(--muted-foreground) }
 .facts > span { display: inline-flex; align-items: center; gap: .35rem }
+.back-link { display: inline-flex; align-items: center; gap: .25rem; justify-self: start; text-decoration: none }
+
+:root { --optional: color-mix(in oklab, var(--primary) 32%, var(--card)) }
+
+/* A main column with a narrower one beside it, which goes underneath on a small screen. */
+.with-aside { display: grid; grid-template-columns: minmax(0, 1fr); align-items: start; gap: 1.5rem; max-width: none }
+@media (width >= 60rem) {
+  .with-aside { grid-template-columns: minmax(0, 1fr) 21rem }
+}

@@ -1,13 +1,46 @@
 // Who may see and do what. Queries and mutations get their rows from these functions, and don't
 // test the user themselves. An export that's only for leaders takes `Staff` in place of `User`.
 import calls
-import ./state { SiteRow, State, TaskRow }
+import server/backend { Staff }
+import ./state { ListRow, SiteRow, State, TaskRow }
 
+// ## Sites and tasks
 // Everyone who is signed in may see every site and every standard task.
+
 pub fn site(db: State, id: Str) -> SiteRow {
   db.sites.get(id) else fail calls.not_found("That dive site isn't on the list any more.")
 }
 
 pub fn standard_task(db: State, id: Str) -> TaskRow {
   db.tasks.get(id) else fail calls.not_found("That task isn't on the list any more.")
+}
+
+// ## Lists
+
+// Returns none if they haven't chosen the site.
+pub fn own_list(db: State, user_id: Str, site_id: Str) -> ListRow? {
+  _ = site(db, site_id)
+  db.lists.get((site_id, user_id))
+}
+
+// The ids of the other scientists who have chosen a site, which anyone may know.
+pub fn others_at(db: State, user_id: Str, site_id: Str) -> List<Text> {
+  db.lists.all().under(site_id).keys().map(key => key.1).filter(id => id != user_id)
+}
+
+// Anyone may know how popular a task is at a site.
+pub fn others_who_want(db: State, user_id: Str, site_id: Str, task_id: Str) -> Int {
+  others_at(db, user_id, site_id)
+    .count(id => db.lists.get((site_id, id))?.needs.has(task_id) == true)
+}
+
+// The ids of the scientists who want a task at any site.
+pub fn who_wants(db: State, _staff: Staff, task_id: Str) -> List<Text> {
+  var ids = List<Text>()
+  for row in db.lists.all() {
+    (_, owner_id) = row.key()
+    if row.value().needs.has(task_id) and not ids.has(owner_id) { ids.push(owner_id) }
+  }
+
+  ids
 }

@@ -2,17 +2,21 @@ import server/access_test { Customer }
 import server/scenarios { anonymous }
 import server/two_worlds
 import ./account { joined, signed_in }
+import ./expedition { Diver }
 import ./main { play }
 import ./people { invited }
+import ./sites
 
 // This fails if a user can see or change what's another's, or use what's only for staff. It finds
 // each export by itself. What the app is meant to share is listed here.
 test "each route keeps users apart" with scenarios {
   set_time_limit(5m)
-  access_test.run(play, set_up_users, [
+  access_test.run(play_with_expedition, set_up_users, [
     :shared("/_calls/account/join"),
+    :shared("/_calls/lists/popularity"),
     :shared("/_calls/reset/*"),
     :shared("/_calls/sites/list"),
+    :shared("/_calls/sites/one"),
     :shared("/_calls/standard_tasks/list"),
   ])
 }
@@ -38,6 +42,13 @@ const only_for_admins = """
   /_calls/people/set_disabled
   """
 
+fn play_with_expedition(scene: fn()) {
+  play(() => {
+    _ = expedition.set_up()
+    scene()
+  })
+}
+
 // This is called for each of two users, on one server. If the test can't make an export work, it
 // prints a line to add here, and a release waits for that.
 fn set_up_users(name: Str) -> Customer {
@@ -45,13 +56,15 @@ fn set_up_users(name: Str) -> Customer {
   expect signed_out.post("/_calls/sign_out", "").status() == 204
   ((clerk, _), (leaver, leaver_id)) =
     (invited("clerk-{name}", :leader), invited("left-{name}", :leader))
+  site_id = copy user.send(Server.sites.list())[0].id
+  Diver { client: user, id: "", site_id }.mark(["Survey"], goal: "{name}'s goal")
   Customer {
     people: [user],
     staff: [copy admin, copy clerk],  // They may see every user's data.
     staff_only: [
       "/_calls/examples/*",
       "/_calls/people/*",
-      "/_calls/sites/* except /_calls/sites/list",
+      "/_calls/sites/* except /_calls/sites/list /_calls/sites/one",
       "/_calls/standard_tasks/* except /_calls/standard_tasks/list",
     ],
     refused: [(signed_out, "/_calls/account/my_name"), (clerk, only_for_admins)],

@@ -4,6 +4,7 @@ import server/http
 import ./account
 import ./account_mail
 import ./examples
+import ./lists
 import ./people
 import ./reset
 import ./sites
@@ -21,6 +22,7 @@ pub fn config() -> http.Config {
 pub fn add(edit router: backend.Router) {
   account.add_routes(edit router)
   examples.add_routes(edit router)
+  lists.add_routes(edit router)
   people.add_routes(edit router)
   reset.add_routes(edit router)
   sites.add_routes(edit router)

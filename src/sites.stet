@@ -17,6 +17,10 @@ export query list(_user: User, db: State) -> List<Site> {
   sites.sorted_by(site => site.details.depth)
 }
 
+export query one(_user: User, db: State, id: Text) -> Site {
+  Site { id, details: access.site(db, id).details }
+}
+
 export mutation add(_: Staff, edit db: State, edit tx: Tx, details: SiteDetails) -> Text {
   insert(edit db, edit tx, details)
 }
@@ -44,6 +48,7 @@ export mutation remove(_: Staff, edit db: State, seen: Seen<Site>) {
   id = seen.value.id
   seen.check_unchanged(Site { id, details: access.site(db, id).details })
   db.sites.remove(id)
+  _ = db.lists.remove_range(:under(id))
 }
 
 fn check_name_is_free(db: State, own_id: Str, name: Str) {

@@ -5,6 +5,7 @@ import unicode
 import server/backend { Staff, Tx, User }
 import ../share/catalog { TaskDetails }
 import ./access
+import ./account
 import ./state { State, TaskRow }
 
 pub data StandardTask { key id: Text, details: TaskDetails }
@@ -42,9 +43,19 @@ export mutation update(
   details
 }
 
-export mutation remove(_: Staff, edit db: State, seen: Seen<StandardTask>) {
+export mutation remove(staff: Staff, edit db: State, seen: Seen<StandardTask>) {
   id = seen.value.id
-  seen.check_unchanged(StandardTask { id, details: access.standard_task(db, id).details })
+  details = access.standard_task(db, id).details
+  seen.check_unchanged(StandardTask { id, details })
+
+  // Otherwise a leader who dives could remove their partner's essential.
+  names = access.who_wants(db, staff, id).map(owner_id => account.name_of(db, owner_id))
+  if not names.is_empty() {
+    fail calls.invalid(
+      "{details.name} can't be removed while someone wants it. Ask {names.join(", ")} to take it off their list."
+    )
+  }
+
   db.tasks.remove(id)
 }
 

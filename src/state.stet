@@ -4,7 +4,8 @@ import unicode
 import server/members
 import server/saved_state
 import server/store
-import ../share/catalog { SiteDetails, TaskDetails }
+import ../share/catalog { Description, SiteDetails, TaskDetails }
+import ../share/plan { Need }
 import ./roles { Role }
 
 // A form shows the message that follows each `where`.
@@ -33,11 +34,17 @@ pub TaskIndexes is store.Indexes<Text, TaskRow> {
   }
 }
 
+// What one scientist wants at one site. `needs` is by task id, and leaves out the tasks they skip.
+pub data ListRow { goal: Description, needs: Map<Text, Need> }
+
+pub fn ListRow.need(self, task_id: Str) -> Need { @needs.get(task_id) else :skip }
+
 pub type State {
   // By user id. Show these to others, and not email addresses.
   pub names: store.Table<Text, UserName> = store.Table(),
   pub sites: store.Table<Text, SiteRow, store.InMemory, SiteIndexes> = store.Table(),  // by id
   pub tasks: store.Table<Text, TaskRow, store.InMemory, TaskIndexes> = store.Table(),  // by id
+  pub lists: store.Table<(Text, Text), ListRow> = store.Table(),  // by site and scientist
 }
 
 pub State is store.Tables
@@ -64,7 +71,7 @@ pub State is saved_state.Stored {
   // nothing is saved.
   fn rules(before: State, after: State, edit tx: saved_state.Tx) {
     // A new table won't compile until it's listed here.
-    State { names, sites, tasks } = after
+    State { names, sites, tasks, lists } = after
     is_leader = tx.role >= Role.leader.rank()
 
     only_own_name = names.all_changes(before.names, (member_id, _, _) => member_id == tx.user_id)
@@ -76,5 +83,32 @@ pub State is saved_state.Stored {
       "only a leader changes the sites and tasks",
       is_leader or (same_sites and same_tasks),
     )
+
+    only_own_lists = lists.all_changes(before.lists, (key, _, list) => {
+      key.1 == tx.user_id or (is_leader and list is none)
+    })
+
+    tx.guard_rule("only its owner changes a list, though a leader may remove it", only_own_lists)
+  }
+
+  fn invariants(before: State, after: State, edit checks: saved_state.Checks) {
+    State { sites, tasks, lists, .. } = after
+
+    lists_are_known = lists.all_changes(before.lists, (key, _, list) => {
+      saved = list else return true
+      sites.has(key.0) and saved.needs.all((task_id, _) => tasks.has(task_id))
+    })
+
+    checks.guard_rule("a list's site and tasks exist", lists_are_known)
+
+    no_lists_left =
+      sites.all_changes(before.sites, (id, _, _) => sites.has(id) or lists.count_under(id) == 0)
+    checks.guard_rule("a site's lists are removed with it", no_lists_left)
+
+    wanted_tasks_stay = tasks.all_changes(before.tasks, (id, _, _) => {
+      tasks.has(id) or not lists.all().values().any(list => list.needs.has(id))
+    })
+
+    checks.guard_rule("a task isn't removed while someone wants it", wanted_tasks_stay)
   }
 }

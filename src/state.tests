@@ -11,10 +11,17 @@ fn task_row(name: Str, minutes: Int) -> TaskRow {
   TaskRow { details: TaskDetails { name, minutes } }
 }
 
+fn list_row(task_id: Str, need: Need) -> ListRow {
+  var needs = Map<Text, Need>()
+  needs[task_id] = need
+  ListRow { goal: "", needs }
+}
+
 fn sample_state() -> State {
   var sample = State {}
   sample.sites.insert("vent", site_row(100))
   sample.tasks.insert("cores", task_row("Cores", 30))
+  sample.lists.insert(("vent", "ann"), list_row("cores", :essential))
   sample
 }
 
@@ -45,4 +52,21 @@ test "only a leader changes the tasks" {
   expect broken_rule("lee", leader, db => db.tasks.put(id, task_row(id, 5))) == ""
   expect broken_rule("ann", db => db.tasks.put(id, task_row(id, 5))).contains("only a leader")
   expect broken_rule("ann", db => db.tasks.remove("cores")).contains("only a leader")
+}
+
+test "only its owner changes a list, though a leader may remove it" {
+  key: (Text, Text) = ("vent", "ann")
+  weakened = list_row("cores", :optional)
+  expect broken_rule("ann", db => db.lists.put(key, weakened)) == ""
+  expect broken_rule("lee", leader, db => db.lists.remove(key)) == ""
+  expect broken_rule("bo", each(0, leader), db => db.lists.put(key, weakened)).contains("its owner")
+  expect broken_rule("bo", db => db.lists.remove(key)).contains("its owner")
+}
+
+test "a list's site and tasks exist, and go on existing" {
+  (known, unknown) = (list_row("cores", :optional), list_row("treasure", :optional))
+  expect broken_rule("bo", db => db.lists.put(("vent", "bo"), unknown)).contains("exist")
+  expect broken_rule("bo", db => db.lists.put(("atlantis", "bo"), known)).contains("exist")
+  expect broken_rule("lee", leader, db => db.sites.remove("vent")).contains("removed with it")
+  expect broken_rule("lee", leader, db => db.tasks.remove("cores")).contains("someone wants it")
 }

@@ -4,10 +4,12 @@ import calls { CallError }
 import site
 import ./layout { Layout }
 import ./account_screen
+import ./list_screen
 import ./people_screen
 import ./reset_screens
 import ./setup_screen
 import ./sign_in { SignInForm }
+import ./site_screen
 import ./sites_screen
 
 // The page's settings, which an ordinary app leaves as they are.

@@ -50,7 +50,13 @@ view SiteButtons(site: Site, on.change) {
   action remove() {
     skip if running
 
-    if await dialog.confirm("Remove {@name}?", accept: "Remove site", is_destructive: true) {
+    detail = "Everyone's lists and plans for this site go with it."
+    if await dialog.confirm(
+      "Remove {@name}?",
+      detail: detail,
+      accept: "Remove site",
+      is_destructive: true,
+    ) {
       await Server.sites.remove(@decision.seen)
     }
   }

@@ -32,7 +32,7 @@ view SitesScreen() at "/" in Shell {
 
 view SiteCard(site: Site) {
   <li class="card site-card">
-    <h2>{site.details.name}</h2>
+    <h2><a href="/sites/{site.id}">{site.details.name}</a></h2>
     <SiteFacts details={site.details}/>
     <p class="muted">{site.details.description}</p>
   </li>

@@ -1,0 +1,159 @@
+// Where a scientist marks the tasks that they want done at a site.
+import calls
+import editing { Draft }
+import router
+import widgets/dialog
+import ../../share/catalog { TaskDetails }
+import ../../share/plan { Need }
+import ../../share/wording { duration }
+import ../../src/lists { Mark, MyList, Wishes }
+import ../../src/sites { Site }
+import ../../src/standard_tasks { StandardTask }
+import ./layout { BackLink, Shell }
+import ./task_icon { TaskIcon }
+
+view ListScreen(site_id: Text) at "/sites/{site_id}/list" in Shell {
+  live site = await Server.sites.one(site_id)
+  live list = await Server.lists.mine(site_id)
+  live popularity = await Server.lists.popularity(site_id)
+
+  <title>"Your tasks at {@site.details.name}"</title>
+  <BackLink href="/sites/{site_id}">{@site.details.name}</BackLink>
+  <header>
+    <hgroup>
+      <h1>"Your tasks at {@site.details.name}"</h1>
+      <p>
+        "Essential tasks are in every plan that you're offered. Optional ones go in if there's time."
+      </p>
+    </hgroup>
+    if @list.is_saved { <LeaveButton site={@site} wishes={@list.wishes}/> }
+  </header>
+  if @list.choices.is_empty() {
+    <p class="empty">"The expedition leader hasn't listed any tasks yet."</p>
+  } else {
+    <ListForm site={@site} list={@list} popularity={@popularity}/>
+  }
+}
+
+view ListForm(site: Site, list: MyList, popularity: Map<Text, Int>) {
+  var draft = Draft.of(list.wishes)
+
+  fn minutes_marked(need: Need) -> Int {
+    marked = @draft.marks.filter(mark => mark.need.value() == need)
+    marked.sum(mark => choice_for(list, mark)?.details.minutes else 0)
+  }
+
+  <form
+    class="with-aside"
+    edits={edit @draft}
+    key={site.id}
+    on.submit={
+      await Server.lists.save(site.id, form)
+      router.push("/sites/{site.id}")
+    }
+  >
+    <ul class="card choices">
+      for i, mark in @draft.marks {
+        choice = choice_for(list, mark) else continue
+        <ChoiceRow
+          details={choice.details}
+          others={popularity.get(choice.id) else 0}
+          need={edit @draft.marks[i].need}
+        />
+      }
+    </ul>
+    <aside class="card stack">
+      <Budget
+        essential={minutes_marked(:essential)}
+        optional={minutes_marked(:optional)}
+        limit={site.details.bottom_minutes}
+      />
+      <div>
+        <label>
+          "Your goal"
+          <textarea value={edit @draft.goal} placeholder="What are you hoping to learn?"></textarea>
+        </label>
+      </div>
+      <footer>
+        <button type="button" on.click={router.push("/sites/{site.id}")}>"Cancel"</button>
+        <button class="primary">"Save and find partners"</button>
+      </footer>
+    </aside>
+  </form>
+}
+
+fn choice_for(list: MyList, mark: Draft<Mark>) -> StandardTask? {
+  list.choices.first_where(choice => choice.id == mark.task_id.value())
+}
+
+view ChoiceRow(details: TaskDetails, others: Int, edit need: Draft<Need>) {
+  <li>
+    <TaskIcon kind={details.kind}/>
+    <div class="choice-text">
+      <strong>{details.name}</strong>
+      <small class="muted">
+        {duration(details.minutes)}
+        if others > 0 { " · wanted by {others.with_noun("other", "others")}" }
+      </small>
+    </div>
+    <div class="needs" role="radiogroup" aria-label={details.name}>
+      for option in Need.all {
+        <label class="need-{option.name}">
+          <input
+            type="radio"
+            aria-label="{details.name}: {option.name}"
+            value={option.name}
+            checked={edit @need}
+          />
+          {option.label}
+        </label>
+      }
+    </div>
+  </li>
+}
+
+// How much of the dive the marked tasks would take, before any partner's are added.
+view Budget(essential: Int, optional: Int, limit: Int) {
+  <h2>"Your time"</h2>
+  <div class="budget-bar" aria-hidden="true">
+    <span
+      class="essential"
+      class.over={essential > limit}
+      style.width="{essential * 100 / limit}%"
+    ></span>
+    <span class="optional" style.width="{optional * 100 / limit}%"></span>
+  </div>
+  <dl class="budget">
+    <div><dt>"Essential"</dt><dd>{duration(essential)}</dd></div>
+    <div><dt>"Optional"</dt><dd>{duration(optional)}</dd></div>
+    <div><dt>"Time on the bottom"</dt><dd>{duration(limit)}</dd></div>
+  </dl>
+  <p role="status" class={if essential > limit { "danger" } else { "muted" }}>
+    if essential > limit {
+      "Your essentials are {duration(essential - limit)} too long for one dive."
+    } else {
+      "That leaves {duration(limit - essential)} for a partner's other essentials."
+    }
+  </p>
+}
+
+view LeaveButton(site: Site, wishes: Wishes) {
+  live decision = calls.deciding_on(wishes)
+
+  action leave() {
+    skip if running
+
+    detail = "Your list here is deleted, and any dive that you've agreed here is off."
+    if await dialog.confirm(
+      "Leave {site.details.name}?",
+      detail: detail,
+      accept: "Leave",
+      is_destructive: true,
+    ) {
+      await Server.lists.leave(site.id, @decision.seen)
+      router.push("/")
+    }
+  }
+
+  <button class="ghost" on.click={leave()}>"Leave this site"</button>
+}

@@ -1,0 +1,66 @@
+// One site, with the scientist's own list there.
+import ../../share/plan { Need }
+import ../../share/wording { duration }
+import ../../src/lists { MyList }
+import ../../src/sites
+import ./layout { BackLink, Shell }
+import ./sites_screen { SiteFacts }
+
+view SiteScreen(site_id: Text) at "/sites/{site_id}" in Shell {
+  live site = await Server.sites.one(site_id)
+  live list = await Server.lists.mine(site_id)
+
+  <title>{@site.details.name}</title>
+  <BackLink href="/">"All sites"</BackLink>
+  <header>
+    <hgroup>
+      <h1>{@site.details.name}</h1>
+      <p>{@site.details.description}</p>
+    </hgroup>
+    <SiteFacts details={@site.details}/>
+  </header>
+  if @list.is_saved {
+    <ListSummary site_id={site_id} list={@list}/>
+  } else {
+    <div class="empty">
+      <p>
+        "Mark the tasks that you want done here, and you'll see who you could share a dive with."
+      </p>
+      <a class="button primary" href="/sites/{site_id}/list">"Choose your tasks"</a>
+    </div>
+  }
+}
+
+view ListSummary(site_id: Str, list: MyList) {
+  <aside class="card stack my-list">
+    <div class="row">
+      <h2>"Your tasks"</h2>
+      <a class="button small end" href="/sites/{site_id}/list" aria-label="Edit your tasks">
+        "Edit"
+      </a>
+    </div>
+    if not list.wishes.goal.is_blank() { <p class="muted">{list.wishes.goal}</p> }
+    <MarkedTasks list={list} need={:essential}/>
+    <MarkedTasks list={list} need={:optional}/>
+  </aside>
+}
+
+view MarkedTasks(list: MyList, need: Need) {
+  live marked = list.choices.filter(standard => {
+    list.wishes.marks.any(mark => mark.task_id == standard.id and mark.need == need)
+  })
+
+  if not @marked.is_empty() {
+    <div class="marked">
+      <h3>"{need.label} · {duration(@marked.sum(it => it.details.minutes))}"</h3>
+      <ul>
+        for standard in @marked {
+          <li>
+            "{standard.details.name} "
+            <span class="muted">{duration(standard.details.minutes)}</span>
+          </li>
+        }
+      </ul>
+    </div>
+  }
+}

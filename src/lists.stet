@@ -1,0 +1,70 @@
+// A scientist's list of tasks at one site. Saving a list is how they choose the site.
+import calls { Edit, Seen }
+import server/backend { Tx, User }
+import ../share/catalog { Description }
+import ../share/plan { Need }
+import ../share/wording { duration }
+import ./access
+import ./standard_tasks { StandardTask }
+import ./state { ListRow, State }
+
+pub data Mark { key task_id: Text, need: Need }
+
+// A list as it's edited, with a mark for every standard task.
+pub data Wishes { goal: Description, marks: List<Mark> }
+
+pub data MyList { is_saved: Bool, wishes: Wishes, choices: List<StandardTask> }
+
+export query mine(user: User, db: State, site_id: Text) -> MyList {
+  saved = access.own_list(db, user.id, site_id)
+  MyList {
+    is_saved: saved is not none,
+    wishes: wishes_of(db, saved),
+    choices: standard_tasks.all(db),
+  }
+}
+
+// How many of the other scientists at a site want each task, by its id.
+export query popularity(user: User, db: State, site_id: Text) -> Map<Text, Int> {
+  Map.of(db.tasks.all().keys(), id => (id, access.others_who_want(db, user.id, site_id, id)))
+}
+
+export mutation save(edit db: State, edit tx: Tx, site_id: Text, change: Edit<Wishes>) -> Wishes {
+  wishes = change.over(wishes_of(db, access.own_list(db, tx.user_id, site_id)))
+  wanted = wishes.marks.filter(mark => mark.need != :skip)
+  list = ListRow { goal: wishes.goal, needs: Map.of(wanted, mark => (mark.task_id, mark.need)) }
+  check_can_be_done(db, site_id, list)
+  db.lists.put((site_id, tx.user_id), list)
+  wishes_of(db, list)
+}
+
+export mutation leave(edit db: State, edit tx: Tx, site_id: Text, seen: Seen<Wishes>) {
+  saved = access.own_list(db, tx.user_id, site_id) else return
+  seen.check_unchanged(wishes_of(db, saved))
+  db.lists.remove((site_id, tx.user_id))
+}
+
+fn wishes_of(db: State, list: ListRow?) -> Wishes {
+  marks =
+    standard_tasks.all(db).map(it => Mark { task_id: it.id, need: list?.need(it.id) else :skip })
+  Wishes { goal: list?.goal else "", marks }
+}
+
+fn check_can_be_done(db: State, site_id: Str, list: ListRow) {
+  if list.needs.is_empty() {
+    fail calls.invalid("Mark at least one task as essential or optional.")
+  }
+
+  var essential_minutes = 0
+  for task_id, need in list.needs {
+    minutes = access.standard_task(db, task_id).details.minutes
+    if need == :essential { essential_minutes += minutes }
+  }
+
+  limit = access.site(db, site_id).details.bottom_minutes
+  if essential_minutes > limit {
+    fail calls.invalid(
+      "Your essentials take {duration(essential_minutes)}, and a dive here has only {duration(limit)}. Make some of them optional."
+    )
+  }
+}

@@ -1,0 +1,95 @@
+import test_tabs { css }
+import server/scenarios
+import ./expedition { set_up }
+import ./main { play }
+import ./people
+import ./sites
+
+with scenarios
+
+test "a scientist marks tasks, sees what they add up to, and saves them" with test_tabs {
+  play(() => {
+    trip = set_up()
+    _ = trip.diver("bo", essential: ["Survey"], optional: ["Probe"])
+    tab = trip.diver("ann").client.open_tab("/")
+    tab.click("Rainbow")
+    tab.click("Choose your tasks")
+    expect tab.texts(css(".choice-text small"))[..2] == ["1 h · wanted by 1 other", "1 h 10 min"]
+
+    for choice in ["Survey: essential", "Cores: essential", "Probe: optional"] { tab.click(choice) }
+    expect tab.texts(css(".budget dd")) == ["1 h 35 min", "15 min", "3 h"]
+    expect tab.is_visible("That leaves 1 h 25 min for a partner's other essentials.")
+
+    tab.click("Save and find partners")
+    expect tab.texts(css(".marked h3")) == ["Essential · 1 h 35 min", "Optional · 15 min"]
+    expect tab.texts(css(".marked li")) == ["Survey 1 h", "Cores 35 min", "Probe 15 min"]
+
+    tab.click("Edit your tasks")
+    expect tab.is_checked("Cores: essential") and tab.is_checked("Rocks: skip")
+    expect tab.texts(css(".choice-text small"))[0] == "1 h · wanted by 1 other"
+    tab.click("Leave this site")
+    tab.click("Leave")
+    tab.click("Rainbow")
+    expect tab.is_visible("Choose your tasks")
+  })
+}
+
+test "a list that's empty or can't fit in a dive is refused, with the reason" with test_tabs {
+  play(() => {
+    ann = set_up().diver("ann")
+    tab = ann.client.open_tab("/sites/{ann.site_id}/list")
+    tab.click("Save and find partners")
+    expect tab.is_visible("Mark at least one task as essential or optional.")
+
+    for name in ["Survey", "Mosaic", "Cores", "Rocks"] { tab.click("{name}: essential") }
+    expect tab.is_visible("Your essentials are 15 min too long for one dive.")
+    tab.click("Save and find partners")
+    expect tab.has_text(css("form"), "take 3 h 15 min, and a dive here has only 3 h.")
+
+    ann.mark(["Survey", "Mosaic", "Cores", "Probe"], optional: ["Rocks"])  // exactly 3 h
+  })
+}
+
+test "a list can't name a task or a site that doesn't exist" {
+  play(() => {
+    ann = set_up().diver("ann")
+    made_up = Wishes { goal: "", marks: [Mark { task_id: "treasure", need: :optional }] }
+    expect ann.client.send(
+      Server.lists.save(each(ann.site_id, "atlantis"), Edit.of(ann.wishes(), made_up))
+    ) fails e and e.kind is :not_found
+  })
+}
+
+test "a list that was changed on another device isn't overwritten or deleted unseen" {
+  play(() => {
+    ann = set_up().diver("ann", essential: ["Survey"])
+    earlier = ann.wishes()
+    ann.mark(["Cores"])
+    late = Edit.of(earlier, Wishes { ..earlier, goal: "Shrimp" })
+    expect ann.client.send(Server.lists.save(ann.site_id, late)) fails _
+    expect ann.client.send(Server.lists.leave(ann.site_id, Seen.of(earlier))) fails e
+      and e.code == "changed_elsewhere"
+    expect ann.wishes().marks.count(mark => mark.need != :skip) == 1 and ann.wishes() != earlier
+  })
+}
+
+test "a task can't be removed while it's on a list, which goes with its site or its owner" {
+  play(() => {
+    trip = set_up()
+    ann = trip.diver("ann", optional: ["Cores"])
+    removal = Server.standard_tasks.remove(Seen.of(trip.standard("Cores")))
+    expect trip.leader.send(removal) fails e
+      and e.message
+        == "Cores can't be removed while someone wants it. Ask ann to take it off their list."
+
+    if each(true, false) {
+      trip.leader.send(Server.people.set_disabled(ann.id, true))
+    } else {
+      trip.leader.send(
+        Server.sites.remove(Seen.of(trip.leader.send(Server.sites.one(trip.site_id))))
+      )
+    }
+
+    trip.leader.send(removal)
+  })
+}
