@@ -9,3 +9,15 @@ pub fn duration(minutes: Int) -> Text {
 }
 
 expect [0, 59, 60, 135].map(duration) == ["0 min", "59 min", "1 h", "2 h 15 min"]
+
+// A short name, for a label that has little room. A title such as "Dr." is passed over.
+pub fn first_name(name: Str) -> Text {
+  for word in name.words() {
+    if not word.ends_with(".") { return word }
+  }
+
+  name
+}
+
+expect first_name("Dr. Ana Colaço") == "Ana"
+expect first_name("J. R.") == "J. R."

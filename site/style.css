@@ -24,3 +24,9 @@ fieldset[name=code] { display: contents }
 @media (width >= 60rem) {
   .with-aside { grid-template-columns: minmax(0, 1fr) 21rem }
 }
+
+/* Whose task it is. These colors mean the same on every screen. */
+.lane-both { --lane: light-dark(#0b7a62, #43d1ae) }
+.lane-first { --lane: light-dark(#1668b0, #74b9f5) }
+.lane-second { --lane: light-dark(#b0520c, #f5ad62) }
+:root { --on-lane: light-dark(#fff, #06202e) }

@@ -2,6 +2,7 @@
 // test the user themselves. An export that's only for leaders takes `Staff` in place of `User`.
 import calls
 import server/backend { Staff }
+import ./pairs { Pair }
 import ./state { ListRow, SiteRow, State, TaskRow }
 
 // ## Sites and tasks
@@ -43,4 +44,26 @@ pub fn who_wants(db: State, _staff: Staff, task_id: Str) -> List<Text> {
   }
 
   ids
+}
+
+// ## Pairs
+// A plan is only asked for as its first scientist, so nobody can reach another pair's.
+
+pub fn pair(db: State, user_id: Str, site_id: Str, partner_id: Str) -> Pair {
+  claim if succeeds { result.first_id == user_id and result.second_id != user_id }
+
+  if own_list(db, user_id, site_id) is none {
+    fail calls.forbidden("Choose your tasks at this site first.")
+  }
+
+  if partner_id == user_id { fail calls.invalid("A dive needs two scientists.") }
+  if not db.lists.has((site_id, partner_id)) {
+    fail calls.not_found("That scientist is no longer planning to dive at this site.")
+  }
+
+  Pair { site_id, first_id: user_id, second_id: partner_id }
+}
+
+pub fn partners_goal(db: State, own: Pair) -> Text {
+  db.lists.get((own.site_id, own.second_id))?.goal else ""
 }

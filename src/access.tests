@@ -14,6 +14,7 @@ test "each route keeps users apart" with scenarios {
   access_test.run(play_with_expedition, set_up_users, [
     :shared("/_calls/account/join"),
     :shared("/_calls/lists/popularity"),
+    :shared("/_calls/partners/at_site"),
     :shared("/_calls/reset/*"),
     :shared("/_calls/sites/list"),
     :shared("/_calls/sites/one"),

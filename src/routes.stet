@@ -5,6 +5,7 @@ import ./account
 import ./account_mail
 import ./examples
 import ./lists
+import ./partners
 import ./people
 import ./reset
 import ./sites
@@ -23,6 +24,7 @@ pub fn add(edit router: backend.Router) {
   account.add_routes(edit router)
   examples.add_routes(edit router)
   lists.add_routes(edit router)
+  partners.add_routes(edit router)
   people.add_routes(edit router)
   reset.add_routes(edit router)
   sites.add_routes(edit router)

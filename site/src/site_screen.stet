@@ -1,14 +1,17 @@
-// One site, with the scientist's own list there.
+// One site, with the scientist's own list there and the partners that suit it.
 import ../../share/plan { Need }
 import ../../share/wording { duration }
 import ../../src/lists { MyList }
+import ../../src/partners
 import ../../src/sites
 import ./layout { BackLink, Shell }
+import ./partner_list { OthersHere, PartnerList }
 import ./sites_screen { SiteFacts }
 
 view SiteScreen(site_id: Text) at "/sites/{site_id}" in Shell {
   live site = await Server.sites.one(site_id)
   live list = await Server.lists.mine(site_id)
+  live matches = await Server.partners.at_site(site_id)
 
   <title>{@site.details.name}</title>
   <BackLink href="/">"All sites"</BackLink>
@@ -20,7 +23,13 @@ view SiteScreen(site_id: Text) at "/sites/{site_id}" in Shell {
     <SiteFacts details={@site.details}/>
   </header>
   if @list.is_saved {
-    <ListSummary site_id={site_id} list={@list}/>
+    <div class="with-aside">
+      <div class="stack">
+        <PartnerList matches={@matches}/>
+        <OthersHere others={@matches.others}/>
+      </div>
+      <ListSummary site_id={site_id} list={@list}/>
+    </div>
   } else {
     <div class="empty">
       <p>
@@ -28,6 +37,7 @@ view SiteScreen(site_id: Text) at "/sites/{site_id}" in Shell {
       </p>
       <a class="button primary" href="/sites/{site_id}/list">"Choose your tasks"</a>
     </div>
+    <OthersHere others={@matches.others}/>
   }
 }
 

@@ -1,0 +1,72 @@
+// The scientists at a site, with the best partner first.
+import avatar { Avatar }
+import ../../share/wording { duration, first_name }
+import ../../src/partners { Matches, Other, Partner }
+import ./timeline { Legend, Timeline }
+
+pub view PartnerList(matches: Matches) {
+  <div class="row">
+    <h2>"Who to dive with"</h2>
+    if not matches.ranked.is_empty() { <div class="end"><Legend/></div> }
+  </div>
+  if matches.ranked.is_empty() {
+    <p class="empty">
+      if matches.others.is_empty() {
+        "You're the first to choose this site. Partners will appear here as they mark their tasks."
+      } else {
+        "Nobody here can share a dive with you yet."
+      }
+    </p>
+  } else {
+    <ol class="partners">
+      for partner in matches.ranked { <PartnerCard partner={partner}/> }
+    </ol>
+  }
+}
+
+view PartnerCard(partner: Partner) {
+  live plan = partner.plan
+  live shared = @plan.steps.count(step => step.is_shared())
+
+  <li class="card partner">
+    <div class="partner-heading">
+      <Avatar name={partner.name}/>
+      <div class="who">
+        <h3>{partner.name}</h3>
+        if not partner.goal.is_blank() { <p class="muted">{partner.goal}</p> }
+      </div>
+      <p class="saving lane-both" class.is-nothing={@shared == 0}>
+        <strong>"{@plan.saved_minutes()} min"</strong>
+        " saved"
+      </p>
+    </div>
+    <Timeline plan={@plan} first_name="You" second_name={first_name(partner.name)}/>
+    <div class="row">
+      <p class="muted summary">
+        "{@shared.with_noun("shared task", "shared tasks")} · {duration(@plan.minutes())} planned · {duration(@plan.spare_minutes())} spare"
+      </p>
+    </div>
+  </li>
+}
+
+pub view OthersHere(others: List<Other>) {
+  if not others.is_empty() {
+    <h2>"Also at this site"</h2>
+    <ul class="list others">
+      for other in others {
+        <li>
+          <Avatar name={other.name}/>
+          <div>
+            <span>{other.name}</span>
+            match other.obstacle {
+              :no_list_yet => <small>"Choose your tasks to see how yours overlap."</small>
+              :too_long(over) => <small>
+                "Your essentials and theirs are {duration(over)} too long for one dive."
+              </small>
+            }
+          </div>
+        </li>
+      }
+    </ul>
+  }
+}

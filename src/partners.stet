@@ -1,0 +1,54 @@
+// Who a scientist could dive with at a site.
+import unicode
+import server/backend { User }
+import ../share/plan { Plan, essential_minutes }
+import ./access
+import ./account
+import ./pairs
+import ./state { State }
+
+// The viewer is first in the plan's steps.
+pub data Partner { key id: Text, name: Text, goal: Text, plan: Plan }
+
+// Why someone who has chosen the site isn't suggested.
+pub type Obstacle = no_list_yet | too_long(minutes_over: Int)
+
+pub data Other { key id: Text, name: Text, obstacle: Obstacle }
+pub data Matches { ranked: List<Partner>, others: List<Other> }
+
+export query at_site(user: User, db: State, site_id: Text) -> Matches {
+  bottom_minutes = access.site(db, site_id).details.bottom_minutes
+  has_list = access.own_list(db, user.id, site_id) is not none
+  var partners = List<Partner>(), others = List<Other>()
+  for id in by_name(db, access.others_at(db, user.id, site_id)) {
+    name = account.name_of(db, id)
+    if not has_list {
+      others.push(Other { id, name, obstacle: :no_list_yet })
+      continue
+    }
+
+    pair = access.pair(db, user.id, site_id, id)
+    if pairs.plan_of(db, pair) is some(plan) {
+      partners.push(Partner { id, name, goal: access.partners_goal(db, pair), plan })
+    } else {
+      minutes_over = essential_minutes(pairs.wanted(db, pair)) - bottom_minutes
+      others.push(Other { id, name, obstacle: :too_long(minutes_over) })
+    }
+  }
+
+  Matches { ranked: rank(partners), others }
+}
+
+fn by_name(db: State, ids: [Text]) -> List<Text> {
+  ids.sorted_by(id => unicode.name_key(account.name_of(db, id)))
+}
+
+// Those who save the same stay in the order that they were given.
+fn rank(partners: [Partner]) -> List<Partner> {
+  claim is_permutation(result, partners)
+  claim every i in 1..result.size {
+    result[i - 1].plan.saved_minutes() >= result[i].plan.saved_minutes()
+  }
+
+  partners.sorted_by(partner => -partner.plan.saved_minutes())
+}
