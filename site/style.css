@@ -12,6 +12,7 @@
 fieldset[name=code] { display: contents }
 
 .account-link { display: flex; align-items: center; gap: .5rem; color: inherit; text-decoration: none }
+.short-form { max-width: 28rem }
 .field-pair { display: grid; grid-template-columns: 1fr 1fr; gap: 1rem }
 .facts { display: flex; flex-wrap: wrap; gap: .25rem 1rem; color: var(--muted-foreground) }
 .facts > span { display: inline-flex; align-items: center; gap: .35rem }

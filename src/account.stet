@@ -1,6 +1,6 @@
 // Joining, signing in, and a user's own account.
 import calls
-import server/backend { Password, Session, User }
+import server/backend { Password, Session, Tx, User }
 import ../share/joining { anyone_may_join }
 import ./account_mail
 import ./roles { Role }
@@ -11,6 +11,10 @@ pub type UserName = state.UserName
 pub fn name_of(db: State, user_id: Str) -> Text { db.names.get(user_id) else "" }
 
 export query my_name(user: User, db: State) -> Text { name_of(db, user.id) }
+
+export mutation rename(edit db: State, edit tx: Tx, name: UserName) {
+  db.names.put(tx.user_id, name)
+}
 
 export query is_leader(user: User) -> Bool { user.role >= Role.leader.rank() }
 export query is_admin(user: User) -> Bool { user.role >= Role.admin.rank() }

@@ -3,7 +3,9 @@ import calls { Edit }
 import server/scenarios { TestClient }
 import ../share/catalog { SiteDetails, TaskDetails }
 import ../share/plan { Need }
+import ../share/wording { first_name }
 import ./account { signed_in }
+import ./examples
 import ./lists { Mark, Wishes }
 import ./people { invited }
 import ./sites
@@ -67,3 +69,24 @@ pub fn Diver.mark(self, essential: [Str], optional: [Str] = [], goal: Str = "") 
 }
 
 pub fn Diver.wishes(self) -> Wishes { @client.send(Server.lists.mine(@site_id)).wishes }
+
+// The example sites, and a team that has chosen Lucky Strike. It's for screenshots (README.md).
+pub fn team_at_sea() -> List<Diver> {
+  leader = signed_in("admin")
+  leader.send(Server.examples.load())
+  trip = Expedition { site_id: copy leader.send(Server.sites.list())[1].id, leader }
+  team: List<(Text, List<Str>, List<Str>, Text)> = [
+    ("Marisol Vega", ["Vent survey", "Vent fluid samples"], ["Temperature probe", "Rock samples", "Video transect", "Photo mosaic"], "How fluid chemistry has changed since the last visit."),
+    ("Tomasz Nowak", ["Vent survey", "Mussel collection"], ["Temperature probe", "Vent fluid samples", "Microbial mat scoop", "Sediment cores"], "Symbionts in mussels along the temperature gradient."),
+    ("Aiko Tanaka", ["Rock samples", "Sediment cores"], ["Video transect", "Logger swap"], "Dating the sulfide deposits."),
+    ("Kwame Mensah", ["Logger swap"], ["Temperature probe"], ""),
+    ("Ingrid Solheim", ["Photo mosaic", "Logger swap", "Video transect", "Mussel collection"], [], "A repeat map of the Eiffel Tower edifice."),
+  ]
+
+  team.map(((name, essential, optional, goal)) => {
+    diver = trip.diver(first_name(name).lower_ascii())
+    diver.client.send(Server.account.rename(name))
+    diver.mark(essential, optional: optional, goal: goal)
+    diver
+  })
+}
