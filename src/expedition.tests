@@ -76,11 +76,31 @@ pub fn team_at_sea() -> List<Diver> {
   leader.send(Server.examples.load())
   trip = Expedition { site_id: copy leader.send(Server.sites.list())[1].id, leader }
   team: List<(Text, List<Str>, List<Str>, Text)> = [
-    ("Marisol Vega", ["Vent survey", "Vent fluid samples"], ["Temperature probe", "Rock samples", "Video transect", "Photo mosaic"], "How fluid chemistry has changed since the last visit."),
-    ("Tomasz Nowak", ["Vent survey", "Mussel collection"], ["Temperature probe", "Vent fluid samples", "Microbial mat scoop", "Sediment cores"], "Symbionts in mussels along the temperature gradient."),
-    ("Aiko Tanaka", ["Rock samples", "Sediment cores"], ["Video transect", "Logger swap"], "Dating the sulfide deposits."),
+    (
+      "Marisol Vega",
+      ["Vent survey", "Vent fluid samples"],
+      ["Temperature probe", "Rock samples", "Video transect", "Photo mosaic"],
+      "How fluid chemistry has changed since the last visit.",
+    ),
+    (
+      "Tomasz Nowak",
+      ["Vent survey", "Mussel collection"],
+      ["Temperature probe", "Vent fluid samples", "Microbial mat scoop", "Sediment cores"],
+      "Symbionts in mussels along the temperature gradient.",
+    ),
+    (
+      "Aiko Tanaka",
+      ["Rock samples", "Sediment cores"],
+      ["Video transect", "Logger swap"],
+      "Dating the sulfide deposits.",
+    ),
     ("Kwame Mensah", ["Logger swap"], ["Temperature probe"], ""),
-    ("Ingrid Solheim", ["Photo mosaic", "Logger swap", "Video transect", "Mussel collection"], [], "A repeat map of the Eiffel Tower edifice."),
+    (
+      "Ingrid Solheim",
+      ["Photo mosaic", "Logger swap", "Video transect", "Mussel collection"],
+      [],
+      "A repeat map of the Eiffel Tower edifice.",
+    ),
   ]
 
   team.map(((name, essential, optional, goal)) => {

@@ -30,10 +30,19 @@ export query popularity(user: User, db: State, site_id: Text) -> Map<Text, Int> 
 }
 
 export mutation save(edit db: State, edit tx: Tx, site_id: Text, change: Edit<Wishes>) -> Wishes {
-  wishes = change.over(wishes_of(db, access.own_list(db, tx.user_id, site_id)))
+  saved = access.own_list(db, tx.user_id, site_id)
+  wishes = change.over(wishes_of(db, saved))
   wanted = wishes.marks.filter(mark => mark.need != :skip)
-  list = ListRow { goal: wishes.goal, needs: Map.of(wanted, mark => (mark.task_id, mark.need)) }
-  check_can_be_done(db, site_id, list)
+  needs = Map.of(wanted, mark => (mark.task_id, mark.need))
+  check_can_be_done(db, site_id, needs)
+
+  revision = if saved is some(was) and was.needs == needs {
+    was.revision
+  } else {
+    db.next_revision()
+  }
+
+  list = ListRow { goal: wishes.goal, needs, revision }
   db.lists.put((site_id, tx.user_id), list)
   wishes_of(db, list)
 }
@@ -50,13 +59,13 @@ fn wishes_of(db: State, list: ListRow?) -> Wishes {
   Wishes { goal: list?.goal else "", marks }
 }
 
-fn check_can_be_done(db: State, site_id: Str, list: ListRow) {
-  if list.needs.is_empty() {
+fn check_can_be_done(db: State, site_id: Str, needs: Map<Text, Need>) {
+  if needs.is_empty() {
     fail calls.invalid("Mark at least one task as essential or optional.")
   }
 
   var essential_minutes = 0
-  for task_id, need in list.needs {
+  for task_id, need in needs {
     minutes = access.standard_task(db, task_id).details.minutes
     if need == :essential { essential_minutes += minutes }
   }

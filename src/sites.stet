@@ -28,7 +28,8 @@ export mutation add(_: Staff, edit db: State, edit tx: Tx, details: SiteDetails)
 pub fn insert(edit db: State, edit tx: Tx, details: SiteDetails) -> Text {
   id = tx.new_id()
   check_name_is_free(db, id, details.name)
-  db.sites.insert(id, SiteRow { details })
+  revision = db.next_revision()
+  db.sites.insert(id, SiteRow { details, revision })
   id
 }
 
@@ -38,9 +39,12 @@ export mutation update(
   id: Text,
   change: Edit<SiteDetails>,
 ) -> SiteDetails {
-  details = change.over(access.site(db, id).details)
+  saved = access.site(db, id)
+  details = change.over(saved.details)
   check_name_is_free(db, id, details.name)
-  db.sites.put(id, SiteRow { details })
+  is_same_time = details.bottom_minutes == saved.details.bottom_minutes
+  revision = if is_same_time { saved.revision } else { db.next_revision() }
+  db.sites.put(id, SiteRow { details, revision })
   details
 }
 

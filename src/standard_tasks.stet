@@ -27,7 +27,8 @@ export mutation add(_: Staff, edit db: State, edit tx: Tx, details: TaskDetails)
 pub fn insert(edit db: State, edit tx: Tx, details: TaskDetails) -> Text {
   id = tx.new_id()
   check_name_is_free(db, id, details.name)
-  db.tasks.insert(id, TaskRow { details })
+  revision = db.next_revision()
+  db.tasks.insert(id, TaskRow { details, revision })
   id
 }
 
@@ -37,9 +38,11 @@ export mutation update(
   id: Text,
   change: Edit<TaskDetails>,
 ) -> TaskDetails {
-  details = change.over(access.standard_task(db, id).details)
+  saved = access.standard_task(db, id)
+  details = change.over(saved.details)
   check_name_is_free(db, id, details.name)
-  db.tasks.put(id, TaskRow { details })
+  revision = if details == saved.details { saved.revision } else { db.next_revision() }
+  db.tasks.put(id, TaskRow { details, revision })
   details
 }
 

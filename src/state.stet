@@ -1,5 +1,7 @@
-// What the server saves, and the rules that it follows. Rows are held in memory, and each change is
-// synced to a log on disk before the reply is sent.
+// What the server saves. Rows are held in memory, and each change is synced to a log on disk before
+// the reply is sent.
+part rules
+
 import unicode
 import server/members
 import server/saved_state
@@ -12,7 +14,12 @@ import ./roles { Role }
 pub type UserName = Text
   where not it.is_blank() and it.char_count() <= 100, "Enter a name of up to 100 characters."
 
-pub data SiteRow { details: SiteDetails }
+// Each row that a plan is worked out from has the revision at which it last changed in a way that
+// matters to plans. Revisions only go up, so a change that's undone is still a change.
+pub type Revision = Int
+
+// Its revision is that of its time on the bottom.
+pub data SiteRow { details: SiteDetails, revision: Revision }
 
 // No two sites have the same name, however it's spaced or capitalized.
 pub data SiteIndexes { name: store.Index<Text> }
@@ -23,7 +30,7 @@ pub SiteIndexes is store.Indexes<Text, SiteRow> {
   }
 }
 
-pub data TaskRow { details: TaskDetails }
+pub data TaskRow { details: TaskDetails, revision: Revision }
 
 // Nor do two tasks.
 pub data TaskIndexes { name: store.Index<Text> }
@@ -35,11 +42,14 @@ pub TaskIndexes is store.Indexes<Text, TaskRow> {
 }
 
 // What one scientist wants at one site. `needs` is by task id, and leaves out the tasks they skip.
-pub data ListRow { goal: Description, needs: Map<Text, Need> }
+// Its revision is that of its needs.
+pub data ListRow { goal: Description, needs: Map<Text, Need>, revision: Revision }
 
 pub fn ListRow.need(self, task_id: Str) -> Need { @needs.get(task_id) else :skip }
 
 pub type State {
+  pub readonly last_revision: Revision = 0,
+
   // By user id. Show these to others, and not email addresses.
   pub names: store.Table<Text, UserName> = store.Table(),
   pub sites: store.Table<Text, SiteRow, store.InMemory, SiteIndexes> = store.Table(),  // by id
@@ -48,6 +58,11 @@ pub type State {
 }
 
 pub State is store.Tables
+
+pub fn State.next_revision(edit self) -> Revision {
+  @last_revision += 1
+  @last_revision
+}
 
 pub const database = saved_state.Database<State>.new()
 
@@ -60,55 +75,4 @@ pub const store_options: saved_state.Options = saved_state.Options {
     // the rest.
     top_role: Role.admin.rank(),
   },
-}
-
-pub State is saved_state.Stored {
-  keeps_members = true
-  keeps_jobs = true
-  staff_role = Role.leader.rank()  // The lowest rank for an export that takes `Staff`.
-
-  // This runs after every change, whichever mutation, job or sign-up made it. If a rule is broken,
-  // nothing is saved.
-  fn rules(before: State, after: State, edit tx: saved_state.Tx) {
-    // A new table won't compile until it's listed here.
-    State { names, sites, tasks, lists } = after
-    is_leader = tx.role >= Role.leader.rank()
-
-    only_own_name = names.all_changes(before.names, (member_id, _, _) => member_id == tx.user_id)
-    tx.guard_rule("only a leader can set someone else's name", only_own_name or is_leader)
-
-    same_sites = sites.all_changes(before.sites, (_, _, _) => false)
-    same_tasks = tasks.all_changes(before.tasks, (_, _, _) => false)
-    tx.guard_rule(
-      "only a leader changes the sites and tasks",
-      is_leader or (same_sites and same_tasks),
-    )
-
-    only_own_lists = lists.all_changes(before.lists, (key, _, list) => {
-      key.1 == tx.user_id or (is_leader and list is none)
-    })
-
-    tx.guard_rule("only its owner changes a list, though a leader may remove it", only_own_lists)
-  }
-
-  fn invariants(before: State, after: State, edit checks: saved_state.Checks) {
-    State { sites, tasks, lists, .. } = after
-
-    lists_are_known = lists.all_changes(before.lists, (key, _, list) => {
-      saved = list else return true
-      sites.has(key.0) and saved.needs.all((task_id, _) => tasks.has(task_id))
-    })
-
-    checks.guard_rule("a list's site and tasks exist", lists_are_known)
-
-    no_lists_left =
-      sites.all_changes(before.sites, (id, _, _) => sites.has(id) or lists.count_under(id) == 0)
-    checks.guard_rule("a site's lists are removed with it", no_lists_left)
-
-    wanted_tasks_stay = tasks.all_changes(before.tasks, (id, _, _) => {
-      tasks.has(id) or not lists.all().values().any(list => list.needs.has(id))
-    })
-
-    checks.guard_rule("a task isn't removed while someone wants it", wanted_tasks_stay)
-  }
 }

@@ -1,28 +1,34 @@
-// These tests break each rule in `State.rules` on purpose. The mutations never do, so nothing else
+// These tests break each rule in rules.stet on purpose. The mutations never do, so nothing else
 // would notice if a rule were weakened or removed.
 
 const leader = Role.leader.rank()
 
-fn site_row(bottom_minutes: Int) -> SiteRow {
-  SiteRow { details: SiteDetails { name: "Vent", description: "", depth: 900, bottom_minutes } }
+fn put_site(edit db: State, id: Str, bottom_minutes: Int) {
+  details = SiteDetails { name: id, description: "", depth: 900, bottom_minutes }
+  revision = db.next_revision()
+  db.sites.put(id, SiteRow { details, revision })
 }
 
-fn task_row(name: Str, minutes: Int) -> TaskRow {
-  TaskRow { details: TaskDetails { name, minutes } }
+fn put_task(edit db: State, id: Str, minutes: Int) {
+  revision = db.next_revision()
+  db.tasks.put(id, TaskRow { details: TaskDetails { name: id, minutes }, revision })
 }
 
-fn list_row(task_id: Str, need: Need) -> ListRow {
+fn put_list(edit db: State, owner_id: Str, task_id: Str, need: Need, site_id: Str = "vent") {
   var needs = Map<Text, Need>()
   needs[task_id] = need
-  ListRow { goal: "", needs }
+  revision = db.next_revision()
+  db.lists.put((site_id, owner_id), ListRow { goal: "", needs, revision })
 }
 
+// Ann needs cores at the vent, and Bo would like rocks.
 fn sample_state() -> State {
-  var sample = State {}
-  sample.sites.insert("vent", site_row(100))
-  sample.tasks.insert("cores", task_row("Cores", 30))
-  sample.lists.insert(("vent", "ann"), list_row("cores", :essential))
-  sample
+  var db = State {}
+  put_site(edit db, "vent", 100)
+  for id in ["cores", "rocks"] { put_task(edit db, id, 30) }
+  put_list(edit db, "ann", "cores", :essential)
+  put_list(edit db, "bo", "rocks", :optional)
+  db
 }
 
 // Returns the name of the rule that stops `user_id` from making this edit to the sample, or "".
@@ -42,31 +48,45 @@ test "only a leader can set someone else's name" {
 
 test "only a leader changes the sites" {
   id = each("vent", "seep")
-  expect broken_rule("lee", leader, db => db.sites.put(id, site_row(90))) == ""
-  expect broken_rule("ann", db => db.sites.put(id, site_row(90))).contains("only a leader")
+  expect broken_rule("lee", leader, db => put_site(edit db, id, 90)) == ""
+  expect broken_rule("ann", db => put_site(edit db, id, 90)).contains("only a leader")
   expect broken_rule("ann", db => db.sites.remove("vent")).contains("only a leader")
 }
 
 test "only a leader changes the tasks" {
-  id = each("cores", "rocks")
-  expect broken_rule("lee", leader, db => db.tasks.put(id, task_row(id, 5))) == ""
-  expect broken_rule("ann", db => db.tasks.put(id, task_row(id, 5))).contains("only a leader")
+  id = each("cores", "mats")
+  expect broken_rule("lee", leader, db => put_task(edit db, id, 5)) == ""
+  expect broken_rule("ann", db => put_task(edit db, id, 5)).contains("only a leader")
   expect broken_rule("ann", db => db.tasks.remove("cores")).contains("only a leader")
 }
 
 test "only its owner changes a list, though a leader may remove it" {
-  key: (Text, Text) = ("vent", "ann")
-  weakened = list_row("cores", :optional)
-  expect broken_rule("ann", db => db.lists.put(key, weakened)) == ""
-  expect broken_rule("lee", leader, db => db.lists.remove(key)) == ""
-  expect broken_rule("bo", each(0, leader), db => db.lists.put(key, weakened)).contains("its owner")
-  expect broken_rule("bo", db => db.lists.remove(key)).contains("its owner")
+  expect broken_rule("ann", db => put_list(edit db, "ann", "cores", :optional)) == ""
+  expect broken_rule("lee", leader, db => db.lists.remove(("vent", "ann"))) == ""
+  expect broken_rule("bo", each(0, leader), db => put_list(edit db, "ann", "cores", :optional))
+    .contains("its owner")
+  expect broken_rule("bo", db => db.lists.remove(("vent", "ann"))).contains("its owner")
 }
 
 test "a list's site and tasks exist, and go on existing" {
-  (known, unknown) = (list_row("cores", :optional), list_row("treasure", :optional))
-  expect broken_rule("bo", db => db.lists.put(("vent", "bo"), unknown)).contains("exist")
-  expect broken_rule("bo", db => db.lists.put(("atlantis", "bo"), known)).contains("exist")
+  expect broken_rule("bo", db => put_list(edit db, "bo", "treasure", :optional)).contains("exist")
+  expect broken_rule("bo", db => put_list(edit db, "bo", "cores", :optional, site_id: "atlantis"))
+    .contains("exist")
   expect broken_rule("lee", leader, db => db.sites.remove("vent")).contains("removed with it")
   expect broken_rule("lee", leader, db => db.tasks.remove("cores")).contains("someone wants it")
+}
+
+test "a change to what a plan is made from gets a new revision" {
+  change = each(0..4)
+  broken = broken_rule("ann", leader, db => match change {
+    0 => _ = db.sites.update("vent", row => { row.details.bottom_minutes = 90 })
+    1 => _ = db.tasks.update("cores", row => { row.details.minutes = 5 })
+    2 => _ = db.lists.update(("vent", "ann"), row => { row.needs["rocks"] = :optional })
+    else => db.last_revision = 0
+  })
+
+  expect broken.contains("new revision")
+  expect broken_rule("ann", db => {
+    _ = db.lists.update(("vent", "ann"), row => { row.goal = "Mud" })
+  }) == ""
 }

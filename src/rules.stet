@@ -1,0 +1,78 @@
+// The rules that every change has to follow, whichever mutation, job or sign-up made it. If one is
+// broken, nothing is saved. state.tests breaks each on purpose.
+part of state
+
+pub State is saved_state.Stored {
+  keeps_members = true
+  keeps_jobs = true
+  staff_role = Role.leader.rank()  // The lowest rank for an export that takes `Staff`.
+
+  fn rules(before: State, after: State, edit tx: saved_state.Tx) {
+    // A new table won't compile until it's listed here.
+    State { last_revision: _, names, sites, tasks, lists } = after
+    is_leader = tx.role >= Role.leader.rank()
+
+    only_own_name = names.all_changes(before.names, (member_id, _, _) => member_id == tx.user_id)
+    tx.guard_rule("only a leader can set someone else's name", only_own_name or is_leader)
+
+    same_sites = sites.all_changes(before.sites, (_, _, _) => false)
+    same_tasks = tasks.all_changes(before.tasks, (_, _, _) => false)
+    tx.guard_rule(
+      "only a leader changes the sites and tasks",
+      is_leader or (same_sites and same_tasks),
+    )
+
+    only_own_lists = lists.all_changes(before.lists, (key, _, list) => {
+      key.1 == tx.user_id or (is_leader and list is none)
+    })
+
+    tx.guard_rule("only its owner changes a list, though a leader may remove it", only_own_lists)
+
+    tx.guard_rule(
+      "a change to what a plan is made from gets a new revision",
+      are_revised(before, after),
+    )
+  }
+
+  fn invariants(before: State, after: State, edit checks: saved_state.Checks) {
+    State { sites, tasks, lists, .. } = after
+
+    lists_are_known = lists.all_changes(before.lists, (key, _, list) => {
+      saved = list else return true
+      sites.has(key.0) and saved.needs.all((task_id, _) => tasks.has(task_id))
+    })
+
+    checks.guard_rule("a list's site and tasks exist", lists_are_known)
+
+    no_lists_left =
+      sites.all_changes(before.sites, (id, _, _) => sites.has(id) or lists.count_under(id) == 0)
+    checks.guard_rule("a site's lists are removed with it", no_lists_left)
+
+    wanted_tasks_stay = tasks.all_changes(before.tasks, (id, _, _) => {
+      tasks.has(id) or not lists.all().values().any(list => list.needs.has(id))
+    })
+
+    checks.guard_rule("a task isn't removed while someone wants it", wanted_tasks_stay)
+  }
+}
+
+fn are_revised(before: State, after: State) -> Bool {
+  (last, newest) = (before.last_revision, after.last_revision)
+  last <= newest
+    and after.sites.all_changes(before.sites, (_, old_site, new_site) => {
+      now = new_site else return true
+      last < now.revision <= newest
+        or (old_site is some(was)
+          and was.revision == now.revision
+          and was.details.bottom_minutes == now.details.bottom_minutes)
+    })
+    and after.tasks.all_changes(before.tasks, (_, old_task, new_task) => {
+      now = new_task else return true
+      last < now.revision <= newest or old_task == now
+    })
+    and after.lists.all_changes(before.lists, (_, old_list, new_list) => {
+      now = new_list else return true
+      last < now.revision <= newest
+        or (old_list is some(was) and was.revision == now.revision and was.needs == now.needs)
+    })
+}
