@@ -1,7 +1,8 @@
 // Who may see and do what. Queries and mutations get their rows from these functions, and don't
 // test the user themselves. An export that's only for leaders takes `Staff` in place of `User`.
-import calls
+import calls { Seen }
 import server/backend { Staff }
+import ../share/plan { Plan }
 import ./pairs { Pair }
 import ./state { ListRow, SiteRow, State, TaskRow }
 
@@ -66,4 +67,12 @@ pub fn pair(db: State, user_id: Str, site_id: Str, partner_id: Str) -> Pair {
 
 pub fn partners_goal(db: State, own: Pair) -> Text {
   db.lists.get((own.site_id, own.second_id))?.goal else ""
+}
+
+// Returns the plan, for a decision about it, if it's still the one on the person's screen.
+pub fn plan_as_seen(db: State, own: Pair, seen: Seen<Plan>) -> Plan {
+  plan = pairs.plan_of(db, own)
+    else fail calls.invalid("Your essentials and theirs no longer fit in one dive.")
+  seen.check_unchanged(plan, message: "The plan has changed since you saw it. Look it over again.")
+  plan
 }

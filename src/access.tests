@@ -2,7 +2,7 @@ import server/access_test { Customer }
 import server/scenarios { anonymous }
 import server/two_worlds
 import ./account { joined, signed_in }
-import ./expedition { Diver }
+import ./expedition { Diver, Expedition }
 import ./main { play }
 import ./people { invited }
 import ./sites
@@ -53,14 +53,20 @@ fn play_with_expedition(scene: fn()) {
 // This is called for each of two users, on one server. If the test can't make an export work, it
 // prints a line to add here, and a release waits for that.
 fn set_up_users(name: Str) -> Customer {
-  (user, signed_out, admin) = (joined(name), joined("old-{name}"), signed_in("admin"))
+  ((user, user_id), signed_out, admin) = (invited(name), joined("old-{name}"), signed_in("admin"))
   expect signed_out.post("/_calls/sign_out", "").status() == 204
   ((clerk, _), (leaver, leaver_id)) =
     (invited("clerk-{name}", :leader), invited("left-{name}", :leader))
-  site_id = copy user.send(Server.sites.list())[0].id
-  Diver { client: user, id: "", site_id }.mark(["Survey"], goal: "{name}'s goal")
+  trip = Expedition { leader: copy admin, site_id: copy user.send(Server.sites.list())[0].id }
+  (diver, partner) = (
+    Diver { client: copy user, id: user_id, site_id: trip.site_id },
+    trip.diver("pal-{name}", optional: ["Survey"]),
+  )
+  diver.mark(["Survey"], optional: ["Probe"], goal: "{name}'s goal")
+  diver.accept(partner)
+  partner.accept(diver)
   Customer {
-    people: [user],
+    people: [user, partner.client],
     staff: [copy admin, copy clerk],  // They may see every user's data.
     staff_only: [
       "/_calls/examples/*",

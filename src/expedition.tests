@@ -1,13 +1,16 @@
 // A small expedition for scenes to start from, with figures that are easy to work out by hand.
-import calls { Edit }
+import calls { Edit, Seen }
 import server/scenarios { TestClient }
 import ../share/catalog { SiteDetails, TaskDetails }
-import ../share/plan { Need }
+import ../share/plan { Need, Plan }
 import ../share/wording { first_name }
 import ./account { signed_in }
+import ./agreement { Answer }
+import ./answers
 import ./examples
 import ./lists { Mark, Wishes }
 import ./people { invited }
+import ./plans { PlanView }
 import ./sites
 import ./standard_tasks { StandardTask }
 
@@ -49,6 +52,20 @@ pub fn Expedition.standard(self, name: Str) -> StandardTask {
   listed.first_where(it => it.details.name == name) else panic("there's no such task")
 }
 
+pub fn Expedition.set_minutes(self, name: Str, minutes: Int) {
+  was = @standard(name)
+  change = Edit.of(was.details, TaskDetails { ..was.details, minutes })
+  _ = @leader.send(Server.standard_tasks.update(was.id, change))
+}
+
+pub fn Expedition.set_bottom_minutes(self, bottom_minutes: Int) {
+  was = @leader.send(Server.sites.one(@site_id)).details
+  _ = @leader.send(Server.sites.update(@site_id, Edit.of(was, SiteDetails {
+    ..was,
+    bottom_minutes,
+  })))
+}
+
 // Replaces their list.
 pub fn Diver.mark(self, essential: [Str], optional: [Str] = [], goal: Str = "") {
   list = @client.send(Server.lists.mine(@site_id))
@@ -69,6 +86,28 @@ pub fn Diver.mark(self, essential: [Str], optional: [Str] = [], goal: Str = "") 
 }
 
 pub fn Diver.wishes(self) -> Wishes { @client.send(Server.lists.mine(@site_id)).wishes }
+
+pub fn Diver.plan_view(self, partner: Diver) -> PlanView {
+  @client.send(Server.plans.with_partner(@site_id, partner.id))
+}
+
+pub fn Diver.plan(self, partner: Diver) -> Plan {
+  @plan_view(partner).plan else panic("they don't fit")
+}
+
+// Their own answer, and then their partner's.
+pub fn Diver.answers(self, partner: Diver) -> (Answer, Answer) {
+  shown = @plan_view(partner)
+  (shown.my_answer, shown.their_answer)
+}
+
+pub fn Diver.accept(self, partner: Diver) {
+  @client.send(Server.answers.accept(@site_id, partner.id, Seen.of(@plan(partner))))
+}
+
+pub fn Diver.withdraw(self, partner: Diver) {
+  @client.send(Server.answers.withdraw(@site_id, partner.id))
+}
 
 // The example sites, and a team that has chosen Lucky Strike. It's for screenshots (README.md).
 pub fn team_at_sea() -> List<Diver> {

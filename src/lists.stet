@@ -51,6 +51,7 @@ export mutation leave(edit db: State, edit tx: Tx, site_id: Text, seen: Seen<Wis
   saved = access.own_list(db, tx.user_id, site_id) else return
   seen.check_unchanged(wishes_of(db, saved))
   db.lists.remove((site_id, tx.user_id))
+  db.acceptances.remove((site_id, tx.user_id))
 }
 
 fn wishes_of(db: State, list: ListRow?) -> Wishes {

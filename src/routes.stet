@@ -3,10 +3,12 @@ import server/backend
 import server/http
 import ./account
 import ./account_mail
+import ./answers
 import ./examples
 import ./lists
 import ./partners
 import ./people
+import ./plans
 import ./reset
 import ./sites
 import ./standard_tasks
@@ -22,10 +24,12 @@ pub fn config() -> http.Config {
 // A file's add_routes serves its queries and mutations.
 pub fn add(edit router: backend.Router) {
   account.add_routes(edit router)
+  answers.add_routes(edit router)
   examples.add_routes(edit router)
   lists.add_routes(edit router)
   partners.add_routes(edit router)
   people.add_routes(edit router)
+  plans.add_routes(edit router)
   reset.add_routes(edit router)
   sites.add_routes(edit router)
   standard_tasks.add_routes(edit router)

@@ -9,7 +9,7 @@ pub State is saved_state.Stored {
 
   fn rules(before: State, after: State, edit tx: saved_state.Tx) {
     // A new table won't compile until it's listed here.
-    State { last_revision: _, names, sites, tasks, lists } = after
+    State { last_revision: _, names, sites, tasks, lists, picks, acceptances } = after
     is_leader = tx.role >= Role.leader.rank()
 
     only_own_name = names.all_changes(before.names, (member_id, _, _) => member_id == tx.user_id)
@@ -27,6 +27,26 @@ pub State is saved_state.Stored {
     })
 
     tx.guard_rule("only its owner changes a list, though a leader may remove it", only_own_lists)
+
+    only_own_picks = picks.all_changes(before.picks, (key, _, row) => {
+      if row is none { not sites.has(key.0) } else { tx.user_id == key.1 or tx.user_id == key.2 }
+    })
+
+    tx.guard_rule("only its two scientists change a plan", only_own_picks)
+
+    only_own_answers = acceptances.all_changes(before.acceptances, (key, _, row) => {
+      key.1 == tx.user_id or (row is none and not sites.has(key.0))
+    })
+
+    tx.guard_rule("nobody accepts or withdraws for someone else", only_own_answers)
+
+    accepts_current_plan = acceptances.all_changes(before.acceptances, (key, _, row) => {
+      acceptance = row else return true
+      pair = Pair { site_id: key.0, first_id: key.1, second_id: acceptance.partner_id }
+      pair.first_id != pair.second_id and agreement.answer(after, pair) == :accepted
+    })
+
+    tx.guard_rule("what's accepted is a pair's plan as it stands", accepts_current_plan)
 
     tx.guard_rule(
       "a change to what a plan is made from gets a new revision",
@@ -74,5 +94,9 @@ fn are_revised(before: State, after: State) -> Bool {
       now = new_list else return true
       last < now.revision <= newest
         or (old_list is some(was) and was.revision == now.revision and was.needs == now.needs)
+    })
+    and after.picks.all_changes(before.picks, (_, _, new_picks) => {
+      now = new_picks else return true
+      last < now.revision <= newest
     })
 }

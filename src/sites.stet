@@ -53,6 +53,8 @@ export mutation remove(_: Staff, edit db: State, seen: Seen<Site>) {
   seen.check_unchanged(Site { id, details: access.site(db, id).details })
   db.sites.remove(id)
   _ = db.lists.remove_range(:under(id))
+  _ = db.picks.remove_range(:under(id))
+  _ = db.acceptances.remove_range(:under(id))
 }
 
 fn check_name_is_free(db: State, own_id: Str, name: Str) {

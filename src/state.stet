@@ -7,7 +7,9 @@ import server/members
 import server/saved_state
 import server/store
 import ../share/catalog { Description, SiteDetails, TaskDetails }
-import ../share/plan { Need }
+import ../share/plan { Need, Plan }
+import ./agreement
+import ./pairs { Pair }
 import ./roles { Role }
 
 // A form shows the message that follows each `where`.
@@ -47,6 +49,12 @@ pub data ListRow { goal: Description, needs: Map<Text, Need>, revision: Revision
 
 pub fn ListRow.need(self, task_id: Str) -> Need { @needs.get(task_id) else :skip }
 
+// The tasks that a pair has put in their plan, in order.
+pub data PicksRow { task_ids: List<Text>, revision: Revision }
+
+// A plan as it was when someone accepted it. They're first in its steps.
+pub data Acceptance { partner_id: Text, plan: Plan, revision: Revision }
+
 pub type State {
   pub readonly last_revision: Revision = 0,
 
@@ -55,6 +63,10 @@ pub type State {
   pub sites: store.Table<Text, SiteRow, store.InMemory, SiteIndexes> = store.Table(),  // by id
   pub tasks: store.Table<Text, TaskRow, store.InMemory, TaskIndexes> = store.Table(),  // by id
   pub lists: store.Table<(Text, Text), ListRow> = store.Table(),  // by site and scientist
+  pub picks: store.Table<(Text, Text, Text), PicksRow> = store.Table(),  // by Pair.key
+
+  // By site and scientist, so there's no way to save two for one person at a site.
+  pub acceptances: store.Table<(Text, Text), Acceptance> = store.Table(),
 }
 
 pub State is store.Tables

@@ -21,13 +21,14 @@ fn put_list(edit db: State, owner_id: Str, task_id: Str, need: Need, site_id: St
   db.lists.put((site_id, owner_id), ListRow { goal: "", needs, revision })
 }
 
-// Ann needs cores at the vent, and Bo would like rocks.
+// Ann needs cores at the vent, and Bo would like rocks. Bo has accepted their plan.
 fn sample_state() -> State {
   var db = State {}
   put_site(edit db, "vent", 100)
   for id in ["cores", "rocks"] { put_task(edit db, id, 30) }
   put_list(edit db, "ann", "cores", :essential)
   put_list(edit db, "bo", "rocks", :optional)
+  put_acceptance(edit db, pair("bo", "ann"))
   db
 }
 
@@ -89,4 +90,45 @@ test "a change to what a plan is made from gets a new revision" {
   expect broken_rule("ann", db => {
     _ = db.lists.update(("vent", "ann"), row => { row.goal = "Mud" })
   }) == ""
+}
+
+fn pair(first_id: Str, second_id: Str) -> Pair { Pair { site_id: "vent", first_id, second_id } }
+
+fn put_acceptance(edit db: State, of: Pair) {
+  plan = pairs.plan_of(db, of) else panic("it fits")
+  acceptance = Acceptance {
+    partner_id: of.second_id,
+    revision: pairs.revision_of(db, of, plan),
+    plan,
+  }
+
+  db.acceptances.put((of.site_id, of.first_id), acceptance)
+}
+
+test "only its two scientists change a plan" {
+  expect broken_rule(each("ann", "bo"), db => pairs.pick(edit db, pair("bo", "ann"), ["cores"]))
+    == ""
+  expect broken_rule("cy", each(0, leader), db => pairs.pick(edit db, pair("bo", "ann"), ["cores"]))
+    .contains("its two scientists")
+}
+
+test "nobody accepts or withdraws for someone else" {
+  expect broken_rule("ann", db => put_acceptance(edit db, pair("ann", "bo"))) == ""
+  expect broken_rule("bo", each(0, leader), db => put_acceptance(edit db, pair("ann", "bo")))
+    .contains("for someone else")
+  expect broken_rule("ann", each(0, leader), db => db.acceptances.remove(("vent", "bo")))
+    .contains("for someone else")
+}
+
+test "what's accepted is a pair's plan as it stands" {
+  expect broken_rule("ann", db => put_acceptance(edit db, pair("ann", "ann")))
+    .contains("as it stands")
+  without_rocks = broken_rule("ann", db => {
+    put_acceptance(edit db, pair("ann", "bo"))
+    _ = db.acceptances.update(("vent", "ann"), row => {
+      row.plan = Plan { ..row.plan, steps: row.plan.steps[..1] }
+    })
+  })
+
+  expect without_rocks.contains("as it stands")
 }

@@ -1,0 +1,44 @@
+// Accepting a plan, and taking that back.
+import calls { Seen }
+import server/backend { Tx }
+import ../share/plan { Plan }
+import ./access
+import ./account
+import ./agreement
+import ./pairs { Pair }
+import ./state { Acceptance, State }
+
+// This replaces any earlier acceptance of theirs at the site.
+export mutation accept(
+  edit db: State,
+  edit tx: Tx,
+  site_id: Text,
+  partner_id: Text,
+  seen: Seen<Plan>,
+) {
+  pair = access.pair(db, tx.user_id, site_id, partner_id)
+  plan = access.plan_as_seen(db, pair, seen)
+  if why_not_free(db, pair) is some(reason) { fail calls.invalid(reason) }
+
+  // A suggestion could shift with a task that isn't even in it, so an accepted one is pinned down.
+  if pairs.picks_of(db, pair) != plan.task_ids() { pairs.pick(edit db, pair, plan.task_ids()) }
+  revision = pairs.revision_of(db, pair, plan)
+  db.acceptances.put((site_id, tx.user_id), Acceptance { partner_id, plan, revision })
+}
+
+// The partner is named, so that an old screen can't take back a later acceptance of another plan.
+export mutation withdraw(edit db: State, edit tx: Tx, site_id: Text, partner_id: Text) {
+  if db.acceptances.get((site_id, tx.user_id))?.partner_id == partner_id {
+    db.acceptances.remove((site_id, tx.user_id))
+  }
+}
+
+// Says why the first can't accept, if either has agreed to dive here with someone else.
+pub fn why_not_free(db: State, pair: Pair) -> Text? {
+  if agreement.other_partner(db, pair) is some(id) {
+    return "You've agreed to dive here with {account.name_of(db, id)}. Withdraw from that dive first."
+  }
+
+  id = try agreement.other_partner(db, pair.reversed())
+  "{account.name_of(db, pair.second_id)} has agreed to dive here with {account.name_of(db, id)}."
+}

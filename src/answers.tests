@@ -1,0 +1,156 @@
+import calls { Edit }
+import tasks
+import server/scenarios { kill, start }
+import ../share/catalog { SiteDetails }
+import ./expedition { Diver, Expedition, set_up }
+import ./main { play }
+import ./sites
+import ./lists
+
+with scenarios
+
+// Their plan is the survey, the fluids, the cores and the rocks, with no time for Ann's mosaic.
+pub fn ann_and_bo(trip: Expedition) -> (Diver, Diver) {
+  (
+    trip.diver("ann", essential: ["Survey", "Cores"], optional: ["Mosaic"]),
+    trip.diver("bo", essential: ["Survey", "Fluids"], optional: ["Rocks"]),
+  )
+}
+
+pub fn agree(one: Diver, other: Diver) {
+  one.accept(other)
+  other.accept(one)
+}
+
+test "a dive is agreed once both have accepted, and until either withdraws" {
+  play(() => {
+    (ann, bo) = ann_and_bo(set_up())
+    expect ann.answers(bo) == (:not_yet, :not_yet)
+    ann.accept(bo)
+    ann.accept(bo)
+    expect ann.answers(bo) == (:accepted, :not_yet) and bo.answers(ann) == (:not_yet, :accepted)
+    bo.accept(ann)
+    kill()
+    start([])
+    expect ann.answers(bo) == (:accepted, :accepted)
+    ann.withdraw(bo)
+    expect ann.answers(bo) == (:not_yet, :accepted)
+  })
+}
+
+type Change = longer_task | shorter_dive | new_optional | weaker_essential
+
+test "after any change to the tasks both accept again, even if it's undone" {
+  play(() => {
+    trip = set_up()
+    (ann, bo) = ann_and_bo(trip)
+    agree(ann, bo)
+    match each(Change.longer_task, :shorter_dive, :new_optional, :weaker_essential) {
+      :longer_task => trip.set_minutes("Rocks", 31)
+      :shorter_dive => trip.set_bottom_minutes(179)
+      :new_optional => bo.mark(["Survey", "Fluids"], optional: ["Rocks", "Probe"])
+      :weaker_essential => bo.mark(["Survey"], optional: ["Fluids", "Rocks"])
+    }
+
+    expect ann.answers(bo) == (:outdated, :outdated)
+    trip.set_minutes("Rocks", 30)
+    trip.set_bottom_minutes(180)
+    bo.mark(["Survey", "Fluids"], optional: ["Rocks"])
+    expect ann.answers(bo) == (:outdated, :outdated)
+    bo.accept(ann)
+    expect ann.answers(bo) == (:outdated, :accepted)
+    ann.accept(bo)
+    expect ann.answers(bo) == (:accepted, :accepted)
+  })
+}
+
+test "a change that isn't to their tasks leaves a dive agreed" {
+  play(() => {
+    trip = set_up()
+    (ann, bo) = ann_and_bo(trip)
+    agree(ann, bo)
+    trip.set_minutes("Mosaic", 5)  // It would now fit, but it isn't what they agreed to.
+    trip.set_minutes("Rocks", 30)
+    bo.mark(["Survey", "Fluids"], optional: ["Rocks"], goal: "Iron")
+    trip.diver("cy", essential: ["Survey"]).client.send(Server.account.rename("Cyril"))
+    was = trip.leader.send(Server.sites.one(trip.site_id)).details
+    _ = trip.leader.send(Server.sites.update(trip.site_id, Edit.of(was, SiteDetails {
+      ..was,
+      description: "Hot",
+    })))
+
+    expect ann.answers(bo) == (:accepted, :accepted)
+  })
+}
+
+test "a plan isn't accepted if it has changed since it was seen, or no longer fits" {
+  play(() => {
+    trip = set_up()
+    (ann, bo) = ann_and_bo(trip)
+    late = Server.answers.accept(ann.site_id, bo.id, Seen.of(ann.plan(bo)))
+    trip.set_minutes("Fluids", 50)
+    expect ann.client.send(late) fails e and e.code == "changed_elsewhere"
+    trip.set_minutes("Fluids", 86)
+    expect ann.client.send(late) fails e
+      and e.message == "Your essentials and theirs no longer fit in one dive."
+  })
+}
+
+test "nobody has two dives at one site" {
+  play(() => {
+    trip = set_up()
+    ((ann, bo), cy) = (ann_and_bo(trip), trip.diver("cy", essential: ["Survey"]))
+    ann.accept(cy)
+    ann.accept(bo)
+    expect cy.answers(ann) == (:not_yet, :not_yet)
+    ann.withdraw(cy)
+    bo.accept(ann)
+    expect ann.answers(bo) == (:accepted, :accepted)
+
+    expect ann.accept(cy) fails e
+      and e.message == "You've agreed to dive here with bo. Withdraw from that dive first."
+    expect cy.accept(ann) fails e and e.message == "ann has agreed to dive here with bo."
+    bo.withdraw(ann)
+    agree(cy, ann)
+    expect ann.answers(cy) == (:accepted, :accepted)
+  })
+}
+
+test "when four people all accept each other at once, each has at most one dive" {
+  play(() => {
+    trip = set_up()
+    team = ["ann", "bo", "cy", "di"].map(name => trip.diver(name, essential: ["Survey"]))
+    seen = Seen.of(team[0].plan(team[1]))
+    simulate(only: [], () => {
+      _ = tasks.map_index(
+        16,
+        n => team[n / 4].client.post_call(
+          Server.answers.accept(trip.site_id, team[n % 4].id, seen)
+        ),
+      )
+    })
+
+    for one in team {
+      expect team.count(other => other.id != one.id and one.answers(other).0 == :accepted) <= 1
+      expect team.count(
+        other => other.id != one.id and one.answers(other) == (:accepted, :accepted)
+      ) <= 1
+    }
+  })
+}
+
+test "nobody dives with themselves, or with someone who has left" {
+  play(() => {
+    (ann, bo) = ann_and_bo(set_up())
+    agree(ann, bo)
+    (seen, wishes) = (Seen.of(ann.plan(bo)), bo.wishes())
+    expect ann.client.send(Server.answers.accept(ann.site_id, ann.id, seen)) fails e
+      and e.message == "A dive needs two scientists."
+
+    bo.client.send(Server.lists.leave(bo.site_id, Seen.of(wishes)))
+    expect ann.client.send(Server.answers.accept(ann.site_id, bo.id, seen)) fails e
+      and e.kind is :not_found
+    bo.mark(["Survey", "Fluids"], optional: ["Rocks"])
+    expect ann.answers(bo) == (:outdated, :not_yet)
+  })
+}

@@ -1,0 +1,33 @@
+// A pair's plan, as one of them sees it. They're first in its steps.
+import server/backend { User }
+import ../share/plan { Plan, Step }
+import ./access
+import ./account
+import ./agreement { Answer }
+import ./answers
+import ./pairs
+import ./state { State }
+
+pub data PlanView {
+  partner_name: Text,
+  partners_goal: Text,
+  plan: Plan?,  // It's none if their essentials don't fit.
+  left_out: List<Step>,
+  my_answer: Answer,
+  their_answer: Answer,
+  why_not_free: Text?,
+}
+
+export query with_partner(user: User, db: State, site_id: Text, partner_id: Text) -> PlanView {
+  pair = access.pair(db, user.id, site_id, partner_id)
+  plan = pairs.plan_of(db, pair)
+  PlanView {
+    partner_name: account.name_of(db, partner_id),
+    partners_goal: access.partners_goal(db, pair),
+    left_out: pairs.wanted(db, pair).filter(step => plan?.steps.has(step) != true),
+    plan,
+    my_answer: agreement.answer(db, pair),
+    their_answer: agreement.answer(db, pair.reversed()),
+    why_not_free: answers.why_not_free(db, pair),
+  }
+}
