@@ -10,6 +10,9 @@ pub fn duration(minutes: Int) -> Text {
 
 expect [0, 59, 60, 135].map(duration) == ["0 min", "59 min", "1 h", "2 h 15 min"]
 
+// The time since landing on the bottom.
+pub fn clock(minutes: Int) -> Text { "{minutes / 60}:{(minutes % 60).zero_pad(2)}" }
+
 // A short name, for a label that has little room. A title such as "Dr." is passed over.
 pub fn first_name(name: Str) -> Text {
   for word in name.words() {

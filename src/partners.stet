@@ -4,14 +4,22 @@ import server/backend { User }
 import ../share/plan { Plan, essential_minutes }
 import ./access
 import ./account
-import ./pairs
+import ./agreement { Answer }
+import ./pairs { Pair }
 import ./state { State }
 
 // The viewer is first in the plan's steps.
-pub data Partner { key id: Text, name: Text, goal: Text, plan: Plan }
+pub data Partner {
+  key id: Text,
+  name: Text,
+  goal: Text,
+  plan: Plan,
+  my_answer: Answer,
+  their_answer: Answer,
+}
 
 // Why someone who has chosen the site isn't suggested.
-pub type Obstacle = no_list_yet | too_long(minutes_over: Int)
+pub type Obstacle = no_list_yet | too_long(minutes_over: Int) | diving_with(name: Text)
 
 pub data Other { key id: Text, name: Text, obstacle: Obstacle }
 pub data Matches { ranked: List<Partner>, others: List<Other> }
@@ -22,21 +30,33 @@ export query at_site(user: User, db: State, site_id: Text) -> Matches {
   var partners = List<Partner>(), others = List<Other>()
   for id in by_name(db, access.others_at(db, user.id, site_id)) {
     name = account.name_of(db, id)
-    if not has_list {
+    if agreement.agreed_partner(db, site_id, id) is some(taken_by) and taken_by != user.id {
+      others.push(Other { id, name, obstacle: :diving_with(account.name_of(db, taken_by)) })
+    } else if not has_list {
       others.push(Other { id, name, obstacle: :no_list_yet })
-      continue
-    }
-
-    pair = access.pair(db, user.id, site_id, id)
-    if pairs.plan_of(db, pair) is some(plan) {
-      partners.push(Partner { id, name, goal: access.partners_goal(db, pair), plan })
     } else {
-      minutes_over = essential_minutes(pairs.wanted(db, pair)) - bottom_minutes
-      others.push(Other { id, name, obstacle: :too_long(minutes_over) })
+      pair = access.pair(db, user.id, site_id, id)
+      if pairs.plan_of(db, pair) is some(plan) {
+        partners.push(partner_in(db, pair, plan))
+      } else {
+        minutes_over = essential_minutes(pairs.wanted(db, pair)) - bottom_minutes
+        others.push(Other { id, name, obstacle: :too_long(minutes_over) })
+      }
     }
   }
 
   Matches { ranked: rank(partners), others }
+}
+
+fn partner_in(db: State, pair: Pair, plan: Plan) -> Partner {
+  Partner {
+    id: pair.second_id,
+    name: account.name_of(db, pair.second_id),
+    goal: access.partners_goal(db, pair),
+    plan,
+    my_answer: agreement.answer(db, pair),
+    their_answer: agreement.answer(db, pair.reversed()),
+  }
 }
 
 fn by_name(db: State, ids: [Text]) -> List<Text> {

@@ -5,10 +5,12 @@ import ./access
 import ./account
 import ./agreement { Answer }
 import ./answers
-import ./pairs
+import ./pairs { Pair }
 import ./state { State }
 
 pub data PlanView {
+  site_id: Text,
+  partner_id: Text,
   partner_name: Text,
   partners_goal: Text,
   plan: Plan?,  // It's none if their essentials don't fit.
@@ -16,12 +18,15 @@ pub data PlanView {
   my_answer: Answer,
   their_answer: Answer,
   why_not_free: Text?,
+  accepted_instead: Text?,  // The name of someone else here, whose plan the viewer has accepted.
 }
 
 export query with_partner(user: User, db: State, site_id: Text, partner_id: Text) -> PlanView {
   pair = access.pair(db, user.id, site_id, partner_id)
   plan = pairs.plan_of(db, pair)
   PlanView {
+    site_id,
+    partner_id,
     partner_name: account.name_of(db, partner_id),
     partners_goal: access.partners_goal(db, pair),
     left_out: pairs.wanted(db, pair).filter(step => plan?.steps.has(step) != true),
@@ -29,5 +34,12 @@ export query with_partner(user: User, db: State, site_id: Text, partner_id: Text
     my_answer: agreement.answer(db, pair),
     their_answer: agreement.answer(db, pair.reversed()),
     why_not_free: answers.why_not_free(db, pair),
+    accepted_instead: accepted_instead(db, pair),
   }
+}
+
+fn accepted_instead(db: State, own: Pair) -> Text? {
+  chosen = try agreement.chosen_pair(db, own.site_id, own.first_id)
+  if chosen == own or agreement.answer(db, chosen) != :accepted { return none }
+  account.name_of(db, chosen.second_id)
 }

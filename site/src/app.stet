@@ -6,6 +6,7 @@ import ./layout { Layout }
 import ./account_screen
 import ./list_screen
 import ./people_screen
+import ./plan_screen
 import ./reset_screens
 import ./setup_screen
 import ./sign_in { SignInForm }

@@ -2,9 +2,10 @@
 import avatar { Avatar }
 import ../../share/wording { duration, first_name }
 import ../../src/partners { Matches, Other, Partner }
+import ./answer_card { AnswerBadge }
 import ./timeline { Legend, Timeline }
 
-pub view PartnerList(matches: Matches) {
+pub view PartnerList(site_id: Str, matches: Matches) {
   <div class="row">
     <h2>"Who to dive with"</h2>
     if not matches.ranked.is_empty() { <div class="end"><Legend/></div> }
@@ -19,12 +20,12 @@ pub view PartnerList(matches: Matches) {
     </p>
   } else {
     <ol class="partners">
-      for partner in matches.ranked { <PartnerCard partner={partner}/> }
+      for partner in matches.ranked { <PartnerCard site_id={site_id} partner={partner}/> }
     </ol>
   }
 }
 
-view PartnerCard(partner: Partner) {
+view PartnerCard(site_id: Str, partner: Partner) {
   live plan = partner.plan
   live shared = @plan.steps.count(step => step.is_shared())
 
@@ -45,6 +46,14 @@ view PartnerCard(partner: Partner) {
       <p class="muted summary">
         "{@shared.with_noun("shared task", "shared tasks")} · {duration(@plan.minutes())} planned · {duration(@plan.spare_minutes())} spare"
       </p>
+      <AnswerBadge mine={partner.my_answer} theirs={partner.their_answer}/>
+      <a
+        class="button end"
+        href="/sites/{site_id}/with/{partner.id}"
+        aria-label="See the plan with {partner.name}"
+      >
+        "See the plan"
+      </a>
     </div>
   </li>
 }
@@ -59,6 +68,7 @@ pub view OthersHere(others: List<Other>) {
           <div>
             <span>{other.name}</span>
             match other.obstacle {
+              :diving_with(name) => <small>"Diving with {name}."</small>
               :no_list_yet => <small>"Choose your tasks to see how yours overlap."</small>
               :too_long(over) => <small>
                 "Your essentials and theirs are {duration(over)} too long for one dive."

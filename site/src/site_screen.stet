@@ -25,7 +25,7 @@ view SiteScreen(site_id: Text) at "/sites/{site_id}" in Shell {
   if @list.is_saved {
     <div class="with-aside">
       <div class="stack">
-        <PartnerList matches={@matches}/>
+        <PartnerList site_id={site_id} matches={@matches}/>
         <OthersHere others={@matches.others}/>
       </div>
       <ListSummary site_id={site_id} list={@list}/>

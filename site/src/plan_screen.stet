@@ -1,0 +1,69 @@
+// A pair's plan, for one of them to look over and accept.
+import ../../share/plan { Plan, essential_minutes }
+import ../../share/wording { duration, first_name }
+import ../../src/plans { PlanView }
+import ../../src/sites { Site }
+import ./answer_card { AnswerCard }
+import ./layout { BackLink, Shell }
+import ./step_lists { LeftOut, PlannedSteps }
+import ./timeline { Legend, Timeline }
+
+view PlanScreen(site_id: Text, partner_id: Text) at "/sites/{site_id}/with/{partner_id}" in Shell {
+  live site = await Server.sites.one(site_id)
+  live shown = await Server.plans.with_partner(site_id, partner_id)
+
+  <title>"{@site.details.name} with {@shown.partner_name}"</title>
+  <BackLink href="/sites/{site_id}">{@site.details.name}</BackLink>
+  <header>
+    <hgroup>
+      <h1>"{@site.details.name} with {@shown.partner_name}"</h1>
+      if not @shown.partners_goal.is_blank() {
+        <p>"{first_name(@shown.partner_name)}'s goal: {@shown.partners_goal}"</p>
+      }
+    </hgroup>
+  </header>
+  if @shown.plan is some(plan) {
+    <Overview plan={plan} first_name="You" second_name={first_name(@shown.partner_name)}/>
+  }
+  <div class="with-aside">
+    <div class="stack">
+      if @shown.plan is some(plan) {
+        <PlannedSteps shown={@shown} plan={plan}/>
+        <LeftOut shown={@shown} plan={plan}/>
+      } else {
+        <TooLong site={@site} shown={@shown}/>
+      }
+    </div>
+    <aside class="stack">
+      if @shown.plan is some(plan) { <AnswerCard shown={@shown} plan={plan}/> }
+    </aside>
+  </div>
+}
+
+view Overview(plan: Plan, first_name: Str, second_name: Str) {
+  <div class="card stack overview">
+    <dl class="stats">
+      <div><dt>"Saved by sharing"</dt><dd class="lane-both">"{plan.saved_minutes()} min"</dd></div>
+      <div><dt>"Planned"</dt><dd>{duration(plan.minutes())}</dd></div>
+      <div><dt>"Spare"</dt><dd>{duration(plan.spare_minutes())}</dd></div>
+      <div><dt>"On the bottom"</dt><dd>{duration(plan.bottom_minutes)}</dd></div>
+    </dl>
+    <Timeline plan={plan} first_name={first_name} second_name={second_name}/>
+    <Legend/>
+  </div>
+}
+
+view TooLong(site: Site, shown: PlanView) {
+  <div class="card stack too-long">
+    <h2>"Your essentials and theirs don't fit in one dive"</h2>
+    <p>
+      "Together they take {duration(essential_minutes(shown.left_out))}, and there's only {duration(site.details.bottom_minutes)} on the bottom. One of you would have to make a task optional."
+    </p>
+    <ul>
+      for step in shown.left_out if step.is_essential() {
+        <li>"{step.name}, {duration(step.minutes)}"</li>
+      }
+    </ul>
+    <p><a class="button" href="/sites/{site.id}/list">"Edit your tasks"</a></p>
+  </div>
+}

@@ -1,0 +1,112 @@
+import test_tabs { BrowserTab, css }
+import server/scenarios { becomes_true, wait }
+import ./answers { agree, ann_and_bo }
+import ./expedition { Diver, set_up }
+import ./main { play }
+
+with scenarios, test_tabs
+
+pub fn open_plan(diver: Diver, partner: Diver) -> BrowserTab {
+  diver.client.open_tab("/sites/{diver.site_id}/with/{partner.id}")
+}
+
+pub fn headline(tab: BrowserTab) -> Text { tab.texts(css(".answers h2")).join("") }
+pub fn planned(tab: BrowserTab) -> Text { tab.texts(css(".planned strong")).join(", ") }
+
+test "both see the same plan, each from their own side" {
+  play(() => {
+    (ann, bo) = ann_and_bo(set_up())
+    (anns, bos) = (open_plan(ann, bo), open_plan(bo, ann))
+    for tab in [anns, bos] {
+      expect tab.texts(css(".stats dd")) == ["60 min", "2 h 50 min", "10 min", "3 h"]
+      expect planned(tab) == "Survey, Fluids, Cores, Rocks"
+      expect tab.texts(css(".planned time")) == ["0:00", "1:00", "1:45", "2:20"]
+      expect tab.texts(css(".left-out strong")) == ["Mosaic"]
+      expect tab.texts(css(".shortfall")) == ["Needs 1 h more"]
+    }
+
+    expect anns.texts(css(".planned .want")).join(", ")
+      == "You: essential, bo: essential, bo: essential, You: essential, bo: optional"
+    expect bos.texts(css(".planned .want")).join(", ")
+      == "You: essential, ann: essential, You: essential, ann: essential, You: optional"
+  })
+}
+
+test "two scientists accept from their own screens, and one then calls it off" {
+  play(() => {
+    (ann, bo) = ann_and_bo(set_up())
+    (anns, bos) = (open_plan(ann, bo), bo.client.open_tab("/sites/{bo.site_id}"))
+    anns.click("Accept this plan")
+    expect headline(anns) == "Waiting for bo"
+    expect becomes_true(20s, () => bos.is_visible("Waiting for you"))
+    bos.click("See the plan with ann")
+    expect headline(bos) == "ann is waiting for you"
+    bos.click("Accept this plan")
+    expect becomes_true(20s, () => headline(anns) == "This dive is agreed")
+
+    anns.click("Withdraw")
+    anns.click("Call it off")
+    expect becomes_true(20s, () => headline(bos) == "Waiting for ann")
+  })
+}
+
+test "a plan that changes just before Accept is pressed isn't accepted unread" {
+  play(() => {
+    trip = set_up()
+    (ann, bo) = ann_and_bo(trip)
+    tab = open_plan(ann, bo)
+    tab.hide()
+    trip.set_minutes("Rocks", 40)
+    tab.show()
+    tab.click("Accept this plan")
+    expect tab.has_text(css("body"), "has changed since") and ann.answers(bo).0 == :not_yet
+    tab.click("Accept this plan")
+    expect ann.answers(bo).0 == :accepted
+  })
+}
+
+test "an acceptance gets through a bad connection" {
+  play(() => {
+    (ann, bo) = ann_and_bo(set_up())
+    bo.accept(ann)
+    tab = open_plan(ann, bo)
+    tab.set_network(each(:lost_request(1), :lost_reply(1), :repeat(5s)))
+    tab.click("Accept this plan")
+    wait(45s)
+    expect headline(tab) == "This dive is agreed"
+  })
+}
+
+test "someone who has agreed a dive isn't suggested to others, who are told why" {
+  play(() => {
+    trip = set_up()
+    ((ann, bo), cy) = (ann_and_bo(trip), trip.diver("cy", essential: ["Survey"]))
+    cy.accept(bo)
+    tab = open_plan(cy, ann)
+    expect tab.is_visible("That takes back your acceptance of the plan with bo.")
+
+    agree(ann, bo)
+    tab.reload()
+    expect tab.is_visible("ann has agreed to dive here with bo.")
+      and not tab.is_visible("Accept this plan")
+    tab.click("Rainbow")
+    expect tab.count(css(".partner")) == 0
+    expect tab.texts(css(".others span + small")) == ["Diving with bo.", "Diving with ann."]
+  })
+}
+
+test "a pair whose essentials no longer fit is shown why, and has nothing to accept" {
+  play(() => {
+    trip = set_up()
+    (ann, bo) = ann_and_bo(trip)
+    agree(ann, bo)
+    trip.set_bottom_minutes(139)
+    tab = open_plan(ann, bo)
+    expect tab.has_text(
+      css(".too-long"),
+      "Together they take 2 h 20 min, and there's only 2 h 19 min",
+    )
+    expect tab.texts(css(".too-long li")) == ["Survey, 1 h", "Fluids, 45 min", "Cores, 35 min"]
+    expect not tab.is_visible("Accept this plan")
+  })
+}
