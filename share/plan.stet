@@ -54,3 +54,17 @@ pub fn Plan.saved_minutes(self) -> Int {
 
   @steps.sum(step => if step.is_shared() { step.minutes } else { 0 })
 }
+
+// Puts one step just before another, or last. If either has gone, the order stays as it is.
+pub fn moved(steps: [Step], task_id: Str, before: Str?) -> List<Step> {
+  step = steps.first_where(it => it.task_id == task_id) else return steps
+  var rest = steps.filter(it => it.task_id != task_id)
+  at = if before is none {
+    rest.size
+  } else {
+    rest.find_where(it => it.task_id == before) else return steps
+  }
+
+  rest.insert(at, step)
+  rest
+}

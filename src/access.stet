@@ -69,10 +69,17 @@ pub fn partners_goal(db: State, own: Pair) -> Text {
   db.lists.get((own.site_id, own.second_id))?.goal else ""
 }
 
+pub fn plan(db: State, own: Pair) -> Plan {
+  pairs.plan_of(db, own)
+    else fail calls.invalid("Your essentials and theirs no longer fit in one dive.")
+}
+
 // Returns the plan, for a decision about it, if it's still the one on the person's screen.
 pub fn plan_as_seen(db: State, own: Pair, seen: Seen<Plan>) -> Plan {
-  plan = pairs.plan_of(db, own)
-    else fail calls.invalid("Your essentials and theirs no longer fit in one dive.")
-  seen.check_unchanged(plan, message: "The plan has changed since you saw it. Look it over again.")
-  plan
+  current = plan(db, own)
+  seen.check_unchanged(
+    current,
+    message: "The plan has changed since you saw it. Look it over again.",
+  )
+  current
 }

@@ -6,6 +6,7 @@ import ./expedition { Diver, Expedition }
 import ./main { play }
 import ./people { invited }
 import ./sites
+import ./edits
 
 // This fails if a user can see or change what's another's, or use what's only for staff. It finds
 // each export by itself. What the app is meant to share is listed here.
@@ -19,6 +20,12 @@ test "each route keeps users apart" with scenarios {
     :shared("/_calls/sites/list"),
     :shared("/_calls/sites/one"),
     :shared("/_calls/standard_tasks/list"),
+
+    // Any two scientists at a site have a plan, so anyone there may be named as a partner, and
+    // their plan shows that person's name and list.
+    :shared("/_calls/plans/with_partner"),
+    :shared_input("/_calls/answers/*", "partner_id"),
+    :shared_input("/_calls/edits/*", "partner_id"),
   ])
 }
 
@@ -63,8 +70,14 @@ fn set_up_users(name: Str) -> Customer {
     trip.diver("pal-{name}", optional: ["Survey"]),
   )
   diver.mark(["Survey"], optional: ["Probe"], goal: "{name}'s goal")
+  (probe, survey) = (trip.standard("Probe").id, trip.standard("Survey").id)
+  user.send(Server.edits.move_task(trip.site_id, partner.id, probe, survey))
   diver.accept(partner)
   partner.accept(diver)
+  admin.send(Server.people.invite("spare", "spare-{name}@example.com", :scientist))
+  spare_id = people.id_of(admin, "spare-{name}")
+  admin.send(Server.people.set_role(spare_id, :leader))
+  admin.send(Server.people.withdraw(spare_id))
   Customer {
     people: [user, partner.client],
     staff: [copy admin, copy clerk],  // They may see every user's data.

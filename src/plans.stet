@@ -5,6 +5,7 @@ import ./access
 import ./account
 import ./agreement { Answer }
 import ./answers
+import ./edits
 import ./pairs { Pair }
 import ./state { State }
 
@@ -14,6 +15,7 @@ pub data PlanView {
   partner_name: Text,
   partners_goal: Text,
   plan: Plan?,  // It's none if their essentials don't fit.
+  is_as_suggested: Bool,
   left_out: List<Step>,
   my_answer: Answer,
   their_answer: Answer,
@@ -29,6 +31,7 @@ export query with_partner(user: User, db: State, site_id: Text, partner_id: Text
     partner_id,
     partner_name: account.name_of(db, partner_id),
     partners_goal: access.partners_goal(db, pair),
+    is_as_suggested: plan is some(made) and made.task_ids() == edits.suggested(db, pair, made),
     left_out: pairs.wanted(db, pair).filter(step => plan?.steps.has(step) != true),
     plan,
     my_answer: agreement.answer(db, pair),

@@ -34,6 +34,14 @@ pub State is saved_state.Stored {
 
     tx.guard_rule("only its two scientists change a plan", only_own_picks)
 
+    picks_have_essentials = picks.all_changes(before.picks, (key, _, row) => {
+      picked = row else return true
+      wanted = pairs.wanted(after, Pair { site_id: key.0, first_id: key.1, second_id: key.2 })
+      wanted.all(step => not step.is_essential() or picked.task_ids.has(step.task_id))
+    })
+
+    tx.guard_rule("no edit leaves out an essential", picks_have_essentials)
+
     only_own_answers = acceptances.all_changes(before.acceptances, (key, _, row) => {
       key.1 == tx.user_id or (row is none and not sites.has(key.0))
     })

@@ -112,6 +112,11 @@ test "only its two scientists change a plan" {
     .contains("its two scientists")
 }
 
+test "no edit leaves out an essential" {
+  expect broken_rule("bo", db => pairs.pick(edit db, pair("bo", "ann"), ["rocks"]))
+    .contains("an essential")
+}
+
 test "nobody accepts or withdraws for someone else" {
   expect broken_rule("ann", db => put_acceptance(edit db, pair("ann", "bo"))) == ""
   expect broken_rule("bo", each(0, leader), db => put_acceptance(edit db, pair("ann", "bo")))

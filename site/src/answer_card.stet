@@ -8,16 +8,15 @@ import ../../src/agreement { Answer }
 import ../../src/answers
 import ../../src/plans { PlanView }
 
-pub view AnswerCard(shown: PlanView, plan: Plan) {
+pub view AnswerCard(shown: PlanView, plan: Plan, is_agreed: Bool) {
   live decision = calls.deciding_on(plan)
   live partner = first_name(shown.partner_name)
-  live is_agreed = shown.my_answer == :accepted and shown.their_answer == :accepted
 
   action withdraw() {
     skip if running
 
     detail = "{@partner} will be left without a partner at this site."
-    if not @is_agreed
+    if not is_agreed
         or await dialog.confirm(
           "Call off this dive?",
           detail: detail,
@@ -28,7 +27,7 @@ pub view AnswerCard(shown: PlanView, plan: Plan) {
     }
   }
 
-  <div class="card stack answers" class.is-agreed={@is_agreed}>
+  <div class="card stack answers" class.is-agreed={is_agreed}>
     <h2 role="status">{headline(shown.my_answer, shown.their_answer, @partner)}</h2>
     <ul>
       <AnswerLine name="You" answer={shown.my_answer}/>

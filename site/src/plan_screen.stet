@@ -5,12 +5,13 @@ import ../../src/plans { PlanView }
 import ../../src/sites { Site }
 import ./answer_card { AnswerCard }
 import ./layout { BackLink, Shell }
-import ./step_lists { LeftOut, PlannedSteps }
+import ./step_lists { StepLists }
 import ./timeline { Legend, Timeline }
 
 view PlanScreen(site_id: Text, partner_id: Text) at "/sites/{site_id}/with/{partner_id}" in Shell {
   live site = await Server.sites.one(site_id)
   live shown = await Server.plans.with_partner(site_id, partner_id)
+  live is_agreed = @shown.my_answer == :accepted and @shown.their_answer == :accepted
 
   <title>"{@site.details.name} with {@shown.partner_name}"</title>
   <BackLink href="/sites/{site_id}">{@site.details.name}</BackLink>
@@ -28,14 +29,16 @@ view PlanScreen(site_id: Text, partner_id: Text) at "/sites/{site_id}/with/{part
   <div class="with-aside">
     <div class="stack">
       if @shown.plan is some(plan) {
-        <PlannedSteps shown={@shown} plan={plan}/>
-        <LeftOut shown={@shown} plan={plan}/>
+        // The key locks it again each time that it's agreed.
+        <StepLists key={@is_agreed} shown={@shown} plan={plan} is_agreed={@is_agreed}/>
       } else {
         <TooLong site={@site} shown={@shown}/>
       }
     </div>
     <aside class="stack">
-      if @shown.plan is some(plan) { <AnswerCard shown={@shown} plan={plan}/> }
+      if @shown.plan is some(plan) {
+        <AnswerCard shown={@shown} plan={plan} is_agreed={@is_agreed}/>
+      }
     </aside>
   </div>
 }

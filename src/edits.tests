@@ -1,0 +1,146 @@
+import tasks
+import test_tabs { css }
+import server/scenarios { becomes_true }
+import ./answers { agree, ann_and_bo }
+import ./expedition { Diver, set_up }
+import ./main { play }
+import ./plans { headline, open_plan, planned }
+
+with scenarios
+
+fn names(diver: Diver, partner: Diver) -> Text {
+  diver.plan(partner).steps.map(step => step.name).join(", ")
+}
+
+test "a scientist swaps one optional task for another, and then goes back to the suggestion"
+    with test_tabs {
+  play(() => {
+    trip = set_up()
+    ann = trip.diver("ann", essential: ["Survey"], optional: ["Mosaic", "Cores"])
+    bo = trip.diver("bo", essential: ["Fluids"], optional: ["Mosaic"])
+    tab = open_plan(ann, bo)
+    expect planned(tab) == "Survey, Fluids, Mosaic" and not tab.is_visible("Add Cores")
+    expect not tab.is_visible("Remove Fluids") and not tab.is_visible("Remove Survey")
+
+    tab.click("Remove Mosaic")
+    tab.click("Add Cores")
+    expect planned(tab) == "Survey, Fluids, Cores" and names(bo, ann) == "Survey, Fluids, Cores"
+    expect tab.texts(css(".stats dd")) == ["0 min", "2 h 20 min", "40 min", "3 h"]
+
+    tab.click("Back to the suggestion")
+    expect planned(tab) == "Survey, Fluids, Mosaic" and not tab.is_visible("Back to the suggestion")
+  })
+}
+
+test "an agreed plan is locked until someone chooses to change it" with test_tabs {
+  play(() => {
+    (ann, bo) = ann_and_bo(set_up())
+    agree(ann, bo)
+    (anns, bos) = (open_plan(ann, bo), open_plan(bo, ann))
+    expect not anns.is_visible("Remove Rocks")
+    anns.click("Change the plan")
+    anns.click("Remove Rocks")
+    expect becomes_true(20s, () => headline(bos) == "The plan has changed")
+
+    anns.click("Add Rocks")
+    expect ann.answers(bo) == (:outdated, :outdated)
+    anns.click("Accept this plan")
+    bo.accept(ann)
+    expect becomes_true(20s, () => headline(anns) == "This dive is agreed")
+    expect anns.is_visible("Change the plan")
+  })
+}
+
+test "moving a task changes the times, and needs accepting again" with test_tabs {
+  play(() => {
+    (ann, bo) = ann_and_bo(set_up())
+    bo.accept(ann)
+    tab = open_plan(ann, bo)
+    tab.press_in(css(".planned li:last-child button[aria-label*=Rocks]:not(.remove)"), "space")
+    tab.press("up")
+    tab.press("up")
+    tab.press("space")
+    expect planned(tab) == "Survey, Rocks, Fluids, Cores" and names(bo, ann) == planned(tab)
+    expect tab.texts(css(".planned time")) == ["0:00", "1:00", "1:30", "2:15"]
+    expect bo.answers(ann).0 == :outdated
+  })
+}
+
+test "the server refuses to remove an essential, or to add what doesn't fit or isn't wanted" {
+  play(() => {
+    trip = set_up()
+    (ann, bo) = ann_and_bo(trip)
+    agree(ann, bo)
+    for (name, message) in [
+      ("Fluids", "Fluids is essential to bo, so you can't remove it."),
+      ("Survey", "Survey is essential to bo, so you can't remove it."),
+      ("Cores", "Cores is one of your essentials. To drop it, edit your tasks."),
+    ] {
+      removal = Server.edits.remove_task(trip.site_id, bo.id, trip.standard(name).id)
+      expect ann.client.send(removal) fails e and e.message == message
+    }
+
+    for (name, message) in [
+      ("Mosaic", "Mosaic takes 1 h 10 min, and there's only 10 min spare."),
+      ("Probe", "Neither of you has that task on your list."),
+    ] {
+      addition = Server.edits.add_task(trip.site_id, bo.id, trip.standard(name).id)
+      expect ann.client.send(addition) fails e and e.message.starts_with(message)
+    }
+
+    expect ann.answers(bo) == (:accepted, :accepted)
+  })
+}
+
+test "an edit that changes nothing leaves a dive agreed" {
+  play(() => {
+    trip = set_up()
+    (ann, bo) = ann_and_bo(trip)
+    agree(ann, bo)
+    (rocks, mosaic) = (trip.standard("Rocks").id, trip.standard("Mosaic").id)
+    ann.client.send(Server.edits.add_task(trip.site_id, bo.id, rocks))
+    ann.client.send(Server.edits.remove_task(trip.site_id, bo.id, mosaic))
+    ann.client.send(
+      Server.edits.move_task(trip.site_id, bo.id, rocks, each(none, some(mosaic), some(rocks)))
+    )
+    ann.client.send(Server.edits.start_over(trip.site_id, bo.id, Seen.of(ann.plan(bo))))
+    expect ann.answers(bo) == (:accepted, :accepted)
+  })
+}
+
+test "if both add a task at once and only one fits, one of them is refused" {
+  play(() => {
+    trip = set_up()
+    ann = trip.diver("ann", essential: ["Survey"], optional: ["Cores"])
+    bo = trip.diver("bo", essential: ["Mosaic"], optional: ["Rocks"])
+    (cores, rocks) = (trip.standard("Cores").id, trip.standard("Rocks").id)
+    ann.client.send(Server.edits.remove_task(trip.site_id, bo.id, cores))
+    simulate(only: [], () => {
+      replies = tasks.map_index(2, n => if n == 0 {
+        ann.client.post_call(Server.edits.add_task(trip.site_id, bo.id, cores))
+      } else {
+        bo.client.post_call(Server.edits.add_task(trip.site_id, ann.id, rocks))
+      })
+
+      expect replies.count(reply => reply.status() == 200) == 1
+    })
+
+    expect ann.plan(bo).steps.size == 3
+  })
+}
+
+test "edits last through a leader's change, but a new list brings a fresh suggestion" {
+  play(() => {
+    trip = set_up()
+    (ann, bo) = ann_and_bo(trip)
+    stale = Seen.of(bo.plan(ann))
+    ann.client.send(Server.edits.move_task(trip.site_id, bo.id, trip.standard("Survey").id, none))
+    expect bo.client.send(Server.edits.start_over(trip.site_id, ann.id, stale)) fails e
+      and e.code == "changed_elsewhere"
+
+    trip.set_minutes("Cores", 50)
+    expect names(ann, bo) == "Fluids, Cores, Survey"
+    bo.mark(["Survey"], optional: ["Mosaic"])
+    expect names(ann, bo) == "Survey, Cores, Mosaic"
+  })
+}
