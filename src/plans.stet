@@ -5,6 +5,7 @@ import ./access
 import ./account
 import ./agreement { Answer }
 import ./answers
+import ./changes
 import ./edits
 import ./pairs { Pair }
 import ./state { State }
@@ -19,6 +20,7 @@ pub data PlanView {
   left_out: List<Step>,
   my_answer: Answer,
   their_answer: Answer,
+  changes: List<Text>,  // Those since the viewer accepted it.
   why_not_free: Text?,
   accepted_instead: Text?,  // The name of someone else here, whose plan the viewer has accepted.
 }
@@ -36,6 +38,7 @@ export query with_partner(user: User, db: State, site_id: Text, partner_id: Text
     plan,
     my_answer: agreement.answer(db, pair),
     their_answer: agreement.answer(db, pair.reversed()),
+    changes: changes_since_accepted(db, pair, plan),
     why_not_free: answers.why_not_free(db, pair),
     accepted_instead: accepted_instead(db, pair),
   }
@@ -45,4 +48,9 @@ fn accepted_instead(db: State, own: Pair) -> Text? {
   chosen = try agreement.chosen_pair(db, own.site_id, own.first_id)
   if chosen == own or agreement.answer(db, chosen) != :accepted { return none }
   account.name_of(db, chosen.second_id)
+}
+
+fn changes_since_accepted(db: State, own: Pair, plan: Plan?) -> List<Text> {
+  acceptance = agreement.acceptance_of(db, own) else return []
+  changes.between(acceptance.plan, plan else return [])
 }

@@ -110,3 +110,22 @@ test "a pair whose essentials no longer fit is shown why, and has nothing to acc
     expect not tab.is_visible("Accept this plan")
   })
 }
+
+test "someone who has to accept again is told what has changed" {
+  play(() => {
+    trip = set_up()
+    (ann, bo) = ann_and_bo(trip)
+    agree(ann, bo)
+    trip.set_minutes("Cores", 50)
+    tab = open_plan(bo, ann)
+    expect tab.texts(css(".changes li"))
+      == ["Rocks was taken out.", "Cores now takes 50 min, and took 35 min."]
+
+    trip.set_minutes("Cores", 35)
+    tab.reload()
+    expect tab.texts(css(".changes li"))
+      == ["The tasks were edited, but the plan has come out the same."]
+    tab.click("Accept this plan")
+    expect tab.count(css(".changes")) == 0
+  })
+}

@@ -33,6 +33,7 @@ pub view AnswerCard(shown: PlanView, plan: Plan, is_agreed: Bool) {
       <AnswerLine name="You" answer={shown.my_answer}/>
       <AnswerLine name={@partner} answer={shown.their_answer}/>
     </ul>
+    if shown.my_answer == :outdated { <Changes lines={shown.changes}/> }
     if shown.why_not_free is some(reason) { <p class="alert warning">{reason}</p> }
     if shown.my_answer == :accepted {
       <button on.click={withdraw()}>"Withdraw"</button>
@@ -59,6 +60,18 @@ fn headline(mine: Answer, theirs: Answer, partner: Str) -> Text {
     (:outdated, _) | (_, :outdated) => "The plan has changed"
     else => "Does this plan work for you?"
   }
+}
+
+view Changes(lines: List<Text>) {
+  <div class="changes">
+    <h3>"Since you accepted"</h3>
+    <ul>
+      for i, line in lines key i { <li>{line}</li> }
+      if lines.is_empty() {
+        <li>"The tasks were edited, but the plan has come out the same."</li>
+      }
+    </ul>
+  </div>
 }
 
 view AnswerLine(name: Str, answer: Answer) {

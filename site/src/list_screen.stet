@@ -74,6 +74,11 @@ view ListForm(site: Site, list: MyList, popularity: Map<Text, Int>) {
           <textarea value={edit @draft.goal} placeholder="What are you hoping to learn?"></textarea>
         </label>
       </div>
+      if list.is_saved {
+        <small class="muted">
+          "If you change your tasks, your plans here are suggested afresh, and have to be accepted again."
+        </small>
+      }
       <footer>
         <button type="button" on.click={router.push("/sites/{site.id}")}>"Cancel"</button>
         <button class="primary">"Save and find partners"</button>

@@ -97,6 +97,9 @@ view SiteEditor(site: Site, on.close) {
       }
     >
       <SiteFields details={edit @draft}/>
+      <small class="muted">
+        "If you change the minutes, every pair here will have to accept their plan again."
+      </small>
       <FormButtons on.cancel={on.close()}/>
     </form>
   </dialog.AlertDialog>

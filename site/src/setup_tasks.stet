@@ -94,6 +94,7 @@ view TaskEditor(listed: StandardTask, on.close) {
       }
     >
       <TaskFields details={edit @draft}/>
+      <small class="muted">"Pairs whose plan has this task will have to accept it again."</small>
       <FormButtons on.cancel={on.close()}/>
     </form>
   </dialog.AlertDialog>
