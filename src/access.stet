@@ -2,9 +2,10 @@
 // test the user themselves. An export that's only for leaders takes `Staff` in place of `User`.
 import calls { Seen }
 import server/backend { Staff }
+import server/private_rows
 import ../share/plan { Plan }
 import ./pairs { Pair }
-import ./state { ListRow, SiteRow, State, TaskRow }
+import ./state { EntryRow, ListRow, SiteRow, State, TaskRow }
 
 // ## Sites and tasks
 // Everyone who is signed in may see every site and every standard task.
@@ -82,4 +83,19 @@ pub fn plan_as_seen(db: State, own: Pair, seen: Seen<Plan>) -> Plan {
     message: "The plan has changed since you saw it. Look it over again.",
   )
   current
+}
+
+// ## Conversations
+
+// A conversation's rows belong to its two scientists together.
+pub fn owner(own: Pair) -> Text {
+  (_, low_id, high_id) = own.key()
+  "{low_id} {high_id}"
+}
+
+// Gives the newest first.
+pub fn latest_entries(db: State, own: Pair, count: Size) -> List<EntryRow> {
+  reader = private_rows.read_as(owner(own))
+  stored = db.entries.all().under(own.key()).reversed().limit(count).values()
+  stored.map(row => copy (row.read(reader) else panic("it's under this pair's key")))
 }

@@ -1,3 +1,4 @@
+import calls { Seen }
 import server/access_test { Customer }
 import server/scenarios { anonymous }
 import server/two_worlds
@@ -6,6 +7,8 @@ import ./expedition { Diver, Expedition }
 import ./main { play }
 import ./people { invited }
 import ./sites
+import ./answers { ann_and_bo }
+import ./conversation
 import ./edits
 
 // This fails if a user can see or change what's another's, or use what's only for staff. It finds
@@ -25,6 +28,7 @@ test "each route keeps users apart" with scenarios {
     // their plan shows that person's name and list.
     :shared("/_calls/plans/with_partner"),
     :shared_input("/_calls/answers/*", "partner_id"),
+    :shared_input("/_calls/conversation/*", "partner_id"),
     :shared_input("/_calls/edits/*", "partner_id"),
   ])
 }
@@ -41,6 +45,25 @@ test "only staff can tell what a member's email address is" with scenarios {
       () => admin.post_call(Server.people.invite("Ann", "ann@example.com", :scientist)),
       () => admin.post_call(Server.people.invite("Ann", "amy@example.com", :scientist)),
     )
+  })
+}
+
+// The outsiders are another scientist at the same site and the admin, who has a list there too.
+test "nobody else can tell what a pair says or does before they've agreed" with scenarios {
+  set_time_limit(10m)
+  two_worlds.run(play, worlds => {
+    trip = expedition.set_up()
+    ((ann, bo), cy) = (ann_and_bo(trip), trip.diver("cy", essential: ["Survey"]))
+    Diver { client: copy trip.leader, id: "", site_id: trip.site_id }.mark(["Survey"])
+    rocks = trip.standard("Rocks").id
+    _ = worlds.secretly(owner: ann.client, outsiders: [copy cy.client, copy trip.leader], () => {
+      ann.client.send(Server.edits.remove_task(trip.site_id, bo.id, rocks))
+      ann.accept(bo)
+      ann.client.post_call(Server.conversation.send(trip.site_id, bo.id, "Not cy"))
+    })
+
+    cy.client.send(Server.edits.start_over(trip.site_id, ann.id, Seen.of(cy.plan(ann))))
+    cy.accept(ann)
   })
 }
 
@@ -72,6 +95,7 @@ fn set_up_users(name: Str) -> Customer {
   diver.mark(["Survey"], optional: ["Probe"], goal: "{name}'s goal")
   (probe, survey) = (trip.standard("Probe").id, trip.standard("Survey").id)
   user.send(Server.edits.move_task(trip.site_id, partner.id, probe, survey))
+  user.send(Server.conversation.send(trip.site_id, partner.id, "{name}'s message"))
   diver.accept(partner)
   partner.accept(diver)
   admin.send(Server.people.invite("spare", "spare-{name}@example.com", :scientist))

@@ -5,6 +5,7 @@ import ../share/plan { Plan }
 import ./access
 import ./account
 import ./agreement
+import ./conversation
 import ./pairs { Pair }
 import ./state { Acceptance, State }
 
@@ -19,18 +20,31 @@ export mutation accept(
   pair = access.pair(db, tx.user_id, site_id, partner_id)
   plan = access.plan_as_seen(db, pair, seen)
   if why_not_free(db, pair) is some(reason) { fail calls.invalid(reason) }
+  if agreement.answer(db, pair) == :accepted { return }
+  withdraw_any(edit db, edit tx, site_id)
 
   // A suggestion could shift with a task that isn't even in it, so an accepted one is pinned down.
   if pairs.picks_of(db, pair) != plan.task_ids() { pairs.pick(edit db, pair, plan.task_ids()) }
   revision = pairs.revision_of(db, pair, plan)
   db.acceptances.put((site_id, tx.user_id), Acceptance { partner_id, plan, revision })
+  conversation.record(edit db, edit tx, pair, :accepted)
 }
 
 // The partner is named, so that an old screen can't take back a later acceptance of another plan.
 export mutation withdraw(edit db: State, edit tx: Tx, site_id: Text, partner_id: Text) {
-  if db.acceptances.get((site_id, tx.user_id))?.partner_id == partner_id {
-    db.acceptances.remove((site_id, tx.user_id))
+  if agreement.chosen_pair(db, site_id, tx.user_id)?.second_id == partner_id {
+    withdraw_any(edit db, edit tx, site_id)
   }
+}
+
+// Drops the caller's acceptance at a site. If it still counted, their partner is told.
+pub fn withdraw_any(edit db: State, edit tx: Tx, site_id: Str) {
+  chosen = agreement.chosen_pair(db, site_id, tx.user_id) else return
+  if agreement.answer(db, chosen) == :accepted {
+    conversation.record(edit db, edit tx, chosen, :withdrew)
+  }
+
+  db.acceptances.remove((site_id, tx.user_id))
 }
 
 // Says why the first can't accept, if either has agreed to dive here with someone else.

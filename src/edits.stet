@@ -6,6 +6,7 @@ import ../share/plan { Plan, Step, moved }
 import ../share/wording { duration }
 import ./access
 import ./account
+import ./conversation
 import ./pairs { Pair }
 import ./state { State }
 import ./suggestion
@@ -30,6 +31,7 @@ export mutation add_task(
   }
 
   pairs.pick(edit db, pair, plan.task_ids() + [task_id])
+  conversation.record(edit db, edit tx, pair, :added(step.name))
 }
 
 export mutation remove_task(
@@ -44,6 +46,7 @@ export mutation remove_task(
   step = plan.steps.first_where(it => it.task_id == task_id) else return
   check_is_optional(step, account.name_of(db, partner_id))
   pairs.pick(edit db, pair, plan.task_ids().filter(id => id != task_id))
+  conversation.record(edit db, edit tx, pair, :removed(step.name))
 }
 
 fn check_is_optional(step: Step, partner_name: Str) {
@@ -70,7 +73,9 @@ export mutation move_task(
   pair = access.pair(db, tx.user_id, site_id, partner_id)
   plan = access.plan(db, pair)
   task_ids = moved(plan.steps, task_id, before).map(step => step.task_id)
-  if task_ids != plan.task_ids() { pairs.pick(edit db, pair, task_ids) }
+  if task_ids == plan.task_ids() { return }
+  pairs.pick(edit db, pair, task_ids)
+  conversation.record(edit db, edit tx, pair, :reordered)
 }
 
 // This discards both people's edits, so it's refused if there are any that the caller hasn't seen.
@@ -84,7 +89,9 @@ export mutation start_over(
   pair = access.pair(db, tx.user_id, site_id, partner_id)
   plan = access.plan_as_seen(db, pair, seen)
   task_ids = suggested(db, pair, plan)
-  if task_ids != plan.task_ids() { pairs.pick(edit db, pair, task_ids) }
+  if task_ids == plan.task_ids() { return }
+  pairs.pick(edit db, pair, task_ids)
+  conversation.record(edit db, edit tx, pair, :started_over)
 }
 
 pub fn suggested(db: State, pair: Pair, plan: Plan) -> List<Text> {

@@ -5,6 +5,7 @@ import ../share/catalog { Description }
 import ../share/plan { Need }
 import ../share/wording { duration }
 import ./access
+import ./answers
 import ./standard_tasks { StandardTask }
 import ./state { ListRow, State }
 
@@ -50,8 +51,8 @@ export mutation save(edit db: State, edit tx: Tx, site_id: Text, change: Edit<Wi
 export mutation leave(edit db: State, edit tx: Tx, site_id: Text, seen: Seen<Wishes>) {
   saved = access.own_list(db, tx.user_id, site_id) else return
   seen.check_unchanged(wishes_of(db, saved))
+  answers.withdraw_any(edit db, edit tx, site_id)
   db.lists.remove((site_id, tx.user_id))
-  db.acceptances.remove((site_id, tx.user_id))
 }
 
 fn wishes_of(db: State, list: ListRow?) -> Wishes {

@@ -5,6 +5,7 @@ import ../share/plan { Plan, essential_minutes }
 import ./access
 import ./account
 import ./agreement { Answer }
+import ./conversation
 import ./pairs { Pair }
 import ./state { State }
 
@@ -16,6 +17,7 @@ pub data Partner {
   plan: Plan,
   my_answer: Answer,
   their_answer: Answer,
+  unanswered: Text?,
 }
 
 // Why someone who has chosen the site isn't suggested.
@@ -56,6 +58,7 @@ fn partner_in(db: State, pair: Pair, plan: Plan) -> Partner {
     plan,
     my_answer: agreement.answer(db, pair),
     their_answer: agreement.answer(db, pair.reversed()),
+    unanswered: conversation.unanswered(db, pair),
   }
 }
 

@@ -4,6 +4,7 @@ import server/http
 import ./account
 import ./account_mail
 import ./answers
+import ./conversation
 import ./edits
 import ./examples
 import ./lists
@@ -26,6 +27,7 @@ pub fn config() -> http.Config {
 pub fn add(edit router: backend.Router) {
   account.add_routes(edit router)
   answers.add_routes(edit router)
+  conversation.add_routes(edit router)
   edits.add_routes(edit router)
   examples.add_routes(edit router)
   lists.add_routes(edit router)

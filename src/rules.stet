@@ -9,7 +9,7 @@ pub State is saved_state.Stored {
 
   fn rules(before: State, after: State, edit tx: saved_state.Tx) {
     // A new table won't compile until it's listed here.
-    State { last_revision: _, names, sites, tasks, lists, picks, acceptances } = after
+    State { last_revision: _, names, sites, tasks, lists, picks, acceptances, entries } = after
     is_leader = tx.role >= Role.leader.rank()
 
     only_own_name = names.all_changes(before.names, (member_id, _, _) => member_id == tx.user_id)
@@ -55,6 +55,16 @@ pub State is saved_state.Stored {
     })
 
     tx.guard_rule("what's accepted is a pair's plan as it stands", accepts_current_plan)
+
+    only_own_entries = entries.all_changes(before.entries, (key, old_row, row) => {
+      if row is none { return not sites.has(key.0) }
+      old_row is none and (tx.user_id == key.1 or tx.user_id == key.2)
+    })
+
+    tx.guard_rule(
+      "only a pair adds to their conversation, and nobody rewrites it",
+      only_own_entries,
+    )
 
     tx.guard_rule(
       "a change to what a plan is made from gets a new revision",

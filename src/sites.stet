@@ -53,6 +53,7 @@ export mutation remove(_: Staff, edit db: State, seen: Seen<Site>) {
   seen.check_unchanged(Site { id, details: access.site(db, id).details })
   db.sites.remove(id)
   _ = db.lists.remove_range(:under(id))
+  _ = db.entries.remove_range(:under(id))
   _ = db.picks.remove_range(:under(id))
   _ = db.acceptances.remove_range(:under(id))
 }

@@ -4,6 +4,7 @@ part rules
 
 import unicode
 import server/members
+import server/private_rows { Private }
 import server/saved_state
 import server/store
 import ../share/catalog { Description, SiteDetails, TaskDetails }
@@ -55,6 +56,21 @@ pub data PicksRow { task_ids: List<Text>, revision: Revision }
 // A plan as it was when someone accepted it. They're first in its steps.
 pub data Acceptance { partner_id: Text, plan: Plan, revision: Revision }
 
+pub type Message = Text
+  where not it.is_blank() and it.char_count() <= 1_000, "Write a message of up to 1,000 characters."
+
+pub type Event =
+  | said(Message)
+  | added(task_name: Text)
+  | removed(task_name: Text)
+  | reordered
+  | started_over
+  | accepted
+  | withdrew
+
+// One line of a pair's conversation.
+pub data EntryRow { author_id: Text, at: Moment, event: Event }
+
 pub type State {
   pub readonly last_revision: Revision = 0,
 
@@ -67,6 +83,9 @@ pub type State {
 
   // By site and scientist, so there's no way to save two for one person at a site.
   pub acceptances: store.Table<(Text, Text), Acceptance> = store.Table(),
+
+  // By Pair.key, and then an id that sorts by time.
+  pub entries: store.Table<(Text, Text, Text, Text), Private<EntryRow>> = store.Table(),
 }
 
 pub State is store.Tables

@@ -29,6 +29,7 @@ fn sample_state() -> State {
   put_list(edit db, "ann", "cores", :essential)
   put_list(edit db, "bo", "rocks", :optional)
   put_acceptance(edit db, pair("bo", "ann"))
+  db.entries.insert(("vent", "ann", "bo", "1"), entry("Hello"))
   db
 }
 
@@ -136,4 +137,22 @@ test "what's accepted is a pair's plan as it stands" {
   })
 
   expect without_rocks.contains("as it stands")
+}
+
+test "only a pair adds to their conversation, and nobody rewrites it" {
+  (greeting, forged) = (entry("Hello"), entry("Take my seat"))
+  expect broken_rule("ann", db => db.entries.put(("vent", "ann", "bo", "2"), greeting)) == ""
+  expect broken_rule(
+    "cy",
+    each(0, leader),
+    db => db.entries.put(("vent", "ann", "bo", "2"), forged),
+  ).contains("conversation")
+  expect broken_rule("ann", db => db.entries.put(("vent", "ann", "bo", "1"), forged))
+    .contains("conversation")
+  expect broken_rule("ann", db => db.entries.remove(("vent", "ann", "bo", "1")))
+    .contains("conversation")
+}
+
+fn entry(message: Message) -> Private<EntryRow> {
+  Private("ann bo", EntryRow { author_id: "ann", at: Moment.epoch(), event: :said(message) })
 }

@@ -6,3 +6,5 @@
 .saving { color: var(--muted-foreground); font-size: .8rem; line-height: 1.2; text-align: end }
 .saving strong { display: block; color: var(--lane); font-size: 1.5rem; white-space: nowrap }
 .saving.is-nothing strong { color: inherit }
+.last-word { display: flex; align-items: center; gap: .5rem; padding: .4rem .7rem; border-radius: var(--radius); background: var(--muted) }
+.last-word span { overflow: hidden; text-overflow: ellipsis; white-space: nowrap }

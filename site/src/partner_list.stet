@@ -1,5 +1,6 @@
 // The scientists at a site, with the best partner first.
 import avatar { Avatar }
+import icons { Icon }
 import ../../share/wording { duration, first_name }
 import ../../src/partners { Matches, Other, Partner }
 import ./answer_card { AnswerBadge }
@@ -42,6 +43,9 @@ view PartnerCard(site_id: Str, partner: Partner) {
       </p>
     </div>
     <Timeline plan={@plan} first_name="You" second_name={first_name(partner.name)}/>
+    if partner.unanswered is some(message) {
+      <p class="last-word"><Icon name={icons.message_circle}/><span>{message}</span></p>
+    }
     <div class="row">
       <p class="muted summary">
         "{@shared.with_noun("shared task", "shared tasks")} · {duration(@plan.minutes())} planned · {duration(@plan.spare_minutes())} spare"

@@ -1,9 +1,11 @@
 // A pair's plan, for one of them to look over and accept.
 import ../../share/plan { Plan, essential_minutes }
 import ../../share/wording { duration, first_name }
+import ../../src/conversation
 import ../../src/plans { PlanView }
 import ../../src/sites { Site }
 import ./answer_card { AnswerCard }
+import ./conversation_card { ConversationCard }
 import ./layout { BackLink, Shell }
 import ./step_lists { StepLists }
 import ./timeline { Legend, Timeline }
@@ -11,6 +13,7 @@ import ./timeline { Legend, Timeline }
 view PlanScreen(site_id: Text, partner_id: Text) at "/sites/{site_id}/with/{partner_id}" in Shell {
   live site = await Server.sites.one(site_id)
   live shown = await Server.plans.with_partner(site_id, partner_id)
+  live entries = await Server.conversation.with_partner(site_id, partner_id)
   live is_agreed = @shown.my_answer == :accepted and @shown.their_answer == :accepted
 
   <title>"{@site.details.name} with {@shown.partner_name}"</title>
@@ -39,6 +42,7 @@ view PlanScreen(site_id: Text, partner_id: Text) at "/sites/{site_id}/with/{part
       if @shown.plan is some(plan) {
         <AnswerCard shown={@shown} plan={plan} is_agreed={@is_agreed}/>
       }
+      <ConversationCard shown={@shown} entries={@entries}/>
     </aside>
   </div>
 }

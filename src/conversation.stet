@@ -1,0 +1,46 @@
+// What two scientists have said and done about their plan. Only they can read it.
+import server/backend { Tx, User }
+import server/private_rows { Private }
+import ./access
+import ./pairs { Pair }
+import ./state { EntryRow, State }
+
+pub type Event = state.Event
+pub type Message = state.Message
+
+pub data Entry { is_mine: Bool, at: Moment, event: Event }
+
+const most_shown = 200
+
+// Gives the latest entries, oldest first.
+export query with_partner(user: User, db: State, site_id: Text, partner_id: Text) -> List<Entry> {
+  pair = access.pair(db, user.id, site_id, partner_id)
+  access.latest_entries(db, pair, most_shown)
+    .reversed()
+    .map(row => Entry { is_mine: row.author_id == user.id, at: row.at, event: row.event })
+}
+
+export mutation send(
+  edit db: State,
+  edit tx: Tx,
+  site_id: Text,
+  partner_id: Text,
+  message: Message,
+) {
+  pair = access.pair(db, tx.user_id, site_id, partner_id)
+  record(edit db, edit tx, pair, :said(message))
+}
+
+// Adds something that the first of the pair has said or done.
+pub fn record(edit db: State, edit tx: Tx, pair: Pair, event: Event) {
+  (site_id, low_id, high_id) = pair.key()
+  row = EntryRow { author_id: pair.first_id, at: tx.now, event }
+  db.entries.insert((site_id, low_id, high_id, tx.new_id()), Private(access.owner(pair), row))
+}
+
+// The partner's message, if nothing has been said or done since.
+pub fn unanswered(db: State, pair: Pair) -> Text? {
+  latest = access.latest_entries(db, pair, 1)
+  row = try latest.first()
+  if row.author_id == pair.second_id and row.event is :said(message) { message } else { none }
+}

@@ -1,0 +1,58 @@
+import test_tabs { css }
+import server/scenarios { becomes_true, wait }
+import ./answers { ann_and_bo }
+import ./expedition { set_up }
+import ./main { play }
+import ./plans { open_plan }
+
+with scenarios, test_tabs
+
+test "a pair sees what each has said and done, in order" {
+  play(() => {
+    (ann, bo) = ann_and_bo(set_up())
+    (anns, bos) = (open_plan(ann, bo), open_plan(bo, ann))
+    anns.click("Remove Rocks")
+    anns.type("Message", "Can the rocks wait?")
+    anns.click("Send")
+    expect anns.value("Message") == ""
+    expect becomes_true(20s, () => bos.is_visible("Can the rocks wait?"))
+    bo.accept(ann)
+    bo.accept(ann)
+    bo.withdraw(ann)
+
+    bos.reload()
+    expect bos.texts(css(".conversation li p"))
+      == ["ann removed Rocks.", "Can the rocks wait?", "You accepted the plan.", "You withdrew."]
+  })
+}
+
+test "a message shows on the partner's card until it's answered, and doesn't undo an acceptance" {
+  play(() => {
+    (ann, bo) = ann_and_bo(set_up())
+    bo.accept(ann)
+    ann.client.send(Server.conversation.send(ann.site_id, bo.id, "Port window?"))
+    expect bo.answers(ann).0 == :accepted
+    expect ann.client.open_tab("/sites/{ann.site_id}").count(css(".last-word")) == 0
+
+    tab = bo.client.open_tab("/sites/{bo.site_id}")
+    expect tab.texts(css(".last-word")) == ["Port window?"]
+    bo.client.send(Server.conversation.send(bo.site_id, ann.id, "Yours."))
+    expect becomes_true(20s, () => tab.count(css(".last-word")) == 0)
+  })
+}
+
+test "a message whose reply is lost is sent once, and a blank one is refused" {
+  play(() => {
+    (ann, bo) = ann_and_bo(set_up())
+    tab = open_plan(ann, bo)
+    tab.type("Message", " ")
+    tab.click("Send")
+    expect tab.is_visible("Write a message of up to 1,000 characters.")
+
+    tab.type("Message", "Hello")
+    tab.set_network(:lost_reply(1))
+    tab.click("Send")
+    wait(45s)
+    expect tab.texts(css(".conversation li p")) == ["Hello"]
+  })
+}
