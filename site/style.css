@@ -31,3 +31,7 @@ fieldset[name=code] { display: contents }
 .lane-first { --lane: light-dark(#1668b0, #74b9f5) }
 .lane-second { --lane: light-dark(#b0520c, #f5ad62) }
 :root { --on-lane: light-dark(#fff, #06202e) }
+
+@media print {
+  .screen-only, .back-link { display: none }
+}

@@ -4,6 +4,7 @@ import calls { Seen }
 import server/backend { Staff }
 import server/private_rows
 import ../share/plan { Plan }
+import ./agreement
 import ./pairs { Pair }
 import ./state { EntryRow, ListRow, SiteRow, State, TaskRow }
 
@@ -26,9 +27,13 @@ pub fn own_list(db: State, user_id: Str, site_id: Str) -> ListRow? {
   db.lists.get((site_id, user_id))
 }
 
-// The ids of the other scientists who have chosen a site, which anyone may know.
+// The ids of the scientists who have chosen a site, which anyone may know.
+pub fn scientists_at(db: State, site_id: Str) -> List<Text> {
+  db.lists.all().under(site_id).keys().map(key => key.1)
+}
+
 pub fn others_at(db: State, user_id: Str, site_id: Str) -> List<Text> {
-  db.lists.all().under(site_id).keys().map(key => key.1).filter(id => id != user_id)
+  scientists_at(db, site_id).filter(id => id != user_id)
 }
 
 // Anyone may know how popular a task is at a site.
@@ -49,7 +54,8 @@ pub fn who_wants(db: State, _staff: Staff, task_id: Str) -> List<Text> {
 }
 
 // ## Pairs
-// A plan is only asked for as its first scientist, so nobody can reach another pair's.
+// Until it's agreed, a plan is only given to its first scientist, so nobody can reach another
+// pair's.
 
 pub fn pair(db: State, user_id: Str, site_id: Str, partner_id: Str) -> Pair {
   claim if succeeds { result.first_id == user_id and result.second_id != user_id }
@@ -83,6 +89,11 @@ pub fn plan_as_seen(db: State, own: Pair, seen: Seen<Plan>) -> Plan {
     message: "The plan has changed since you saw it. Look it over again.",
   )
   current
+}
+
+// Anyone may see a plan once it's agreed.
+pub fn agreed_plan(db: State, any_pair: Pair) -> Plan? {
+  if agreement.is_agreed(db, any_pair) { pairs.plan_of(db, any_pair) } else { none }
 }
 
 // ## Conversations

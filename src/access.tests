@@ -7,8 +7,9 @@ import ./expedition { Diver, Expedition }
 import ./main { play }
 import ./people { invited }
 import ./sites
-import ./answers { ann_and_bo }
+import ./answers { agree, ann_and_bo }
 import ./conversation
+import ./dives
 import ./edits
 
 // This fails if a user can see or change what's another's, or use what's only for staff. It finds
@@ -17,6 +18,7 @@ test "each route keeps users apart" with scenarios {
   set_time_limit(5m)
   access_test.run(play_with_expedition, set_up_users, [
     :shared("/_calls/account/join"),
+    :shared("/_calls/dives/*"),
     :shared("/_calls/lists/popularity"),
     :shared("/_calls/partners/at_site"),
     :shared("/_calls/reset/*"),
@@ -96,8 +98,8 @@ fn set_up_users(name: Str) -> Customer {
   (probe, survey) = (trip.standard("Probe").id, trip.standard("Survey").id)
   user.send(Server.edits.move_task(trip.site_id, partner.id, probe, survey))
   user.send(Server.conversation.send(trip.site_id, partner.id, "{name}'s message"))
-  diver.accept(partner)
-  partner.accept(diver)
+  agree(diver, partner)
+  _ = user.send(Server.dives.sheet(trip.site_id, diver.id, partner.id))
   admin.send(Server.people.invite("spare", "spare-{name}@example.com", :scientist))
   spare_id = people.id_of(admin, "spare-{name}")
   admin.send(Server.people.set_role(spare_id, :leader))

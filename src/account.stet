@@ -1,5 +1,6 @@
 // Joining, signing in, and a user's own account.
 import calls
+import unicode
 import server/backend { Password, Session, Tx, User }
 import ../share/joining { anyone_may_join }
 import ./account_mail
@@ -9,6 +10,10 @@ import ./state { database, State }
 pub type UserName = state.UserName
 
 pub fn name_of(db: State, user_id: Str) -> Text { db.names.get(user_id) else "" }
+
+pub fn by_name(db: State, user_ids: [Text]) -> List<Text> {
+  user_ids.sorted_by(id => unicode.name_key(name_of(db, id)))
+}
 
 export query my_name(user: User, db: State) -> Text { name_of(db, user.id) }
 

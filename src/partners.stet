@@ -1,5 +1,4 @@
 // Who a scientist could dive with at a site.
-import unicode
 import server/backend { User }
 import ../share/plan { Plan, essential_minutes }
 import ./access
@@ -30,7 +29,7 @@ export query at_site(user: User, db: State, site_id: Text) -> Matches {
   bottom_minutes = access.site(db, site_id).details.bottom_minutes
   has_list = access.own_list(db, user.id, site_id) is not none
   var partners = List<Partner>(), others = List<Other>()
-  for id in by_name(db, access.others_at(db, user.id, site_id)) {
+  for id in account.by_name(db, access.others_at(db, user.id, site_id)) {
     name = account.name_of(db, id)
     if agreement.agreed_partner(db, site_id, id) is some(taken_by) and taken_by != user.id {
       others.push(Other { id, name, obstacle: :diving_with(account.name_of(db, taken_by)) })
@@ -60,10 +59,6 @@ fn partner_in(db: State, pair: Pair, plan: Plan) -> Partner {
     their_answer: agreement.answer(db, pair.reversed()),
     unanswered: conversation.unanswered(db, pair),
   }
-}
-
-fn by_name(db: State, ids: [Text]) -> List<Text> {
-  ids.sorted_by(id => unicode.name_key(account.name_of(db, id)))
 }
 
 // Those who save the same stay in the order that they were given.

@@ -5,6 +5,7 @@ import ./account
 import ./account_mail
 import ./answers
 import ./conversation
+import ./dives
 import ./edits
 import ./examples
 import ./lists
@@ -28,6 +29,7 @@ pub fn add(edit router: backend.Router) {
   account.add_routes(edit router)
   answers.add_routes(edit router)
   conversation.add_routes(edit router)
+  dives.add_routes(edit router)
   edits.add_routes(edit router)
   examples.add_routes(edit router)
   lists.add_routes(edit router)

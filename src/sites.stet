@@ -12,10 +12,12 @@ pub data Site { key id: Text, details: SiteDetails }
 pub Site is fields.Fields
 
 // Gives the shallowest first.
-export query list(_user: User, db: State) -> List<Site> {
+pub fn all(db: State) -> List<Site> {
   sites = db.sites.all().map(row => Site { id: row.key(), details: row.value().details })
   sites.sorted_by(site => site.details.depth)
 }
+
+export query list(_user: User, db: State) -> List<Site> { all(db) }
 
 export query one(_user: User, db: State, id: Text) -> Site {
   Site { id, details: access.site(db, id).details }

@@ -42,6 +42,9 @@ pub view Shell(children: view()) in Layout {
         <NavLink href="/" is_current={@section == "sites"}>
           <Icon name={icons.map_pin}/>"Sites"
         </NavLink>
+        <NavLink href="/dives" is_current={@section == "dives"}>
+          <Icon name={icons.anchor}/>"Dives"
+        </NavLink>
         if @is_leader {
           <NavLink href="/setup" is_current={@section == "setup"}>
             <Icon name={icons.clipboard_list}/>"Setup"

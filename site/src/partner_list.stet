@@ -9,7 +9,9 @@ import ./timeline { Legend, Timeline }
 pub view PartnerList(site_id: Str, matches: Matches) {
   <div class="row">
     <h2>"Who to dive with"</h2>
-    if not matches.ranked.is_empty() { <div class="end"><Legend/></div> }
+    if not matches.ranked.is_empty() {
+      <div class="end"><Legend first_name="You" second_name="Partner"/></div>
+    }
   </div>
   if matches.ranked.is_empty() {
     <p class="empty">

@@ -47,7 +47,7 @@ view PlanScreen(site_id: Text, partner_id: Text) at "/sites/{site_id}/with/{part
   </div>
 }
 
-view Overview(plan: Plan, first_name: Str, second_name: Str) {
+pub view Overview(plan: Plan, first_name: Str, second_name: Str) {
   <div class="card stack overview">
     <dl class="stats">
       <div><dt>"Saved by sharing"</dt><dd class="lane-both">"{plan.saved_minutes()} min"</dd></div>
@@ -56,7 +56,7 @@ view Overview(plan: Plan, first_name: Str, second_name: Str) {
       <div><dt>"On the bottom"</dt><dd>{duration(plan.bottom_minutes)}</dd></div>
     </dl>
     <Timeline plan={plan} first_name={first_name} second_name={second_name}/>
-    <Legend/>
+    <Legend first_name={first_name} second_name={second_name}/>
   </div>
 }
 

@@ -44,11 +44,11 @@ pub view Timeline(plan: Plan, first_name: Str, second_name: Str) {
   </div>
 }
 
-pub view Legend() {
+pub view Legend(first_name: Str, second_name: Str) {
   <p class="legend">
     <span><i class="lane-both"></i>"Shared"</span>
-    <span><i class="lane-first"></i>"Yours"</span>
-    <span><i class="lane-second"></i>"Theirs"</span>
+    <span><i class="lane-first"></i>{first_name}</span>
+    <span><i class="lane-second"></i>{second_name}</span>
     <span><i class="lane-both is-optional"></i>"Paler tasks are optional"</span>
   </p>
 }

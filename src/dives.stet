@@ -1,0 +1,47 @@
+// The agreed dives, which the whole team can see.
+import calls
+import server/backend { User }
+import ../share/plan { Plan }
+import ./access
+import ./account
+import ./agreement
+import ./pairs { Pair }
+import ./sites { Site }
+import ./state { State }
+
+pub data Scientist { id: Text, name: Text }
+pub data Dive { first: Scientist, second: Scientist, plan: Plan }
+
+// `unpaired` has the names of those who have chosen the site and have no agreed dive there.
+pub data SiteDives { site: Site, dives: List<Dive>, unpaired: List<Text> }
+
+// Leaves out the sites that nobody has chosen.
+export query board(_user: User, db: State) -> List<SiteDives> {
+  sites.all(db).map(site => at_site(db, site)).filter(it => it.dives.size + it.unpaired.size > 0)
+}
+
+// One dive, by its site and its two scientists.
+export query sheet(_user: User, db: State, site_id: Text, first_id: Text, second_id: Text) -> Dive {
+  dive_of(db, Pair { site_id, first_id, second_id })
+    else fail calls.not_found("That dive isn't agreed at the moment.")
+}
+
+fn at_site(db: State, site: Site) -> SiteDives {
+  var dives = List<Dive>(), unpaired = List<Text>()
+  for id in account.by_name(db, access.scientists_at(db, site.id)) {
+    if agreement.chosen_pair(db, site.id, id) is some(pair) and dive_of(db, pair) is some(dive) {
+      if not dives.any(listed => listed.second.id == id) { dives.push(dive) }
+    } else {
+      unpaired.push(account.name_of(db, id))
+    }
+  }
+
+  SiteDives { site, dives, unpaired }
+}
+
+fn dive_of(db: State, pair: Pair) -> Dive? {
+  plan = try access.agreed_plan(db, pair)
+  Dive { first: scientist(db, pair.first_id), second: scientist(db, pair.second_id), plan }
+}
+
+fn scientist(db: State, id: Str) -> Scientist { Scientist { id, name: account.name_of(db, id) } }

@@ -1,0 +1,49 @@
+import test_tabs { css }
+import server/scenarios { becomes_true }
+import ./answers { agree, ann_and_bo }
+import ./expedition { set_up }
+import ./main { play }
+
+with scenarios, test_tabs
+
+test "the board lists each agreed dive once, and who is still looking" {
+  play(() => {
+    trip = set_up()
+    tab = trip.leader.open_tab("/dives")
+    expect tab.is_visible("Nobody has chosen a site yet.")
+
+    (ann, bo) = ann_and_bo(trip)
+    (cy, di) = (trip.diver("cy", essential: ["Cores"]), trip.diver("di", optional: ["Cores"]))
+    (flo, ed) = (trip.diver("flo", essential: ["Probe"]), trip.diver("ed", essential: ["Probe"]))
+    agree(bo, ann)
+    agree(cy, di)
+    ed.accept(flo)
+    tab.reload()
+    expect tab.texts(css(".stats dd")) == ["2", "95 min", "2"]
+    expect tab.texts(css(".dive h3")) == ["ann and bo", "cy and di"]
+    expect tab.texts(css(".dive small"))
+      == ["2 h 50 min planned · 60 min saved", "35 min planned · 35 min saved"]
+    expect tab.texts(css(".unpaired")) == ["Still looking for a partner: ed, flo"]
+
+    trip.set_minutes("Survey", 55)
+    expect becomes_true(20s, () => tab.texts(css(".dive h3")) == ["cy and di"])
+    expect tab.texts(css(".stats dd")) == ["1", "35 min", "4"]
+  })
+}
+
+test "a dive's sheet has its tasks in order, and only while it's agreed" {
+  play(() => {
+    trip = set_up()
+    (ann, bo) = ann_and_bo(trip)
+    agree(ann, bo)
+    tab = trip.leader.open_tab("/dives")
+    tab.click("Dive sheet for ann and bo")
+    expect tab.texts(css(".planned strong")) == ["Survey", "Fluids", "Cores", "Rocks"]
+    expect tab.texts(css(".planned time")) == ["0:00", "1:00", "1:45", "2:20"]
+    expect tab.texts(css(".planned .want")).join(", ")
+      == "ann: essential, bo: essential, bo: essential, ann: essential, bo: optional"
+
+    bo.withdraw(ann)
+    expect becomes_true(20s, () => tab.is_visible("That dive isn't agreed at the moment."))
+  })
+}
