@@ -1,5 +1,5 @@
 // Joining, signing in, and a user's own account.
-import calls
+import calls { Edit }
 import unicode
 import server/backend { Password, Session, Tx, User }
 import ../share/joining { anyone_may_join }
@@ -15,10 +15,16 @@ pub fn by_name(db: State, user_ids: [Text]) -> List<Text> {
   user_ids.sorted_by(id => unicode.name_key(name_of(db, id)))
 }
 
-export query my_name(user: User, db: State) -> Text { name_of(db, user.id) }
+export query my_name(user: User, db: State) -> UserName { own_name(db, user.id) }
 
-export mutation rename(edit db: State, edit tx: Tx, name: UserName) {
+fn own_name(db: State, user_id: Str) -> UserName {
+  db.names.get(user_id) else panic("every account has a name")
+}
+
+export mutation rename(edit db: State, edit tx: Tx, change: Edit<UserName>) -> UserName {
+  name = change.over(own_name(db, tx.user_id))
   db.names.put(tx.user_id, name)
+  name
 }
 
 export query is_leader(user: User) -> Bool { user.role >= Role.leader.rank() }

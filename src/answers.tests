@@ -72,7 +72,8 @@ test "a change that isn't to their tasks leaves a dive agreed" {
     trip.set_minutes("Mosaic", 5)  // It would now fit, but it isn't what they agreed to.
     trip.set_minutes("Rocks", 30)
     bo.mark(["Survey", "Fluids"], optional: ["Rocks"], goal: "Iron")
-    trip.diver("cy", essential: ["Survey"]).client.send(Server.account.rename("Cyril"))
+    _ = trip.diver("cy", essential: ["Survey"])
+    _ = bo.client.send(Server.account.rename(Edit.of("bo", "Bodil")))
     was = trip.leader.send(Server.sites.one(trip.site_id)).details
     _ = trip.leader.send(Server.sites.update(trip.site_id, Edit.of(was, SiteDetails {
       ..was,

@@ -143,8 +143,9 @@ pub fn team_at_sea() -> List<Diver> {
   ]
 
   team.map(((name, essential, optional, goal)) => {
-    diver = trip.diver(first_name(name).lower_ascii())
-    diver.client.send(Server.account.rename(name))
+    short_name = first_name(name).lower_ascii()
+    diver = trip.diver(short_name)
+    _ = diver.client.send(Server.account.rename(Edit.of(short_name, name)))
     diver.mark(essential, optional: optional, goal: goal)
     diver
   })

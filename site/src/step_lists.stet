@@ -1,5 +1,5 @@
 // The tasks that are in a plan and those that aren't, with the controls that change them.
-import calls { Seen }
+import calls
 import icons { Icon }
 import extra/sortable { Sortable }
 import ../../share/plan { Need, Plan, Step, minutes_of, moved }
@@ -12,6 +12,7 @@ import ./timeline { Lane }
 // An agreed plan has no controls until they're asked for, so that a slip can't undo the agreement.
 pub view StepLists(shown: PlanView, plan: Plan, is_agreed: Bool) {
   var is_unlocked = false
+  live decision = calls.deciding_on(plan)
   live may_edit = @is_unlocked or not is_agreed
 
   <div class="row">
@@ -21,7 +22,7 @@ pub view StepLists(shown: PlanView, plan: Plan, is_agreed: Bool) {
     } else if not shown.is_as_suggested {
       <button
         class="small end"
-        on.click={await Server.edits.start_over(shown.site_id, shown.partner_id, Seen.of(plan))}
+        on.click={await Server.edits.start_over(shown.site_id, shown.partner_id, @decision.seen)}
       >
         "Back to the suggestion"
       </button>
