@@ -72,6 +72,19 @@ pub fn pair(db: State, user_id: Str, site_id: Str, partner_id: Str) -> Pair {
   Pair { site_id, first_id: user_id, second_id: partner_id }
 }
 
+// Their pair with each other scientist at a site, and with one whose plan they accepted and who has
+// since left.
+pub fn own_pairs(db: State, user_id: Str, site_id: Str) -> List<Pair> {
+  if not db.lists.has((site_id, user_id)) { return [] }
+  var found =
+    others_at(db, user_id, site_id).map(id => Pair { site_id, first_id: user_id, second_id: id })
+  if agreement.chosen_pair(db, site_id, user_id) is some(chosen) and not found.has(chosen) {
+    found.push(chosen)
+  }
+
+  found
+}
+
 pub fn partners_goal(db: State, own: Pair) -> Text {
   db.lists.get((own.site_id, own.second_id))?.goal else ""
 }

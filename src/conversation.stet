@@ -38,9 +38,13 @@ pub fn record(edit db: State, edit tx: Tx, pair: Pair, event: Event) {
   db.entries.insert((site_id, low_id, high_id, tx.new_id()), Private(access.owner(pair), row))
 }
 
-// The partner's message, if nothing has been said or done since.
-pub fn unanswered(db: State, pair: Pair) -> Text? {
+// What the partner last said or did, unless the first of the pair has been active since.
+pub fn partners_last_event(db: State, pair: Pair) -> Event? {
   latest = access.latest_entries(db, pair, 1)
   row = try latest.first()
-  if row.author_id == pair.second_id and row.event is :said(message) { message } else { none }
+  if row.author_id == pair.second_id { row.event } else { none }
+}
+
+pub fn unanswered(db: State, pair: Pair) -> Text? {
+  if partners_last_event(db, pair) is some(:said(message)) { message } else { none }
 }

@@ -9,6 +9,7 @@ import ./dives
 import ./edits
 import ./examples
 import ./lists
+import ./notices
 import ./partners
 import ./people
 import ./plans
@@ -33,6 +34,7 @@ pub fn add(edit router: backend.Router) {
   edits.add_routes(edit router)
   examples.add_routes(edit router)
   lists.add_routes(edit router)
+  notices.add_routes(edit router)
   partners.add_routes(edit router)
   people.add_routes(edit router)
   plans.add_routes(edit router)

@@ -2,15 +2,18 @@
 import ../../share/plan { Need }
 import ../../share/wording { duration }
 import ../../src/lists { MyList }
+import ../../src/notices
 import ../../src/partners
 import ../../src/sites
 import ./layout { BackLink, Shell }
+import ./notice_list { NoticeList }
 import ./partner_list { OthersHere, PartnerList }
 import ./sites_screen { SiteFacts }
 
 view SiteScreen(site_id: Text) at "/sites/{site_id}" in Shell {
   live site = await Server.sites.one(site_id)
   live list = await Server.lists.mine(site_id)
+  live my_notices = await Server.notices.mine()
   live matches = await Server.partners.at_site(site_id)
 
   <title>{@site.details.name}</title>
@@ -22,6 +25,7 @@ view SiteScreen(site_id: Text) at "/sites/{site_id}" in Shell {
     </hgroup>
     <SiteFacts details={@site.details}/>
   </header>
+  <NoticeList notices={@my_notices.filter(notice => notice.site_id == site_id)}/>
   if @list.is_saved {
     <div class="with-aside">
       <div class="stack">

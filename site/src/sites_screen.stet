@@ -3,11 +3,14 @@ import icons { Icon }
 import ../../share/catalog { SiteDetails }
 import ../../share/wording { duration }
 import ../../src/account
+import ../../src/notices
 import ../../src/sites { Site }
 import ./layout { Shell }
+import ./notice_list { NoticeList }
 
 view SitesScreen() at "/" in Shell {
   live all_sites = await Server.sites.list()
+  live my_notices = await Server.notices.mine()
   live is_leader = await Server.account.is_leader()
 
   <title>"Dive sites"</title>
@@ -17,6 +20,7 @@ view SitesScreen() at "/" in Shell {
       <p>"Choose a site, mark what you need done there, and find someone to share the dive."</p>
     </hgroup>
   </header>
+  <NoticeList notices={@my_notices}/>
   if @all_sites.is_empty() {
     <div class="empty">
       <p>"The expedition leader hasn't listed any dive sites yet."</p>

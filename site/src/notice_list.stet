@@ -1,0 +1,52 @@
+// The things that are waiting for a scientist.
+import avatar { Avatar }
+import ../../src/answers
+import ../../src/notices { Notice }
+
+pub view NoticeList(notices: List<Notice>) {
+  if not notices.is_empty() {
+    <ul class="notices" aria-label="Waiting for you">
+      for notice in notices key (notice.site_id, notice.partner_id) { <NoticeRow notice={notice}/> }
+    </ul>
+  }
+}
+
+view NoticeRow(notice: Notice) {
+  live about = "{notice.site_name} with {notice.partner_name}"
+  live is_setback = notice.news is :withdrew | :left | :taken | :too_long
+
+  <li class.is-setback={@is_setback}>
+    <Avatar name={notice.partner_name}/>
+    <p>{sentence(notice)}</p>
+    if notice.news is not :left {
+      <a
+        class="button"
+        href="/sites/{notice.site_id}/with/{notice.partner_id}"
+        aria-label="Open {@about}"
+      >
+        "Open the plan"
+      </a>
+    }
+    if @is_setback {
+      <button
+        aria-label="Drop {@about}"
+        on.click={await Server.answers.withdraw(notice.site_id, notice.partner_id)}
+      >
+        "Drop this plan"
+      </button>
+    }
+  </li>
+}
+
+fn sentence(notice: Notice) -> Text {
+  (partner, site) = (notice.partner_name, notice.site_name)
+  match notice.news {
+    :accepted => "{partner} has accepted a plan with you at {site}."
+    :changed => "Your plan with {partner} at {site} has changed, and needs accepting again."
+    :wrote(message) => "{partner} wrote about {site}: “{message}”"
+    :withdrew => "{partner} has withdrawn from your plan at {site}."
+    :left => "{partner} is no longer planning to dive at {site}."
+    :taken => "{partner} has agreed to dive with someone else at {site}."
+    :too_long => "Your essentials and {partner}'s no longer fit in one dive at {site}."
+  }
+}

@@ -1,0 +1,58 @@
+// What needs a scientist's attention, at every site that they've chosen.
+import server/backend { User }
+import ./access
+import ./account
+import ./agreement
+import ./answers
+import ./conversation
+import ./pairs { Pair }
+import ./sites
+import ./state { State }
+
+pub type News =
+  | accepted  // The partner has, and is waiting.
+  | changed   // The plan has, since the viewer accepted it.
+  | wrote(message: Text)
+
+  // The rest are why a plan that the viewer accepted has fallen through.
+  | withdrew
+  | left
+  | taken
+  | too_long
+
+pub data Notice { site_id: Text, site_name: Text, partner_id: Text, partner_name: Text, news: News }
+
+export query mine(user: User, db: State) -> List<Notice> {
+  var notices = List<Notice>()
+  for site in sites.all(db) {
+    for pair in access.own_pairs(db, user.id, site.id) {
+      notices.push(Notice {
+        news: news_of(db, pair) else continue,
+        site_id: site.id,
+        site_name: site.details.name,
+        partner_id: pair.second_id,
+        partner_name: account.name_of(db, pair.second_id),
+      })
+    }
+  }
+
+  notices
+}
+
+fn news_of(db: State, pair: Pair) -> News? {
+  (mine, theirs) = (agreement.answer(db, pair), agreement.answer(db, pair.reversed()))
+  if mine != :not_yet and setback(db, pair) is some(news) { return news }
+
+  // Nothing is waiting on a plan that's agreed, or that can't be.
+  if agreement.is_agreed(db, pair) or answers.why_not_free(db, pair) is not none { return none }
+  if mine == :outdated { return :changed }
+  if theirs == :accepted { return :accepted }
+  :wrote(try conversation.unanswered(db, pair))
+}
+
+fn setback(db: State, pair: Pair) -> News? {
+  if not access.scientists_at(db, pair.site_id).has(pair.second_id) { return :left }
+  if agreement.other_partner(db, pair.reversed()) is not none { return :taken }
+  if pairs.plan_of(db, pair) is none { return :too_long }
+  if conversation.partners_last_event(db, pair) == :withdrew { :withdrew } else { none }
+}

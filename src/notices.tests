@@ -1,0 +1,85 @@
+import calls { Seen }
+import test_tabs { css }
+import server/scenarios
+import ./answers { agree, ann_and_bo }
+import ./expedition { Diver, set_up }
+import ./lists
+import ./main { play }
+import ./people
+import ./plans { headline }
+
+with scenarios, test_tabs
+
+fn notices_for(diver: Diver) -> List<Text> { diver.client.open_tab("/").texts(css(".notices p")) }
+
+test "a scientist is told of a message, an acceptance and a change, until they've answered" {
+  play(() => {
+    trip = set_up()
+    (ann, bo) = ann_and_bo(trip)
+    expect notices_for(ann).is_empty()
+    bo.client.send(Server.conversation.send(bo.site_id, ann.id, "Shall we?"))
+    expect notices_for(ann) == ["bo wrote about Rainbow: “Shall we?”"]
+    bo.accept(ann)
+    expect notices_for(ann) == ["bo has accepted a plan with you at Rainbow."]
+    expect notices_for(bo).is_empty()
+
+    tab = ann.client.open_tab("/")
+    tab.click("Open Rainbow with bo")
+    tab.click("Accept this plan")
+    expect headline(tab) == "This dive is agreed" and notices_for(ann).is_empty()
+    trip.set_minutes("Survey", 61)
+    expect notices_for(bo)
+      == ["Your plan with ann at Rainbow has changed, and needs accepting again."]
+  })
+}
+
+type Setback = withdraws | leaves | is_disabled | finds_another | needs_too_much
+
+test "a scientist is told why their dive is off, and can drop it" {
+  play(() => {
+    trip = set_up()
+    (ann, bo) = ann_and_bo(trip)
+    agree(ann, bo)
+    expected = match each(
+      Setback.withdraws, :leaves, :is_disabled, :finds_another, :needs_too_much,
+    ) {
+      :withdraws => {
+        bo.withdraw(ann)
+        "bo has withdrawn from your plan at Rainbow."
+      }
+      :leaves => {
+        bo.client.send(Server.lists.leave(bo.site_id, Seen.of(bo.wishes())))
+        "bo is no longer planning to dive at Rainbow."
+      }
+      :is_disabled => {
+        trip.leader.send(Server.people.set_disabled(bo.id, true))
+        "bo is no longer planning to dive at Rainbow."
+      }
+      :finds_another => {
+        bo.withdraw(ann)
+        agree(bo, trip.diver("cy", essential: ["Survey"]))
+        "bo has agreed to dive with someone else at Rainbow."
+      }
+      :needs_too_much => {
+        bo.mark(["Mosaic", "Fluids"])
+        "Your essentials and bo's no longer fit in one dive at Rainbow."
+      }
+    }
+
+    tab = ann.client.open_tab("/sites/{ann.site_id}")
+    expect tab.texts(css(".notices p")) == [expected]
+    tab.click("Drop Rainbow with bo")
+    expect tab.count(css(".notices")) == 0
+  })
+}
+
+test "an offer stops waiting once its reader has agreed another dive" {
+  play(() => {
+    trip = set_up()
+    (ann, bo) = ann_and_bo(trip)
+    trip.diver("cy", essential: ["Survey"]).accept(ann)
+    expect notices_for(ann).size == 1
+    agree(ann, bo)
+    expect notices_for(ann).is_empty()
+  })
+}
