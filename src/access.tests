@@ -20,6 +20,7 @@ test "each route keeps users apart" with scenarios {
     :shared("/_calls/account/join"),
     :shared("/_calls/dives/*"),
     :shared("/_calls/lists/popularity"),
+    :shared("/_calls/overview/mine"),
     :shared("/_calls/partners/at_site"),
     :shared("/_calls/reset/*"),
     :shared("/_calls/sites/list"),

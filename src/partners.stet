@@ -26,17 +26,21 @@ pub data Other { key id: Text, name: Text, obstacle: Obstacle }
 pub data Matches { ranked: List<Partner>, others: List<Other> }
 
 export query at_site(user: User, db: State, site_id: Text) -> Matches {
+  matches(db, user.id, site_id)
+}
+
+pub fn matches(db: State, user_id: Str, site_id: Str) -> Matches {
   bottom_minutes = access.site(db, site_id).details.bottom_minutes
-  has_list = access.own_list(db, user.id, site_id) is not none
+  has_list = access.own_list(db, user_id, site_id) is not none
   var partners = List<Partner>(), others = List<Other>()
-  for id in account.by_name(db, access.others_at(db, user.id, site_id)) {
+  for id in account.by_name(db, access.others_at(db, user_id, site_id)) {
     name = account.name_of(db, id)
-    if agreement.agreed_partner(db, site_id, id) is some(taken_by) and taken_by != user.id {
+    if agreement.agreed_partner(db, site_id, id) is some(taken_by) and taken_by != user_id {
       others.push(Other { id, name, obstacle: :diving_with(account.name_of(db, taken_by)) })
     } else if not has_list {
       others.push(Other { id, name, obstacle: :no_list_yet })
     } else {
-      pair = access.pair(db, user.id, site_id, id)
+      pair = access.pair(db, user_id, site_id, id)
       if pairs.plan_of(db, pair) is some(plan) {
         partners.push(partner_in(db, pair, plan))
       } else {

@@ -10,6 +10,7 @@ import ./edits
 import ./examples
 import ./lists
 import ./notices
+import ./overview
 import ./partners
 import ./people
 import ./plans
@@ -35,6 +36,7 @@ pub fn add(edit router: backend.Router) {
   examples.add_routes(edit router)
   lists.add_routes(edit router)
   notices.add_routes(edit router)
+  overview.add_routes(edit router)
   partners.add_routes(edit router)
   people.add_routes(edit router)
   plans.add_routes(edit router)

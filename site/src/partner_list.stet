@@ -7,25 +7,34 @@ import ./answer_card { AnswerBadge }
 import ./timeline { Legend, Timeline }
 
 pub view PartnerList(site_id: Str, matches: Matches) {
-  <div class="row">
-    <h2>"Who to dive with"</h2>
-    if not matches.ranked.is_empty() {
-      <div class="end"><Legend first_name="You" second_name="Partner"/></div>
+  live agreed =
+    matches.ranked.first_where(it => it.my_answer == :accepted and it.their_answer == :accepted)
+  live rest = matches.ranked.filter(it => it.id != @agreed?.id)
+
+  if @agreed is some(partner) {
+    <PartnerCards heading="Your dive" site_id={site_id} partners={[partner]}/>
+    if not @rest.is_empty() {
+      <PartnerCards heading="If your plans change" site_id={site_id} partners={@rest}/>
     }
-  </div>
-  if matches.ranked.is_empty() {
+  } else if not @rest.is_empty() {
+    <PartnerCards heading="Who to dive with" site_id={site_id} partners={@rest}/>
+  } else if matches.others.is_empty() {
     <p class="empty">
-      if matches.others.is_empty() {
-        "You're the first to choose this site. Partners will appear here as they mark their tasks."
-      } else {
-        "Nobody here can share a dive with you yet."
-      }
+      "You're the first to choose this site. Partners will appear here as they mark their tasks."
     </p>
   } else {
-    <ol class="partners">
-      for partner in matches.ranked { <PartnerCard site_id={site_id} partner={partner}/> }
-    </ol>
+    <p class="empty">"Nobody here can share a dive with you yet."</p>
   }
+}
+
+view PartnerCards(heading: Str, site_id: Str, partners: List<Partner>) {
+  <div class="row">
+    <h2>{heading}</h2>
+    <div class="end"><Legend first_name="You" second_name="Partner"/></div>
+  </div>
+  <ol class="partners">
+    for partner in partners { <PartnerCard site_id={site_id} partner={partner}/> }
+  </ol>
 }
 
 view PartnerCard(site_id: Str, partner: Partner) {

@@ -5,3 +5,15 @@
   padding: 0;
   list-style: none;
 }
+
+.site-card { position: relative; display: flex; flex-direction: column; gap: .5rem; overflow-wrap: anywhere }
+.site-card:hover { border-color: var(--primary) }
+.site-card > * { margin: 0 }
+.site-card h2 a { color: inherit; text-decoration: none }
+
+/* The whole card is the link. */
+.site-card h2 a::after { content: ""; position: absolute; inset: 0 }
+.about { flex: 1 }
+.progress { display: flex; align-items: center; justify-content: space-between; gap: .5rem; padding-top: .5rem }
+.progress > span { font-weight: 500; white-space: normal }
+.progress small { white-space: nowrap }

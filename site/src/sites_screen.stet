@@ -4,12 +4,12 @@ import ../../share/catalog { SiteDetails }
 import ../../share/wording { duration }
 import ../../src/account
 import ../../src/notices
-import ../../src/sites { Site }
+import ../../src/overview { Progress, SiteProgress }
 import ./layout { Shell }
 import ./notice_list { NoticeList }
 
 view SitesScreen() at "/" in Shell {
-  live all_sites = await Server.sites.list()
+  live all_sites = await Server.overview.mine()
   live my_notices = await Server.notices.mine()
   live is_leader = await Server.account.is_leader()
 
@@ -30,16 +30,34 @@ view SitesScreen() at "/" in Shell {
     </div>
   }
   <ul class="site-cards">
-    for listed in @all_sites { <SiteCard site={listed}/> }
+    for listed in @all_sites key listed.site.id { <SiteCard listed={listed}/> }
   </ul>
 }
 
-view SiteCard(site: Site) {
+view SiteCard(listed: SiteProgress) {
+  live details = listed.site.details
+
   <li class="card site-card">
-    <h2><a href="/sites/{site.id}">{site.details.name}</a></h2>
-    <SiteFacts details={site.details}/>
-    <p class="muted">{site.details.description}</p>
+    <h2><a href="/sites/{listed.site.id}">{@details.name}</a></h2>
+    <SiteFacts details={@details}/>
+    <p class="about">{@details.description}</p>
+    <p class="progress">
+      <ProgressBadge progress={listed.progress}/>
+      <small class="muted">{listed.scientists.with_noun("scientist", "scientists")}</small>
+    </p>
   </li>
+}
+
+view ProgressBadge(progress: Progress) {
+  match progress {
+    :not_chosen => <span class="primary">"Choose your tasks"</span>
+    :no_partners => <span class="badge">"No partners yet"</span>
+    :choosing(count, most_saved) => <span class="badge primary">
+      "{count.with_noun("partner", "partners")}, saving up to {most_saved} min"
+    </span>
+    :waiting(name) => <span class="badge warning">"Waiting for {name}"</span>
+    :agreed(name) => <span class="badge success">"Diving with {name}"</span>
+  }
 }
 
 pub view SiteFacts(details: SiteDetails) {
