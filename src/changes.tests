@@ -1,6 +1,6 @@
 import ./planner { step }
 
-test "each kind of change gets a sentence" {
+test "each kind of change gets a line" {
   was = Plan {
     bottom_minutes: 180,
     steps: [
@@ -21,19 +21,19 @@ test "each kind of change gets a sentence" {
 
   expect between(was, was).is_empty()
   expect between(was, now) == [
-    "The time on the bottom is now 2 h 30 min, and was 3 h.",
-    "Rocks was taken out.",
-    "Cores is now called Push cores.",
-    "Push cores is no longer wanted by you.",
-    "Push cores is now essential to your partner.",
-    "Survey now takes 1 h 10 min, and took 1 h.",
-    "Probe was added.",
-    "The tasks are in a new order.",
+    "Time on the bottom: 2 h 30 min instead of 3 h",
+    "Taken out: Rocks",
+    "Cores: now called Push cores",
+    "Push cores: no longer wanted by you",
+    "Push cores: now essential to your partner",
+    "Survey: 1 h 10 min instead of 1 h",
+    "Added: Probe",
+    "The tasks are in a new order",
   ]
 }
 
 test "taking out a task doesn't count as reordering the rest" {
   (rocks, cores) = (step("Rocks", 30, :optional, :skip), step("Cores", 35, :optional, :skip))
   was = Plan { bottom_minutes: 90, steps: [rocks, copy cores] }
-  expect between(was, Plan { ..was, steps: [cores] }) == ["Rocks was taken out."]
+  expect between(was, Plan { ..was, steps: [cores] }) == ["Taken out: Rocks"]
 }

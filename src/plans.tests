@@ -118,8 +118,7 @@ test "someone who has to accept again is told what has changed" {
     agree(ann, bo)
     trip.set_minutes("Cores", 50)
     tab = open_plan(bo, ann)
-    expect tab.texts(css(".changes li"))
-      == ["Rocks was taken out.", "Cores now takes 50 min, and took 35 min."]
+    expect tab.texts(css(".changes li")) == ["Taken out: Rocks", "Cores: 50 min instead of 35 min"]
 
     trip.set_minutes("Cores", 35)
     tab.reload()

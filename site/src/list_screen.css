@@ -4,12 +4,11 @@
 .choice-text { display: grid; flex: 1 1 10rem; min-width: 0; overflow-wrap: anywhere }
 
 /* Three radio buttons, drawn as one control. */
-.needs { display: flex; padding: 2px; border-radius: var(--radius); background: var(--muted) }
+.needs { display: grid; grid-template-columns: repeat(3, 1fr); width: 17rem; padding: 2px; border-radius: var(--radius); background: var(--muted) }
 .needs label {
   position: relative;
   display: block;
-  flex: 1;
-  padding: .35rem .8rem;
+  padding: .35rem 0;
   border-radius: calc(var(--radius) - 2px);
   color: var(--muted-foreground);
   font-weight: 500;
@@ -27,10 +26,14 @@
 .budget-bar .optional { background: var(--optional) }
 .budget-bar .over { background: var(--destructive) }
 .budget { display: grid; gap: .25rem; margin: 0 }
-.budget > div { display: flex; justify-content: space-between }
+.budget > div { display: flex; align-items: baseline; justify-content: space-between }
 .budget dd { margin: 0; font-weight: 600 }
 footer { display: flex; flex-wrap: wrap; justify-content: end; gap: .5rem }
 
+@media (width >= 60rem) {
+  aside { position: sticky; top: 4.5rem }
+}
+
 @media (width < 36rem) {
-  .needs { flex-basis: 100% }
+  .needs { width: 100% }
 }

@@ -160,5 +160,5 @@ view LeaveButton(site: Site, wishes: Wishes) {
     }
   }
 
-  <button class="ghost" on.click={leave()}>"Leave this site"</button>
+  <button on.click={leave()}>"Leave this site"</button>
 }

@@ -1,4 +1,4 @@
-.notices { display: grid; gap: .5rem; padding: 0; list-style: none }
+.notices { display: grid; gap: .5rem; margin-bottom: 1.5rem; padding: 0; list-style: none }
 .notices > li {
   --tone: var(--primary);
   display: flex;
@@ -11,11 +11,13 @@
   background: color-mix(in oklab, var(--tone) 7%, var(--card));
 }
 .notices > .is-setback { --tone: var(--warning) }
+.notices :is(a, button) { border: 1px solid var(--border); background: var(--card) }
 
 /* A long message is cut short here. The plan's own screen has all of it. */
 .notices p {
   display: -webkit-box;
   flex: 1 1 14rem;
+  max-width: none;
   margin: 0;
   overflow: hidden;
   overflow-wrap: anywhere;

@@ -13,9 +13,8 @@ pub view NoticeList(notices: List<Notice>) {
 
 view NoticeRow(notice: Notice) {
   live about = "{notice.site_name} with {notice.partner_name}"
-  live is_setback = notice.news is :withdrew | :left | :taken | :too_long
 
-  <li class.is-setback={@is_setback}>
+  <li class.is-setback={is_setback(notice)}>
     <Avatar name={notice.partner_name}/>
     <p>{sentence(notice)}</p>
     if notice.news is not :left {
@@ -27,7 +26,7 @@ view NoticeRow(notice: Notice) {
         "Open the plan"
       </a>
     }
-    if @is_setback {
+    if is_setback(notice) {
       <button
         aria-label="Drop {@about}"
         on.click={await Server.answers.withdraw(notice.site_id, notice.partner_id)}
@@ -37,6 +36,8 @@ view NoticeRow(notice: Notice) {
     }
   </li>
 }
+
+pub fn is_setback(notice: Notice) -> Bool { notice.news is :withdrew | :left | :taken | :too_long }
 
 fn sentence(notice: Notice) -> Text {
   (partner, site) = (notice.partner_name, notice.site_name)

@@ -84,7 +84,7 @@ pub view OthersHere(others: List<Other>) {
             <span>{other.name}</span>
             match other.obstacle {
               :diving_with(name) => <small>"Diving with {name}."</small>
-              :no_list_yet => <small>"Choose your tasks to see how yours overlap."</small>
+              :no_list_yet => <small>"Looking for a partner."</small>
               :too_long(over) => <small>
                 "Your essentials and theirs are {duration(over)} too long for one dive."
               </small>

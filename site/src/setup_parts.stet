@@ -2,12 +2,14 @@
 import icons { Icon }
 
 pub view RowButtons(name: Str, on.change, on.remove) {
-  <button class="ghost icon small" aria-label="Edit {name}" on.click={on.change()}>
-    <Icon name={icons.pencil}/>
-  </button>
-  <button class="ghost icon small" aria-label="Remove {name}" on.click={on.remove()}>
-    <Icon name={icons.trash_2}/>
-  </button>
+  <span class="row-buttons">
+    <button class="ghost icon small" aria-label="Edit {name}" on.click={on.change()}>
+      <Icon name={icons.pencil}/>
+    </button>
+    <button class="ghost icon small" aria-label="Remove {name}" on.click={on.remove()}>
+      <Icon name={icons.trash_2}/>
+    </button>
+  </span>
 }
 
 pub view FormButtons(on.cancel) {

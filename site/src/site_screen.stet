@@ -6,8 +6,9 @@ import ../../src/notices
 import ../../src/partners
 import ../../src/sites
 import ./layout { BackLink, Shell }
-import ./notice_list { NoticeList }
+import ./notice_list { NoticeList, is_setback }
 import ./partner_list { OthersHere, PartnerList }
+import ./seascape { Seascape }
 import ./sites_screen { SiteFacts }
 
 view SiteScreen(site_id: Text) at "/sites/{site_id}" in Shell {
@@ -18,14 +19,14 @@ view SiteScreen(site_id: Text) at "/sites/{site_id}" in Shell {
 
   <title>{@site.details.name}</title>
   <BackLink href="/">"All sites"</BackLink>
-  <header>
-    <hgroup>
-      <h1>{@site.details.name}</h1>
-      <p>{@site.details.description}</p>
-    </hgroup>
+  <Seascape class="banner" depth={@site.details.depth}>
+    <h1>{@site.details.name}</h1>
+    <p>{@site.details.description}</p>
     <SiteFacts details={@site.details}/>
-  </header>
-  <NoticeList notices={@my_notices.filter(notice => notice.site_id == site_id)}/>
+  </Seascape>
+
+  // The partners' cards show the other kinds of notice.
+  <NoticeList notices={@my_notices.filter(it => it.site_id == site_id and is_setback(it))}/>
   if @list.is_saved {
     <div class="with-aside">
       <div class="stack">

@@ -7,6 +7,7 @@ import ../../src/notices
 import ../../src/overview { Progress, SiteProgress }
 import ./layout { Shell }
 import ./notice_list { NoticeList }
+import ./seascape { Seascape }
 
 view SitesScreen() at "/" in Shell {
   live all_sites = await Server.overview.mine()
@@ -38,6 +39,7 @@ view SiteCard(listed: SiteProgress) {
   live details = listed.site.details
 
   <li class="card site-card">
+    <Seascape class="picture" depth={@details.depth}></Seascape>
     <h2><a href="/sites/{listed.site.id}">{@details.name}</a></h2>
     <SiteFacts details={@details}/>
     <p class="about">{@details.description}</p>

@@ -12,3 +12,8 @@
 .want { padding: 0 .5rem; border: 1px solid var(--lane); border-radius: 1rem; color: var(--lane); font-size: .75rem; font-weight: 500 }
 .want.is-essential { background: var(--lane); color: var(--on-lane); print-color-adjust: exact }
 .lock { display: grid; flex: none; place-items: center; width: 1.75rem }
+
+@media (width < 36rem) {
+  .step { gap: .5rem }
+  .step > :global(.task-icon) { display: none }
+}

@@ -19,6 +19,7 @@
 .block.lane-second { top: 50% }
 .block.lane-both { height: 100% }
 .block > span { max-width: 100%; padding-inline: .3rem; overflow: hidden; text-overflow: ellipsis; white-space: nowrap }
+.block.lane-both > span { max-height: 3.6em; line-height: 1.2; text-align: center; white-space: normal }
 @container (width < 2.75rem) {
   .block > span { display: none }
 }

@@ -49,6 +49,6 @@ pub view Legend(first_name: Str, second_name: Str) {
     <span><i class="lane-both"></i>"Shared"</span>
     <span><i class="lane-first"></i>{first_name}</span>
     <span><i class="lane-second"></i>{second_name}</span>
-    <span><i class="lane-both is-optional"></i>"Paler tasks are optional"</span>
+    <span><i class="lane-both is-optional"></i>"Faded tasks are optional"</span>
   </p>
 }
