@@ -35,6 +35,7 @@ test "an admin invites someone as a leader, demotes them, and disables them"
     office.click("Make ann@example.com scientist")
     expect ann.send(Server.people.list()) fails e and e.kind is :forbidden
     office.click("Disable ann@example.com")
+    office.click("Disable account")
     expect ann.send(Server.people.list()) fails e and e.kind is :signed_out
   })
 }
