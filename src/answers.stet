@@ -19,6 +19,10 @@ export mutation accept(
 ) {
   pair = access.pair(db, tx.user_id, site_id, partner_id)
   plan = access.plan_as_seen(db, pair, seen)
+  if plan.steps.is_empty() {
+    fail calls.invalid("There's nothing in this plan. Add a task first.")
+  }
+
   if why_not_free(db, pair) is some(reason) { fail calls.invalid(reason) }
   if agreement.answer(db, pair) == :accepted { return }
   withdraw_any(edit db, edit tx, site_id)

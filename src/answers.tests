@@ -6,6 +6,7 @@ import ./expedition { Diver, Expedition, set_up }
 import ./main { play }
 import ./sites
 import ./lists
+import ./edits
 
 with scenarios
 
@@ -153,5 +154,14 @@ test "nobody dives with themselves, or with someone who has left" {
       and e.kind is :not_found
     bo.mark(["Survey", "Fluids"], optional: ["Rocks"])
     expect ann.answers(bo) == (:outdated, :not_yet)
+  })
+}
+
+test "a plan with no tasks can't be accepted" {
+  play(() => {
+    trip = set_up()
+    (ann, bo) = (trip.diver("ann", optional: ["Probe"]), trip.diver("bo", optional: ["Probe"]))
+    ann.client.send(Server.edits.remove_task(trip.site_id, bo.id, trip.standard("Probe").id))
+    expect bo.accept(ann) fails e and e.message == "There's nothing in this plan. Add a task first."
   })
 }

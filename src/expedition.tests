@@ -8,7 +8,7 @@ import ./account { signed_in }
 import ./agreement { Answer }
 import ./answers
 import ./examples
-import ./lists { Mark, Wishes }
+import ./lists { Wishes }
 import ./people { invited }
 import ./plans { PlanView }
 import ./sites
@@ -69,20 +69,13 @@ pub fn Expedition.set_bottom_minutes(self, bottom_minutes: Int) {
 // Replaces their list.
 pub fn Diver.mark(self, essential: [Str], optional: [Str] = [], goal: Str = "") {
   list = @client.send(Server.lists.mine(@site_id))
-  marks = list.choices.map(choice => {
-    name = choice.details.name
-    need: Need = if essential.has(name) {
-      :essential
-    } else if optional.has(name) {
-      :optional
-    } else {
-      :skip
-    }
+  var needs = Map<Text, Need>()
+  for choice in list.choices {
+    if essential.has(choice.details.name) { needs[choice.id] = :essential }
+    if optional.has(choice.details.name) { needs[choice.id] = :optional }
+  }
 
-    Mark { task_id: choice.id, need }
-  })
-
-  _ = @client.send(Server.lists.save(@site_id, Edit.of(list.wishes, Wishes { goal, marks })))
+  _ = @client.send(Server.lists.save(@site_id, Edit.of(list.wishes, Wishes { goal, needs })))
 }
 
 pub fn Diver.wishes(self) -> Wishes { @client.send(Server.lists.mine(@site_id)).wishes }

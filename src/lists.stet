@@ -9,20 +9,15 @@ import ./answers
 import ./standard_tasks { StandardTask }
 import ./state { ListRow, State }
 
-pub data Mark { key task_id: Text, need: Need }
-
-// A list as it's edited, with a mark for every standard task.
-pub data Wishes { goal: Description, marks: List<Mark> }
+// `needs` is by task id. It leaves out the tasks that they skip, so that a leader's new task
+// doesn't look like a change to a list that's being edited.
+pub data Wishes { goal: Description = "", needs: Map<Text, Need> = Map() }
 
 pub data MyList { is_saved: Bool, wishes: Wishes, choices: List<StandardTask> }
 
 export query mine(user: User, db: State, site_id: Text) -> MyList {
   saved = access.own_list(db, user.id, site_id)
-  MyList {
-    is_saved: saved is not none,
-    wishes: wishes_of(db, saved),
-    choices: standard_tasks.all(db),
-  }
+  MyList { is_saved: saved is not none, wishes: wishes_of(saved), choices: standard_tasks.all(db) }
 }
 
 // How many of the other scientists at a site want each task, by its id.
@@ -32,9 +27,9 @@ export query popularity(user: User, db: State, site_id: Text) -> Map<Text, Int> 
 
 export mutation save(edit db: State, edit tx: Tx, site_id: Text, change: Edit<Wishes>) -> Wishes {
   saved = access.own_list(db, tx.user_id, site_id)
-  wishes = change.over(wishes_of(db, saved))
-  wanted = wishes.marks.filter(mark => mark.need != :skip)
-  needs = Map.of(wanted, mark => (mark.task_id, mark.need))
+  wishes = change.over(wishes_of(saved))
+  var needs = copy wishes.needs
+  needs.retain((_, need) => need != :skip)
   check_can_be_done(db, site_id, needs)
 
   revision = if saved is some(was) and was.needs == needs {
@@ -45,20 +40,19 @@ export mutation save(edit db: State, edit tx: Tx, site_id: Text, change: Edit<Wi
 
   list = ListRow { goal: wishes.goal, needs, revision }
   db.lists.put((site_id, tx.user_id), list)
-  wishes_of(db, list)
+  wishes_of(list)
 }
 
 export mutation leave(edit db: State, edit tx: Tx, site_id: Text, seen: Seen<Wishes>) {
   saved = access.own_list(db, tx.user_id, site_id) else return
-  seen.check_unchanged(wishes_of(db, saved))
+  seen.check_unchanged(wishes_of(saved))
   answers.withdraw_any(edit db, edit tx, site_id)
   db.lists.remove((site_id, tx.user_id))
 }
 
-fn wishes_of(db: State, list: ListRow?) -> Wishes {
-  marks =
-    standard_tasks.all(db).map(it => Mark { task_id: it.id, need: list?.need(it.id) else :skip })
-  Wishes { goal: list?.goal else "", marks }
+fn wishes_of(list: ListRow?) -> Wishes {
+  saved = list else return Wishes {}
+  Wishes { goal: saved.goal, needs: saved.needs }
 }
 
 fn check_can_be_done(db: State, site_id: Str, needs: Map<Text, Need>) {

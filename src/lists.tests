@@ -1,5 +1,6 @@
 import test_tabs { css }
-import server/scenarios
+import server/scenarios { becomes_true }
+import ../share/catalog { TaskDetails }
 import ./expedition { set_up }
 import ./main { play }
 import ./people
@@ -53,7 +54,8 @@ test "a list that's empty or can't fit in a dive is refused, with the reason" wi
 test "a list can't name a task or a site that doesn't exist" {
   play(() => {
     ann = set_up().diver("ann")
-    made_up = Wishes { goal: "", marks: [Mark { task_id: "treasure", need: :optional }] }
+    var made_up = Wishes {}
+    made_up.needs["treasure"] = :optional
     expect ann.client.send(
       Server.lists.save(each(ann.site_id, "atlantis"), Edit.of(ann.wishes(), made_up))
     ) fails e and e.kind is :not_found
@@ -69,7 +71,7 @@ test "a list that was changed on another device isn't overwritten or deleted uns
     expect ann.client.send(Server.lists.save(ann.site_id, late)) fails _
     expect ann.client.send(Server.lists.leave(ann.site_id, Seen.of(earlier))) fails e
       and e.code == "changed_elsewhere"
-    expect ann.wishes().marks.count(mark => mark.need != :skip) == 1 and ann.wishes() != earlier
+    expect ann.wishes().needs.size == 1 and ann.wishes() != earlier
   })
 }
 
@@ -91,5 +93,35 @@ test "a task can't be removed while it's on a list, which goes with its site or 
     }
 
     trip.leader.send(removal)
+  })
+}
+
+test "a task that the leader adds or removes while a list is open doesn't get in the way of saving it"
+    with test_tabs {
+  play(() => {
+    trip = set_up()
+    tab = trip.diver("ann").client.open_tab("/sites/{trip.site_id}/list")
+    tab.click("Cores: essential")
+    tab.click("Rocks: essential")
+    trip.leader.send(Server.standard_tasks.remove(Seen.of(trip.standard("Rocks"))))
+    _ = trip.leader.send(Server.standard_tasks.add(TaskDetails { name: "Sonar", minutes: 20 }))
+    expect becomes_true(20s, () => tab.is_visible("Sonar"))
+    tab.click("Sonar: optional")
+    tab.click("Save and find partners")
+    expect tab.texts(css(".marked li")) == ["Cores 35 min", "Sonar 20 min"]
+  })
+}
+
+test "a list that was changed on another device is only replaced when its owner says so"
+    with test_tabs {
+  play(() => {
+    ann = set_up().diver("ann", essential: ["Survey"])
+    tab = ann.client.open_tab("/sites/{ann.site_id}/list")
+    tab.click("Probe: optional")
+    ann.mark(["Cores"])
+    tab.click("Save and find partners")
+    tab.click("Keep mine")
+    tab.click("Save and find partners")
+    expect tab.texts(css(".marked li")) == ["Survey 1 h", "Probe 15 min"]
   })
 }

@@ -101,7 +101,8 @@ test "a pair whose essentials no longer fit is shown why, and has nothing to acc
     (ann, bo) = ann_and_bo(trip)
     agree(ann, bo)
     trip.set_bottom_minutes(139)
-    tab = open_plan(ann, bo)
+    tab = ann.client.open_tab("/sites/{ann.site_id}")
+    tab.click("See why bo doesn't fit")
     expect tab.has_text(
       css(".too-long"),
       "Together they take 2 h 20 min, and there's only 2 h 19 min",

@@ -31,7 +31,7 @@
 footer { display: flex; flex-wrap: wrap; justify-content: end; gap: .5rem }
 
 @media (width >= 60rem) {
-  aside { position: sticky; top: 4.5rem }
+  form { position: sticky; top: 4.5rem }
 }
 
 @media (width < 36rem) {

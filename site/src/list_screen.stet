@@ -3,10 +3,9 @@ import calls
 import editing { Draft }
 import router
 import widgets/dialog
-import ../../share/catalog { TaskDetails }
 import ../../share/plan { Need }
 import ../../share/wording { duration }
-import ../../src/lists { Mark, MyList, Wishes }
+import ../../src/lists { MyList, Wishes }
 import ../../src/sites { Site }
 import ../../src/standard_tasks { StandardTask }
 import ./layout { BackLink, Shell }
@@ -37,32 +36,46 @@ view ListScreen(site_id: Text) at "/sites/{site_id}/list" in Shell {
 
 view ListForm(site: Site, list: MyList, popularity: Map<Text, Int>) {
   var draft = Draft.of(list.wishes)
+  live needs = @draft.needs.value() else Map()
 
-  fn minutes_marked(need: Need) -> Int {
-    marked = @draft.marks.filter(mark => mark.need.value() == need)
-    marked.sum(mark => choice_for(list, mark)?.details.minutes else 0)
+  fn mark(task_id: Str, need: Need) {
+    var marked = copy @needs
+    if need == :skip { _ = marked.swap_remove(task_id) } else { marked[task_id] = need }
+    @draft.needs.set(marked)
   }
 
-  <form
-    class="with-aside"
-    edits={edit @draft}
-    key={site.id}
-    on.submit={
-      await Server.lists.save(site.id, form)
-      router.push("/sites/{site.id}")
-    }
-  >
+  // The leader may have removed a task since it was marked, and then it has no row to unmark it by.
+  fn forget_removed_tasks() {
+    var marked = copy @needs
+    marked.retain((task_id, _) => list.choices.any(choice => choice.id == task_id))
+    @draft.needs.set(marked)
+  }
+
+  fn minutes_marked(need: Need) -> Int {
+    list.choices.filter(it => @needs.get(it.id) == need).sum(it => it.details.minutes)
+  }
+
+  <div class="with-aside">
     <ul class="card choices">
-      for i, mark in @draft.marks {
-        choice = choice_for(list, mark) else continue
+      for choice in list.choices {
         <ChoiceRow
-          details={choice.details}
+          choice={choice}
           others={popularity.get(choice.id) else 0}
-          need={edit @draft.marks[i].need}
+          need={@needs.get(choice.id) else :skip}
+          on.mark={mark(choice.id, value)}
         />
       }
     </ul>
-    <aside class="card stack">
+    <form
+      class="card"
+      edits={edit @draft}
+      key={site.id}
+      on.submit={
+        forget_removed_tasks()
+        await Server.lists.save(site.id, form)
+        router.push("/sites/{site.id}")
+      }
+    >
       <Budget
         essential={minutes_marked(:essential)}
         optional={minutes_marked(:optional)}
@@ -83,32 +96,31 @@ view ListForm(site: Site, list: MyList, popularity: Map<Text, Int>) {
         <button type="button" on.click={router.push("/sites/{site.id}")}>"Cancel"</button>
         <button class="primary">"Save and find partners"</button>
       </footer>
-    </aside>
-  </form>
+    </form>
+  </div>
 }
 
-fn choice_for(list: MyList, mark: Draft<Mark>) -> StandardTask? {
-  list.choices.first_where(choice => choice.id == mark.task_id.value())
-}
+view ChoiceRow(choice: StandardTask, others: Int, need: Need, on.mark: Need) {
+  live details = choice.details
 
-view ChoiceRow(details: TaskDetails, others: Int, edit need: Draft<Need>) {
   <li>
-    <TaskIcon kind={details.kind}/>
+    <TaskIcon kind={@details.kind}/>
     <div class="choice-text">
-      <strong>{details.name}</strong>
+      <strong>{@details.name}</strong>
       <small class="muted">
-        {duration(details.minutes)}
+        {duration(@details.minutes)}
         if others > 0 { " · wanted by {others.with_noun("other", "others")}" }
       </small>
     </div>
-    <div class="needs" role="radiogroup" aria-label={details.name}>
+    <div class="needs" role="radiogroup" aria-label={@details.name}>
       for option in Need.all {
         <label class="need-{option.name}">
           <input
             type="radio"
-            aria-label="{details.name}: {option.name}"
-            value={option.name}
-            checked={edit @need}
+            name="need-{choice.id}"
+            aria-label="{@details.name}: {option.name}"
+            checked={option == need}
+            on.change={on.mark(option)}
           />
           {option.label}
         </label>

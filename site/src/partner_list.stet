@@ -73,7 +73,7 @@ view PartnerCard(site_id: Str, partner: Partner) {
   </li>
 }
 
-pub view OthersHere(others: List<Other>) {
+pub view OthersHere(site_id: Str, others: List<Other>) {
   if not others.is_empty() {
     <h2>"Also at this site"</h2>
     <ul class="list others">
@@ -90,6 +90,14 @@ pub view OthersHere(others: List<Other>) {
               </small>
             }
           </div>
+          if other.obstacle is :too_long(_) {
+            <a
+              href="/sites/{site_id}/with/{other.id}"
+              aria-label="See why {other.name} doesn't fit"
+            >
+              "See why"
+            </a>
+          }
         </li>
       }
     </ul>

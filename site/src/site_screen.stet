@@ -31,7 +31,7 @@ view SiteScreen(site_id: Text) at "/sites/{site_id}" in Shell {
     <div class="with-aside">
       <div class="stack">
         <PartnerList site_id={site_id} matches={@matches}/>
-        <OthersHere others={@matches.others}/>
+        <OthersHere site_id={site_id} others={@matches.others}/>
       </div>
       <ListSummary site_id={site_id} list={@list}/>
     </div>
@@ -42,7 +42,7 @@ view SiteScreen(site_id: Text) at "/sites/{site_id}" in Shell {
       </p>
       <a class="button primary" href="/sites/{site_id}/list">"Choose your tasks"</a>
     </div>
-    <OthersHere others={@matches.others}/>
+    <OthersHere site_id={site_id} others={@matches.others}/>
   }
 }
 
@@ -61,9 +61,7 @@ view ListSummary(site_id: Str, list: MyList) {
 }
 
 view MarkedTasks(list: MyList, need: Need) {
-  live marked = list.choices.filter(standard => {
-    list.wishes.marks.any(mark => mark.task_id == standard.id and mark.need == need)
-  })
+  live marked = list.choices.filter(standard => list.wishes.needs.get(standard.id) == need)
 
   if not @marked.is_empty() {
     <div class="marked">

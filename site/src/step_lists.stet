@@ -31,7 +31,9 @@ pub view StepLists(shown: PlanView, plan: Plan, is_agreed: Bool) {
   if is_agreed and @is_unlocked {
     <p class="alert warning">"After any change, you'll both have to accept the plan again."</p>
   }
-  if @may_edit {
+  if plan.steps.is_empty() {
+    <p class="empty">"There are no tasks in this plan."</p>
+  } else if @may_edit {
     <EditableSteps shown={shown} plan={plan}/>
   } else {
     <FixedSteps plan={plan} first_name="You" second_name={first_name(shown.partner_name)}/>
