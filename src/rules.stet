@@ -7,68 +7,65 @@ pub State is saved_state.Stored {
   keeps_jobs = true
   staff_role = Role.leader.rank()  // The lowest rank for an export that takes `Staff`.
 
+  // Every rule is checked on every change. `proved require` also shows that no mutation breaks it.
   fn rules(before: State, after: State, edit tx: saved_state.Tx) {
-    // A new table won't compile until it's listed here.
+    // A new table won't compile until it's listed here, and given a rule.
     State { last_revision: _, names, sites, tasks, lists, picks, acceptances, entries } = after
     is_leader = tx.role >= Role.leader.rank()
 
     only_own_name = names.all_changes(before.names, (member_id, _, _) => member_id == tx.user_id)
     tx.guard_rule("only a leader can set someone else's name", only_own_name or is_leader)
 
-    same_sites = sites.all_changes(before.sites, (_, _, _) => false)
-    same_tasks = tasks.all_changes(before.tasks, (_, _, _) => false)
-    tx.guard_rule(
-      "only a leader changes the sites and tasks",
-      is_leader or (same_sites and same_tasks),
-    )
+    same_catalog = sites.all_changes(before.sites, (_, _, _) => false)
+      and tasks.all_changes(before.tasks, (_, _, _) => false)
+    kept_catalog =
+      tx.keeps_rule("only a leader changes the sites and tasks", is_leader or same_catalog)
+    proved require kept_catalog
 
     only_own_lists = lists.all_changes(before.lists, (key, _, list) => {
       key.1 == tx.user_id or (is_leader and list is none)
     })
 
-    tx.guard_rule("only its owner changes a list, though a leader may remove it", only_own_lists)
+    kept_lists =
+      tx.keeps_rule("only its owner changes a list, though a leader may remove it", only_own_lists)
+    proved require kept_lists
 
+    // The next three let a row go when its site does.
     only_own_picks = picks.all_changes(before.picks, (key, _, row) => {
       if row is none { not sites.has(key.0) } else { tx.user_id == key.1 or tx.user_id == key.2 }
     })
 
-    tx.guard_rule("only its two scientists change a plan", only_own_picks)
-
-    picks_have_essentials = picks.all_changes(before.picks, (key, _, row) => {
-      picked = row else return true
-      wanted = pairs.wanted(after, Pair { site_id: key.0, first_id: key.1, second_id: key.2 })
-      wanted.all(step => not step.is_essential() or picked.task_ids.has(step.task_id))
-    })
-
-    tx.guard_rule("no edit leaves out an essential", picks_have_essentials)
+    kept_picks = tx.keeps_rule("only its two scientists change a plan", only_own_picks)
+    proved require kept_picks
 
     only_own_answers = acceptances.all_changes(before.acceptances, (key, _, row) => {
       key.1 == tx.user_id or (row is none and not sites.has(key.0))
     })
 
-    tx.guard_rule("nobody accepts or withdraws for someone else", only_own_answers)
-
-    accepts_current_plan = acceptances.all_changes(before.acceptances, (key, _, row) => {
-      acceptance = row else return true
-      pair = Pair { site_id: key.0, first_id: key.1, second_id: acceptance.partner_id }
-      pair.first_id != pair.second_id and agreement.answer(after, pair) == :accepted
-    })
-
-    tx.guard_rule("what's accepted is a pair's plan as it stands", accepts_current_plan)
+    kept_answers = tx.keeps_rule("nobody accepts or withdraws for someone else", only_own_answers)
+    proved require kept_answers
 
     only_own_entries = entries.all_changes(before.entries, (key, old_row, row) => {
       if row is none { return not sites.has(key.0) }
       old_row is none and (tx.user_id == key.1 or tx.user_id == key.2)
     })
 
-    tx.guard_rule(
+    kept_entries = tx.keeps_rule(
       "only a pair adds to their conversation, and nobody rewrites it",
       only_own_entries,
     )
+    proved require kept_entries
 
-    tx.guard_rule(
+    kept_revisions = tx.keeps_rule(
       "a change to what a plan is made from gets a new revision",
       are_revised(before, after),
+    )
+    proved require kept_revisions
+
+    tx.guard_rule("no edit leaves out an essential", picks_have_essentials(before, after))
+    tx.guard_rule(
+      "what's accepted is a pair's plan as it stands",
+      accepts_current_plan(before, after),
     )
   }
 
@@ -92,6 +89,22 @@ pub State is saved_state.Stored {
 
     checks.guard_rule("a task isn't removed while someone wants it", wanted_tasks_stay)
   }
+}
+
+fn picks_have_essentials(before: State, after: State) -> Bool {
+  after.picks.all_changes(before.picks, (key, _, row) => {
+    picked = row else return true
+    wanted = pairs.wanted(after, Pair { site_id: key.0, first_id: key.1, second_id: key.2 })
+    wanted.all(step => not step.is_essential() or picked.task_ids.has(step.task_id))
+  })
+}
+
+fn accepts_current_plan(before: State, after: State) -> Bool {
+  after.acceptances.all_changes(before.acceptances, (key, _, row) => {
+    acceptance = row else return true
+    pair = Pair { site_id: key.0, first_id: key.1, second_id: acceptance.partner_id }
+    pair.first_id != pair.second_id and agreement.answer(after, pair) == :accepted
+  })
 }
 
 fn are_revised(before: State, after: State) -> Bool {
