@@ -21,6 +21,9 @@ pub fn answer(db: State, pair: Pair) -> Answer {
 }
 
 pub fn is_agreed(db: State, pair: Pair) -> Bool {
+  // Nobody is down for a dive unless they have accepted it, with this partner and these very tasks.
+  claim if result { has_accepted(db, pair) and has_accepted(db, pair.reversed()) }
+
   answer(db, pair) == :accepted and answer(db, pair.reversed()) == :accepted
 }
 
@@ -40,4 +43,30 @@ pub fn agreed_partner(db: State, site_id: Str, scientist_id: Str) -> Text? {
 pub fn other_partner(db: State, pair: Pair) -> Text? {
   partner_id = try agreed_partner(db, pair.site_id, pair.first_id)
   if partner_id == pair.second_id { none } else { partner_id }
+}
+
+// The first scientist's saved acceptance is of their plan as it is now, and nothing that the plan
+// is made from has been revised since.
+spec fn has_accepted(db: State, pair: Pair) -> Bool {
+  accepted = db.acceptances.row((pair.site_id, pair.first_id)) else return false
+  accepted.partner_id == pair.second_id
+    and pairs.plan_of(db, pair) == accepted.plan
+    and (db.sites.row(pair.site_id)?.revision else 0) <= accepted.revision
+    and (db.lists.row((pair.site_id, pair.first_id))?.revision else 0) <= accepted.revision
+    and (db.lists.row((pair.site_id, pair.second_id))?.revision else 0) <= accepted.revision
+    and (db.picks.row(pair.key())?.revision else 0) <= accepted.revision
+    and every step in accepted.plan.steps {
+      (db.tasks.row(step.task_id)?.revision else 0) <= accepted.revision
+    }
+}
+
+pub proof fn nobody_has_two_dives_at_a_site(db: State, one: Pair, other: Pair) {
+  claim if one.site_id == other.site_id and is_agreed(db, one) and is_agreed(db, other) {
+    one == other
+      or one == other.reversed()
+      or (one.first_id != other.first_id
+        and one.first_id != other.second_id
+        and one.second_id != other.first_id
+        and one.second_id != other.second_id)
+  }
 }

@@ -1,6 +1,6 @@
 // What follows from the saved rows for two scientists at a site. A plan isn't saved, but is worked
 // out each time, so it can't fall behind their lists or the leader's durations.
-import ../share/plan { Plan, Step }
+import ../share/plan { Need, Plan, Step, essential_minutes }
 import ./planner
 import ./state { PicksRow, Revision, State }
 import ./suggestion
@@ -23,13 +23,29 @@ pub fn Pair.key(self) -> (Text, Text, Text) {
 
 // Every task that either of them wants, once. There are none unless both have chosen the site.
 pub fn wanted(db: State, pair: Pair) -> List<Step> {
+  claim result.all_distinct(step => step.task_id)
+  claim every step in result { is_as_saved(db, pair, step) }
+  claim if have_both_chosen(db, pair) {
+    every task_id: Text {
+      if is_essential_to_either(db, pair, task_id) {
+        any step in result { step.task_id == task_id }
+      }
+    }
+  }
+
   firsts = db.lists.get((pair.site_id, pair.first_id)) else return []
   seconds = db.lists.get((pair.site_id, pair.second_id)) else return []
   var steps = List<Step>()
-  for task_id in db.tasks.all().keys() {
+  listed = db.tasks.all().to_list()
+  for at, (task_id, row) in listed {
+    // The tasks come in order of id, so none that's still to come is a step already.
+    invariant every step in steps {
+      every later in at..listed.size { step.task_id < listed[later].0 }
+    }
+
     (first, second) = (firsts.need(task_id), seconds.need(task_id))
     if first == :skip and second == :skip { continue }
-    it = (db.tasks.get(task_id) else panic("its key was just listed")).details
+    it = row.details
     steps.push(Step { task_id, name: it.name, kind: it.kind, minutes: it.minutes, first, second })
   }
 
@@ -38,6 +54,28 @@ pub fn wanted(db: State, pair: Pair) -> List<Step> {
 
 // Returns none if either hasn't chosen the site, or if their essentials don't fit.
 pub fn plan_of(db: State, pair: Pair) -> Plan? {
+  // Whatever is saved as their picks, a plan has everything that's essential on either saved list.
+  claim if result is some(made) {
+    every task_id: Text {
+      if is_essential_to_either(db, pair, task_id) {
+        any step in made.steps { step.task_id == task_id }
+      }
+    }
+  }
+
+  // It has each task once, at the leader's duration, and is over within the site's time.
+  claim if result is some(made) {
+    made.steps.all_distinct(step => step.task_id)
+      and (every step in made.steps { is_as_saved(db, pair, step) })
+      and db.sites.row(pair.site_id) is some(site)
+      and made.steps.sum(step => step.minutes) <= site.details.bottom_minutes
+  }
+
+  // Two people who have chosen a site go without a plan only if their essentials are too long.
+  claim if have_both_chosen(db, pair) and db.sites.row(pair.site_id) is some(site) {
+    (result is not none) == (essential_minutes(wanted(db, pair)) <= site.details.bottom_minutes)
+  }
+
   if not db.lists.has((pair.site_id, pair.first_id)) { return none }
   if not db.lists.has((pair.site_id, pair.second_id)) { return none }
   bottom_minutes = (try db.sites.get(pair.site_id)).details.bottom_minutes
@@ -70,4 +108,27 @@ fn lists_revision(db: State, pair: Pair) -> Revision {
     db.lists.get((pair.site_id, pair.first_id))?.revision else 0,
     db.lists.get((pair.site_id, pair.second_id))?.revision else 0,
   )
+}
+
+// ## What the claims above mean
+
+spec fn have_both_chosen(db: State, pair: Pair) -> Bool {
+  db.lists.row((pair.site_id, pair.first_id)) is not none
+    and db.lists.row((pair.site_id, pair.second_id)) is not none
+}
+
+spec fn saved_need(db: State, site_id: Text, scientist_id: Text, task_id: Text) -> Need {
+  db.lists.row((site_id, scientist_id))?.needs.get(task_id) else :skip
+}
+
+spec fn is_essential_to_either(db: State, pair: Pair, task_id: Text) -> Bool {
+  db.tasks.row(task_id) is not none
+    and (saved_need(db, pair.site_id, pair.first_id, task_id) == :essential
+      or saved_need(db, pair.site_id, pair.second_id, task_id) == :essential)
+}
+
+spec fn is_as_saved(db: State, pair: Pair, step: Step) -> Bool {
+  db.tasks.row(step.task_id)?.details.minutes == step.minutes
+    and step.first == saved_need(db, pair.site_id, pair.first_id, step.task_id)
+    and step.second == saved_need(db, pair.site_id, pair.second_id, step.task_id)
 }

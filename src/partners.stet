@@ -30,6 +30,20 @@ export query at_site(user: User, db: State, site_id: Text) -> Matches {
 }
 
 pub fn matches(db: State, user_id: Str, site_id: Str) -> Matches {
+  // Nobody is suggested without a plan, so the claims on `plan_of` cover every suggestion.
+  claim if succeeds {
+    every partner in result.ranked {
+      pairs.plan_of(db, Pair { site_id, first_id: user_id, second_id: partner.id }) == partner.plan
+    }
+  }
+
+  // The more minutes someone saves, the sooner they're listed.
+  claim if succeeds {
+    every i in 1..result.ranked.size {
+      result.ranked[i - 1].plan.saved_minutes() >= result.ranked[i].plan.saved_minutes()
+    }
+  }
+
   bottom_minutes = access.site(db, site_id).details.bottom_minutes
   has_list = access.own_list(db, user_id, site_id) is not none
   var partners = List<Partner>(), others = List<Other>()
@@ -50,7 +64,8 @@ pub fn matches(db: State, user_id: Str, site_id: Str) -> Matches {
     }
   }
 
-  Matches { ranked: rank(partners), others }
+  // Those who save the same stay in order of name.
+  Matches { ranked: partners.sorted_by(partner => -partner.plan.saved_minutes()), others }
 }
 
 fn partner_in(db: State, pair: Pair, plan: Plan) -> Partner {
@@ -63,14 +78,4 @@ fn partner_in(db: State, pair: Pair, plan: Plan) -> Partner {
     their_answer: agreement.answer(db, pair.reversed()),
     unanswered: conversation.unanswered(db, pair),
   }
-}
-
-// Those who save the same stay in the order that they were given.
-fn rank(partners: [Partner]) -> List<Partner> {
-  claim is_permutation(result, partners)
-  claim every i in 1..result.size {
-    result[i - 1].plan.saved_minutes() >= result[i].plan.saved_minutes()
-  }
-
-  partners.sorted_by(partner => -partner.plan.saved_minutes())
 }

@@ -6,7 +6,7 @@ import ../share/plan { Plan, Step, essential_minutes, has_no_repeats, minutes_of
 // Makes a plan from the tasks that a pair wants, or returns none if their essentials don't fit. It
 // has every essential, and each of the `picked` tasks that there's still time for, in that order.
 pub fn fit(wanted: [Step], picked: [Text], bottom_minutes: BottomMinutes) -> Plan? {
-  require has_no_repeats(wanted)
+  proved require has_no_repeats(wanted)
 
   // A pair has a plan exactly when everything that either of them calls essential fits.
   claim (result is not none)

@@ -9,7 +9,10 @@ pub fn suggest(wanted: [Step], bottom_minutes: Int) -> List<Text> {
   shared = wanted.filter(step => not step.is_essential() and step.is_shared())
   picked.extend(fullest_choice(shared, bottom_minutes - minutes_of(picked)))
 
-  while next_solo_task(wanted, picked, bottom_minutes) is some(step) { picked.push(step) }
+  for _ in 0..wanted.size {
+    picked.push(next_solo_task(wanted, picked, bottom_minutes) else break)
+  }
+
   picked.map(step => step.task_id)
 }
 
