@@ -9,6 +9,11 @@ import ./suggestion
 pub data Pair { site_id: Text, first_id: Text, second_id: Text }
 
 pub fn Pair.reversed(self) -> Pair {
+  // The code and the claims about agreeing both call this, so only this claim would notice a slip.
+  claim result.site_id == @site_id
+    and result.first_id == @second_id
+    and result.second_id == @first_id
+
   Pair { site_id: @site_id, first_id: @second_id, second_id: @first_id }
 }
 
