@@ -25,19 +25,23 @@ The brief is silent on these, so each has an answer for now.
 | Who | Sees | Does |
 |-|-|-|
 | A visitor | The sign-in form | Joins, or signs in |
-| A scientist | The sites, the standard tasks, who has chosen each site, and the agreed dives. At a site that they've chosen, their plan with each other scientist, which shows that person's list | Keeps a list at each site. Changes, accepts and discusses their own plans |
+| A scientist | The sites, the standard tasks, who has chosen each site, how many want each task there, and the agreed dives. At a site that they've chosen, their plan with each other scientist, which shows that person's list | Keeps a list at each site. Changes, accepts and discusses their own plans |
 | A leader | The same, and everyone's email address | The same. Lists the sites and tasks, and invites and disables scientists |
 | An admin | What a leader does | What a leader does, and gives out roles |
 
 ## Other rules
 - A site has its own time on the bottom, from 30 minutes to 12 hours. A standard task takes the same time at every site, from 1 minute to 12 hours.
+- A site is from 1 to 11,000 meters deep. The depth is only shown, and doesn't change the time.
 - No two sites, and no two tasks, have the same name.
 - A list needs at least one task, and is refused if its own essentials don't fit.
 - The suggested plan has the essentials first. Then it has the shared optional tasks that save the most. What time is left goes to each scientist's own optional tasks, starting with whoever has had less time to themselves.
 - Partners who save the same are in order of name.
 - Either scientist can add, remove or reorder optional tasks, and can move essentials. To drop an essential of your own, change your list.
 - These count as a change to a plan: adding, removing or moving a task, a change to the tasks on either list, a leader's change to a task that's in it, and a new time on the bottom. A message, a new goal and a site's new description don't.
-- When either list changes, the pair's plan is suggested afresh. When a leader's change makes it too long, optional tasks that no longer fit are left out.
+- Once a plan has been edited or accepted, it keeps its tasks until either list changes, and is then suggested afresh. Partners are ranked by the plan as it stands. When a leader's change makes it too long, optional tasks that no longer fit are left out.
 - You can have accepted one plan at a site at a time. Accepting another takes back the first, unless it's agreed, in which case you have to withdraw first.
+- A plan with no tasks can't be accepted.
 - Someone who has an agreed dive at a site isn't suggested to others there.
+- A conversation shows its latest 200 lines, and can be opened only while both have chosen the site.
+- Disabling an account deletes that person's lists, and enabling it doesn't bring them back.
 - A task can't be removed while it's on someone's list. Removing a site removes its lists, plans and conversations.
