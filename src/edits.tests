@@ -32,6 +32,18 @@ test "a scientist swaps one optional task for another, and then goes back to the
   })
 }
 
+test "a task that exactly fills the spare time can be added" with test_tabs {
+  play(() => {
+    trip = set_up()
+    trip.set_bottom_minutes(170)
+    (ann, bo) = ann_and_bo(trip)
+    tab = open_plan(ann, bo)
+    tab.click("Remove Rocks")
+    tab.click("Add Rocks")
+    expect tab.texts(css(".stats dd")) == ["60 min", "2 h 50 min", "0 min", "2 h 50 min"]
+  })
+}
+
 test "an agreed plan is locked until someone chooses to change it" with test_tabs {
   play(() => {
     (ann, bo) = ann_and_bo(set_up())

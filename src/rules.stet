@@ -70,7 +70,7 @@ pub State is saved_state.Stored {
   }
 
   fn invariants(before: State, after: State, edit checks: saved_state.Checks) {
-    State { sites, tasks, lists, .. } = after
+    State { sites, tasks, lists, picks, acceptances, entries, .. } = after
 
     lists_are_known = lists.all_changes(before.lists, (key, _, list) => {
       saved = list else return true
@@ -79,9 +79,15 @@ pub State is saved_state.Stored {
 
     checks.guard_rule("a list's site and tasks exist", lists_are_known)
 
-    no_lists_left =
-      sites.all_changes(before.sites, (id, _, _) => sites.has(id) or lists.count_under(id) == 0)
-    checks.guard_rule("a site's lists are removed with it", no_lists_left)
+    nothing_left = sites.all_changes(before.sites, (id, _, _) => {
+      sites.has(id)
+        or (lists.count_under(id) == 0
+          and picks.count_under(id) == 0
+          and acceptances.count_under(id) == 0
+          and entries.count_under(id) == 0)
+    })
+
+    checks.guard_rule("a site's lists, plans and conversations are removed with it", nothing_left)
 
     wanted_tasks_stay = tasks.all_changes(before.tasks, (id, _, _) => {
       tasks.has(id) or not lists.all().values().any(list => list.needs.has(id))

@@ -1,7 +1,10 @@
 import test_tabs { css }
-import server/scenarios { anonymous }
+import server/scenarios { anonymous, becomes_true }
 import ./account { joined, signed_in }
+import ./answers { agree, ann_and_bo }
+import ./expedition { set_up }
 import ./main { play }
+import ./plans { open_plan }
 
 with scenarios
 
@@ -68,5 +71,16 @@ test "two sites can't share a name, and one that has changed isn't removed unsee
     seen = Seen.of(leader.send(Server.sites.list())[0])
     _ = leader.send(Server.sites.update(id, Edit.of(details("Rainbow"), details("Snake Pit"))))
     expect leader.send(Server.sites.remove(seen)) fails e and e.code == "changed_elsewhere"
+  })
+}
+
+test "a site can be removed with an agreed dive at it, whose scientists are told" with test_tabs {
+  play(() => {
+    trip = set_up()
+    (ann, bo) = ann_and_bo(trip)
+    agree(ann, bo)
+    tab = open_plan(ann, bo)
+    trip.leader.send(Server.sites.remove(Seen.of(trip.leader.send(Server.sites.one(trip.site_id)))))
+    expect becomes_true(20s, () => tab.is_visible("That dive site isn't on the list any more."))
   })
 }
