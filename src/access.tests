@@ -3,14 +3,15 @@ import server/access_test { Customer }
 import server/scenarios { anonymous }
 import server/two_worlds
 import ./account { joined, signed_in }
-import ./expedition { Diver, Expedition }
-import ./main { play }
-import ./people { invited }
-import ./sites
 import ./answers { agree, ann_and_bo }
 import ./conversation
 import ./dives
 import ./edits
+import ./expedition { Diver, Expedition }
+import ./main { play }
+import ./people { invited }
+import ./plans
+import ./sites
 
 // This fails if a user can see or change what's another's, or use what's only for staff. It finds
 // each export by itself. What the app is meant to share is listed here.
@@ -64,6 +65,15 @@ test "nobody else can tell what a pair says or does before they've agreed" with 
       ann.accept(bo)
       ann.client.post_call(Server.conversation.send(trip.site_id, bo.id, "Not cy"))
     })
+
+    for outsider in [copy cy.client, copy trip.leader] {
+      for (one_id, other_id) in [(copy ann.id, copy bo.id), (copy bo.id, copy ann.id)] {
+        _ = outsider.send(Server.plans.with_partner(trip.site_id, one_id))
+        expect outsider.send(Server.conversation.with_partner(trip.site_id, one_id)).is_empty()
+        expect outsider.send(Server.dives.sheet(trip.site_id, one_id, other_id)) fails e
+          and e.kind is :not_found
+      }
+    }
 
     cy.client.send(Server.edits.start_over(trip.site_id, ann.id, Seen.of(cy.plan(ann))))
     cy.accept(ann)
