@@ -15,5 +15,6 @@
 
 @media (width < 36rem) {
   .step { gap: .5rem }
+  .step-text > p:first-child { flex-basis: 100% }
   .step > :global(.task-icon) { display: none }
 }

@@ -5,6 +5,13 @@
 
 @media (width >= 56rem) {
   .welcome { grid-template-columns: 3fr 2fr }
-  .pitch { --submersible-width: 26rem; --submersible-inset: auto 10% 11rem auto; --floor-height: 17rem; padding: 12vh 4rem }
+
+  /* The picture scales with the window's height, so it stays below the words. */
+  .pitch {
+    --submersible-width: 42vh;
+    --submersible-inset: auto 10% 16vh auto;
+    --floor-height: 28vh;
+    padding: 10vh 4rem 40vh;
+  }
   .pitch h1 { font-size: 3rem }
 }
