@@ -1,156 +1,355 @@
-// Three scientists and a leader act at random on the real server. After each step, every pair's
-// plan is compared with a plain model that keeps its own notes of who has accepted what.
+// Three scientists and a leader act at random on the real server, at two sites. After each step,
+// the plans, the rankings and the board are compared with a plain model that keeps its own notes of
+// who has accepted what.
+import calls { Seen }
 import random
-import server/scenarios
+import server/scenarios { TestClient, kill, start }
 import ../share/plan { Need, Plan }
+import ./account { signed_in }
+import ./answers
+import ./conversation
+import ./dives
 import ./edits
 import ./expedition { Diver, Expedition, set_up }
 import ./main { play }
+import ./partners
+import ./people
 
+const names: [Str] = ["ann", "bo", "cy"]
 const task_names: [Str] = ["Survey", "Mosaic", "Fluids", "Cores", "Rocks"]
 
-type Model {
+// A scientist goes by their position in `names`, and a task by its own in `task_names`.
+type SiteModel {
   trip: Expedition,
-  team: List<Diver>,
-  needs: List<List<Need>>,  // by scientist and task
-  minutes: List<Int> = [60, 70, 45, 35, 30],
   bottom_minutes: Int = 180,
+
+  // Each one's list, which is remembered while they're away so that they can come back to it.
+  needs: List<List<Need>> = List.filled(3, List.filled(5, Need.optional)),
+  is_here: List<Bool> = [false, false, false],
 
   // Whose plan each has accepted. The model crosses these out itself when a task changes.
   accepted: List<Int?> = [none, none, none],
+}
+
+type Model {
+  sites: List<SiteModel>,
+  clients: List<TestClient>,
+  ids: List<Text>,
+  minutes: List<Int> = [60, 70, 45, 35, 30],
   agreements_seen: Int = 0,
 }
 
 test "whatever people do, plans keep the rules and need accepting after each change"
     with scenarios {
-  set_time_limit(3m)
-  var rng = random.new(each(0..6))
+  set_time_limit(5m)
+  var rng = random.new(each(0..8))
   play(() => {
-    trip = set_up()
-    team = ["ann", "bo", "cy"].map(name => trip.diver(name, optional: task_names))
-    var model = Model { trip, team, needs: List.filled(3, List.filled(5, Need.optional)) }
-    for _ in 0..80 {
-      who = rng.below(3)
+    var model = new_model()
+    for _ in 0..120 {
+      (site, who, task) = (rng.below(2), rng.below(3), rng.below(5))
       partner = (who + 1 + rng.below(2)) % 3
-      match rng.below(12) {
-        0 => model.mark(who, rng.below(5), Need.all[rng.below(3)])
-        1 => model.set_minutes(rng.below(5), 30 + 20 * rng.below(3))
-        2 => model.set_bottom_minutes(120 + 60 * rng.below(2))
-        3 | 4 => model.edit_plan(who, partner, rng.below(5), rng.below(3))
-        5 => model.withdraw(who, partner)
-        else => model.accept(who, partner)
+      is_undone = rng.below(2) == 0
+      match rng.below(24) {
+        0 | 1 => {
+          was = model.sites[site].needs[who][task]
+          model.mark(site, who, task, Need.all[rng.below(3)])
+          if is_undone { model.mark(site, who, task, was) }
+        }
+        2 => {
+          was = model.minutes[task]
+          model.set_minutes(task, 30 + 20 * rng.below(3))
+          if is_undone { model.set_minutes(task, was) }
+        }
+        3 => {
+          was = model.sites[site].bottom_minutes
+          model.set_bottom_minutes(site, 120 + 60 * rng.below(2))
+          if is_undone { model.set_bottom_minutes(site, was) }
+        }
+        4 => {
+          model.leave(site, who)
+          if is_undone { model.come_back(site, who) }
+        }
+        5 => {
+          model.disable_and_enable(who)
+          if is_undone { model.come_back(site, who) }
+        }
+        6..=8 => {
+          model.edit_plan(site, who, partner, task, Change.all[rng.below(4)])
+          if is_undone { model.edit_plan(site, partner, who, task, :start_over) }
+        }
+        9 => model.withdraw(site, who, partner)
+        10 => model.chat(site, who, partner)
+        11 => {
+          kill()
+          start([])
+        }
+        12..=15 => {
+          model.accept(site, who, partner)
+          model.accept(site, partner, who)
+        }
+        16..=19 => model.accept(site, who, partner)
+        else => for one in 0..3 { model.come_back(site, one) }
       }
 
-      for one in 0..3 { model.check_pair(one, (one + 1) % 3) }
+      model.check()
     }
 
     expect model.agreements_seen > 0
   })
 }
 
-fn Model.plan(self, one: Int, other: Int) -> Plan? { @team[one].plan_view(@team[other]).plan }
+fn new_model() -> Model {
+  trip = set_up()
+  team = names.map(name => trip.diver(name))
+  var model = Model {
+    sites: [SiteModel { trip: trip.with_site("Snake Pit") }, SiteModel { trip }],
+    clients: team.map(diver => copy diver.client),
+    ids: team.map(diver => copy diver.id),
+  }
 
-fn Model.is_agreed_elsewhere(self, who: Int, partner: Int) -> Bool {
-  @accepted[who] is some(chosen) and chosen != partner and @accepted[chosen] == who
+  for site in 0..2 {
+    for who in 0..3 { model.come_back(site, who) }
+  }
+
+  model
 }
 
-fn Model.cross_out(edit self, is_changed: fn(Int, Int) -> Bool) {
+fn Model.diver(self, site: Int, who: Int) -> Diver {
+  Diver { client: copy @clients[who], id: @ids[who], site_id: @sites[site].trip.site_id }
+}
+
+fn Model.plan(self, site: Int, one: Int, other: Int) -> Plan? {
+  if not @sites[site].has_both(one, other) { return none }
+  @diver(site, one).plan_view(@diver(site, other)).plan
+}
+
+fn SiteModel.has_both(self, one: Int, other: Int) -> Bool { @is_here[one] and @is_here[other] }
+
+fn SiteModel.is_agreed(self, one: Int, other: Int) -> Bool {
+  @accepted[one] == other and @accepted[other] == one
+}
+
+fn SiteModel.is_agreed_elsewhere(self, who: Int, partner: Int) -> Bool {
+  @accepted[who] is some(chosen) and chosen != partner and @is_agreed(who, chosen)
+}
+
+fn SiteModel.cross_out(edit self, is_changed: fn(Int, Int) -> Bool) {
   for who in 0..3 {
     if @accepted[who] is some(partner) and is_changed(who, partner) { @accepted[who] = none }
   }
 }
 
-fn Model.mark(edit self, who: Int, at: Int, need: Need) {
-  var needs = copy @needs[who]
-  needs[at] = need
-  @team[who].mark(names_with(needs, :essential), optional: names_with(needs, :optional)) catch _ {
+fn SiteModel.lose(edit self, who: Int) {
+  @is_here[who] = false
+  @cross_out((one, other) => one == who or other == who)
+}
+
+// ## What people do
+
+fn Model.mark(edit self, site: Int, who: Int, task: Int, need: Need) {
+  var needs = copy @sites[site].needs[who]
+  needs[task] = need
+  @save_list(site, who, needs)
+}
+
+// For someone who is already here, this saves the same list again, which isn't a change.
+fn Model.come_back(edit self, site: Int, who: Int) {
+  @save_list(site, who, copy @sites[site].needs[who])
+}
+
+fn Model.save_list(edit self, site: Int, who: Int, needs: List<Need>) {
+  (essential, optional) = (names_with(needs, :essential), names_with(needs, :optional))
+  if essential.size + optional.size == 0
+      or @essential_minutes(needs, needs) > @sites[site].bottom_minutes {
+    expect @diver(site, who).mark(essential, optional: optional) fails e and e.kind is :invalid
     return
   }
 
-  if needs != @needs[who] { @cross_out((one, other) => one == who or other == who) }
-  @needs[who] = needs
+  @diver(site, who).mark(essential, optional: optional, goal: "Goal {@agreements_seen}")
+  edit here = @sites[site]
+  if needs != here.needs[who] { here.cross_out((one, other) => one == who or other == who) }
+  here.needs[who] = needs
+  here.is_here[who] = true
 }
 
 fn names_with(needs: [Need], need: Need) -> List<Str> {
-  var names = List<Str>()
-  for at, name in task_names {
-    if needs[at] == need { names.push(name) }
+  var found = List<Str>()
+  for task, name in task_names {
+    if needs[task] == need { found.push(name) }
   }
 
-  names
+  found
 }
 
-fn Model.set_minutes(edit self, at: Int, minutes: Int) {
-  for who in 0..3 {
-    partner = @accepted[who] else continue
-    is_planned = @plan(who, partner)?.steps.any(step => step.name == task_names[at]) == true
-    if is_planned and minutes != @minutes[at] { @accepted[who] = none }
+fn Model.leave(edit self, site: Int, who: Int) {
+  @diver(site, who).leave()
+  @sites[site].lose(who)
+}
+
+fn Model.disable_and_enable(edit self, who: Int) {
+  for is_disabled in [true, false] {
+    @sites[0].trip.leader.send(Server.people.set_disabled(@ids[who], is_disabled))
   }
 
-  @trip.set_minutes(task_names[at], minutes)
-  @minutes[at] = minutes
+  @clients[who] = signed_in(names[who])
+  for edit site in @sites { site.lose(who) }
 }
 
-fn Model.set_bottom_minutes(edit self, minutes: Int) {
-  if minutes != @bottom_minutes { @cross_out((_, _) => true) }
-  @trip.set_bottom_minutes(minutes)
-  @bottom_minutes = minutes
+fn Model.set_minutes(edit self, task: Int, minutes: Int) {
+  for site in 0..2 {
+    for who in 0..3 {
+      partner = @sites[site].accepted[who] else continue
+      is_planned = @plan(site, who, partner)?.steps.any(it => it.name == task_names[task]) == true
+      if is_planned and minutes != @minutes[task] { @sites[site].accepted[who] = none }
+    }
+  }
+
+  @sites[0].trip.set_minutes(task_names[task], minutes)
+  @minutes[task] = minutes
 }
 
-fn Model.edit_plan(edit self, who: Int, partner: Int, at: Int, kind: Int) {
-  (site_id, partner_id, task_id) =
-    (@trip.site_id, @team[partner].id, @trip.standard(task_names[at]).id)
-  was = @plan(who, partner)
-  reply = @team[who].client.post_call(match kind {
-    0 => Server.edits.add_task(site_id, partner_id, task_id)
-    1 => Server.edits.remove_task(site_id, partner_id, task_id)
-    else => Server.edits.move_task(site_id, partner_id, task_id, none)
+fn Model.set_bottom_minutes(edit self, site: Int, minutes: Int) {
+  edit here = @sites[site]
+  if minutes != here.bottom_minutes { here.cross_out((_, _) => true) }
+  here.trip.set_bottom_minutes(minutes)
+  here.bottom_minutes = minutes
+}
+
+type Change = add | remove | move_last | start_over
+
+fn Model.edit_plan(edit self, site: Int, who: Int, partner: Int, task: Int, change: Change) {
+  (site_id, partner_id) = (copy @sites[site].trip.site_id, copy @ids[partner])
+  task_id = @sites[site].trip.standard(task_names[task]).id
+  was = @plan(site, who, partner)
+  reply = @clients[who].post_call(match change {
+    :add => Server.edits.add_task(site_id, partner_id, task_id)
+    :remove => Server.edits.remove_task(site_id, partner_id, task_id)
+    :move_last => Server.edits.move_task(site_id, partner_id, task_id, none)
+    :start_over => Server.edits.start_over(site_id, partner_id, Seen.of(was else return))
   })
 
   expect reply.status() < 500
-  if @plan(who, partner) != was {
-    @cross_out((one, other) => (one, other) == (who, partner) or (other, one) == (who, partner))
+  if change == :start_over {
+    expect @diver(site, who).plan_view(@diver(site, partner)).is_as_suggested
   }
+
+  if @plan(site, who, partner) == was { return }
+  @sites[site].cross_out(
+    (one, other) => (one, other) == (who, partner) or (other, one) == (who, partner)
+  )
+
+  // A screen that still shows the plan as it was can't accept it.
+  late = Server.answers.accept(site_id, partner_id, Seen.of(was else panic("it was edited")))
+  expect @clients[who].send(late) fails e and e.code == "changed_elsewhere"
 }
 
-fn Model.accept(edit self, who: Int, partner: Int) {
-  plan = @plan(who, partner) else return
+fn Model.accept(edit self, site: Int, who: Int, partner: Int) {
+  plan = @plan(site, who, partner) else return
+  (diver, other) = (@diver(site, who), @diver(site, partner))
+  edit here = @sites[site]
   if plan.steps.is_empty()
-      or @is_agreed_elsewhere(who, partner)
-      or @is_agreed_elsewhere(partner, who) {
-    expect @team[who].accept(@team[partner]) fails e and e.kind is :invalid
+      or here.is_agreed_elsewhere(who, partner)
+      or here.is_agreed_elsewhere(partner, who) {
+    expect diver.accept(other) fails e and e.kind is :invalid
   } else {
-    @team[who].accept(@team[partner])
-    @accepted[who] = partner
+    diver.accept(other)
+    expect diver.plan(other) == plan
+    here.accepted[who] = partner
   }
 }
 
-fn Model.withdraw(edit self, who: Int, partner: Int) {
-  @team[who].withdraw(@team[partner])
-  if @accepted[who] == partner { @accepted[who] = none }
+fn Model.withdraw(edit self, site: Int, who: Int, partner: Int) {
+  @diver(site, who).withdraw(@diver(site, partner))
+  if @sites[site].accepted[who] == partner { @sites[site].accepted[who] = none }
 }
 
-fn Model.check_pair(edit self, one: Int, other: Int) {
-  shown = @team[one].plan_view(@team[other])
-  expect (shown.my_answer == :accepted) == (@accepted[one] == other)
-  expect (shown.their_answer == :accepted) == (@accepted[other] == one)
-  if @accepted[one] == other and @accepted[other] == one { @agreements_seen += 1 }
+fn Model.chat(self, site: Int, who: Int, partner: Int) {
+  if not @sites[site].has_both(who, partner) { return }
+  @clients[who].send(Server.conversation.send(@sites[site].trip.site_id, @ids[partner], "Hello"))
+}
 
-  var essential = 0, total = 0, saved = 0
-  for at, name in task_names {
-    (ones, others) = (@needs[one][at], @needs[other][at])
-    times_planned = shown.plan?.steps.count(step => step.name == name) else 0
-    if ones == :essential or others == :essential {
-      essential += @minutes[at]
-      expect times_planned == 1 or shown.plan is none
+// ## What they should then be shown
+
+fn Model.check(edit self) {
+  board = @clients[0].send(Server.dives.board())
+  for site in 0..2 {
+    var agreed = List<Text>()
+    for (one, other) in [(0, 1), (0, 2), (1, 2)] {
+      @check_pair(site, one, other)
+      @check_sheet(site, one, other)
+      if @sites[site].is_agreed(one, other) { agreed.push("{names[one]} {names[other]}") }
     }
 
-    if times_planned > 0 { total += @minutes[at] }
-    if times_planned > 0 and ones != :skip and others != :skip { saved += @minutes[at] }
+    listed = board.filter(it => it.site.id == @sites[site].trip.site_id).flat_map(it => it.dives)
+    expect listed.map(dive => "{dive.first.name} {dive.second.name}") == agreed
+    @agreements_seen += agreed.size
+    for who in 0..3 { @check_ranking(site, who) }
+  }
+}
+
+fn Model.essential_minutes(self, ones: [Need], others: [Need]) -> Int {
+  var total = 0
+  for task, minutes in @minutes {
+    if ones[task] == :essential or others[task] == :essential { total += minutes }
   }
 
-  expect (shown.plan is not none) == (essential <= @bottom_minutes)
+  total
+}
+
+fn Model.can_dive(self, site: Int, one: Int, other: Int) -> Bool {
+  here = @sites[site]
+  here.has_both(one, other)
+    and @essential_minutes(here.needs[one], here.needs[other]) <= here.bottom_minutes
+}
+
+fn Model.check_pair(self, site: Int, one: Int, other: Int) {
+  here = @sites[site]
+  if not here.has_both(one, other) {
+    expect @diver(site, one).plan_view(@diver(site, other)) fails e
+      and e.kind is :forbidden | :not_found
+    return
+  }
+
+  shown = @diver(site, one).plan_view(@diver(site, other))
+  expect (shown.my_answer == :accepted) == (here.accepted[one] == other)
+  expect (shown.their_answer == :accepted) == (here.accepted[other] == one)
+  expect (shown.plan is not none) == @can_dive(site, one, other)
+
   plan = shown.plan else return
-  expect plan.minutes() == total and total <= @bottom_minutes and plan.saved_minutes() == saved
-  expect plan.task_ids() == @plan(other, one)?.task_ids()
+  var total = 0, saved = 0
+  for task, name in task_names {
+    (ones, others) = (here.needs[one][task], here.needs[other][task])
+    times_planned = plan.steps.count(step => step.name == name)
+    if ones == :essential or others == :essential { expect times_planned == 1 }
+    if times_planned > 0 { total += @minutes[task] }
+    if times_planned > 0 and ones != :skip and others != :skip { saved += @minutes[task] }
+  }
+
+  expect plan.minutes() == total and total <= here.bottom_minutes and plan.saved_minutes() == saved
+  expect plan.task_ids() == @plan(site, other, one)?.task_ids()
+}
+
+// The third scientist asks for it.
+fn Model.check_sheet(self, site: Int, one: Int, other: Int) {
+  asking = Server.dives.sheet(@sites[site].trip.site_id, @ids[one], @ids[other])
+  if @sites[site].is_agreed(one, other) {
+    expect @clients[3 - one - other].send(asking).plan == @plan(site, one, other)
+  } else {
+    expect @clients[3 - one - other].send(asking) fails e and e.kind is :not_found
+  }
+}
+
+fn Model.check_ranking(self, site: Int, who: Int) {
+  here = @sites[site]
+  ranked = @clients[who].send(Server.partners.at_site(here.trip.site_id)).ranked
+  for other in 0..3 {
+    is_suggested =
+      other != who and @can_dive(site, who, other) and not here.is_agreed_elsewhere(other, who)
+    expect ranked.count(it => it.id == @ids[other]) == if is_suggested { 1 } else { 0 }
+    partner = ranked.first_where(it => it.id == @ids[other]) else continue
+    expect (partner.my_answer == :accepted) == (here.accepted[who] == other)
+    expect (partner.their_answer == :accepted) == (here.accepted[other] == who)
+  }
+
+  expect ranked == ranked.sorted_by(it => (-it.plan.saved_minutes(), it.name))
 }

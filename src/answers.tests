@@ -1,12 +1,15 @@
 import calls { Edit }
 import tasks
 import server/scenarios { kill, start }
-import ../share/catalog { SiteDetails }
+import ../share/catalog { SiteDetails, TaskDetails }
+import ./account { signed_in }
 import ./expedition { Diver, Expedition, set_up }
 import ./main { play }
 import ./sites
 import ./lists
 import ./edits
+import ./people
+import ./standard_tasks
 
 with scenarios
 
@@ -58,6 +61,45 @@ test "after any change to the tasks both accept again, even if it's undone" {
     trip.set_bottom_minutes(180)
     bo.mark(["Survey", "Fluids"], optional: ["Rocks"])
     expect ann.answers(bo) == (:outdated, :outdated)
+    bo.accept(ann)
+    expect ann.answers(bo) == (:outdated, :accepted)
+    ann.accept(bo)
+    expect ann.answers(bo) == (:accepted, :accepted)
+  })
+}
+
+type Detour = leave | be_disabled | remove_and_add | move_and_start_over | rename_task
+
+test "a plan that comes back just as it was still has to be accepted again" {
+  play(() => {
+    trip = set_up()
+    var (ann, bo) = ann_and_bo(trip)
+    agree(ann, bo)
+    (plan, rocks) = (ann.plan(bo), trip.standard("Rocks"))
+    match each(Detour.leave, :be_disabled, :remove_and_add, :move_and_start_over, :rename_task) {
+      :leave => bo.leave()
+      :be_disabled => {
+        for is_off in [true, false] { trip.leader.send(Server.people.set_disabled(bo.id, is_off)) }
+        bo.client = signed_in("bo")
+      }
+      :remove_and_add => {
+        bo.client.send(Server.edits.remove_task(trip.site_id, ann.id, rocks.id))
+        bo.client.send(Server.edits.add_task(trip.site_id, ann.id, rocks.id))
+      }
+      :move_and_start_over => {
+        bo.client.send(Server.edits.move_task(trip.site_id, ann.id, plan.steps[0].task_id, none))
+        bo.client.send(Server.edits.start_over(trip.site_id, ann.id, Seen.of(bo.plan(ann))))
+      }
+      :rename_task => {
+        (was, now) = (rocks.details, TaskDetails { ..rocks.details, name: "Stones" })
+        _ = trip.leader.send(Server.standard_tasks.update(rocks.id, Edit.of(was, now)))
+        _ = trip.leader.send(Server.standard_tasks.update(rocks.id, Edit.of(now, was)))
+      }
+    }
+
+    bo.mark(["Survey", "Fluids"], optional: ["Rocks"])
+    expect ann.plan(bo) == plan
+    expect ann.answers(bo).0 == :outdated and ann.answers(bo).1 != :accepted
     bo.accept(ann)
     expect ann.answers(bo) == (:outdated, :accepted)
     ann.accept(bo)

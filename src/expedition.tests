@@ -47,6 +47,12 @@ pub fn Expedition.diver(self, name: Str, essential: [Str] = [], optional: [Str] 
   diver
 }
 
+// Adds another site, with the same time on the bottom, and returns the expedition as it is there.
+pub fn Expedition.with_site(self, name: Str) -> Expedition {
+  details = SiteDetails { name, description: "", depth: 3_500, bottom_minutes: 180 }
+  Expedition { site_id: @leader.send(Server.sites.add(details)), leader: copy @leader }
+}
+
 pub fn Expedition.standard(self, name: Str) -> StandardTask {
   listed = @leader.send(Server.standard_tasks.list())
   listed.first_where(it => it.details.name == name) else panic("there's no such task")
@@ -77,6 +83,8 @@ pub fn Diver.mark(self, essential: [Str], optional: [Str] = [], goal: Str = "") 
 
   _ = @client.send(Server.lists.save(@site_id, Edit.of(list.wishes, Wishes { goal, needs })))
 }
+
+pub fn Diver.leave(self) { @client.send(Server.lists.leave(@site_id, Seen.of(@wishes()))) }
 
 pub fn Diver.wishes(self) -> Wishes { @client.send(Server.lists.mine(@site_id)).wishes }
 
