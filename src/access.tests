@@ -1,14 +1,16 @@
-import calls { Seen }
+import calls { Edit, Seen }
 import server/access_test { Customer }
-import server/scenarios { anonymous }
+import server/scenarios { Reply, anonymous }
 import server/two_worlds
 import ./account { joined, signed_in }
-import ./answers { agree, ann_and_bo }
+import ./answers { agree }
 import ./conversation
 import ./dives
 import ./edits
+import ./examples
 import ./expedition { Diver, Expedition }
 import ./main { play }
+import ./partners
 import ./people { invited }
 import ./plans
 import ./sites
@@ -42,31 +44,61 @@ test "each route keeps users apart" with scenarios {
 test "only staff can tell what a member's email address is" with scenarios {
   set_time_limit(5m)
   two_worlds.run(play, worlds => {
-    (admin, (bo, _)) = (signed_in("admin"), invited("bo"))
+    trip = expedition.from_the_examples()
+    bo = trip.diver("bo", essential: ["Vent survey"], optional: ["Rock samples"])
     _ = worlds.secretly_either(
-      owner: admin,
-      outsiders: [bo, anonymous()],
-      () => admin.post_call(Server.people.invite("Ann", "ann@example.com", :scientist)),
-      () => admin.post_call(Server.people.invite("Ann", "amy@example.com", :scientist)),
+      owner: trip.leader,
+      outsiders: [copy bo.client, anonymous()],
+      () => ann_offers_a_dive(trip, "ann", bo),
+      () => ann_offers_a_dive(trip, "amy", bo),
     )
+
+    ann = bo.client.send(Server.partners.at_site(trip.site_id)).ranked[0]
+    bo.client.send(Server.edits.start_over(trip.site_id, ann.id, Seen.of(ann.plan)))
+    bo.client.send(Server.answers.accept(trip.site_id, ann.id, Seen.of(ann.plan)))
+    expect bo.client.send(Server.dives.sheet(trip.site_id, ann.id, bo.id)).first.name == "Ann"
+    for outsider in [copy bo.client, anonymous()] {
+      _ = outsider.post_call(Server.dives.sheet(trip.site_id, bo.id, ann.id))
+      _ = outsider.post_call(Server.plans.with_partner(trip.site_id, ann.id))
+      _ = outsider.post_call(Server.conversation.with_partner(trip.site_id, ann.id))
+    }
+
+    _ = bo.client.send(Server.account.rename(Edit.of("bo", "Ann")))
   })
+}
+
+// Her address is `mailbox` at example.com. She's a partner, so she's on each of a scientist's
+// screens.
+fn ann_offers_a_dive(trip: Expedition, mailbox: Str, partner: Diver) -> Reply {
+  ann = trip.diver(mailbox, essential: ["Vent survey"])
+  _ = ann.client.send(Server.account.rename(Edit.of(mailbox, "Ann")))
+  ann.accept(partner)
+  ann.client.send(Server.conversation.send(trip.site_id, partner.id, "Shall we?"))
+
+  // Everyone in a scene starts with one password, and an outsider could sign in as her with that.
+  ann.client.post_call(Server.account.change_password("a-password", "known only to her"))
 }
 
 // The outsiders are another scientist at the same site and the admin, who has a list there too.
 test "nobody else can tell what a pair says or does before they've agreed" with scenarios {
   set_time_limit(10m)
   two_worlds.run(play, worlds => {
-    trip = expedition.set_up()
-    ((ann, bo), cy) = (ann_and_bo(trip), trip.diver("cy", essential: ["Survey"]))
-    Diver { client: copy trip.leader, id: "", site_id: trip.site_id }.mark(["Survey"])
-    rocks = trip.standard("Rocks").id
+    trip = expedition.from_the_examples()
+    ann = trip.diver("ann", essential: ["Vent survey"], optional: ["Photo mosaic"])
+    bo = trip.diver("bo", essential: ["Vent survey"], optional: ["Rock samples"])
+    cy = trip.diver("cy", essential: ["Vent survey"])
+    Diver { client: copy trip.leader, id: "", site_id: trip.site_id }.mark(["Vent survey"])
+    rocks = trip.standard("Rock samples").id
     _ = worlds.secretly(owner: ann.client, outsiders: [copy cy.client, copy trip.leader], () => {
       ann.client.send(Server.edits.remove_task(trip.site_id, bo.id, rocks))
       ann.accept(bo)
       ann.client.post_call(Server.conversation.send(trip.site_id, bo.id, "Not cy"))
     })
 
-    for outsider in [copy cy.client, copy trip.leader] {
+    for (outsider, name) in [(copy cy.client, "cy"), (copy trip.leader, "Admin")] {
+      // Taking an insider's name gets them nothing.
+      _ = outsider.send(Server.account.rename(Edit.of(name, "bo")))
+      expect outsider.send(Server.examples.load()) fails e and e.kind is :forbidden | :invalid
       for (one_id, other_id) in [(copy ann.id, copy bo.id), (copy bo.id, copy ann.id)] {
         _ = outsider.send(Server.plans.with_partner(trip.site_id, one_id))
         expect outsider.send(Server.conversation.with_partner(trip.site_id, one_id)).is_empty()
@@ -86,6 +118,12 @@ const only_for_admins = """
   /_calls/people/set_disabled
   """
 
+// A leaver may use what's `:shared`, so someone who has been disabled is tried on these too.
+const only_for_members = """
+  /_calls/* except /_calls/account/join /_calls/account/sign_in /_calls/reset/* /_calls/session
+  /_calls/sign_out
+  """
+
 fn play_with_expedition(scene: fn()) {
   play(() => {
     _ = expedition.set_up()
@@ -101,6 +139,11 @@ fn set_up_users(name: Str) -> Customer {
   ((clerk, _), (leaver, leaver_id)) =
     (invited("clerk-{name}", :leader), invited("left-{name}", :leader))
   trip = Expedition { leader: copy admin, site_id: copy user.send(Server.sites.list())[0].id }
+  admin.send(Server.people.invite("spare", "spare-{name}@example.com", :scientist))
+  spare_id = people.id_of(admin, "spare-{name}")
+  admin.send(Server.people.set_role(spare_id, :leader))
+  (gone, gone_id) = invited("gone-{name}")
+  admin.send(Server.people.set_disabled(gone_id, true))
   (diver, partner) = (
     Diver { client: copy user, id: user_id, site_id: trip.site_id },
     trip.diver("pal-{name}", optional: ["Survey"]),
@@ -111,9 +154,15 @@ fn set_up_users(name: Str) -> Customer {
   user.send(Server.conversation.send(trip.site_id, partner.id, "{name}'s message"))
   agree(diver, partner)
   _ = user.send(Server.dives.sheet(trip.site_id, diver.id, partner.id))
-  admin.send(Server.people.invite("spare", "spare-{name}@example.com", :scientist))
-  spare_id = people.id_of(admin, "spare-{name}")
-  admin.send(Server.people.set_role(spare_id, :leader))
+
+  // The leaver has a list and a conversation to lose.
+  leaving = Diver { client: copy leaver, id: leaver_id, site_id: trip.site_id }
+  leaving.mark(["Survey"], optional: ["Probe"], goal: "left-{name}'s goal")
+  leaver.send(Server.conversation.send(trip.site_id, diver.id, "left-{name}'s message"))
+  user.send(Server.conversation.send(trip.site_id, leaver_id, "{name}'s reply"))
+  _ = leaver.send(Server.conversation.with_partner(trip.site_id, diver.id))
+
+  // This only works once, so it comes after all the people who should be refused it.
   admin.send(Server.people.withdraw(spare_id))
   Customer {
     people: [user, partner.client],
@@ -124,7 +173,11 @@ fn set_up_users(name: Str) -> Customer {
       "/_calls/sites/* except /_calls/sites/list /_calls/sites/one",
       "/_calls/standard_tasks/* except /_calls/standard_tasks/list",
     ],
-    refused: [(signed_out, "/_calls/account/my_name"), (clerk, only_for_admins)],
+    refused: [
+      (signed_out, "/_calls/account/my_name"),
+      (clerk, only_for_admins),
+      (gone, only_for_members),
+    ],
     leavers: [(leaver, admin.new_call(Server.people.set_disabled(leaver_id, true)))],
   }
 }

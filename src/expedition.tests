@@ -39,6 +39,13 @@ pub fn set_up() -> Expedition {
   Expedition { site_id: leader.send(Server.sites.add(rainbow)), leader }
 }
 
+// It has the example sites and tasks instead, and is at Lucky Strike.
+pub fn from_the_examples() -> Expedition {
+  leader = signed_in("admin")
+  leader.send(Server.examples.load())
+  Expedition { site_id: copy leader.send(Server.sites.list())[1].id, leader }
+}
+
 // Returns a new scientist, who has chosen the site if any tasks are given.
 pub fn Expedition.diver(self, name: Str, essential: [Str] = [], optional: [Str] = []) -> Diver {
   (client, id) = invited(name)
@@ -112,9 +119,7 @@ pub fn Diver.withdraw(self, partner: Diver) {
 
 // The example sites, and a team that has chosen Lucky Strike. It's for screenshots (README.md).
 pub fn team_at_sea() -> List<Diver> {
-  leader = signed_in("admin")
-  leader.send(Server.examples.load())
-  trip = Expedition { site_id: copy leader.send(Server.sites.list())[1].id, leader }
+  trip = from_the_examples()
   team: List<(Text, List<Str>, List<Str>, Text)> = [
     (
       "Marisol Vega",
