@@ -32,7 +32,7 @@ pub fn wanted(db: State, pair: Pair) -> List<Step> {
   claim every step in result { is_as_saved(db, pair, step) }
   claim if have_both_chosen(db, pair) {
     every task_id: Text {
-      if is_essential_to_either(db, pair, task_id) {
+      if is_wanted_by_either(db, pair, task_id) {
         any step in result { step.task_id == task_id }
       }
     }
@@ -126,6 +126,12 @@ spec fn saved_need(db: State, site_id: Text, scientist_id: Text, task_id: Text) 
   db.lists.row((site_id, scientist_id))?.needs.get(task_id) else :skip
 }
 
+spec fn is_wanted_by_either(db: State, pair: Pair, task_id: Text) -> Bool {
+  db.tasks.row(task_id) is not none
+    and (saved_need(db, pair.site_id, pair.first_id, task_id) != :skip
+      or saved_need(db, pair.site_id, pair.second_id, task_id) != :skip)
+}
+
 spec fn is_essential_to_either(db: State, pair: Pair, task_id: Text) -> Bool {
   db.tasks.row(task_id) is not none
     and (saved_need(db, pair.site_id, pair.first_id, task_id) == :essential
@@ -133,7 +139,10 @@ spec fn is_essential_to_either(db: State, pair: Pair, task_id: Text) -> Bool {
 }
 
 spec fn is_as_saved(db: State, pair: Pair, step: Step) -> Bool {
-  db.tasks.row(step.task_id)?.details.minutes == step.minutes
+  db.tasks.row(step.task_id) is some(task)
+    and task.details.name == step.name
+    and task.details.kind == step.kind
+    and task.details.minutes == step.minutes
     and step.first == saved_need(db, pair.site_id, pair.first_id, step.task_id)
     and step.second == saved_need(db, pair.site_id, pair.second_id, step.task_id)
 }

@@ -31,13 +31,56 @@ pub fn fit(wanted: [Step], picked: [Text], bottom_minutes: BottomMinutes) -> Pla
       and every step in made.steps { wanted.has(step) }
   }
 
+  // A task that was picked is only left out for lack of time, and no other optional one is put in.
+  claim if result is some(made) {
+    every step in wanted {
+      if made.steps.has(step) {
+        is_chosen(step, picked)
+      } else {
+        not picked.has(step.task_id)
+          or made.steps.sum(it => it.minutes) + step.minutes > bottom_minutes
+      }
+    }
+  }
+
+  // So if there's time for all that was picked, the plan has it all.
+  claim if result is some(made) and chosen_minutes(wanted, picked) <= bottom_minutes {
+    every step in wanted { made.steps.has(step) == is_chosen(step, picked) }
+  }
+
+  // The tasks are in the order that they were picked.
+  claim if result is some(made) {
+    every i in 0..made.steps.size {
+      every j in i..made.steps.size { place(made.steps[i], picked) <= place(made.steps[j], picked) }
+    }
+  }
+
   var spare = bottom_minutes - essential_minutes(wanted)
   if spare < 0 { return none }
 
   // An essential that wasn't picked goes first.
   in_order = wanted.sorted_by(step => picked.find(step.task_id) else -1)
   var steps = List<Step>()
-  for step in in_order {
+  for at, step in in_order {
+    invariant spare == bottom_minutes - minutes_of(steps) - essential_minutes(in_order[at..])
+    invariant every kept in steps { is_chosen(kept, picked) }
+    invariant every i in 0..at {
+      steps.has(in_order[i])
+        or not is_chosen(in_order[i], picked)
+        or (not in_order[i].is_essential() and in_order[i].minutes > spare)
+    }
+
+    invariant if chosen_minutes(in_order, picked) <= bottom_minutes {
+      minutes_of(steps) + chosen_minutes(in_order[at..], picked) == chosen_minutes(in_order, picked)
+        and every i in 0..at { steps.has(in_order[i]) or not is_chosen(in_order[i], picked) }
+    }
+
+    invariant every i in 0..steps.size {
+      (every j in i..steps.size { place(steps[i], picked) <= place(steps[j], picked) })
+        and every j in at..in_order.size { place(steps[i], picked) <= place(in_order[j], picked) }
+    }
+
+    prove essential_minutes(in_order[at + 1..]) <= chosen_minutes(in_order[at + 1..], picked)
     if step.is_essential() {
       steps.push(step)
     } else if picked.has(step.task_id) and step.minutes <= spare {
@@ -47,4 +90,40 @@ pub fn fit(wanted: [Step], picked: [Text], bottom_minutes: BottomMinutes) -> Pla
   }
 
   Plan { bottom_minutes, steps }
+}
+
+pub spec fn is_chosen(step: Step, picked: [Text]) -> Bool {
+  step.first == :essential or step.second == :essential or picked.has(step.task_id)
+}
+
+pub spec fn chosen_minutes(wanted: [Step], picked: [Text]) -> Int {
+  wanted.sum(step => if is_chosen(step, picked) { step.minutes } else { 0 })
+}
+
+pub spec fn place(step: Step, picked: [Text]) -> Int { picked.find(step.task_id) else -1 }
+
+// Picking the tasks of a plan gives that very plan.
+pub proof fn picking_a_plan_gives_it(wanted: [Step], plan: Plan, picked: [Text]) {
+  require wanted.all_distinct(step => step.task_id)
+  require picked == plan.steps.map(step => step.task_id)
+  require every step in plan.steps { wanted.has(step) }
+  require every step in wanted { plan.steps.has(step) or not step.is_essential() }
+
+  claim if fit(wanted, picked, plan.bottom_minutes) returns made { made == plan }
+
+  prove every step in wanted { is_chosen(step, picked) == plan.steps.has(step) }
+
+  spec chosen = wanted.filter(step => is_chosen(step, picked))
+  prove is_permutation(chosen, plan.steps)
+  prove chosen_minutes(wanted, picked) == chosen.sum(step => step.minutes)
+  permutation_sum(chosen, plan.steps, step => step.minutes)
+  prove wanted.sum(step => if step.first == :essential or step.second == :essential {
+    step.minutes
+  } else {
+    0
+  }) <= chosen_minutes(wanted, picked)
+
+  prove every i in 0..plan.steps.size { place(plan.steps[i], picked) == i }
+  again = fit(wanted, picked, plan.bottom_minutes) else return
+  same_members_sorted(again.steps, plan.steps, (a, b) => place(a, picked) < place(b, picked))
 }
