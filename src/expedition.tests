@@ -91,7 +91,9 @@ pub fn Diver.mark(self, essential: [Str], optional: [Str] = [], goal: Str = "") 
   _ = @client.send(Server.lists.save(@site_id, Edit.of(list.wishes, Wishes { goal, needs })))
 }
 
-pub fn Diver.leave(self) { @client.send(Server.lists.leave(@site_id, Seen.of(@wishes()))) }
+pub fn Diver.leave(self) {
+  @client.send(Server.lists.leave(@site_id, Seen.of(@wishes())))
+}
 
 pub fn Diver.wishes(self) -> Wishes { @client.send(Server.lists.mine(@site_id)).wishes }
 

@@ -1,7 +1,7 @@
 // What follows from the saved rows for two scientists at a site. A plan isn't saved, but is worked
 // out each time, so it can't fall behind their lists or the leader's durations.
 import ../share/plan { Need, Plan, Step, essential_minutes }
-import ./planner
+import ./planner { chosen_minutes, chosen_saving, is_chosen, place }
 import ./state { PicksRow, Revision, State }
 import ./suggestion
 
@@ -19,6 +19,12 @@ pub fn Pair.reversed(self) -> Pair {
 
 // It's the same whichever of them is first.
 pub fn Pair.key(self) -> (Text, Text, Text) {
+  // The rules and the claims call this too. No other pair has this key.
+  claim result.0 == @site_id
+    and result.1 <= result.2
+    and ((result.1, result.2) == (@first_id, @second_id)
+      or (result.2, result.1) == (@first_id, @second_id))
+
   if @first_id < @second_id {
     (@site_id, @first_id, @second_id)
   } else {
@@ -73,6 +79,7 @@ pub fn plan_of(db: State, pair: Pair) -> Plan? {
     made.steps.all_distinct(step => step.task_id)
       and (every step in made.steps { is_as_saved(db, pair, step) })
       and db.sites.row(pair.site_id) is some(site)
+      and made.bottom_minutes == site.details.bottom_minutes
       and made.steps.sum(step => step.minutes) <= site.details.bottom_minutes
   }
 
@@ -81,16 +88,58 @@ pub fn plan_of(db: State, pair: Pair) -> Plan? {
     (result is not none) == (essential_minutes(wanted(db, pair)) <= site.details.bottom_minutes)
   }
 
+  // Unless the pair has picked its tasks, no other choice that fits would save more, and nothing
+  // is left out that there's time for.
+  claim if result is some(made) and picks_of(db, pair) is none {
+    (every other: [Text] {
+      if chosen_minutes(wanted(db, pair), other) <= made.bottom_minutes {
+        chosen_saving(wanted(db, pair), other) <= made.saved_minutes()
+      }
+    }) and every step in wanted(db, pair) { made.steps.has(step) or has_no_time_for(made, step) }
+  }
+
+  // If they have, it has their picks that there's time for, in order, and no other optional task.
+  claim if result is some(made) and picks_of(db, pair) is some(picked) {
+    (every step in wanted(db, pair) {
+      if made.steps.has(step) {
+        is_chosen(step, picked)
+      } else {
+        not picked.has(step.task_id) or has_no_time_for(made, step)
+      }
+    })
+      and every i in 1..made.steps.size {
+        place(made.steps[i - 1], picked) <= place(made.steps[i], picked)
+      }
+  }
+
   if not db.lists.has((pair.site_id, pair.first_id)) { return none }
   if not db.lists.has((pair.site_id, pair.second_id)) { return none }
   bottom_minutes = (try db.sites.get(pair.site_id)).details.bottom_minutes
   steps = wanted(db, pair)
   picked = picks_of(db, pair) else suggestion.suggest(steps, bottom_minutes)
-  planner.fit(steps, picked, bottom_minutes)
+  plan = try planner.fit(steps, picked, bottom_minutes)
+  prove essential_minutes(steps) <= bottom_minutes
+  prove if chosen_minutes(steps, picked) <= bottom_minutes {
+    plan.steps.sum(step => step.minutes) == chosen_minutes(steps, picked)
+      and plan.saved_minutes() == chosen_saving(steps, picked)
+  } by {
+    planner.chosen_totals(steps, plan.steps, picked)
+  }
+
+  plan
 }
 
 // What they've picked. Once either list changes, that lapses and they get a fresh suggestion.
 pub fn picks_of(db: State, pair: Pair) -> List<Text>? {
+  claim result
+    == if db.picks.row(pair.key()) is some(row)
+        and row.revision > (db.lists.row((pair.site_id, pair.first_id))?.revision else 0)
+        and row.revision > (db.lists.row((pair.site_id, pair.second_id))?.revision else 0) {
+          some(row.task_ids)
+        } else {
+          none
+        }
+
   picks = try db.picks.get(pair.key())
   if picks.revision > lists_revision(db, pair) { picks.task_ids } else { none }
 }
@@ -145,4 +194,8 @@ spec fn is_as_saved(db: State, pair: Pair, step: Step) -> Bool {
     and task.details.minutes == step.minutes
     and step.first == saved_need(db, pair.site_id, pair.first_id, step.task_id)
     and step.second == saved_need(db, pair.site_id, pair.second_id, step.task_id)
+}
+
+spec fn has_no_time_for(plan: Plan, step: Step) -> Bool {
+  plan.steps.sum(it => it.minutes) + step.minutes > plan.bottom_minutes
 }

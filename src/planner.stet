@@ -100,7 +100,34 @@ pub spec fn chosen_minutes(wanted: [Step], picked: [Text]) -> Int {
   wanted.sum(step => if is_chosen(step, picked) { step.minutes } else { 0 })
 }
 
+pub spec fn chosen_saving(wanted: [Step], picked: [Text]) -> Int {
+  wanted.sum(step => if is_chosen(step, picked) and step.first != :skip and step.second != :skip {
+    step.minutes
+  } else {
+    0
+  })
+}
+
 pub spec fn place(step: Step, picked: [Text]) -> Int { picked.find(step.task_id) else -1 }
+
+// If `steps` are the chosen tasks in some order, they take and save what those do.
+pub proof fn chosen_totals(wanted: [Step], steps: [Step], picked: [Text]) {
+  require wanted.all_distinct(step => step.task_id), steps.all_distinct(step => step.task_id)
+  require every step in steps { wanted.has(step) }
+  require every step in wanted { steps.has(step) == is_chosen(step, picked) }
+
+  claim chosen_minutes(wanted, picked) == steps.sum(step => step.minutes)
+  claim chosen_saving(wanted, picked)
+    == steps.sum(step => if step.is_shared() { step.minutes } else { 0 })
+
+  spec chosen = wanted.filter(step => is_chosen(step, picked))
+  prove is_permutation(chosen, steps)
+  prove chosen_minutes(wanted, picked) == chosen.sum(step => step.minutes)
+  prove chosen_saving(wanted, picked)
+    == chosen.sum(step => if step.is_shared() { step.minutes } else { 0 })
+  permutation_sum(chosen, steps, step => step.minutes)
+  permutation_sum(chosen, steps, step => if step.is_shared() { step.minutes } else { 0 })
+}
 
 // Picking the tasks of a plan gives that very plan.
 pub proof fn picking_a_plan_gives_it(wanted: [Step], plan: Plan, picked: [Text]) {
@@ -111,12 +138,7 @@ pub proof fn picking_a_plan_gives_it(wanted: [Step], plan: Plan, picked: [Text])
 
   claim if fit(wanted, picked, plan.bottom_minutes) returns made { made == plan }
 
-  prove every step in wanted { is_chosen(step, picked) == plan.steps.has(step) }
-
-  spec chosen = wanted.filter(step => is_chosen(step, picked))
-  prove is_permutation(chosen, plan.steps)
-  prove chosen_minutes(wanted, picked) == chosen.sum(step => step.minutes)
-  permutation_sum(chosen, plan.steps, step => step.minutes)
+  chosen_totals(wanted, plan.steps, picked)
   prove wanted.sum(step => if step.first == :essential or step.second == :essential {
     step.minutes
   } else {
