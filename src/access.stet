@@ -58,7 +58,9 @@ pub fn who_wants(db: State, _staff: Staff, task_id: Str) -> List<Text> {
 // pair's.
 
 pub fn pair(db: State, user_id: Str, site_id: Str, partner_id: Str) -> Pair {
-  claim if succeeds { result.first_id == user_id and result.second_id != user_id }
+  spec asked = Pair { site_id, first_id: user_id, second_id: partner_id }
+  claim succeeds == may_plan(db, asked)
+  claim if succeeds { result == asked }
 
   if own_list(db, user_id, site_id) is none {
     fail calls.forbidden("Choose your tasks at this site first.")
@@ -70,6 +72,13 @@ pub fn pair(db: State, user_id: Str, site_id: Str, partner_id: Str) -> Pair {
   }
 
   Pair { site_id, first_id: user_id, second_id: partner_id }
+}
+
+// They're two people, who have both chosen the site.
+pub spec fn may_plan(db: State, pair: Pair) -> Bool {
+  pair.first_id != pair.second_id
+    and db.sites.row(pair.site_id) is not none
+    and pairs.have_both_chosen(db, pair)
 }
 
 // Their pair with each other scientist at a site, and with one whose plan they accepted and who has

@@ -14,6 +14,11 @@ pub fn acceptance_of(db: State, pair: Pair) -> Acceptance? {
 
 // What the first scientist has said to the plan as it stands.
 pub fn answer(db: State, pair: Pair) -> Answer {
+  // Every screen's answers come from here.
+  claim (result == :accepted) == has_accepted(db, pair)
+  claim (result == :not_yet)
+    == (db.acceptances.row((pair.site_id, pair.first_id))?.partner_id != pair.second_id)
+
   acceptance = acceptance_of(db, pair) else return :not_yet
   plan = pairs.plan_of(db, pair) else return :outdated
   is_same = acceptance.plan == plan and acceptance.revision == pairs.revision_of(db, pair, plan)
@@ -21,8 +26,9 @@ pub fn answer(db: State, pair: Pair) -> Answer {
 }
 
 pub fn is_agreed(db: State, pair: Pair) -> Bool {
-  // Nobody is down for a dive unless they have accepted it, with this partner and these very tasks.
-  claim if result { has_accepted(db, pair) and has_accepted(db, pair.reversed()) }
+  // Two people are down for a dive exactly when each has accepted it, with the other and with these
+  // very tasks.
+  claim result == both_have_accepted(db, pair)
 
   answer(db, pair) == :accepted and answer(db, pair.reversed()) == :accepted
 }
@@ -35,29 +41,43 @@ pub fn chosen_pair(db: State, site_id: Str, scientist_id: Str) -> Pair? {
 
 // The id of the person with whom someone has an agreed dive at a site.
 pub fn agreed_partner(db: State, site_id: Str, scientist_id: Str) -> Text? {
+  claim every id: Text {
+    (result == id)
+      == both_have_accepted(db, Pair { site_id, first_id: scientist_id, second_id: id })
+  }
+
   pair = try chosen_pair(db, site_id, scientist_id)
   if is_agreed(db, pair) { pair.second_id } else { none }
 }
 
 // The same for the first of a pair, unless that person is the second.
 pub fn other_partner(db: State, pair: Pair) -> Text? {
+  claim (result is none) == is_free(db, pair)
+
   partner_id = try agreed_partner(db, pair.site_id, pair.first_id)
   if partner_id == pair.second_id { none } else { partner_id }
 }
 
-// The first scientist's saved acceptance is of their plan as it is now, and nothing that the plan
-// is made from has been revised since.
-spec fn has_accepted(db: State, pair: Pair) -> Bool {
+// ## What the claims above mean
+
+// The first scientist's saved acceptance is of their plan as it is now, and was given at the latest
+// revision of the rows that the plan is made from.
+pub spec fn has_accepted(db: State, pair: Pair) -> Bool {
   accepted = db.acceptances.row((pair.site_id, pair.first_id)) else return false
   accepted.partner_id == pair.second_id
     and pairs.plan_of(db, pair) == accepted.plan
-    and (db.sites.row(pair.site_id)?.revision else 0) <= accepted.revision
-    and (db.lists.row((pair.site_id, pair.first_id))?.revision else 0) <= accepted.revision
-    and (db.lists.row((pair.site_id, pair.second_id))?.revision else 0) <= accepted.revision
-    and (db.picks.row(pair.key())?.revision else 0) <= accepted.revision
-    and every step in accepted.plan.steps {
-      (db.tasks.row(step.task_id)?.revision else 0) <= accepted.revision
-    }
+    and pairs.is_latest(db, pair, accepted.plan, accepted.revision)
+}
+
+pub spec fn both_have_accepted(db: State, pair: Pair) -> Bool {
+  has_accepted(db, pair) and has_accepted(db, pair.reversed())
+}
+
+// The first scientist has no agreed dive at the site with anyone but the second.
+pub spec fn is_free(db: State, pair: Pair) -> Bool {
+  every id: Text {
+    id == pair.second_id or not both_have_accepted(db, Pair { ..pair, second_id: id })
+  }
 }
 
 pub proof fn nobody_has_two_dives_at_a_site(db: State, one: Pair, other: Pair) {

@@ -17,16 +17,29 @@ pub data SiteDives { site: Site, dives: List<Dive>, unpaired: List<Text> }
 
 // Leaves out the sites that nobody has chosen.
 export query board(_user: User, db: State) -> List<SiteDives> {
+  claim succeeds and every listed in result {
+    every dive in listed.dives { is_agreed_dive(db, listed.site.id, dive) }
+  }
+
   sites.all(db).map(site => at_site(db, site)).filter(it => it.dives.size + it.unpaired.size > 0)
 }
 
 // One dive, by its site and its two scientists.
 export query sheet(_user: User, db: State, site_id: Text, first_id: Text, second_id: Text) -> Dive {
+  claim succeeds == agreement.both_have_accepted(db, Pair { site_id, first_id, second_id })
+  claim if succeeds {
+    (result.first.id, result.second.id) == (first_id, second_id)
+      and is_agreed_dive(db, site_id, result)
+  }
+
   dive_of(db, Pair { site_id, first_id, second_id })
     else fail calls.not_found("That dive isn't agreed at the moment.")
 }
 
 fn at_site(db: State, site: Site) -> SiteDives {
+  claim result.site == site
+  claim every dive in result.dives { is_agreed_dive(db, site.id, dive) }
+
   var dives = List<Dive>(), unpaired = List<Text>()
   for id in account.by_name(db, access.scientists_at(db, site.id)) {
     if agreement.chosen_pair(db, site.id, id) is some(pair) and dive_of(db, pair) is some(dive) {
@@ -45,3 +58,12 @@ fn dive_of(db: State, pair: Pair) -> Dive? {
 }
 
 fn scientist(db: State, id: Str) -> Scientist { Scientist { id, name: account.name_of(db, id) } }
+
+// Both have accepted, and it's the plan that they accepted.
+spec fn is_agreed_dive(db: State, site_id: Text, dive: Dive) -> Bool {
+  agreement.both_have_accepted(db, Pair {
+    site_id,
+    first_id: dive.first.id,
+    second_id: dive.second.id,
+  }) and db.acceptances.row((site_id, dive.first.id))?.plan == dive.plan
+}

@@ -151,8 +151,10 @@ pub fn pick(edit db: State, pair: Pair, task_ids: [Text]) {
 
 // The latest revision of anything that their plan is made from.
 pub fn revision_of(db: State, pair: Pair, plan: Plan) -> Revision {
-  of_tasks = plan.steps.map(step => db.tasks.get(step.task_id)?.revision else 0).max() else 0
+  claim every revision: Revision { (result == revision) == is_latest(db, pair, plan, revision) }
+
   of_site = db.sites.get(pair.site_id)?.revision else 0
+  of_tasks = plan.steps.map(step => db.tasks.get(step.task_id)?.revision else 0).max() else of_site
   of_picks = db.picks.get(pair.key())?.revision else 0
   max(max(of_tasks, of_site), max(of_picks, lists_revision(db, pair)))
 }
@@ -166,7 +168,7 @@ fn lists_revision(db: State, pair: Pair) -> Revision {
 
 // ## What the claims above mean
 
-spec fn have_both_chosen(db: State, pair: Pair) -> Bool {
+pub spec fn have_both_chosen(db: State, pair: Pair) -> Bool {
   db.lists.row((pair.site_id, pair.first_id)) is not none
     and db.lists.row((pair.site_id, pair.second_id)) is not none
 }
@@ -198,4 +200,18 @@ spec fn is_as_saved(db: State, pair: Pair, step: Step) -> Bool {
 
 spec fn has_no_time_for(plan: Plan, step: Step) -> Bool {
   plan.steps.sum(it => it.minutes) + step.minutes > plan.bottom_minutes
+}
+
+// None of the rows that the plan is made from has been revised since `revision`.
+pub spec fn is_unrevised(db: State, pair: Pair, plan: Plan, revision: Int) -> Bool {
+  (db.sites.row(pair.site_id)?.revision else 0) <= revision
+    and (db.lists.row((pair.site_id, pair.first_id))?.revision else 0) <= revision
+    and (db.lists.row((pair.site_id, pair.second_id))?.revision else 0) <= revision
+    and (db.picks.row(pair.key())?.revision else 0) <= revision
+    and every step in plan.steps { (db.tasks.row(step.task_id)?.revision else 0) <= revision }
+}
+
+// It's the earliest revision of which that's true.
+pub spec fn is_latest(db: State, pair: Pair, plan: Plan, revision: Int) -> Bool {
+  is_unrevised(db, pair, plan, revision) and not is_unrevised(db, pair, plan, revision - 1)
 }

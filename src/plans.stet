@@ -26,6 +26,17 @@ pub data PlanView {
 }
 
 export query with_partner(user: User, db: State, site_id: Text, partner_id: Text) -> PlanView {
+  // It's the caller's own plan. The screen calls it agreed if both answers are `:accepted`, which
+  // is exactly when the board does.
+  spec own = Pair { site_id, first_id: user.id, second_id: partner_id }
+  claim succeeds == access.may_plan(db, own)
+  claim if succeeds {
+    (result.site_id, result.partner_id) == (site_id, partner_id)
+      and result.plan == pairs.plan_of(db, own)
+      and (result.my_answer == :accepted) == agreement.has_accepted(db, own)
+      and (result.their_answer == :accepted) == agreement.has_accepted(db, own.reversed())
+  }
+
   pair = access.pair(db, user.id, site_id, partner_id)
   plan = pairs.plan_of(db, pair)
   PlanView {
