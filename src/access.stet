@@ -29,6 +29,9 @@ pub fn own_list(db: State, user_id: Str, site_id: Str) -> ListRow? {
 
 // The ids of the scientists who have chosen a site, which anyone may know.
 pub fn scientists_at(db: State, site_id: Str) -> List<Text> {
+  claim result.all_distinct(id => id)
+  claim every id: Text { result.has(id) == (db.lists.row((site_id, id)) is not none) }
+
   db.lists.all().under(site_id).keys().map(key => key.1)
 }
 

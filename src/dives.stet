@@ -21,6 +21,15 @@ export query board(_user: User, db: State) -> List<SiteDives> {
     every dive in listed.dives { is_agreed_dive(db, listed.site.id, dive) }
   }
 
+  // No agreed dive is missing.
+  claim every pair: Pair {
+    if agreement.both_have_accepted(db, pair) {
+      succeeds and any listed in result {
+        listed.site.id == pair.site_id and lists_pair(listed.dives, pair.first_id, pair.second_id)
+      }
+    }
+  }
+
   sites.all(db).map(site => at_site(db, site)).filter(it => it.dives.size + it.unpaired.size > 0)
 }
 
@@ -39,9 +48,25 @@ export query sheet(_user: User, db: State, site_id: Text, first_id: Text, second
 fn at_site(db: State, site: Site) -> SiteDives {
   claim result.site == site
   claim every dive in result.dives { is_agreed_dive(db, site.id, dive) }
+  claim every pair: Pair {
+    if pair.site_id == site.id and agreement.both_have_accepted(db, pair) {
+      lists_pair(result.dives, pair.first_id, pair.second_id)
+    }
+  }
 
   var dives = List<Dive>(), unpaired = List<Text>()
-  for id in account.by_name(db, access.scientists_at(db, site.id)) {
+  ids = account.by_name(db, access.scientists_at(db, site.id))
+  prove every id: Text { ids.has(id) == (db.lists.row((site.id, id)) is not none) }
+  for at, id in ids {
+    invariant every dive in dives { is_agreed_dive(db, site.id, dive) }
+    invariant every pair: Pair {
+      if pair.site_id == site.id
+          and ids[..at].has(pair.first_id)
+          and agreement.both_have_accepted(db, pair) {
+        lists_pair(dives, pair.first_id, pair.second_id)
+      }
+    }
+
     if agreement.chosen_pair(db, site.id, id) is some(pair) and dive_of(db, pair) is some(dive) {
       if not dives.any(listed => listed.second.id == id) { dives.push(dive) }
     } else {
@@ -66,4 +91,11 @@ spec fn is_agreed_dive(db: State, site_id: Text, dive: Dive) -> Bool {
     first_id: dive.first.id,
     second_id: dive.second.id,
   }) and db.acceptances.row((site_id, dive.first.id))?.plan == dive.plan
+}
+
+spec fn lists_pair(dives: [Dive], one_id: Text, other_id: Text) -> Bool {
+  any dive in dives {
+    (dive.first.id == one_id and dive.second.id == other_id)
+      or (dive.first.id == other_id and dive.second.id == one_id)
+  }
 }

@@ -83,6 +83,8 @@ pub fn plan_of(db: State, pair: Pair) -> Plan? {
       and made.steps.sum(step => step.minutes) <= site.details.bottom_minutes
   }
 
+  claim result is none or have_both_chosen(db, pair)
+
   // Two people who have chosen a site go without a plan only if their essentials are too long.
   claim if have_both_chosen(db, pair) and db.sites.row(pair.site_id) is some(site) {
     (result is not none) == (essential_minutes(wanted(db, pair)) <= site.details.bottom_minutes)

@@ -26,14 +26,34 @@ pub data Other { key id: Text, name: Text, obstacle: Obstacle }
 pub data Matches { ranked: List<Partner>, others: List<Other> }
 
 export query at_site(user: User, db: State, site_id: Text) -> Matches {
+  claim succeeds == (db.sites.row(site_id) is not none)
+  claim if succeeds { identical(result, matches(db, user.id, site_id)) }
+
   matches(db, user.id, site_id)
 }
 
 pub fn matches(db: State, user_id: Str, site_id: Str) -> Matches {
+  claim succeeds == (db.sites.row(site_id) is not none)
+
+  // Everyone else who has a plan with the user, and no dive here with another, is suggested once.
+  claim if succeeds {
+    result.ranked.all_distinct(partner => partner.id) and every id: Text {
+      (any partner in result.ranked { partner.id == id })
+        == could_dive(db, Pair { site_id, first_id: user_id, second_id: id })
+    }
+  }
+
   // Nobody is suggested without a plan, so the claims on `plan_of` cover every suggestion.
   claim if succeeds {
     every partner in result.ranked {
       pairs.plan_of(db, Pair { site_id, first_id: user_id, second_id: partner.id }) == partner.plan
+    }
+  }
+
+  // Their cards say who has accepted.
+  claim if succeeds {
+    every partner in result.ranked {
+      has_true_answers(partner, db, Pair { site_id, first_id: user_id, second_id: partner.id })
     }
   }
 
@@ -47,7 +67,32 @@ pub fn matches(db: State, user_id: Str, site_id: Str) -> Matches {
   bottom_minutes = access.site(db, site_id).details.bottom_minutes
   has_list = access.own_list(db, user_id, site_id) is not none
   var partners = List<Partner>(), others = List<Other>()
-  for id in account.by_name(db, access.others_at(db, user_id, site_id)) {
+  ids = account.by_name(db, access.others_at(db, user_id, site_id))
+  prove ids.all_distinct(id => id)
+  prove every id: Text {
+    ids.has(id) == (id != user_id and db.lists.row((site_id, id)) is not none)
+  }
+
+  for at, id in ids {
+    invariant partners.all_distinct(partner => partner.id)
+    invariant every partner in partners {
+      ids[..at].has(partner.id)
+        and could_dive(db, Pair { site_id, first_id: user_id, second_id: partner.id })
+        and pairs.plan_of(db, Pair { site_id, first_id: user_id, second_id: partner.id })
+          == partner.plan
+        and has_true_answers(partner, db, Pair {
+          site_id,
+          first_id: user_id,
+          second_id: partner.id,
+        })
+    }
+
+    invariant every i in 0..at {
+      if could_dive(db, Pair { site_id, first_id: user_id, second_id: ids[i] }) {
+        any partner in partners { partner.id == ids[i] }
+      }
+    }
+
     name = account.name_of(db, id)
     if agreement.agreed_partner(db, site_id, id) is some(taken_by) and taken_by != user_id {
       others.push(Other { id, name, obstacle: :diving_with(account.name_of(db, taken_by)) })
@@ -78,4 +123,15 @@ fn partner_in(db: State, pair: Pair, plan: Plan) -> Partner {
     their_answer: agreement.answer(db, pair.reversed()),
     unanswered: conversation.unanswered(db, pair),
   }
+}
+
+spec fn could_dive(db: State, pair: Pair) -> Bool {
+  pair.first_id != pair.second_id
+    and pairs.plan_of(db, pair) is not none
+    and agreement.is_free(db, pair.reversed())
+}
+
+spec fn has_true_answers(partner: Partner, db: State, pair: Pair) -> Bool {
+  (partner.my_answer == :accepted) == agreement.has_accepted(db, pair)
+    and (partner.their_answer == :accepted) == agreement.has_accepted(db, pair.reversed())
 }

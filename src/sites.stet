@@ -13,6 +13,12 @@ pub Site is fields.Fields
 
 // Gives the shallowest first.
 pub fn all(db: State) -> List<Site> {
+  claim every id: Text {
+    if db.sites.row(id) is not none {
+      any site in result { site.id == id }
+    }
+  }
+
   sites = db.sites.all().map(row => Site { id: row.key(), details: row.value().details })
   sites.sorted_by(site => site.details.depth)
 }
