@@ -47,10 +47,13 @@ pub fn others_who_want(db: State, user_id: Str, site_id: Str, task_id: Str) -> I
 
 // The ids of the scientists who want a task at any site.
 pub fn who_wants(db: State, _staff: Staff, task_id: Str) -> List<Text> {
+  claim every key: (Text, Text) {
+    if db.lists.row(key)?.needs.has(task_id) == true { result.has(key.1) }
+  }
+
   var ids = List<Text>()
-  for row in db.lists.all() {
-    (_, owner_id) = row.key()
-    if row.value().needs.has(task_id) and not ids.has(owner_id) { ids.push(owner_id) }
+  for ((_, owner_id), list) in db.lists.all().to_list() {
+    if list.needs.has(task_id) and not ids.has(owner_id) { ids.push(owner_id) }
   }
 
   ids

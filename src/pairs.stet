@@ -185,13 +185,13 @@ spec fn is_wanted_by_either(db: State, pair: Pair, task_id: Text) -> Bool {
       or saved_need(db, pair.site_id, pair.second_id, task_id) != :skip)
 }
 
-spec fn is_essential_to_either(db: State, pair: Pair, task_id: Text) -> Bool {
+pub spec fn is_essential_to_either(db: State, pair: Pair, task_id: Text) -> Bool {
   db.tasks.row(task_id) is not none
     and (saved_need(db, pair.site_id, pair.first_id, task_id) == :essential
       or saved_need(db, pair.site_id, pair.second_id, task_id) == :essential)
 }
 
-spec fn is_as_saved(db: State, pair: Pair, step: Step) -> Bool {
+pub spec fn is_as_saved(db: State, pair: Pair, step: Step) -> Bool {
   db.tasks.row(step.task_id) is some(task)
     and task.details.name == step.name
     and task.details.kind == step.kind
@@ -216,4 +216,29 @@ pub spec fn is_unrevised(db: State, pair: Pair, plan: Plan, revision: Int) -> Bo
 // It's the earliest revision of which that's true.
 pub spec fn is_latest(db: State, pair: Pair, plan: Plan, revision: Int) -> Bool {
   is_unrevised(db, pair, plan, revision) and not is_unrevised(db, pair, plan, revision - 1)
+}
+
+// The pair's picks are the tasks of this plan.
+pub spec fn is_pinned(db: State, pair: Pair, plan: Plan) -> Bool {
+  picks_of(db, pair) is some(picked) and picked == plan.steps.map(step => step.task_id)
+}
+
+// A plan that's pinned is still the plan, as long as its tasks and what's essential stay the same.
+pub proof fn pinned_tasks_give_the_plan(before: State, after: State, pair: Pair, plan: Plan) {
+  require plan_of(before, pair) == plan, is_pinned(after, pair, plan), have_both_chosen(after, pair)
+  require after.sites.row(pair.site_id)?.details.bottom_minutes == plan.bottom_minutes
+  require every step in plan.steps { is_as_saved(after, pair, step) }
+  require every task_id: Text {
+    if is_essential_to_either(after, pair, task_id) {
+      is_essential_to_either(before, pair, task_id)
+    }
+  }
+
+  claim if plan_of(after, pair) returns then { then == plan }
+
+  if wanted(after, pair) returns steps and picks_of(after, pair) is some(picked) {
+    prove every step in plan.steps { steps.has(step) }
+    prove every step in steps { plan.steps.has(step) or not step.is_essential() }
+    planner.picking_a_plan_gives_it(steps, plan, picked)
+  }
 }

@@ -62,6 +62,11 @@ pub State is saved_state.Stored {
     )
     proved require kept_revisions
 
+    // The proofs in lapsing.stet start from this.
+    if not tx.skips_proof {
+      proved require after.follows(before)
+    }
+
     tx.guard_rule("no edit leaves out an essential", picks_have_essentials(before, after))
     tx.guard_rule(
       "what's accepted is a pair's plan as it stands",
@@ -89,12 +94,26 @@ pub State is saved_state.Stored {
 
     checks.guard_rule("a site's lists, plans and conversations are removed with it", nothing_left)
 
-    wanted_tasks_stay = tasks.all_changes(before.tasks, (id, _, _) => {
-      tasks.has(id) or not lists.all().values().any(list => list.needs.has(id))
-    })
+    wanted_tasks_stay =
+      tasks.all_changes(before.tasks, (id, _, _) => { tasks.has(id) or not is_wanted(after, id) })
 
     checks.guard_rule("a task isn't removed while someone wants it", wanted_tasks_stay)
+
+    // Otherwise a later change could be given a revision that it already covers.
+    last = after.last_revision
+    none_is_early = before.last_revision <= last
+      and acceptances.all_new_values(before.acceptances, row => row.revision, it => it <= last)
+
+    checks.guard_rule("no acceptance is of a revision that's still to come", none_is_early)
+    proved require if checks.have_passed() { none_is_early and lists_are_known }
+    proved require if before.is_valid() and checks.have_passed() { after.is_valid() }
   }
+}
+
+fn is_wanted(db: State, task_id: Str) -> Bool {
+  claim result or every key: (Text, Text) { db.lists.row(key)?.needs.has(task_id) != true }
+
+  db.lists.all().values().any(list => list.needs.has(task_id))
 }
 
 fn picks_have_essentials(before: State, after: State) -> Bool {
@@ -136,4 +155,59 @@ fn are_revised(before: State, after: State) -> Bool {
       now = new_picks else return true
       last < now.revision <= newest
     })
+}
+
+// ## What proofs may rely on
+
+// The invariants keep this true of all the saved rows.
+pub spec fn State.is_valid(self) -> Bool {
+  (every key: (Text, Text) {
+    if @lists.row(key) is some(list) {
+      every task_id, _ in list.needs { @tasks.row(task_id) is not none }
+    }
+  })
+    and every key: (Text, Text) {
+      if @acceptances.row(key) is some(acceptance) { acceptance.revision <= @last_revision }
+    }
+}
+
+pub proof fn new_state_is_valid() { claim State {}.is_valid() }
+
+// Whatever a plan is made from is as it was in `earlier`, or is gone, or has a revision that hadn't
+// been given out then. Picks only go when their site does.
+pub spec fn State.follows(self, earlier: State) -> Bool {
+  last = earlier.last_revision
+  last <= @last_revision
+    and (every id: Text {
+      if @sites.row(id) is some(site) and site.revision <= last {
+        earlier.sites.row(id) is some(was)
+          and was.revision == site.revision
+          and was.details.bottom_minutes == site.details.bottom_minutes
+      }
+    })
+    and (every id: Text {
+      if @tasks.row(id) is some(row) and row.revision <= last { earlier.tasks.row(id) == row }
+    })
+    and (every key: (Text, Text) {
+      if @lists.row(key) is some(list) and list.revision <= last {
+        earlier.lists.row(key) is some(was)
+          and was.revision == list.revision
+          and was.needs == list.needs
+      }
+    })
+    and every key: (Text, Text, Text) {
+      if @picks.row(key) is some(picked) {
+        picked.revision > last or earlier.picks.row(key) == picked
+      } else {
+        earlier.picks.row(key) is none
+          or (if @sites.row(key.0) is some(site) { site.revision > last })
+      }
+    }
+}
+
+// So it holds across any number of changes.
+pub proof fn following_adds_up(first: State, second: State, third: State) {
+  require second.follows(first), third.follows(second)
+
+  claim third.follows(first)
 }

@@ -139,6 +139,17 @@ test "what's accepted is a pair's plan as it stands" {
   expect without_rocks.contains("as it stands")
 }
 
+// Only rows that something else had saved could lead to this, since a change can't give a row such
+// a revision.
+test "no acceptance is of a revision that's still to come" {
+  var before = sample_state(), tx = saved_state.fake_tx("ann", Moment.epoch(), 0)
+  before.last_revision -= 1
+  var after = copy before
+  put_acceptance(edit after, pair("ann", "bo"))
+  saved_state.run_rules(before, after, edit tx)
+  expect tx.broken_rule is some(broken) and "{broken.text()}".contains("still to come")
+}
+
 test "only a pair adds to their conversation, and nobody rewrites it" {
   (greeting, forged) = (entry("Hello"), entry("Take my seat"))
   expect broken_rule("ann", db => db.entries.put(("vent", "ann", "bo", "2"), greeting)) == ""

@@ -1,0 +1,71 @@
+// Proves that after any change to a plan's tasks, both have to accept again, even if the change is
+// undone. Nothing calls this code.
+//
+// rules.stet proves that the saved data is always valid, and that it `follows` what was saved at
+// any earlier time. So `before`, `between` and `after` stand for any three moments, in that order.
+import ../share/plan { Plan }
+import ./agreement { has_accepted }
+import ./pairs { Pair }
+import ./state { State }
+
+// If an acceptance still counts, nothing that its plan is made from was different at any moment
+// since it was saved.
+pub proof fn a_change_is_never_forgotten(before: State, between: State, after: State, pair: Pair) {
+  require before.is_valid(), between.follows(before), after.follows(between)
+
+  claim if after.acceptances.row((pair.site_id, pair.first_id)) is some(accepted)
+      and before.acceptances.row((pair.site_id, pair.first_id)) == accepted
+      and has_accepted(after, pair) {
+    has_same_makings(before, between, pair, accepted.plan)
+  }
+}
+
+// The same, without relying on that list of what a plan is made from: the plan itself was never
+// any other. Here `before` is when the acceptance was saved.
+pub proof fn the_plan_was_never_another(
+  before: State,
+  between: State,
+  after: State,
+  pair: Pair,
+  plan: Plan,
+) {
+  require before.is_valid(), between.follows(before), after.follows(between)
+  require before.acceptances.row((pair.site_id, pair.first_id))?.plan == plan
+  require after.acceptances.row((pair.site_id, pair.first_id))
+    == before.acceptances.row((pair.site_id, pair.first_id))
+  require has_accepted(before, pair), pairs.is_pinned(before, pair, plan)
+
+  claim if has_accepted(after, pair) and pairs.plan_of(between, pair) returns then { then == plan }
+
+  if has_accepted(after, pair) {
+    a_change_is_never_forgotten(before, between, after, pair)
+    pinned_plan_stays(before, between, pair, plan)
+  }
+}
+
+// So a change to anything else, such as a task that isn't in the plan, leaves the plan as it is.
+pub proof fn pinned_plan_stays(before: State, after: State, pair: Pair, plan: Plan) {
+  require before.is_valid(),
+    pairs.plan_of(before, pair) == plan,
+    pairs.is_pinned(before, pair, plan)
+  require has_same_makings(before, after, pair, plan)
+
+  claim if pairs.plan_of(after, pair) returns then { then == plan }
+
+  pairs.pinned_tasks_give_the_plan(before, after, pair, plan)
+}
+
+// The time on the bottom, the two lists' tasks, the pair's picks and each task in the plan.
+spec fn has_same_makings(one: State, other: State, pair: Pair, plan: Plan) -> Bool {
+  one.sites.row(pair.site_id)?.details.bottom_minutes
+      == other.sites.row(pair.site_id)?.details.bottom_minutes
+    and has_same_list(one, other, (pair.site_id, pair.first_id))
+    and has_same_list(one, other, (pair.site_id, pair.second_id))
+    and one.picks.row(pair.key()) == other.picks.row(pair.key())
+    and every step in plan.steps { one.tasks.row(step.task_id) == other.tasks.row(step.task_id) }
+}
+
+spec fn has_same_list(one: State, other: State, key: (Text, Text)) -> Bool {
+  one.lists.row(key)?.needs == other.lists.row(key)?.needs
+    and one.lists.row(key)?.revision == other.lists.row(key)?.revision
+}
