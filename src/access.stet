@@ -111,6 +111,9 @@ pub fn plan(db: State, own: Pair) -> Plan {
 
 // Returns the plan, for a decision about it, if it's still the one on the person's screen.
 pub fn plan_as_seen(db: State, own: Pair, seen: Seen<Plan>) -> Plan {
+  claim succeeds == (pairs.plan_of(db, own) == seen.value)
+  claim if succeeds { result == seen.value }
+
   current = plan(db, own)
   seen.check_unchanged(
     current,

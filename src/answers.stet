@@ -17,6 +17,30 @@ export mutation accept(
   partner_id: Text,
   seen: Seen<Plan>,
 ) {
+  spec own = Pair { site_id, first_id: old tx.user_id, second_id: partner_id }
+
+  // It's refused only if the plan on their screen isn't the pair's plan, or is empty, or either of
+  // them has agreed to dive here with someone else.
+  claim succeeds
+    == (access.may_plan(old db, own)
+      and pairs.plan_of(old db, own) == seen.value
+      and seen.value.steps.size > 0
+      and agreement.is_free(old db, own)
+      and agreement.is_free(old db, own.reversed()))
+
+  // What they've then accepted is the plan that they saw.
+  claim if succeeds {
+    db.acceptances.row((site_id, own.first_id)) is some(saved)
+      and saved.partner_id == partner_id
+      and saved.plan == seen.value
+  }
+
+  // It counts, and if it's new then the plan is pinned, which lapsing.stet relies on.
+  claim if succeeds and (old db).is_valid() and pairs.plan_of(db, own) returns _ {
+    agreement.has_accepted(db, own)
+      and (identical(db, old db) or pairs.is_pinned(db, own, seen.value))
+  }
+
   pair = access.pair(db, tx.user_id, site_id, partner_id)
   plan = access.plan_as_seen(db, pair, seen)
   if plan.steps.is_empty() {
@@ -30,8 +54,13 @@ export mutation accept(
   // A suggestion could shift with a task that isn't even in it, so an accepted one is pinned down.
   if pairs.picks_of(db, pair) != plan.task_ids() { pairs.pick(edit db, pair, plan.task_ids()) }
   revision = pairs.revision_of(db, pair, plan)
-  db.acceptances.put((site_id, tx.user_id), Acceptance { partner_id, plan, revision })
+  db.save_acceptance(site_id, tx.user_id, Acceptance { partner_id, plan, revision })
   conversation.record(edit db, edit tx, pair, :accepted)
+  prove if (old db).is_valid() { pairs.is_pinned(db, pair, seen.value) }
+  prove pairs.is_latest(db, pair, seen.value, revision)
+  prove if (old db).is_valid() and pairs.plan_of(db, pair) returns now { now == seen.value } by {
+    pairs.pinned_tasks_give_the_plan(old db, db, pair, seen.value)
+  }
 }
 
 // The partner is named, so that an old screen can't take back a later acceptance of another plan.
@@ -48,11 +77,13 @@ pub fn withdraw_any(edit db: State, edit tx: Tx, site_id: Str) {
     conversation.record(edit db, edit tx, chosen, :withdrew)
   }
 
-  db.acceptances.remove((site_id, tx.user_id))
+  db.remove_acceptance(site_id, tx.user_id)
 }
 
 // Says why the first can't accept, if either has agreed to dive here with someone else.
 pub fn why_not_free(db: State, pair: Pair) -> Text? {
+  claim (result is none) == (agreement.is_free(db, pair) and agreement.is_free(db, pair.reversed()))
+
   if agreement.other_partner(db, pair) is some(id) {
     return "You've agreed to dive here with {account.name_of(db, id)}. Withdraw from that dive first."
   }

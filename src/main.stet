@@ -13,6 +13,7 @@ import server/http
 import server/private_rows
 import server/saved_state
 import ./access
+import ./answers
 import ./lapsing  // so that it's proved
 import ./people
 import ./routes
@@ -20,6 +21,9 @@ import ./state { database }
 
 // No other code can look inside a conversation.
 claim never uses private_rows.read_as except [access.latest_entries]
+
+// Nothing accepts a plan, or renews an acceptance, as a side effect of something else.
+claim never uses state.State.save_acceptance except [answers.accept]
 
 fn main() {
   system.private_file_modes()  // so that this machine's other users can't read what it saves

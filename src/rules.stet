@@ -99,12 +99,13 @@ pub State is saved_state.Stored {
 
     checks.guard_rule("a task isn't removed while someone wants it", wanted_tasks_stay)
 
-    // Otherwise a later change could be given a revision that it already covers.
+    // Otherwise a later change could be given a revision that isn't later than theirs.
     last = after.last_revision
     none_is_early = before.last_revision <= last
       and acceptances.all_new_values(before.acceptances, row => row.revision, it => it <= last)
+      and lists.all_new_values(before.lists, row => row.revision, it => it <= last)
 
-    checks.guard_rule("no acceptance is of a revision that's still to come", none_is_early)
+    checks.guard_rule("no list or acceptance has a revision that's still to come", none_is_early)
     proved require if checks.have_passed() { none_is_early and lists_are_known }
     proved require if before.is_valid() and checks.have_passed() { after.is_valid() }
   }
@@ -163,7 +164,8 @@ fn are_revised(before: State, after: State) -> Bool {
 pub spec fn State.is_valid(self) -> Bool {
   (every key: (Text, Text) {
     if @lists.row(key) is some(list) {
-      every task_id, _ in list.needs { @tasks.row(task_id) is not none }
+      list.revision <= @last_revision
+        and every task_id, _ in list.needs { @tasks.row(task_id) is not none }
     }
   })
     and every key: (Text, Text) {

@@ -63,7 +63,7 @@ export mutation remove(_: Staff, edit db: State, seen: Seen<Site>) {
   _ = db.lists.remove_range(:under(id))
   _ = db.entries.remove_range(:under(id))
   _ = db.picks.remove_range(:under(id))
-  _ = db.acceptances.remove_range(:under(id))
+  db.remove_acceptances_at(id)
 }
 
 fn check_name_is_free(db: State, own_id: Str, name: Str) {

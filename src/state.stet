@@ -82,7 +82,7 @@ pub type State {
   pub picks: store.Table<(Text, Text, Text), PicksRow> = store.Table(),  // by Pair.key
 
   // By site and scientist, so there's no way to save two for one person at a site.
-  pub acceptances: store.Table<(Text, Text), Acceptance> = store.Table(),
+  pub readonly acceptances: store.Table<(Text, Text), Acceptance> = store.Table(),
 
   // By Pair.key, and then an id that sorts by time.
   pub entries: store.Table<(Text, Text, Text, Text), Private<EntryRow>> = store.Table(),
@@ -93,6 +93,19 @@ pub State is store.Tables
 pub fn State.next_revision(edit self) -> Revision {
   @last_revision += 1
   @last_revision
+}
+
+// main.stet claims that only `answers.accept` calls this.
+pub fn State.save_acceptance(edit self, site_id: Str, scientist_id: Str, acceptance: Acceptance) {
+  @acceptances.put((site_id, scientist_id), acceptance)
+}
+
+pub fn State.remove_acceptance(edit self, site_id: Str, scientist_id: Str) {
+  @acceptances.remove((site_id, scientist_id))
+}
+
+pub fn State.remove_acceptances_at(edit self, site_id: Str) {
+  _ = @acceptances.remove_range(:under(site_id))
 }
 
 pub const database = saved_state.Database<State>.new()

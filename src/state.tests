@@ -141,7 +141,7 @@ test "what's accepted is a pair's plan as it stands" {
 
 // Only rows that something else had saved could lead to this, since a change can't give a row such
 // a revision.
-test "no acceptance is of a revision that's still to come" {
+test "no list or acceptance has a revision that's still to come" {
   var before = sample_state(), tx = saved_state.fake_tx("ann", Moment.epoch(), 0)
   before.last_revision -= 1
   var after = copy before
