@@ -90,6 +90,8 @@ pub spec fn may_plan(db: State, pair: Pair) -> Bool {
 // Their pair with each other scientist at a site, and with one whose plan they accepted and who has
 // since left.
 pub fn own_pairs(db: State, user_id: Str, site_id: Str) -> List<Pair> {
+  claim every own in result { own.first_id == user_id }
+
   if not db.lists.has((site_id, user_id)) { return [] }
   var found =
     others_at(db, user_id, site_id).map(id => Pair { site_id, first_id: user_id, second_id: id })
@@ -137,6 +139,8 @@ pub fn owner(own: Pair) -> Text {
 
 // Gives the newest first.
 pub fn latest_entries(db: State, own: Pair, count: Size) -> List<EntryRow> {
+  claim before private_rows.read_as(read_for) { read_for == owner(own) }
+
   reader = private_rows.read_as(owner(own))
   stored = db.entries.all().under(own.key()).reversed().limit(count).values()
   stored.map(row => copy (row.read(reader) else panic("it's under this pair's key")))

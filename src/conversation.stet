@@ -14,6 +14,8 @@ const most_shown = 200
 
 // Gives the latest entries, oldest first.
 export query with_partner(user: User, db: State, site_id: Text, partner_id: Text) -> List<Entry> {
+  claim before access.latest_entries(_, read_for, _) { read_for.first_id == user.id }
+
   pair = access.pair(db, user.id, site_id, partner_id)
   access.latest_entries(db, pair, most_shown)
     .reversed()
@@ -33,6 +35,8 @@ export mutation send(
 
 // Adds something that the first of the pair has said or done.
 pub fn record(edit db: State, edit tx: Tx, pair: Pair, event: Event) {
+  proved require pair.first_id == tx.user_id  // Nobody writes a line in their partner's name.
+
   (site_id, low_id, high_id) = pair.key()
   row = EntryRow { author_id: pair.first_id, at: tx.now, event }
   db.entries.insert((site_id, low_id, high_id, tx.new_id()), Private(access.owner(pair), row))

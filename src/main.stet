@@ -14,13 +14,25 @@ import server/private_rows
 import server/saved_state
 import ./access
 import ./answers
+import ./conversation
 import ./lapsing  // so that it's proved
+import ./notices
+import ./overview
+import ./partners
 import ./people
 import ./routes
 import ./state { database }
 
 // No other code can look inside a conversation.
 claim never uses private_rows.read_as except [access.latest_entries]
+
+// Only these queries call that, and each claims that it reads only for its caller's own pairs.
+claim never uses access.latest_entries except [
+  conversation.with_partner,
+  notices.mine,
+  overview.mine,
+  partners.at_site,
+]
 
 // Nothing accepts a plan, or renews an acceptance, as a side effect of something else.
 claim never uses state.State.save_acceptance except [answers.accept]

@@ -23,6 +23,8 @@ pub type News =
 pub data Notice { site_id: Text, site_name: Text, partner_id: Text, partner_name: Text, news: News }
 
 export query mine(user: User, db: State) -> List<Notice> {
+  claim before access.latest_entries(_, read_for, _) { read_for.first_id == user.id }
+
   var notices = List<Notice>()
   for site in sites.all(db) {
     for pair in access.own_pairs(db, user.id, site.id) {

@@ -18,6 +18,8 @@ pub type Progress =
 pub data SiteProgress { site: Site, scientists: Int, progress: Progress }
 
 export query mine(user: User, db: State) -> List<SiteProgress> {
+  claim before access.latest_entries(_, read_for, _) { read_for.first_id == user.id }
+
   sites.all(db).map(site => SiteProgress {
     scientists: access.scientists_at(db, site.id).size,
     progress: progress_at(db, user.id, site.id),

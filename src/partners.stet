@@ -28,6 +28,7 @@ pub data Matches { ranked: List<Partner>, others: List<Other> }
 export query at_site(user: User, db: State, site_id: Text) -> Matches {
   claim succeeds == (db.sites.row(site_id) is not none)
   claim if succeeds { identical(result, matches(db, user.id, site_id)) }
+  claim before access.latest_entries(_, read_for, _) { read_for.first_id == user.id }
 
   matches(db, user.id, site_id)
 }
