@@ -20,6 +20,7 @@ import ./notices
 import ./overview
 import ./partners
 import ./people
+import ./privacy  // so that it's proved
 import ./routes
 import ./state { database }
 

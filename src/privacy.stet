@@ -1,0 +1,68 @@
+// Proves that naming two other people doesn't show anyone what they've done to their plan before
+// agreeing it, even through a refusal. Nothing calls this code.
+//
+// The queries that list things aren't covered here, and access.tests compares those.
+import server/backend { User }
+import ./agreement
+import ./answers
+import ./dives
+import ./pairs { Pair }
+import ./plans
+import ./state { State }
+
+type Outcome<T, E> = replied(T) | refused(E)
+
+fn outcome<T, E>(ask: fn() -> T fails E) -> Outcome<T, E> {
+  :replied(ask() catch failure { return :refused(failure) })
+}
+
+// The pair `others` edits their plan, which isn't agreed before or after.
+pub fn edits_change_no_sheet(
+  edit db: State,
+  user: User,
+  asked: Pair,
+  others: Pair,
+  task_ids: [Text],
+) -> ProofOnly<Bool> fails nothing {
+  claim result
+
+  if agreement.is_agreed(db, others) { return proof_only(true) }
+  before = outcome(() => dives.sheet(user, db, asked.site_id, asked.first_id, asked.second_id))
+  pairs.pick(edit db, others, task_ids)
+  if agreement.is_agreed(db, others) { return proof_only(true) }
+  after = outcome(() => dives.sheet(user, db, asked.site_id, asked.first_id, asked.second_id))
+  proof_only(identical(before, after))
+}
+
+pub fn edits_change_no_other_plan(
+  edit db: State,
+  user: User,
+  site_id: Text,
+  partner_id: Text,
+  others: Pair,
+  task_ids: [Text],
+) -> ProofOnly<Bool> fails nothing {
+  claim result
+
+  if user.id == others.first_id or user.id == others.second_id { return proof_only(true) }
+  if agreement.is_agreed(db, others) { return proof_only(true) }
+  spec was = db
+  spec own = Pair { site_id, first_id: user.id, second_id: partner_id }
+  before = outcome(() => plans.with_partner(user, db, site_id, partner_id))
+  pairs.pick(edit db, others, task_ids)
+  if agreement.is_agreed(db, others) { return proof_only(true) }
+  prove identical(pairs.plan_of(db, own), pairs.plan_of(was, own))
+  prove agreement.answer(db, own) == agreement.answer(was, own)
+  prove agreement.answer(db, own.reversed()) == agreement.answer(was, own.reversed())
+  prove agreement.agreed_partner(db, site_id, user.id)
+    == agreement.agreed_partner(was, site_id, user.id)
+  prove agreement.agreed_partner(db, site_id, partner_id)
+    == agreement.agreed_partner(was, site_id, partner_id)
+  prove answers.why_not_free(db, own) == answers.why_not_free(was, own)
+  prove if agreement.chosen_pair(db, site_id, user.id) is some(chosen) {
+    agreement.answer(db, chosen) == agreement.answer(was, chosen)
+  }
+
+  after = outcome(() => plans.with_partner(user, db, site_id, partner_id))
+  proof_only(identical(before, after))
+}
