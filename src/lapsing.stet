@@ -36,6 +36,7 @@ pub proof fn the_plan_was_never_another(
   require has_accepted(before, pair), pairs.is_pinned(before, pair, plan)
 
   claim if has_accepted(after, pair) and pairs.plan_of(between, pair) returns then { then == plan }
+  claim if has_accepted(after, pair) { pairs.is_pinned(after, pair, plan) }
 
   if has_accepted(after, pair) {
     a_change_is_never_forgotten(before, between, after, pair)
@@ -43,7 +44,15 @@ pub proof fn the_plan_was_never_another(
   }
 }
 
-// So a change to anything else, such as a task that isn't in the plan, leaves the plan as it is.
+// So both acceptances of an agreed dive are pinned, which makes them of the same tasks in the same
+// order, though each scientist's plan is worked out from their own side.
+pub proof fn both_accept_the_same_tasks(db: State, pair: Pair, firsts: Plan, seconds: Plan) {
+  require pairs.is_pinned(db, pair, firsts), pairs.is_pinned(db, pair.reversed(), seconds)
+
+  claim firsts.steps.map(step => step.task_id) == seconds.steps.map(step => step.task_id)
+}
+
+// And a change to anything else, such as a task that isn't in the plan, leaves the plan as it is.
 pub proof fn pinned_plan_stays(before: State, after: State, pair: Pair, plan: Plan) {
   require before.is_valid(),
     pairs.plan_of(before, pair) == plan,
