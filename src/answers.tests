@@ -166,13 +166,19 @@ test "when four people all accept each other at once, each has at most one dive"
     team = ["ann", "bo", "cy", "di"].map(name => trip.diver(name, essential: ["Survey"]))
     seen = Seen.of(team[0].plan(team[1]))
     simulate(only: [], () => {
-      _ = tasks.map_index(
+      replies = tasks.map_index(
         16,
         n => team[n / 4].client.post_call(
           Server.answers.accept(trip.site_id, team[n % 4].id, seen)
         ),
       )
+
+      expect replies.all(reply => reply.status() is 200 | 400)
     })
+
+    expect team.any(
+      one => team.any(other => other.id != one.id and one.answers(other).0 == :accepted)
+    )
 
     for one in team {
       expect team.count(other => other.id != one.id and one.answers(other).0 == :accepted) <= 1
@@ -180,6 +186,34 @@ test "when four people all accept each other at once, each has at most one dive"
         other => other.id != one.id and one.answers(other) == (:accepted, :accepted)
       ) <= 1
     }
+  })
+}
+
+type Rival = edit_plan | change_task | leave
+
+test "an acceptance that races with a change never counts for the changed plan" {
+  rival = each(Rival.edit_plan, :change_task, :leave)
+  play(() => {
+    trip = set_up()
+    (ann, bo) = ann_and_bo(trip)
+    bo.accept(ann)
+    (seen, rocks) = (Seen.of(ann.plan(bo)), trip.standard("Rocks").id)
+    simulate(only: [], () => {
+      _ = tasks.map_index(2, n => if n == 0 {
+        reply = ann.client.post_call(Server.answers.accept(trip.site_id, bo.id, seen))
+        expect reply.status() is 200 | 400 | 404
+      } else {
+        match rival {
+          :edit_plan => bo.client.send(Server.edits.remove_task(trip.site_id, ann.id, rocks))
+          :change_task => trip.set_minutes("Rocks", 31)
+          :leave => bo.leave()
+        }
+      })
+    })
+
+    bo.mark(["Survey", "Fluids"], optional: ["Rocks"])
+    bo.accept(ann)
+    expect ann.answers(bo).0 != :accepted
   })
 }
 
