@@ -33,6 +33,10 @@ pub fn between(was: Plan, now: Plan) -> List<Text> {
 fn step_changes(was: Step, now: Step) -> List<Text> {
   var lines = List<Text>()
   if now.name != was.name { lines.push("{was.name}: now called {now.name}") }
+  if now.kind != was.kind {
+    lines.push("{now.name}: {now.kind.label} instead of {was.kind.label}")
+  }
+
   if now.minutes != was.minutes {
     lines.push("{now.name}: {duration(now.minutes)} instead of {duration(was.minutes)}")
   }

@@ -32,6 +32,13 @@ test "each kind of change gets a line" {
   ]
 }
 
+// With no lines, the page says that the plan has come out the same.
+test "a task that's now of another kind gets a line" {
+  was = Plan { bottom_minutes: 90, steps: [step("Rocks", 30, :optional, :skip)] }
+  now = Plan { ..was, steps: [Step { ..was.steps[0], kind: :sampling }] }
+  expect between(was, now) == ["Rocks: Sampling instead of Survey"]
+}
+
 test "taking out a task doesn't count as reordering the rest" {
   (rocks, cores) = (step("Rocks", 30, :optional, :skip), step("Cores", 35, :optional, :skip))
   was = Plan { bottom_minutes: 90, steps: [rocks, copy cores] }
