@@ -1,0 +1,42 @@
+import calls { Edit, Seen }
+import server/access_test { Customer }
+import server/request_search
+import server/scenarios
+import ../share/catalog { TaskDetails }
+import ./account { signed_in }
+import ./answers { agree }
+import ./expedition { Expedition, set_up }
+import ./main { play }
+
+// Some rules are only checked as each change is saved, and this looks for a call that breaks one.
+// Each seed takes about 15 seconds, so only a few of the 128 are tried.
+test "no request breaks a rule, or gets a 500" with scenarios {
+  set_time_limit(5m)
+  request_search.run(play_with_expedition, u8(each(0..4)), set_up_pair)
+}
+
+fn play_with_expedition(scene: fn()) {
+  play(() => {
+    _ = set_up()
+    scene()
+  })
+}
+
+// The search replays parts of this as other people, in other orders and with other values.
+fn set_up_pair(name: Str) -> Customer {
+  leader = signed_in("admin")
+  trip = Expedition { site_id: copy leader.send(Server.sites.list())[0].id, leader: copy leader }
+  one = trip.diver(name, essential: ["Survey", "Cores"], optional: ["Mosaic"])
+  other = trip.diver("pal-{name}", essential: ["Fluids"], optional: ["Survey", "Rocks"])
+  (site_id, rocks) = (copy trip.site_id, trip.standard("Rocks").id)
+  one.client.send(Server.edits.remove_task(site_id, other.id, rocks))
+  other.client.send(Server.edits.add_task(site_id, one.id, rocks))
+  other.client.send(Server.edits.move_task(site_id, one.id, trip.standard("Survey").id, none))
+  one.client.send(Server.edits.start_over(site_id, other.id, Seen.of(one.plan(other))))
+  agree(one, other)
+  _ = one.client.send(Server.account.rename(Edit.of(name, "Dr {name}")))
+  leader.send(Server.people.set_role(other.id, :leader))
+  _ = leader.send(Server.standard_tasks.add(TaskDetails { name: "Spare {name}", minutes: 5 }))
+  leader.send(Server.standard_tasks.remove(Seen.of(trip.standard("Spare {name}"))))
+  Customer { people: [one.client, other.client], staff: [leader] }
+}
