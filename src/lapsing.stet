@@ -39,12 +39,13 @@ pub proof fn the_plan_was_never_another(
   claim if has_accepted(after, pair) { pairs.is_pinned(after, pair, plan) }
 
   if has_accepted(after, pair) {
+    // Its makings were the same then, so the plan was too.
     a_change_is_never_forgotten(before, between, after, pair)
     pinned_plan_stays(before, between, pair, plan)
   }
 }
 
-// So both acceptances of an agreed dive are pinned, which makes them of the same tasks in the same
+// Both acceptances of an agreed dive are pinned, which makes them of the same tasks in the same
 // order, though each scientist's plan is worked out from their own side.
 pub proof fn both_accept_the_same_tasks(db: State, pair: Pair, firsts: Plan, seconds: Plan) {
   require pairs.is_pinned(db, pair, firsts), pairs.is_pinned(db, pair.reversed(), seconds)
@@ -52,7 +53,8 @@ pub proof fn both_accept_the_same_tasks(db: State, pair: Pair, firsts: Plan, sec
   claim firsts.steps.map(step => step.task_id) == seconds.steps.map(step => step.task_id)
 }
 
-// And a change to anything else, such as a task that isn't in the plan, leaves the plan as it is.
+// A change to anything but its makings, such as a task that isn't in it, leaves a pinned plan
+// alone.
 pub proof fn pinned_plan_stays(before: State, after: State, pair: Pair, plan: Plan) {
   require before.is_valid(),
     pairs.plan_of(before, pair) == plan,

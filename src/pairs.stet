@@ -120,7 +120,6 @@ pub fn plan_of(db: State, pair: Pair) -> Plan? {
   steps = wanted(db, pair)
   picked = picks_of(db, pair) else suggestion.suggest(steps, bottom_minutes)
   plan = try planner.fit(steps, picked, bottom_minutes)
-  prove essential_minutes(steps) <= bottom_minutes
   prove if chosen_minutes(steps, picked) <= bottom_minutes {
     plan.steps.sum(step => step.minutes) == chosen_minutes(steps, picked)
       and plan.saved_minutes() == chosen_saving(steps, picked)
@@ -223,6 +222,8 @@ pub spec fn is_pinned(db: State, pair: Pair, plan: Plan) -> Bool {
   picks_of(db, pair) is some(picked) and picked == plan.steps.map(step => step.task_id)
 }
 
+// ## Lemmas
+
 // A plan that's pinned is still the plan, as long as its tasks and what's essential stay the same.
 pub proof fn pinned_tasks_give_the_plan(before: State, after: State, pair: Pair, plan: Plan) {
   require plan_of(before, pair) == plan, is_pinned(after, pair, plan), have_both_chosen(after, pair)
@@ -237,8 +238,6 @@ pub proof fn pinned_tasks_give_the_plan(before: State, after: State, pair: Pair,
   claim if plan_of(after, pair) returns then { then == plan }
 
   if wanted(after, pair) returns steps and picks_of(after, pair) is some(picked) {
-    prove every step in plan.steps { steps.has(step) }
-    prove every step in steps { plan.steps.has(step) or not step.is_essential() }
     planner.picking_a_plan_gives_it(steps, plan, picked)
   }
 }

@@ -92,6 +92,9 @@ pub fn fit(wanted: [Step], picked: [Text], bottom_minutes: BottomMinutes) -> Pla
   Plan { bottom_minutes, steps }
 }
 
+// ## What the claims above mean
+
+// An essential is chosen whether or not it was picked.
 pub spec fn is_chosen(step: Step, picked: [Text]) -> Bool {
   step.first == :essential or step.second == :essential or picked.has(step.task_id)
 }
@@ -110,6 +113,8 @@ pub spec fn chosen_saving(wanted: [Step], picked: [Text]) -> Int {
 
 pub spec fn place(step: Step, picked: [Text]) -> Int { picked.find(step.task_id) else -1 }
 
+// ## Lemmas
+
 // If `steps` are the chosen tasks in some order, they take and save what those do.
 pub proof fn chosen_totals(wanted: [Step], steps: [Step], picked: [Text]) {
   require wanted.all_distinct(step => step.task_id), steps.all_distinct(step => step.task_id)
@@ -125,8 +130,6 @@ pub proof fn chosen_totals(wanted: [Step], steps: [Step], picked: [Text]) {
   prove chosen_minutes(wanted, picked) == chosen.sum(step => step.minutes)
   prove chosen_saving(wanted, picked)
     == chosen.sum(step => if step.is_shared() { step.minutes } else { 0 })
-  permutation_sum(chosen, steps, step => step.minutes)
-  permutation_sum(chosen, steps, step => if step.is_shared() { step.minutes } else { 0 })
 }
 
 // Picking the tasks of a plan gives that very plan.
@@ -139,11 +142,6 @@ pub proof fn picking_a_plan_gives_it(wanted: [Step], plan: Plan, picked: [Text])
   claim if fit(wanted, picked, plan.bottom_minutes) returns made { made == plan }
 
   chosen_totals(wanted, plan.steps, picked)
-  prove wanted.sum(step => if step.first == :essential or step.second == :essential {
-    step.minutes
-  } else {
-    0
-  }) <= chosen_minutes(wanted, picked)
 
   prove every i in 0..plan.steps.size { place(plan.steps[i], picked) == i }
   again = fit(wanted, picked, plan.bottom_minutes) else return

@@ -38,5 +38,9 @@ fn set_up_pair(name: Str) -> Customer {
   leader.send(Server.people.set_role(other.id, :leader))
   _ = leader.send(Server.standard_tasks.add(TaskDetails { name: "Spare {name}", minutes: 5 }))
   leader.send(Server.standard_tasks.remove(Seen.of(trip.standard("Spare {name}"))))
+  leaver = trip.diver("left-{name}", essential: ["Survey"])
+  leaver.accept(trip.diver("spare-{name}", optional: ["Survey"]))
+  leaver.leave()
+  leader.send(Server.people.set_disabled(leaver.id, true))
   Customer { people: [one.client, other.client], staff: [leader] }
 }

@@ -106,6 +106,8 @@ pub State is saved_state.Stored {
       and lists.all_new_values(before.lists, row => row.revision, it => it <= last)
 
     checks.guard_rule("no list or acceptance has a revision that's still to come", none_is_early)
+
+    // The first line is a step toward the second.
     proved require if checks.have_passed() { none_is_early and lists_are_known }
     proved require if before.is_valid() and checks.have_passed() { after.is_valid() }
   }

@@ -49,11 +49,10 @@ proof fn fullest_has_no_room(shared: [Step], fullest: [Step], step: Step, room: 
   spec more = fullest + [step]
   spec other = more.map(it => it.task_id)
   ids_choose_their_steps(shared, more, other)
+
+  // The `every` above is over lists that code could hold, so this one mustn't be too long.
   pigeonhole(more, it => it, shared)
-  prove picked_minutes(shared, other) == chosen_minutes(shared, other)
-  prove picked_minutes(shared, other) == minutes_of(fullest) + step.minutes
   prove other.size <= shared.size
-  prove any it: [Text] { it == other }
 }
 
 proof fn ids_choose_their_steps(wanted: [Step], steps: [Step], picked: [Text]) {
