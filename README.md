@@ -9,28 +9,55 @@ Open http://127.0.0.1:8081, sign in as that admin, and go to Setup, where you ca
 NOTES.md has the rules, who may do what, and the questions that the brief left open.
 
 ## What's proved, and what's tested
-`stet prove` shows these, for any saved data. It takes the store's own code on trust, and covers calls that return.
+### Proved
+`stet prove` shows these of the server. It takes the store's own code on trust, and covers calls that return. Each stops at what an export returns, so what the page draws from that is only tested.
 
-- Two scientists at a site have a plan exactly when their essentials fit, and nobody is suggested without one.
+**Plans**
+- Two scientists at a site have a plan exactly when their essentials fit.
 - A plan has all of both scientists' essentials, whatever either has edited. It has no task twice, and fits in the time on the bottom at the leader's durations.
-- A plan's minutes saved are how much longer its tasks would take if each dived alone, and partners come in that order, most first.
-- A dive counts as agreed only if each has a saved acceptance of the plan as it is now, and none of the rows that it's made from has a later revision. Every edit of a plan, and every change to a list's tasks, a standard task or a time on the bottom, gets a new revision.
+- No other choice of tasks that has the essentials and fits would save more than the suggested plan, which leaves out nothing that there's time for. How it orders the tasks, and whose optional tasks get the spare time, is only tested.
+- Once a pair has picked its tasks, the plan has those in order, apart from any that there's no time for. That each edit picks what was asked for is only tested.
+
+**Partners**
+- A scientist's ranking has everyone at the site who has a plan with them and no agreed dive there with another. It has each once, with that plan, and nobody else.
+- A plan's minutes saved are how much longer its tasks would take if each dived alone, and partners come in that order, most first. The order of a tie is only tested.
+
+**Agreeing**
+- A dive is agreed exactly when each has a saved acceptance of the plan as it is now, given at its latest revision. The answers that the plan screen and the ranking are sent go by the same test. Both acceptances are of the same tasks, in the same order.
+- An acceptance never counts again once the plan has been any different, or its time on the bottom, the tasks on either list or a task that's in it has, even if that's undone. That covers leaving and coming back, and being disabled. That nothing else cancels an acceptance is only tested.
+- Only `answers.accept` saves an acceptance, and it's of the plan that the caller sent as the one they saw. It's refused exactly when that isn't their plan with that partner, or it's empty, or either has agreed another dive there. That the page sends the plan that it shows is only tested.
+- The board has every agreed dive and no other, and there's a sheet exactly for those. Each has the plan that was accepted. That no dive is listed twice, and who is listed as unpaired, is only tested.
 - Nobody has two agreed dives at one site.
+
+**Who may do what**
 - No mutation lets anyone accept or withdraw for someone else, change another's list or another pair's plan, or write in another pair's conversation. A leader may remove a whole list, and a site's rows go with it. Only leaders change sites and tasks.
+- A conversation is only ever opened for a caller who is one of its pair.
+- The plan screen is sent only the caller's own plan. A pair's edits before they agree make no difference to anyone else's plan screen or to any sheet, refusals included. The same is only tested of the other replies.
 
-These are checked on every change, which is refused if it breaks one: an acceptance is of the current plan, an edit keeps the essentials, and a task stays while someone wants it.
+src/lapsing.stet has the proofs about undoing, each for any three moments. That they fit every history rests on what src/rules.stet proves of each single change, and on the claims of `answers.accept`. Joining those is an argument in that file's comments. Rows that an upgrade converts, or that another release saved, aren't covered.
 
-The rest is only tested, by `stet test --thorough --scripts`.
+### Checked on every change
+A change that breaks one of these is refused. The proofs above about essentials and undoing rely on the last two, which are also checked when a release first starts.
 
-- That both have to accept again even after a change is undone, and that nothing else cancels an acceptance. Random sequences of changes are compared with a plain model.
-- That no other choice of tasks saves more than the suggestion, which is compared with trying them all, and that spare time is shared in turn.
-- That everyone who fits and is free is suggested.
-- That nobody else can learn what a pair says, or does before agreeing. The compiler also checks that only one function can read a conversation.
-- Everything on the page, along with stale screens, lost replies, people acting at once and restarts.
+- Only a leader sets someone else's name.
+- A new acceptance is of the current plan, and an edit keeps the essentials.
+- A site's rows are removed with it.
+- A list's site and tasks exist, and a task stays while someone wants it.
+- No list or acceptance has a revision that's still to come.
+
+### Only tested
+`stet test --thorough --scripts` covers what's called tested above, and these.
+
+- Random histories at two sites are compared with a plain model of who has accepted what. People edit, start over, leave, are disabled and undo things, and the server restarts.
+- That no reply shows an outsider a member's email address, or what a pair says or does before agreeing. Each scene is played with two different secrets, and outsiders try every route. That doesn't cover mail, or how long a reply takes.
+- That each role is kept to its own routes, and that someone who has been disabled can use none.
+- That no generated request breaks a rule or gets a 500. That's a short search, and its notes name the mutations that it never got to save anything.
+- Everything on the page, along with the notices, stale screens, lost replies and restarts. People acting at once are tried in only a few orders.
 
 ## Finding your way around
 - src/state.stet has the saved data, src/rules.stet the rules for changing it, and src/access.stet who may see what.
 - A plan isn't saved. src/pairs.stet works it out from the lists, with src/suggestion.stet to propose tasks and src/planner.stet to fit them. src/agreement.stet says whether it's agreed.
+- src/lapsing.stet, src/privacy.stet and src/proofs/ have only proofs.
 - Most other files in src/ export what the screens in site/src/ call. share/ has what both sides use.
 - The .tests files are the tests, and src/expedition.tests has their sample teams. After changing a saved type, run `stet accept`.
 

@@ -1,8 +1,12 @@
 // Proves that after any change to a plan's tasks, both have to accept again, even if the change is
 // undone. Nothing calls this code.
 //
-// rules.stet proves that the saved data is always valid, and that it `follows` what was saved at
-// any earlier time. So `before`, `between` and `after` stand for any three moments, in that order.
+// `before`, `between` and `after` stand for any three moments, in that order. What's required of
+// them holds in every history:
+// - rules.stet proves that each change leaves the data valid, and that it `follows` the data
+//   before. By `following_adds_up`, it then follows the data of any earlier moment.
+// - Only `answers.accept` saves an acceptance (main.stet), and it claims that a new one counts and
+//   that its plan is pinned.
 import ../share/plan { Plan }
 import ./agreement { has_accepted }
 import ./pairs { Pair }
