@@ -50,7 +50,7 @@ A change that breaks one of these is refused. The proofs above about essentials 
 
 - Random histories at two sites are compared with a plain model of who has accepted what. People edit, start over, leave, are disabled and undo things, and the server restarts.
 - That no reply shows an outsider a member's email address, or what a pair says or does before agreeing. Each scene is played with two different secrets, and outsiders try every route. That doesn't cover mail, or how long a reply takes.
-- That each role is kept to its own routes, and that someone who has been disabled can use none.
+- That each role is kept to its own routes, and that someone who has been disabled can use none that needs signing in.
 - That no generated request breaks a rule or gets a 500. That's a short search, and its notes name the mutations that it never got to save anything.
 - Everything on the page, along with the notices, stale screens, lost replies and restarts. People acting at once are tried in only a few orders.
 
