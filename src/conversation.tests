@@ -1,4 +1,5 @@
 import test_tabs { css }
+import server/saved_state
 import server/scenarios { becomes_true, wait }
 import ./answers { ann_and_bo }
 import ./expedition { set_up }
@@ -55,4 +56,11 @@ test "a message whose reply is lost is sent once, and a blank one is refused" {
     wait(45s)
     expect tab.texts(css(".conversation li p")) == ["Hello"]
   })
+}
+
+test "however much someone writes, only the lines that can be shown take up room" {
+  var db = state.empty_state(), tx = saved_state.fake_tx("ann", Moment.epoch(), 0)
+  pair = Pair { site_id: "vent", first_id: "ann", second_id: "bo" }
+  for n in 0..250 { record(edit db, edit tx, pair, :said("Line {n}")) }
+  expect db.entries.size() == 200
 }

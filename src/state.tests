@@ -3,6 +3,8 @@
 
 const leader = Role.leader.rank()
 
+pub fn empty_state() -> State { State {} }
+
 fn put_site(edit db: State, id: Str, bottom_minutes: Int) {
   details = SiteDetails { name: id, description: "", depth: 900, bottom_minutes }
   revision = db.next_revision()
