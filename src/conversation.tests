@@ -2,6 +2,7 @@ import test_tabs { css }
 import server/saved_state
 import server/scenarios { becomes_true, wait }
 import ./answers { ann_and_bo }
+import ./edits
 import ./expedition { set_up }
 import ./main { play }
 import ./plans { open_plan }
@@ -63,4 +64,26 @@ test "however much someone writes, only the lines that can be shown take up room
   pair = Pair { site_id: "vent", first_id: "ann", second_id: "bo" }
   for n in 0..250 { record(edit db, edit tx, pair, :said("Line {n}")) }
   expect db.entries.size() == 200
+}
+
+test "a pair whose conversation is full can still write, edit, accept and withdraw" {
+  set_time_limit(2m)
+  play(() => {
+    trip = set_up()
+    ((ann, bo), cy) = (ann_and_bo(trip), trip.diver("cy", essential: ["Survey"]))
+    cy.client.send(Server.conversation.send(trip.site_id, ann.id, "Or me?"))
+    for n in 0..201 {
+      ann.client.send(Server.conversation.send(trip.site_id, bo.id, "Line {n}"))
+    }
+
+    bo.client.send(Server.edits.remove_task(trip.site_id, ann.id, trip.standard("Rocks").id))
+    bo.accept(ann)
+    bo.accept(cy)
+
+    events =
+      ann.client.send(Server.conversation.with_partner(trip.site_id, bo.id)).map(it => it.event)
+    expect events.size == 200 and events[0] == :said("Line 4")
+    expect events[196..] == [:said("Line 200"), :removed("Rocks"), :accepted, :withdrew]
+    expect ann.client.send(Server.conversation.with_partner(trip.site_id, cy.id)).size == 1
+  })
 }

@@ -56,6 +56,15 @@ pub State is saved_state.Stored {
     )
     proved require kept_entries
 
+    // One that an earlier release let grow longer may stay as long as it is.
+    none_overgrows = entries.all_changes(before.entries, (key, _, row) => {
+      pair_key = (key.0, key.1, key.2)
+      row is none
+        or entries.count_under(pair_key) <= max(most_entries, before.entries.count_under(pair_key))
+    })
+
+    tx.guard_rule("a conversation doesn't grow past its limit", none_overgrows)
+
     kept_revisions = tx.keeps_rule(
       "a change to what a plan is made from gets a new revision",
       are_revised(before, after),

@@ -71,6 +71,9 @@ pub type Event =
 // One line of a pair's conversation.
 pub data EntryRow { author_id: Text, at: Moment, event: Event }
 
+// How many of a conversation's latest lines are kept.
+pub const most_entries = 200
+
 pub type State {
   pub readonly last_revision: Revision = 0,
 

@@ -166,6 +166,18 @@ test "only a pair adds to their conversation, and nobody rewrites it" {
     .contains("conversation")
 }
 
+test "a conversation doesn't grow past its limit" {
+  expect broken_rule("ann", db => add_lines(edit db, 199)) == ""
+  expect broken_rule("ann", db => add_lines(edit db, 200)).contains("its limit")
+}
+
+// They come after the sample's one line.
+fn add_lines(edit db: State, count: Int) {
+  for n in 0..count {
+    db.entries.insert(("vent", "ann", "bo", "2-{n.zero_pad(3)}"), entry("More"))
+  }
+}
+
 fn entry(message: Message) -> Private<EntryRow> {
   Private("ann bo", EntryRow { author_id: "ann", at: Moment.epoch(), event: :said(message) })
 }
