@@ -42,6 +42,6 @@ The brief is silent on these, so each has an answer for now.
 - You can have accepted one plan at a site at a time. Accepting another takes back the first, unless it's agreed, in which case you have to withdraw first.
 - A plan with no tasks can't be accepted.
 - Someone who has an agreed dive at a site isn't suggested to others there.
-- A conversation shows its latest 200 lines, and can be opened only while both have chosen the site.
+- A conversation keeps its latest 200 lines, counting edits and answers, and older ones are deleted. It can be opened only while both have chosen the site.
 - Disabling an account deletes that person's lists, and enabling it doesn't bring them back.
 - A task can't be removed while it's on someone's list. Removing a site removes its lists, plans and conversations.

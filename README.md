@@ -42,6 +42,7 @@ A change that breaks one of these is refused. The proofs above about essentials 
 - Only a leader sets someone else's name.
 - A new acceptance is of the current plan, and an edit keeps the essentials.
 - A site's rows are removed with it.
+- A conversation doesn't grow past 200 lines, and loses a line only once it has 200 newer ones.
 - A list's site and tasks exist, and a task stays while someone wants it.
 - No list or acceptance has a revision that's still to come.
 

@@ -51,6 +51,11 @@ export mutation accept(
   if agreement.answer(db, pair) == :accepted { return }
   withdraw_any(edit db, edit tx, site_id)
 
+  // That wrote only in another conversation, so this one's new line can't replace an old one.
+  prove every key: (Text, Text, Text, Text) {
+    (key.0, key.1, key.2) != pair.key() or identical(db.entries.row(key), (old db).entries.row(key))
+  }
+
   // A suggestion could shift with a task that isn't even in it, so an accepted one is pinned down.
   if pairs.picks_of(db, pair) != plan.task_ids() { pairs.pick(edit db, pair, plan.task_ids()) }
   revision = pairs.revision_of(db, pair, plan)

@@ -171,6 +171,18 @@ test "a conversation doesn't grow past its limit" {
   expect broken_rule("ann", db => add_lines(edit db, 200)).contains("its limit")
 }
 
+test "a line only goes once there are 200 newer ones" {
+  expect broken_rule("ann", db => replace_first_line(edit db, 200)) == ""
+  expect broken_rule("cy", leader, db => db.entries.remove(("vent", "ann", "bo", "1")))
+    .contains("only a pair")
+  expect broken_rule("ann", db => replace_first_line(edit db, 199)).contains("its latest lines")
+}
+
+fn replace_first_line(edit db: State, count: Int) {
+  db.entries.remove(("vent", "ann", "bo", "1"))
+  add_lines(edit db, count)
+}
+
 // They come after the sample's one line.
 fn add_lines(edit db: State, count: Int) {
   for n in 0..count {
