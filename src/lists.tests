@@ -125,3 +125,15 @@ test "a list that was changed on another device is only replaced when its owner 
     expect tab.texts(css(".marked li")) == ["Survey 1 h", "Probe 15 min"]
   })
 }
+
+test "a task that's marked but not yet saved isn't lost by a look at another screen"
+    with test_tabs {
+  play(() => {
+    ann = set_up().diver("ann")
+    tab = ann.client.open_tab("/sites/{ann.site_id}/list")
+    tab.click("Cores: essential")
+    tab.click("Dives")
+    if tab.address() == "/dives" { tab.back() }
+    expect tab.is_checked("Cores: essential")
+  })
+}
