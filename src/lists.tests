@@ -137,3 +137,50 @@ test "a task that's marked but not yet saved isn't lost by a look at another scr
     expect tab.is_checked("Cores: essential")
   })
 }
+
+type Unsaved = new_mark | changed_mark | cleared_mark | goal
+type Exit = link | back | reload | closed_tab
+
+test "whatever is changed on a list, and however it's left, the change is there to be saved"
+    with test_tabs {
+  set_time_limit(2m)
+  play(() => {
+    ann = set_up().diver("ann", essential: ["Survey"], optional: ["Probe"])
+    var tab = ann.client.open_tab("/sites/{ann.site_id}")
+    tab.click("Edit your tasks")
+    expected = match each(Unsaved.new_mark, :changed_mark, :cleared_mark, :goal) {
+      :new_mark => {
+        tab.click("Cores: optional")
+        "Essential · 1 h | Optional · 50 min"
+      }
+      :changed_mark => {
+        tab.click("Probe: essential")
+        "Essential · 1 h 15 min"
+      }
+      :cleared_mark => {
+        tab.click("Survey: skip")
+        "Optional · 15 min"
+      }
+      :goal => {
+        tab.type("Your goal", "Shrimp")
+        "Shrimp | Essential · 1 h | Optional · 15 min"
+      }
+    }
+
+    match each(Exit.link, :back, :reload, :closed_tab) {
+      :link => for target in ["Rainbow", "Edit your tasks"] { tab.click(target) }
+      :back => {
+        tab.back()
+        tab.click("Edit your tasks")
+      }
+      :reload => tab.reload()
+      :closed_tab => {
+        tab.close()
+        tab = ann.client.open_tab("/sites/{ann.site_id}/list")
+      }
+    }
+
+    tab.click("Save and find partners")
+    expect tab.texts(css(".my-list > p, .marked h3")).join(" | ") == expected
+  })
+}
