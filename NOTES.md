@@ -34,6 +34,7 @@ The brief is silent on these, so each has an answer for now.
 - A site is from 1 to 11,000 meters deep. The depth is only shown, and doesn't change the time.
 - No two sites, and no two tasks, have the same name.
 - A list needs at least one task, and is refused if its own essentials don't fit.
+- Unsaved changes to a list stay on the device, for that account, until they're saved, canceled or discarded. Changes from two devices are merged task by task, after asking.
 - The suggested plan has the essentials first. Then it has the shared optional tasks that save the most. What time is left goes to each scientist's own optional tasks, starting with whoever has had less time to themselves.
 - Partners who save the same are in order of name.
 - Either scientist can add, remove or reorder optional tasks, and can move essentials. To drop an essential of your own, change your list.

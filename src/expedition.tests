@@ -2,13 +2,13 @@
 import calls { Edit, Seen }
 import server/scenarios { TestClient }
 import ../share/catalog { SiteDetails, TaskDetails }
-import ../share/plan { Need, Plan }
+import ../share/plan { Plan }
 import ../share/wording { first_name }
 import ./account { signed_in }
 import ./agreement { Answer }
 import ./answers
 import ./examples
-import ./lists { Wishes }
+import ./lists { Mark, Wishes }
 import ./people { invited }
 import ./plans { PlanView }
 import ./sites
@@ -82,13 +82,13 @@ pub fn Expedition.set_bottom_minutes(self, bottom_minutes: Int) {
 // Replaces their list.
 pub fn Diver.mark(self, essential: [Str], optional: [Str] = [], goal: Str = "") {
   list = @client.send(Server.lists.mine(@site_id))
-  var needs = Map<Text, Need>()
+  var marks = List<Mark>()
   for choice in list.choices {
-    if essential.has(choice.details.name) { needs[choice.id] = :essential }
-    if optional.has(choice.details.name) { needs[choice.id] = :optional }
+    if essential.has(choice.details.name) { marks.push(Mark { task_id: choice.id, need: :essential }) }
+    if optional.has(choice.details.name) { marks.push(Mark { task_id: choice.id, need: :optional }) }
   }
 
-  _ = @client.send(Server.lists.save(@site_id, Edit.of(list.wishes, Wishes { goal, needs })))
+  _ = @client.send(Server.lists.save(@site_id, Edit.of(list.wishes, Wishes { goal, marks })))
 }
 
 pub fn Diver.leave(self) {

@@ -9,9 +9,11 @@ import ./answers
 import ./standard_tasks { StandardTask }
 import ./state { ListRow, State }
 
-// `needs` is by task id. It leaves out the tasks that they skip, so that a leader's new task
-// doesn't look like a change to a list that's being edited.
-pub data Wishes { goal: Description = "", needs: Map<Text, Need> = Map() }
+pub data Mark { key task_id: Text, need: Need }
+
+// `marks` leaves out the tasks that they skip, so that a leader's new task doesn't look like a
+// change to a list that's being edited. It isn't a Map, since a page can't keep a draft of one.
+pub data Wishes { goal: Description = "", marks: List<Mark> = [] }
 
 pub data MyList { is_saved: Bool, wishes: Wishes, choices: List<StandardTask> }
 
@@ -28,7 +30,7 @@ export query popularity(user: User, db: State, site_id: Text) -> Map<Text, Int> 
 export mutation save(edit db: State, edit tx: Tx, site_id: Text, change: Edit<Wishes>) -> Wishes {
   saved = access.own_list(db, tx.user_id, site_id)
   wishes = change.over(wishes_of(saved))
-  var needs = copy wishes.needs
+  var needs = Map.of(wishes.marks, mark => (mark.task_id, mark.need))
   needs.retain((_, need) => need != :skip)
   check_can_be_done(db, site_id, needs)
 
@@ -52,7 +54,7 @@ export mutation leave(edit db: State, edit tx: Tx, site_id: Text, seen: Seen<Wis
 
 fn wishes_of(list: ListRow?) -> Wishes {
   saved = list else return Wishes {}
-  Wishes { goal: saved.goal, needs: saved.needs }
+  Wishes { goal: saved.goal, marks: saved.needs.map((task_id, need) => Mark { task_id, need }) }
 }
 
 fn check_can_be_done(db: State, site_id: Str, needs: Map<Text, Need>) {

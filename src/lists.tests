@@ -1,6 +1,7 @@
 import test_tabs { css }
 import server/scenarios { becomes_true }
 import ../share/catalog { TaskDetails }
+import ./answers { agree, ann_and_bo }
 import ./expedition { set_up }
 import ./main { play }
 import ./people
@@ -54,8 +55,7 @@ test "a list that's empty or can't fit in a dive is refused, with the reason" wi
 test "a list can't name a task or a site that doesn't exist" {
   play(() => {
     ann = set_up().diver("ann")
-    var made_up = Wishes {}
-    made_up.needs["treasure"] = :optional
+    made_up = Wishes { marks: [Mark { task_id: "treasure", need: :optional }] }
     expect ann.client.send(
       Server.lists.save(each(ann.site_id, "atlantis"), Edit.of(ann.wishes(), made_up))
     ) fails e and e.kind is :not_found
@@ -71,7 +71,7 @@ test "a list that was changed on another device isn't overwritten or deleted uns
     expect ann.client.send(Server.lists.save(ann.site_id, late)) fails _
     expect ann.client.send(Server.lists.leave(ann.site_id, Seen.of(earlier))) fails e
       and e.code == "changed_elsewhere"
-    expect ann.wishes().needs.size == 1 and ann.wishes() != earlier
+    expect ann.wishes().marks.size == 1 and ann.wishes() != earlier
   })
 }
 
@@ -112,17 +112,18 @@ test "a task that the leader adds or removes while a list is open doesn't get in
   })
 }
 
-test "a list that was changed on another device is only replaced when its owner says so"
+test "a mark that was changed on another device is only replaced when its owner says so"
     with test_tabs {
   play(() => {
     ann = set_up().diver("ann", essential: ["Survey"])
     tab = ann.client.open_tab("/sites/{ann.site_id}/list")
     tab.click("Probe: optional")
-    ann.mark(["Cores"])
+    ann.mark(["Cores", "Probe"])
     tab.click("Save and find partners")
     tab.click("Keep mine")
     tab.click("Save and find partners")
-    expect tab.texts(css(".marked li")) == ["Survey 1 h", "Probe 15 min"]
+    expect tab.texts(css(".marked"))
+      == ["Essential · 35 min Cores 35 min", "Optional · 15 min Probe 15 min"]
   })
 }
 
@@ -133,7 +134,7 @@ test "a task that's marked but not yet saved isn't lost by a look at another scr
     tab = ann.client.open_tab("/sites/{ann.site_id}/list")
     tab.click("Cores: essential")
     tab.click("Dives")
-    if tab.address() == "/dives" { tab.back() }
+    tab.back()
     expect tab.is_checked("Cores: essential")
   })
 }
@@ -182,5 +183,21 @@ test "whatever is changed on a list, and however it's left, the change is there 
 
     tab.click("Save and find partners")
     expect tab.texts(css(".my-list > p, .marked h3")).join(" | ") == expected
+  })
+}
+
+test "a mark that's canceled is gone, and one that's put back leaves a dive agreed" with test_tabs {
+  play(() => {
+    (ann, bo) = ann_and_bo(set_up())
+    agree(ann, bo)
+    tab = ann.client.open_tab("/sites/{ann.site_id}/list")
+    for target in ["Probe: optional", "Cancel", "Edit your tasks"] { tab.click(target) }
+    expect tab.is_checked("Probe: skip")
+
+    for target in ["Survey: skip", "Survey: essential", "Save and find partners"] {
+      tab.click(target)
+    }
+
+    expect tab.is_visible("Your dive") and ann.answers(bo) == (:accepted, :accepted)
   })
 }

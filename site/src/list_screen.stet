@@ -1,11 +1,12 @@
 // Where a scientist marks the tasks that they want done at a site.
 import calls
+import drafts
 import editing { Draft }
 import router
 import widgets/dialog
 import ../../share/plan { Need }
 import ../../share/wording { duration }
-import ../../src/lists { MyList, Wishes }
+import ../../src/lists { Mark, MyList, Wishes }
 import ../../src/sites { Site }
 import ../../src/standard_tasks { StandardTask }
 import ./layout { BackLink, Shell }
@@ -36,19 +37,21 @@ view ListScreen(site_id: Text) at "/sites/{site_id}/list" in Shell {
 
 view ListForm(site: Site, list: MyList, popularity: Map<Text, Int>) {
   var draft = Draft.of(list.wishes)
-  live needs = @draft.needs.value() else Map()
+  live needs = Map.of(@draft.marks.value() else [], it => (it.task_id, it.need))
 
   fn mark(task_id: Str, need: Need) {
-    var marked = copy @needs
-    if need == :skip { _ = marked.swap_remove(task_id) } else { marked[task_id] = need }
-    @draft.needs.set(marked)
+    if need == :skip {
+      @draft.marks.retain(row => row.task_id.value() != task_id)
+    } else if @draft.marks.find_where(row => row.task_id.value() == task_id) is some(at) {
+      @draft.marks[at].need.set(need)
+    } else {
+      @draft.marks.add().set(Mark { task_id, need })
+    }
   }
 
   // The leader may have removed a task since it was marked, and then it has no row to unmark it by.
   fn forget_removed_tasks() {
-    var marked = copy @needs
-    marked.retain((task_id, _) => list.choices.any(choice => choice.id == task_id))
-    @draft.needs.set(marked)
+    @draft.marks.retain(row => list.choices.any(choice => row.task_id.value() == choice.id))
   }
 
   fn minutes_marked(need: Need) -> Int {
@@ -92,8 +95,9 @@ view ListForm(site: Site, list: MyList, popularity: Map<Text, Int>) {
           "If you change your tasks, your plans here are suggested afresh, and have to be accepted again."
         </small>
       }
+      <drafts.Autosave name="list"/>
       <footer>
-        <button type="button" on.click={router.push("/sites/{site.id}")}>"Cancel"</button>
+        <button type="button" on.click={form.reset(); router.push("/sites/{site.id}")}>"Cancel"</button>
         <button class="primary">"Save and find partners"</button>
       </footer>
     </form>

@@ -1,7 +1,7 @@
 // One site, with the scientist's own list there and the partners that suit it.
 import ../../share/plan { Need }
 import ../../share/wording { duration }
-import ../../src/lists { MyList }
+import ../../src/lists { Mark, MyList }
 import ../../src/notices
 import ../../src/partners
 import ../../src/sites
@@ -61,7 +61,7 @@ view ListSummary(site_id: Str, list: MyList) {
 }
 
 view MarkedTasks(list: MyList, need: Need) {
-  live marked = list.choices.filter(standard => list.wishes.needs.get(standard.id) == need)
+  live marked = list.choices.filter(standard => list.wishes.marks.has(Mark { task_id: standard.id, need }))
 
   if not @marked.is_empty() {
     <div class="marked">
