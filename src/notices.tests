@@ -83,3 +83,13 @@ test "an offer stops waiting once its reader has agreed another dive" {
     expect notices_for(ann).is_empty()
   })
 }
+
+test "a scientist is told that their partner has withdrawn, even if a message follows" {
+  play(() => {
+    (ann, bo) = ann_and_bo(set_up())
+    agree(ann, bo)
+    bo.withdraw(ann)
+    bo.client.send(Server.conversation.send(bo.site_id, ann.id, "See you at dinner"))
+    expect notices_for(ann) == ["bo has withdrawn from your plan at Rainbow."]
+  })
+}
