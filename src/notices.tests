@@ -2,7 +2,8 @@ import calls { Seen }
 import test_tabs { css }
 import server/scenarios
 import ./answers { agree, ann_and_bo }
-import ./expedition { Diver, set_up }
+import ./edits
+import ./expedition { Diver, Expedition, set_up }
 import ./lists
 import ./main { play }
 import ./people
@@ -91,5 +92,52 @@ test "a scientist is told that their partner has withdrawn, even if a message fo
     bo.withdraw(ann)
     bo.client.send(Server.conversation.send(bo.site_id, ann.id, "See you at dinner"))
     expect notices_for(ann) == ["bo has withdrawn from your plan at Rainbow."]
+  })
+}
+
+// ## Whatever happens next
+
+// What Bo or the leader may do once Ann and Bo have agreed.
+type Deed = write | withdraw | reorder | change_list | come_back | try_another | lengthen_task
+
+fn carry_out(deed: Deed, trip: Expedition, ann: Diver, bo: Diver, cy: Diver) {
+  match deed {
+    :write => bo.client.send(Server.conversation.send(bo.site_id, ann.id, "Hello"))
+    :withdraw => bo.withdraw(ann)
+    :reorder => {
+      first_id = copy bo.plan(ann).steps[0].task_id
+      bo.client.send(Server.edits.move_task(bo.site_id, ann.id, first_id, none))
+    }
+    :change_list => bo.mark(["Survey"], optional: ["Probe"])
+    :come_back => {
+      bo.leave()
+      bo.mark(["Survey", "Fluids"], optional: ["Rocks"])
+    }
+    :try_another => {
+      bo.withdraw(ann)
+      bo.accept(cy)
+    }
+    :lengthen_task => trip.set_minutes("Survey", 61)
+  }
+}
+
+fn after_any_two_deeds(look: fn(Diver, Diver)) {
+  play(() => {
+    trip = set_up()
+    ((ann, bo), cy) = (ann_and_bo(trip), trip.diver("cy", essential: ["Survey"]))
+    agree(ann, bo)
+    for _ in 0..2 {
+      carry_out(Deed.all[each(0..Deed.all.size)], trip, ann, bo, cy)
+    }
+
+    look(ann, bo)
+  })
+}
+
+test "someone who has done nothing is told that their dive is off exactly when it is" {
+  set_time_limit(2m)
+  after_any_two_deeds((ann, bo) => {
+    is_told = ann.client.send(Server.notices.mine()).any(it => it.news is not :accepted | :wrote(_))
+    expect is_told == (ann.answers(bo) != (:accepted, :accepted))
   })
 }
