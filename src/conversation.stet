@@ -51,13 +51,19 @@ pub fn record(edit db: State, edit tx: Tx, pair: Pair, event: Event) {
   }
 }
 
-// What the partner last said or did, unless the first of the pair has been active since.
-pub fn partners_last_event(db: State, pair: Pair) -> Event? {
-  latest = access.latest_entries(db, pair, 1)
-  row = try latest.first()
-  if row.author_id == pair.second_id { row.event } else { none }
+// The partner has withdrawn, and all that's happened since is that they've written messages.
+pub fn has_partner_withdrawn(db: State, pair: Pair) -> Bool {
+  for row in access.latest_entries(db, pair, most_entries) {
+    if row.author_id != pair.second_id { return false }
+    if row.event is not :said(_) { return row.event == :withdrew }
+  }
+
+  false
 }
 
+// The partner's message, if it's the latest line.
 pub fn unanswered(db: State, pair: Pair) -> Text? {
-  if partners_last_event(db, pair) is some(:said(message)) { message } else { none }
+  latest = access.latest_entries(db, pair, 1)
+  row = try latest.first()
+  if row.author_id == pair.second_id and row.event is :said(message) { message } else { none }
 }

@@ -56,5 +56,5 @@ fn setback(db: State, pair: Pair) -> News? {
   if not access.scientists_at(db, pair.site_id).has(pair.second_id) { return :left }
   if agreement.other_partner(db, pair.reversed()) is not none { return :taken }
   if pairs.plan_of(db, pair) is none { return :too_long }
-  if conversation.partners_last_event(db, pair) == :withdrew { :withdrew } else { none }
+  if conversation.has_partner_withdrawn(db, pair) { :withdrew } else { none }
 }
