@@ -95,6 +95,16 @@ test "a scientist is told that their partner has withdrawn, even if a message fo
   })
 }
 
+test "a plan that has changed can be dropped, without first accepting it" {
+  play(() => {
+    (ann, bo) = ann_and_bo(set_up())
+    agree(ann, bo)
+    bo.mark(["Survey"], optional: ["Probe"])
+    ann.client.open_tab("/").click("Drop Rainbow with bo")
+    expect ann.answers(bo).0 == :not_yet and notices_for(ann).is_empty()
+  })
+}
+
 // ## Whatever happens next
 
 // What Bo or the leader may do once Ann and Bo have agreed.
