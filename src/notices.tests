@@ -7,7 +7,7 @@ import ./expedition { Diver, Expedition, set_up }
 import ./lists
 import ./main { play }
 import ./people
-import ./plans { headline }
+import ./plans { headline, open_plan }
 
 with scenarios, test_tabs
 
@@ -149,5 +149,20 @@ test "someone who has done nothing is told that their dive is off exactly when i
   after_any_two_deeds((ann, bo) => {
     is_told = ann.client.send(Server.notices.mine()).any(it => it.news is not :accepted | :wrote(_))
     expect is_told == (ann.answers(bo) != (:accepted, :accepted))
+  })
+}
+
+test "whatever has happened to a plan, someone who accepted it has a button to take that back" {
+  set_time_limit(5m)
+  after_any_two_deeds((ann, bo) => {
+    home = ann.client.open_tab("/")
+    if home.is_visible("Drop Rainbow with bo") {
+      home.click("Drop Rainbow with bo")
+    } else {
+      tab = open_plan(ann, bo)
+      for target in ["Withdraw", "Call it off"] { tab.click(target) }
+    }
+
+    expect ann.answers(bo).0 == :not_yet
   })
 }
