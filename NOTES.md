@@ -41,6 +41,7 @@ The brief is silent on these, so each has an answer for now.
 - These count as a change to a plan: adding, removing or moving a task, a change to the tasks on either list, a leader's change to a task that's in it, and a new time on the bottom. A message, a new goal and a site's new description don't.
 - Once a plan has been edited or accepted, it keeps its tasks until either list changes, and is then suggested afresh. Partners are ranked by the plan as it stands. When a leader's change makes it too long, optional tasks that no longer fit are left out.
 - You can have accepted one plan at a site at a time. Accepting another takes back the first, unless it's agreed, in which case you have to withdraw first.
+- A scientist is told when a plan that they accepted changes or falls through, and can drop it from that notice.
 - A plan with no tasks can't be accepted.
 - Someone who has an agreed dive at a site isn't suggested to others there.
 - A conversation keeps its latest 200 lines, counting edits and answers, and older ones are deleted. It can be opened only while both have chosen the site.

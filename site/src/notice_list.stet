@@ -26,7 +26,7 @@ view NoticeRow(notice: Notice) {
         "Open the plan"
       </a>
     }
-    if is_setback(notice) {
+    if is_setback(notice) or notice.news is :changed {
       <button
         aria-label="Drop {@about}"
         on.click={await Server.answers.withdraw(notice.site_id, notice.partner_id)}
