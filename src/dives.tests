@@ -1,3 +1,4 @@
+import calls { Edit }
 import test_tabs { css }
 import server/scenarios { becomes_true }
 import ./answers { agree, ann_and_bo }
@@ -45,5 +46,17 @@ test "a dive's sheet has its tasks in order, and only while it's agreed" {
 
     bo.withdraw(ann)
     expect becomes_true(20s, () => tab.is_visible("That dive isn't agreed at the moment."))
+  })
+}
+
+test "a sheet says whose each task is, even if they have the same first name" {
+  play(() => {
+    (ann, bo) = ann_and_bo(set_up())
+    _ = ann.client.send(Server.account.rename(Edit.of("ann", "Ana Silva")))
+    _ = bo.client.send(Server.account.rename(Edit.of("bo", "Ana Colaço")))
+    agree(ann, bo)
+    tab = ann.client.open_tab("/dives/{ann.site_id}/{ann.id}/{bo.id}")
+    expect tab.texts(css(".planned .want"))[2..]
+      == ["Ana Colaço: essential", "Ana Silva: essential", "Ana Colaço: optional"]
   })
 }
