@@ -60,3 +60,33 @@ test "a sheet says whose each task is, even if they have the same first name" {
       == ["Ana Colaço: essential", "Ana Silva: essential", "Ana Colaço: optional"]
   })
 }
+
+test "two people with different names have different labels, wherever their plan is drawn" {
+  set_time_limit(2m)
+  names: [Str] = ["Ana", "Ana Silva", "Dr. Ana Colaço", "Dr Li", "Dr Wu", "You Chen"]
+  at = each(0..names.size)
+  (name, partners_name) = (names[at], names[(at + each(1..names.size)) % names.size])
+  play(() => {
+    (ann, bo) = ann_and_bo(set_up())
+    _ = ann.client.send(Server.account.rename(Edit.of("ann", name)))
+    _ = bo.client.send(Server.account.rename(Edit.of("bo", partners_name)))
+    agree(ann, bo)
+    tab = ann.client.open_tab("/")
+    addresses: List<Text> = [
+      "/sites/{ann.site_id}",
+      "/sites/{ann.site_id}/with/{bo.id}",
+      "/dives",
+      "/dives/{ann.site_id}/{ann.id}/{bo.id}",
+    ]
+
+    for address in addresses {
+      tab.visit(address)
+      lanes = tab.texts(css(".lane-names span"))
+      expect lanes.size == 2 and lanes[0] != lanes[1]
+
+      // The first task is essential to both.
+      wants = tab.texts(css(".planned li:first-child .want"))
+      expect wants.is_empty() or wants == lanes.map(label => "{label}: essential")
+    }
+  })
+}
