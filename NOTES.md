@@ -36,6 +36,7 @@ The brief is silent on these, so each has an answer for now.
 - A list needs at least one task, and is refused if its own essentials don't fit.
 - Unsaved changes to a list stay on the device, for that account, until they're saved, canceled or discarded. Changes from two devices are merged task by task, after asking.
 - The suggested plan has the essentials first. Then it has the shared optional tasks that save the most. What time is left goes to each scientist's own optional tasks, starting with whoever has had less time to themselves.
+- A plan labels its scientists by first name, or by their whole names if those would be the same.
 - Partners who save the same are in order of name.
 - Either scientist can add, remove or reorder optional tasks, and can move essentials. To drop an essential of your own, change your list.
 - These count as a change to a plan: adding, removing or moving a task, a change to the tasks on either list, a leader's change to a task that's in it, and a new time on the bottom. A message, a new goal and a site's new description don't.

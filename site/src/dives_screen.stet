@@ -72,8 +72,8 @@ view DiveCard(site_id: Str, dive: Dive) {
     </div>
     <Timeline
       plan={dive.plan}
-      first_name={first_name(dive.first.name)}
-      second_name={first_name(dive.second.name)}
+      first_name={first_name(dive.first.name, beside: dive.second.name)}
+      second_name={first_name(dive.second.name, beside: dive.first.name)}
     />
   </div>
 }
@@ -86,8 +86,8 @@ view DiveSheet(
   live site = await Server.sites.one(site_id)
   live dive = await Server.dives.sheet(site_id, first_id, second_id)
   live heading = "{@site.details.name}: {@dive.first.name} and {@dive.second.name}"
-  live first = first_name(@dive.first.name)
-  live second = first_name(@dive.second.name)
+  live first = first_name(@dive.first.name, beside: @dive.second.name)
+  live second = first_name(@dive.second.name, beside: @dive.first.name)
 
   <title>{@heading}</title>
   <BackLink href="/dives">"Agreed dives"</BackLink>
