@@ -42,6 +42,15 @@ test "two tasks can't share a name" with test_tabs {
   })
 }
 
+test "a second space doesn't make a new name" {
+  play(() => {
+    leader = signed_in("admin")
+    _ = leader.send(Server.standard_tasks.add(TaskDetails { name: "Push cores", minutes: 25 }))
+    again = Server.standard_tasks.add(TaskDetails { name: "Push  cores", minutes: 25 })
+    expect leader.send(again) fails e and e.message == "There's already a task with that name."
+  })
+}
+
 test "a scientist can't change the tasks" with test_tabs {
   play(() => {
     details = TaskDetails { name: "Push cores", minutes: 25 }
