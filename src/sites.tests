@@ -1,10 +1,12 @@
 import test_tabs { css }
 import server/scenarios { anonymous, becomes_true }
+import ../share/catalog { TaskDetails }
 import ./account { joined, signed_in }
 import ./answers { agree, ann_and_bo }
 import ./expedition { set_up }
 import ./main { play }
 import ./plans { open_plan }
+import ./standard_tasks
 
 with scenarios
 
@@ -82,5 +84,31 @@ test "a site can be removed with an agreed dive at it, whose scientists are told
     tab = open_plan(ann, bo)
     trip.leader.send(Server.sites.remove(Seen.of(trip.leader.send(Server.sites.one(trip.site_id)))))
     expect becomes_true(20s, () => tab.is_visible("That dive site isn't on the list any more."))
+  })
+}
+
+test "no site or task is added or renamed so that it reads the same as another" {
+  gaps: [Str] = [" ", "  ", "\t", "\u{a0}", " \u{2003}"]
+  taken: Text = "Snake{gaps[each(0..gaps.size)]}Pit"
+  play(() => {
+    trip = set_up()
+    (leader, rocks) = (copy trip.leader, trip.standard("Rocks"))
+    rainbow = leader.send(Server.sites.one(trip.site_id)).details
+    _ = leader.send(Server.sites.add(details(taken)))
+    _ = leader.send(Server.standard_tasks.add(TaskDetails { name: taken, minutes: 5 }))
+    for gap in gaps {
+      name: Text = " snake{gap}PIT"
+      task = TaskDetails { name, minutes: 5 }
+      for reply in [
+        leader.post_call(Server.sites.add(details(name))),
+        leader.post_call(Server.sites.update(trip.site_id, Edit.of(rainbow, details(name)))),
+        leader.post_call(Server.standard_tasks.add(task)),
+        leader.post_call(Server.standard_tasks.update(rocks.id, Edit.of(rocks.details, task))),
+      ] {
+        expect reply.status() == 400 and reply.contains("with that name")
+      }
+    }
+
+    _ = leader.send(Server.sites.add(details("Snakepit")))
   })
 }
