@@ -32,7 +32,7 @@ The brief is silent on these, so each has an answer for now.
 ## Other rules
 - A site has its own time on the bottom, from 30 minutes to 12 hours. A standard task takes the same time at every site, from 1 minute to 12 hours.
 - A site is from 1 to 11,000 meters deep. The depth is only shown, and doesn't change the time.
-- No two sites, and no two tasks, have the same name.
+- No two sites, and no two tasks, have the same name, however it's spaced or capitalized.
 - A list needs at least one task, and is refused if its own essentials don't fit.
 - Unsaved changes to a list stay on the device, for that account, until they're saved, canceled or discarded. Changes from two devices are merged task by task, after asking.
 - The suggested plan has the essentials first. Then it has the shared optional tasks that save the most. What time is left goes to each scientist's own optional tasks, starting with whoever has had less time to themselves.

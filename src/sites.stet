@@ -1,10 +1,10 @@
 // The dive sites, which leaders list.
 import calls { Edit, Seen }
 import fields
-import unicode
 import server/backend { Staff, Tx, User }
 import ../share/catalog { SiteDetails }
 import ./access
+import ./naming { reads_the_same }
 import ./state { SiteRow, State }
 
 pub data Site { key id: Text, details: SiteDetails }
@@ -67,7 +67,8 @@ export mutation remove(_: Staff, edit db: State, seen: Seen<Site>) {
 }
 
 fn check_name_is_free(db: State, own_id: Str, name: Str) {
-  if db.sites.find(it => it.name, unicode.name_key(name)) is some((id, _)) and id != own_id {
+  if db.sites.all()
+      .any(row => row.key() != own_id and reads_the_same(row.value().details.name, name)) {
     fail calls.invalid("There's already a site with that name.", field: "name")
   }
 }

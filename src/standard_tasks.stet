@@ -1,11 +1,11 @@
 // The standard tasks, which leaders list. Each can be done at any site.
 import calls { Edit, Seen }
 import fields
-import unicode
 import server/backend { Staff, Tx, User }
 import ../share/catalog { TaskDetails }
 import ./access
 import ./account
+import ./naming { reads_the_same }
 import ./state { State, TaskRow }
 
 pub data StandardTask { key id: Text, details: TaskDetails }
@@ -63,7 +63,8 @@ export mutation remove(staff: Staff, edit db: State, seen: Seen<StandardTask>) {
 }
 
 fn check_name_is_free(db: State, own_id: Str, name: Str) {
-  if db.tasks.find(it => it.name, unicode.name_key(name)) is some((id, _)) and id != own_id {
+  if db.tasks.all()
+      .any(row => row.key() != own_id and reads_the_same(row.value().details.name, name)) {
     fail calls.invalid("There's already a task with that name.", field: "name")
   }
 }

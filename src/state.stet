@@ -24,7 +24,8 @@ pub type Revision = Int
 // Its revision is that of its time on the bottom.
 pub data SiteRow { details: SiteDetails, revision: Revision }
 
-// No two sites have the same name, however it's spaced or capitalized.
+// No two sites have the same name, however it's capitalized. The mutations also compare spacing,
+// which this can't, since the store wouldn't open if two rows that are already saved had one key.
 pub data SiteIndexes { name: store.Index<Text> }
 
 pub SiteIndexes is store.Indexes<Text, SiteRow> {
