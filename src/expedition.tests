@@ -84,8 +84,13 @@ pub fn Diver.mark(self, essential: [Str], optional: [Str] = [], goal: Str = "") 
   list = @client.send(Server.lists.mine(@site_id))
   var marks = List<Mark>()
   for choice in list.choices {
-    if essential.has(choice.details.name) { marks.push(Mark { task_id: choice.id, need: :essential }) }
-    if optional.has(choice.details.name) { marks.push(Mark { task_id: choice.id, need: :optional }) }
+    if essential.has(choice.details.name) {
+      marks.push(Mark { task_id: choice.id, need: :essential })
+    }
+
+    if optional.has(choice.details.name) {
+      marks.push(Mark { task_id: choice.id, need: :optional })
+    }
   }
 
   _ = @client.send(Server.lists.save(@site_id, Edit.of(list.wishes, Wishes { goal, marks })))

@@ -97,7 +97,15 @@ view ListForm(site: Site, list: MyList, popularity: Map<Text, Int>) {
       }
       <drafts.Autosave name="list"/>
       <footer>
-        <button type="button" on.click={form.reset(); router.push("/sites/{site.id}")}>"Cancel"</button>
+        <button
+          type="button"
+          on.click={
+            form.reset()
+            router.push("/sites/{site.id}")
+          }
+        >
+          "Cancel"
+        </button>
         <button class="primary">"Save and find partners"</button>
       </footer>
     </form>

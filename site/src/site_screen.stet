@@ -61,7 +61,8 @@ view ListSummary(site_id: Str, list: MyList) {
 }
 
 view MarkedTasks(list: MyList, need: Need) {
-  live marked = list.choices.filter(standard => list.wishes.marks.has(Mark { task_id: standard.id, need }))
+  live marked =
+    list.choices.filter(standard => list.wishes.marks.has(Mark { task_id: standard.id, need }))
 
   if not @marked.is_empty() {
     <div class="marked">
