@@ -70,6 +70,11 @@ export mutation accept(
 
 // The partner is named, so that an old screen can't take back a later acceptance of another plan.
 export mutation withdraw(edit db: State, edit tx: Tx, site_id: Text, partner_id: Text) {
+  // Afterwards they're never down for that dive. An acceptance of another plan is left alone.
+  spec own_key = (site_id, old tx.user_id)
+  claim succeeds and db.acceptances.row(own_key)?.partner_id != partner_id
+  claim if (old db).acceptances.row(own_key)?.partner_id != partner_id { identical(db, old db) }
+
   if agreement.chosen_pair(db, site_id, tx.user_id)?.second_id == partner_id {
     withdraw_any(edit db, edit tx, site_id)
   }

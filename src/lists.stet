@@ -28,6 +28,15 @@ export query popularity(user: User, db: State, site_id: Text) -> Map<Text, Int> 
 }
 
 export mutation save(edit db: State, edit tx: Tx, site_id: Text, change: Edit<Wishes>) -> Wishes {
+  // Each task is saved as it was marked. The claims about plans start from what's saved.
+  spec own_key = (site_id, old tx.user_id)
+  claim if succeeds and change.over(wishes_of((old db).lists.row(own_key))) returns sent {
+    db.lists.row(own_key) is some(kept)
+      and if sent.marks.all_distinct(mark => mark.task_id) {
+        every mark in sent.marks { (kept.needs.get(mark.task_id) else :skip) == mark.need }
+      }
+  }
+
   saved = access.own_list(db, tx.user_id, site_id)
   wishes = change.over(wishes_of(saved))
   var needs = Map.of(wishes.marks, mark => (mark.task_id, mark.need))
@@ -46,6 +55,9 @@ export mutation save(edit db: State, edit tx: Tx, site_id: Text, change: Edit<Wi
 }
 
 export mutation leave(edit db: State, edit tx: Tx, site_id: Text, seen: Seen<Wishes>) {
+  // With no list here, they have no plan here, and so no dive.
+  claim if succeeds { db.lists.row((site_id, old tx.user_id)) is none }
+
   saved = access.own_list(db, tx.user_id, site_id) else return
   seen.check_unchanged(wishes_of(saved))
   answers.withdraw_any(edit db, edit tx, site_id)

@@ -37,6 +37,7 @@ claim never uses access.latest_entries except [
 
 // Nothing accepts a plan, or renews an acceptance, as a side effect of something else.
 claim never uses state.State.save_acceptance except [answers.accept]
+claim never uses answers.accept except [answers.add_routes]
 
 fn main() {
   system.private_file_modes()  // so that this machine's other users can't read what it saves

@@ -88,6 +88,12 @@ export mutation set_disabled(
   id: Text,
   is_disabled: Bool,
 ) {
+  claim if succeeds and is_disabled {
+    every site_id: Text {
+      db.sites.row(site_id) is none or db.lists.row((site_id, id)) is none
+    }
+  }
+
   if is_disabled {
     members.disable(edit tx, id, members.as_staff(staff), database)
     for site_id in db.sites.all().keys() { db.lists.remove((site_id, id)) }
