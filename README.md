@@ -14,6 +14,7 @@ NOTES.md has the rules, who may do what, and the questions that the brief left o
 
 **Plans**
 - Two scientists at a site have a plan exactly when their essentials fit.
+- A list that's saved has each task as it was marked. That it has no others is only tested.
 - A plan has all of both scientists' essentials, whatever either has edited. It has no task twice, and fits in the time on the bottom at the leader's durations.
 - No other choice of tasks that has the essentials and fits would save more than the suggested plan, which leaves out nothing that there's time for. How it orders the tasks, and whose optional tasks get the spare time, is only tested.
 - Once a pair has picked its tasks, the plan has those in order, apart from any that there's no time for. That each edit picks what was asked for is only tested.
@@ -25,14 +26,15 @@ NOTES.md has the rules, who may do what, and the questions that the brief left o
 **Agreeing**
 - A dive is agreed exactly when each has a saved acceptance of the plan as it is now, given at its latest revision. The answers that the plan screen and the ranking are sent go by the same test. Both acceptances are of the same tasks, in the same order.
 - An acceptance never counts again once the plan has been any different, or its time on the bottom, the tasks on either list or a task that's in it has, even if that's undone. That covers leaving and coming back, and being disabled. That nothing else cancels an acceptance is only tested.
-- Only `answers.accept` saves an acceptance, and it's of the plan that the caller sent as the one they saw. It's refused exactly when that isn't their plan with that partner, or it's empty, or either has agreed another dive there. That the page sends the plan that it shows is only tested.
+- Only a request to `answers.accept` saves an acceptance, and it's of the plan that the caller sent as the one they saw. It's refused exactly when that isn't their plan with that partner, or it's empty, or either has agreed another dive there. That the page sends the plan that it shows is only tested.
+- Withdrawing is never refused, and takes back that acceptance and no other. Leaving a site or being disabled removes the list, and so the dive.
 - The board has every agreed dive and no other, and there's a sheet exactly for those. Each has the plan that was accepted. That no dive is listed twice, and who is listed as unpaired, is only tested.
 - Nobody has two agreed dives at one site.
 
 **Who may do what**
-- No mutation lets anyone accept or withdraw for someone else, change another's list or another pair's plan, or write in another pair's conversation. A leader may remove a whole list, and a site's rows go with it. Only leaders change sites and tasks.
+- No mutation lets anyone accept or withdraw for someone else, change another's list, edit another pair's plan, change another pair's conversation, or rewrite a line. A leader may remove a whole list, and a site's rows go with it. Only leaders change sites and tasks.
 - A conversation is only ever opened for a caller who is one of its pair.
-- The plan screen is sent only the caller's own plan. A pair's edits before they agree make no difference to anyone else's plan screen or to any sheet, refusals included. The same is only tested of the other replies.
+- The plan that the plan screen is sent is the caller's own. The rest of that reply, such as what's left out and what has changed, is only tested. A pair's edits before they agree make no difference to anyone else's plan screen or to any sheet, refusals included. The same is only tested of the other replies.
 
 src/lapsing.stet has the proofs about undoing, each for any three moments. That they fit every history rests on what src/rules.stet proves of each single change, and on the claims of `answers.accept`. Joining those is an argument in that file's comments. Rows that an upgrade converts, or that another release saved, aren't covered.
 
@@ -53,6 +55,7 @@ A change that breaks one of these is refused. The proofs above about essentials 
 - That no reply shows an outsider a member's email address, or what a pair says or does before agreeing. Each scene is played with two different secrets, and outsiders try every route. That doesn't cover mail, or how long a reply takes.
 - That each role is kept to its own routes, and that someone who has been disabled can use none that needs signing in.
 - That no generated request breaks a rule or gets a 500. That's a short search, and its notes name the mutations that it never got to save anything.
+- That someone is told when their dive is off, and can take back an acceptance, after any two things that their partner or the leader does.
 - Everything on the page, along with the notices, stale screens, lost replies and restarts. People acting at once are tried in only a few orders.
 
 ## Finding your way around
@@ -62,7 +65,7 @@ A change that breaks one of these is refused. The proofs above about essentials 
 - Most other files in src/ export what the screens in site/src/ call. share/ has what both sides use.
 - The .tests files are the tests, and src/expedition.tests has their sample teams. After changing a saved type, run `stet accept`.
 
-The page uses Stet's data table, sortable list, dialogs, toasts, tooltips and relative times. It leaves out the combobox, since each task has three answers and they should all be in view, and tabs and menus, since no screen has enough to hide. The agreed dives are cards and not a table, because each is a drawing.
+The page uses Stet's data table, sortable list, dialogs, saved drafts, toasts, tooltips and relative times. It leaves out the combobox, since each task has three answers and they should all be in view, and tabs and menus, since no screen has enough to hide. The agreed dives are cards and not a table, because each is a drawing.
 
 To take a screenshot with a realistic team:
 
@@ -75,5 +78,6 @@ For a hosting service, run `stet release --verify --target x86_64-linux-gnu` and
 - HOST=0.0.0.0 serves other machines, and PORT is 8080 by default. HOSTS lists the names that people call it by, separated by commas, such as notes.example.com or a router's nas.lan or nas.fritz.box. The server refuses any other, apart from an address or a local name such as localhost.
 - STET_BEHIND_PROXY=https says that a proxy in front of it handles TLS. With no proxy, as on a local network, set it to `none`. Passwords and cookies then travel unencrypted.
 - DATA is the folder that it saves in, which has to be on a disk that lasts. After the first start, set DATA_THERE=1, so that it won't start empty if that disk is missing. Back it up with `out/backup --from FOLDER --to NEW_FOLDER`, and never with cp.
+- The data is also held in memory. A conversation takes up to about 1 MB, and each pair at each site can have one. There's no other quota for an account.
 - ADMIN_EMAIL and ADMIN_PASSWORD add an admin. Use an address that's yours, since its mail can reset the password. If no admin can sign in, a new address adds another.
 - SMTP is the mail relay's HOST:PORT, and SMTP_LOGIN is user:password@HOST if it needs a login. MAIL_FROM is the sender's address, and SITE_URL is where a mail's links lead. Nobody can join without mail, so on a ship that has none, set SMTP=log and pass on the codes and links that the server prints.
