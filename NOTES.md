@@ -13,7 +13,7 @@ The brief is silent on these, so each has an answer for now.
 - **Does an acceptance lapse when the partner agrees to dive with someone else?** No. Its owner is told and can drop it, but if they don't, the partner can come back later and agree the dive alone. The alternative is that it lapses.
 - **Is a partner ranked by the plan as it stands, or by the most that the pair could save?** As it stands. An acceptance fixes a plan's tasks even once it's withdrawn, so after the dive is lengthened, that partner can rank below someone with the very same list, until either presses "Back to the suggestion".
 - **Can a scientist turn down an offer?** Only in a message. The offer's notice stays until it's withdrawn, the plan changes, or either agrees another dive.
-- **Should a conversation keep more than its latest 200 lines?** It doesn't, so that writing can't fill the server. The alternative is to keep them all, and limit how much each person may write.
+- **Should a conversation keep more than its latest 200 lines?** It doesn't, so that it can't grow until it fills the server. The alternative is to keep them all, and limit how much each person may write.
 
 ## Rules that must always hold
 1. A task that both scientists want takes its time only once.

@@ -74,6 +74,9 @@ export mutation withdraw(edit db: State, edit tx: Tx, site_id: Text, partner_id:
   spec own_key = (site_id, old tx.user_id)
   claim succeeds and db.acceptances.row(own_key)?.partner_id != partner_id
   claim if (old db).acceptances.row(own_key)?.partner_id != partner_id { identical(db, old db) }
+  claim every key: (Text, Text) {
+    key == own_key or identical(db.acceptances.row(key), (old db).acceptances.row(key))
+  }
 
   if agreement.chosen_pair(db, site_id, tx.user_id)?.second_id == partner_id {
     withdraw_any(edit db, edit tx, site_id)

@@ -32,7 +32,7 @@ export mutation send(
 }
 
 // Adds something that the first of the pair has said or done. If the conversation is full, its
-// oldest line makes way, so that nobody can fill the server and nobody is refused.
+// oldest line makes way, so that it takes no more room and nobody is refused.
 pub fn record(edit db: State, edit tx: Tx, pair: Pair, event: Event) {
   proved require pair.first_id == tx.user_id  // Nobody writes a line in their partner's name.
 
