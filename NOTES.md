@@ -3,16 +3,9 @@
 ## Open questions
 The brief is silent on these, so each has an answer for now.
 
-- **Does a shared task that's left out of the plan count as time saved?** No. Only the shared tasks that are in the plan do.
-- **Is a pair with nothing in common suggested?** Yes, last, if their essentials fit.
-- **Can a scientist dive more than once?** They can choose several sites, and agree one dive at each. The app doesn't put dives on a calendar, or record that one has been made.
-- **Who may join?** Anyone with an email address, and they're then a scientist. So a stranger can choose a site, read each scientist's list and goal there, and write to them. To have leaders invite everyone, change share/joining.stet.
 - **May two people have the same name?** Yes, and anyone can change theirs. Scientists see only names, so one could pass as another and have a plan accepted. The alternative is unique names, or names that only a leader changes.
-- **May a leader who dives change a task that's essential to their partner?** Yes. They can't remove it, but can rename it and cut it to a minute, which comes to the same. Anyone who had accepted is told and has to accept again, but nobody else is told. The alternative is to lock a task's name once it's on a list, or to keep leaders from diving.
-- **Is a dive still agreed if its site gets a new name or depth?** Yes, and nobody is told. The alternative is that both accept again.
 - **Does an acceptance lapse when the partner agrees to dive with someone else?** No. Its owner is told and can drop it, but if they don't, the partner can come back later and agree the dive alone. The alternative is that it lapses.
 - **Is a partner ranked by the plan as it stands, or by the most that the pair could save?** As it stands. An acceptance fixes a plan's tasks even once it's withdrawn, so after the dive is lengthened, that partner can rank below someone with the very same list, until either presses "Back to the suggestion".
-- **Can a scientist turn down an offer?** Only in a message. The offer's notice stays until it's withdrawn, the plan changes, or either agrees another dive.
 - **Should a conversation keep more than its latest 200 lines?** It doesn't, so that it can't grow until it fills the server. The alternative is to keep them all, and limit how much each person may write.
 
 ## Rules that must always hold
@@ -37,6 +30,7 @@ The brief is silent on these, so each has an answer for now.
 | An admin | What a leader does | What a leader does, and gives out roles |
 
 ## Other rules
+- Anyone with an email address may join, and is then a scientist.
 - A site has its own time on the bottom, from 30 minutes to 12 hours. A standard task takes the same time at every site, from 1 minute to 12 hours.
 - A site is from 1 to 11,000 meters deep. The depth is only shown, and doesn't change the time.
 - No two sites, and no two tasks, have the same name, however it's spaced or capitalized.
@@ -44,10 +38,15 @@ The brief is silent on these, so each has an answer for now.
 - Unsaved changes to a list stay on the device, for that account, until they're saved, canceled or discarded. Changes from two devices are merged task by task, after asking.
 - The suggested plan has the essentials first. Then it has the shared optional tasks that save the most. What time is left goes to each scientist's own optional tasks, starting with whoever has had less time to themselves.
 - A plan labels its scientists by first name, or by their whole names if those would be the same.
+- A shared task that's left out of the plan saves nothing. A pair with nothing in common is suggested last, if their essentials fit.
 - Partners who save the same are in order of name.
 - Either scientist can add, remove or reorder optional tasks, and can move essentials. To drop an essential of your own, change your list.
 - These count as a change to a plan: adding, removing or moving a task, a change to the tasks on either list, a leader's change to a task that's in it, and a new time on the bottom. A message, a new goal and a site's new name, depth or description don't.
+- A dive stays agreed when its site gets a new name or depth, and nobody is told.
+- A leader may change any standard task, even one that's essential to their own partner, since the partner still has to accept the result.
 - Once a plan has been edited or accepted, it keeps its tasks until either list changes, and is then suggested afresh. Partners are ranked by the plan as it stands. When a leader's change makes it too long, optional tasks that no longer fit are left out.
+- A scientist can choose several sites, and agrees one dive at each. The app doesn't put dives on a calendar, or record that one has been made.
+- An offer is turned down in a message. Its notice stays until it's withdrawn, the plan changes, or either agrees another dive.
 - You can have accepted one plan at a site at a time. Accepting another takes back the first, unless it's agreed, in which case you have to withdraw first.
 - A scientist is told when a plan that they accepted changes or falls through, and can drop it from that notice.
 - A plan with no tasks can't be accepted.
