@@ -1,9 +1,9 @@
 import test_tabs { css }
 import server/saved_state
-import server/scenarios { becomes_true, wait }
+import server/scenarios { becomes_true, kill, start, wait }
 import ./answers { ann_and_bo }
 import ./edits
-import ./expedition { set_up }
+import ./expedition { set_up, three_alike }
 import ./main { play }
 import ./plans { open_plan }
 
@@ -85,5 +85,20 @@ test "a pair whose conversation is full can still write, edit, accept and withdr
     expect events.size == 200 and events[0] == :said("Line 4")
     expect events[196..] == [:said("Line 200"), :removed("Rocks"), :accepted, :withdrew]
     expect ann.client.send(Server.conversation.with_partner(trip.site_id, cy.id)).size == 1
+  })
+}
+
+test "a message can still be read after any number of edits, and a restart" {
+  set_time_limit(2m)
+  play(() => {
+    (_, ann, bo, _) = three_alike()
+    ann.write(bo, "I need the port basket")
+    for _ in 0..250 { bo.reorder(ann) }
+    expected = [Event.said("I need the port basket")] + List.filled(200, Event.reordered)
+    expect ann.lines(bo) == expected and bo.lines(ann) == expected
+    kill()
+    start([])
+    expect ann.lines(bo) == expected and bo.lines(ann) == expected
+    expect open_plan(bo, ann).texts(css(".is-message p")) == ["I need the port basket"]
   })
 }

@@ -7,6 +7,8 @@ import ../share/wording { first_name }
 import ./account { signed_in }
 import ./agreement { Answer }
 import ./answers
+import ./conversation { Event }
+import ./edits
 import ./examples
 import ./lists { Mark, Wishes }
 import ./people { invited }
@@ -29,14 +31,25 @@ pub data Expedition { leader: TestClient, site_id: Text }
 
 pub data Diver { client: TestClient, id: Text, site_id: Text }
 
-pub fn set_up() -> Expedition {
+pub fn set_up() -> Expedition { at_rainbow(task_minutes, 180) }
+
+fn at_rainbow(standard_tasks: [(Str, Int)], bottom_minutes: Int) -> Expedition {
   leader = signed_in("admin")
-  for (name, minutes) in task_minutes {
+  for (name, minutes) in standard_tasks {
     _ = leader.send(Server.standard_tasks.add(TaskDetails { name, minutes }))
   }
 
-  rainbow = SiteDetails { name: "Rainbow", description: "", depth: 2_300, bottom_minutes: 180 }
+  rainbow = SiteDetails { name: "Rainbow", description: "", depth: 2_300, bottom_minutes }
   Expedition { site_id: leader.send(Server.sites.add(rainbow)), leader }
+}
+
+// Ann, Bo and Cy have the very same list, of these three tasks.
+pub fn three_alike(bottom_minutes: Int = 130) -> (Expedition, Diver, Diver, Diver) {
+  trip = at_rainbow([("Survey", 60), ("Cores", 40), ("Water", 30)], bottom_minutes)
+  team = ["ann", "bo", "cy"].map(
+    name => trip.diver(name, essential: ["Survey"], optional: ["Cores", "Water"])
+  )
+  (trip, team[0], team[1], team[2])
 }
 
 // It has the example sites and tasks instead, and is at Lucky Strike.
@@ -122,6 +135,20 @@ pub fn Diver.accept(self, partner: Diver) {
 
 pub fn Diver.withdraw(self, partner: Diver) {
   @client.send(Server.answers.withdraw(@site_id, partner.id))
+}
+
+// Moves the first task to the end.
+pub fn Diver.reorder(self, partner: Diver) {
+  first_id = copy @plan(partner).steps[0].task_id
+  @client.send(Server.edits.move_task(@site_id, partner.id, first_id, none))
+}
+
+pub fn Diver.write(self, partner: Diver, message: Str) {
+  @client.send(Server.conversation.send(@site_id, partner.id, message))
+}
+
+pub fn Diver.lines(self, partner: Diver) -> List<Event> {
+  @client.send(Server.conversation.with_partner(@site_id, partner.id)).map(entry => entry.event)
 }
 
 // The example sites, and a team that has chosen Lucky Strike. It's for screenshots (README.md).
