@@ -46,23 +46,15 @@ pub State is saved_state.Stored {
     proved require kept_answers
 
     only_own_entries = entries.all_changes(before.entries, (key, old_row, row) => {
-      is_own = tx.user_id == key.1 or tx.user_id == key.2
-      if row is none { is_own or not sites.has(key.0) } else { is_own and old_row is none }
+      if row is none { return not sites.has(key.0) }
+      old_row is none and (tx.user_id == key.1 or tx.user_id == key.2)
     })
 
     kept_entries = tx.keeps_rule(
-      "only a pair changes their conversation, and nobody rewrites a line",
+      "only a pair adds to their conversation, and nobody rewrites or removes a message",
       only_own_entries,
     )
     proved require kept_entries
-
-    only_oldest_go = entries.all_changes(before.entries, (key, _, row) => {
-      row is not none
-        or not sites.has(key.0)
-        or entries.all().under((key.0, key.1, key.2)).after(key).count() >= most_entries
-    })
-
-    tx.guard_rule("a conversation keeps its latest lines", only_oldest_go)
 
     // One that an earlier release let grow longer may stay as long as it is.
     none_overgrows = entries.all_changes(before.entries, (key, _, row) => {

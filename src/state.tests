@@ -171,16 +171,13 @@ test "a conversation doesn't grow past its limit" {
   expect broken_rule("ann", db => add_lines(edit db, 200)).contains("its limit")
 }
 
-test "a line only goes once there are 200 newer ones" {
-  expect broken_rule("ann", db => replace_first_line(edit db, 200)) == ""
-  expect broken_rule("cy", leader, db => db.entries.remove(("vent", "ann", "bo", "1")))
-    .contains("only a pair")
-  expect broken_rule("ann", db => replace_first_line(edit db, 199)).contains("its latest lines")
-}
+test "a message only goes with its site, however many lines follow it" {
+  broken = broken_rule(each("ann", "bo", "cy"), each(0, leader), db => {
+    db.entries.remove(("vent", "ann", "bo", "1"))
+    add_lines(edit db, each(0, 200))
+  })
 
-fn replace_first_line(edit db: State, count: Int) {
-  db.entries.remove(("vent", "ann", "bo", "1"))
-  add_lines(edit db, count)
+  expect broken.contains("removes a message")
 }
 
 // They come after the sample's one line.
