@@ -6,7 +6,6 @@ The brief is silent on these, so each has an answer for now.
 - **May two people have the same name?** Yes, and anyone can change theirs. Scientists see only names, so one could pass as another and have a plan accepted. The alternative is unique names, or names that only a leader changes.
 - **Does an acceptance lapse when the partner agrees to dive with someone else?** No. Its owner is told and can drop it, but if they don't, the partner can come back later and agree the dive alone. The alternative is that it lapses.
 - **Is a partner ranked by the plan as it stands, or by the most that the pair could save?** As it stands. An acceptance fixes a plan's tasks even once it's withdrawn, so after the dive is lengthened, that partner can rank below someone with the very same list, until either presses "Back to the suggestion".
-- **Should a conversation keep more than its latest 200 lines?** It doesn't, so that it can't grow until it fills the server. The alternative is to keep them all, and limit how much each person may write.
 
 ## Rules that must always hold
 1. A task that both scientists want takes its time only once.
@@ -20,6 +19,7 @@ The brief is silent on these, so each has an answer for now.
 9. Only you can change your list of tasks. A leader can only take it away whole, by removing the site or disabling your account.
 10. Only leaders change the sites and the standard tasks.
 11. Only its two scientists can change a plan, or see it before it's agreed. Only they can read their conversation.
+12. What you write to your partner stays for as long as the site does, and you can both read all of it.
 
 ## Who may see and do what
 | Who | Sees | Does |
@@ -51,6 +51,8 @@ The brief is silent on these, so each has an answer for now.
 - A scientist is told when a plan that they accepted changes or falls through, and can drop it from that notice.
 - A plan with no tasks can't be accepted.
 - Someone who has an agreed dive at a site isn't suggested to others there.
-- A conversation keeps its latest 200 lines, counting edits and answers, and older ones are deleted. It can be opened only while both have chosen the site.
+- Each person may write 200 messages in a conversation. A further one is refused, saying why, and stays in its field. Their partner can still write.
+- A conversation keeps the latest 200 of the lines that record edits and answers, so it never stops an edit, an acceptance or a withdrawal.
+- A conversation can be opened only while both have chosen the site.
 - Disabling an account deletes that person's lists, and enabling it doesn't bring them back.
 - A task can't be removed while it's on someone's list. Removing a site removes its lists, plans and conversations.

@@ -33,6 +33,7 @@ NOTES.md has the rules, who may do what, and the questions that the brief left o
 
 **Who may do what**
 - No mutation lets anyone accept or withdraw for someone else, change another's list, edit another pair's plan, change another pair's conversation, or rewrite a line. A leader may remove a whole list, and a site's rows go with it. Only leaders change sites and tasks.
+- A message is saved as it was written, and no mutation removes one, except with its site. It's refused exactly when the two aren't a pair at that site, or its author has 200 counted in that conversation. That the count is of their own messages, and that the pair is shown them all, is only tested.
 - A conversation is only ever opened for a caller who is one of its pair.
 - The plan that the plan screen is sent is the caller's own. The rest of that reply, such as what's left out and what has changed, is only tested. A pair's edits before they agree make no difference to anyone else's plan screen or to any sheet, refusals included. The same is only tested of the other replies.
 
@@ -44,7 +45,7 @@ A change that breaks one of these is refused. The proofs above about essentials 
 - Only a leader sets someone else's name.
 - A new acceptance is of the current plan, and an edit keeps the essentials.
 - A site's rows are removed with it.
-- A conversation doesn't grow past 200 lines, and loses a line only once it has 200 newer ones.
+- A conversation doesn't grow past 200 messages from each person, and 200 lines that record edits and answers. It loses one of the latter only once it has 200 newer ones.
 - A list's site and tasks exist, and a task stays while someone wants it.
 - No list or acceptance has a revision that's still to come.
 
@@ -78,6 +79,6 @@ For a hosting service, run `stet release --verify --target x86_64-linux-gnu` and
 - HOST=0.0.0.0 serves other machines, and PORT is 8080 by default. HOSTS lists the names that people call it by, separated by commas, such as notes.example.com or a router's nas.lan or nas.fritz.box. The server refuses any other, apart from an address or a local name such as localhost.
 - STET_BEHIND_PROXY=https says that a proxy in front of it handles TLS. With no proxy, as on a local network, set it to `none`. Passwords and cookies then travel unencrypted.
 - DATA is the folder that it saves in, which has to be on a disk that lasts. After the first start, set DATA_THERE=1, so that it won't start empty if that disk is missing. Back it up with `out/backup --from FOLDER --to NEW_FOLDER`, and never with cp.
-- The data is also held in memory. A conversation takes up to about 1 MB, and each pair at each site can have one. There's no other quota for an account.
+- The data is also held in memory. A conversation takes up to about 2 MB, and each pair at each site can have one. There's no other quota for an account.
 - ADMIN_EMAIL and ADMIN_PASSWORD add an admin. Use an address that's yours, since its mail can reset the password. If no admin can sign in, a new address adds another.
 - SMTP is the mail relay's HOST:PORT, and SMTP_LOGIN is user:password@HOST if it needs a login. MAIL_FROM is the sender's address, and SITE_URL is where a mail's links lead. Nobody can join without mail, so on a ship that has none, set SMTP=log and pass on the codes and links that the server prints.

@@ -137,11 +137,22 @@ pub fn owner(own: Pair) -> Text {
   "{low_id} {high_id}"
 }
 
-// Gives the newest first.
+// Gives messages and deeds together, newest first.
 pub fn latest_entries(db: State, own: Pair, count: Size) -> List<EntryRow> {
   claim before private_rows.read_as(read_for) { read_for == owner(own) }
 
   reader = private_rows.read_as(owner(own))
-  stored = db.entries.all().under(own.key()).reversed().limit(count).values()
-  stored.map(row => copy (row.read(reader) else panic("it's under this pair's key")))
+  var lines = List<(Text, EntryRow)>()
+  for (key, stored) in db.messages.all().under(own.key()).reversed().limit(count).to_list() {
+    lines.push((key.3, stored.read(reader) else panic("it's under this pair's key")))
+  }
+
+  for (key, stored) in db.deeds.all().under(own.key()).reversed().limit(count).to_list() {
+    row = stored.read(reader) else panic("it's under this pair's key")
+    lines.push((key.3, EntryRow { author_id: row.author_id, at: row.at, event: row.deed }))
+  }
+
+  lines.sort_with((one, other) => one.0 > other.0)
+  lines.truncate(count)
+  lines.map(line => line.1)
 }

@@ -53,7 +53,7 @@ export mutation accept(
 
   // That wrote only in another conversation, so this one's new line can't replace an old one.
   prove every key: (Text, Text, Text, Text) {
-    (key.0, key.1, key.2) != pair.key() or identical(db.entries.row(key), (old db).entries.row(key))
+    (key.0, key.1, key.2) != pair.key() or identical(db.deeds.row(key), (old db).deeds.row(key))
   }
 
   // A suggestion could shift with a task that isn't even in it, so an accepted one is pinned down.

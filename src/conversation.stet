@@ -1,21 +1,22 @@
 // What two scientists have said and done about their plan. Only they can read it.
+import calls
 import server/backend { Tx, User }
 import server/private_rows { Private }
 import ./access
 import ./pairs { Pair }
-import ./state { EntryRow, State, most_entries }
+import ./state { Deed, DeedRow, EntryRow, LineKey, State, most_deeds, most_messages }
 
 pub type Event = state.Event
 pub type Message = state.Message
 
 pub data Entry { is_mine: Bool, at: Moment, event: Event }
 
-// Gives the latest entries, oldest first.
+// Gives every line that's kept, oldest first.
 export query with_partner(user: User, db: State, site_id: Text, partner_id: Text) -> List<Entry> {
   claim before access.latest_entries(_, read_for, _) { read_for.first_id == user.id }
 
   pair = access.pair(db, user.id, site_id, partner_id)
-  access.latest_entries(db, pair, most_entries)
+  access.latest_entries(db, pair, db.messages.count_under(pair.key()) + most_deeds)
     .reversed()
     .map(row => Entry { is_mine: row.author_id == user.id, at: row.at, event: row.event })
 }
@@ -27,33 +28,60 @@ export mutation send(
   partner_id: Text,
   message: Message,
 ) {
+  // Nothing that their partner has written or done can use up their room.
+  spec own = Pair { site_id, first_id: old tx.user_id, second_id: partner_id }
+  claim succeeds
+    == (access.may_plan(old db, own) and (old db).messages_by(own.key(), own.first_id) < 200)
+
+  // It's saved as it was written, in the table from which rules.stet lets nothing go.
+  spec sent = EntryRow { author_id: own.first_id, at: old tx.now, event: :said(message) }
+  claim if succeeds {
+    any key: LineKey {
+      (key.0, key.1, key.2) == own.key()
+        and (old db).messages.row(key) is none
+        and db.messages.row(key) == Private(access.owner(own), sent)
+    }
+  }
+
   pair = access.pair(db, tx.user_id, site_id, partner_id)
-  record(edit db, edit tx, pair, :said(message))
+  if db.messages_by(pair.key(), tx.user_id) >= most_messages {
+    fail calls.invalid(
+      "You've written {most_messages} messages in this conversation, which is the most that one person can.",
+      field: "message",
+    )
+  }
+
+  row = EntryRow { author_id: tx.user_id, at: tx.now, event: :said(message) }
+  db.messages.insert(new_key(edit tx, pair), Private(access.owner(pair), row))
 }
 
-// Adds something that the first of the pair has said or done. If the conversation is full, its
-// oldest line makes way, so that it takes no more room and nobody is refused.
-pub fn record(edit db: State, edit tx: Tx, pair: Pair, event: Event) {
+// Adds something that the first of the pair has done. If the conversation has its fill of deeds,
+// the oldest makes way, so that nobody is refused.
+pub fn record(edit db: State, edit tx: Tx, pair: Pair, deed: Deed) {
   proved require pair.first_id == tx.user_id  // Nobody writes a line in their partner's name.
 
   // It rewrites no line, and touches no other conversation.
-  claim every key: (Text, Text, Text, Text) {
-    identical(db.entries.row(key), (old db).entries.row(key))
+  claim every key: LineKey {
+    identical(db.deeds.row(key), (old db).deeds.row(key))
       or ((key.0, key.1, key.2) == pair.key()
-        and (db.entries.row(key) is none or (old db).entries.row(key) is none))
+        and (db.deeds.row(key) is none or (old db).deeds.row(key) is none))
   }
 
-  (site_id, low_id, high_id) = pair.key()
-  row = EntryRow { author_id: pair.first_id, at: tx.now, event }
-  db.entries.insert((site_id, low_id, high_id, tx.new_id()), Private(access.owner(pair), row))
-  if db.entries.count_under(pair.key()) > most_entries {
-    _ = db.entries.remove_range(:under(pair.key()), limit: 1)
+  row = DeedRow { author_id: pair.first_id, at: tx.now, deed }
+  db.deeds.insert(new_key(edit tx, pair), Private(access.owner(pair), row))
+  if db.deeds.count_under(pair.key()) > most_deeds {
+    _ = db.deeds.remove_range(:under(pair.key()), limit: 1)
   }
+}
+
+fn new_key(edit tx: Tx, pair: Pair) -> LineKey {
+  (site_id, low_id, high_id) = pair.key()
+  (site_id, low_id, high_id, tx.new_id())
 }
 
 // The partner has withdrawn, and all that's happened since is that they've written messages.
 pub fn has_partner_withdrawn(db: State, pair: Pair) -> Bool {
-  for row in access.latest_entries(db, pair, most_entries) {
+  for row in access.latest_entries(db, pair, most_messages + 1) {
     if row.author_id != pair.second_id { return false }
     if row.event is not :said(_) { return row.event == :withdrew }
   }

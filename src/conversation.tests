@@ -1,3 +1,4 @@
+import tasks
 import test_tabs { css }
 import server/saved_state
 import server/scenarios { becomes_true, kill, start, wait }
@@ -59,32 +60,88 @@ test "a message whose reply is lost is sent once, and a blank one is refused" {
   })
 }
 
-test "however much someone writes, only the lines that can be shown take up room" {
+test "however much someone does, only the latest 200 deeds take up room" {
   var db = state.empty_state(), tx = saved_state.fake_tx("ann", Moment.epoch(), 0)
   pair = Pair { site_id: "vent", first_id: "ann", second_id: "bo" }
-  for n in 0..250 { record(edit db, edit tx, pair, :said("Line {n}")) }
-  expect db.entries.size() == 200
+  for n in 0..250 { record(edit db, edit tx, pair, :added("Task {n}")) }
+  expect db.deeds.size() == 200
+  expect access.latest_entries(db, pair, 999).map(row => row.event)
+    == List.filled_by(200, n => Event.added("Task {249 - n}"))
 }
 
-test "a pair whose conversation is full can still write, edit, accept and withdraw" {
+test "deeds that an earlier release saved among the messages are shown, and use up no message" {
+  var db = state.empty_state(), tx = saved_state.fake_tx("ann", Moment.epoch(), 0)
+  pair = Pair { site_id: "vent", first_id: "ann", second_id: "bo" }
+  for event in [Event.said("Hello"), :accepted] {
+    row = EntryRow { author_id: "ann", at: tx.now, event }
+    db.messages.insert(new_key(edit tx, pair), Private(access.owner(pair), row))
+  }
+
+  record(edit db, edit tx, pair, :withdrew)
+  expect access.latest_entries(db, pair, 9).map(row => row.event)
+    == [:withdrew, :accepted, :said("Hello")]
+  expect db.messages_by(pair.key(), "ann") == 1
+}
+
+test "each may write 200 messages, and a full conversation stops nothing else" {
   set_time_limit(2m)
   play(() => {
-    trip = set_up()
-    ((ann, bo), cy) = (ann_and_bo(trip), trip.diver("cy", essential: ["Survey"]))
-    cy.client.send(Server.conversation.send(trip.site_id, ann.id, "Or me?"))
-    for n in 0..201 {
-      ann.client.send(Server.conversation.send(trip.site_id, bo.id, "Line {n}"))
-    }
+    (_, ann, bo, cy) = three_alike()
+    for n in 0..200 { bo.write(ann, "Line {n}") }
+    tab = open_plan(bo, ann)
+    tab.type("Message", "One more")
+    tab.click("Send")
+    expect tab.is_visible(
+      "You've written 200 messages in this conversation, which is the most that one person can."
+    )
+    expect tab.value("Message") == "One more"
 
-    bo.client.send(Server.edits.remove_task(trip.site_id, ann.id, trip.standard("Rocks").id))
+    ann.write(bo, "Enough")
+    written = List.filled_by(200, n => Event.said("Line {n}")) + [:said("Enough")]
+    expect ann.lines(bo) == written and bo.lines(ann) == written
+    expect open_plan(ann, bo).count(css(".is-message")) == 201
+
+    bo.reorder(ann)
+    bo.accept(ann)
+    bo.withdraw(ann)
+    bo.write(cy, "Or you?")
+    expect ann.lines(bo) == written + [:reordered, :accepted, :withdrew]
+    expect cy.lines(bo) == [:said("Or you?")]
+  })
+}
+
+test "a pair with 200 deeds can still edit, accept and withdraw" {
+  set_time_limit(2m)
+  play(() => {
+    (trip, ann, bo, cy) = three_alike()
+    for _ in 0..200 { ann.reorder(bo) }
+    bo.client.send(Server.edits.remove_task(trip.site_id, ann.id, trip.standard("Water").id))
     bo.accept(ann)
     bo.accept(cy)
+    expect ann.lines(bo)
+      == List.filled(197, Event.reordered) + [:removed("Water"), :accepted, :withdrew]
+  })
+}
 
-    events =
-      ann.client.send(Server.conversation.with_partner(trip.site_id, bo.id)).map(it => it.event)
-    expect events.size == 200 and events[0] == :said("Line 4")
-    expect events[196..] == [:said("Line 200"), :removed("Rocks"), :accepted, :withdrew]
-    expect ann.client.send(Server.conversation.with_partner(trip.site_id, cy.id)).size == 1
+test "if both write at once with room for one more each, each gets one" {
+  set_time_limit(2m)
+  play(() => {
+    (trip, ann, bo, _) = three_alike()
+    for _ in 0..199 {
+      ann.write(bo, "Hello")
+      bo.write(ann, "Hello")
+    }
+
+    simulate(only: [], () => {
+      statuses = tasks.map_index(4, n => {
+        (author, partner) = if n < 2 { (ann, bo) } else { (bo, ann) }
+        author.client.post_call(Server.conversation.send(trip.site_id, partner.id, "Bye")).status()
+      })
+
+      expect statuses[..2].sorted() == [200, 400] and statuses[2..].sorted() == [200, 400]
+    })
+
+    expect ann.lines(bo).size == 400
   })
 }
 

@@ -95,6 +95,16 @@ test "a scientist is told that their partner has withdrawn, even if a message fo
   })
 }
 
+test "the news that a partner has withdrawn outlasts every message that they may write" {
+  play(() => {
+    (ann, bo) = ann_and_bo(set_up())
+    agree(ann, bo)
+    bo.withdraw(ann)
+    for _ in 0..200 { bo.write(ann, "Sorry") }
+    expect notices_for(ann) == ["bo has withdrawn from your plan at Rainbow."]
+  })
+}
+
 test "a plan that has changed can be dropped, without first accepting it" {
   play(() => {
     (ann, bo) = ann_and_bo(set_up())

@@ -10,7 +10,8 @@ pub State is saved_state.Stored {
   // Every rule is checked on every change. `proved require` also shows that no mutation breaks it.
   fn rules(before: State, after: State, edit tx: saved_state.Tx) {
     // A new table won't compile until it's listed here, and given a rule.
-    State { last_revision: _, names, sites, tasks, lists, picks, acceptances, entries } = after
+    State { last_revision: _, names, sites, tasks, lists, picks, acceptances, messages, deeds } =
+      after
     is_leader = tx.role >= Role.leader.rank()
 
     only_own_name = names.all_changes(before.names, (member_id, _, _) => member_id == tx.user_id)
@@ -30,7 +31,7 @@ pub State is saved_state.Stored {
       tx.keeps_rule("only its owner changes a list, though a leader may remove it", only_own_lists)
     proved require kept_lists
 
-    // The next three let a row go when its site does.
+    // The next four let a row go when its site does.
     only_own_picks = picks.all_changes(before.picks, (key, _, row) => {
       if row is none { not sites.has(key.0) } else { tx.user_id == key.1 or tx.user_id == key.2 }
     })
@@ -45,25 +46,39 @@ pub State is saved_state.Stored {
     kept_answers = tx.keeps_rule("nobody accepts or withdraws for someone else", only_own_answers)
     proved require kept_answers
 
-    only_own_entries = entries.all_changes(before.entries, (key, old_row, row) => {
+    only_own_messages = messages.all_changes(before.messages, (key, old_row, row) => {
       if row is none { return not sites.has(key.0) }
       old_row is none and (tx.user_id == key.1 or tx.user_id == key.2)
     })
 
-    kept_entries = tx.keeps_rule(
+    kept_messages = tx.keeps_rule(
       "only a pair adds to their conversation, and nobody rewrites or removes a message",
-      only_own_entries,
+      only_own_messages,
     )
-    proved require kept_entries
+    proved require kept_messages
 
-    // One that an earlier release let grow longer may stay as long as it is.
-    none_overgrows = entries.all_changes(before.entries, (key, _, row) => {
-      pair_key = (key.0, key.1, key.2)
-      row is none
-        or entries.count_under(pair_key) <= max(most_entries, before.entries.count_under(pair_key))
+    only_own_deeds = deeds.all_changes(before.deeds, (key, old_row, row) => {
+      is_own = tx.user_id == key.1 or tx.user_id == key.2
+      if row is none { is_own or not sites.has(key.0) } else { is_own and old_row is none }
     })
 
-    tx.guard_rule("a conversation doesn't grow past its limit", none_overgrows)
+    kept_deeds = tx.keeps_rule(
+      "only a pair changes their conversation, and nobody rewrites a deed",
+      only_own_deeds,
+    )
+    proved require kept_deeds
+
+    only_oldest_go = deeds.all_changes(before.deeds, (key, _, row) => {
+      row is not none
+        or not sites.has(key.0)
+        or deeds.all().under((key.0, key.1, key.2)).after(key).count() >= most_deeds
+    })
+
+    tx.guard_rule("a conversation keeps its latest deeds", only_oldest_go)
+    tx.guard_rule(
+      "a conversation doesn't grow past its limits",
+      none_overgrows(before, after, tx.user_id),
+    )
 
     kept_revisions = tx.keeps_rule(
       "a change to what a plan is made from gets a new revision",
@@ -84,7 +99,7 @@ pub State is saved_state.Stored {
   }
 
   fn invariants(before: State, after: State, edit checks: saved_state.Checks) {
-    State { sites, tasks, lists, picks, acceptances, entries, .. } = after
+    State { sites, tasks, lists, picks, acceptances, messages, deeds, .. } = after
 
     lists_are_known = lists.all_changes(before.lists, (key, _, list) => {
       saved = list else return true
@@ -98,7 +113,8 @@ pub State is saved_state.Stored {
         or (lists.count_under(id) == 0
           and picks.count_under(id) == 0
           and acceptances.count_under(id) == 0
-          and entries.count_under(id) == 0)
+          and messages.count_under(id) == 0
+          and deeds.count_under(id) == 0)
     })
 
     checks.guard_rule("a site's lists, plans and conversations are removed with it", nothing_left)
@@ -126,6 +142,21 @@ fn is_wanted(db: State, task_id: Str) -> Bool {
   claim result or every key: (Text, Text) { db.lists.row(key)?.needs.has(task_id) != true }
 
   db.lists.all().values().any(list => list.needs.has(task_id))
+}
+
+// A new row among the messages has to be one of the caller's 200. Someone whom an earlier release
+// let write more keeps them.
+fn none_overgrows(before: State, after: State, user_id: Str) -> Bool {
+  after.messages.all_changes(before.messages, (key, _, row) => {
+    pair_key = (key.0, key.1, key.2)
+    row is none
+      or before.messages_by(pair_key, user_id)
+        < after.messages_by(pair_key, user_id)
+        <= most_messages
+  })
+    and after.deeds.all_changes(before.deeds, (key, _, _) => {
+      after.deeds.count_under((key.0, key.1, key.2)) <= most_deeds
+    })
 }
 
 fn picks_have_essentials(before: State, after: State) -> Bool {

@@ -61,7 +61,8 @@ export mutation remove(_: Staff, edit db: State, seen: Seen<Site>) {
   seen.check_unchanged(Site { id, details: access.site(db, id).details })
   db.sites.remove(id)
   _ = db.lists.remove_range(:under(id))
-  _ = db.entries.remove_range(:under(id))
+  _ = db.messages.remove_range(:under(id))
+  _ = db.deeds.remove_range(:under(id))
   _ = db.picks.remove_range(:under(id))
   db.remove_acceptances_at(id)
 }

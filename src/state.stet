@@ -72,8 +72,29 @@ pub type Event =
 // One line of a pair's conversation.
 pub data EntryRow { author_id: Text, at: Moment, event: Event }
 
-// How many of a conversation's latest lines are kept.
-pub const most_entries = 200
+// A line that records an edit or an answer. These are kept apart from the messages, so that making
+// room for one can't remove a message.
+pub type Deed = Event where it is not :said(_)
+pub data DeedRow { author_id: Text, at: Moment, deed: Deed }
+
+// How many messages each person may write in a conversation.
+pub const most_messages = 200
+
+// How many of a conversation's latest deeds are kept.
+pub const most_deeds = 200
+
+// A line's key is Pair.key, and then an id that sorts by time.
+pub type LineKey = (Text, Text, Text, Text)
+
+// By Pair.key and then the author's id.
+pub data MessageIndexes { author: store.Index<(Text, Text, Text, Text)> }
+
+pub MessageIndexes is store.Indexes<LineKey, Private<EntryRow>> {
+  fn add_keys(edit self, key: LineKey, stored: Private<EntryRow>) {
+    row = stored.read_for_index(@author)
+    if row.event is :said(_) { @author.add((key.0, key.1, key.2, row.author_id)) }
+  }
+}
 
 pub type State {
   pub readonly last_revision: Revision = 0,
@@ -88,11 +109,17 @@ pub type State {
   // By site and scientist, so there's no way to save two for one person at a site.
   pub readonly acceptances: store.Table<(Text, Text), Acceptance> = store.Table(),
 
-  // By Pair.key, and then an id that sorts by time.
-  pub entries: store.Table<(Text, Text, Text, Text), Private<EntryRow>> = store.Table(),
+  // Earlier releases saved deeds among the messages, and those stay where they are.
+  pub messages: store.Table<LineKey, Private<EntryRow>, store.InMemory, MessageIndexes> =
+    store.Table(),
+  pub deeds: store.Table<LineKey, Private<DeedRow>> = store.Table(),
 }
 
-pub State is store.Tables
+pub State is store.Tables { messages as "entries" }
+
+pub fn State.messages_by(self, pair_key: (Text, Text, Text), author_id: Str) -> Int {
+  @messages.count_by(it => it.author, (pair_key.0, pair_key.1, pair_key.2, author_id))
+}
 
 pub fn State.next_revision(edit self) -> Revision {
   @last_revision += 1

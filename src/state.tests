@@ -31,7 +31,8 @@ fn sample_state() -> State {
   put_list(edit db, "ann", "cores", :essential)
   put_list(edit db, "bo", "rocks", :optional)
   put_acceptance(edit db, pair("bo", "ann"))
-  db.entries.insert(("vent", "ann", "bo", "1"), entry("Hello"))
+  db.messages.insert(("vent", "ann", "bo", "1"), entry("Hello"))
+  db.deeds.insert(("vent", "ann", "bo", "1"), deed(:accepted))
   db
 }
 
@@ -154,39 +155,71 @@ test "no list or acceptance has a revision that's still to come" {
 
 test "only a pair adds to their conversation, and nobody rewrites it" {
   (greeting, forged) = (entry("Hello"), entry("Take my seat"))
-  expect broken_rule("ann", db => db.entries.put(("vent", "ann", "bo", "2"), greeting)) == ""
+  expect broken_rule("ann", db => db.messages.put(("vent", "ann", "bo", "2"), greeting)) == ""
   expect broken_rule(
     "cy",
     each(0, leader),
-    db => db.entries.put(("vent", "ann", "bo", "2"), forged),
+    db => db.messages.put(("vent", "ann", "bo", "2"), forged),
   ).contains("conversation")
-  expect broken_rule("ann", db => db.entries.put(("vent", "ann", "bo", "1"), forged))
+  expect broken_rule("ann", db => db.messages.put(("vent", "ann", "bo", "1"), forged))
     .contains("conversation")
-  expect broken_rule("ann", db => db.entries.remove(("vent", "ann", "bo", "1")))
+  expect broken_rule("ann", db => db.messages.remove(("vent", "ann", "bo", "1")))
     .contains("conversation")
 }
 
-test "a conversation doesn't grow past its limit" {
+test "only a pair adds to their deeds, and nobody rewrites one" {
+  expect broken_rule("ann", db => add_deeds(edit db, 1)) == ""
+  expect broken_rule("cy", each(0, leader), db => add_deeds(edit db, 1)).contains("only a pair")
+  expect broken_rule("ann", db => db.deeds.put(("vent", "ann", "bo", "1"), deed(:withdrew)))
+    .contains("rewrites a deed")
+}
+
+test "a conversation doesn't grow past its limits" {
   expect broken_rule("ann", db => add_lines(edit db, 199)) == ""
-  expect broken_rule("ann", db => add_lines(edit db, 200)).contains("its limit")
+  expect broken_rule("ann", db => add_lines(edit db, 200)).contains("its limits")
+  expect broken_rule("bo", db => add_lines(edit db, 1)).contains("its limits")  // It's Ann's.
+  expect broken_rule("ann", db => add_deeds(edit db, 199)) == ""
+  expect broken_rule("ann", db => add_deeds(edit db, 200)).contains("its limits")
+}
+
+test "a deed only goes once there are 200 newer ones" {
+  expect broken_rule("ann", db => replace_first_deed(edit db, 200)) == ""
+  expect broken_rule("cy", leader, db => db.deeds.remove(("vent", "ann", "bo", "1")))
+    .contains("only a pair")
+  expect broken_rule("ann", db => replace_first_deed(edit db, 199)).contains("its latest deeds")
 }
 
 test "a message only goes with its site, however many lines follow it" {
   broken = broken_rule(each("ann", "bo", "cy"), each(0, leader), db => {
-    db.entries.remove(("vent", "ann", "bo", "1"))
+    db.messages.remove(("vent", "ann", "bo", "1"))
     add_lines(edit db, each(0, 200))
   })
 
   expect broken.contains("removes a message")
 }
 
-// They come after the sample's one line.
+fn replace_first_deed(edit db: State, count: Int) {
+  db.deeds.remove(("vent", "ann", "bo", "1"))
+  add_deeds(edit db, count)
+}
+
+// These and the next come after the sample's own.
+fn add_deeds(edit db: State, count: Int) {
+  for n in 0..count {
+    db.deeds.insert(("vent", "ann", "bo", "2-{n.zero_pad(3)}"), deed(:reordered))
+  }
+}
+
 fn add_lines(edit db: State, count: Int) {
   for n in 0..count {
-    db.entries.insert(("vent", "ann", "bo", "2-{n.zero_pad(3)}"), entry("More"))
+    db.messages.insert(("vent", "ann", "bo", "2-{n.zero_pad(3)}"), entry("More"))
   }
 }
 
 fn entry(message: Message) -> Private<EntryRow> {
   Private("ann bo", EntryRow { author_id: "ann", at: Moment.epoch(), event: :said(message) })
+}
+
+fn deed(done: Deed) -> Private<DeedRow> {
+  Private("ann bo", DeedRow { author_id: "ann", at: Moment.epoch(), deed: done })
 }
