@@ -3,7 +3,8 @@ import tasks
 import server/scenarios { kill, start }
 import ../share/catalog { SiteDetails, TaskDetails }
 import ./account { signed_in }
-import ./expedition { Diver, Expedition, set_up }
+import ./dives
+import ./expedition { Diver, Expedition, set_up, three_alike }
 import ./main { play }
 import ./sites
 import ./lists
@@ -157,6 +158,38 @@ test "nobody has two dives at one site" {
     bo.withdraw(ann)
     agree(cy, ann)
     expect ann.answers(cy) == (:accepted, :accepted)
+  })
+}
+
+fn board(viewer: Diver) -> List<Text> {
+  listed = viewer.client.send(Server.dives.board()).flat_map(site => site.dives)
+  listed.map(dive => "{dive.first.name} and {dive.second.name}")
+}
+
+test "once a partner has agreed another dive, there's no dive with them until one accepts again" {
+  play(() => {
+    (_, ann, bo, cy) = three_alike()
+    ann.accept(bo)
+    if each(true, false) { agree(bo, cy) } else { agree(cy, bo) }
+    cy.withdraw(bo)
+    bo.accept(ann)
+    expect board(ann).is_empty()
+    ann.accept(bo)
+    expect board(ann) == ["ann and bo"]
+  })
+}
+
+test "an acceptance outlasts a partner's offer to someone else, and their dive at another site" {
+  play(() => {
+    (trip, ann, bo, cy) = three_alike()
+    ann.accept(bo)
+    bo.accept(cy)
+    pit_id = trip.with_site("Snake Pit").site_id
+    (bo_there, cy_there) = (Diver { ..bo, site_id: pit_id }, Diver { ..cy, site_id: pit_id })
+    for diver in [bo_there, cy_there] { diver.mark(["Survey"]) }
+    agree(bo_there, cy_there)
+    bo.accept(ann)
+    expect board(ann) == ["ann and bo", "bo and cy"]
   })
 }
 
