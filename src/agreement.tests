@@ -255,6 +255,10 @@ fn Model.accept(edit self, site: Int, who: Int, partner: Int) {
     diver.accept(other)
     expect diver.plan(other) == plan
     here.accepted[who] = partner
+    if here.is_agreed(who, partner) {
+      third = 3 - who - partner
+      here.accepted[third] = none  // It could only be of a plan with one of these two.
+    }
   }
 }
 

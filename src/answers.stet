@@ -41,6 +41,13 @@ export mutation accept(
       and (identical(db, old db) or pairs.is_pinned(db, own, seen.value))
   }
 
+  // Once they've agreed, nobody else is down for a dive here with either of them.
+  claim if succeeds and not identical(db, old db) and agreement.both_have_accepted(db, own) {
+    every offer: Pair {
+      if agreement.is_rival_of(offer, own) { not agreement.has_accepted(db, offer) }
+    }
+  }
+
   pair = access.pair(db, tx.user_id, site_id, partner_id)
   plan = access.plan_as_seen(db, pair, seen)
   if plan.steps.is_empty() {

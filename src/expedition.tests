@@ -46,9 +46,9 @@ fn at_rainbow(standard_tasks: [(Str, Int)], bottom_minutes: Int) -> Expedition {
 // Ann, Bo and Cy have the very same list, of these three tasks.
 pub fn three_alike(bottom_minutes: Int = 130) -> (Expedition, Diver, Diver, Diver) {
   trip = at_rainbow([("Survey", 60), ("Cores", 40), ("Water", 30)], bottom_minutes)
-  team = ["ann", "bo", "cy"].map(
-    name => trip.diver(name, essential: ["Survey"], optional: ["Cores", "Water"])
-  )
+  team = ["ann", "bo", "cy"].map(name => trip.diver(name, essential: ["Survey"], optional: [
+    "Cores", "Water",
+  ]))
   (trip, team[0], team[1], team[2])
 }
 

@@ -96,6 +96,10 @@ pub State is saved_state.Stored {
       "what's accepted is a pair's plan as it stands",
       accepts_current_plan(before, after),
     )
+    tx.guard_rule(
+      "an agreed dive ends everyone else's acceptance of its scientists",
+      leaves_no_rival(before, after),
+    )
   }
 
   fn invariants(before: State, after: State, edit checks: saved_state.Checks) {
@@ -172,6 +176,19 @@ fn accepts_current_plan(before: State, after: State) -> Bool {
     acceptance = row else return true
     pair = Pair { site_id: key.0, first_id: key.1, second_id: acceptance.partner_id }
     pair.first_id != pair.second_id and agreement.answer(after, pair) == :accepted
+  })
+}
+
+fn leaves_no_rival(before: State, after: State) -> Bool {
+  after.acceptances.all_changes(before.acceptances, (key, _, _) => {
+    partner_id = agreement.agreed_partner(after, key.0, key.1) else return true
+    after.acceptances.all().under(key.0).keys().all(((site_id, id)) => {
+      offer = agreement.chosen_pair(after, site_id, id) else return true
+      id == key.1
+        or id == partner_id
+        or (offer.second_id != key.1 and offer.second_id != partner_id)
+        or agreement.answer(after, offer) != :accepted
+    })
   })
 }
 

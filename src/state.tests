@@ -142,6 +142,16 @@ test "what's accepted is a pair's plan as it stands" {
   expect without_rocks.contains("as it stands")
 }
 
+test "an agreed dive ends everyone else's acceptance of its scientists" {
+  var before = sample_state(), tx = saved_state.fake_tx("ann", Moment.epoch(), 0)
+  put_list(edit before, "cy", "cores", :optional)
+  put_acceptance(edit before, pair("cy", each("ann", "bo")))
+  var after = copy before
+  put_acceptance(edit after, pair("ann", "bo"))
+  saved_state.run_rules(before, after, edit tx)
+  expect tx.broken_rule is some(broken) and "{broken.text()}".contains("everyone else's")
+}
+
 // Only rows that something else had saved could lead to this, since a change can't give a row such
 // a revision.
 test "no list or acceptance has a revision that's still to come" {
