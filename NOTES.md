@@ -4,7 +4,6 @@
 The brief is silent on these, so each has an answer for now.
 
 - **May two people have the same name?** Yes, and anyone can change theirs. Scientists see only names, so one could pass as another and have a plan accepted. The alternative is unique names, or names that only a leader changes.
-- **Does an acceptance lapse when the partner agrees to dive with someone else?** No. Its owner is told and can drop it, but if they don't, the partner can come back later and agree the dive alone. The alternative is that it lapses.
 - **Is a partner ranked by the plan as it stands, or by the most that the pair could save?** As it stands. An acceptance fixes a plan's tasks even once it's withdrawn, so after the dive is lengthened, that partner can rank below someone with the very same list, until either presses "Back to the suggestion".
 
 ## Rules that must always hold
@@ -20,6 +19,7 @@ The brief is silent on these, so each has an answer for now.
 10. Only leaders change the sites and the standard tasks.
 11. Only its two scientists can change a plan, or see it before it's agreed. Only they can read their conversation.
 12. What you write to your partner stays for as long as the site does, and you can both read all of it.
+13. Once your partner has agreed to dive at a site with someone else, you have no dive with them there until you accept again.
 
 ## Who may see and do what
 | Who | Sees | Does |
@@ -48,7 +48,7 @@ The brief is silent on these, so each has an answer for now.
 - A scientist can choose several sites, and agrees one dive at each. The app doesn't put dives on a calendar, or record that one has been made.
 - An offer is turned down in a message. Its notice stays until it's withdrawn, the plan changes, or either agrees another dive.
 - You can have accepted one plan at a site at a time. Accepting another takes back the first, unless it's agreed, in which case you have to withdraw first.
-- A scientist is told when a plan that they accepted changes or falls through, and can drop it from that notice.
+- A scientist is told when a plan that they accepted changes or falls through, and can drop it from that notice. If their partner agreed another dive and is free again, it asks them to accept again, and says that the plan has changed only if it has.
 - A plan with no tasks can't be accepted.
 - Someone who has an agreed dive at a site isn't suggested to others there.
 - Each person may write 200 messages in a conversation. A further one is refused, saying why, and stays in its field. Their partner can still write.

@@ -1,10 +1,11 @@
 // Whether a pair has agreed. An acceptance is a copy of the plan that was accepted, and counts only
-// while the plan is still that. So no mutation has to remember to cancel one.
+// while the plan is still that. So no mutation that changes a plan has to remember to cancel one.
 import ./pairs { Pair }
 import ./state { Acceptance, State }
 
-// `outdated` means that they accepted the plan, and it has changed since.
-pub type Answer = not_yet | accepted | outdated
+// `outdated` means that they accepted the plan, and it has changed since. `overtaken` means that it
+// hasn't, but their partner has since agreed another dive at the site, which may now be off.
+pub type Answer = not_yet | accepted | outdated | overtaken
 
 // The first scientist's acceptance, if it's for this pair. It may be out of date.
 pub fn acceptance_of(db: State, pair: Pair) -> Acceptance? {
@@ -22,7 +23,8 @@ pub fn answer(db: State, pair: Pair) -> Answer {
   acceptance = acceptance_of(db, pair) else return :not_yet
   plan = pairs.plan_of(db, pair) else return :outdated
   is_same = acceptance.plan == plan and acceptance.revision == pairs.revision_of(db, pair, plan)
-  if is_same { :accepted } else { :outdated }
+  if not is_same { return :outdated }
+  if acceptance.is_overtaken { :overtaken } else { :accepted }
 }
 
 pub fn is_agreed(db: State, pair: Pair) -> Bool {
@@ -61,10 +63,12 @@ pub fn other_partner(db: State, pair: Pair) -> Text? {
 // ## What the claims above mean
 
 // The first scientist's saved acceptance is of their plan as it is now, and was given at the latest
-// revision of the rows that the plan is made from.
+// revision of the rows that the plan is made from. Their partner has agreed no other dive there
+// since.
 pub spec fn has_accepted(db: State, pair: Pair) -> Bool {
   accepted = db.acceptances.row((pair.site_id, pair.first_id)) else return false
   accepted.partner_id == pair.second_id
+    and not accepted.is_overtaken
     and pairs.plan_of(db, pair) == accepted.plan
     and pairs.is_latest(db, pair, accepted.plan, accepted.revision)
 }

@@ -73,6 +73,43 @@ export mutation accept(
   prove if (old db).is_valid() and pairs.plan_of(db, pair) returns now { now == seen.value } by {
     pairs.pinned_tasks_give_the_plan(old db, db, pair, seen.value)
   }
+
+  overtake_rivals(edit db, pair)
+}
+
+// If a dive is agreed, anyone else who had accepted a plan there with either of its scientists has
+// to accept again, even once it's off.
+pub fn overtake_rivals(edit db: State, dive: Pair) {
+  // It marks each of those acceptances, and no other.
+  claim every key: (Text, Text) {
+    identical(
+      db.acceptances.row(key),
+      if (old db).acceptances.row(key) is some(was)
+          and agreement.both_have_accepted(old db, dive)
+          and agreement.is_rival_of(
+            Pair { site_id: key.0, first_id: key.1, second_id: was.partner_id },
+            dive,
+          ) {
+        some(Acceptance { ..was, is_overtaken: true })
+      } else {
+        (old db).acceptances.row(key)
+      },
+    )
+  }
+
+  if not agreement.is_agreed(db, dive) { return }
+  divers = [dive.first_id, dive.second_id]
+  for ((site_id, id), offer) in db.acceptances.all().under(dive.site_id).to_list() {
+    if divers.has(offer.partner_id) and not divers.has(id) { db.overtake_acceptance(site_id, id) }
+  }
+}
+
+// Earlier releases agreed dives without doing that, so each start does it for those that still
+// stand.
+pub fn overtake_all_rivals(edit db: State) {
+  for (site_id, id) in db.acceptances.all().keys() {
+    overtake_rivals(edit db, agreement.chosen_pair(db, site_id, id) else continue)
+  }
 }
 
 // The partner is named, so that an old screen can't take back a later acceptance of another plan.

@@ -222,6 +222,26 @@ test "when four people all accept each other at once, each has at most one dive"
   })
 }
 
+test "an offer that races with its partner's other dive is refused, or has to be made again" {
+  play(() => {
+    (trip, ann, bo, cy) = three_alike()
+    bo.accept(cy)
+    seen = Seen.of(ann.plan(bo))
+    simulate(only: [], () => {
+      _ = tasks.map_index(2, n => if n == 0 {
+        reply = ann.client.post_call(Server.answers.accept(trip.site_id, bo.id, seen))
+        expect reply.status() is 200 | 400
+      } else {
+        cy.accept(bo)
+      })
+    })
+
+    cy.withdraw(bo)
+    bo.accept(ann)
+    expect board(ann).is_empty()
+  })
+}
+
 type Rival = edit_plan | change_task | leave
 
 test "an acceptance that races with a change never counts for the changed plan" {

@@ -11,6 +11,7 @@ import server/config
 import server/earlier_pages
 import server/http
 import server/private_rows
+import server/rules
 import server/saved_state
 import ./access
 import ./answers
@@ -39,6 +40,9 @@ claim never uses access.latest_entries except [
 claim never uses state.State.save_acceptance except [answers.accept]
 claim never uses answers.accept except [answers.add_routes]
 
+// Only an agreed dive ends someone else's acceptance.
+claim never uses state.State.overtake_acceptance except [answers.overtake_rivals]
+
 fn main() {
   system.private_file_modes()  // so that this machine's other users can't read what it saves
   host = settings.host("HOST") else "127.0.0.1"
@@ -49,6 +53,7 @@ fn main() {
     // After a deploy, a returning visitor then downloads only what has changed in the scripts.
     earlier_pages.remember(edit page, database.upload_folder().path)
     people.add_first_admin()
+    database.change(rules.no_caller(), (db, _) => answers.overtake_all_rivals(edit db))
 
     // Up to four cores serve requests. They share what's provided above, and each has its own
     // copy of anything that's created inside this call (stet doc SERVICE.cores).

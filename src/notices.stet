@@ -18,6 +18,7 @@ pub type News =
   | withdrew
   | left
   | taken
+  | free_again  // The partner was taken, and the plan is still as it was.
   | too_long
 
 pub data Notice { site_id: Text, site_name: Text, partner_id: Text, partner_name: Text, news: News }
@@ -48,6 +49,7 @@ fn news_of(db: State, pair: Pair) -> News? {
   // Nothing is waiting on a plan that's agreed, or that can't be.
   if agreement.is_agreed(db, pair) or answers.why_not_free(db, pair) is not none { return none }
   if mine == :outdated { return :changed }
+  if mine == :overtaken { return :free_again }
   if theirs == :accepted { return :accepted }
   :wrote(try conversation.unanswered(db, pair))
 }
@@ -56,5 +58,8 @@ fn setback(db: State, pair: Pair) -> News? {
   if not access.scientists_at(db, pair.site_id).has(pair.second_id) { return :left }
   if agreement.other_partner(db, pair.reversed()) is not none { return :taken }
   if pairs.plan_of(db, pair) is none { return :too_long }
+
+  // If they withdrew to dive with someone else, what matters now is to accept again.
+  if agreement.acceptance_of(db, pair)?.is_overtaken == true { return none }
   if conversation.has_partner_withdrawn(db, pair) { :withdrew } else { none }
 }

@@ -3,7 +3,7 @@ import test_tabs { css }
 import server/scenarios
 import ./answers { agree, ann_and_bo }
 import ./edits
-import ./expedition { Diver, Expedition, set_up }
+import ./expedition { Diver, Expedition, set_up, three_alike }
 import ./lists
 import ./main { play }
 import ./people
@@ -71,6 +71,54 @@ test "a scientist is told why their dive is off, and can drop it" {
     expect tab.texts(css(".notices p")) == [expected]
     tab.click("Drop Rainbow with bo")
     expect tab.count(css(".notices")) == 0
+  })
+}
+
+test "once a partner is free again, the notice asks to accept again, and says no task changed" {
+  set_time_limit(2m)
+  play(() => {
+    (_, ann, bo, cy) = three_alike()
+    ann.accept(bo)
+    if each(false, true) {
+      bo.accept(ann)
+      bo.withdraw(ann)
+    }
+
+    agree(bo, cy)
+    expect notices_for(ann) == ["bo has agreed to dive with someone else at Rainbow."]
+    cy.withdraw(bo)
+    asking: List<Text> = ["bo is free again at Rainbow. Accept your plan again, or drop it."]
+    expect notices_for(ann) == asking
+
+    tab = ann.client.open_tab("/sites/{ann.site_id}")
+    expect tab.texts(css(".notices p")) == asking
+    expect tab.texts(css(".partner .badge")) == ["Accept again"]
+    tab.click("Open Rainbow with bo")
+    expect headline(tab) == "This plan needs accepting again" and tab.count(css(".changes")) == 0
+    expect tab.is_visible("Since you accepted, bo agreed another dive here, which is now off.")
+    expect headline(open_plan(bo, ann)) == "Does this plan work for you?"
+
+    bo.accept(ann)
+    expect notices_for(ann) == asking
+    if each(true, false) {
+      tab.click("Accept this plan")
+      expect ann.answers(bo) == (:accepted, :accepted)
+    } else {
+      ann.client.open_tab("/").click("Drop Rainbow with bo")
+      expect ann.answers(bo) == (:not_yet, :accepted)
+    }
+  })
+}
+
+test "if the tasks changed too while a partner was taken, the notice says so" {
+  play(() => {
+    (trip, ann, bo, cy) = three_alike()
+    agree(ann, bo)
+    bo.withdraw(ann)
+    agree(bo, cy)
+    trip.set_minutes("Water", 20)
+    expect notices_for(ann)
+      == ["Your plan with bo at Rainbow has changed, and needs accepting again."]
   })
 }
 

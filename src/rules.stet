@@ -39,8 +39,10 @@ pub State is saved_state.Stored {
     kept_picks = tx.keeps_rule("only its two scientists change a plan", only_own_picks)
     proved require kept_picks
 
-    only_own_answers = acceptances.all_changes(before.acceptances, (key, _, row) => {
-      key.1 == tx.user_id or (row is none and not sites.has(key.0))
+    only_own_answers = acceptances.all_changes(before.acceptances, (key, old_row, row) => {
+      key.1 == tx.user_id
+        or (row is none and not sites.has(key.0))
+        or (old_row is some(was) and row == Acceptance { ..was, is_overtaken: true })
     })
 
     kept_answers = tx.keeps_rule("nobody accepts or withdraws for someone else", only_own_answers)
@@ -99,6 +101,10 @@ pub State is saved_state.Stored {
     tx.guard_rule(
       "an agreed dive ends everyone else's acceptance of its scientists",
       leaves_no_rival(before, after),
+    )
+    tx.guard_rule(
+      "an acceptance is only overtaken by its partner's dive",
+      overtakes_only_rivals(before, after),
     )
   }
 
@@ -174,6 +180,7 @@ fn picks_have_essentials(before: State, after: State) -> Bool {
 fn accepts_current_plan(before: State, after: State) -> Bool {
   after.acceptances.all_changes(before.acceptances, (key, _, row) => {
     acceptance = row else return true
+    if acceptance.is_overtaken { return true }
     pair = Pair { site_id: key.0, first_id: key.1, second_id: acceptance.partner_id }
     pair.first_id != pair.second_id and agreement.answer(after, pair) == :accepted
   })
@@ -189,6 +196,14 @@ fn leaves_no_rival(before: State, after: State) -> Bool {
         or (offer.second_id != key.1 and offer.second_id != partner_id)
         or agreement.answer(after, offer) != :accepted
     })
+  })
+}
+
+fn overtakes_only_rivals(before: State, after: State) -> Bool {
+  after.acceptances.all_changes(before.acceptances, (key, _, row) => {
+    acceptance = row else return true
+    partners = Pair { site_id: key.0, first_id: acceptance.partner_id, second_id: key.1 }
+    not acceptance.is_overtaken or agreement.other_partner(after, partners) is not none
   })
 }
 

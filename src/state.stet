@@ -54,8 +54,9 @@ pub fn ListRow.need(self, task_id: Str) -> Need { @needs.get(task_id) else :skip
 // The tasks that a pair has put in their plan, in order.
 pub data PicksRow { task_ids: List<Text>, revision: Revision }
 
-// A plan as it was when someone accepted it. They're first in its steps.
-pub data Acceptance { partner_id: Text, plan: Plan, revision: Revision }
+// A plan as it was when someone accepted it. They're first in its steps. It's overtaken once the
+// partner has agreed to dive at that site with someone else.
+pub data Acceptance { partner_id: Text, plan: Plan, revision: Revision, is_overtaken: Bool = false }
 
 pub type Message = Text
   where not it.is_blank() and it.char_count() <= 1_000, "Write a message of up to 1,000 characters."
@@ -129,6 +130,11 @@ pub fn State.next_revision(edit self) -> Revision {
 // main.stet claims that only `answers.accept` calls this.
 pub fn State.save_acceptance(edit self, site_id: Str, scientist_id: Str, acceptance: Acceptance) {
   @acceptances.put((site_id, scientist_id), acceptance)
+}
+
+// main.stet claims that only `answers.overtake_rivals` calls this.
+pub fn State.overtake_acceptance(edit self, site_id: Str, scientist_id: Str) {
+  _ = @acceptances.update((site_id, scientist_id), row => { row.is_overtaken = true })
 }
 
 pub fn State.remove_acceptance(edit self, site_id: Str, scientist_id: Str) {

@@ -1,5 +1,6 @@
 // These tests break each rule in rules.stet on purpose. The mutations never do, so nothing else
 // would notice if a rule were weakened or removed.
+import ./answers
 
 const leader = Role.leader.rank()
 
@@ -39,8 +40,13 @@ fn sample_state() -> State {
 // Returns the name of the rule that stops `user_id` from making this edit to the sample, or "".
 fn broken_rule(user_id: Str, role: Int = 0, make_edit: fn(edit State)) -> Text {
   before = sample_state()
-  var after = copy before, tx = saved_state.fake_tx(user_id, Moment.epoch(), role)
+  var after = copy before
   make_edit(edit after)
+  rule_broken_between(before, after, user_id, role: role)
+}
+
+fn rule_broken_between(before: State, after: State, user_id: Str, role: Int = 0) -> Text {
+  var tx = saved_state.fake_tx(user_id, Moment.epoch(), role)
   saved_state.run_rules(before, after, edit tx)
   if tx.broken_rule is some(broken) { "{broken.text()}" } else { "" }
 }
@@ -142,14 +148,38 @@ test "what's accepted is a pair's plan as it stands" {
   expect without_rocks.contains("as it stands")
 }
 
+// Cy has accepted a plan with Ann or Bo as well.
+fn with_rival(partner_id: Str) -> State {
+  var db = sample_state()
+  put_list(edit db, "cy", "cores", :optional)
+  put_acceptance(edit db, pair("cy", partner_id))
+  db
+}
+
 test "an agreed dive ends everyone else's acceptance of its scientists" {
-  var before = sample_state(), tx = saved_state.fake_tx("ann", Moment.epoch(), 0)
-  put_list(edit before, "cy", "cores", :optional)
-  put_acceptance(edit before, pair("cy", each("ann", "bo")))
+  before = with_rival(each("ann", "bo"))
   var after = copy before
   put_acceptance(edit after, pair("ann", "bo"))
-  saved_state.run_rules(before, after, edit tx)
-  expect tx.broken_rule is some(broken) and "{broken.text()}".contains("everyone else's")
+  expect rule_broken_between(before, after, "ann").contains("everyone else's")
+  after.overtake_acceptance("vent", "cy")
+  expect rule_broken_between(before, after, "ann") == ""
+}
+
+test "an acceptance is only overtaken by its partner's dive, and nobody else can undo that" {
+  before = with_rival("ann")
+  var after = copy before
+  after.overtake_acceptance("vent", "cy")
+  expect rule_broken_between(before, after, each("ann", "cy")).contains("only overtaken")
+  expect rule_broken_between(after, before, "ann").contains("for someone else")
+}
+
+test "a start overtakes the rivals of a dive that an earlier release agreed" {
+  var before = with_rival(each("ann", "bo"))
+  put_acceptance(edit before, pair("ann", "bo"))
+  var after = copy before
+  answers.overtake_all_rivals(edit after)
+  expect rule_broken_between(before, after, "") == ""
+  expect after.acceptances.all().values().map(row => row.is_overtaken) == [false, false, true]
 }
 
 // Only rows that something else had saved could lead to this, since a change can't give a row such

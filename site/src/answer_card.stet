@@ -34,7 +34,11 @@ pub view AnswerCard(shown: PlanView, plan: Plan, is_agreed: Bool) {
       <AnswerLine name={@partner} answer={shown.their_answer}/>
     </ul>
     if shown.my_answer == :outdated { <Changes lines={shown.changes}/> }
-    if shown.why_not_free is some(reason) { <p class="alert warning">{reason}</p> }
+    if shown.why_not_free is some(reason) {
+      <p class="alert warning">{reason}</p>
+    } else if shown.my_answer == :overtaken {
+      <p class="muted">"Since you accepted, {@partner} agreed another dive here, which is now off."</p>
+    }
     if shown.my_answer == :accepted {
       <button on.click={withdraw()}>"Withdraw"</button>
       <small class="muted">"If any task changes, you'll both be asked to accept again."</small>
@@ -58,6 +62,7 @@ fn headline(mine: Answer, theirs: Answer, partner: Str) -> Text {
     (:accepted, _) => "Waiting for {partner}"
     (_, :accepted) => "{partner} is waiting for you"
     (:outdated, _) | (_, :outdated) => "The plan has changed"
+    (:overtaken, _) => "This plan needs accepting again"
     else => "Does this plan work for you?"
   }
 }
@@ -80,7 +85,7 @@ view AnswerLine(name: Str, answer: Answer) {
     " "
     match answer {
       :accepted => <span class="success"><Icon name={icons.circle_check}/>"Accepted"</span>
-      :outdated => <span class="warning"><Icon name={icons.rotate_ccw}/>"To accept again"</span>
+      :outdated | :overtaken => <span class="warning"><Icon name={icons.rotate_ccw}/>"To accept again"</span>
       :not_yet => <span class="muted"><Icon name={icons.circle_dashed}/>"Not yet"</span>
     }
   </li>
@@ -93,6 +98,7 @@ pub view AnswerBadge(mine: Answer, theirs: Answer) {
     (:accepted, _) => <span class="badge">"Waiting for them"</span>
     (_, :accepted) => <span class="badge primary">"Waiting for you"</span>
     (:outdated, _) => <span class="badge warning">"Changed: accept again"</span>
+    (:overtaken, _) => <span class="badge warning">"Accept again"</span>
     else => {}
   }
 }

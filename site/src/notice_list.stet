@@ -37,7 +37,7 @@ view NoticeRow(notice: Notice) {
   </li>
 }
 
-pub fn is_setback(notice: Notice) -> Bool { notice.news is :withdrew | :left | :taken | :too_long }
+pub fn is_setback(notice: Notice) -> Bool { notice.news is :withdrew | :left | :taken | :free_again | :too_long }
 
 fn sentence(notice: Notice) -> Text {
   (partner, site) = (notice.partner_name, notice.site_name)
@@ -48,6 +48,7 @@ fn sentence(notice: Notice) -> Text {
     :withdrew => "{partner} has withdrawn from your plan at {site}."
     :left => "{partner} is no longer planning to dive at {site}."
     :taken => "{partner} has agreed to dive with someone else at {site}."
+    :free_again => "{partner} is free again at {site}. Accept your plan again, or drop it."
     :too_long => "Your essentials and {partner}'s no longer fit in one dive at {site}."
   }
 }
