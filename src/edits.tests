@@ -2,8 +2,9 @@ import tasks
 import test_tabs { css }
 import server/scenarios { becomes_true }
 import ./answers { agree, ann_and_bo }
-import ./expedition { Diver, set_up }
+import ./expedition { Diver, set_up, three_alike }
 import ./main { play }
+import ./partners
 import ./plans { headline, open_plan, planned }
 
 with scenarios
@@ -154,5 +155,58 @@ test "edits last through a leader's change, but a new list brings a fresh sugges
     expect names(ann, bo) == "Fluids, Cores, Survey"
     bo.mark(["Survey"], optional: ["Mosaic"])
     expect names(ann, bo) == "Survey, Cores, Mosaic"
+  })
+}
+
+// ## How long a plan keeps its tasks
+
+fn ranking(diver: Diver) -> Text {
+  ranked = diver.client.send(Server.partners.at_site(diver.site_id)).ranked
+  ranked.map(it => "{it.name} {it.plan.saved_minutes()}").join(", ")
+}
+
+test "once no acceptance counts, a plan that nobody has edited is today's suggestion" {
+  play(() => {
+    (trip, ann, bo, cy) = three_alike(bottom_minutes: 60)
+    ann.accept(bo)
+    expect names(ann, bo) == "Survey"
+    had_agreed = each(false, true)
+    if had_agreed { bo.accept(ann) } else { ann.withdraw(bo) }
+    trip.set_bottom_minutes(130)
+    expect ranking(ann) == "bo 130, cy 130"
+    expect names(ann, bo) == "Survey, Cores, Water" and names(ann, cy) == names(ann, bo)
+    expect ann.answers(bo) == if had_agreed { (:outdated, :outdated) } else { (:not_yet, :not_yet) }
+  })
+}
+
+test "an edited plan keeps its tasks, until it goes back to the suggestion" with test_tabs {
+  play(() => {
+    (trip, ann, bo, _) = three_alike(bottom_minutes: 100)
+    ann.client.send(Server.edits.remove_task(trip.site_id, bo.id, trip.standard("Cores").id))
+    trip.set_bottom_minutes(130)
+    expect ranking(ann) == "cy 130, bo 60"
+    open_plan(ann, bo).click("Back to the suggestion")
+    expect ranking(ann) == "bo 130, cy 130"
+    trip.set_bottom_minutes(90)
+    expect ranking(ann) == "bo 90, cy 90" and names(ann, bo) == "Survey, Water"
+    trip.set_bottom_minutes(130)
+    expect ranking(ann) == "bo 130, cy 130"
+    trip.set_bottom_minutes(100)
+    trip.set_minutes("Water", 35)
+    trip.set_minutes("Cores", 20)
+    expect names(ann, bo) == "Survey, Water"
+  })
+}
+
+test "a plan keeps its tasks for as long as either's acceptance counts" {
+  play(() => {
+    (trip, ann, bo, _) = three_alike(bottom_minutes: 110)
+    agree(ann, bo)
+    trip.set_minutes("Water", 50)
+    expect ann.answers(bo) == (:accepted, :accepted) and names(ann, bo) == "Survey, Cores"
+    ann.withdraw(bo)
+    expect names(ann, bo) == "Survey, Cores" and names(bo, ann) == "Survey, Cores"
+    bo.withdraw(ann)
+    expect names(ann, bo) == "Survey, Water" and names(bo, ann) == "Survey, Water"
   })
 }
