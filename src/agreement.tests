@@ -1,6 +1,6 @@
 // Three scientists and a leader act at random on the real server, at two sites. After each step,
 // the plans, the rankings and the board are compared with a plain model that keeps its own notes of
-// who has accepted what.
+// who has accepted and edited what.
 import calls { Seen }
 import random
 import server/scenarios { TestClient, kill, start }
@@ -29,6 +29,9 @@ type SiteModel {
 
   // Whose plan each has accepted. The model crosses these out itself when a task changes.
   accepted: List<Int?> = [none, none, none],
+
+  // The tasks that each pair's last edit left, under the scientist who isn't in that pair.
+  edited: List<List<Int>?> = [none, none, none],
 }
 
 type Model {
@@ -141,7 +144,18 @@ fn SiteModel.cross_out(edit self, is_changed: fn(Int, Int) -> Bool) {
 
 fn SiteModel.lose(edit self, who: Int) {
   @is_here[who] = false
+  @start_afresh(who)
+}
+
+fn SiteModel.start_afresh(edit self, who: Int) {
   @cross_out((one, other) => one == who or other == who)
+  for third in 0..3 {
+    if third != who { @edited[third] = none }
+  }
+}
+
+fn tasks_in(plan: Plan) -> List<Int> {
+  plan.steps.map(step => task_names.find(step.name) else panic("it's a standard task"))
 }
 
 // ## What people do
@@ -167,7 +181,7 @@ fn Model.save_list(edit self, site: Int, who: Int, needs: List<Need>) {
 
   @diver(site, who).mark(essential, optional: optional, goal: "Goal {@agreements_seen}")
   edit here = @sites[site]
-  if needs != here.needs[who] { here.cross_out((one, other) => one == who or other == who) }
+  if needs != here.needs[who] { here.start_afresh(who) }
   here.needs[who] = needs
   here.is_here[who] = true
 }
@@ -231,9 +245,12 @@ fn Model.edit_plan(edit self, site: Int, who: Int, partner: Int, task: Int, chan
   expect reply.status() < 500
   if change == :start_over {
     expect @diver(site, who).plan_view(@diver(site, partner)).is_as_suggested
+    @sites[site].edited[3 - who - partner] = none
   }
 
-  if @plan(site, who, partner) == was { return }
+  now = @plan(site, who, partner)
+  if now == was { return }
+  if change != :start_over { @sites[site].edited[3 - who - partner] = now.map(tasks_in) }
   @sites[site].cross_out(
     (one, other) => (one, other) == (who, partner) or (other, one) == (who, partner)
   )
@@ -331,6 +348,29 @@ fn Model.check_pair(self, site: Int, one: Int, other: Int) {
 
   expect plan.minutes() == total and total <= here.bottom_minutes and plan.saved_minutes() == saved
   expect plan.task_ids() == @plan(site, other, one)?.task_ids()
+
+  // While an acceptance counts, the plan is the one that was accepted.
+  if here.accepted[one] == other or here.accepted[other] == one { return }
+  if here.edited[3 - one - other] is some(picked) {
+    expect tasks_in(plan) == @those_that_fit(site, one, other, picked)
+  } else {
+    expect shown.is_as_suggested
+  }
+}
+
+fn Model.those_that_fit(self, site: Int, one: Int, other: Int, picked: [Int]) -> List<Int> {
+  (ones, others) = (@sites[site].needs[one], @sites[site].needs[other])
+  var spare = @sites[site].bottom_minutes - @essential_minutes(ones, others), kept = List<Int>()
+  for task in picked {
+    if ones[task] == :essential or others[task] == :essential {
+      kept.push(task)
+    } else if @minutes[task] <= spare {
+      kept.push(task)
+      spare -= @minutes[task]
+    }
+  }
+
+  kept
 }
 
 // The third scientist asks for it.
