@@ -4,7 +4,6 @@
 The brief is silent on these, so each has an answer for now.
 
 - **May two people have the same name?** Yes, and anyone can change theirs. Scientists see only names, so one could pass as another and have a plan accepted. The alternative is unique names, or names that only a leader changes.
-- **Is a partner ranked by the plan as it stands, or by the most that the pair could save?** As it stands. An acceptance fixes a plan's tasks even once it's withdrawn, so after the dive is lengthened, that partner can rank below someone with the very same list, until either presses "Back to the suggestion".
 
 ## Rules that must always hold
 1. A task that both scientists want takes its time only once.
@@ -44,7 +43,8 @@ The brief is silent on these, so each has an answer for now.
 - These count as a change to a plan: adding, removing or moving a task, a change to the tasks on either list, a leader's change to a task that's in it, and a new time on the bottom. A message, a new goal and a site's new name, depth or description don't.
 - A dive stays agreed when its site gets a new name or depth, and nobody is told.
 - A leader may change any standard task, even one that's essential to their own partner, since the partner still has to accept the result.
-- Once a plan has been edited or accepted, it keeps its tasks until either list changes, and is then suggested afresh. Partners are ranked by the plan as it stands. When a leader's change makes it too long, optional tasks that no longer fit are left out.
+- An acceptance fixes a plan's tasks only while it counts. A plan that neither has edited, and for which neither's acceptance counts, is today's suggestion.
+- A plan that has been edited keeps its tasks until either list changes, or either presses "Back to the suggestion", which is offered whenever the two differ. One that an earlier release saved as accepted counts as edited. Partners are ranked by the plan as it stands. When a leader's change makes it too long, optional tasks are left out until there's time for them again.
 - A scientist can choose several sites, and agrees one dive at each. The app doesn't put dives on a calendar, or record that one has been made.
 - An offer is turned down in a message. Its notice stays until it's withdrawn, the plan changes, or either agrees another dive.
 - You can have accepted one plan at a site at a time. Accepting another takes back the first, unless it's agreed, in which case you have to withdraw first.

@@ -17,22 +17,24 @@ NOTES.md has the rules, who may do what, and the questions that the brief left o
 - A list that's saved has each task as it was marked. That it has no others is only tested.
 - A plan has all of both scientists' essentials, whatever either has edited. It has no task twice, and fits in the time on the bottom at the leader's durations.
 - No other choice of tasks that has the essentials and fits would save more than the suggested plan, which leaves out nothing that there's time for. How it orders the tasks, and whose optional tasks get the spare time, is only tested.
-- Once a pair has picked its tasks, the plan has those in order, apart from any that there's no time for. That each edit picks what was asked for is only tested.
+- A plan that neither has edited, and for which neither's acceptance counts, is that suggestion. Accepting isn't an edit, and going back to the suggestion makes a plan unedited.
+- Once a pair has edited a plan, and while no acceptance counts, it has the tasks that they picked, in order, apart from any that there's no time for. That each edit picks what was asked for is only tested.
 
 **Partners**
 - A scientist's ranking has everyone at the site who has a plan with them and no agreed dive there with another. It has each once, with that plan, and nobody else.
 - A plan's minutes saved are how much longer its tasks would take if each dived alone, and partners come in that order, most first. The order of a tie is only tested.
 
 **Agreeing**
-- A dive is agreed exactly when each has a saved acceptance of the plan as it is now, given at its latest revision. The answers that the plan screen and the ranking are sent go by the same test. Both acceptances are of the same tasks, in the same order.
-- An acceptance never counts again once the plan has been any different, or its time on the bottom, the tasks on either list or a task that's in it has, even if that's undone. That covers leaving and coming back, and being disabled. That nothing else cancels an acceptance is only tested.
+- A dive is agreed exactly when each has a saved acceptance of the plan as it is now, given at its latest revision and since their partner last agreed another dive there. The answers that the plan screen and the ranking are sent go by the same test. Both acceptances are of the same tasks, in the same order.
+- An acceptance never counts again once the plan has been any different, or its time on the bottom, the tasks on either list or a task that's in it has, even if that's undone. That covers leaving and coming back, and being disabled. That nothing but these, withdrawing and a partner's other dive cancels an acceptance is only tested.
+- When a dive is agreed, everyone else's acceptance of a plan there with either of its scientists stops counting, until its owner accepts again. No other acceptance is ended that way.
 - Only a request to `answers.accept` saves an acceptance, and it's of the plan that the caller sent as the one they saw. It's refused exactly when that isn't their plan with that partner, or it's empty, or either has agreed another dive there. That the page sends the plan that it shows is only tested.
 - Withdrawing is never refused, and takes back that acceptance and no other. Leaving a site or being disabled removes the list, and so the dive.
 - The board has every agreed dive and no other, and there's a sheet exactly for those. Each has the plan that was accepted. That no dive is listed twice, and who is listed as unpaired, is only tested.
 - Nobody has two agreed dives at one site.
 
 **Who may do what**
-- No mutation lets anyone accept or withdraw for someone else, change another's list, edit another pair's plan, change another pair's conversation, or rewrite a line. A leader may remove a whole list, and a site's rows go with it. Only leaders change sites and tasks.
+- No mutation lets anyone accept or withdraw for someone else, change another's list, edit another pair's plan, change another pair's conversation, or rewrite a line. Agreeing a dive may end someone else's acceptance, a leader may remove a whole list, and a site's rows go with it. Only leaders change sites and tasks.
 - A message is saved as it was written, and no mutation removes one, except with its site. It's refused exactly when the two aren't a pair at that site, or its author has 200 counted in that conversation. That the count is of their own messages, and that the pair is shown them all, is only tested.
 - A conversation is only ever opened for a caller who is one of its pair.
 - The plan that the plan screen is sent is the caller's own. The rest of that reply, such as what's left out and what has changed, is only tested. A pair's edits before they agree make no difference to anyone else's plan screen or to any sheet, refusals included. The same is only tested of the other replies.
@@ -44,15 +46,16 @@ A change that breaks one of these is refused. The proofs above about essentials 
 
 - Only a leader sets someone else's name.
 - A new acceptance is of the current plan, and an edit keeps the essentials.
+- An agreed dive ends everyone else's acceptance of its scientists, and nothing else marks one that way.
 - A site's rows are removed with it.
 - A conversation doesn't grow past 200 messages from each person, and 200 lines that record edits and answers. It loses one of the latter only once it has 200 newer ones.
 - A list's site and tasks exist, and a task stays while someone wants it.
-- No list or acceptance has a revision that's still to come.
+- No row has a revision that's still to come.
 
 ### Only tested
 `stet test --thorough --scripts` covers what's called tested above, and these.
 
-- Random histories at two sites are compared with a plain model of who has accepted what. People edit, start over, leave, are disabled and undo things, and the server restarts.
+- Random histories at two sites are compared with a plain model of who has accepted and edited what. People edit, start over, leave, are disabled and undo things, and the server restarts.
 - That no reply shows an outsider a member's email address, or what a pair says or does before agreeing. Each scene is played with two different secrets, and outsiders try every route. That doesn't cover mail, or how long a reply takes.
 - That each role is kept to its own routes, and that someone who has been disabled can use none that needs signing in.
 - That no generated request breaks a rule or gets a 500. That's a short search, and its notes name the mutations that it never got to save anything.

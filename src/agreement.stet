@@ -1,5 +1,6 @@
 // Whether a pair has agreed. An acceptance is a copy of the plan that was accepted, and counts only
 // while the plan is still that. So no mutation that changes a plan has to remember to cancel one.
+import ../share/plan { Plan }
 import ./pairs { Pair }
 import ./state { Acceptance, State }
 
@@ -11,6 +12,17 @@ pub type Answer = not_yet | accepted | outdated | overtaken
 pub fn acceptance_of(db: State, pair: Pair) -> Acceptance? {
   acceptance = try db.acceptances.get((pair.site_id, pair.first_id))
   if acceptance.partner_id == pair.second_id { acceptance } else { none }
+}
+
+// The plan that the first scientist accepted, unless something has since ended that acceptance.
+// This doesn't ask what their plan is now, since that's worked out from it.
+pub fn standing_plan(db: State, pair: Pair) -> Plan? {
+  claim result
+    == if stands(db, pair) { db.acceptances.row((pair.site_id, pair.first_id))?.plan } else { none }
+
+  acceptance = try acceptance_of(db, pair)
+  is_unrevised = acceptance.revision == pairs.revision_of(db, pair, acceptance.plan)
+  if is_unrevised and not acceptance.is_overtaken { acceptance.plan } else { none }
 }
 
 // What the first scientist has said to the plan as it stands.
@@ -62,15 +74,19 @@ pub fn other_partner(db: State, pair: Pair) -> Text? {
 
 // ## What the claims above mean
 
-// The first scientist's saved acceptance is of their plan as it is now, and was given at the latest
-// revision of the rows that the plan is made from. Their partner has agreed no other dive there
-// since.
-pub spec fn has_accepted(db: State, pair: Pair) -> Bool {
+// The first scientist's saved acceptance was given at the latest revision of the rows that its plan
+// is made from, and their partner has agreed no other dive there since.
+pub spec fn stands(db: State, pair: Pair) -> Bool {
   accepted = db.acceptances.row((pair.site_id, pair.first_id)) else return false
   accepted.partner_id == pair.second_id
     and not accepted.is_overtaken
-    and pairs.plan_of(db, pair) == accepted.plan
     and pairs.is_latest(db, pair, accepted.plan, accepted.revision)
+}
+
+// It's also of their plan as it is now.
+pub spec fn has_accepted(db: State, pair: Pair) -> Bool {
+  accepted = db.acceptances.row((pair.site_id, pair.first_id)) else return false
+  stands(db, pair) and pairs.plan_of(db, pair) == accepted.plan
 }
 
 pub spec fn both_have_accepted(db: State, pair: Pair) -> Bool {

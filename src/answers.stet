@@ -7,7 +7,7 @@ import ./account
 import ./agreement
 import ./conversation
 import ./pairs { Pair }
-import ./state { Acceptance, State }
+import ./state { Acceptance, LineKey, State }
 
 // This replaces any earlier acceptance of theirs at the site.
 export mutation accept(
@@ -35,11 +35,9 @@ export mutation accept(
       and saved.plan == seen.value
   }
 
-  // It counts, and if it's new then the plan is pinned, which lapsing.stet relies on.
-  claim if succeeds and (old db).is_valid() and pairs.plan_of(db, own) returns _ {
-    agreement.has_accepted(db, own)
-      and (identical(db, old db) or pairs.is_pinned(db, own, seen.value))
-  }
+  // It counts, and isn't an edit, so it leaves nothing behind once it has stopped counting.
+  claim if succeeds and pairs.plan_of(db, own) returns _ { agreement.has_accepted(db, own) }
+  claim identical(db.picks, (old db).picks)
 
   // Once they've agreed, nobody else is down for a dive here with either of them.
   claim if succeeds and not identical(db, old db) and agreement.both_have_accepted(db, own) {
@@ -59,22 +57,17 @@ export mutation accept(
   withdraw_any(edit db, edit tx, site_id)
 
   // That wrote only in another conversation, so this one's new line can't replace an old one.
-  prove every key: (Text, Text, Text, Text) {
+  prove every key: LineKey {
     (key.0, key.1, key.2) != pair.key() or identical(db.deeds.row(key), (old db).deeds.row(key))
   }
 
-  // A suggestion could shift with a task that isn't even in it, so an accepted one is pinned down.
-  if pairs.picks_of(db, pair) != plan.task_ids() { pairs.pick(edit db, pair, plan.task_ids()) }
   revision = pairs.revision_of(db, pair, plan)
   db.save_acceptance(site_id, tx.user_id, Acceptance { partner_id, plan, revision })
   conversation.record(edit db, edit tx, pair, :accepted)
-  prove if (old db).is_valid() { pairs.is_pinned(db, pair, seen.value) }
-  prove pairs.is_latest(db, pair, seen.value, revision)
-  prove if (old db).is_valid() and pairs.plan_of(db, pair) returns now { now == seen.value } by {
-    pairs.pinned_tasks_give_the_plan(old db, db, pair, seen.value)
-  }
-
   overtake_rivals(edit db, pair)
+  prove pairs.is_latest(db, pair, seen.value, revision)
+  prove pairs.is_pinned(db, pair, seen.value)
+  proof pairs.pinned_tasks_give_the_plan(db, pair, seen.value)
 }
 
 // If a dive is agreed, anyone else who had accepted a plan there with either of its scientists has
@@ -84,13 +77,8 @@ pub fn overtake_rivals(edit db: State, dive: Pair) {
   claim every key: (Text, Text) {
     identical(
       db.acceptances.row(key),
-      if (old db).acceptances.row(key) is some(was)
-          and agreement.both_have_accepted(old db, dive)
-          and agreement.is_rival_of(
-            Pair { site_id: key.0, first_id: key.1, second_id: was.partner_id },
-            dive,
-          ) {
-        some(Acceptance { ..was, is_overtaken: true })
+      if agreement.both_have_accepted(old db, dive) {
+        marked_if_rival(old db, key, dive)
       } else {
         (old db).acceptances.row(key)
       },
@@ -98,9 +86,32 @@ pub fn overtake_rivals(edit db: State, dive: Pair) {
   }
 
   if not agreement.is_agreed(db, dive) { return }
-  divers = [dive.first_id, dive.second_id]
-  for ((site_id, id), offer) in db.acceptances.all().under(dive.site_id).to_list() {
-    if divers.has(offer.partner_id) and not divers.has(id) { db.overtake_acceptance(site_id, id) }
+  spec was = db
+  keys = db.acceptances.all().under(dive.site_id).keys()
+  for done, (site_id, id) in keys {
+    invariant every key: (Text, Text) {
+      identical(
+        db.acceptances.row(key),
+        if keys[..done].has(key) {
+          marked_if_rival(was, key, dive)
+        } else {
+          was.acceptances.row(key)
+        },
+      )
+    }
+
+    offer = agreement.chosen_pair(db, site_id, id) else continue
+    if dive.has(offer.second_id) and not dive.has(id) { db.overtake_acceptance(site_id, id) }
+  }
+}
+
+spec fn marked_if_rival(db: State, key: (Text, Text), dive: Pair) -> Acceptance? {
+  saved = try db.acceptances.row(key)
+  offer = Pair { site_id: key.0, first_id: key.1, second_id: saved.partner_id }
+  if agreement.is_rival_of(offer, dive) {
+    Acceptance { ..saved, is_overtaken: true }
+  } else {
+    saved
   }
 }
 

@@ -86,11 +86,14 @@ export mutation start_over(
   partner_id: Text,
   seen: Seen<Plan>,
 ) {
+  // The plan is then unedited.
+  spec own = Pair { site_id, first_id: old tx.user_id, second_id: partner_id }
+  claim if succeeds { pairs.edits_of(db, own) is none }
+
   pair = access.pair(db, tx.user_id, site_id, partner_id)
   plan = access.plan_as_seen(db, pair, seen)
-  task_ids = suggested(db, pair, plan)
-  if task_ids == plan.task_ids() { return }
-  pairs.pick(edit db, pair, task_ids)
+  if suggested(db, pair, plan) == plan.task_ids() { return pairs.forget_edits(edit db, pair) }
+  pairs.pick(edit db, pair, none)
   conversation.record(edit db, edit tx, pair, :started_over)
 }
 

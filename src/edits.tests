@@ -210,3 +210,52 @@ test "a plan keeps its tasks for as long as either's acceptance counts" {
     expect names(ann, bo) == "Survey, Water" and names(bo, ann) == "Survey, Water"
   })
 }
+
+test "accepting an edited plan doesn't lose a picked task that there was no time for" {
+  play(() => {
+    (trip, ann, bo, _) = three_alike()
+    ann.reorder(bo)
+    trip.set_bottom_minutes(100)
+    ann.accept(bo)
+    expect names(bo, ann) == "Cores, Survey"
+    trip.set_bottom_minutes(130)
+    expect names(bo, ann) == "Cores, Water, Survey"
+  })
+}
+
+test "an acceptance stops fixing the tasks once its partner has agreed another dive" {
+  play(() => {
+    (trip, ann, bo, cy) = three_alike(bottom_minutes: 110)
+    ann.accept(bo)
+    trip.set_minutes("Water", 50)
+    agree(bo, cy)
+    cy.withdraw(bo)
+    expect names(ann, bo) == "Survey, Water" and ann.answers(bo).0 == :outdated
+  })
+}
+
+test "going back to the suggestion makes a plan unedited, even if its tasks are already those" {
+  play(() => {
+    (trip, ann, bo, _) = three_alike(bottom_minutes: 100)
+    cores = trip.standard("Cores").id
+    ann.client.send(Server.edits.remove_task(trip.site_id, bo.id, cores))
+    ann.client.send(Server.edits.add_task(trip.site_id, bo.id, cores))
+    agree(ann, bo)
+    ann.client.send(Server.edits.start_over(trip.site_id, bo.id, Seen.of(ann.plan(bo))))
+    expect ann.answers(bo) == (:accepted, :accepted)
+    trip.set_bottom_minutes(130)
+    expect ranking(ann) == "bo 130, cy 130"
+  })
+}
+
+test "going back to the suggestion from a plan that was only accepted needs accepting again" {
+  play(() => {
+    (trip, ann, bo, _) = three_alike(bottom_minutes: 110)
+    agree(ann, bo)
+    trip.set_minutes("Water", 50)
+    ann.client.send(Server.edits.start_over(trip.site_id, bo.id, Seen.of(ann.plan(bo))))
+    expect names(ann, bo) == "Survey, Water"
+    trip.set_minutes("Water", 30)
+    expect names(ann, bo) == "Survey, Cores" and ann.answers(bo) == (:outdated, :outdated)
+  })
+}

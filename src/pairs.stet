@@ -1,6 +1,7 @@
 // What follows from the saved rows for two scientists at a site. A plan isn't saved, but is worked
 // out each time, so it can't fall behind their lists or the leader's durations.
 import ../share/plan { Need, Plan, Step, essential_minutes }
+import ./agreement
 import ./planner { chosen_minutes, chosen_saving, is_chosen, place }
 import ./state { PicksRow, Revision, State }
 import ./suggestion
@@ -15,6 +16,10 @@ pub fn Pair.reversed(self) -> Pair {
     and result.second_id == @first_id
 
   Pair { site_id: @site_id, first_id: @second_id, second_id: @first_id }
+}
+
+pub fn Pair.has(self, scientist_id: Str) -> Bool {
+  scientist_id == @first_id or scientist_id == @second_id
 }
 
 // It's the same whichever of them is first.
@@ -90,8 +95,8 @@ pub fn plan_of(db: State, pair: Pair) -> Plan? {
     (result is not none) == (essential_minutes(wanted(db, pair)) <= site.details.bottom_minutes)
   }
 
-  // Unless the pair has picked its tasks, no other choice that fits would save more, and nothing
-  // is left out that there's time for.
+  // Unless an acceptance or an edit fixes its tasks, no other choice that fits would save more, and
+  // nothing is left out that there's time for.
   claim if result is some(made) and picks_of(db, pair) is none {
     (every other: [Text] {
       if chosen_minutes(wanted(db, pair), other) <= made.bottom_minutes {
@@ -100,7 +105,7 @@ pub fn plan_of(db: State, pair: Pair) -> Plan? {
     }) and every step in wanted(db, pair) { made.steps.has(step) or has_no_time_for(made, step) }
   }
 
-  // If they have, it has their picks that there's time for, in order, and no other optional task.
+  // If one does, it has those picks that there's time for, in order, and no other optional task.
   claim if result is some(made) and picks_of(db, pair) is some(picked) {
     (every step in wanted(db, pair) {
       if made.steps.has(step) {
@@ -130,13 +135,27 @@ pub fn plan_of(db: State, pair: Pair) -> Plan? {
   plan
 }
 
-// What they've picked. Once either list changes, that lapses and they get a fresh suggestion.
+// The tasks that their plan is held to, or none if it's today's suggestion. A suggestion could
+// shift with a task that isn't even in it, so an acceptance fixes the tasks for as long as it
+// stands.
 pub fn picks_of(db: State, pair: Pair) -> List<Text>? {
+  claim (result is none)
+    == (edits_of(db, pair) is none
+      and not agreement.stands(db, pair)
+      and not agreement.stands(db, pair.reversed()))
+
+  if agreement.standing_plan(db, pair) is some(own) { return own.task_ids() }
+  if agreement.standing_plan(db, pair.reversed()) is some(theirs) { return theirs.task_ids() }
+  edits_of(db, pair)
+}
+
+// What their last edit left. Once either list changes, that lapses and they get a fresh suggestion.
+pub fn edits_of(db: State, pair: Pair) -> List<Text>? {
   claim result
     == if db.picks.row(pair.key()) is some(row)
         and row.revision > (db.lists.row((pair.site_id, pair.first_id))?.revision else 0)
         and row.revision > (db.lists.row((pair.site_id, pair.second_id))?.revision else 0) {
-          some(row.task_ids)
+          row.task_ids
         } else {
           none
         }
@@ -145,9 +164,15 @@ pub fn picks_of(db: State, pair: Pair) -> List<Text>? {
   if picks.revision > lists_revision(db, pair) { picks.task_ids } else { none }
 }
 
-pub fn pick(edit db: State, pair: Pair, task_ids: [Text]) {
+// Changes the plan to these tasks, or with none to the suggestion, so both have to accept again.
+pub fn pick(edit db: State, pair: Pair, task_ids: List<Text>?) {
   revision = db.next_revision()
   db.picks.put(pair.key(), PicksRow { task_ids, revision })
+}
+
+// Makes a plan unedited without ending an acceptance, for when it already has the suggested tasks.
+pub fn forget_edits(edit db: State, pair: Pair) {
+  _ = db.picks.update(pair.key(), row => { row.task_ids = none })
 }
 
 // The latest revision of anything that their plan is made from.
@@ -217,27 +242,27 @@ pub spec fn is_latest(db: State, pair: Pair, plan: Plan, revision: Int) -> Bool 
   is_unrevised(db, pair, plan, revision) and not is_unrevised(db, pair, plan, revision - 1)
 }
 
-// The pair's picks are the tasks of this plan.
+// The pair's plan is held to the tasks of this one.
 pub spec fn is_pinned(db: State, pair: Pair, plan: Plan) -> Bool {
   picks_of(db, pair) is some(picked) and picked == plan.steps.map(step => step.task_id)
 }
 
 // ## Lemmas
 
-// A plan that's pinned is still the plan, as long as its tasks and what's essential stay the same.
-pub proof fn pinned_tasks_give_the_plan(before: State, after: State, pair: Pair, plan: Plan) {
-  require plan_of(before, pair) == plan, is_pinned(after, pair, plan), have_both_chosen(after, pair)
-  require after.sites.row(pair.site_id)?.details.bottom_minutes == plan.bottom_minutes
-  require every step in plan.steps { is_as_saved(after, pair, step) }
+// A plan that's pinned is the plan, as long as its tasks are as saved and it has every essential.
+pub proof fn pinned_tasks_give_the_plan(db: State, pair: Pair, plan: Plan) {
+  require is_pinned(db, pair, plan), have_both_chosen(db, pair)
+  require db.sites.row(pair.site_id)?.details.bottom_minutes == plan.bottom_minutes
+  require every step in plan.steps { is_as_saved(db, pair, step) }
   require every task_id: Text {
-    if is_essential_to_either(after, pair, task_id) {
-      is_essential_to_either(before, pair, task_id)
+    if is_essential_to_either(db, pair, task_id) {
+      any step in plan.steps { step.task_id == task_id }
     }
   }
 
-  claim if plan_of(after, pair) returns then { then == plan }
+  claim if plan_of(db, pair) returns then { then == plan }
 
-  if wanted(after, pair) returns steps and picks_of(after, pair) is some(picked) {
+  if wanted(db, pair) returns steps and picks_of(db, pair) is some(picked) {
     planner.picking_a_plan_gives_it(steps, plan, picked)
   }
 }

@@ -16,19 +16,28 @@ fn outcome<T, E>(ask: fn() -> T fails E) -> Outcome<T, E> {
   :replied(ask() catch failure { return :refused(failure) })
 }
 
+pub type PlanEdit = pick(List<Text>?) | forget
+
+fn edit_plan(edit db: State, pair: Pair, change: PlanEdit) {
+  match change {
+    :pick(task_ids) => pairs.pick(edit db, pair, task_ids)
+    :forget => pairs.forget_edits(edit db, pair)
+  }
+}
+
 // The pair `others` edits their plan, which isn't agreed before or after.
 pub fn edits_change_no_sheet(
   edit db: State,
   user: User,
   asked: Pair,
   others: Pair,
-  task_ids: [Text],
+  change: PlanEdit,
 ) -> ProofOnly<Bool> fails nothing {
   claim result
 
   if agreement.is_agreed(db, others) { return proof_only(true) }
   before = outcome(() => dives.sheet(user, db, asked.site_id, asked.first_id, asked.second_id))
-  pairs.pick(edit db, others, task_ids)
+  edit_plan(edit db, others, change)
   if agreement.is_agreed(db, others) { return proof_only(true) }
   after = outcome(() => dives.sheet(user, db, asked.site_id, asked.first_id, asked.second_id))
   proof_only(identical(before, after))
@@ -40,7 +49,7 @@ pub fn edits_change_no_other_plan(
   site_id: Text,
   partner_id: Text,
   others: Pair,
-  task_ids: [Text],
+  change: PlanEdit,
 ) -> ProofOnly<Bool> fails nothing {
   claim result
 
@@ -49,7 +58,7 @@ pub fn edits_change_no_other_plan(
   spec was = db
   spec own = Pair { site_id, first_id: user.id, second_id: partner_id }
   before = outcome(() => plans.with_partner(user, db, site_id, partner_id))
-  pairs.pick(edit db, others, task_ids)
+  edit_plan(edit db, others, change)
   if agreement.is_agreed(db, others) { return proof_only(true) }
   prove identical(pairs.plan_of(db, own), pairs.plan_of(was, own))
   prove agreement.answer(db, own) == agreement.answer(was, own)

@@ -138,9 +138,12 @@ pub State is saved_state.Stored {
     last = after.last_revision
     none_is_early = before.last_revision <= last
       and acceptances.all_new_values(before.acceptances, row => row.revision, it => it <= last)
+      and sites.all_new_values(before.sites, row => row.revision, it => it <= last)
+      and tasks.all_new_values(before.tasks, row => row.revision, it => it <= last)
+      and picks.all_new_values(before.picks, row => row.revision, it => it <= last)
       and lists.all_new_values(before.lists, row => row.revision, it => it <= last)
 
-    checks.guard_rule("no list or acceptance has a revision that's still to come", none_is_early)
+    checks.guard_rule("no row has a revision that's still to come", none_is_early)
 
     // The first line is a step toward the second.
     proved require if checks.have_passed() { none_is_early and lists_are_known }
@@ -171,9 +174,9 @@ fn none_overgrows(before: State, after: State, user_id: Str) -> Bool {
 
 fn picks_have_essentials(before: State, after: State) -> Bool {
   after.picks.all_changes(before.picks, (key, _, row) => {
-    picked = row else return true
+    picked = row?.task_ids else return true
     wanted = pairs.wanted(after, Pair { site_id: key.0, first_id: key.1, second_id: key.2 })
-    wanted.all(step => not step.is_essential() or picked.task_ids.has(step.task_id))
+    wanted.all(step => not step.is_essential() or picked.has(step.task_id))
   })
 }
 
@@ -182,7 +185,11 @@ fn accepts_current_plan(before: State, after: State) -> Bool {
     acceptance = row else return true
     if acceptance.is_overtaken { return true }
     pair = Pair { site_id: key.0, first_id: key.1, second_id: acceptance.partner_id }
-    pair.first_id != pair.second_id and agreement.answer(after, pair) == :accepted
+
+    // An acceptance fixes the plan, so it's compared with the plan as it was without it.
+    pair.first_id != pair.second_id
+      and pairs.plan_of(before, pair) == acceptance.plan
+      and agreement.answer(after, pair) == :accepted
   })
 }
 
@@ -226,9 +233,10 @@ fn are_revised(before: State, after: State) -> Bool {
       last < now.revision <= newest
         or (old_list is some(was) and was.revision == now.revision and was.needs == now.needs)
     })
-    and after.picks.all_changes(before.picks, (_, _, new_picks) => {
+    and after.picks.all_changes(before.picks, (_, old_picks, new_picks) => {
       now = new_picks else return true
       last < now.revision <= newest
+        or (old_picks?.revision == now.revision and now.task_ids is none)
     })
 }
 
@@ -236,12 +244,16 @@ fn are_revised(before: State, after: State) -> Bool {
 
 // The invariants keep this true of all the saved rows.
 pub spec fn State.is_valid(self) -> Bool {
-  (every key: (Text, Text) {
-    if @lists.row(key) is some(list) {
-      list.revision <= @last_revision
-        and every task_id, _ in list.needs { @tasks.row(task_id) is not none }
-    }
-  })
+  0 <= @last_revision
+    and (every id: Text { (@sites.row(id)?.revision else 0) <= @last_revision })
+    and (every id: Text { (@tasks.row(id)?.revision else 0) <= @last_revision })
+    and (every key: (Text, Text, Text) { (@picks.row(key)?.revision else 0) <= @last_revision })
+    and (every key: (Text, Text) {
+      if @lists.row(key) is some(list) {
+        list.revision <= @last_revision
+          and every task_id, _ in list.needs { @tasks.row(task_id) is not none }
+      }
+    })
     and every key: (Text, Text) {
       if @acceptances.row(key) is some(acceptance) { acceptance.revision <= @last_revision }
     }
@@ -250,7 +262,7 @@ pub spec fn State.is_valid(self) -> Bool {
 pub proof fn new_state_is_valid() { claim State {}.is_valid() }
 
 // Whatever a plan is made from is as it was in `earlier`, or is gone, or has a revision that hadn't
-// been given out then. Picks only go when their site does.
+// been given out then. Picks may be forgotten, but their row only goes when its site does.
 pub spec fn State.follows(self, earlier: State) -> Bool {
   last = earlier.last_revision
   last <= @last_revision
@@ -273,7 +285,9 @@ pub spec fn State.follows(self, earlier: State) -> Bool {
     })
     and every key: (Text, Text, Text) {
       if @picks.row(key) is some(picked) {
-        picked.revision > last or earlier.picks.row(key) == picked
+        picked.revision > last
+          or earlier.picks.row(key) == picked
+          or (earlier.picks.row(key)?.revision == picked.revision and picked.task_ids is none)
       } else {
         earlier.picks.row(key) is none
           or (if @sites.row(key.0) is some(site) { site.revision > last })

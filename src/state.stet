@@ -51,8 +51,9 @@ pub data ListRow { goal: Description, needs: Map<Text, Need>, revision: Revision
 
 pub fn ListRow.need(self, task_id: Str) -> Need { @needs.get(task_id) else :skip }
 
-// The tasks that a pair has put in their plan, in order.
-pub data PicksRow { task_ids: List<Text>, revision: Revision }
+// The tasks that a pair has put in their plan, in order, or none once they've gone back to the
+// suggestion. Its revision is that of their last edit that changed the plan.
+pub data PicksRow { task_ids: List<Text>?, revision: Revision }
 
 // A plan as it was when someone accepted it. They're first in its steps. It's overtaken once the
 // partner has agreed to dive at that site with someone else.

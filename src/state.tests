@@ -184,7 +184,7 @@ test "a start overtakes the rivals of a dive that an earlier release agreed" {
 
 // Only rows that something else had saved could lead to this, since a change can't give a row such
 // a revision.
-test "no list or acceptance has a revision that's still to come" {
+test "no row has a revision that's still to come" {
   var before = sample_state(), tx = saved_state.fake_tx("ann", Moment.epoch(), 0)
   before.last_revision -= 1
   var after = copy before

@@ -37,7 +37,9 @@ pub view AnswerCard(shown: PlanView, plan: Plan, is_agreed: Bool) {
     if shown.why_not_free is some(reason) {
       <p class="alert warning">{reason}</p>
     } else if shown.my_answer == :overtaken {
-      <p class="muted">"Since you accepted, {@partner} agreed another dive here, which is now off."</p>
+      <p class="muted">
+        "Since you accepted, {@partner} agreed another dive here, which is now off."
+      </p>
     }
     if shown.my_answer == :accepted {
       <button on.click={withdraw()}>"Withdraw"</button>
@@ -85,7 +87,9 @@ view AnswerLine(name: Str, answer: Answer) {
     " "
     match answer {
       :accepted => <span class="success"><Icon name={icons.circle_check}/>"Accepted"</span>
-      :outdated | :overtaken => <span class="warning"><Icon name={icons.rotate_ccw}/>"To accept again"</span>
+      :outdated | :overtaken => <span class="warning">
+        <Icon name={icons.rotate_ccw}/>"To accept again"
+      </span>
       :not_yet => <span class="muted"><Icon name={icons.circle_dashed}/>"Not yet"</span>
     }
   </li>

@@ -37,7 +37,9 @@ view NoticeRow(notice: Notice) {
   </li>
 }
 
-pub fn is_setback(notice: Notice) -> Bool { notice.news is :withdrew | :left | :taken | :free_again | :too_long }
+pub fn is_setback(notice: Notice) -> Bool {
+  notice.news is :withdrew | :left | :taken | :free_again | :too_long
+}
 
 fn sentence(notice: Notice) -> Text {
   (partner, site) = (notice.partner_name, notice.site_name)
