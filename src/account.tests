@@ -15,8 +15,10 @@ pub fn joined(name: Str) -> TestClient {
   as_user(name).with_login(post_join(name, mailed_code(name, since)))
 }
 
-fn post_join(name: Str, code: Text?) -> Reply {
-  anonymous().post_call(Server.account.join(name, "{name}@example.com", "a-password", code))
+fn post_join(name: Str, code: Text?) -> Reply { post_join_as(name, name, code) }
+
+fn post_join_as(name: Str, mailbox: Str, code: Text?) -> Reply {
+  anonymous().post_call(Server.account.join(name, "{mailbox}@example.com", "a-password", code))
 }
 
 // Returns the code in the newest mail to them, which starts with that or with a link that ends in
@@ -87,5 +89,53 @@ test "the first admin can give themselves a name" with scenarios, test_tabs {
     tab.type("Your name", "Ruth Turner")
     tab.click("Change name")
     expect tab.has_text(css(".account-link"), "Ruth Turner")
+  })
+}
+
+// ## Names
+
+const name_is_taken = "Someone else has that name. Try adding an initial."
+
+fn post_rename(client: TestClient, name: Str) -> Reply {
+  client.post_call(Server.account.rename(Edit.of(client.send(Server.account.my_name()), name)))
+}
+
+test "each form refuses a colleague's name, and takes it with an initial"
+    with scenarios, test_tabs {
+  set_time_limit(2m)
+  play(() => {
+    ((bo, _), (cy, _)) = (invited("bo"), invited("cy"))
+    expect post_rename(bo, "Bo").status() == 200
+
+    tab = cy.open_tab("/account")
+    tab.type("Your name", " bo ")
+    tab.click("Change name")
+    expect tab.is_visible(name_is_taken) and cy.send(Server.account.my_name()) == "cy"
+    tab.type("Your name", "Bo K")
+    tab.click("Change name")
+    expect cy.send(Server.account.my_name()) == "Bo K"
+
+    office = signed_in("admin").open_tab("/people")
+    office.type("Their name", "BO")
+    office.type("Their email", "di@example.com")
+    office.click("Invite")
+    expect office.is_visible(name_is_taken) and office.count(css(".person")) == 3
+
+    if anyone_may_join {
+      (door, since) = (open_tab("/"), checkpoint())
+      door.click("Create an account")
+      door.type("Email", "eve@example.com")
+      door.type("Name", "Bo")
+      door.type("Password", "a-password")
+      door.click("Join")
+      door.type("Code", mailed_code("eve", since))
+      door.click("Join")
+      expect door.is_visible(name_is_taken)
+      door.type("Name", "Bo E")
+      door.click("Join")
+      expect door.has_text(css(".account-link"), "Bo E")
+    }
+
+    expect post_rename(bo, "BO").status() == 200 and bo.send(Server.account.my_name()) == "BO"
   })
 }
