@@ -139,3 +139,45 @@ test "each form refuses a colleague's name, and takes it with an initial"
     expect post_rename(bo, "BO").status() == 200 and bo.send(Server.account.my_name()) == "BO"
   })
 }
+
+type Holder = active | invited | disabled
+
+test "no spelling of another account's name can be had by joining, inviting or renaming"
+    with scenarios {
+  set_time_limit(2m)
+  spellings: [Str] = ["Zoë Li", " zoë  li ", "ZOË\tLI", "Zoe\u{308}\u{a0}Li"]
+  (held, holder) = (spellings[each(0..spellings.size)], each(Holder.active, :invited, :disabled))
+  play(() => {
+    (admin, (cy, _)) = (signed_in("admin"), invited("cy"))
+    if holder == :invited {
+      admin.send(Server.people.invite(held, "zoe@example.com", :scientist))
+    } else {
+      (zoe, id) = invited("zoe")
+      expect post_rename(zoe, held).status() == 200
+      admin.send(Server.people.set_disabled(id, holder == :disabled))
+    }
+
+    admin.send(Server.people.invite("Di", "di@example.com", :scientist))
+    everyone = admin.send(Server.people.list())
+    for at, name in spellings {
+      var replies: List<Reply> = [
+        post_rename(cy, name),
+        post_rename(admin, name),
+        admin.post_call(Server.people.invite(name, "new@example.com", :scientist)),
+        admin.post_call(Server.people.invite(name, "di@example.com", :scientist)),
+      ]
+
+      if anyone_may_join {
+        since = checkpoint()
+        _ = post_join_as(name, "eve{at}", none)
+        replies.push(post_join_as(name, "eve{at}", mailed_code("eve{at}", since)))
+      }
+
+      for reply in replies {
+        expect reply.status() == 400 and reply.contains(name_is_taken)
+      }
+    }
+
+    expect admin.send(Server.people.list()) == everyone
+  })
+}

@@ -1,4 +1,4 @@
-// When two sites, or two tasks, have the same name.
+// When two sites, two tasks or two people have the same name.
 import unicode
 
 // Case and spacing make no difference, since a page draws any run of spaces as one.

@@ -17,6 +17,16 @@ pub State is saved_state.Stored {
     only_own_name = names.all_changes(before.names, (member_id, _, _) => member_id == tx.user_id)
     tx.guard_rule("only a leader can set someone else's name", only_own_name or is_leader)
 
+    // This isn't an invariant, since earlier releases let accounts share a name.
+    only_free_names = names.all_changes(before.names, (member_id, old_name, new_name) => {
+      name = new_name else return true
+      (old_name is some(was) and reads_the_same(was, name))
+        or not after.is_anothers_name(name, member_id)
+    })
+
+    kept_names = tx.keeps_rule("nobody takes a name that another account has", only_free_names)
+    proved require kept_names
+
     same_catalog = sites.all_changes(before.sites, (_, _, _) => false)
       and tasks.all_changes(before.tasks, (_, _, _) => false)
     kept_catalog =

@@ -10,6 +10,7 @@ import server/store
 import ../share/catalog { Description, SiteDetails, TaskDetails }
 import ../share/plan { Need, Plan }
 import ./agreement
+import ./naming { reads_the_same }
 import ./pairs { Pair }
 import ./roles { Role }
 
@@ -118,6 +119,15 @@ pub type State {
 }
 
 pub State is store.Tables { messages as "entries" }
+
+// Invited and disabled accounts have names too.
+pub fn State.is_anothers_name(self, name: Str, own_id: Str) -> Bool {
+  claim result == any id: Text {
+    id != own_id and @names.row(id) is some(theirs) and reads_the_same(theirs, name)
+  }
+
+  @names.all().to_list().any(((id, theirs)) => id != own_id and reads_the_same(theirs, name))
+}
 
 pub fn State.messages_by(self, pair_key: (Text, Text, Text), author_id: Str) -> Int {
   @messages.count_by(it => it.author, (pair_key.0, pair_key.1, pair_key.2, author_id))

@@ -57,6 +57,25 @@ test "only a leader can set someone else's name" {
   expect broken_rule("bo", db => db.names.put("ann", "Ann")).contains("someone else's name")
 }
 
+test "nobody takes a name that another account has, but two who share one may keep it" {
+  var before = State {}
+  for (id, name) in [("ann", "Ann"), ("bo", "Bo"), ("other-bo", "Bo")] {
+    before.names.put(id, name)
+  }
+
+  (id, name, is_refused) = each(
+    ("ann", " bo ", true),
+    ("cy", "ANN", true),
+    ("bo", "Ann", true),
+    ("ann", "Bo K", false),
+    ("bo", "BO", false),
+  )
+
+  var after = copy before
+  after.names.put(id, name)
+  expect rule_broken_between(before, after, id).contains("another account") == is_refused
+}
+
 test "only a leader changes the sites" {
   id = each("vent", "seep")
   expect broken_rule("lee", leader, db => put_site(edit db, id, 90)) == ""
