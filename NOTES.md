@@ -1,9 +1,7 @@
 # Notes
 
 ## Open questions
-The brief is silent on these, so each has an answer for now.
-
-- **May two people have the same name?** Yes, and anyone can change theirs. Scientists see only names, so one could pass as another and have a plan accepted. The alternative is unique names, or names that only a leader changes.
+There are none.
 
 ## Rules that must always hold
 1. A task that both scientists want takes its time only once.
@@ -19,6 +17,7 @@ The brief is silent on these, so each has an answer for now.
 11. Only its two scientists can change a plan, or see it before it's agreed. Only they can read their conversation.
 12. What you write to your partner stays for as long as the site does, and you can both read all of it.
 13. Once your partner has agreed to dive at a site with someone else, you have no dive with them there until you accept again.
+14. Nobody can take a name that another account has.
 
 ## Who may see and do what
 | Who | Sees | Does |
@@ -30,6 +29,9 @@ The brief is silent on these, so each has an answer for now.
 
 ## Other rules
 - Anyone with an email address may join, and is then a scientist.
+- Joining, inviting or renaming is refused if another account has that name, however it's spaced or capitalized, and the refusal suggests adding an initial. Invited and disabled accounts count. A newcomer is only told once they've entered their code, which then still works.
+- Anyone can respace or recapitalize their own name, and an invitation can be sent again. Accounts that already share a name keep it.
+- An admin who is added at start-up is called Admin, or if that's taken, Admin 2 and so on.
 - A site has its own time on the bottom, from 30 minutes to 12 hours. A standard task takes the same time at every site, from 1 minute to 12 hours.
 - A site is from 1 to 11,000 meters deep. The depth is only shown, and doesn't change the time.
 - No two sites, and no two tasks, have the same name, however it's spaced or capitalized.

@@ -6,7 +6,9 @@ A web app for a submersible team. The expedition leader lists the dive sites and
 
 Open http://127.0.0.1:8081, sign in as that admin, and go to Setup, where you can load some example sites and tasks. Scientists create their own accounts, with a code that `stet run` prints in place of mailing it. The admin can do all that a leader does, and makes other people leaders on the People screen. Admins can demote or disable each other. It needs Node 22.15 or later.
 
-NOTES.md has the rules, who may do what, and the questions that the brief left open.
+Nobody can take another account's name, whatever its spacing or capitals. Look-alike letters aren't caught, so "Bo" with a Cyrillic "о" counts as a different name.
+
+NOTES.md has the rules, and who may do what.
 
 ## What's proved, and what's tested
 ### Proved
@@ -35,6 +37,7 @@ NOTES.md has the rules, who may do what, and the questions that the brief left o
 
 **Who may do what**
 - No mutation lets anyone accept or withdraw for someone else, change another's list, edit another pair's plan, change another pair's conversation, or rewrite a line. Agreeing a dive may end someone else's acceptance, a leader may remove a whole list, and a site's rows go with it. Only leaders change sites and tasks.
+- No change gives an account a name that another has. Deciding which spellings are the same name, and that a free one is never refused, is only tested.
 - A message is saved as it was written, and no mutation removes one, except with its site. It's refused exactly when the two aren't a pair at that site, or its author has 200 counted in that conversation. That the count is of their own messages, and that the pair is shown them all, is only tested.
 - A conversation is only ever opened for a caller who is one of its pair.
 - The plan that the plan screen is sent is the caller's own. The rest of that reply, such as what's left out and what has changed, is only tested. A pair's edits before they agree make no difference to anyone else's plan screen or to any sheet, refusals included. The same is only tested of the other replies.

@@ -63,7 +63,9 @@ test "only staff can tell what a member's email address is" with scenarios {
       _ = outsider.post_call(Server.conversation.with_partner(trip.site_id, ann.id))
     }
 
-    _ = bo.client.send(Server.account.rename(Edit.of("bo", "Ann")))
+    expect bo.client.send(Server.account.rename(Edit.of("bo", "Ann"))) fails e
+      and e.kind is :invalid
+    _ = bo.client.send(Server.account.rename(Edit.of("bo", "Ann B")))
   })
 }
 
@@ -96,8 +98,10 @@ test "nobody else can tell what a pair says or does before they've agreed" with 
     })
 
     for (outsider, name) in [(copy cy.client, "cy"), (copy trip.leader, "Admin")] {
-      // Taking an insider's name gets them nothing.
-      _ = outsider.send(Server.account.rename(Edit.of(name, "bo")))
+      // They can't take an insider's name, and one that's like it gets them nothing.
+      expect outsider.send(Server.account.rename(Edit.of(name, "bo"))) fails e
+        and e.kind is :invalid
+      _ = outsider.send(Server.account.rename(Edit.of(name, "bo {name}")))
       expect outsider.send(Server.examples.load()) fails e and e.kind is :forbidden | :invalid
       for (one_id, other_id) in [(copy ann.id, copy bo.id), (copy bo.id, copy ann.id)] {
         _ = outsider.send(Server.plans.with_partner(trip.site_id, one_id))

@@ -1,9 +1,11 @@
 // Joining, signing in, and a user's own account.
 import calls { Edit }
+import error
 import unicode
 import server/backend { Password, Session, Tx, User }
 import ../share/joining { anyone_may_join }
 import ./account_mail
+import ./naming { reads_the_same }
 import ./roles { Role }
 import ./state { database, State }
 
@@ -23,8 +25,22 @@ fn own_name(db: State, user_id: Str) -> UserName {
 
 export mutation rename(edit db: State, edit tx: Tx, change: Edit<UserName>) -> UserName {
   name = change.over(own_name(db, tx.user_id))
-  db.names.put(tx.user_id, name)
+  set_name(edit db, tx.user_id, name)
   name
+}
+
+// Scientists see only names, so nobody may take another's. Anyone can respell their own, even if an
+// earlier release let someone else have it too.
+pub fn set_name(edit db: State, user_id: Str, name: UserName) {
+  is_own = db.names.get(user_id) is some(was) and reads_the_same(was, name)
+  if not is_own and db.is_anothers_name(name, user_id) {
+    fail error.with_field(
+      error.bad_request("Someone else has that name. Try adding an initial."),
+      "name",
+    )
+  }
+
+  db.names.put(user_id, name)
 }
 
 export query is_leader(user: User) -> Bool { user.role >= Role.leader.rank() }
@@ -46,7 +62,7 @@ export mutation join(
   if not anyone_may_join { fail calls.forbidden("You need an invitation to join.") }
   account_mail.check_can_send()
   backend.sign_up_with_code(edit session, email, password, code, database, (draft, user) => {
-    draft.state.names.insert(user.id, name)
+    set_name(edit draft.state, user.id, name)
   })
 }
 

@@ -1,4 +1,5 @@
 // Scenes get their users from `joined`, `signed_in` and `join_by_form`, and from people.tests.
+import tasks
 import test_tabs { BrowserTab, css, open_tab }
 import server/scenarios {
   Checkpoint, Reply, TestClient, anonymous, as_user, becomes_true, checkpoint, last_as_reply,
@@ -110,7 +111,7 @@ test "each form refuses a colleague's name, and takes it with an initial"
     tab = cy.open_tab("/account")
     tab.type("Your name", " bo ")
     tab.click("Change name")
-    expect tab.is_visible(name_is_taken) and cy.send(Server.account.my_name()) == "cy"
+    expect tab.is_visible("Name: {name_is_taken}") and cy.send(Server.account.my_name()) == "cy"
     tab.type("Your name", "Bo K")
     tab.click("Change name")
     expect cy.send(Server.account.my_name()) == "Bo K"
@@ -145,7 +146,13 @@ type Holder = active | invited | disabled
 test "no spelling of another account's name can be had by joining, inviting or renaming"
     with scenarios {
   set_time_limit(2m)
-  spellings: [Str] = ["Zoë Li", " zoë  li ", "ZOË\tLI", "Zoe\u{308}\u{a0}Li"]
+  spellings: [Str] = [
+    "Zoë Li",
+    " zoë  li ",
+    "ZOË\tLI",
+    "Zoe\u{308}\u{a0}Li",
+    "Zoë \u{200b} L\u{ad}i",
+  ]
   (held, holder) = (spellings[each(0..spellings.size)], each(Holder.active, :invited, :disabled))
   play(() => {
     (admin, (cy, _)) = (signed_in("admin"), invited("cy"))
@@ -179,5 +186,29 @@ test "no spelling of another account's name can be had by joining, inviting or r
     }
 
     expect admin.send(Server.people.list()) == everyone
+  })
+}
+
+test "two accounts that already share a name can each respell it or change it" {
+  var db = state.empty_state()
+  for id in ["one", "other"] { db.names.put(id, "Bo") }
+  set_name(edit db, "one", " BO ")
+  set_name(edit db, "other", "Bo K")
+  expect db.names.all().values() == [" BO ", "Bo K"]
+  expect set_name(edit db, "other", "Bo") fails e and e.status == 400
+}
+
+test "if three people ask for one name at once, one of them gets it" with scenarios {
+  play(() => {
+    (admin, team) = (signed_in("admin"), ["ann", "cy"].map(name => invited(name).0))
+    simulate(only: [], () => {
+      replies = tasks.map_index(3, n => if n < 2 {
+        post_rename(team[n], "Bo")
+      } else {
+        admin.post_call(Server.people.invite("bo", "bo@example.com", :scientist))
+      })
+
+      expect replies.map(reply => reply.status()).sorted() == [200, 400, 400]
+    })
   })
 }

@@ -59,3 +59,26 @@ test "an admin can disable another, even the first, but not themselves" with sce
     expect ann.send(Server.people.set_disabled(ann_id, true)) fails e and e.kind is :forbidden
   })
 }
+
+test "an invitation can be sent again, and frees its name once it's withdrawn" with scenarios {
+  play(() => {
+    admin = signed_in("admin")
+    for name in ["Di Wu", "Di Wu", "DI  WU"] {
+      since = checkpoint()
+      admin.send(Server.people.invite(name, "di@example.com", :scientist))
+      _ = mailed_code("di", since)
+    }
+
+    expect admin.send(Server.people.list()).map(it => it.name).sorted() == ["Admin", "DI  WU"]
+    admin.send(Server.people.withdraw(id_of(admin, "di")))
+    admin.send(Server.people.invite("Di Wu", "wu@example.com", :scientist))
+  })
+}
+
+test "an admin who is added at start-up gets a name that nobody has" {
+  var db = state.empty_state()
+  name_admin(edit db, "first")
+  db.names.put("squatter", " admin  2")
+  name_admin(edit db, "second")
+  expect db.names.get("first") == "Admin" and db.names.get("second") == "Admin 3"
+}

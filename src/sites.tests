@@ -88,7 +88,7 @@ test "a site can be removed with an agreed dive at it, whose scientists are told
 }
 
 test "no site or task is added or renamed so that it reads the same as another" {
-  gaps: [Str] = [" ", "  ", "\t", "\u{a0}", " \u{2003}"]
+  gaps: [Str] = [" ", "  ", "\t", "\u{a0}", " \u{2003}", " \u{200b}"]
   taken: Text = "Snake{gaps[each(0..gaps.size)]}Pit"
   play(() => {
     trip = set_up()
