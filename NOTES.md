@@ -51,6 +51,7 @@ There are none.
 - An offer is turned down in a message. Its notice stays until it's withdrawn, the plan changes, or either agrees another dive.
 - You can have accepted one plan at a site at a time. Accepting another takes back the first, unless it's agreed, in which case you have to withdraw first.
 - A scientist is told when a plan that they accepted changes or falls through, and can drop it from that notice. If their partner agreed another dive and is free again, it asks them to accept again, and says that the plan has changed only if it has.
+- A dive that was both agreed and called off under an earlier release, which kept no record of that, doesn't end anyone else's acceptance. One that still stands at the upgrade does.
 - A plan with no tasks can't be accepted.
 - Someone who has an agreed dive at a site isn't suggested to others there.
 - Each person may write 200 messages in a conversation. A further one is refused, saying why, and stays in its field. Their partner can still write.

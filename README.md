@@ -42,7 +42,7 @@ NOTES.md has the rules, and who may do what.
 - A conversation is only ever opened for a caller who is one of its pair.
 - The plan that the plan screen is sent is the caller's own. The rest of that reply, such as what's left out and what has changed, is only tested. A pair's edits before they agree make no difference to anyone else's plan screen or to any sheet, refusals included. The same is only tested of the other replies.
 
-src/lapsing.stet has the proofs about undoing, each for any three moments. That they fit every history rests on what src/rules.stet proves of each single change, and on the claims of `answers.accept`. Joining those is an argument in that file's comments. Rows that an upgrade converts, or that another release saved, aren't covered.
+src/lapsing.stet has the proofs about undoing, and about how long an acceptance fixes a plan's tasks, each for any two or three moments. That they fit every history rests on what src/rules.stet proves of each single change, and on the claims of `answers.accept`. Joining those is an argument in that file's comments. Rows that an upgrade converts, or that another release saved, aren't covered.
 
 ### Checked on every change
 A change that breaks one of these is refused. The proofs above about essentials and undoing rely on the last two, which are also checked when a release first starts.
@@ -62,6 +62,7 @@ A change that breaks one of these is refused. The proofs above about essentials 
 - That no reply shows an outsider a member's email address, or what a pair says or does before agreeing. Each scene is played with two different secrets, and outsiders try every route. That doesn't cover mail, or how long a reply takes.
 - That each role is kept to its own routes, and that someone who has been disabled can use none that needs signing in.
 - That no generated request breaks a rule or gets a 500. That's a short search, and its notes name the mutations that it never got to save anything.
+- That each start ends the rival acceptances of dives that an earlier release agreed, and that an admin who is added then gets a free name. Those tests call the functions, and don't start a server.
 - That someone is told when their dive is off, and can take back an acceptance, after any two things that their partner or the leader does.
 - Everything on the page, along with the notices, stale screens, lost replies and restarts. People acting at once are tried in only a few orders.
 

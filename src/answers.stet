@@ -65,6 +65,8 @@ export mutation accept(
   db.save_acceptance(site_id, tx.user_id, Acceptance { partner_id, plan, revision })
   conversation.record(edit db, edit tx, pair, :accepted)
   overtake_rivals(edit db, pair)
+
+  // The new acceptance stands, so the plan is held to its tasks, and is still the one they saw.
   prove pairs.is_latest(db, pair, seen.value, revision)
   prove pairs.is_pinned(db, pair, seen.value)
   proof pairs.pinned_tasks_give_the_plan(db, pair, seen.value)

@@ -1,5 +1,5 @@
 // Proves that after any change to a plan's tasks, both have to accept again, even if the change is
-// undone. Nothing calls this code.
+// undone, and that an acceptance fixes those tasks only while it counts. Nothing calls this code.
 //
 // `before`, `between` and `after` stand for any three moments, in that order. What's required of
 // them holds in every history:
@@ -67,16 +67,11 @@ pub proof fn only_one_that_counts_fixes_a_plan(
 
   if stands(after, pair) and pairs.plan_of(after, pair) is not none {
     // Each task is still on a list, so it hasn't been removed.
-    prove has_same_list(before, after, (pair.site_id, pair.first_id))
-    prove has_same_list(before, after, (pair.site_id, pair.second_id))
-    prove every step in plan.steps { pairs.is_as_saved(before, pair, step) }
-    prove every step in plan.steps { step.first != :skip or step.second != :skip }
     prove every step in plan.steps {
       after.lists.row((pair.site_id, pair.first_id))?.needs.has(step.task_id) == true
         or after.lists.row((pair.site_id, pair.second_id))?.needs.has(step.task_id) == true
     }
 
-    prove every step in plan.steps { after.tasks.row(step.task_id) is not none }
     accepted_plan_stays(before, after, pair, plan)
   }
 }

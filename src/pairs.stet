@@ -143,6 +143,9 @@ pub fn picks_of(db: State, pair: Pair) -> List<Text>? {
     == (edits_of(db, pair) is none
       and not agreement.stands(db, pair)
       and not agreement.stands(db, pair.reversed()))
+  claim agreement.stands(db, pair)
+    or agreement.stands(db, pair.reversed())
+    or result == edits_of(db, pair)
 
   if agreement.standing_plan(db, pair) is some(own) { return own.task_ids() }
   if agreement.standing_plan(db, pair.reversed()) is some(theirs) { return theirs.task_ids() }
