@@ -94,6 +94,7 @@ pub fn matches(db: State, user_id: Str, site_id: Str) -> Matches {
       }
     }
 
+    spec earlier = partners
     name = account.name_of(db, id)
     if agreement.agreed_partner(db, site_id, id) is some(taken_by) and taken_by != user_id {
       others.push(Other { id, name, obstacle: :diving_with(account.name_of(db, taken_by)) })
@@ -107,6 +108,13 @@ pub fn matches(db: State, user_id: Str, site_id: Str) -> Matches {
         minutes_over = essential_minutes(pairs.wanted(db, pair)) - bottom_minutes
         others.push(Other { id, name, obstacle: :too_long(minutes_over) })
       }
+    }
+
+    // Nobody is dropped, and this scientist is added if they could dive.
+    prove partners.size >= earlier.size
+      and every i in 0..earlier.size { partners[i].id == earlier[i].id }
+    prove if could_dive(db, Pair { site_id, first_id: user_id, second_id: id }) {
+      partners.size > 0 and partners[partners.size - 1].id == id
     }
   }
 
