@@ -26,6 +26,7 @@ fn play_with_expedition(scene: fn()) {
 fn set_up_pair(name: Str) -> Customer {
   leader = signed_in("admin")
   trip = Expedition { site_id: copy leader.send(Server.sites.list())[0].id, leader: copy leader }
+  for minutes in [200, 180] { trip.set_bottom_minutes(minutes) }
   one = trip.diver(name, essential: ["Survey", "Cores"], optional: ["Mosaic"])
   other = trip.diver("pal-{name}", essential: ["Fluids"], optional: ["Survey", "Rocks"])
   (site_id, rocks) = (copy trip.site_id, trip.standard("Rocks").id)
