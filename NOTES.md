@@ -1,7 +1,7 @@
 # Notes
 
 ## Open questions
-There are none.
+- Should a dive that was made, but not yet logged, outlast a scientist's leaving the site? Today leaving frees the day, so it can no longer be logged. The same goes for agreeing the next dive there first, which frees the day or replaces its plan.
 
 ## Rules that must always hold
 1. A task that both scientists want takes its time only once.
@@ -18,13 +18,16 @@ There are none.
 12. What you write to your partner stays for as long as the site does, and you can both read all of it.
 13. Once your partner has agreed to dive at a site with someone else, you have no dive with them there until you accept again.
 14. Nobody can take a name that another account has.
+15. A logged dive never disappears or changes, apart from its note and its scientists' names, whatever happens to its site, tasks or people.
+16. A date has at most one dive, at that day's site. A dive has at most one day.
+17. A day only ever has a plan that both of its scientists accepted, and shows as booked only while they still do.
 
 ## Who may see and do what
 | Who | Sees | Does |
 |-|-|-|
 | A visitor | The sign-in form | Joins, or signs in |
-| A scientist | The sites, the standard tasks, who has chosen each site, how many want each task there, and the agreed dives. At a site that they've chosen, their plan with each other scientist, which shows that person's list | Keeps a list at each site. Changes, accepts and discusses their own plans |
-| A leader | The same, and everyone's email address | The same. Lists the sites and tasks, and invites and disables scientists |
+| A scientist | The sites, the standard tasks, who has chosen each site, how many want each task there, the agreed dives, the schedule, the log and how many dives each scientist has made. At a site that they've chosen, their plan with each other scientist, which shows that person's list | Keeps a list at each site. Changes, accepts and discusses their own plans |
+| A leader | The same, and everyone's email address | The same. Lists the sites and tasks, changes the schedule, logs dives, and invites and disables scientists |
 | An admin | What a leader does | What a leader does, and gives out roles |
 
 ## Other rules
@@ -47,7 +50,7 @@ There are none.
 - A leader may change any standard task, even one that's essential to their own partner, since the partner still has to accept the result.
 - An acceptance fixes a plan's tasks only while it counts. A plan that neither has edited, and for which neither's acceptance counts, is today's suggestion.
 - A plan that has been edited keeps its tasks until either list changes, or either presses "Back to the suggestion", which is offered whenever the two differ. One that an earlier release saved as accepted counts as edited. Partners are ranked by the plan as it stands. When a leader's change makes it too long, optional tasks are left out until there's time for them again.
-- A scientist can choose several sites, and agrees one dive at each. The app doesn't put dives on a calendar, or record that one has been made.
+- A scientist can choose several sites, and has one agreed dive at a time at each.
 - An offer is turned down in a message. Its notice stays until it's withdrawn, the plan changes, or either agrees another dive.
 - You can have accepted one plan at a site at a time. Accepting another takes back the first, unless it's agreed, in which case you have to withdraw first.
 - A scientist is told when a plan that they accepted changes or falls through, and can drop it from that notice. If their partner agreed another dive and is free again, it asks them to accept again, and says that the plan has changed only if it has.
@@ -58,4 +61,21 @@ There are none.
 - A conversation keeps the latest 200 of the lines that record edits and answers, so it never stops an edit, an acceptance or a withdrawal.
 - A conversation can be opened only while both have chosen the site.
 - Disabling an account deletes that person's lists, and enabling it doesn't bring them back.
-- A task can't be removed while it's on someone's list. Removing a site removes its lists, plans and conversations.
+- A task can't be removed while it's on someone's list. Removing a site removes its lists, plans, conversations, notices and days, except the days that were made.
+
+### Days and bookings
+- A dive day is a date and a site, and is free, booked, held or made. No two have the same date, even once a made day's site is gone. Past dates are allowed, and nothing depends on today's date. Only a free day can be removed.
+- The schedule is in date order, and can be printed. Below it are the agreed dives that have no day, which after an upgrade is all of them.
+- A leader books a waiting dive on a free day at its site. They can move a booking, held or not, to another such day, or free its day. None of that changes the plan or its acceptances. Moving or freeing is refused if the day's pair or plan has changed since they saw it.
+- The board, the sheet and the pair's plan show the date.
+- If a booked dive stops being agreed, its day is held for the pair and marked "No longer agreed". It shows the plan that they last agreed, and nothing that they've done since. When they agree again, it's booked again, with the new plan.
+- A day becomes free when either scientist agrees a dive there with someone else, leaves the site or is disabled. Undoing that doesn't bring the booking back.
+- Both scientists get a notice when their dive is booked or moved, or its day becomes free for any reason. It stays until they dismiss it, or a later one about that pair's booking there takes its place.
+
+### The log
+- A leader logs a booked or held day as made, with the plan that the day shows. They tick the tasks that were done, which may be none, and may add a note of up to 500 characters. It's refused if the day's pair or plan has changed since they saw it, or if it's already logged.
+- An entry keeps the date, the site's name and depth as they were when it was logged, and the plan's time on the bottom and tasks. Each task has its name, its minutes, how each scientist had marked it, and whether it was done. Scientists are shown by their present names. A leader can correct the note, and nothing else.
+- The log has the latest date first. It counts the dives of everyone who has made one or has chosen a site.
+- Logging uses up the pair's acceptances of their plan there, even of a newer plan than a held day shows, and doesn't tell them that it fell through. An acceptance of a plan with someone else stays. Both can then agree another dive at the site.
+- Logging changes no list, edit or message. Each scientist whose list there has a done task gets a notice that offers to take the done tasks off, or to keep them. It goes once they've answered, or their list has none of those tasks.
+- Taking them off is their own change to their list. If nothing remains, they leave the site, and the notice warns of that. It isn't refused when the essentials that remain are too long.
