@@ -1,12 +1,13 @@
 // Who may see and do what. Queries and mutations get their rows from these functions, and don't
 // test the user themselves. An export that's only for leaders takes `Staff` in place of `User`.
 import calls { Seen }
+import time { Date }
 import server/backend { Staff }
 import server/private_rows
 import ../share/plan { Plan }
 import ./agreement
 import ./pairs { Pair }
-import ./state { EntryRow, ListRow, SiteRow, State, TaskRow }
+import ./state { DayRow, EntryRow, ListRow, SiteRow, State, TaskRow }
 
 // ## Sites and tasks
 // Everyone who is signed in may see every site and every standard task.
@@ -127,6 +128,13 @@ pub fn plan_as_seen(db: State, own: Pair, seen: Seen<Plan>) -> Plan {
 // Anyone may see a plan once it's agreed.
 pub fn agreed_plan(db: State, any_pair: Pair) -> Plan? {
   if agreement.is_agreed(db, any_pair) { pairs.plan_of(db, any_pair) } else { none }
+}
+
+// ## Days
+// Everyone who is signed in may see every day.
+
+pub fn day(db: State, date: Date) -> DayRow {
+  db.days.get(date) else fail calls.not_found("That day isn't on the schedule any more.")
 }
 
 // ## Conversations

@@ -21,6 +21,8 @@ test "each route keeps users apart" with scenarios {
   set_time_limit(5m)
   access_test.run(play_with_expedition, set_up_users, [
     :shared("/_calls/account/join"),
+    :shared("/_calls/days/schedule"),
+    :shared("/_calls/days/waiting"),
     :shared("/_calls/dives/*"),
     :shared("/_calls/lists/popularity"),
     :shared("/_calls/overview/mine"),
@@ -172,6 +174,7 @@ fn set_up_users(name: Str) -> Customer {
     people: [user, partner.client],
     staff: [copy admin, copy clerk],  // They may see every user's data.
     staff_only: [
+      "/_calls/days/* except /_calls/days/schedule /_calls/days/waiting",
       "/_calls/examples/*",
       "/_calls/people/*",
       "/_calls/sites/* except /_calls/sites/list /_calls/sites/one",

@@ -45,7 +45,7 @@ export query sheet(_user: User, db: State, site_id: Text, first_id: Text, second
     else fail calls.not_found("That dive isn't agreed at the moment.")
 }
 
-fn at_site(db: State, site: Site) -> SiteDives {
+pub fn at_site(db: State, site: Site) -> SiteDives {
   claim result.site == site
   claim every dive in result.dives { is_agreed_dive(db, site.id, dive) }
   claim every pair: Pair {

@@ -8,6 +8,7 @@ import ./account { signed_in }
 import ./agreement { Answer }
 import ./answers
 import ./conversation { Event }
+import ./days { march }
 import ./edits
 import ./examples
 import ./lists { Mark, Wishes }
@@ -91,6 +92,13 @@ pub fn Expedition.set_bottom_minutes(self, bottom_minutes: Int) {
     bottom_minutes,
   })))
 }
+
+pub fn Expedition.remove_site(self) {
+  @leader.send(Server.sites.remove(Seen.of(@leader.send(Server.sites.one(@site_id)))))
+}
+
+// Here and below, a day is one in March 2027.
+pub fn Expedition.add_day(self, day: Int) { @leader.send(Server.days.add(march(day), @site_id)) }
 
 // Replaces their list.
 pub fn Diver.mark(self, essential: [Str], optional: [Str] = [], goal: Str = "") {

@@ -5,6 +5,7 @@ import ./account
 import ./account_mail
 import ./answers
 import ./conversation
+import ./days
 import ./dives
 import ./edits
 import ./examples
@@ -31,6 +32,7 @@ pub fn add(edit router: backend.Router) {
   account.add_routes(edit router)
   answers.add_routes(edit router)
   conversation.add_routes(edit router)
+  days.add_routes(edit router)
   dives.add_routes(edit router)
   edits.add_routes(edit router)
   examples.add_routes(edit router)

@@ -10,8 +10,19 @@ pub State is saved_state.Stored {
   // Every rule is checked on every change. `proved require` also shows that no mutation breaks it.
   fn rules(before: State, after: State, edit tx: saved_state.Tx) {
     // A new table won't compile until it's listed here, and given a rule.
-    State { last_revision: _, names, sites, tasks, lists, picks, acceptances, messages, deeds } =
-      after
+    State {
+      last_revision: _,
+      names,
+      sites,
+      tasks,
+      lists,
+      picks,
+      acceptances,
+      messages,
+      deeds,
+      days,
+    } = after
+
     is_leader = tx.role >= Role.leader.rank()
 
     only_own_name = names.all_changes(before.names, (member_id, _, _) => member_id == tx.user_id)
@@ -116,10 +127,14 @@ pub State is saved_state.Stored {
       "an acceptance is only overtaken by its partner's dive",
       overtakes_only_rivals(before, after),
     )
+
+    same_schedule = days.all_changes(before.days, (_, _, _) => false)
+    kept_schedule = tx.keeps_rule("only a leader changes the schedule", is_leader or same_schedule)
+    proved require kept_schedule
   }
 
   fn invariants(before: State, after: State, edit checks: saved_state.Checks) {
-    State { sites, tasks, lists, picks, acceptances, messages, deeds, .. } = after
+    State { sites, tasks, lists, picks, acceptances, messages, deeds, days, .. } = after
 
     lists_are_known = lists.all_changes(before.lists, (key, _, list) => {
       saved = list else return true
@@ -134,10 +149,17 @@ pub State is saved_state.Stored {
           and picks.count_under(id) == 0
           and acceptances.count_under(id) == 0
           and messages.count_under(id) == 0
-          and deeds.count_under(id) == 0)
+          and deeds.count_under(id) == 0
+          and not days.all().values().any(day => day.site_id == id))
     })
 
-    checks.guard_rule("a site's lists, plans and conversations are removed with it", nothing_left)
+    checks.guard_rule(
+      "a site's lists, plans, conversations and days are removed with it",
+      nothing_left,
+    )
+
+    sites_exist = days.all_new_values(before.days, day => day.site_id, id => sites.has(id))
+    checks.guard_rule("a day's site exists", sites_exist)
 
     wanted_tasks_stay =
       tasks.all_changes(before.tasks, (id, _, _) => { tasks.has(id) or not is_wanted(after, id) })

@@ -2,6 +2,7 @@
 // the reply is sent.
 part rules
 
+import time { Date }
 import unicode
 import server/members
 import server/private_rows { Private }
@@ -99,6 +100,9 @@ pub MessageIndexes is store.Indexes<LineKey, Private<EntryRow>> {
   }
 }
 
+// A date on which the submersible can dive.
+pub data DayRow { site_id: Text }
+
 pub type State {
   pub readonly last_revision: Revision = 0,
 
@@ -116,6 +120,9 @@ pub type State {
   pub messages: store.Table<LineKey, Private<EntryRow>, store.InMemory, MessageIndexes> =
     store.Table(),
   pub deeds: store.Table<LineKey, Private<DeedRow>> = store.Table(),
+
+  // By date, so there's no way to save two for one date.
+  pub days: store.Table<Date, DayRow> = store.Table(),
 }
 
 pub State is store.Tables { messages as "entries" }

@@ -1,6 +1,7 @@
 // These tests break each rule in rules.stet on purpose. The mutations never do, so nothing else
 // would notice if a rule were weakened or removed.
 import ./answers
+import ./days { march }
 
 const leader = Role.leader.rank()
 
@@ -34,6 +35,7 @@ fn sample_state() -> State {
   put_acceptance(edit db, pair("bo", "ann"))
   db.messages.insert(("vent", "ann", "bo", "1"), entry("Hello"))
   db.deeds.insert(("vent", "ann", "bo", "1"), deed(:accepted))
+  db.days.insert(march(3), DayRow { site_id: "vent" })
   db
 }
 
@@ -281,4 +283,26 @@ fn entry(message: Message) -> Private<EntryRow> {
 
 fn deed(done: Deed) -> Private<DeedRow> {
   Private("ann bo", DeedRow { author_id: "ann", at: Moment.epoch(), deed: done })
+}
+
+// ## Days
+
+fn put_day(edit db: State, day: Int, site_id: Str = "vent") {
+  db.days.put(march(day), DayRow { site_id })
+}
+
+test "only a leader changes the schedule" {
+  expect broken_rule("lee", leader, db => put_day(edit db, 4)) == ""
+  expect broken_rule("ann", db => put_day(edit db, 4)).contains("the schedule")
+  expect broken_rule("ann", db => db.days.remove(march(3))).contains("the schedule")
+}
+
+test "a day's site exists, and goes on existing" {
+  expect broken_rule("lee", leader, db => put_day(edit db, 4, site_id: "seep")).contains("exists")
+  var before = State {}
+  put_site(edit before, "vent", 100)
+  put_day(edit before, 3)
+  var after = copy before
+  after.sites.remove("vent")
+  expect rule_broken_between(before, after, "lee", role: leader).contains("removed with it")
 }

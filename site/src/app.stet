@@ -9,6 +9,7 @@ import ./list_screen
 import ./people_screen
 import ./plan_screen
 import ./reset_screens
+import ./schedule_screen
 import ./setup_screen
 import ./site_screen
 import ./sites_screen

@@ -50,8 +50,10 @@ view SiteSection(at_site: SiteDives) {
   </section>
 }
 
+pub fn names_of(dive: Dive) -> Text { "{dive.first.name} and {dive.second.name}" }
+
 view DiveCard(site_id: Str, dive: Dive) {
-  live names = "{dive.first.name} and {dive.second.name}"
+  live names = names_of(dive)
 
   <div class="card dive">
     <div class="row">

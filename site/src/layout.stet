@@ -46,6 +46,9 @@ pub view Shell(children: view()) in Layout {
         <NavLink href="/dives" is_current={@section == "dives"}>
           <Icon name={icons.anchor}/>"Dives"
         </NavLink>
+        <NavLink href="/schedule" is_current={@section == "schedule"}>
+          <Icon name={icons.calendar_days}/>"Schedule"
+        </NavLink>
         if @is_leader {
           <NavLink href="/setup" is_current={@section == "setup"}>
             <Icon name={icons.clipboard_list}/>"Setup"

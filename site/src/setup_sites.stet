@@ -50,7 +50,7 @@ view SiteButtons(site: Site, on.change) {
   action remove() {
     skip if running
 
-    detail = "Everyone's lists and plans for this site go with it."
+    detail = "Its dive days, and everyone's lists and plans for it, go with it."
     if await dialog.confirm(
       "Remove {@name}?",
       detail: detail,

@@ -1,0 +1,120 @@
+// The dive days in date order, and the agreed dives that are waiting for one.
+import icons { Icon }
+import locale
+import extra/data_table
+import ../../share/wording { duration }
+import ../../src/account
+import ../../src/days { Day, Status, WaitingDive }
+import ../../src/dives { Dive }
+import ../../src/sites { Site }
+import ./dates { written }
+import ./dives_screen { names_of }
+import ./layout { Field, Shell }
+
+view ScheduleScreen() at "/schedule" in Shell {
+  live all_days = await Server.days.schedule()
+  live waiting = await Server.days.waiting()
+  live all_sites = await Server.sites.list()
+  live is_leader = await Server.account.is_leader()
+
+  <title>"Schedule"</title>
+  <header>
+    <h1>"Schedule"</h1>
+    <button class="screen-only" on.click={Window.print()}>
+      <Icon name={icons.printer}/>"Print"
+    </button>
+  </header>
+  if @is_leader and not @all_sites.is_empty() { <NewDay all_sites={@all_sites}/> }
+  <DayTable all_days={@all_days} is_leader={@is_leader}/>
+  <WaitingTable waiting={@waiting}/>
+}
+
+// The site stays chosen, since several days in a row are often at one.
+view NewDay(all_sites: List<Site>) {
+  <form class="new-day screen-only" on.submit={await Server.days.add(form)}>
+    <Field label="Date" name="date" type="date" required/>
+    <div>
+      <label>
+        "Site"
+        <select name="site_id" required>
+          for site in all_sites { <option value={site.id}>{site.details.name}</option> }
+        </select>
+      </label>
+    </div>
+    <button class="primary"><Icon name={icons.plus}/>"Add a day"</button>
+  </form>
+}
+
+view DayTable(all_days: List<Day>, is_leader: Bool) {
+  live columns = [
+    data_table.column("date", "Date", sortable: false),
+    data_table.column("site_name", "Site", sortable: false, cell_class: "wrap"),
+    data_table.column("status", "Status", sortable: false),
+    data_table.column("buttons", "Change", cell_class: "screen-only", has_data: false),
+  ].filter(column => is_leader or column.field != "buttons")
+  live table = data_table.table(all_days, day => "{day.date}", @columns, is_paged: false)
+
+  <data_table.Table id="days" table={@table} label="Dive days" empty="There are no dive days yet.">
+    view cell(day, field) {
+      match field {
+        "date" => {
+          <strong>{written(day.date)}</strong>
+          <small class="muted below">{locale.date(day.date, style: :weekday)}</small>
+        }
+        "site_name" => "{day.site_name}"
+        "status" => <StatusBadge status={day.status}/>
+        else => <DayButtons day={day}/>
+      }
+    }
+  </data_table.Table>
+}
+
+view StatusBadge(status: Status) {
+  match status {
+    :free => <span class="badge">"Free"</span>
+  }
+}
+
+view DayButtons(day: Day) {
+  <button
+    class="small"
+    aria-label="Remove {written(day.date)}"
+    on.click={await Server.days.remove(day.date, day.site_id)}
+  >
+    "Remove"
+  </button>
+}
+
+view WaitingTable(waiting: List<WaitingDive>) {
+  live columns = [
+    data_table.column("dive", "Dive", cell_class: "wrap", has_data: false),
+    data_table.column("site.details.name", "Site", sortable: false, cell_class: "wrap"),
+  ]
+  live table =
+    data_table.table(waiting, it => "{it.site.id} {it.dive.first.id}", @columns, is_paged: false)
+
+  <section id="waiting">
+    <h2>"Waiting for a day"</h2>
+    <data_table.Table
+      table={@table}
+      label="Waiting dives"
+      empty="No agreed dive is waiting for a day."
+    >
+      view cell(it, field) {
+        match field {
+          "dive" => <DiveSummary dive={it.dive}/>
+          else => "{it.site.details.name}"
+        }
+      }
+    </data_table.Table>
+  </section>
+}
+
+view DiveSummary(dive: Dive) {
+  <div>
+    <strong class="names">{names_of(dive)}</strong>
+    <small class="muted below tasks">
+      "{dive.plan.steps.map(step => step.name).join(", ")} · {duration(dive.plan.minutes())}"
+    </small>
+  </div>
+}

@@ -1,0 +1,113 @@
+import test_tabs { css }
+import server/scenarios { anonymous }
+import ./answers { agree }
+import ./expedition { Diver, Expedition, three_alike }
+import ./main { play }
+
+with scenarios, test_tabs
+
+pub data Cruise { trip: Expedition, pit_id: Text, ann: Diver, bo: Diver, cy: Diver, dee: Diver }
+
+pub fn march(day: Int) -> Date { Date.of(2027, 3, day) else panic("March has 31 days") }
+
+// Ann and Bo have agreed a dive at Rainbow, and so have Cy and Dee. The days are 3 and 4 March
+// there, and 5 March at Snake Pit.
+pub fn two_agreed_dives() -> Cruise {
+  (trip, ann, bo, cy) = three_alike()
+  dee = trip.diver("dee", essential: ["Survey"], optional: ["Cores", "Water"])
+  agree(ann, bo)
+  agree(cy, dee)
+  pit = trip.with_site("Snake Pit")
+  for day in [3, 4] { trip.add_day(day) }
+  pit.add_day(5)
+  Cruise { trip, pit_id: pit.site_id, ann, bo, cy, dee }
+}
+
+pub fn Cruise.pit(self) -> Expedition { Expedition { ..@trip, site_id: @pit_id } }
+
+// A line for each day, as Cy is sent it.
+pub fn Cruise.days(self) -> List<Text> {
+  @cy.client.send(Server.days.schedule()).map(day => "{day.date.day} {day.status.name}")
+}
+
+pub fn Cruise.waiting(self) -> List<Text> {
+  @cy.client.send(Server.days.waiting()).map(it => "{it.dive.first.name} and {it.dive.second.name}")
+}
+
+test "a leader adds and removes days, which are listed in date order" {
+  play(() => {
+    cruise = two_agreed_dives()
+    tab = cruise.trip.leader.open_tab("/schedule")
+    tab.type("Date", "2027-03-03")
+    tab.type("Site", "Snake Pit")
+    tab.click("Add a day")
+    expect tab.is_visible("There's already a dive day on that date.")
+    tab.type("Date", "2027-03-02")
+    tab.click("Add a day")
+    expect tab.texts(css("#days td:nth-child(1) strong"))
+      == ["March 2, 2027", "March 3, 2027", "March 4, 2027", "March 5, 2027"]
+    expect tab.texts(css("#days td:nth-child(2)"))
+      == ["Snake Pit", "Rainbow", "Rainbow", "Snake Pit"]
+
+    tab.click("Remove March 4, 2027")
+    expect cruise.days() == ["2 free", "3 free", "5 free"]
+  })
+}
+
+test "any real date can be a day, however long ago, and no other" {
+  play(() => {
+    trip = two_agreed_dives().trip
+    for (date, status) in [("2027-02-30", 400), ("0000-01-01", 200), ("9999-12-31", 200)] {
+      body = "\{\"date\": \"{date}\", \"site_id\": \"{trip.site_id}\"}"
+      expect trip.leader.post("/_calls/days/add", body).status() == status
+    }
+
+    expect trip.leader.open_tab("/schedule").count(css("#days .badge")) == 5
+    expect trip.leader.send(Server.days.add(march(9), "atlantis")) fails e and e.kind is :not_found
+  })
+}
+
+test "a scientist sees the days and the waiting dives but can't change them, and a visitor can't see them" {
+  play(() => {
+    cruise = two_agreed_dives()
+    cruise.trip.add_day(2)
+    (ann, site_id) = (cruise.ann.client, cruise.trip.site_id)
+    tab = ann.open_tab("/schedule")
+    expect tab.texts(css("#days .badge")) == ["Free", "Free", "Free", "Free"]
+    expect tab.texts(css("#waiting .names")) == ["ann and bo", "cy and dee"]
+    expect tab.texts(css("#waiting .tasks"))[0] == "Survey, Cores, Water · 2 h 10 min"
+    expect tab.texts(css("main button")) == ["Print"] and tab.count(css("main form")) == 0
+    expect ann.send(Server.days.add(march(9), site_id)) fails e and e.kind is :forbidden
+    expect ann.send(Server.days.remove(march(3), site_id)) fails e and e.kind is :forbidden
+
+    expect anonymous().send(Server.days.schedule()) fails e and e.kind is :signed_out
+    expect anonymous().send(Server.days.waiting()) fails e and e.kind is :signed_out
+    expect not anonymous().open_tab("/schedule").screen().contains("Rainbow")
+  })
+}
+
+test "a new expedition's schedule is empty" {
+  play(() => {
+    tab = expedition.set_up().leader.open_tab("/schedule")
+    expect tab.is_visible("There are no dive days yet.")
+    expect tab.is_visible("No agreed dive is waiting for a day.")
+  })
+}
+
+test "an old screen can't remove a day that has since taken the date" {
+  play(() => {
+    cruise = two_agreed_dives()
+    late = Server.days.remove(march(3), cruise.trip.site_id)
+    cruise.trip.leader.send(late)
+    cruise.pit().add_day(3)
+    expect cruise.trip.leader.send(late) fails e and e.kind is :invalid
+  })
+}
+
+test "a site's days are removed with it" {
+  play(() => {
+    cruise = two_agreed_dives()
+    cruise.trip.remove_site()
+    expect cruise.days() == ["5 free"] and cruise.waiting().is_empty()
+  })
+}
