@@ -4,6 +4,7 @@ import calls { Seen }
 import time { Date }
 import server/backend { Staff }
 import server/private_rows
+import ../share/booking { Slot }
 import ../share/plan { Plan }
 import ./agreement
 import ./pairs { Pair }
@@ -135,6 +136,17 @@ pub fn agreed_plan(db: State, any_pair: Pair) -> Plan? {
 
 pub fn day(db: State, date: Date) -> DayRow {
   db.days.get(date) else fail calls.not_found("That day isn't on the schedule any more.")
+}
+
+// Returns the day, for a decision about it, if it's still as it was on the leader's screen.
+pub fn day_as_seen(db: State, seen: Seen<Slot>) -> DayRow {
+  date = seen.value.date
+  current = day(db, date)
+  seen.check_unchanged(
+    Slot { date, site_id: current.site_id, booking: current.booking },
+    message: "That day has changed since you saw it. Look it over again.",
+  )
+  current
 }
 
 // ## Conversations

@@ -174,6 +174,7 @@ fn set_up_users(name: Str) -> Customer {
     people: [user, partner.client],
     staff: [copy admin, copy clerk],  // They may see every user's data.
     staff_only: [
+      "/_calls/bookings/*",
       "/_calls/days/* except /_calls/days/schedule /_calls/days/waiting",
       "/_calls/examples/*",
       "/_calls/people/*",

@@ -5,6 +5,7 @@ import ../share/plan { Plan }
 import ./access
 import ./account
 import ./agreement
+import ./bookings
 import ./conversation
 import ./pairs { Pair }
 import ./state { Acceptance, LineKey, State }
@@ -65,6 +66,7 @@ export mutation accept(
   db.save_acceptance(site_id, tx.user_id, Acceptance { partner_id, plan, revision })
   conversation.record(edit db, edit tx, pair, :accepted)
   overtake_rivals(edit db, pair)
+  bookings.follow_agreement(edit db, pair)
 
   // The new acceptance stands, so the plan is held to its tasks, and is still the one they saw.
   prove pairs.is_latest(db, pair, seen.value, revision)

@@ -1,16 +1,22 @@
 // The dive days, which leaders list and the whole team can see.
-import calls
+import calls { Seen }
 import fields
 import time { Date }
 import server/backend { Staff, User }
+import ../share/booking { Booking, Slot }
 import ./access
+import ./account
+import ./bookings
 import ./dives { Dive }
+import ./pairs { Pair }
 import ./sites { Site }
 import ./state { DayRow, State }
 
-pub type Status = free
+// A day is `held` for a pair whose dive is no longer agreed.
+pub type Status = free | booked | held
 
-pub data Day { key date: Date, site_id: Text, site_name: Text, status: Status }
+// `names` has those of its two scientists, unless it's free.
+pub data Day { slot: Slot, site_name: Text, status: Status, names: List<Text> }
 
 pub Day is fields.Fields
 
@@ -26,13 +32,35 @@ export query schedule(_user: User, db: State) -> List<Day> {
 
 fn day_of(db: State, date: Date, row: DayRow) -> Day {
   site = db.sites.get(row.site_id) else panic("a site's days are removed with it")
-  Day { date, site_id: row.site_id, site_name: site.details.name, status: :free }
+  Day {
+    slot: Slot { date, site_id: row.site_id, booking: row.booking },
+    site_name: site.details.name,
+    status: if row.booking is none {
+      :free
+    } else if bookings.is_agreed(db, row) {
+      :booked
+    } else {
+      :held
+    },
+    names: if row.booking is some(booking) { names_in(db, booking) } else { [] },
+  }
+}
+
+fn names_in(db: State, booking: Booking) -> List<Text> {
+  [account.name_of(db, booking.first_id), account.name_of(db, booking.second_id)]
 }
 
 // Gives them in the board's order.
 export query waiting(_user: User, db: State) -> List<WaitingDive> {
-  sites.all(db)
-    .flat_map(site => dives.at_site(db, site).dives.map(dive => WaitingDive { site, dive }))
+  var found = List<WaitingDive>()
+  for site in sites.all(db) {
+    for dive in dives.at_site(db, site).dives {
+      pair = Pair { site_id: site.id, first_id: dive.first.id, second_id: dive.second.id }
+      if bookings.date_of(db, pair) is none { found.push(WaitingDive { site, dive }) }
+    }
+  }
+
+  found
 }
 
 export mutation add(_: Staff, edit db: State, date: Date, site_id: Text) {
@@ -44,11 +72,10 @@ export mutation add(_: Staff, edit db: State, date: Date, site_id: Text) {
   db.days.insert(date, DayRow { site_id })
 }
 
-// The site is named, so that an old screen can't remove a day that has since taken the date.
-export mutation remove(_: Staff, edit db: State, date: Date, site_id: Text) {
-  if access.day(db, date).site_id != site_id {
-    fail calls.invalid("That day is now at another site.")
+export mutation remove(_: Staff, edit db: State, seen: Seen<Slot>) {
+  if access.day_as_seen(db, seen).booking is not none {
+    fail calls.invalid("Only a free day can be removed.")
   }
 
-  db.days.remove(date)
+  db.days.remove(seen.value.date)
 }

@@ -27,7 +27,11 @@ pub fn Cruise.pit(self) -> Expedition { Expedition { ..@trip, site_id: @pit_id }
 
 // A line for each day, as Cy is sent it.
 pub fn Cruise.days(self) -> List<Text> {
-  @cy.client.send(Server.days.schedule()).map(day => "{day.date.day} {day.status.name}")
+  @cy.client.send(Server.days.schedule()).map(day => {
+    booking = day.slot.booking else return "{day.slot.date.day} {day.status.name}"
+    tasks = booking.plan.steps.map(step => step.name).join(", ")
+    "{day.slot.date.day} {day.status.name} {day.names.join(" and ")}: {tasks}"
+  })
 }
 
 pub fn Cruise.waiting(self) -> List<Text> {
@@ -78,7 +82,7 @@ test "a scientist sees the days and the waiting dives but can't change them, and
     expect tab.texts(css("#waiting .tasks"))[0] == "Survey, Cores, Water · 2 h 10 min"
     expect tab.texts(css("main button")) == ["Print"] and tab.count(css("main form")) == 0
     expect ann.send(Server.days.add(march(9), site_id)) fails e and e.kind is :forbidden
-    expect ann.send(Server.days.remove(march(3), site_id)) fails e and e.kind is :forbidden
+    expect ann.send(Server.days.remove(cruise.trip.seen_day(3))) fails e and e.kind is :forbidden
 
     expect anonymous().send(Server.days.schedule()) fails e and e.kind is :signed_out
     expect anonymous().send(Server.days.waiting()) fails e and e.kind is :signed_out
@@ -97,10 +101,10 @@ test "a new expedition's schedule is empty" {
 test "an old screen can't remove a day that has since taken the date" {
   play(() => {
     cruise = two_agreed_dives()
-    late = Server.days.remove(march(3), cruise.trip.site_id)
+    late = Server.days.remove(cruise.trip.seen_day(3))
     cruise.trip.leader.send(late)
     cruise.pit().add_day(3)
-    expect cruise.trip.leader.send(late) fails e and e.kind is :invalid
+    expect cruise.trip.leader.send(late) fails e and e.code == "changed_elsewhere"
   })
 }
 

@@ -1,12 +1,14 @@
 // A small expedition for scenes to start from, with figures that are easy to work out by hand.
 import calls { Edit, Seen }
 import server/scenarios { TestClient }
+import ../share/booking { Slot }
 import ../share/catalog { SiteDetails, TaskDetails }
 import ../share/plan { Plan }
 import ../share/wording { first_name }
 import ./account { signed_in }
 import ./agreement { Answer }
 import ./answers
+import ./bookings
 import ./conversation { Event }
 import ./days { march }
 import ./edits
@@ -100,6 +102,15 @@ pub fn Expedition.remove_site(self) {
 // Here and below, a day is one in March 2027.
 pub fn Expedition.add_day(self, day: Int) { @leader.send(Server.days.add(march(day), @site_id)) }
 
+pub fn Expedition.seen_day(self, day: Int) -> Seen<Slot> {
+  listed = @leader.send(Server.days.schedule()).first_where(it => it.slot.date == march(day))
+  Seen.of(listed?.slot else panic("there's no such day"))
+}
+
+pub fn Expedition.book(self, day: Int, first: Diver, second: Diver) {
+  @leader.send(Server.bookings.book(march(day), @site_id, first.id, second.id))
+}
+
 // Replaces their list.
 pub fn Diver.mark(self, essential: [Str], optional: [Str] = [], goal: Str = "") {
   list = @client.send(Server.lists.mine(@site_id))
@@ -149,6 +160,11 @@ pub fn Diver.withdraw(self, partner: Diver) {
 pub fn Diver.reorder(self, partner: Diver) {
   first_id = copy @plan(partner).steps[0].task_id
   @client.send(Server.edits.move_task(@site_id, partner.id, first_id, none))
+}
+
+pub fn Diver.remove_task(self, partner: Diver, name: Str) {
+  step = @plan(partner).steps.first_where(it => it.name == name) else panic("it isn't in the plan")
+  @client.send(Server.edits.remove_task(@site_id, partner.id, step.task_id))
 }
 
 pub fn Diver.write(self, partner: Diver, message: Str) {

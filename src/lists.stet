@@ -6,6 +6,7 @@ import ../share/plan { Need }
 import ../share/wording { duration }
 import ./access
 import ./answers
+import ./bookings
 import ./standard_tasks { StandardTask }
 import ./state { ListRow, State }
 
@@ -61,7 +62,13 @@ export mutation leave(edit db: State, edit tx: Tx, site_id: Text, seen: Seen<Wis
   saved = access.own_list(db, tx.user_id, site_id) else return
   seen.check_unchanged(wishes_of(saved))
   answers.withdraw_any(edit db, edit tx, site_id)
-  db.lists.remove((site_id, tx.user_id))
+  remove(edit db, site_id, tx.user_id)
+}
+
+// Takes someone off a site. Their day there is then free, even if they come back.
+pub fn remove(edit db: State, site_id: Str, scientist_id: Str) {
+  db.lists.remove((site_id, scientist_id))
+  bookings.release(edit db, site_id, scientist_id)
 }
 
 fn wishes_of(list: ListRow?) -> Wishes {

@@ -10,6 +10,7 @@ import server/password_reset
 import ./account
 import ./account { UserName }
 import ./account_mail
+import ./lists
 import ./roles
 import ./roles { Role }
 import ./state { database, State }
@@ -107,7 +108,7 @@ export mutation set_disabled(
 
   if is_disabled {
     members.disable(edit tx, id, members.as_staff(staff), database)
-    for site_id in db.sites.all().keys() { db.lists.remove((site_id, id)) }
+    for site_id in db.sites.all().keys() { lists.remove(edit db, site_id, id) }
   } else {
     members.enable(edit tx, id, members.as_staff(staff), database)
   }

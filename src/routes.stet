@@ -4,6 +4,7 @@ import server/http
 import ./account
 import ./account_mail
 import ./answers
+import ./bookings
 import ./conversation
 import ./days
 import ./dives
@@ -31,6 +32,7 @@ pub fn config() -> http.Config {
 pub fn add(edit router: backend.Router) {
   account.add_routes(edit router)
   answers.add_routes(edit router)
+  bookings.add_routes(edit router)
   conversation.add_routes(edit router)
   days.add_routes(edit router)
   dives.add_routes(edit router)

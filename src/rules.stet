@@ -128,9 +128,30 @@ pub State is saved_state.Stored {
       overtakes_only_rivals(before, after),
     )
 
-    same_schedule = days.all_changes(before.days, (_, _, _) => false)
-    kept_schedule = tx.keeps_rule("only a leader changes the schedule", is_leader or same_schedule)
+    only_follows = days.all_changes(before.days, (_, old_day, new_day) => {
+      old_day is some(was) and new_day is some(now) and follows_its_pair(after, was, now)
+    })
+
+    kept_schedule = tx.keeps_rule(
+      "only a leader changes the schedule, though a day follows what its pair does",
+      is_leader or only_follows,
+    )
     proved require kept_schedule
+
+    // A booking is either agreed as it's saved, or has been moved as it was.
+    only_agreed_plans = days.all_changes(before.days, (_, _, row) => {
+      day = row else return true
+      booking = day.booking else return true
+      bookings.is_agreed(after, day) or before.day_for(day.site_id, booking.first_id)?.1 == day
+    })
+
+    kept_plans = tx.keeps_rule("a day only gets a plan that both have accepted", only_agreed_plans)
+    proved require kept_plans
+
+    tx.guard_rule(
+      "a new agreement books or frees its scientists' days",
+      leaves_none_held(before, after),
+    )
   }
 
   fn invariants(before: State, after: State, edit checks: saved_state.Checks) {
@@ -160,6 +181,7 @@ pub State is saved_state.Stored {
 
     sites_exist = days.all_new_values(before.days, day => day.site_id, id => sites.has(id))
     checks.guard_rule("a day's site exists", sites_exist)
+    checks.guard_rule("a day's scientists have chosen its site", none_has_left(before, after))
 
     wanted_tasks_stay =
       tasks.all_changes(before.tasks, (id, _, _) => { tasks.has(id) or not is_wanted(after, id) })
@@ -244,6 +266,38 @@ fn overtakes_only_rivals(before: State, after: State) -> Bool {
     partners = Pair { site_id: key.0, first_id: acceptance.partner_id, second_id: key.1 }
     not acceptance.is_overtaken or agreement.other_partner(after, partners) is not none
   })
+}
+
+// It's given their new plan, or is freed because one of them has left or has another partner.
+fn follows_its_pair(after: State, was: DayRow, now: DayRow) -> Bool {
+  pair = was.pair() else return false
+  if now.booking is not none { return now.pair() == pair }
+  now.site_id == was.site_id and (is_gone(after, pair) or is_gone(after, pair.reversed()))
+}
+
+fn is_gone(db: State, pair: Pair) -> Bool {
+  not db.lists.has((pair.site_id, pair.first_id)) or agreement.other_partner(db, pair) is not none
+}
+
+fn leaves_none_held(before: State, after: State) -> Bool {
+  after.acceptances.all_changes(before.acceptances, (key, _, _) => {
+    partner_id = agreement.agreed_partner(after, key.0, key.1) else return true
+    [key.1, partner_id].all(id => {
+      (_, day) = after.day_for(key.0, id) else return true
+      bookings.is_agreed(after, day)
+    })
+  })
+}
+
+fn none_has_left(before: State, after: State) -> Bool {
+  after.days.all_changes(before.days, (_, _, day) => {
+    pair = day?.pair() else return true
+    after.lists.has((pair.site_id, pair.first_id))
+      and after.lists.has((pair.site_id, pair.second_id))
+  })
+    and after.lists.all_changes(before.lists, (key, _, list) => {
+      list is not none or after.day_for(key.0, key.1) is none
+    })
 }
 
 fn are_revised(before: State, after: State) -> Bool {

@@ -8,9 +8,11 @@ import server/members
 import server/private_rows { Private }
 import server/saved_state
 import server/store
+import ../share/booking { Booking }
 import ../share/catalog { Description, SiteDetails, TaskDetails }
 import ../share/plan { Need, Plan }
 import ./agreement
+import ./bookings
 import ./naming { reads_the_same }
 import ./pairs { Pair }
 import ./roles { Role }
@@ -100,8 +102,26 @@ pub MessageIndexes is store.Indexes<LineKey, Private<EntryRow>> {
   }
 }
 
-// A date on which the submersible can dive.
-pub data DayRow { site_id: Text }
+// A date on which the submersible can dive. Whether its booking is only held isn't saved, so no
+// mutation that changes a plan has to remember to say so.
+pub data DayRow { site_id: Text, booking: Booking? = none }
+
+// The two who are booked on it.
+pub fn DayRow.pair(self) -> Pair? {
+  booking = try @booking
+  Pair { site_id: @site_id, first_id: booking.first_id, second_id: booking.second_id }
+}
+
+// By site and scientist. Nobody has two days at one site, so no dive has two.
+pub data DayIndexes { scientist: store.Index<(Text, Text)> }
+
+pub DayIndexes is store.Indexes<Date, DayRow> {
+  fn add_keys(edit self, _date: Date, day: DayRow) {
+    booking = day.booking else return
+    @scientist.add_unique((day.site_id, booking.first_id))
+    @scientist.add_unique((day.site_id, booking.second_id))
+  }
+}
 
 pub type State {
   pub readonly last_revision: Revision = 0,
@@ -122,7 +142,7 @@ pub type State {
   pub deeds: store.Table<LineKey, Private<DeedRow>> = store.Table(),
 
   // By date, so there's no way to save two for one date.
-  pub days: store.Table<Date, DayRow> = store.Table(),
+  pub days: store.Table<Date, DayRow, store.InMemory, DayIndexes> = store.Table(),
 }
 
 pub State is store.Tables { messages as "entries" }
@@ -138,6 +158,11 @@ pub fn State.is_anothers_name(self, name: Str, own_id: Str) -> Bool {
 
 pub fn State.messages_by(self, pair_key: (Text, Text, Text), author_id: Str) -> Int {
   @messages.count_by(it => it.author, (pair_key.0, pair_key.1, pair_key.2, author_id))
+}
+
+// The day that's booked or held for someone at a site.
+pub fn State.day_for(self, site_id: Str, scientist_id: Str) -> (Date, DayRow)? {
+  @days.find(it => it.scientist, (site_id, scientist_id))
 }
 
 pub fn State.next_revision(edit self) -> Revision {

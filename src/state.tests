@@ -306,3 +306,70 @@ test "a day's site exists, and goes on existing" {
   after.sites.remove("vent")
   expect rule_broken_between(before, after, "lee", role: leader).contains("removed with it")
 }
+
+// Ann and Bo have agreed, and have 3 March.
+fn with_booking() -> State {
+  var db = sample_state()
+  put_acceptance(edit db, pair("ann", "bo"))
+  put_booking(edit db, 3)
+  db
+}
+
+fn put_booking(edit db: State, day: Int, site_id: Str = "vent") {
+  plan = pairs.plan_of(db, pair("ann", "bo")) else panic("it fits")
+  db.days.put(march(day), DayRow {
+    site_id,
+    booking: Booking { first_id: "ann", second_id: "bo", plan },
+  })
+}
+
+// The same as `broken_rule`, starting from that.
+fn broken_once_booked(user_id: Str, role: Int = 0, make_edit: fn(edit State)) -> Text {
+  before = with_booking()
+  var after = copy before
+  make_edit(edit after)
+  rule_broken_between(before, after, user_id, role: role)
+}
+
+test "a scientist can't book a day, or free one that's still theirs" {
+  expect broken_rule("ann", db => {
+    put_acceptance(edit db, pair("ann", "bo"))
+    put_booking(edit db, 3)
+  }).contains("the schedule")
+
+  expect broken_once_booked(each("ann", "cy"), db => put_day(edit db, 3)).contains("the schedule")
+  expect broken_once_booked("lee", leader, db => put_day(edit db, 3)) == ""
+}
+
+test "a day only gets a plan that both have accepted, at its own site" {
+  expect broken_rule("lee", leader, db => put_booking(edit db, 3)).contains("both have accepted")
+  expect broken_once_booked("ann", db => {
+    pairs.pick(edit db, pair("ann", "bo"), ["cores"])
+    put_booking(edit db, 3)
+  }).contains("both have accepted")
+
+  expect broken_once_booked("lee", leader, db => {
+    put_site(edit db, "seep", 100)
+    put_day(edit db, 3)
+    put_booking(edit db, 4, site_id: "seep")
+  }).contains("both have accepted")
+}
+
+test "a new agreement doesn't leave its scientists' day held" {
+  var before = with_booking()
+  put_list(edit before, "cy", "cores", :optional)
+  pairs.pick(edit before, pair("ann", "bo"), ["cores"])
+  partner_id = each("bo", "cy")
+  put_acceptance(edit before, pair("ann", partner_id))
+  var after = copy before
+  put_acceptance(edit after, pair(partner_id, "ann"))
+  expect rule_broken_between(before, after, partner_id).contains("books or frees")
+}
+
+test "a day isn't kept for someone who has left" {
+  expect broken_once_booked("bo", db => db.lists.remove(("vent", "bo"))).contains("have chosen")
+  expect broken_once_booked("bo", db => {
+    db.lists.remove(("vent", "bo"))
+    put_day(edit db, 3)
+  }) == ""
+}

@@ -1,11 +1,12 @@
 // The dive days in date order, and the agreed dives that are waiting for one.
+import calls
 import icons { Icon }
 import locale
 import extra/data_table
+import ../../share/plan { Plan }
 import ../../share/wording { duration }
 import ../../src/account
 import ../../src/days { Day, Status, WaitingDive }
-import ../../src/dives { Dive }
 import ../../src/sites { Site }
 import ./dates { written }
 import ./dives_screen { names_of }
@@ -47,22 +48,26 @@ view NewDay(all_sites: List<Site>) {
 
 view DayTable(all_days: List<Day>, is_leader: Bool) {
   live columns = [
-    data_table.column("date", "Date", sortable: false),
+    data_table.column("slot.date", "Date", sortable: false),
     data_table.column("site_name", "Site", sortable: false, cell_class: "wrap"),
     data_table.column("status", "Status", sortable: false),
+    data_table.column("dive", "Dive", cell_class: "wrap", has_data: false),
     data_table.column("buttons", "Change", cell_class: "screen-only", has_data: false),
   ].filter(column => is_leader or column.field != "buttons")
-  live table = data_table.table(all_days, day => "{day.date}", @columns, is_paged: false)
+  live table = data_table.table(all_days, day => "{day.slot.date}", @columns, is_paged: false)
 
   <data_table.Table id="days" table={@table} label="Dive days" empty="There are no dive days yet.">
     view cell(day, field) {
       match field {
-        "date" => {
-          <strong>{written(day.date)}</strong>
-          <small class="muted below">{locale.date(day.date, style: :weekday)}</small>
+        "slot.date" => {
+          <strong>{written(day.slot.date)}</strong>
+          <small class="muted below">{locale.date(day.slot.date, style: :weekday)}</small>
         }
         "site_name" => "{day.site_name}"
         "status" => <StatusBadge status={day.status}/>
+        "dive" => if day.slot.booking is some(booking) {
+          <DiveSummary names={day.names.join(" and ")} plan={booking.plan}/>
+        }
         else => <DayButtons day={day}/>
       }
     }
@@ -72,17 +77,27 @@ view DayTable(all_days: List<Day>, is_leader: Bool) {
 view StatusBadge(status: Status) {
   match status {
     :free => <span class="badge">"Free"</span>
+    :booked => <span class="badge success">"Booked"</span>
+    :held => {
+      <span class="badge warning">"Held"</span>
+      <small class="warning below">"No longer agreed"</small>
+    }
   }
 }
 
 view DayButtons(day: Day) {
-  <button
-    class="small"
-    aria-label="Remove {written(day.date)}"
-    on.click={await Server.days.remove(day.date, day.site_id)}
-  >
-    "Remove"
-  </button>
+  live decision = calls.deciding_on(day.slot)
+  live date = written(day.slot.date)
+
+  if day.status == :free {
+    <button
+      class="small"
+      aria-label="Remove {@date}"
+      on.click={await Server.days.remove(@decision.seen)}
+    >
+      "Remove"
+    </button>
+  }
 }
 
 view WaitingTable(waiting: List<WaitingDive>) {
@@ -102,7 +117,7 @@ view WaitingTable(waiting: List<WaitingDive>) {
     >
       view cell(it, field) {
         match field {
-          "dive" => <DiveSummary dive={it.dive}/>
+          "dive" => <DiveSummary names={names_of(it.dive)} plan={it.dive.plan}/>
           else => "{it.site.details.name}"
         }
       }
@@ -110,11 +125,11 @@ view WaitingTable(waiting: List<WaitingDive>) {
   </section>
 }
 
-view DiveSummary(dive: Dive) {
+view DiveSummary(names: Str, plan: Plan) {
   <div>
-    <strong class="names">{names_of(dive)}</strong>
+    <strong class="names">{names}</strong>
     <small class="muted below tasks">
-      "{dive.plan.steps.map(step => step.name).join(", ")} · {duration(dive.plan.minutes())}"
+      "{plan.steps.map(step => step.name).join(", ")} · {duration(plan.minutes())}"
     </small>
   </div>
 }

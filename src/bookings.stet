@@ -1,0 +1,73 @@
+// Which dive is on which day. Leaders decide that, and a day then follows what its pair does.
+import calls
+import time { Date }
+import server/backend { Staff }
+import ../share/booking { Booking }
+import ./access
+import ./agreement
+import ./pairs { Pair }
+import ./state { DayRow, State }
+
+// The day is booked, and not free or only held.
+pub fn is_agreed(db: State, day: DayRow) -> Bool {
+  pair = day.pair() else return false
+  access.agreed_plan(db, pair) is some(plan) and day.booking?.plan == plan
+}
+
+// The date that's booked or held for a pair.
+pub fn date_of(db: State, pair: Pair) -> Date? {
+  (date, day) = try db.day_for(pair.site_id, pair.first_id)
+  if day.pair() == pair or day.pair() == pair.reversed() { date } else { none }
+}
+
+// ## What a leader does
+
+export mutation book(
+  _: Staff,
+  edit db: State,
+  date: Date,
+  site_id: Text,
+  first_id: Text,
+  second_id: Text,
+) {
+  pair = Pair { site_id, first_id, second_id }
+  check_is_free(db, date, site_id)
+  plan =
+    access.agreed_plan(db, pair) else fail calls.invalid("That dive isn't agreed at the moment.")
+  if date_of(db, pair) is not none { fail calls.invalid("That dive already has a day.") }
+  db.days.put(date, DayRow { site_id, booking: Booking { first_id, second_id, plan } })
+}
+
+fn check_is_free(db: State, date: Date, site_id: Str) {
+  day = access.day(db, date)
+  if day.site_id != site_id { fail calls.invalid("That day is at another site.") }
+  if day.booking is not none { fail calls.invalid("That day isn't free.") }
+}
+
+// ## What follows from a scientist's change
+
+// If a dive is agreed, the day that was held for it is booked again with the new plan, and one that
+// either had with someone else is free.
+pub fn follow_agreement(edit db: State, dive: Pair) {
+  if not agreement.is_agreed(db, dive) { return }
+  follow_for(edit db, dive)
+  follow_for(edit db, dive.reversed())
+}
+
+// A booking's plan is from its first scientist's side, so it's renewed on their turn.
+fn follow_for(edit db: State, own: Pair) {
+  (date, day) = db.day_for(own.site_id, own.first_id) else return
+  if day.pair() == own {
+    plan = access.agreed_plan(db, own) else panic("they've agreed")
+    booking = Booking { first_id: own.first_id, second_id: own.second_id, plan }
+    db.days.put(date, DayRow { site_id: own.site_id, booking })
+  } else if day.pair() != own.reversed() {
+    release(edit db, own.site_id, own.first_id)
+  }
+}
+
+// Frees the day that's booked or held for someone at a site, if there is one.
+pub fn release(edit db: State, site_id: Str, scientist_id: Str) {
+  (date, _) = db.day_for(site_id, scientist_id) else return
+  db.days.put(date, DayRow { site_id })
+}

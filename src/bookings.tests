@@ -1,0 +1,127 @@
+import test_tabs { css }
+import server/scenarios
+import ./account { signed_in }
+import ./answers { agree }
+import ./days { Cruise, march, two_agreed_dives }
+import ./expedition { Diver }
+import ./main { play }
+import ./people
+
+with scenarios, test_tabs
+
+const booked = "3 booked ann and bo: Survey, Cores, Water"
+const held = "3 held ann and bo: Survey, Cores, Water"
+
+// Ann and Bo have 3 March.
+pub fn one_booked_dive() -> Cruise {
+  cruise = two_agreed_dives()
+  cruise.trip.book(3, cruise.ann, cruise.bo)
+  cruise
+}
+
+test "a waiting dive is booked on a free day at its site, and stays agreed" {
+  play(() => {
+    cruise = one_booked_dive()
+    Cruise { trip, ann, bo, cy, dee, .. } = cruise
+    expect cruise.days() == [booked, "4 free", "5 free"] and cruise.waiting() == ["cy and dee"]
+    expect ann.answers(bo) == (:accepted, :accepted)
+
+    expect trip.book(3, cy, dee) fails e and e.message == "That day isn't free."
+    expect trip.book(5, cy, dee) fails e and e.message == "That day is at another site."
+    expect trip.book(6, cy, dee) fails e and e.kind is :not_found
+    expect trip.book(4, ann, cy) fails e and e.message == "That dive isn't agreed at the moment."
+    expect trip.book(4, ann, bo) fails e and e.message == "That dive already has a day."
+    expect trip.book(4, bo, ann) fails e and e.message == "That dive already has a day."
+    expect trip.leader.send(Server.days.remove(trip.seen_day(3))) fails e
+      and e.message == "Only a free day can be removed."
+    expect cy.client.send(Server.bookings.book(march(4), trip.site_id, cy.id, dee.id)) fails e
+      and e.kind is :forbidden
+  })
+}
+
+test "a day is held with the plan that was last agreed, and booked again with the next" {
+  play(() => {
+    cruise = one_booked_dive()
+    Cruise { trip, ann, bo, cy, dee, .. } = cruise
+    ann.remove_task(bo, "Water")
+    tab = cy.client.open_tab("/schedule")
+    expect tab.texts(css("#days .badge")) == ["Held", "Free", "Free"]
+    expect tab.is_visible("No longer agreed") and tab.texts(css("#days .names")) == ["ann and bo"]
+    expect tab.texts(css("#days .tasks")) == ["Survey, Cores, Water · 2 h 10 min"]
+    expect trip.book(3, cy, dee) fails e and e.message == "That day isn't free."
+
+    (one, other) = if each(true, false) { (ann, bo) } else { (bo, ann) }
+    one.accept(other)
+    expect cruise.days()[0] == held
+    other.accept(one)
+    expect cruise.days()[0] == "3 booked ann and bo: Survey, Cores"
+    expect cruise.waiting() == ["cy and dee"]
+  })
+}
+
+test "a leader's change holds a day, even if it's undone" {
+  play(() => {
+    cruise = one_booked_dive()
+    seen = cruise.trip.seen_day(3).value
+    cruise.trip.set_minutes("Survey", 90)
+    expect cruise.days()[0] == held and cruise.trip.seen_day(3).value == seen
+    cruise.trip.set_minutes("Survey", 60)
+    expect cruise.days()[0] == held
+  })
+}
+
+test "agreeing with someone else frees a day, and undoing that doesn't bring the booking back" {
+  play(() => {
+    cruise = one_booked_dive()
+    Cruise { trip, ann, bo, cy, dee, .. } = cruise
+    if each(false, true) { trip.book(4, cy, dee) }
+    bo.withdraw(ann)
+    cy.withdraw(dee)
+    bo.accept(cy)
+    expect cruise.days()[0] == held
+    cy.accept(bo)
+    expect cruise.days() == ["3 free", "4 free", "5 free"]
+    bo.withdraw(cy)
+    agree(bo, ann)
+    expect cruise.days()[0] == "3 free" and cruise.waiting() == ["ann and bo"]
+  })
+}
+
+test "leaving or being disabled frees a day for good" {
+  play(() => {
+    cruise = one_booked_dive()
+    var one = copy cruise.ann, other = copy cruise.bo
+    if each(false, true) { swap(edit one, edit other) }
+    if each(true, false) {
+      one.leave()
+    } else {
+      name = one.client.send(Server.account.my_name())
+      for is_off in [true, false] {
+        cruise.trip.leader.send(Server.people.set_disabled(one.id, is_off))
+      }
+
+      one.client = signed_in(name)
+    }
+
+    expect cruise.days()[0] == "3 free"
+    one.mark(["Survey"], optional: ["Cores", "Water"])
+    agree(one, other)
+    expect cruise.days()[0] == "3 free" and cruise.waiting() == ["ann and bo", "cy and dee"]
+  })
+}
+
+test "what someone does at another site leaves their day alone" {
+  play(() => {
+    cruise = one_booked_dive()
+    (ann, cy) = (
+      Diver { ..cruise.ann, site_id: cruise.pit_id },
+      Diver { ..cruise.cy, site_id: cruise.pit_id },
+    )
+    for diver in [ann, cy] { diver.mark(["Survey"]) }
+    agree(ann, cy)
+    cruise.pit().book(5, ann, cy)
+    expect cruise.days() == [booked, "4 free", "5 booked ann and cy: Survey"]
+    ann.leave()
+    expect cruise.days() == [booked, "4 free", "5 free"]
+  })
+}
