@@ -4,7 +4,7 @@ import calls { Seen }
 import time { Date }
 import server/backend { Staff }
 import server/private_rows
-import ../share/booking { Slot }
+import ../share/booking { Booking, Slot }
 import ../share/plan { Plan }
 import ./agreement
 import ./pairs { Pair }
@@ -147,6 +147,10 @@ pub fn day_as_seen(db: State, seen: Seen<Slot>) -> DayRow {
     message: "That day has changed since you saw it. Look it over again.",
   )
   current
+}
+
+pub fn booking_as_seen(db: State, seen: Seen<Slot>) -> Booking {
+  day_as_seen(db, seen).booking else fail calls.invalid("No dive is booked on that day.")
 }
 
 // ## Conversations

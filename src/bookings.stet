@@ -1,8 +1,8 @@
 // Which dive is on which day. Leaders decide that, and a day then follows what its pair does.
-import calls
+import calls { Seen }
 import time { Date }
 import server/backend { Staff }
-import ../share/booking { Booking }
+import ../share/booking { Booking, Slot }
 import ./access
 import ./agreement
 import ./pairs { Pair }
@@ -36,6 +36,20 @@ export mutation book(
     access.agreed_plan(db, pair) else fail calls.invalid("That dive isn't agreed at the moment.")
   if date_of(db, pair) is not none { fail calls.invalid("That dive already has a day.") }
   db.days.put(date, DayRow { site_id, booking: Booking { first_id, second_id, plan } })
+}
+
+// A held day's booking moves too, with the plan that it shows.
+export mutation move(_: Staff, edit db: State, seen: Seen<Slot>, to: Date) {
+  _ = access.booking_as_seen(db, seen)
+  Slot { date, site_id, booking } = seen.value
+  check_is_free(db, to, site_id)
+  db.days.put(date, DayRow { site_id })
+  db.days.put(to, DayRow { site_id, booking })
+}
+
+export mutation free(_: Staff, edit db: State, seen: Seen<Slot>) {
+  booking = access.booking_as_seen(db, seen)
+  release(edit db, seen.value.site_id, booking.first_id)
 }
 
 fn check_is_free(db: State, date: Date, site_id: Str) {

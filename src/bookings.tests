@@ -1,3 +1,4 @@
+import tasks
 import test_tabs { css }
 import server/scenarios
 import ./account { signed_in }
@@ -123,5 +124,83 @@ test "what someone does at another site leaves their day alone" {
     expect cruise.days() == [booked, "4 free", "5 booked ann and cy: Survey"]
     ann.leave()
     expect cruise.days() == [booked, "4 free", "5 free"]
+  })
+}
+
+test "a leader books, moves and frees a dive from the schedule" {
+  play(() => {
+    cruise = two_agreed_dives()
+    tab = cruise.trip.leader.open_tab("/schedule")
+    tab.click("Book ann and bo at Rainbow")
+    expect tab.texts(css(".free-days button")) == ["March 3, 2027", "March 4, 2027"]
+    tab.click(css(".free-days button", text: "March 3, 2027"))
+    expect tab.texts(css("#days .badge")) == ["Booked", "Free", "Free"]
+    expect tab.texts(css("#waiting .names")) == ["cy and dee"]
+      and tab.count(css("dialog[open]")) == 0
+
+    tab.click("Move March 3, 2027")
+    expect tab.texts(css(".free-days button")) == ["March 4, 2027"]
+    tab.click(css(".free-days button"))
+    expect cruise.days() == ["3 free", "4 booked ann and bo: Survey, Cores, Water", "5 free"]
+
+    tab.click("Book cy and dee at Rainbow")
+    tab.click(css(".free-days button"))
+    tab.click("Move March 4, 2027")
+    expect tab.is_visible("There's no free day at this site. Add one first.")
+    tab.click("Cancel")
+
+    tab.click("Free March 4, 2027")
+    tab.click("Free the day")
+    expect tab.texts(css("#days .badge")) == ["Booked", "Free", "Free"]
+    expect cruise.waiting() == ["ann and bo"]
+    expect cruise.ann.answers(cruise.bo) == (:accepted, :accepted)
+  })
+}
+
+test "a held booking moves with its plan, but only to a free day at its site" {
+  play(() => {
+    cruise = one_booked_dive()
+    Cruise { trip, ann, bo, cy, dee, .. } = cruise
+    ann.remove_task(bo, "Water")
+    expect trip.move(3, 5) fails e and e.message == "That day is at another site."
+    expect trip.move(3, 3) fails e and e.message == "That day isn't free."
+    expect trip.move(4, 3) fails e and e.message == "No dive is booked on that day."
+    trip.move(3, 4)
+    expect cruise.days() == ["3 free", "4 held ann and bo: Survey, Cores, Water", "5 free"]
+    trip.book(3, cy, dee)
+    expect trip.move(4, 3) fails e and e.message == "That day isn't free."
+    trip.free(4)
+    expect cruise.days()[1] == "4 free" and cruise.waiting().is_empty()
+  })
+}
+
+test "an old screen can't move or free the dive that has since been given the day" {
+  play(() => {
+    cruise = one_booked_dive()
+    (trip, seen) = (cruise.trip, cruise.trip.seen_day(3))
+    trip.free(3)
+    trip.book(3, cruise.cy, cruise.dee)
+    expect trip.leader.send(Server.bookings.free(seen)) fails e and e.code == "changed_elsewhere"
+    expect trip.leader.send(Server.bookings.move(seen, march(4))) fails e
+      and e.code == "changed_elsewhere"
+  })
+}
+
+test "when both dives are booked on both days at once, each gets a day of its own" {
+  play(() => {
+    cruise = two_agreed_dives()
+    Cruise { trip, ann, bo, cy, dee, .. } = cruise
+    simulate(only: [], () => {
+      replies = tasks.map_index(4, n => {
+        (first, second) = if n < 2 { (ann, bo) } else { (cy, dee) }
+        trip.leader.post_call(
+          Server.bookings.book(march(3 + n % 2), trip.site_id, first.id, second.id)
+        )
+      })
+
+      expect replies.map(reply => reply.status()).sorted() == [200, 200, 400, 400]
+    })
+
+    expect cruise.waiting().is_empty()
   })
 }

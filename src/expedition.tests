@@ -111,6 +111,12 @@ pub fn Expedition.book(self, day: Int, first: Diver, second: Diver) {
   @leader.send(Server.bookings.book(march(day), @site_id, first.id, second.id))
 }
 
+pub fn Expedition.move(self, from: Int, to: Int) {
+  @leader.send(Server.bookings.move(@seen_day(from), march(to)))
+}
+
+pub fn Expedition.free(self, day: Int) { @leader.send(Server.bookings.free(@seen_day(day))) }
+
 // Replaces their list.
 pub fn Diver.mark(self, essential: [Str], optional: [Str] = [], goal: Str = "") {
   list = @client.send(Server.lists.mine(@site_id))

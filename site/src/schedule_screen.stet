@@ -1,5 +1,4 @@
 // The dive days in date order, and the agreed dives that are waiting for one.
-import calls
 import icons { Icon }
 import locale
 import extra/data_table
@@ -9,6 +8,7 @@ import ../../src/account
 import ../../src/days { Day, Status, WaitingDive }
 import ../../src/sites { Site }
 import ./dates { written }
+import ./day_buttons { BookButton, DayButtons }
 import ./dives_screen { names_of }
 import ./layout { Field, Shell }
 
@@ -27,7 +27,7 @@ view ScheduleScreen() at "/schedule" in Shell {
   </header>
   if @is_leader and not @all_sites.is_empty() { <NewDay all_sites={@all_sites}/> }
   <DayTable all_days={@all_days} is_leader={@is_leader}/>
-  <WaitingTable waiting={@waiting}/>
+  <WaitingTable waiting={@waiting} all_days={@all_days} is_leader={@is_leader}/>
 }
 
 // The site stays chosen, since several days in a row are often at one.
@@ -52,8 +52,7 @@ view DayTable(all_days: List<Day>, is_leader: Bool) {
     data_table.column("site_name", "Site", sortable: false, cell_class: "wrap"),
     data_table.column("status", "Status", sortable: false),
     data_table.column("dive", "Dive", cell_class: "wrap", has_data: false),
-    data_table.column("buttons", "Change", cell_class: "screen-only", has_data: false),
-  ].filter(column => is_leader or column.field != "buttons")
+  ] + buttons_column(is_leader)
   live table = data_table.table(all_days, day => "{day.slot.date}", @columns, is_paged: false)
 
   <data_table.Table id="days" table={@table} label="Dive days" empty="There are no dive days yet.">
@@ -68,7 +67,7 @@ view DayTable(all_days: List<Day>, is_leader: Bool) {
         "dive" => if day.slot.booking is some(booking) {
           <DiveSummary names={day.names.join(" and ")} plan={booking.plan}/>
         }
-        else => <DayButtons day={day}/>
+        else => <DayButtons day={day} all_days={all_days}/>
       }
     }
   </data_table.Table>
@@ -85,26 +84,11 @@ view StatusBadge(status: Status) {
   }
 }
 
-view DayButtons(day: Day) {
-  live decision = calls.deciding_on(day.slot)
-  live date = written(day.slot.date)
-
-  if day.status == :free {
-    <button
-      class="small"
-      aria-label="Remove {@date}"
-      on.click={await Server.days.remove(@decision.seen)}
-    >
-      "Remove"
-    </button>
-  }
-}
-
-view WaitingTable(waiting: List<WaitingDive>) {
+view WaitingTable(waiting: List<WaitingDive>, all_days: List<Day>, is_leader: Bool) {
   live columns = [
     data_table.column("dive", "Dive", cell_class: "wrap", has_data: false),
     data_table.column("site.details.name", "Site", sortable: false, cell_class: "wrap"),
-  ]
+  ] + buttons_column(is_leader)
   live table =
     data_table.table(waiting, it => "{it.site.id} {it.dive.first.id}", @columns, is_paged: false)
 
@@ -118,11 +102,16 @@ view WaitingTable(waiting: List<WaitingDive>) {
       view cell(it, field) {
         match field {
           "dive" => <DiveSummary names={names_of(it.dive)} plan={it.dive.plan}/>
-          else => "{it.site.details.name}"
+          "site.details.name" => "{it.site.details.name}"
+          else => <BookButton waiting={it} all_days={all_days}/>
         }
       }
     </data_table.Table>
   </section>
+}
+
+fn buttons_column(is_leader: Bool) -> List<data_table.Column> {
+  if is_leader { [data_table.actions_column("Actions", width: 200)] } else { [] }
 }
 
 view DiveSummary(names: Str, plan: Plan) {
