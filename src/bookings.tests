@@ -6,6 +6,7 @@ import ./answers { agree }
 import ./days { Cruise, march, two_agreed_dives }
 import ./expedition { Diver }
 import ./main { play }
+import ./plans { open_plan }
 import ./people
 
 with scenarios, test_tabs
@@ -202,5 +203,21 @@ test "when both dives are booked on both days at once, each gets a day of its ow
     })
 
     expect cruise.waiting().is_empty()
+  })
+}
+
+test "the board, the sheet and their plan show the date" {
+  play(() => {
+    Cruise { trip, ann, bo, cy, .. } = one_booked_dive()
+    board = cy.client.open_tab("/dives")
+    expect board.texts(css(".dive-date")) == ["Booked for March 3, 2027", "Waiting for a day"]
+    board.click("Dive sheet for ann and bo")
+    expect board.texts(css(".dive-date")) == ["Booked for March 3, 2027"]
+    expect open_plan(bo, ann).texts(css(".dive-date")) == ["Booked for March 3, 2027"]
+    expect ann.plan_view(cy).date is none and cy.plan_view(ann).date is none
+
+    trip.set_bottom_minutes(each(120, 30))  // With 30, they have no plan at all.
+    expect open_plan(ann, bo).texts(css(".dive-date"))
+      == ["No longer agreed March 3, 2027 is held for you both."]
   })
 }

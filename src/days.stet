@@ -55,8 +55,7 @@ export query waiting(_user: User, db: State) -> List<WaitingDive> {
   var found = List<WaitingDive>()
   for site in sites.all(db) {
     for dive in dives.at_site(db, site).dives {
-      pair = Pair { site_id: site.id, first_id: dive.first.id, second_id: dive.second.id }
-      if bookings.date_of(db, pair) is none { found.push(WaitingDive { site, dive }) }
+      if dive.date is none { found.push(WaitingDive { site, dive }) }
     }
   }
 

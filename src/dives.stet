@@ -1,16 +1,20 @@
 // The agreed dives, which the whole team can see.
 import calls
+import time { Date }
 import server/backend { User }
 import ../share/plan { Plan }
 import ./access
 import ./account
 import ./agreement
+import ./bookings
 import ./pairs { Pair }
 import ./sites { Site }
 import ./state { State }
 
 pub data Scientist { id: Text, name: Text }
-pub data Dive { first: Scientist, second: Scientist, plan: Plan }
+
+// It has no date while it's waiting for a day.
+pub data Dive { first: Scientist, second: Scientist, plan: Plan, date: Date? }
 
 // `unpaired` has the names of those who have chosen the site and have no agreed dive there.
 pub data SiteDives { site: Site, dives: List<Dive>, unpaired: List<Text> }
@@ -79,7 +83,12 @@ pub fn at_site(db: State, site: Site) -> SiteDives {
 
 fn dive_of(db: State, pair: Pair) -> Dive? {
   plan = try access.agreed_plan(db, pair)
-  Dive { first: scientist(db, pair.first_id), second: scientist(db, pair.second_id), plan }
+  Dive {
+    first: scientist(db, pair.first_id),
+    second: scientist(db, pair.second_id),
+    plan,
+    date: bookings.date_of(db, pair),
+  }
 }
 
 fn scientist(db: State, id: Str) -> Scientist { Scientist { id, name: account.name_of(db, id) } }

@@ -1,10 +1,12 @@
 // A pair's plan, as one of them sees it. They're first in its steps.
+import time { Date }
 import server/backend { User }
 import ../share/plan { Plan, Step }
 import ./access
 import ./account
 import ./agreement { Answer }
 import ./answers
+import ./bookings
 import ./changes
 import ./edits
 import ./pairs { Pair }
@@ -23,6 +25,7 @@ pub data PlanView {
   changes: List<Text>,  // Those since the viewer accepted it.
   why_not_free: Text?,
   accepted_instead: Text?,  // The name of someone else here, whose plan the viewer has accepted.
+  date: Date?,  // It's booked for them while they're agreed, and held for them otherwise.
 }
 
 export query with_partner(user: User, db: State, site_id: Text, partner_id: Text) -> PlanView {
@@ -52,6 +55,7 @@ export query with_partner(user: User, db: State, site_id: Text, partner_id: Text
     changes: changes_since_accepted(db, pair, plan),
     why_not_free: answers.why_not_free(db, pair),
     accepted_instead: accepted_instead(db, pair),
+    date: bookings.date_of(db, pair),
   }
 }
 

@@ -4,6 +4,7 @@ import icons { Icon }
 import ../../share/wording { duration, first_name }
 import ../../src/dives { Dive, SiteDives }
 import ../../src/sites
+import ./dates { written }
 import ./layout { BackLink, Shell }
 import ./plan_screen { Overview }
 import ./sites_screen { SiteFacts }
@@ -63,6 +64,7 @@ view DiveCard(site_id: Str, dive: Dive) {
         <small class="muted">
           "{duration(dive.plan.minutes())} planned · {dive.plan.saved_minutes()} min saved"
         </small>
+        <DiveDate dive={dive}/>
       </div>
       <a
         class="button end"
@@ -78,6 +80,16 @@ view DiveCard(site_id: Str, dive: Dive) {
       second_name={first_name(dive.second.name, beside: dive.first.name)}
     />
   </div>
+}
+
+view DiveDate(dive: Dive) {
+  <p class="dive-date">
+    if dive.date is some(date) {
+      <span class="badge success">"Booked for {written(date)}"</span>
+    } else {
+      <span class="badge">"Waiting for a day"</span>
+    }
+  </p>
 }
 
 view DiveSheet(
@@ -97,6 +109,7 @@ view DiveSheet(
     <hgroup>
       <h1>{@heading}</h1>
       <SiteFacts details={@site.details}/>
+      <DiveDate dive={@dive}/>
     </hgroup>
     <button class="screen-only" on.click={Window.print()}>
       <Icon name={icons.printer}/>"Print"

@@ -172,7 +172,7 @@ view LeaveButton(site: Site, wishes: Wishes) {
   action leave() {
     skip if running
 
-    detail = "Your list here is deleted, and any dive that you've agreed here is off."
+    detail = "Your list here is deleted, any dive that you've agreed here is off, and its day is freed. If you've made that dive, have it logged first."
     if await dialog.confirm(
       "Leave {site.details.name}?",
       detail: detail,

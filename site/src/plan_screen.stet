@@ -6,6 +6,7 @@ import ../../src/plans { PlanView }
 import ../../src/sites { Site }
 import ./answer_card { AnswerCard }
 import ./conversation_card { ConversationCard }
+import ./dates { written }
 import ./layout { BackLink, Shell }
 import ./step_lists { StepLists }
 import ./timeline { Legend, Timeline }
@@ -23,6 +24,16 @@ view PlanScreen(site_id: Text, partner_id: Text) at "/sites/{site_id}/with/{part
       <h1>"{@site.details.name} with {@shown.partner_name}"</h1>
       if not @shown.partners_goal.is_blank() {
         <p>"{first_name(@shown.partner_name)}'s goal: {@shown.partners_goal}"</p>
+      }
+      if @shown.date is some(date) {
+        <p class="dive-date">
+          if @is_agreed {
+            <span class="badge success">"Booked for {written(date)}"</span>
+          } else {
+            <span class="badge warning">"No longer agreed"</span>
+            " {written(date)} is held for you both."
+          }
+        </p>
       }
     </hgroup>
   </header>
