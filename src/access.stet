@@ -8,7 +8,7 @@ import ../share/booking { Booking, Slot }
 import ../share/plan { Plan }
 import ./agreement
 import ./pairs { Pair }
-import ./state { DayRow, EntryRow, ListRow, SiteRow, State, TaskRow }
+import ./state { DayNews, DayRow, EntryRow, ListRow, SiteRow, State, TaskRow }
 
 // ## Sites and tasks
 // Everyone who is signed in may see every site and every standard task.
@@ -151,6 +151,11 @@ pub fn day_as_seen(db: State, seen: Seen<Slot>) -> DayRow {
 
 pub fn booking_as_seen(db: State, seen: Seen<Slot>) -> Booking {
   day_as_seen(db, seen).booking else fail calls.invalid("No dive is booked on that day.")
+}
+
+// What they haven't yet dismissed about their bookings at a site, with each partner's id.
+pub fn own_day_news(db: State, user_id: Str, site_id: Str) -> List<(Text, DayNews)> {
+  db.day_news.all().under((site_id, user_id)).to_list().map(((key, news)) => (key.2, news))
 }
 
 // ## Conversations

@@ -6,7 +6,7 @@ import ../share/booking { Booking, Slot }
 import ./access
 import ./agreement
 import ./pairs { Pair }
-import ./state { DayRow, State }
+import ./state { DayNews, DayRow, State }
 
 // The day is booked, and not free or only held.
 pub fn is_agreed(db: State, day: DayRow) -> Bool {
@@ -35,16 +35,19 @@ export mutation book(
   plan =
     access.agreed_plan(db, pair) else fail calls.invalid("That dive isn't agreed at the moment.")
   if date_of(db, pair) is not none { fail calls.invalid("That dive already has a day.") }
-  db.days.put(date, DayRow { site_id, booking: Booking { first_id, second_id, plan } })
+  booking = Booking { first_id, second_id, plan }
+  db.days.put(date, DayRow { site_id, booking })
+  tell_both(edit db, site_id, booking, :booked(date))
 }
 
 // A held day's booking moves too, with the plan that it shows.
 export mutation move(_: Staff, edit db: State, seen: Seen<Slot>, to: Date) {
-  _ = access.booking_as_seen(db, seen)
-  Slot { date, site_id, booking } = seen.value
+  booking = access.booking_as_seen(db, seen)
+  Slot { date, site_id, .. } = seen.value
   check_is_free(db, to, site_id)
   db.days.put(date, DayRow { site_id })
   db.days.put(to, DayRow { site_id, booking })
+  tell_both(edit db, site_id, booking, :moved(date, to))
 }
 
 export mutation free(_: Staff, edit db: State, seen: Seen<Slot>) {
@@ -82,6 +85,14 @@ fn follow_for(edit db: State, own: Pair) {
 
 // Frees the day that's booked or held for someone at a site, if there is one.
 pub fn release(edit db: State, site_id: Str, scientist_id: Str) {
-  (date, _) = db.day_for(site_id, scientist_id) else return
+  (date, day) = db.day_for(site_id, scientist_id) else return
+  booking = day.booking else panic("it was found by its booking")
   db.days.put(date, DayRow { site_id })
+  tell_both(edit db, site_id, booking, :freed(date))
+}
+
+// This replaces earlier news, so that nobody is left with a date that's no longer theirs.
+fn tell_both(edit db: State, site_id: Str, booking: Booking, news: DayNews) {
+  db.day_news.put((site_id, booking.first_id, booking.second_id), news)
+  db.day_news.put((site_id, booking.second_id, booking.first_id), news)
 }

@@ -6,6 +6,7 @@ import ./answers { agree }
 import ./days { Cruise, march, two_agreed_dives }
 import ./expedition { Diver }
 import ./main { play }
+import ./notices { notices_for }
 import ./plans { open_plan }
 import ./people
 
@@ -219,5 +220,39 @@ test "the board, the sheet and their plan show the date" {
     trip.set_bottom_minutes(each(120, 30))  // With 30, they have no plan at all.
     expect open_plan(ann, bo).texts(css(".dive-date"))
       == ["No longer agreed March 3, 2027 is held for you both."]
+  })
+}
+
+test "both are told of a booking, a move and a freed day, each until they dismiss it" {
+  play(() => {
+    Cruise { trip, ann, bo, cy, .. } = one_booked_dive()
+    expect notices_for(ann) == ["Your dive with bo at Rainbow was booked for March 3, 2027."]
+    expect notices_for(cy).is_empty()
+    ann.client.open_tab("/sites/{trip.site_id}").click("Dismiss Rainbow with bo")
+    expect notices_for(ann).is_empty()
+    expect notices_for(bo) == ["Your dive with ann at Rainbow was booked for March 3, 2027."]
+
+    trip.move(3, 4)
+    bo.client.send(Server.notices.dismiss(trip.site_id, ann.id, :booked(march(3))))
+    expect notices_for(bo)
+      == ["Your dive with ann at Rainbow was moved from March 3, 2027 to March 4, 2027."]
+    expect notices_for(ann).size == 1
+
+    trip.free(4)
+    expect notices_for(ann) == ["Your dive with bo at Rainbow is no longer on March 4, 2027."]
+    expect notices_for(bo).size == 1
+    trip.remove_site()
+    expect notices_for(ann).is_empty()
+  })
+}
+
+test "someone whose partner has left isn't still told that they're booked" {
+  play(() => {
+    Cruise { ann, bo, .. } = one_booked_dive()
+    bo.leave()
+    expect notices_for(ann) == [
+      "bo is no longer planning to dive at Rainbow.",
+      "Your dive with bo at Rainbow is no longer on March 3, 2027.",
+    ]
   })
 }

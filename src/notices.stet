@@ -1,18 +1,21 @@
-// What needs a scientist's attention, at every site that they've chosen.
-import server/backend { User }
+// What needs a scientist's attention, at every site.
+import server/backend { Tx, User }
 import ./access
 import ./account
 import ./agreement
 import ./answers
 import ./conversation
 import ./pairs { Pair }
-import ./sites
+import ./sites { Site }
 import ./state { State }
+
+pub type DayNews = state.DayNews
 
 pub type News =
   | accepted  // The partner has, and is waiting.
   | changed   // The plan has, since the viewer accepted it.
   | wrote(message: Text)
+  | scheduled(DayNews)
 
   // The rest are why a plan that the viewer accepted has fallen through.
   | withdrew
@@ -29,17 +32,37 @@ export query mine(user: User, db: State) -> List<Notice> {
   var notices = List<Notice>()
   for site in sites.all(db) {
     for pair in access.own_pairs(db, user.id, site.id) {
-      notices.push(Notice {
-        news: news_of(db, pair) else continue,
-        site_id: site.id,
-        site_name: site.details.name,
-        partner_id: pair.second_id,
-        partner_name: account.name_of(db, pair.second_id),
-      })
+      notices.push(notice_of(db, site, pair.second_id, news_of(db, pair) else continue))
+    }
+
+    for (partner_id, news) in access.own_day_news(db, user.id, site.id) {
+      notices.push(notice_of(db, site, partner_id, :scheduled(news)))
     }
   }
 
   notices
+}
+
+fn notice_of(db: State, site: Site, partner_id: Str, news: News) -> Notice {
+  Notice {
+    site_id: site.id,
+    site_name: site.details.name,
+    partner_id,
+    partner_name: account.name_of(db, partner_id),
+    news,
+  }
+}
+
+// The news is named, so that an old screen can't dismiss any that has come since.
+export mutation dismiss(
+  edit db: State,
+  edit tx: Tx,
+  site_id: Text,
+  partner_id: Text,
+  news: DayNews,
+) {
+  key = (site_id, tx.user_id, partner_id)
+  if db.day_news.get(key) == news { db.day_news.remove(key) }
 }
 
 fn news_of(db: State, pair: Pair) -> News? {

@@ -11,7 +11,9 @@ import ./plans { headline, open_plan }
 
 with scenarios, test_tabs
 
-fn notices_for(diver: Diver) -> List<Text> { diver.client.open_tab("/").texts(css(".notices p")) }
+pub fn notices_for(diver: Diver) -> List<Text> {
+  diver.client.open_tab("/").texts(css(".notices p"))
+}
 
 test "a scientist is told of a message, an acceptance and a change, until they've answered" {
   play(() => {

@@ -21,6 +21,7 @@ pub State is saved_state.Stored {
       messages,
       deeds,
       days,
+      day_news,
     } = after
 
     is_leader = tx.role >= Role.leader.rank()
@@ -148,6 +149,13 @@ pub State is saved_state.Stored {
     kept_plans = tx.keeps_rule("a day only gets a plan that both have accepted", only_agreed_plans)
     proved require kept_plans
 
+    only_own_news = day_news.all_changes(before.day_news, (key, _, news) => {
+      news is not none or key.1 == tx.user_id or not sites.has(key.0)
+    })
+
+    kept_news = tx.keeps_rule("nobody dismisses someone else's notice", only_own_news)
+    proved require kept_news
+
     tx.guard_rule(
       "a new agreement books or frees its scientists' days",
       leaves_none_held(before, after),
@@ -155,7 +163,7 @@ pub State is saved_state.Stored {
   }
 
   fn invariants(before: State, after: State, edit checks: saved_state.Checks) {
-    State { sites, tasks, lists, picks, acceptances, messages, deeds, days, .. } = after
+    State { sites, tasks, lists, picks, acceptances, messages, deeds, days, day_news, .. } = after
 
     lists_are_known = lists.all_changes(before.lists, (key, _, list) => {
       saved = list else return true
@@ -171,6 +179,7 @@ pub State is saved_state.Stored {
           and acceptances.count_under(id) == 0
           and messages.count_under(id) == 0
           and deeds.count_under(id) == 0
+          and day_news.count_under(id) == 0
           and not days.all().values().any(day => day.site_id == id))
     })
 

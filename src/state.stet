@@ -123,6 +123,9 @@ pub DayIndexes is store.Indexes<Date, DayRow> {
   }
 }
 
+// What last happened to a pair's booking.
+pub type DayNews = booked(Date) | moved(from: Date, to: Date) | freed(Date)
+
 pub type State {
   pub readonly last_revision: Revision = 0,
 
@@ -143,6 +146,9 @@ pub type State {
 
   // By date, so there's no way to save two for one date.
   pub days: store.Table<Date, DayRow, store.InMemory, DayIndexes> = store.Table(),
+
+  // By site, scientist and partner. It's kept until that scientist dismisses it.
+  pub day_news: store.Table<(Text, Text, Text), DayNews> = store.Table(),
 }
 
 pub State is store.Tables { messages as "entries" }

@@ -373,3 +373,12 @@ test "a day isn't kept for someone who has left" {
     put_day(edit db, 3)
   }) == ""
 }
+
+test "nobody dismisses someone else's notice" {
+  var before = sample_state()
+  before.day_news.put(("vent", "ann", "bo"), :freed(march(3)))
+  var after = copy before
+  after.day_news.remove(("vent", "ann", "bo"))
+  expect rule_broken_between(before, after, "ann") == ""
+  expect rule_broken_between(before, after, "bo", role: each(0, leader)).contains("dismisses")
+}

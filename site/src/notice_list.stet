@@ -2,11 +2,14 @@
 import avatar { Avatar }
 import ../../src/answers
 import ../../src/notices { Notice }
+import ./dates { written }
 
 pub view NoticeList(notices: List<Notice>) {
   if not notices.is_empty() {
     <ul class="notices" aria-label="Waiting for you">
-      for notice in notices key (notice.site_id, notice.partner_id) { <NoticeRow notice={notice}/> }
+      for notice in notices key (notice.site_id, notice.partner_id, is_about_a_day(notice)) {
+        <NoticeRow notice={notice}/>
+      }
     </ul>
   }
 }
@@ -17,7 +20,14 @@ view NoticeRow(notice: Notice) {
   <li class.is-setback={is_setback(notice)}>
     <Avatar name={notice.partner_name}/>
     <p>{sentence(notice)}</p>
-    if notice.news is not :left {
+    if notice.news is :scheduled(news) {
+      <button
+        aria-label="Dismiss {@about}"
+        on.click={await Server.notices.dismiss(notice.site_id, notice.partner_id, news)}
+      >
+        "Dismiss"
+      </button>
+    } else if notice.news is not :left {
       <a
         class="button"
         href="/sites/{notice.site_id}/with/{notice.partner_id}"
@@ -41,12 +51,20 @@ pub fn is_setback(notice: Notice) -> Bool {
   notice.news is :withdrew | :left | :taken | :free_again | :too_long
 }
 
+pub fn is_about_a_day(notice: Notice) -> Bool { notice.news is :scheduled(_) }
+
 fn sentence(notice: Notice) -> Text {
   (partner, site) = (notice.partner_name, notice.site_name)
   match notice.news {
     :accepted => "{partner} has accepted a plan with you at {site}."
     :changed => "Your plan with {partner} at {site} has changed, and needs accepting again."
     :wrote(message) => "{partner} wrote about {site}: “{message}”"
+    :scheduled(:booked(date)) =>
+      "Your dive with {partner} at {site} was booked for {written(date)}."
+    :scheduled(:moved(from, to)) =>
+      "Your dive with {partner} at {site} was moved from {written(from)} to {written(to)}."
+    :scheduled(:freed(date)) =>
+      "Your dive with {partner} at {site} is no longer on {written(date)}."
     :withdrew => "{partner} has withdrawn from your plan at {site}."
     :left => "{partner} is no longer planning to dive at {site}."
     :taken => "{partner} has agreed to dive with someone else at {site}."

@@ -6,7 +6,7 @@ import ../../src/notices
 import ../../src/partners
 import ../../src/sites
 import ./layout { BackLink, Shell }
-import ./notice_list { NoticeList, is_setback }
+import ./notice_list { NoticeList, is_about_a_day, is_setback }
 import ./partner_list { OthersHere, PartnerList }
 import ./seascape { Seascape }
 import ./sites_screen { SiteFacts }
@@ -26,7 +26,11 @@ view SiteScreen(site_id: Text) at "/sites/{site_id}" in Shell {
   </Seascape>
 
   // The partners' cards show the other kinds of notice.
-  <NoticeList notices={@my_notices.filter(it => it.site_id == site_id and is_setback(it))}/>
+  <NoticeList
+    notices={@my_notices.filter(
+      it => it.site_id == site_id and (is_setback(it) or is_about_a_day(it))
+    )}
+  />
   if @list.is_saved {
     <div class="with-aside">
       <div class="stack">
