@@ -8,7 +8,7 @@ import ../share/booking { Booking, Slot }
 import ../share/plan { Plan }
 import ./agreement
 import ./pairs { Pair }
-import ./state { DayNews, DayRow, EntryRow, ListRow, SiteRow, State, TaskRow }
+import ./state { DayNews, DayRow, EntryRow, ListRow, LogRow, SiteRow, State, TaskRow }
 
 // ## Sites and tasks
 // Everyone who is signed in may see every site and every standard task.
@@ -132,9 +132,15 @@ pub fn agreed_plan(db: State, any_pair: Pair) -> Plan? {
 }
 
 // ## Days
-// Everyone who is signed in may see every day.
+// Everyone who is signed in may see every day, and the whole log.
 
+pub fn log_entry(db: State, date: Date) -> LogRow {
+  db.log.get(date) else fail calls.not_found("No dive was logged on that day.")
+}
+
+// One whose dive hasn't been made.
 pub fn day(db: State, date: Date) -> DayRow {
+  if db.log.has(date) { fail calls.invalid("That day's dive is already in the log.") }
   db.days.get(date) else fail calls.not_found("That day isn't on the schedule any more.")
 }
 

@@ -23,6 +23,8 @@ test "each route keeps users apart" with scenarios {
     :shared("/_calls/account/join"),
     :shared("/_calls/days/schedule"),
     :shared("/_calls/days/waiting"),
+    :shared("/_calls/dive_log/entries"),
+    :shared("/_calls/dive_log/tallies"),
     :shared("/_calls/dives/*"),
     :shared("/_calls/lists/popularity"),
     :shared("/_calls/overview/mine"),
@@ -176,6 +178,7 @@ fn set_up_users(name: Str) -> Customer {
     staff_only: [
       "/_calls/bookings/*",
       "/_calls/days/* except /_calls/days/schedule /_calls/days/waiting",
+      "/_calls/dive_log/* except /_calls/dive_log/entries /_calls/dive_log/tallies",
       "/_calls/examples/*",
       "/_calls/people/*",
       "/_calls/sites/* except /_calls/sites/list /_calls/sites/one",

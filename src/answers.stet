@@ -152,6 +152,17 @@ pub fn withdraw_any(edit db: State, edit tx: Tx, site_id: Str) {
   db.remove_acceptance(site_id, tx.user_id)
 }
 
+// For a dive that's been made. It leaves nothing to tell either of them that the plan fell through.
+pub fn use_up(edit db: State, dive: Pair) {
+  if agreement.acceptance_of(db, dive) is not none {
+    db.remove_acceptance(dive.site_id, dive.first_id)
+  }
+
+  if agreement.acceptance_of(db, dive.reversed()) is not none {
+    db.remove_acceptance(dive.site_id, dive.second_id)
+  }
+}
+
 // Says why the first can't accept, if either has agreed to dive here with someone else.
 pub fn why_not_free(db: State, pair: Pair) -> Text? {
   claim (result is none) == (agreement.is_free(db, pair) and agreement.is_free(db, pair.reversed()))

@@ -161,7 +161,7 @@ test "nobody has two dives at one site" {
   })
 }
 
-fn board(viewer: Diver) -> List<Text> {
+pub fn board(viewer: Diver) -> List<Text> {
   listed = viewer.client.send(Server.dives.board()).flat_map(site => site.dives)
   listed.map(dive => "{dive.first.name} and {dive.second.name}")
 }

@@ -10,10 +10,10 @@ import ./bookings
 import ./dives { Dive }
 import ./pairs { Pair }
 import ./sites { Site }
-import ./state { DayRow, State }
+import ./state { DayRow, LogRow, State }
 
 // A day is `held` for a pair whose dive is no longer agreed.
-pub type Status = free | booked | held
+pub type Status = free | booked | held | made
 
 // `names` has those of its two scientists, unless it's free.
 pub data Day { slot: Slot, site_name: Text, status: Status, names: List<Text> }
@@ -27,7 +27,18 @@ pub WaitingDive is fields.Fields
 
 // Gives the earliest first.
 export query schedule(_user: User, db: State) -> List<Day> {
-  db.days.all().to_list().map(((date, row)) => day_of(db, date, row))
+  made = db.log.all().to_list().map(((date, row)) => made_day(db, date, row))
+  to_make = db.days.all().to_list().map(((date, row)) => day_of(db, date, row))
+  (made + to_make).sorted_by(day => day.slot.date)
+}
+
+fn made_day(db: State, date: Date, row: LogRow) -> Day {
+  Day {
+    slot: Slot { date, site_id: row.site_id, booking: row.booking },
+    site_name: row.site_name,
+    status: :made,
+    names: names_in(db, row.booking),
+  }
 }
 
 fn day_of(db: State, date: Date, row: DayRow) -> Day {
@@ -64,7 +75,7 @@ export query waiting(_user: User, db: State) -> List<WaitingDive> {
 
 export mutation add(_: Staff, edit db: State, date: Date, site_id: Text) {
   _ = access.site(db, site_id)
-  if db.days.has(date) {
+  if db.days.has(date) or db.log.has(date) {
     fail calls.invalid("There's already a dive day on that date.", field: "date")
   }
 

@@ -91,7 +91,9 @@ fn dive_of(db: State, pair: Pair) -> Dive? {
   }
 }
 
-fn scientist(db: State, id: Str) -> Scientist { Scientist { id, name: account.name_of(db, id) } }
+pub fn scientist(db: State, id: Str) -> Scientist {
+  Scientist { id, name: account.name_of(db, id) }
+}
 
 // Both have accepted, and it's the plan that they accepted.
 spec fn is_agreed_dive(db: State, site_id: Text, dive: Dive) -> Bool {

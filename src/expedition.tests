@@ -11,6 +11,7 @@ import ./answers
 import ./bookings
 import ./conversation { Event }
 import ./days { march }
+import ./dive_log { LogEntry }
 import ./edits
 import ./examples
 import ./lists { Mark, Wishes }
@@ -116,6 +117,12 @@ pub fn Expedition.move(self, from: Int, to: Int) {
 }
 
 pub fn Expedition.free(self, day: Int) { @leader.send(Server.bookings.free(@seen_day(day))) }
+
+pub fn Expedition.log(self, day: Int, done: [Str], note: Str = "") {
+  @leader.send(Server.dive_log.record(@seen_day(day), done.map(name => @standard(name).id), note))
+}
+
+pub fn Expedition.entries(self) -> List<LogEntry> { @leader.send(Server.dive_log.entries()) }
 
 // Replaces their list.
 pub fn Diver.mark(self, essential: [Str], optional: [Str] = [], goal: Str = "") {

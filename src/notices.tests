@@ -97,7 +97,9 @@ test "once a partner is free again, the notice asks to accept again, and says no
     expect tab.texts(css(".partner .badge")) == ["Accept again"]
     tab.click("Open Rainbow with bo")
     expect headline(tab) == "This plan needs accepting again" and tab.count(css(".changes")) == 0
-    expect tab.is_visible("Since you accepted, bo agreed another dive here, which is now off.")
+    expect tab.is_visible(
+      "Since you accepted, bo agreed another dive here, which has been made or is now off."
+    )
     expect headline(open_plan(bo, ann)) == "Does this plan work for you?"
 
     bo.accept(ann)

@@ -7,6 +7,7 @@ import ./answers
 import ./bookings
 import ./conversation
 import ./days
+import ./dive_log
 import ./dives
 import ./edits
 import ./examples
@@ -35,6 +36,7 @@ pub fn add(edit router: backend.Router) {
   bookings.add_routes(edit router)
   conversation.add_routes(edit router)
   days.add_routes(edit router)
+  dive_log.add_routes(edit router)
   dives.add_routes(edit router)
   edits.add_routes(edit router)
   examples.add_routes(edit router)

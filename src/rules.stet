@@ -21,6 +21,7 @@ pub State is saved_state.Stored {
       messages,
       deeds,
       days,
+      log,
       day_news,
     } = after
 
@@ -65,6 +66,7 @@ pub State is saved_state.Stored {
       key.1 == tx.user_id
         or (row is none and not sites.has(key.0))
         or (old_row is some(was) and row == Acceptance { ..was, is_overtaken: true })
+        or (row is none and old_row is some(used) and is_logged(before, after, key, used))
     })
 
     kept_answers = tx.keeps_rule("nobody accepts or withdraws for someone else", only_own_answers)
@@ -149,6 +151,26 @@ pub State is saved_state.Stored {
     kept_plans = tx.keeps_rule("a day only gets a plan that both have accepted", only_agreed_plans)
     proved require kept_plans
 
+    only_notes_change = log.all_changes(before.log, (_, old_entry, new_entry) => {
+      was = old_entry else return true
+      new_entry is some(now) and now == LogRow { ..was, note: now.note }
+    })
+
+    kept_entries =
+      tx.keeps_rule("a logged dive stays as it is, apart from its note", only_notes_change)
+    proved require kept_entries
+
+    only_booked_dives = log.all_changes(before.log, (date, old_entry, new_entry) => {
+      entry = new_entry else return true
+      is_leader
+        and (old_entry is not none
+          or before.days.get(date) == DayRow { site_id: entry.site_id, booking: entry.booking })
+    })
+
+    kept_log =
+      tx.keeps_rule("only a leader writes in the log, and only what a day had", only_booked_dives)
+    proved require kept_log
+
     only_own_news = day_news.all_changes(before.day_news, (key, _, news) => {
       news is not none or key.1 == tx.user_id or not sites.has(key.0)
     })
@@ -163,7 +185,8 @@ pub State is saved_state.Stored {
   }
 
   fn invariants(before: State, after: State, edit checks: saved_state.Checks) {
-    State { sites, tasks, lists, picks, acceptances, messages, deeds, days, day_news, .. } = after
+    State { sites, tasks, lists, picks, acceptances, messages, deeds, days, log, day_news, .. } =
+      after
 
     lists_are_known = lists.all_changes(before.lists, (key, _, list) => {
       saved = list else return true
@@ -191,6 +214,10 @@ pub State is saved_state.Stored {
     sites_exist = days.all_new_values(before.days, day => day.site_id, id => sites.has(id))
     checks.guard_rule("a day's site exists", sites_exist)
     checks.guard_rule("a day's scientists have chosen its site", none_has_left(before, after))
+
+    one_each = days.all_changes(before.days, (date, _, day) => day is none or not log.has(date))
+      and log.all_changes(before.log, (date, _, entry) => entry is none or not days.has(date))
+    checks.guard_rule("a date that's in the log has no other day", one_each)
 
     wanted_tasks_stay =
       tasks.all_changes(before.tasks, (id, _, _) => { tasks.has(id) or not is_wanted(after, id) })
@@ -275,6 +302,13 @@ fn overtakes_only_rivals(before: State, after: State) -> Bool {
     partners = Pair { site_id: key.0, first_id: acceptance.partner_id, second_id: key.1 }
     not acceptance.is_overtaken or agreement.other_partner(after, partners) is not none
   })
+}
+
+// This change logs the day of the pair whose plan was accepted, which uses the acceptance up.
+fn is_logged(before: State, after: State, key: (Text, Text), used: Acceptance) -> Bool {
+  pair = Pair { site_id: key.0, first_id: key.1, second_id: used.partner_id }
+  date = bookings.date_of(before, pair) else return false
+  after.log.has(date) and not before.log.has(date)
 }
 
 // It's given their new plan, or is freed because one of them has left or has another partner.

@@ -9,7 +9,7 @@ import server/private_rows { Private }
 import server/saved_state
 import server/store
 import ../share/booking { Booking }
-import ../share/catalog { Description, SiteDetails, TaskDetails }
+import ../share/catalog { Depth, Description, Name, SiteDetails, TaskDetails }
 import ../share/plan { Need, Plan }
 import ./agreement
 import ./bookings
@@ -126,6 +126,19 @@ pub DayIndexes is store.Indexes<Date, DayRow> {
 // What last happened to a pair's booking.
 pub type DayNews = booked(Date) | moved(from: Date, to: Date) | freed(Date)
 
+pub type Note = Text where it.char_count() <= 500, "Keep the note to 500 characters."
+
+// A dive that was made. It has copies of all that it shows but the scientists' names, so it doesn't
+// depend on its site or its tasks.
+pub data LogRow {
+  site_id: Text,
+  site_name: Name,
+  depth: Depth,
+  booking: Booking,
+  done_ids: List<Text>,
+  note: Note,
+}
+
 pub type State {
   pub readonly last_revision: Revision = 0,
 
@@ -144,8 +157,9 @@ pub type State {
     store.Table(),
   pub deeds: store.Table<LineKey, Private<DeedRow>> = store.Table(),
 
-  // By date, so there's no way to save two for one date.
+  // These two are by date. A day moves from the first to the second once its dive is made.
   pub days: store.Table<Date, DayRow, store.InMemory, DayIndexes> = store.Table(),
+  pub log: store.Table<Date, LogRow> = store.Table(),
 
   // By site, scientist and partner. It's kept until that scientist dismisses it.
   pub day_news: store.Table<(Text, Text, Text), DayNews> = store.Table(),

@@ -382,3 +382,50 @@ test "nobody dismisses someone else's notice" {
   expect rule_broken_between(before, after, "ann") == ""
   expect rule_broken_between(before, after, "bo", role: each(0, leader)).contains("dismisses")
 }
+
+// ## The log
+
+fn log_day(edit db: State, day: Int) {
+  booking = db.days.get(march(3))?.booking else panic("it's booked")
+  entry = LogRow { site_id: "vent", site_name: "vent", depth: 900, booking, done_ids: [], note: "" }
+  db.days.remove(march(3))
+  db.log.put(march(day), entry)
+}
+
+test "only a leader writes in the log, and only what a day had" {
+  expect broken_once_booked("lee", leader, db => log_day(edit db, 3)) == ""
+  expect broken_once_booked("lee", leader, db => log_day(edit db, 4)).contains("what a day had")
+  expect broken_once_booked("ann", db => log_day(edit db, 3)).contains("only a leader")
+}
+
+test "an acceptance is only used up by logging its own pair's day" {
+  var before = with_booking()
+  put_list(edit before, "cy", "cores", :optional)
+  (partner_id, is_logged) = each(("ann", true), ("ann", false), ("cy", true))
+  put_acceptance(edit before, pair("bo", partner_id))
+  var after = copy before
+  if is_logged { log_day(edit after, 3) }
+  after.remove_acceptance("vent", "bo")
+  expect rule_broken_between(before, after, "lee", role: leader).contains("for someone else")
+    == (partner_id != "ann" or not is_logged)
+}
+
+test "a logged dive stays as it is, apart from its note, and keeps its date to itself" {
+  var before = with_booking()
+  log_day(edit before, 3)
+  var after = copy before
+  change = each(0..4)
+  match change {
+    0 => after.log.remove(march(3))
+    1 => _ = after.log.update(march(3), row => { row.done_ids = ["cores"] })
+    2 => put_day(edit after, 3)
+    else => _ = after.log.update(march(3), row => { row.note = "Rough seas" })
+  }
+
+  broken = rule_broken_between(before, after, "lee", role: leader)
+  expect match change {
+    0 | 1 => broken.contains("stays as it is")
+    2 => broken.contains("no other day")
+    else => broken == "" and rule_broken_between(before, after, "ann").contains("only a leader")
+  }
+}

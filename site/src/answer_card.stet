@@ -38,7 +38,7 @@ pub view AnswerCard(shown: PlanView, plan: Plan, is_agreed: Bool) {
       <p class="alert warning">{reason}</p>
     } else if shown.my_answer == :overtaken {
       <p class="muted">
-        "Since you accepted, {@partner} agreed another dive here, which is now off."
+        "Since you accepted, {@partner} agreed another dive here, which has been made or is now off."
       </p>
     }
     if shown.my_answer == :accepted {

@@ -31,7 +31,7 @@ pub view DayButtons(day: Day, all_days: List<Day>) {
       >
         "Remove"
       </button>
-    } else {
+    } else if day.status != :made {
       <button class="small" aria-label="Move {@date}" on.click={@is_moving = true}>"Move"</button>
       <button class="small" aria-label="Free {@date}" on.click={free()}>"Free"</button>
     }

@@ -77,6 +77,7 @@ view StatusBadge(status: Status) {
   match status {
     :free => <span class="badge">"Free"</span>
     :booked => <span class="badge success">"Booked"</span>
+    :made => <span class="badge primary">"Made"</span>
     :held => {
       <span class="badge warning">"Held"</span>
       <small class="warning below">"No longer agreed"</small>

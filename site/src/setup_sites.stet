@@ -50,7 +50,7 @@ view SiteButtons(site: Site, on.change) {
   action remove() {
     skip if running
 
-    detail = "Its dive days, and everyone's lists and plans for it, go with it."
+    detail = "Its dive days, and everyone's lists and plans for it, go with it. The dives that were made stay in the log."
     if await dialog.confirm(
       "Remove {@name}?",
       detail: detail,

@@ -1,0 +1,204 @@
+import tasks
+import server/scenarios { anonymous, kill, start }
+import ../share/catalog { SiteDetails, TaskDetails }
+import ./answers { agree, board }
+import ./bookings { one_booked_dive }
+import ./days { Cruise, march }
+import ./main { play }
+import ./notices
+import ./people
+import ./sites
+import ./standard_tasks
+
+with scenarios
+
+// Ann and Bo dived on 3 March, and didn't get to the water.
+pub fn one_logged_dive() -> Cruise {
+  cruise = one_booked_dive()
+  cruise.trip.log(3, ["Survey", "Cores"], note: "Pump failed")
+  cruise
+}
+
+fn tasks_of(entry: LogEntry) -> List<Text> {
+  entry.plan.steps.map(step => {
+    "{step.name} {step.minutes} {step.first.name} {step.second.name} {entry.done_ids.has(step.task_id)}"
+  })
+}
+
+fn Cruise.tallies(self) -> Text {
+  @cy.client.send(Server.dive_log.tallies()).map(it => "{it.name} {it.dives}").join(", ")
+}
+
+test "logging a dive takes it off the board, changes no list, edit or message, and happens once" {
+  play(() => {
+    cruise = one_booked_dive()
+    Cruise { trip, ann, bo, cy, .. } = cruise
+    ann.reorder(bo)
+    agree(ann, bo)
+    ann.write(bo, "See you on deck")
+    bo.write(ann, "See you")
+    before = (ann.wishes(), bo.wishes(), ann.plan(bo), ann.lines(bo))
+    done_ids = [trip.standard("Survey").id, trip.standard("Cores").id]
+    logging = Server.dive_log.record(trip.seen_day(3), done_ids, "Pump failed")
+    trip.leader.send(logging)
+    expect trip.leader.send(logging) fails e
+      and e.message == "That day's dive is already in the log."
+
+    expect trip.entries().map(entry => entry.note) == ["Pump failed"]
+    expect cruise.days()[0] == "3 made ann and bo: Cores, Water, Survey"
+    expect board(cy) == ["cy and dee"] and cruise.tallies() == "ann 1, bo 1, cy 0, dee 0"
+    expect (ann.wishes(), bo.wishes(), ann.plan(bo), ann.lines(bo)) == before
+    expect ann.answers(bo) == (:not_yet, :not_yet)
+  })
+}
+
+test "neither is told that a logged dive fell through, and both can dive there again" {
+  play(() => {
+    cruise = one_booked_dive()
+    Cruise { trip, ann, bo, cy, dee, .. } = cruise
+    if each(false, true) { bo.withdraw(ann) }
+    trip.log(3, [])
+    for diver in [ann, bo] {
+      expect diver.client.send(Server.notices.mine()).map(it => it.news)
+        == [:scheduled(:booked(march(3)))]
+    }
+
+    cy.withdraw(dee)
+    agree(ann, cy)
+    trip.book(4, ann, cy)
+    trip.log(4, ["Water"])
+    expect trip.entries().map(entry => entry.date.day) == [4, 3]
+    expect cruise.tallies() == "ann 2, bo 1, cy 1, dee 0"
+  })
+}
+
+test "logging a held day uses up the pair's acceptances, and leaves one of a plan with someone else" {
+  play(() => {
+    Cruise { trip, ann, bo, .. } = one_booked_dive()
+    ed = trip.diver("ed", essential: ["Survey"])
+    ann.remove_task(bo, "Water")
+    ann.accept(bo)
+    bo.accept(ed)
+    trip.log(3, [])
+    expect ann.answers(bo) == (:not_yet, :not_yet) and bo.answers(ed) == (:accepted, :not_yet)
+  })
+}
+
+test "a held day is logged with the plan that it shows" {
+  play(() => {
+    Cruise { trip, ann, .. } = one_booked_dive()
+    seen = trip.seen_day(3)
+    ann.mark([], optional: ["Water"])
+    trip.set_bottom_minutes(200)
+    _ = ann.client.send(Server.account.rename(Edit.of("ann", "Zoe")))
+    trip.leader.send(Server.dive_log.record(seen, seen.value.booking?.plan.task_ids() else [], ""))
+    expect trip.entries()[0].plan.bottom_minutes == 130
+    expect tasks_of(trip.entries()[0]) == [
+      "Survey 60 essential essential true",
+      "Cores 40 optional optional true",
+      "Water 30 optional optional true",
+    ]
+  })
+}
+
+test "an entry outlasts its site, its tasks, its people and a restart" {
+  play(() => {
+    cruise = one_logged_dive()
+    Cruise { trip, ann, bo, .. } = cruise
+    trip.set_minutes("Survey", 90)
+    (cores, rainbow) = (trip.standard("Cores"), trip.leader.send(Server.sites.one(trip.site_id)))
+    renamed = TaskDetails { ..cores.details, name: "Mud" }
+    _ = trip.leader.send(Server.standard_tasks.update(cores.id, Edit.of(cores.details, renamed)))
+    moved = SiteDetails { ..rainbow.details, name: "Arc", depth: 10 }
+    _ = trip.leader.send(Server.sites.update(rainbow.id, Edit.of(rainbow.details, moved)))
+    trip.leader.send(Server.people.set_disabled(bo.id, true))
+    expect trip.leader.send(Server.people.withdraw(bo.id)) fails _
+    trip.remove_site()
+    trip.leader.send(Server.standard_tasks.remove(Seen.of(trip.standard("Water"))))
+    _ = ann.client.send(Server.account.rename(Edit.of("ann", "Ann K")))
+    kill()
+    start([])
+
+    [entry] = trip.entries() else panic("there's one")
+    expect (entry.date, entry.site_name, entry.depth) == (march(3), "Rainbow", 2_300)
+    expect (entry.plan.bottom_minutes, entry.first.name, entry.second.name) == (130, "Ann K", "bo")
+    expect tasks_of(entry) == [
+      "Survey 60 essential essential true",
+      "Cores 40 optional optional true",
+      "Water 30 optional optional false",
+    ]
+
+    expect cruise.days() == ["3 made Ann K and bo: Survey, Cores, Water", "5 free"]
+    expect cruise.tallies() == "Ann K 1, bo 1"
+    expect cruise.pit().add_day(3) fails e
+      and e.message == "There's already a dive day on that date."
+  })
+}
+
+test "a day that was made can't be removed, freed, moved or booked" {
+  play(() => {
+    Cruise { trip, cy, dee, .. } = one_logged_dive()
+    refusal = "That day's dive is already in the log."
+    expect trip.leader.send(Server.days.remove(trip.seen_day(3))) fails e and e.message == refusal
+    expect trip.free(3) fails e and e.message == refusal
+    expect trip.move(3, 4) fails e and e.message == refusal
+    expect trip.book(3, cy, dee) fails e and e.message == refusal
+    trip.book(4, cy, dee)
+    expect trip.move(4, 3) fails e and e.message == refusal
+  })
+}
+
+test "logging is refused for a free day, another pair or plan, or a task that wasn't planned" {
+  play(() => {
+    Cruise { trip, ann, bo, cy, dee, .. } = one_booked_dive()
+    expect trip.log(4, []) fails e and e.message == "No dive is booked on that day."
+    late = Server.dive_log.record(trip.seen_day(3), [], "")
+    ann.remove_task(bo, "Water")
+    agree(ann, bo)
+    expect trip.leader.send(late) fails e and e.code == "changed_elsewhere"
+    expect trip.log(3, ["Water"]) fails e and e.kind is :invalid
+    trip.free(3)
+    trip.book(3, cy, dee)
+    expect trip.leader.send(late) fails e and e.code == "changed_elsewhere"
+    expect trip.entries().is_empty()
+  })
+}
+
+test "only a leader writes in the log, and a visitor can't read it" {
+  play(() => {
+    Cruise { trip, ann, cy, dee, .. } = one_logged_dive()
+    trip.book(4, cy, dee)
+    expect cy.client.send(Server.dive_log.record(trip.seen_day(4), [], "")) fails e
+      and e.kind is :forbidden
+    correction = Server.dive_log.correct_note(march(3), Edit.of("Pump failed", "Pump jammed"))
+    expect ann.client.send(correction) fails e and e.kind is :forbidden
+    expect trip.leader.send(correction) == "Pump jammed"
+    expect trip.leader.send(correction) fails e and e.code == "changed_elsewhere"
+    expect anonymous().send(Server.dive_log.entries()) fails e and e.kind is :signed_out
+    expect anonymous().send(Server.dive_log.tallies()) fails e and e.kind is :signed_out
+  })
+}
+
+test "logging that races with a new agreement or another leader makes one entry, of the plan seen" {
+  play(() => {
+    cruise = one_booked_dive()
+    Cruise { trip, ann, bo, .. } = cruise
+    ann.remove_task(bo, "Water")
+    ann.accept(bo)
+    (seen, plan) = (trip.seen_day(3), Seen.of(bo.plan(ann)))
+    simulate(only: [], () => {
+      statuses = tasks.map_index(3, n => if n == 0 {
+        bo.client.post_call(Server.answers.accept(trip.site_id, ann.id, plan)).status()
+      } else {
+        trip.leader.post_call(Server.dive_log.record(seen, [], "")).status()
+      })
+
+      if statuses[1..].has(200) {
+        expect statuses.sorted() == [200, 200, 400] and bo.answers(ann) == (:accepted, :not_yet)
+        expect cruise.days()[0] == "3 made ann and bo: Survey, Cores, Water"
+      } else {
+        expect cruise.days()[0] == "3 booked ann and bo: Survey, Cores"
+      }
+    })
+  })
+}
