@@ -1,5 +1,6 @@
 import tasks
-import server/scenarios { anonymous, kill, start }
+import test_tabs { css }
+import server/scenarios { anonymous, becomes_true, kill, start, wait }
 import ../share/catalog { SiteDetails, TaskDetails }
 import ./answers { agree, board }
 import ./bookings { one_booked_dive }
@@ -200,5 +201,96 @@ test "logging that races with a new agreement or another leader makes one entry,
         expect cruise.days()[0] == "3 booked ann and bo: Survey, Cores"
       }
     })
+  })
+}
+
+// ## On the page
+
+test "a leader ticks what was done and confirms, and everyone can then read the entry"
+    with test_tabs {
+  play(() => {
+    Cruise { trip, cy, .. } = one_booked_dive()
+    reader = cy.client.open_tab("/log")
+    expect reader.is_visible("No dive has been logged yet.")
+    tab = trip.leader.open_tab("/schedule")
+    tab.click("Log March 3, 2027")
+    for task in ["Survey, 1 h", "Cores, 40 min"] { tab.click(task) }
+    tab.type("Note", "é".repeat(501))
+    tab.click("Log as made")
+    expect tab.is_visible("Keep the note to 500 characters.")
+    tab.type("Note", "Pump failed")
+    tab.set_network(each(:ok, :lost_reply(1)))
+    tab.click("Log as made")
+    expect becomes_true(20s, () => tab.address() == "/log")
+
+    reader.reload()
+    expect reader.texts(css(".entry hgroup :is(h2, .names, span)"))
+      == ["March 3, 2027: Rainbow", "ann and bo", "2,300 m deep", "2 h 10 min on the bottom"]
+    expect reader.texts(css(".entry li p:first-child"))
+      == ["Survey 1 h", "Cores 40 min", "Water 30 min"]
+    expect reader.texts(css(".entry .want"))[..3]
+      == ["ann: essential", "bo: essential", "ann: optional"]
+    expect reader.texts(css(".outcome")) == ["Done", "Done", "Not done"]
+    expect reader.texts(css(".note")) == ["Pump failed"] and reader.count(css(".entry button")) == 0
+    expect reader.texts(css("#tallies td")) == ["ann", "1", "bo", "1", "cy", "0", "dee", "0"]
+    reader.visit("/schedule")
+    expect reader.texts(css("#days .badge")) == ["Made", "Free", "Free"]
+  })
+}
+
+test "a leader corrects a note, or clears it" with test_tabs {
+  play(() => {
+    trip = one_logged_dive().trip
+    (tab, note) = (trip.leader.open_tab("/log"), each("é".repeat(500), ""))
+    tab.click("Correct the note for March 3, 2027")
+    tab.type("Note", note)
+    tab.click("Save")
+    expect trip.entries()[0].note == note and tab.texts(css(".note")).join("") == note
+  })
+}
+
+test "confirming is refused if the plan or the pair has changed, and the note stays"
+    with test_tabs {
+  set_time_limit(2m)
+  play(() => {
+    Cruise { trip, ann, bo, cy, dee, .. } = one_booked_dive()
+    tab = trip.leader.open_tab("/schedule/2027-03-03/log")
+    tab.click("Water, 30 min")
+    tab.type("Note", "Pump failed")
+    if each(true, false) {
+      ann.remove_task(bo, "Water")
+      agree(ann, bo)
+    } else {
+      trip.free(3)
+      wait(each(0s, 20s))
+      trip.book(3, cy, dee)
+    }
+
+    wait(each(0s, 20s))  // The page may or may not have heard.
+    tab.click("Log as made")
+    expect trip.entries().is_empty() and tab.value("Note") == "Pump failed"
+    expect tab.count(css(".form-error")) == 1
+
+    // They've now been shown the change, and can go on.
+    tab.click("Log as made")
+    expect trip.entries().map(entry => (entry.note, entry.done_ids.size)) == [("Pump failed", 0)]
+  })
+}
+
+test "a held day can be logged from its screen, but not a free one, nor by a scientist"
+    with test_tabs {
+  play(() => {
+    Cruise { trip, ann, .. } = one_booked_dive()
+    expect ann.client.open_tab("/schedule/2027-03-03/log")
+      .is_visible("Only an expedition leader can log a dive.")
+    tab = trip.leader.open_tab("/schedule/2027-03-04/log")
+    tab.click("Log as made")
+    expect tab.is_visible("No dive is booked on that day.")
+
+    tab.visit("/schedule/2027-03-03/log")
+    ann.mark([], optional: ["Water"])
+    expect becomes_true(20s, () => tab.screen().contains("No longer agreed"))
+    tab.click("Log as made")
+    expect tab.texts(css(".outcome")) == ["Not done", "Not done", "Not done"]
   })
 }

@@ -6,6 +6,8 @@ import ./layout { Layout }
 import ./account_screen
 import ./dives_screen
 import ./list_screen
+import ./log_screen
+import ./logging_screen
 import ./people_screen
 import ./plan_screen
 import ./reset_screens

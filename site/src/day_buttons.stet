@@ -32,6 +32,9 @@ pub view DayButtons(day: Day, all_days: List<Day>) {
         "Remove"
       </button>
     } else if day.status != :made {
+      <a class="button small" href="/schedule/{day.slot.date}/log" aria-label="Log {@date}">
+        "Log"
+      </a>
       <button class="small" aria-label="Move {@date}" on.click={@is_moving = true}>"Move"</button>
       <button class="small" aria-label="Free {@date}" on.click={free()}>"Free"</button>
     }

@@ -49,6 +49,9 @@ pub view Shell(children: view()) in Layout {
         <NavLink href="/schedule" is_current={@section == "schedule"}>
           <Icon name={icons.calendar_days}/>"Schedule"
         </NavLink>
+        <NavLink href="/log" is_current={@section == "log"}>
+          <Icon name={icons.book_open}/>"Log"
+        </NavLink>
         if @is_leader {
           <NavLink href="/setup" is_current={@section == "setup"}>
             <Icon name={icons.clipboard_list}/>"Setup"

@@ -63,8 +63,12 @@ view ProgressBadge(progress: Progress) {
 }
 
 pub view SiteFacts(details: SiteDetails) {
+  <DiveFacts depth={details.depth} bottom_minutes={details.bottom_minutes}/>
+}
+
+pub view DiveFacts(depth: Int, bottom_minutes: Int) {
   <p class="facts">
-    <span><Icon name={icons.arrow_down_to_line}/>"{details.depth.with_commas()} m deep"</span>
-    <span><Icon name={icons.timer}/>"{duration(details.bottom_minutes)} on the bottom"</span>
+    <span><Icon name={icons.arrow_down_to_line}/>"{depth.with_commas()} m deep"</span>
+    <span><Icon name={icons.timer}/>"{duration(bottom_minutes)} on the bottom"</span>
   </p>
 }

@@ -138,7 +138,7 @@ view StartTime(steps: List<Step>, step: Step) {
   <time class="muted">{clock(minutes_of(steps[..steps.find(step) else 0]))}</time>
 }
 
-view StepText(step: Step, first_name: Str, second_name: Str) {
+pub view StepText(step: Step, first_name: Str, second_name: Str) {
   <TaskIcon kind={step.kind}/>
   <div class="step-text">
     <p><strong>{step.name}</strong>" "<span class="muted">{duration(step.minutes)}</span></p>

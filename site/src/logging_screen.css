@@ -1,0 +1,1 @@
+.logging { max-width: 36rem; overflow-wrap: anywhere }
