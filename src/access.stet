@@ -8,7 +8,7 @@ import ../share/booking { Booking, Slot }
 import ../share/plan { Plan }
 import ./agreement
 import ./pairs { Pair }
-import ./state { DayNews, DayRow, EntryRow, ListRow, LogRow, SiteRow, State, TaskRow }
+import ./state { DayNews, DayRow, EntryRow, ListRow, LogRow, OfferRow, SiteRow, State, TaskRow }
 
 // ## Sites and tasks
 // Everyone who is signed in may see every site and every standard task.
@@ -162,6 +162,11 @@ pub fn booking_as_seen(db: State, seen: Seen<Slot>) -> Booking {
 // What they haven't yet dismissed about their bookings at a site, with each partner's id.
 pub fn own_day_news(db: State, user_id: Str, site_id: Str) -> List<(Text, DayNews)> {
   db.day_news.all().under((site_id, user_id)).to_list().map(((key, news)) => (key.2, news))
+}
+
+// The offers to take done tasks off their list at a site, with each dive's date.
+pub fn own_offers(db: State, user_id: Str, site_id: Str) -> List<(Date, OfferRow)> {
+  db.offers.all().under((site_id, user_id)).to_list().map(((key, row)) => (key.2, row))
 }
 
 // ## Conversations

@@ -9,6 +9,7 @@ import ./access
 import ./account
 import ./answers
 import ./dives { Scientist }
+import ./done_tasks
 import ./pairs { Pair }
 import ./state { LogRow, State }
 
@@ -80,21 +81,21 @@ export mutation record(
   }
 
   site = access.site(db, site_id).details
+  in_order = planned_ids.filter(id => done_ids.has(id))
   db.days.remove(date)
   db.log.insert(date, LogRow {
     site_id,
     site_name: site.name,
     depth: site.depth,
     booking,
-    done_ids: planned_ids.filter(id => done_ids.has(id)),
+    done_ids: in_order,
     note,
   })
 
-  answers.use_up(edit db, Pair {
-    site_id,
-    first_id: booking.first_id,
-    second_id: booking.second_id,
-  })
+  pair = Pair { site_id, first_id: booking.first_id, second_id: booking.second_id }
+  answers.use_up(edit db, pair)
+  done_tasks.offer(edit db, pair, date, in_order)
+  done_tasks.offer(edit db, pair.reversed(), date, in_order)
 }
 
 export mutation correct_note(_: Staff, edit db: State, date: Date, change: Edit<Note>) -> Note {

@@ -12,9 +12,11 @@ import ./bookings
 import ./conversation { Event }
 import ./days { march }
 import ./dive_log { LogEntry }
+import ./done_tasks { Offer }
 import ./edits
 import ./examples
 import ./lists { Mark, Wishes }
+import ./notices
 import ./people { invited }
 import ./plans { PlanView }
 import ./sites
@@ -146,6 +148,16 @@ pub fn Diver.leave(self) {
 }
 
 pub fn Diver.wishes(self) -> Wishes { @client.send(Server.lists.mine(@site_id)).wishes }
+
+// Those at any site.
+pub fn Diver.offers(self) -> List<Offer> {
+  @client.send(Server.notices.mine())
+    .filter_map(it => if it.news is :made(offer) { some(copy offer) } else { none })
+}
+
+pub fn Diver.take_off(self, offer: Offer) {
+  @client.send(Server.done_tasks.take_off(Seen.of(offer)))
+}
 
 pub fn Diver.plan_view(self, partner: Diver) -> PlanView {
   @client.send(Server.plans.with_partner(@site_id, partner.id))

@@ -7,6 +7,7 @@ import ../share/wording { duration }
 import ./access
 import ./answers
 import ./bookings
+import ./done_tasks
 import ./standard_tasks { StandardTask }
 import ./state { ListRow, State }
 
@@ -52,6 +53,7 @@ export mutation save(edit db: State, edit tx: Tx, site_id: Text, change: Edit<Wi
 
   list = ListRow { goal: wishes.goal, needs, revision }
   db.lists.put((site_id, tx.user_id), list)
+  done_tasks.drop_spent_offers(edit db, site_id, tx.user_id)
   wishes_of(list)
 }
 
@@ -69,6 +71,7 @@ export mutation leave(edit db: State, edit tx: Tx, site_id: Text, seen: Seen<Wis
 pub fn remove(edit db: State, site_id: Str, scientist_id: Str) {
   db.lists.remove((site_id, scientist_id))
   bookings.release(edit db, site_id, scientist_id)
+  done_tasks.drop_spent_offers(edit db, site_id, scientist_id)
 }
 
 fn wishes_of(list: ListRow?) -> Wishes {

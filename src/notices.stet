@@ -5,6 +5,7 @@ import ./account
 import ./agreement
 import ./answers
 import ./conversation
+import ./done_tasks { Offer }
 import ./pairs { Pair }
 import ./sites { Site }
 import ./state { State }
@@ -16,6 +17,7 @@ pub type News =
   | changed   // The plan has, since the viewer accepted it.
   | wrote(message: Text)
   | scheduled(DayNews)
+  | made(Offer)
 
   // The rest are why a plan that the viewer accepted has fallen through.
   | withdrew
@@ -37,6 +39,11 @@ export query mine(user: User, db: State) -> List<Notice> {
 
     for (partner_id, news) in access.own_day_news(db, user.id, site.id) {
       notices.push(notice_of(db, site, partner_id, :scheduled(news)))
+    }
+
+    for (date, row) in access.own_offers(db, user.id, site.id) {
+      offer = done_tasks.shown(db, user.id, site.id, date, row)
+      notices.push(notice_of(db, site, row.partner_id, :made(offer)))
     }
   }
 

@@ -9,6 +9,7 @@ import ./conversation
 import ./days
 import ./dive_log
 import ./dives
+import ./done_tasks
 import ./edits
 import ./examples
 import ./lists
@@ -38,6 +39,7 @@ pub fn add(edit router: backend.Router) {
   days.add_routes(edit router)
   dive_log.add_routes(edit router)
   dives.add_routes(edit router)
+  done_tasks.add_routes(edit router)
   edits.add_routes(edit router)
   examples.add_routes(edit router)
   lists.add_routes(edit router)

@@ -23,6 +23,7 @@ pub State is saved_state.Stored {
       days,
       log,
       day_news,
+      offers,
     } = after
 
     is_leader = tx.role >= Role.leader.rank()
@@ -175,7 +176,12 @@ pub State is saved_state.Stored {
       news is not none or key.1 == tx.user_id or not sites.has(key.0)
     })
 
-    kept_news = tx.keeps_rule("nobody dismisses someone else's notice", only_own_news)
+    only_own_offers = offers.all_changes(before.offers, (key, _, offer) => {
+      offer is not none or key.1 == tx.user_id or not lists.has((key.0, key.1))
+    })
+
+    kept_news =
+      tx.keeps_rule("nobody dismisses someone else's notice", only_own_news and only_own_offers)
     proved require kept_news
 
     tx.guard_rule(
@@ -185,8 +191,20 @@ pub State is saved_state.Stored {
   }
 
   fn invariants(before: State, after: State, edit checks: saved_state.Checks) {
-    State { sites, tasks, lists, picks, acceptances, messages, deeds, days, log, day_news, .. } =
-      after
+    State {
+      sites,
+      tasks,
+      lists,
+      picks,
+      acceptances,
+      messages,
+      deeds,
+      days,
+      log,
+      day_news,
+      offers,
+      ..,
+    } = after
 
     lists_are_known = lists.all_changes(before.lists, (key, _, list) => {
       saved = list else return true
@@ -203,6 +221,7 @@ pub State is saved_state.Stored {
           and messages.count_under(id) == 0
           and deeds.count_under(id) == 0
           and day_news.count_under(id) == 0
+          and offers.count_under(id) == 0
           and not days.all().values().any(day => day.site_id == id))
     })
 

@@ -65,6 +65,7 @@ export mutation remove(_: Staff, edit db: State, seen: Seen<Site>) {
   _ = db.deeds.remove_range(:under(id))
   _ = db.picks.remove_range(:under(id))
   _ = db.day_news.remove_range(:under(id))
+  _ = db.offers.remove_range(:under(id))
   db.remove_acceptances_at(id)
   for (date, day) in db.days.all().to_list() {
     if day.site_id == id { db.days.remove(date) }

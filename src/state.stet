@@ -139,6 +139,9 @@ pub data LogRow {
   note: Note,
 }
 
+// An offer to take the tasks that a dive got done off one of its scientists' lists.
+pub data OfferRow { partner_id: Text, done_ids: List<Text> }
+
 pub type State {
   pub readonly last_revision: Revision = 0,
 
@@ -163,6 +166,8 @@ pub type State {
 
   // By site, scientist and partner. It's kept until that scientist dismisses it.
   pub day_news: store.Table<(Text, Text, Text), DayNews> = store.Table(),
+  // by site, scientist and date
+  pub offers: store.Table<(Text, Text, Date), OfferRow> = store.Table(),
 }
 
 pub State is store.Tables { messages as "entries" }

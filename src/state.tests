@@ -377,8 +377,14 @@ test "a day isn't kept for someone who has left" {
 test "nobody dismisses someone else's notice" {
   var before = sample_state()
   before.day_news.put(("vent", "ann", "bo"), :freed(march(3)))
+  before.offers.put(("vent", "ann", march(2)), OfferRow { partner_id: "bo", done_ids: ["cores"] })
   var after = copy before
-  after.day_news.remove(("vent", "ann", "bo"))
+  if each(true, false) {
+    after.day_news.remove(("vent", "ann", "bo"))
+  } else {
+    after.offers.remove(("vent", "ann", march(2)))
+  }
+
   expect rule_broken_between(before, after, "ann") == ""
   expect rule_broken_between(before, after, "bo", role: each(0, leader)).contains("dismisses")
 }

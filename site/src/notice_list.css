@@ -24,3 +24,4 @@
   -webkit-box-orient: vertical;
   -webkit-line-clamp: 3;
 }
+.notices > .is-whole p { display: block }

@@ -1,23 +1,34 @@
 // The things that are waiting for a scientist.
 import avatar { Avatar }
+import calls
 import ../../src/answers
+import ../../src/done_tasks { Offer }
 import ../../src/notices { Notice }
 import ./dates { written }
 
 pub view NoticeList(notices: List<Notice>) {
   if not notices.is_empty() {
     <ul class="notices" aria-label="Waiting for you">
-      for notice in notices key (notice.site_id, notice.partner_id, is_about_a_day(notice)) {
+      for notice in notices key (notice.site_id, notice.partner_id, topic(notice)) {
         <NoticeRow notice={notice}/>
       }
     </ul>
   }
 }
 
+// A pair can have a notice on each of these at once.
+fn topic(notice: Notice) -> Text {
+  match notice.news {
+    :scheduled(_) => "booking"
+    :made(offer) => "dive {offer.date}"
+    else => "plan"
+  }
+}
+
 view NoticeRow(notice: Notice) {
   live about = "{notice.site_name} with {notice.partner_name}"
 
-  <li class.is-setback={is_setback(notice)}>
+  <li class.is-setback={is_setback(notice)} class.is-whole={is_about_a_day(notice)}>
     <Avatar name={notice.partner_name}/>
     <p>{sentence(notice)}</p>
     if notice.news is :scheduled(news) {
@@ -27,6 +38,8 @@ view NoticeRow(notice: Notice) {
       >
         "Dismiss"
       </button>
+    } else if notice.news is :made(offer) {
+      <OfferButtons offer={offer}/>
     } else if notice.news is not :left {
       <a
         class="button"
@@ -47,11 +60,28 @@ view NoticeRow(notice: Notice) {
   </li>
 }
 
+view OfferButtons(offer: Offer) {
+  live decision = calls.deciding_on(offer)
+
+  <button
+    aria-label="Take off the tasks done on {written(offer.date)}"
+    on.click={await Server.done_tasks.take_off(@decision.seen)}
+  >
+    if offer.is_whole_list { "Take off and leave" } else { "Take them off" }
+  </button>
+  <button
+    aria-label="Keep the tasks done on {written(offer.date)}"
+    on.click={await Server.done_tasks.keep(offer.site_id, offer.date)}
+  >
+    "Keep them"
+  </button>
+}
+
 pub fn is_setback(notice: Notice) -> Bool {
   notice.news is :withdrew | :left | :taken | :free_again | :too_long
 }
 
-pub fn is_about_a_day(notice: Notice) -> Bool { notice.news is :scheduled(_) }
+pub fn is_about_a_day(notice: Notice) -> Bool { notice.news is :scheduled(_) | :made(_) }
 
 fn sentence(notice: Notice) -> Text {
   (partner, site) = (notice.partner_name, notice.site_name)
@@ -65,10 +95,20 @@ fn sentence(notice: Notice) -> Text {
       "Your dive with {partner} at {site} was moved from {written(from)} to {written(to)}."
     :scheduled(:freed(date)) =>
       "Your dive with {partner} at {site} is no longer on {written(date)}."
+    :made(offer) =>
+      "Done at {site} on {written(offer.date)}: {offer.task_names.join(", ")}. {question(offer)}"
     :withdrew => "{partner} has withdrawn from your plan at {site}."
     :left => "{partner} is no longer planning to dive at {site}."
     :taken => "{partner} has agreed to dive with someone else at {site}."
     :free_again => "{partner} is free again at {site}. Accept your plan again, or drop it."
     :too_long => "Your essentials and {partner}'s no longer fit in one dive at {site}."
+  }
+}
+
+fn question(offer: Offer) -> Str {
+  if offer.is_whole_list {
+    "That's all of your list, so if you take the done tasks off, you leave the site."
+  } else {
+    "Take the done tasks off your list? Any plan there would need accepting again."
   }
 }
