@@ -1,6 +1,6 @@
 // Three scientists and a leader act at random on the real server, at two sites. After each step,
-// the plans, the rankings and the board are compared with a plain model that keeps its own notes of
-// who has accepted and edited what.
+// the plans, the rankings, the board, the schedule and the log are compared with a plain model that
+// keeps its own notes of who has accepted, edited and booked what.
 import calls { Seen }
 import random
 import server/scenarios { TestClient, kill, start }
@@ -8,6 +8,7 @@ import ../share/plan { Need, Plan }
 import ./account { signed_in }
 import ./answers
 import ./conversation
+import ./days { Status, march }
 import ./dives
 import ./edits
 import ./expedition { Diver, Expedition, set_up }
@@ -32,7 +33,15 @@ type SiteModel {
 
   // The tasks that each pair's last edit left, under the scientist who isn't in that pair.
   edited: List<List<Int>?> = [none, none, none],
+
+  days: List<DayModel> = [],
+  offers: List<OfferModel> = [],
 }
+
+// `plan` is the one that the pair last agreed, and `done` is none until the dive is made.
+type DayModel { number: Int, pair: List<Int> = [], plan: Plan? = none, done: List<Int>? = none }
+
+type OfferModel { who: Int, day: Int, done: List<Int> }
 
 type Model {
   sites: List<SiteModel>,
@@ -40,6 +49,8 @@ type Model {
   ids: List<Text>,
   minutes: List<Int> = [60, 70, 45, 35, 30],
   agreements_seen: Int = 0,
+  last_day: Int = 0,
+  statuses_seen: Set<Status> = Set(),
 }
 
 test "whatever people do, plans keep the rules and need accepting after each change"
@@ -95,9 +106,14 @@ test "whatever people do, plans keep the rules and need accepting after each cha
       }
 
       model.check()
+      model.check_days()
+      if model.use_the_schedule(edit rng, site) {
+        model.check()
+        model.check_days()
+      }
     }
 
-    expect model.agreements_seen > 0
+    expect model.agreements_seen > 0 and model.statuses_seen.size == Status.all.size
   })
 }
 
@@ -112,6 +128,7 @@ fn new_model() -> Model {
 
   for site in 0..2 {
     for who in 0..3 { model.come_back(site, who) }
+    for _ in 0..2 { model.add_day(site) }
   }
 
   model
@@ -144,6 +161,11 @@ fn SiteModel.cross_out(edit self, is_changed: fn(Int, Int) -> Bool) {
 
 fn SiteModel.lose(edit self, who: Int) {
   @is_here[who] = false
+  @offers.retain(offer => offer.who != who)
+  for edit day in @days {
+    if day.done is none and day.pair.has(who) { day = DayModel { number: day.number } }
+  }
+
   @start_afresh(who)
 }
 
@@ -184,6 +206,7 @@ fn Model.save_list(edit self, site: Int, who: Int, needs: List<Need>) {
   if needs != here.needs[who] { here.start_afresh(who) }
   here.needs[who] = needs
   here.is_here[who] = true
+  here.offers.retain(offer => offer.who != who or offer.done.any(task => needs[task] != :skip))
 }
 
 fn names_with(needs: [Need], need: Need) -> List<Str> {
@@ -275,6 +298,16 @@ fn Model.accept(edit self, site: Int, who: Int, partner: Int) {
     if here.is_agreed(who, partner) {
       third = 3 - who - partner
       here.accepted[third] = none  // It could only be of a plan with one of these two.
+
+      // With three scientists, any other pair has one of these two.
+      for edit day in here.days {
+        if day.done is not none or day.pair.is_empty() { continue }
+        if day.pair.has(third) {
+          day = DayModel { number: day.number }
+        } else {
+          day.plan = if day.pair[0] == who { plan } else { other.plan(diver) }
+        }
+      }
     }
   }
 }
@@ -287,6 +320,139 @@ fn Model.withdraw(edit self, site: Int, who: Int, partner: Int) {
 fn Model.chat(self, site: Int, who: Int, partner: Int) {
   if not @sites[site].has_both(who, partner) { return }
   @clients[who].send(Server.conversation.send(@sites[site].trip.site_id, @ids[partner], "Hello"))
+}
+
+// ## Days and the log
+
+fn Model.add_day(edit self, site: Int) {
+  @last_day += 1
+  @sites[site].trip.add_day(@last_day)
+  @sites[site].days.push(DayModel { number: @last_day })
+}
+
+// Returns false if nobody did anything.
+fn Model.use_the_schedule(edit self, edit rng: random.Rng, site: Int) -> Bool {
+  open = List
+    .filled_by(@sites[site].days.size, at => at)
+    .filter(at => @sites[site].days[at].done is none)
+  (at, other_at) = if rng.below(2) == 0 { (open[0], open[1]) } else { (open[1], open[0]) }
+  who = rng.below(3)
+  match rng.below(16) {
+    0..=4 => @book(site, at, who, @sites[site].accepted[who] else (who + 1) % 3)
+    5 => @move(site, at, other_at)
+    6 => @free(site, at)
+    7..=9 => @log(site, at, List.filled_by(5, task => task).filter(task => (task + who) % 3 != 0))
+    10 => @take_off(site)
+    else => return false
+  }
+
+  true
+}
+
+fn Model.book(edit self, site: Int, at: Int, one: Int, other: Int) {
+  (first, second) = (@diver(site, one), @diver(site, other))
+  edit here = @sites[site]
+  has_a_day = here.days.any(day => day.done is none and day.pair.has(one) and day.pair.has(other))
+  number = here.days[at].number
+  if has_a_day or not here.is_agreed(one, other) or not here.days[at].pair.is_empty() {
+    expect here.trip.book(number, first, second) fails e and e.kind is :invalid
+  } else {
+    here.trip.book(number, first, second)
+    here.days[at] = DayModel { number, pair: [one, other], plan: first.plan(second) }
+  }
+}
+
+fn Model.move(edit self, site: Int, from_at: Int, to_at: Int) {
+  edit here = @sites[site]
+  (from, to) = (copy here.days[from_at], copy here.days[to_at])
+  if from.pair.is_empty() or not to.pair.is_empty() {
+    expect here.trip.move(from.number, to.number) fails e and e.kind is :invalid
+  } else {
+    here.trip.move(from.number, to.number)
+    here.days[from_at] = DayModel { number: from.number }
+    here.days[to_at] = DayModel { ..from, number: to.number }
+  }
+}
+
+fn Model.free(edit self, site: Int, at: Int) {
+  edit day = @sites[site].days[at]
+  if day.pair.is_empty() { return }
+  number = day.number
+  day = DayModel { number }
+  @sites[site].trip.free(number)
+}
+
+fn Model.log(edit self, site: Int, at: Int, ticked: [Int]) {
+  edit here = @sites[site]
+  day = copy here.days[at]
+  plan = day.plan else {
+    expect here.trip.log(day.number, []) fails e and e.kind is :invalid
+    return
+  }
+
+  done = tasks_in(plan).filter(task => ticked.has(task))
+  here.trip.log(day.number, done.map(task => task_names[task]))
+  here.days[at].done = done
+  here.cross_out((one, other) => day.pair.has(one) and day.pair.has(other))
+  for who in day.pair {
+    if done.any(task => here.needs[who][task] != :skip) {
+      here.offers.push(OfferModel { who, day: day.number, done })
+    }
+  }
+
+  @add_day(site)
+}
+
+fn Model.take_off(edit self, site: Int) {
+  OfferModel { who, day, done } = @sites[site].offers.pop() else return
+  diver = @diver(site, who)
+  diver.take_off(diver.offers().first_where(it => it.date == march(day)) else panic("it's offered"))
+  edit here = @sites[site]
+  var needs = copy here.needs[who]
+  for task in done { needs[task] = :skip }
+  if needs.all(need => need == :skip) { return here.lose(who) }
+  here.start_afresh(who)
+  here.offers.retain(offer => offer.who != who or offer.done.any(task => needs[task] != :skip))
+  here.needs[who] = needs
+}
+
+fn Model.check_days(edit self) {
+  (schedule, entries) = (@clients[0].send(Server.days.schedule()), @sites[0].trip.entries())
+  waiting = @clients[0].send(Server.days.waiting())
+  expect schedule.map(day => day.slot.date) == List.filled_by(@last_day, at => march(at + 1))
+  expect entries.size == schedule.count(day => day.status == :made)
+  for day in schedule { @statuses_seen.add(day.status) }
+  for here in @sites {
+    for day in here.days {
+      shown = schedule[day.number - 1]
+      expect shown.slot.site_id == here.trip.site_id and shown.slot.booking?.plan == day.plan
+      expect shown.names.join(" ") == day.pair.map(who => names[who]).join(" ")
+      expect shown.status == here.status_of(day)
+      done = day.done else continue
+      entry = entries.first_where(it => it.date == march(day.number)) else panic("it's logged")
+      expect day.plan == entry.plan
+      expect entry.plan.steps
+          .filter(step => entry.done_ids.has(step.task_id))
+          .map(step => step.name)
+          .join(" ")
+        == done.map(task => task_names[task]).join(" ")
+    }
+
+    is_agreed = here.is_agreed(0, 1) or here.is_agreed(0, 2) or here.is_agreed(1, 2)
+    is_waiting = is_agreed and not here.days.any(day => here.status_of(day) == :booked)
+    expect waiting.count(it => it.site.id == here.trip.site_id) == if is_waiting { 1 } else { 0 }
+  }
+
+  for who in 0..3 {
+    offered =
+      @sites.flat_map(here => here.offers.filter(it => it.who == who).map(it => march(it.day)))
+    expect @diver(0, who).offers().map(it => it.date).sorted() == offered.sorted()
+  }
+}
+
+fn SiteModel.status_of(self, day: DayModel) -> Status {
+  [one, other] = day.pair else return :free
+  if day.done is not none { :made } else if @is_agreed(one, other) { :booked } else { :held }
 }
 
 // ## What they should then be shown
