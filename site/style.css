@@ -33,5 +33,5 @@ fieldset[name=code] { display: contents }
 :root { --on-lane: light-dark(#fff, #06202e) }
 
 @media print {
-  .screen-only, .back-link, .shell > header { display: none }
+  .screen-only, .back-link, .shell > header { display: none !important }
 }

@@ -4,8 +4,12 @@ import server/scenarios { Reply, anonymous }
 import server/two_worlds
 import ./account { joined, signed_in }
 import ./answers { agree }
+import ./bookings
 import ./conversation
+import ./days { march }
+import ./dive_log
 import ./dives
+import ./done_tasks
 import ./edits
 import ./examples
 import ./expedition { Diver, Expedition }
@@ -61,7 +65,15 @@ test "only staff can tell what a member's email address is" with scenarios {
     bo.client.send(Server.edits.start_over(trip.site_id, ann.id, Seen.of(ann.plan)))
     bo.client.send(Server.answers.accept(trip.site_id, ann.id, Seen.of(ann.plan)))
     expect bo.client.send(Server.dives.sheet(trip.site_id, ann.id, bo.id)).first.name == "Ann"
+    for day in [3, 4] { trip.add_day(day) }
+    trip.leader.send(Server.bookings.book(march(3), trip.site_id, ann.id, bo.id))
+    trip.log(3, ["Vent survey"])
+    (free_day, offer) = (trip.seen_day(4), Seen.of(bo.offers()[0]))
     for outsider in [copy bo.client, anonymous()] {
+      _ = outsider.post_call(Server.bookings.move(free_day, march(3)))
+      _ = outsider.post_call(Server.bookings.free(free_day))
+      _ = outsider.post_call(Server.days.schedule())
+      _ = outsider.post_call(Server.dive_log.entries())
       _ = outsider.post_call(Server.dives.sheet(trip.site_id, bo.id, ann.id))
       _ = outsider.post_call(Server.plans.with_partner(trip.site_id, ann.id))
       _ = outsider.post_call(Server.conversation.with_partner(trip.site_id, ann.id))
@@ -70,6 +82,9 @@ test "only staff can tell what a member's email address is" with scenarios {
     expect bo.client.send(Server.account.rename(Edit.of("bo", "Ann"))) fails e
       and e.kind is :invalid
     _ = bo.client.send(Server.account.rename(Edit.of("bo", "Ann B")))
+    for outsider in [copy bo.client, anonymous()] {
+      _ = outsider.post_call(Server.done_tasks.take_off(offer))
+    }
   })
 }
 
@@ -88,6 +103,7 @@ fn ann_offers_a_dive(trip: Expedition, mailbox: Str, partner: Diver) -> Reply {
 // The outsiders are another scientist at the same site and the admin, who has a list there too.
 test "nobody else can tell what a pair says or does before they've agreed" with scenarios {
   set_time_limit(10m)
+  is_held = each(false, true)
   two_worlds.run(play, worlds => {
     trip = expedition.from_the_examples()
     ann = trip.diver("ann", essential: ["Vent survey"], optional: ["Photo mosaic"])
@@ -95,6 +111,15 @@ test "nobody else can tell what a pair says or does before they've agreed" with 
     cy = trip.diver("cy", essential: ["Vent survey"])
     Diver { client: copy trip.leader, id: "", site_id: trip.site_id }.mark(["Vent survey"])
     rocks = trip.standard("Rock samples").id
+
+    // Their day may be held from an earlier agreement, and mustn't show what they've done since.
+    for day in [3, 4] { trip.add_day(day) }
+    if is_held {
+      agree(ann, bo)
+      trip.book(3, ann, bo)
+      bo.withdraw(ann)
+    }
+
     _ = worlds.secretly(owner: ann.client, outsiders: [copy cy.client, copy trip.leader], () => {
       ann.client.send(Server.edits.remove_task(trip.site_id, bo.id, rocks))
       ann.accept(bo)
@@ -113,6 +138,13 @@ test "nobody else can tell what a pair says or does before they've agreed" with 
         expect outsider.send(Server.dives.sheet(trip.site_id, one_id, other_id)) fails e
           and e.kind is :not_found
       }
+    }
+
+    expect trip.book(4, ann, bo) fails e and e.kind is :invalid
+    if is_held {
+      trip.move(3, 4)
+      trip.log(4, ["Vent survey"])
+      _ = trip.entries()
     }
 
     cy.client.send(Server.edits.start_over(trip.site_id, ann.id, Seen.of(cy.plan(ann))))
@@ -170,8 +202,20 @@ fn set_up_users(name: Str) -> Customer {
   user.send(Server.conversation.send(trip.site_id, leaver_id, "{name}'s reply"))
   _ = leaver.send(Server.conversation.with_partner(trip.site_id, diver.id))
 
-  // This only works once, so it comes after all the people who should be refused it.
+  // They make one dive, and agree another.
+  day = if name == access_test.names[0] { 1 } else { 11 }
+  for later in 0..5 { trip.add_day(day + later) }
+  admin.send(Server.days.remove(trip.seen_day(day + 4)))
+  trip.book(day, diver, partner)
+  trip.log(day, ["Survey"])
+  diver.take_off(diver.offers()[0])
+  diver.mark(["Survey"], optional: ["Probe"], goal: "{name}'s goal")
+  agree(diver, partner)
+
+  // These only work once, so they come after all the people who should be refused them.
   admin.send(Server.people.withdraw(spare_id))
+  trip.book(day + 1, diver, partner)
+  trip.move(day + 1, day + 2)
   Customer {
     people: [user, partner.client],
     staff: [copy admin, copy clerk],  // They may see every user's data.

@@ -115,3 +115,20 @@ test "a site's days are removed with it" {
     expect cruise.days() == ["5 free"] and cruise.waiting().is_empty()
   })
 }
+
+test "a printout has every day and waiting dive, and no controls" {
+  set_time_limit(2m)
+  play(() => {
+    trip = two_agreed_dives().trip
+    for later in 3..100 {
+      trip.leader.send(
+        Server.days.add(march(3).plus_days(later) else panic("it's soon"), trip.site_id)
+      )
+    }
+
+    tab = trip.leader.open_tab("/schedule")
+    tab.set_printing(true)
+    expect tab.count(css("#days .badge")) == 100 and tab.count(css("#waiting .names")) == 2
+    expect not tab.is_visible("Add a day") and not tab.is_visible("Remove March 3, 2027")
+  })
+}

@@ -33,7 +33,7 @@ view EntryCard(entry: LogEntry, is_leader: Bool) {
   live first = first_name(entry.first.name, beside: entry.second.name)
   live second = first_name(entry.second.name, beside: entry.first.name)
 
-  <article class="card stack entry">
+  <div class="card stack entry">
     <hgroup>
       <h2>"{written(entry.date)}: {entry.site_name}"</h2>
       <p class="names">"{entry.first.name} and {entry.second.name}"</p>
@@ -64,7 +64,7 @@ view EntryCard(entry: LogEntry, is_leader: Bool) {
     if @is_correcting {
       <NoteEditor entry={entry} on.close={@is_correcting = false}/>
     }
-  </article>
+  </div>
 }
 
 view NoteEditor(entry: LogEntry, on.close) {

@@ -16,7 +16,7 @@ view LoggingScreen(date: Date) at "/schedule/{date}/log" in Shell {
 
   <title>"Log {written(date)}"</title>
   <BackLink href="/schedule">"Schedule"</BackLink>
-  <h1>"Log {written(date)}"</h1>
+  <header><h1>"Log {written(date)}"</h1></header>
   match @all_days.first_where(day => day.slot.date == date) {
     none => <p class="empty">"That day isn't on the schedule."</p>
     some(day) if day.status == :made => <p class="empty">
