@@ -5,10 +5,6 @@ import ./plan { Plan }
 // Two scientists, and the plan that they last agreed. They're in the same order in its steps.
 pub data Booking { first_id: Text, second_id: Text, plan: Plan }
 
-pub fn Booking.has(self, scientist_id: Str) -> Bool {
-  scientist_id == @first_id or scientist_id == @second_id
-}
-
 // All that a leader's decision about a day depends on. It has no names, and doesn't say whether the
 // day is booked or held, since those can change harmlessly.
 pub data Slot { date: Date, site_id: Text, booking: Booking? }

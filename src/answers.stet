@@ -72,6 +72,7 @@ export mutation accept(
   prove pairs.is_latest(db, pair, seen.value, revision)
   prove pairs.is_pinned(db, pair, seen.value)
   proof pairs.pinned_tasks_give_the_plan(db, pair, seen.value)
+  prove if (old db).is_valid() { db.is_valid() }
 }
 
 // If a dive is agreed, anyone else who had accepted a plan there with either of its scientists has

@@ -27,6 +27,15 @@ pub WaitingDive is fields.Fields
 
 // Gives the earliest first.
 export query schedule(_user: User, db: State) -> List<Day> {
+  claim succeeds and every day in result { is_as_saved(db, day) }
+  claim every date: Date {
+    if db.days.row(date) is not none or db.log.row(date) is not none {
+      succeeds and any day in result { day.slot.date == date }
+    }
+  }
+
+  claim succeeds and every i in 1..result.size { result[i - 1].slot.date <= result[i].slot.date }
+
   made = db.log.all().to_list().map(((date, row)) => made_day(db, date, row))
   to_make = db.days.all().to_list().map(((date, row)) => day_of(db, date, row))
   (made + to_make).sorted_by(day => day.slot.date)
@@ -83,9 +92,27 @@ export mutation add(_: Staff, edit db: State, date: Date, site_id: Text) {
 }
 
 export mutation remove(_: Staff, edit db: State, seen: Seen<Slot>) {
+  // No booking is lost with it.
+  claim if succeeds {
+    (old db).days.row(seen.value.date) is some(day) and day.booking is none
+  }
+
   if access.day_as_seen(db, seen).booking is not none {
     fail calls.invalid("Only a free day can be removed.")
   }
 
   db.days.remove(seen.value.date)
+}
+
+// It has the saved site, pair and plan, and is booked exactly while both accept that plan.
+spec fn is_as_saved(db: State, day: Day) -> Bool {
+  Slot { date, site_id, booking } = day.slot
+  if day.status == :made {
+    return db.log.row(date) is some(entry) and entry.site_id == site_id and booking == entry.booking
+  }
+
+  row = DayRow { site_id, booking }
+  db.days.row(date) == row
+    and (day.status == :free) == (booking is none)
+    and (day.status == :booked) == bookings.is_as_accepted(db, row)
 }

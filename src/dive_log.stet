@@ -28,6 +28,14 @@ pub data LogEntry {
 
 // Gives the latest first.
 export query entries(_user: User, db: State) -> List<LogEntry> {
+  // It has every logged dive as it was saved, and nothing else.
+  claim succeeds and every entry in result { is_as_saved(db, entry) }
+  claim every date: Date {
+    if db.log.row(date) is not none {
+      succeeds and any entry in result { entry.date == date }
+    }
+  }
+
   db.log.all().to_list().map(((date, row)) => entry_of(db, date, row)).reversed()
 }
 
@@ -73,6 +81,25 @@ export mutation record(
   done_ids: List<Text>,
   note: Note,
 ) {
+  // The entry has the pair and the plan that the leader saw, with their ticks and their note.
+  claim if succeeds {
+    db.log.row(seen.value.date) is some(entry)
+      and seen.value.booking == entry.booking
+      and entry.note == note
+      and (every id: Text { entry.done_ids.has(id) == done_ids.has(id) })
+      and db.sites.row(seen.value.site_id) is some(at)
+      and (entry.site_name, entry.depth) == (at.details.name, at.details.depth)
+  }
+
+  // Neither is left with an acceptance of a plan with the other, so the dive is off the board.
+  claim if succeeds and seen.value.booking is some(made) {
+    db.acceptances.row((seen.value.site_id, made.first_id))?.partner_id != made.second_id
+      and db.acceptances.row((seen.value.site_id, made.second_id))?.partner_id != made.first_id
+  }
+
+  claim identical(db.lists, (old db).lists) and identical(db.picks, (old db).picks)
+  claim identical(db.messages, (old db).messages) and identical(db.deeds, (old db).deeds)
+
   booking = access.booking_as_seen(db, seen)
   Slot { date, site_id, .. } = seen.value
   planned_ids = booking.plan.task_ids()
@@ -103,4 +130,13 @@ export mutation correct_note(_: Staff, edit db: State, date: Date, change: Edit<
   note = change.over(row.note)
   db.log.put(date, LogRow { ..row, note })
   note
+}
+
+spec fn is_as_saved(db: State, entry: LogEntry) -> Bool {
+  row = db.log.row(entry.date) else return false
+  (entry.site_name, entry.depth) == (row.site_name, row.depth)
+    and (entry.first.id, entry.second.id) == (row.booking.first_id, row.booking.second_id)
+    and entry.plan == row.booking.plan
+    and entry.done_ids == row.done_ids
+    and entry.note == row.note
 }

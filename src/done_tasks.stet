@@ -35,6 +35,20 @@ fn still_wanted(db: State, site_id: Str, scientist_id: Str, done_ids: [Text]) ->
 // Unlike saving a list, this is allowed if the essentials that remain are too long, since it can
 // only shorten them.
 export mutation take_off(edit db: State, edit tx: Tx, seen: Seen<Offer>) {
+  // Their list loses the done tasks and nothing else, and only goes if that's all of it.
+  spec own_key = (seen.value.site_id, old tx.user_id)
+  claim if succeeds {
+    (old db).offers.row((own_key.0, own_key.1, seen.value.date)) is some(offered)
+      and every task_id: Text {
+        db.lists.row(own_key)?.needs.get(task_id)
+          == if offered.done_ids.has(task_id) {
+            none
+          } else {
+            (old db).lists.row(own_key)?.needs.get(task_id)
+          }
+      }
+  }
+
   Offer { site_id, date, .. } = seen.value
   row = db.offers.get((site_id, tx.user_id, date))
     else fail calls.not_found("There's nothing left to take off for that dive.")
@@ -60,6 +74,11 @@ export mutation keep(edit db: State, edit tx: Tx, site_id: Text, date: Date) {
 // An offer goes once there's nothing left for it to take off. So it doesn't come back if they
 // choose those tasks again.
 pub fn drop_spent_offers(edit db: State, site_id: Str, scientist_id: Str) {
+  claim every key: (Text, Text, Date) {
+    (key.0, key.1) == (site_id, scientist_id)
+      or identical(db.offers.row(key), (old db).offers.row(key))
+  }
+
   for (date, row) in access.own_offers(db, scientist_id, site_id) {
     if still_wanted(db, site_id, scientist_id, row.done_ids).is_empty() {
       db.offers.remove((site_id, scientist_id, date))

@@ -1,5 +1,6 @@
 // A scientist's list of tasks at one site. Saving a list is how they choose the site.
 import calls { Edit, Seen }
+import time { Date }
 import server/backend { Tx, User }
 import ../share/catalog { Description }
 import ../share/plan { Need }
@@ -69,6 +70,10 @@ export mutation leave(edit db: State, edit tx: Tx, site_id: Text, seen: Seen<Wis
 
 // Takes someone off a site. Their day there is then free, even if they come back.
 pub fn remove(edit db: State, site_id: Str, scientist_id: Str) {
+  claim every date: Date {
+    if db.days.row(date) is some(day) { not day.is_for(site_id, scientist_id) }
+  }
+
   db.lists.remove((site_id, scientist_id))
   bookings.release(edit db, site_id, scientist_id)
   done_tasks.drop_spent_offers(edit db, site_id, scientist_id)

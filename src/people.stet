@@ -4,6 +4,7 @@
 //
 // Nothing here sets a password or an address, since whoever can do that can sign in as anyone, and
 // read what's private to them. People choose their own passwords, by a link that's mailed to them.
+import time { Date }
 import server/backend { After, Staff, Tx }
 import server/members
 import server/password_reset
@@ -108,7 +109,19 @@ export mutation set_disabled(
 
   if is_disabled {
     members.disable(edit tx, id, members.as_staff(staff), database)
-    for site_id in db.sites.all().keys() { lists.remove(edit db, site_id, id) }
+    for site_id in db.sites.all().keys() {
+      invariant every date: Date {
+        identical(db.days.row(date), (old db).days.row(date))
+          or (db.days.row(date) is some(day) and day.booking is none)
+      }
+
+      invariant every key: (Text, Text, Date) {
+        identical(db.offers.row(key), (old db).offers.row(key))
+          or db.lists.row((key.0, key.1)) is none
+      }
+
+      lists.remove(edit db, site_id, id)
+    }
   } else {
     members.enable(edit tx, id, members.as_staff(staff), database)
   }

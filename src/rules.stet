@@ -133,7 +133,10 @@ pub State is saved_state.Stored {
     )
 
     only_follows = days.all_changes(before.days, (_, old_day, new_day) => {
-      old_day is some(was) and new_day is some(now) and follows_its_pair(after, was, now)
+      old_day is some(was)
+        and new_day is some(now)
+        and now.site_id == was.site_id
+        and (now.booking is none or now.pair() == was.pair())
     })
 
     kept_schedule = tx.keeps_rule(
@@ -141,6 +144,11 @@ pub State is saved_state.Stored {
       is_leader or only_follows,
     )
     proved require kept_schedule
+
+    tx.guard_rule(
+      "only a leader frees a day that its pair could still use",
+      is_leader or frees_only_lost_days(before, after),
+    )
 
     // A booking is either agreed as it's saved, or has been moved as it was.
     only_agreed_plans = days.all_changes(before.days, (_, _, row) => {
@@ -230,14 +238,6 @@ pub State is saved_state.Stored {
       nothing_left,
     )
 
-    sites_exist = days.all_new_values(before.days, day => day.site_id, id => sites.has(id))
-    checks.guard_rule("a day's site exists", sites_exist)
-    checks.guard_rule("a day's scientists have chosen its site", none_has_left(before, after))
-
-    one_each = days.all_changes(before.days, (date, _, day) => day is none or not log.has(date))
-      and log.all_changes(before.log, (date, _, entry) => entry is none or not days.has(date))
-    checks.guard_rule("a date that's in the log has no other day", one_each)
-
     wanted_tasks_stay =
       tasks.all_changes(before.tasks, (id, _, _) => { tasks.has(id) or not is_wanted(after, id) })
 
@@ -257,6 +257,14 @@ pub State is saved_state.Stored {
     // The first line is a step toward the second.
     proved require if checks.have_passed() { none_is_early and lists_are_known }
     proved require if before.is_valid() and checks.have_passed() { after.is_valid() }
+
+    sites_exist = days.all_new_values(before.days, day => day.site_id, id => sites.has(id))
+    checks.guard_rule("a day's site exists", sites_exist)
+    checks.guard_rule("a day's scientists have chosen its site", none_has_left(before, after))
+
+    one_each = days.all_changes(before.days, (date, _, day) => day is none or not log.has(date))
+      and log.all_changes(before.log, (date, _, entry) => entry is none or not days.has(date))
+    checks.guard_rule("a date that's in the log has no other day", one_each)
   }
 }
 
@@ -330,13 +338,14 @@ fn is_logged(before: State, after: State, key: (Text, Text), used: Acceptance) -
   after.log.has(date) and not before.log.has(date)
 }
 
-// It's given their new plan, or is freed because one of them has left or has another partner.
-fn follows_its_pair(after: State, was: DayRow, now: DayRow) -> Bool {
-  pair = was.pair() else return false
-  if now.booking is not none { return now.pair() == pair }
-  now.site_id == was.site_id and (is_gone(after, pair) or is_gone(after, pair.reversed()))
+fn frees_only_lost_days(before: State, after: State) -> Bool {
+  after.days.all_changes(before.days, (_, old_day, new_day) => {
+    pair = old_day?.pair() else return true
+    new_day?.booking is not none or is_gone(after, pair) or is_gone(after, pair.reversed())
+  })
 }
 
+// The first scientist has left the site, or has agreed to dive there with someone else.
 fn is_gone(db: State, pair: Pair) -> Bool {
   not db.lists.has((pair.site_id, pair.first_id)) or agreement.other_partner(db, pair) is not none
 }

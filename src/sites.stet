@@ -1,6 +1,7 @@
 // The dive sites, which leaders list.
 import calls { Edit, Seen }
 import fields
+import time { Date }
 import server/backend { Staff, Tx, User }
 import ../share/catalog { SiteDetails }
 import ./access
@@ -68,6 +69,10 @@ export mutation remove(_: Staff, edit db: State, seen: Seen<Site>) {
   _ = db.offers.remove_range(:under(id))
   db.remove_acceptances_at(id)
   for (date, day) in db.days.all().to_list() {
+    invariant every it: Date {
+      db.days.row(it) is none or identical(db.days.row(it), (old db).days.row(it))
+    }
+
     if day.site_id == id { db.days.remove(date) }
   }
 }

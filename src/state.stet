@@ -112,6 +112,13 @@ pub fn DayRow.pair(self) -> Pair? {
   Pair { site_id: @site_id, first_id: booking.first_id, second_id: booking.second_id }
 }
 
+// It's at that site, and is booked or held for that scientist.
+pub spec fn DayRow.is_for(self, site_id: Text, scientist_id: Text) -> Bool {
+  @site_id == site_id
+    and @booking is some(booking)
+    and (booking.first_id == scientist_id or booking.second_id == scientist_id)
+}
+
 // By site and scientist. Nobody has two days at one site, so no dive has two.
 pub data DayIndexes { scientist: store.Index<(Text, Text)> }
 
@@ -187,6 +194,12 @@ pub fn State.messages_by(self, pair_key: (Text, Text, Text), author_id: Str) -> 
 
 // The day that's booked or held for someone at a site.
 pub fn State.day_for(self, site_id: Str, scientist_id: Str) -> (Date, DayRow)? {
+  claim every date: Date {
+    (result?.0 == date) == (@days.row(date) is some(day) and day.is_for(site_id, scientist_id))
+  }
+
+  claim if result is some((date, day)) { identical(@days.row(date), some(day)) }
+
   @days.find(it => it.scientist, (site_id, scientist_id))
 }
 

@@ -337,7 +337,7 @@ test "a scientist can't book a day, or free one that's still theirs" {
     put_booking(edit db, 3)
   }).contains("the schedule")
 
-  expect broken_once_booked(each("ann", "cy"), db => put_day(edit db, 3)).contains("the schedule")
+  expect broken_once_booked(each("ann", "cy"), db => put_day(edit db, 3)).contains("frees a day")
   expect broken_once_booked("lee", leader, db => put_day(edit db, 3)) == ""
 }
 
