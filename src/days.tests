@@ -48,6 +48,7 @@ test "a leader adds and removes days, which are listed in date order" {
     expect tab.is_visible("There's already a dive day on that date.")
     tab.type("Date", "2027-03-02")
     tab.click("Add a day")
+    expect tab.is_visible("March 2, 2027 was added.")
     expect tab.texts(css("#days td:nth-child(1) strong"))
       == ["March 2, 2027", "March 3, 2027", "March 4, 2027", "March 5, 2027"]
     expect tab.texts(css("#days td:nth-child(2)"))

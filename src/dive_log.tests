@@ -294,3 +294,22 @@ test "a held day can be logged from its screen, but not a free one, nor by a sci
     expect tab.texts(css(".outcome")) == ["Not done", "Not done", "Not done"]
   })
 }
+
+test "a long log is drawn as it's scrolled to, and printed whole" with test_tabs {
+  set_time_limit(2m)
+  play(() => {
+    Cruise { trip, ann, bo, .. } = one_logged_dive()
+    for day in 6..=31 {
+      trip.add_day(day)
+      agree(ann, bo)
+      trip.book(day, ann, bo)
+      trip.log(day, [])
+    }
+
+    tab = ann.client.open_tab("/log")
+    expect tab.texts(css(".entry h2"))[0] == "March 31, 2027: Rainbow"
+    tab.set_printing(true)
+    expect tab.count(css(".entry")) == 27
+      and tab.texts(css(".entry h2"))[26] == "March 3, 2027: Rainbow"
+  })
+}

@@ -22,7 +22,7 @@ view LogScreen() at "/log" in Shell {
   <div class="with-aside">
     <div class="stack entries">
       if @entries.is_empty() { <p class="empty">"No dive has been logged yet."</p> }
-      for entry in @entries { <EntryCard entry={entry} is_leader={@is_leader}/> }
+      for entry in @entries row_height 400 { <EntryCard entry={entry} is_leader={@is_leader}/> }
     </div>
     <TallyTable tallies={@tallies}/>
   </div>

@@ -1,7 +1,9 @@
 // The dive days in date order, and the agreed dives that are waiting for one.
 import icons { Icon }
 import locale
+import time { Date }
 import extra/data_table
+import widgets/toasts
 import ../../share/plan { Plan }
 import ../../share/wording { duration }
 import ../../src/account
@@ -32,7 +34,15 @@ view ScheduleScreen() at "/schedule" in Shell {
 
 // The site stays chosen, since several days in a row are often at one.
 view NewDay(all_sites: List<Site>) {
-  <form class="new-day screen-only" on.submit={await Server.days.add(form)}>
+  // The new row may be far down the schedule.
+  action add(date: Date, site_id: Text) {
+    skip if running
+
+    await Server.days.add(date, site_id)
+    toasts.show("{written(date)} was added.", kind: :success)
+  }
+
+  <form class="new-day screen-only" on.submit={add(form)}>
     <Field label="Date" name="date" type="date" required/>
     <div>
       <label>
