@@ -1,6 +1,6 @@
 # Two Scientists, One Dive
 
-A web app for a submersible team. The expedition leader lists the dive sites and the standard tasks. Each scientist chooses a site and marks tasks as essential or optional. The app ranks their partners by the minutes that shared tasks save, and shows each pair a plan to adjust, discuss and accept. Agreed dives go on a board for the whole team, each with a sheet to print.
+A web app for a submersible team. The expedition leader lists the dive sites and the standard tasks. Each scientist chooses a site and marks tasks as essential or optional. The app ranks their partners by the minutes that shared tasks save, and shows each pair a plan to adjust, discuss and accept. Agreed dives go on a board for the whole team, each with a sheet to print. The leader books them on dive days, in a schedule that can be printed too, and logs each once it's made.
 
     ADMIN_EMAIL=you@example.com ADMIN_PASSWORD=… stet run --watch
 
@@ -28,15 +28,27 @@ NOTES.md has the rules, and who may do what.
 
 **Agreeing**
 - A dive is agreed exactly when each has a saved acceptance of the plan as it is now, given at its latest revision and since their partner last agreed another dive there. The answers that the plan screen and the ranking are sent go by the same test. Both acceptances are of the same tasks, in the same order.
-- An acceptance never counts again once the plan has been any different, or its time on the bottom, the tasks on either list or a task that's in it has, even if that's undone. That covers leaving and coming back, and being disabled. That nothing but these, withdrawing and a partner's other dive cancels an acceptance is only tested.
+- An acceptance never counts again once the plan has been any different, or its time on the bottom, the tasks on either list or a task that's in it has, even if that's undone. That covers leaving and coming back, and being disabled. That nothing but these, withdrawing, logging the dive and a partner's other dive cancels an acceptance is only tested.
 - When a dive is agreed, everyone else's acceptance of a plan there with either of its scientists stops counting, until its owner accepts again. No other acceptance is ended that way.
 - Only a request to `answers.accept` saves an acceptance, and it's of the plan that the caller sent as the one they saw. It's refused exactly when that isn't their plan with that partner, or it's empty, or either has agreed another dive there. That the page sends the plan that it shows is only tested.
 - Withdrawing is never refused, and takes back that acceptance and no other. Leaving a site or being disabled removes the list, and so the dive.
 - The board has every agreed dive and no other, and there's a sheet exactly for those. Each has the plan that was accepted. That no dive is listed twice, and who is listed as unpaired, is only tested.
 - Nobody has two agreed dives at one site.
 
+**Days**
+- A day is only ever given a plan that both of its scientists have accepted at that site, or one that's moved there unchanged from another of the site's days.
+- The schedule has every day in date order, with its saved site, pair and plan. A day shows as booked exactly while both accept the plan that it shows. The names on it, the list of waiting dives, and the date on the board, the sheet and the plan are only tested.
+- Booking is refused exactly when the day isn't free at that site, or the dive isn't agreed or is found to have a day. Moving takes a booking to a free day at its site, and frees the old one. Booking, moving and freeing change no list, edit or acceptance. Only a free day can be removed on its own.
+
+**The log**
+- No mutation removes a logged dive, or changes anything in it but its note. The log shows every entry as it was saved. The scientists' names and their counts of dives are only tested.
+- A new entry has the pair and the plan that its day had, which are those that the leader sent as the ones they saw. It has their ticks and note, and the site's name and depth. That the page sends what it shows, and that logging isn't refused without cause, is only tested.
+- Logging leaves neither scientist with an acceptance of a plan there with the other, and changes no list, edit or conversation.
+- Taking the done tasks off removes the offer's tasks from the caller's list, and no others. That the offer has the tasks that were done, and who gets one, is only tested.
+
 **Who may do what**
-- No mutation lets anyone accept or withdraw for someone else, change another's list, edit another pair's plan, change another pair's conversation, or rewrite a line. Agreeing a dive may end someone else's acceptance, a leader may remove a whole list, and a site's rows go with it. Only leaders change sites and tasks.
+- No mutation lets anyone accept or withdraw for someone else, change another's list, edit another pair's plan, change another pair's conversation, or rewrite a line. Agreeing a dive may end someone else's acceptance, logging one uses up its pair's, a leader may remove a whole list, and a site's rows go with it. Only leaders change sites and tasks.
+- Only leaders add, remove or book days, or write in the log. Anyone else's change can at most free a day or renew its pair's plan. Nobody dismisses someone else's notice about a booking or a dive.
 - No change gives an account a name that another has. Deciding which spellings are the same name, and that a free one is never refused, is only tested.
 - A message is saved as it was written, and no mutation removes one, except with its site. It's refused exactly when the two aren't a pair at that site, or its author has 200 counted in that conversation. That the count is of their own messages, and that the pair is shown them all, is only tested.
 - A conversation is only ever opened for a caller who is one of its pair.
@@ -50,7 +62,9 @@ A change that breaks one of these is refused. The proofs above about essentials 
 - Only a leader sets someone else's name.
 - A new acceptance is of the current plan, and an edit keeps the essentials.
 - An agreed dive ends everyone else's acceptance of its scientists, and nothing else marks one that way.
-- A site's rows are removed with it.
+- A date has one day or one entry in the log, and nobody has two days booked or held at one site.
+- A new agreement books its pair's held day with the new plan, and frees one that either had with someone else. No day is kept for someone who has left its site. Only a leader frees a day for any other reason.
+- A site's rows are removed with it, apart from its logged dives.
 - A conversation doesn't grow past 200 messages from each person, and 200 lines that record edits and answers. It loses one of the latter only once it has 200 newer ones.
 - A list's site and tasks exist, and a task stays while someone wants it.
 - No row has a revision that's still to come.
@@ -58,8 +72,8 @@ A change that breaks one of these is refused. The proofs above about essentials 
 ### Only tested
 `stet test --thorough --scripts` covers what's called tested above, and these.
 
-- Random histories at two sites are compared with a plain model of who has accepted and edited what. People edit, start over, leave, are disabled and undo things, and the server restarts.
-- That no reply shows an outsider a member's email address, or what a pair says or does before agreeing. Each scene is played with two different secrets, and outsiders try every route. That doesn't cover mail, or how long a reply takes.
+- Random histories at two sites are compared with a plain model of who has accepted, edited and booked what. People edit, start over, leave, are disabled and undo things, the leader books, moves, frees and logs days, and the server restarts.
+- That no reply shows an outsider a member's email address, or what a pair says or does before agreeing, even while a day is held for them. Each scene is played with two different secrets, and outsiders try every route but the few that its notes name. That doesn't cover mail, or how long a reply takes.
 - That each role is kept to its own routes, and that someone who has been disabled can use none that needs signing in.
 - That no generated request breaks a rule or gets a 500. That's a short search, and its notes name the mutations that it never got to save anything.
 - That each start ends the rival acceptances of dives that an earlier release agreed, and that an admin who is added then gets a free name. Those tests call the functions, and don't start a server.
@@ -69,15 +83,17 @@ A change that breaks one of these is refused. The proofs above about essentials 
 ## Finding your way around
 - src/state.stet has the saved data, src/rules.stet the rules for changing it, and src/access.stet who may see what.
 - A plan isn't saved. src/pairs.stet works it out from the lists, with src/suggestion.stet to propose tasks and src/planner.stet to fit them. src/agreement.stet says whether it's agreed.
+- A day saves a copy of the plan that its pair last agreed, and src/bookings.stet works out whether it's booked or only held. Logging moves that copy to the log.
 - src/lapsing.stet, src/privacy.stet and src/proofs/ have only proofs.
 - Most other files in src/ export what the screens in site/src/ call. share/ has what both sides use.
 - The .tests files are the tests, and src/expedition.tests has their sample teams. After changing a saved type, run `stet accept`.
 
-The page uses Stet's data table, sortable list, dialogs, saved drafts, toasts, tooltips and relative times. It leaves out the combobox, since each task has three answers and they should all be in view, and tabs and menus, since no screen has enough to hide. The agreed dives are cards and not a table, because each is a drawing.
+The page uses Stet's data table, sortable list, dialogs, saved drafts, toasts, tooltips and relative times. It leaves out the combobox, since each task has three answers and they should all be in view, and tabs and menus, since no screen has enough to hide. The agreed dives are cards and not a table, because each is a drawing, and so are the log's entries, because each has its own list of tasks.
 
 To take a screenshot with a realistic team:
 
     stet eval src/main.stet 'team_at_sea()[0].client.open_tab("/").screenshot("home")'
+    stet eval src/main.stet 'busy_schedule().0.leader.open_tab("/schedule").screenshot("schedule")'
 
 ## Putting it online
 Stet's pages are experimental, and `stet doc KNOWN.pages` lists their known bugs.
