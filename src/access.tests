@@ -213,9 +213,9 @@ fn set_up_users(name: Str) -> Customer {
   agree(diver, partner)
 
   // These only work once, so they come after all the people who should be refused them.
-  admin.send(Server.people.withdraw(spare_id))
   trip.book(day + 1, diver, partner)
   trip.move(day + 1, day + 2)
+  admin.send(Server.people.withdraw(spare_id))
   Customer {
     people: [user, partner.client],
     staff: [copy admin, copy clerk],  // They may see every user's data.
