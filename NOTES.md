@@ -1,7 +1,7 @@
 # Notes
 
 ## Open questions
-- Should a dive that was made, but not yet logged, outlast a scientist's leaving the site? Today leaving frees the day, so it can no longer be logged. The same goes for agreeing the next dive there first, which frees the day or replaces its plan.
+- What should happen when a task that's out of service is someone's essential? Plans leave such a task out, but rule 4 says that every plan has all the essentials. Today both hold: that scientist has no plan with anyone at the site until the task is put back, or they make it optional or take it off. So a dive that they had agreed is off, and its day is held.
 
 ## Rules that must always hold
 1. A task that both scientists want takes its time only once.
@@ -21,13 +21,14 @@
 15. A logged dive never disappears or changes, apart from its note and its scientists' names, whatever happens to its site, tasks or people.
 16. A date has at most one dive, at that day's site. A dive has at most one day.
 17. A day only ever has a plan that both of its scientists accepted, and shows as booked only while they still do.
+18. Only a leader marks a task out of service, or puts it back. Doing either changes nobody's list, and no logged dive.
 
 ## Who may see and do what
 | Who | Sees | Does |
 |-|-|-|
 | A visitor | The sign-in form | Joins, or signs in |
 | A scientist | The sites, the standard tasks, who has chosen each site, how many want each task there, the agreed dives, the schedule, the log and how many dives each scientist has made. At a site that they've chosen, their plan with each other scientist, which shows that person's list | Keeps a list at each site. Changes, accepts and discusses their own plans |
-| A leader | The same, and everyone's email address | The same. Lists the sites and tasks, changes the schedule, logs dives, and invites and disables scientists |
+| A leader | The same, and everyone's email address | The same. Lists the sites and tasks, marks tasks out of service, changes the schedule, logs dives, and invites and disables scientists |
 | An admin | What a leader does | What a leader does, and gives out roles |
 
 ## Other rules
@@ -45,7 +46,7 @@
 - A shared task that's left out of the plan saves nothing. A pair with nothing in common is suggested last, if their essentials fit.
 - Partners who save the same are in order of name.
 - Either scientist can add, remove or reorder optional tasks, and can move essentials. To drop an essential of your own, change your list.
-- These count as a change to a plan: adding, removing or moving a task, a change to the tasks on either list, a leader's change to a task that's in it, and a new time on the bottom. A message, a new goal and a site's new name, depth or description don't.
+- These count as a change to a plan: adding, removing or moving a task, a change to the tasks on either list, a leader's change to a task that's in it, such as marking it out of service, and a new time on the bottom. A message, a new goal and a site's new name, depth or description don't.
 - A dive stays agreed when its site gets a new name or depth, and nobody is told.
 - A leader may change any standard task, even one that's essential to their own partner, since the partner still has to accept the result.
 - An acceptance fixes a plan's tasks only while it counts. A plan that neither has edited, and for which neither's acceptance counts, is today's suggestion.
@@ -63,12 +64,22 @@
 - Disabling an account deletes that person's lists, and enabling it doesn't bring them back.
 - A task can't be removed while it's on someone's list. Removing a site removes its lists, plans, conversations, notices and days, except the days that were made.
 
+### Tasks that are out of service
+- In Setup, a leader marks a standard task out of service, at every site, or puts it back. Saved and new tasks start in service, and editing one doesn't change that mark.
+- No plan has such a task, so it saves nothing. A suggestion gives its time to other tasks. An edited plan goes without it, and has it again once it's back, unless the pair has edited the plan since or an acceptance counts.
+- The plan screen lists it among the tasks left out, marked "Out of service". Adding it is refused, saying why.
+- It stays on people's lists, with that mark, and can still be chosen. As an essential, it still counts toward the time that a list has to fit in.
+- If it's essential to either of a pair, they have no plan and aren't suggested to each other. The site's screen, the plan screen and the notice to anyone who had accepted all name the task.
+- A plan that loses the task has to be accepted again, even once the task is back. Other agreed dives stay agreed, and putting it back disturbs none.
+- A held day still shows the plan that was last agreed, with the task, and can be logged with it.
+
 ### Days and bookings
 - A dive day is a date and a site, and is free, booked, held or made. No two have the same date, even once a made day's site is gone. Past dates are allowed, and nothing depends on today's date. Only a free day can be removed.
 - The schedule is in date order, and can be printed. Below it are the agreed dives that have no day, which after an upgrade is all of them.
 - A leader books a waiting dive on a free day at its site. They can move a booking, held or not, to another such day, or free its day. None of that changes the plan or its acceptances. Moving or freeing is refused if the day's pair or plan has changed since they saw it.
 - The board, the sheet and the pair's plan show the date.
 - If a booked dive stops being agreed, its day is held for the pair and marked "No longer agreed". It shows the plan that they last agreed, and nothing that they've done since. When they agree again, it's booked again, with the new plan.
+- While a scientist has a day held at a site, each of their plans there warns that agreeing frees that day, or with the same partner replaces its plan, so a dive that was made should be logged first. It doesn't stop them, and a partner who has no day isn't warned.
 - A day becomes free when either scientist agrees a dive there with someone else, leaves the site or is disabled. Undoing that doesn't bring the booking back.
 - Both scientists get a notice when their dive is booked or moved, or its day becomes free for any reason. It stays until they dismiss it, or a later one about that pair's booking there takes its place.
 
