@@ -90,6 +90,10 @@ pub fn Expedition.set_minutes(self, name: Str, minutes: Int) {
   _ = @leader.send(Server.standard_tasks.update(was.id, change))
 }
 
+pub fn Expedition.set_out_of_service(self, name: Str, is_out: Bool) {
+  @leader.send(Server.standard_tasks.set_out_of_service(@standard(name).id, is_out))
+}
+
 pub fn Expedition.set_bottom_minutes(self, bottom_minutes: Int) {
   was = @leader.send(Server.sites.one(@site_id)).details
   _ = @leader.send(Server.sites.update(@site_id, Edit.of(was, SiteDetails {

@@ -201,3 +201,21 @@ test "a mark that's canceled is gone, and one that's put back leaves a dive agre
     expect tab.is_visible("Your dive") and ann.answers(bo) == (:accepted, :accepted)
   })
 }
+
+test "a task that's out of service stays on a list, with the mark, and can still be chosen"
+    with test_tabs {
+  play(() => {
+    trip = set_up()
+    ann = trip.diver("ann", essential: ["Survey"], optional: ["Cores"])
+    was = ann.wishes()
+    for name in ["Cores", "Probe"] { trip.set_out_of_service(name, true) }
+    expect ann.wishes() == was
+
+    tab = ann.client.open_tab("/sites/{ann.site_id}/list")
+    expect tab.texts(css(".choices li:has(.service-mark) strong")) == ["Cores", "Probe"]
+    tab.click("Probe: optional")
+    tab.click("Save and find partners")
+    expect tab.texts(css(".marked li"))
+      == ["Survey 1 h", "Cores Out of service 35 min", "Probe Out of service 15 min"]
+  })
+}

@@ -8,14 +8,18 @@ import ./account
 import ./naming { reads_the_same }
 import ./state { State, TaskRow }
 
-pub data StandardTask { key id: Text, details: TaskDetails }
+pub data StandardTask { key id: Text, details: TaskDetails, is_out_of_service: Bool }
 
 pub StandardTask is fields.Fields
 
 // Gives them by kind, and then in the order that they were added.
 pub fn all(db: State) -> List<StandardTask> {
-  found = db.tasks.all().map(row => StandardTask { id: row.key(), details: row.value().details })
+  found = db.tasks.all().map(row => shown(row.key(), row.value()))
   found.sorted_by(it => Int(it.details.kind))
+}
+
+fn shown(id: Str, row: TaskRow) -> StandardTask {
+  StandardTask { id, details: row.details, is_out_of_service: row.is_out_of_service }
 }
 
 export query list(_user: User, db: State) -> List<StandardTask> { all(db) }
@@ -42,20 +46,30 @@ export mutation update(
   details = change.over(saved.details)
   check_name_is_free(db, id, details.name)
   revision = if details == saved.details { saved.revision } else { db.next_revision() }
-  db.tasks.put(id, TaskRow { details, revision })
+  db.tasks.put(id, TaskRow { ..saved, details, revision })
   details
+}
+
+export mutation set_out_of_service(_: Staff, edit db: State, id: Text, is_out_of_service: Bool) {
+  saved = access.standard_task(db, id)
+
+  // Otherwise a second leader who put the task back would undo the dives agreed since the first
+  // did.
+  if saved.is_out_of_service == is_out_of_service { return }
+  revision = db.next_revision()
+  db.tasks.put(id, TaskRow { ..saved, revision, is_out_of_service })
 }
 
 export mutation remove(staff: Staff, edit db: State, seen: Seen<StandardTask>) {
   id = seen.value.id
-  details = access.standard_task(db, id).details
-  seen.check_unchanged(StandardTask { id, details })
+  saved = access.standard_task(db, id)
+  seen.check_unchanged(shown(id, saved))
 
   // Otherwise a leader who dives could remove their partner's essential.
   names = access.who_wants(db, staff, id).map(owner_id => account.name_of(db, owner_id))
   if not names.is_empty() {
     fail calls.invalid(
-      "{details.name} can't be removed while someone wants it. Ask {names.join(", ")} to take it off their list."
+      "{saved.details.name} can't be removed while someone wants it. Ask {names.join(", ")} to take it off their list."
     )
   }
 

@@ -38,7 +38,8 @@ pub SiteIndexes is store.Indexes<Text, SiteRow> {
   }
 }
 
-pub data TaskRow { details: TaskDetails, revision: Revision }
+// Its revision is that of its details, and of whether it's in service.
+pub data TaskRow { details: TaskDetails, revision: Revision, is_out_of_service: Bool = false }
 
 // Nor do two tasks.
 pub data TaskIndexes { name: store.Index<Text> }

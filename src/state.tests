@@ -92,6 +92,23 @@ test "only a leader changes the tasks" {
   expect broken_rule("ann", db => db.tasks.remove("cores")).contains("only a leader")
 }
 
+test "only a leader marks a task out of service or puts it back, and either is a revision" {
+  (is_out, is_revised, role) = (each(true, false), each(true, false), each(0, leader))
+  var before = sample_state()
+  _ = before.tasks.update("rocks", row => { row.is_out_of_service = not is_out })
+  var after = copy before
+  if is_revised { put_task(edit after, "rocks", 30) }
+  _ = after.tasks.update("rocks", row => { row.is_out_of_service = is_out })
+  broken = rule_broken_between(before, after, "ann", role: role)
+  expect if role != leader {
+    broken.contains("only a leader")
+  } else if is_revised {
+    broken == ""
+  } else {
+    broken.contains("new revision")
+  }
+}
+
 test "only its owner changes a list, though a leader may remove it" {
   expect broken_rule("ann", db => put_list(edit db, "ann", "cores", :optional)) == ""
   expect broken_rule("lee", leader, db => db.lists.remove(("vent", "ann"))) == ""

@@ -10,6 +10,7 @@ import ../../src/lists { Mark, MyList, Wishes }
 import ../../src/sites { Site }
 import ../../src/standard_tasks { StandardTask }
 import ./layout { BackLink, Shell }
+import ./service_mark { ServiceMark }
 import ./task_icon { TaskIcon }
 
 view ListScreen(site_id: Text) at "/sites/{site_id}/list" in Shell {
@@ -124,6 +125,7 @@ view ChoiceRow(choice: StandardTask, others: Int, need: Need, on.mark: Need) {
         if others > 0 { " · wanted by {others.with_noun("other", "others")}" }
       </small>
     </div>
+    if choice.is_out_of_service { <ServiceMark/> }
     <div class="needs" role="radiogroup" aria-label={@details.name}>
       for option in Need.all {
         <label class="need-{option.name}">

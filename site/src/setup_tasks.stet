@@ -8,6 +8,7 @@ import ../../share/catalog { TaskDetails, TaskKind }
 import ../../share/wording { duration }
 import ../../src/standard_tasks { StandardTask }
 import ./layout { Field }
+import ./service_mark { ServiceMark }
 import ./setup_parts { FormButtons, RowButtons }
 import ./task_icon { TaskIcon }
 
@@ -18,6 +19,7 @@ pub view TaskTable(all_tasks: List<StandardTask>) {
     data_table.column("details.name", "Task", cell_class: "wrap"),
     data_table.column("details.kind", "Kind"),
     data_table.column("details.minutes", "Takes"),
+    data_table.column("is_out_of_service", "Service"),
     data_table.actions_column("Actions", width: 104),
   ]
   live table = data_table.table(all_tasks, it => it.id, @columns, is_paged: false)
@@ -35,6 +37,7 @@ pub view TaskTable(all_tasks: List<StandardTask>) {
           </strong>
           "details.kind" => "{listed.details.kind.label}"
           "details.minutes" => "{duration(listed.details.minutes)}"
+          "is_out_of_service" => <ServiceSwitch listed={listed}/>
           else => <TaskButtons listed={listed} on.change={@edited_id = listed.id}/>
         }
       }
@@ -44,6 +47,36 @@ pub view TaskTable(all_tasks: List<StandardTask>) {
       <TaskEditor listed={edited} on.close={@edited_id = none}/>
     }
   </section>
+}
+
+view ServiceSwitch(listed: StandardTask) {
+  live name = listed.details.name
+
+  action mark() {
+    skip if running
+
+    detail = "Plans at every site will leave it out, and any that had it will need accepting again. Anyone to whom it's essential will have no plan."
+    if await dialog.confirm("Mark {@name} out of service?", detail: detail, accept: "Mark it") {
+      await Server.standard_tasks.set_out_of_service(listed.id, true)
+    }
+  }
+
+  <span class="row">
+    if listed.is_out_of_service {
+      <ServiceMark/>
+      <button
+        class="small"
+        aria-label="Put back {@name}"
+        on.click={await Server.standard_tasks.set_out_of_service(listed.id, false)}
+      >
+        "Put back"
+      </button>
+    } else {
+      <button class="small" aria-label="Mark {@name} out of service" on.click={mark()}>
+        "Mark out of service"
+      </button>
+    }
+  </span>
 }
 
 view TaskButtons(listed: StandardTask, on.change) {

@@ -9,6 +9,7 @@ import ./layout { BackLink, Shell }
 import ./notice_list { NoticeList, is_about_a_day, is_setback }
 import ./partner_list { OthersHere, PartnerList }
 import ./seascape { Seascape }
+import ./service_mark { ServiceMark }
 import ./sites_screen { SiteFacts }
 
 view SiteScreen(site_id: Text) at "/sites/{site_id}" in Shell {
@@ -74,7 +75,10 @@ view MarkedTasks(list: MyList, need: Need) {
       <ul>
         for standard in @marked {
           <li>
-            "{standard.details.name} "
+            <div>
+              "{standard.details.name} "
+              if standard.is_out_of_service { <ServiceMark/> }
+            </div>
             <span class="muted">{duration(standard.details.minutes)}</span>
           </li>
         }

@@ -1,0 +1,2 @@
+// Every screen marks a task that's out of service in this way.
+pub view ServiceMark() { <span class="badge warning service-mark">"Out of service"</span> }
