@@ -242,10 +242,10 @@ test "an offer that races with its partner's other dive is refused, or has to be
   })
 }
 
-type Rival = edit_plan | change_task | leave
+type Rival = edit_plan | change_task | break_task | leave
 
 test "an acceptance that races with a change never counts for the changed plan" {
-  rival = each(Rival.edit_plan, :change_task, :leave)
+  rival = each(Rival.edit_plan, :change_task, :break_task, :leave)
   play(() => {
     trip = set_up()
     (ann, bo) = ann_and_bo(trip)
@@ -259,6 +259,7 @@ test "an acceptance that races with a change never counts for the changed plan" 
         match rival {
           :edit_plan => bo.client.send(Server.edits.remove_task(trip.site_id, ann.id, rocks))
           :change_task => trip.set_minutes("Rocks", 31)
+          :break_task => for is_out in [true, false] { trip.set_out_of_service("Rocks", is_out) }
           :leave => bo.leave()
         }
       })

@@ -26,12 +26,12 @@ pub fn two_agreed_dives() -> Cruise {
 pub fn Cruise.pit(self) -> Expedition { Expedition { ..@trip, site_id: @pit_id } }
 
 // A line for each day, as Cy is sent it.
-pub fn Cruise.days(self) -> List<Text> {
-  @cy.client.send(Server.days.schedule()).map(day => {
-    booking = day.slot.booking else return "{day.slot.date.day} {day.status.name}"
-    tasks = booking.plan.steps.map(step => step.name).join(", ")
-    "{day.slot.date.day} {day.status.name} {day.names.join(" and ")}: {tasks}"
-  })
+pub fn Cruise.days(self) -> List<Text> { @cy.client.send(Server.days.schedule()).map(summary) }
+
+pub fn summary(day: Day) -> Text {
+  booking = day.slot.booking else return "{day.slot.date.day} {day.status.name}"
+  tasks = booking.plan.steps.map(step => step.name).join(", ")
+  "{day.slot.date.day} {day.status.name} {day.names.join(" and ")}: {tasks}"
 }
 
 pub fn Cruise.waiting(self) -> List<Text> {

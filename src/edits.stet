@@ -24,6 +24,10 @@ export mutation add_task(
   step = pairs.wanted(db, pair).first_where(it => it.task_id == task_id)
     else fail calls.invalid("Neither of you has that task on your list.")
 
+  if pairs.is_out_of_service(db, step) {
+    fail calls.invalid("{step.name} is out of service, so it can't be added.")
+  }
+
   if step.minutes > plan.spare_minutes() {
     fail calls.invalid(
       "{step.name} takes {duration(step.minutes)}, and there's only {duration(plan.spare_minutes())} spare. Remove an optional task first."
@@ -98,5 +102,5 @@ export mutation start_over(
 }
 
 pub fn suggested(db: State, pair: Pair, plan: Plan) -> List<Text> {
-  suggestion.suggest(pairs.wanted(db, pair), plan.bottom_minutes)
+  suggestion.suggest(pairs.in_service(db, pairs.wanted(db, pair)), plan.bottom_minutes)
 }

@@ -10,7 +10,7 @@ import ./agreement { Answer }
 import ./answers
 import ./bookings
 import ./conversation { Event }
-import ./days { march }
+import ./days { march, summary }
 import ./dive_log { LogEntry }
 import ./done_tasks { Offer }
 import ./edits
@@ -56,6 +56,17 @@ pub fn three_alike(bottom_minutes: Int = 130) -> (Expedition, Diver, Diver, Dive
     "Cores", "Water",
   ]))
   (trip, team[0], team[1], team[2])
+}
+
+// Rainbow has 100 minutes, and a day on 3 March. All three need the survey. Bo would like cores, Cy
+// water, and Ann both.
+pub fn cores_or_water() -> (Expedition, Diver, Diver, Diver) {
+  trip = at_rainbow([("Survey", 60), ("Cores", 40), ("Water", 30)], 100)
+  trip.add_day(3)
+  ann = trip.diver("ann", essential: ["Survey"], optional: ["Cores", "Water"])
+  bo = trip.diver("bo", essential: ["Survey"], optional: ["Cores"])
+  cy = trip.diver("cy", essential: ["Survey"], optional: ["Water"])
+  (trip, ann, bo, cy)
 }
 
 // It has the example sites and tasks instead, and is at Lucky Strike.
@@ -126,6 +137,11 @@ pub fn Expedition.free(self, day: Int) { @leader.send(Server.bookings.free(@seen
 
 pub fn Expedition.log(self, day: Int, done: [Str], note: Str = "") {
   @leader.send(Server.dive_log.record(@seen_day(day), done.map(name => @standard(name).id), note))
+}
+
+// A line for each day.
+pub fn Expedition.schedule(self) -> List<Text> {
+  @leader.send(Server.days.schedule()).map(summary)
 }
 
 pub fn Expedition.entries(self) -> List<LogEntry> { @leader.send(Server.dive_log.entries()) }

@@ -25,6 +25,7 @@ pub type News =
   | taken
   | free_again  // The partner was taken, and the plan is still as it was.
   | too_long
+  | out_of_service(essential_names: List<Text>)
 
 pub data Notice { site_id: Text, site_name: Text, partner_id: Text, partner_name: Text, news: News }
 
@@ -87,7 +88,10 @@ fn news_of(db: State, pair: Pair) -> News? {
 fn setback(db: State, pair: Pair) -> News? {
   if not access.scientists_at(db, pair.site_id).has(pair.second_id) { return :left }
   if agreement.other_partner(db, pair.reversed()) is not none { return :taken }
-  if pairs.plan_of(db, pair) is none { return :too_long }
+  if pairs.plan_of(db, pair) is none {
+    names = pairs.blocker_names(db, pair)
+    return if names.is_empty() { :too_long } else { :out_of_service(names) }
+  }
 
   // If they withdrew to dive with someone else, what matters now is to accept again.
   if agreement.acceptance_of(db, pair)?.is_overtaken == true { return none }

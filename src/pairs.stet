@@ -68,7 +68,25 @@ pub fn wanted(db: State, pair: Pair) -> List<Step> {
   steps
 }
 
-// Returns none if either hasn't chosen the site, or if their essentials don't fit.
+pub fn is_out_of_service(db: State, step: Step) -> Bool {
+  db.tasks.get(step.task_id)?.is_out_of_service == true
+}
+
+pub fn in_service(db: State, steps: [Step]) -> List<Step> {
+  steps.filter(step => not is_out_of_service(db, step))
+}
+
+// The essentials that are out of service. A plan can neither have one nor go without it.
+pub fn blockers(db: State, steps: [Step]) -> List<Step> {
+  steps.filter(step => step.is_essential() and is_out_of_service(db, step))
+}
+
+pub fn blocker_names(db: State, pair: Pair) -> List<Text> {
+  blockers(db, wanted(db, pair)).map(step => step.name)
+}
+
+// Returns none if either hasn't chosen the site, or if their essentials don't fit or aren't all in
+// service.
 pub fn plan_of(db: State, pair: Pair) -> Plan? {
   // Whatever is saved as their picks, a plan has everything that's essential on either saved list.
   claim if result is some(made) {
@@ -122,7 +140,9 @@ pub fn plan_of(db: State, pair: Pair) -> Plan? {
   if not db.lists.has((pair.site_id, pair.first_id)) { return none }
   if not db.lists.has((pair.site_id, pair.second_id)) { return none }
   bottom_minutes = (try db.sites.get(pair.site_id)).details.bottom_minutes
-  steps = wanted(db, pair)
+  all_wanted = wanted(db, pair)
+  if not blockers(db, all_wanted).is_empty() { return none }
+  steps = in_service(db, all_wanted)
   picked = picks_of(db, pair) else suggestion.suggest(steps, bottom_minutes)
   plan = try planner.fit(steps, picked, bottom_minutes)
   prove if chosen_minutes(steps, picked) <= bottom_minutes {

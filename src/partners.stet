@@ -20,7 +20,11 @@ pub data Partner {
 }
 
 // Why someone who has chosen the site isn't suggested.
-pub type Obstacle = no_list_yet | too_long(minutes_over: Int) | diving_with(name: Text)
+pub type Obstacle =
+  | no_list_yet
+  | too_long(minutes_over: Int)
+  | out_of_service(essential_names: List<Text>)
+  | diving_with(name: Text)
 
 pub data Other { key id: Text, name: Text, obstacle: Obstacle }
 pub data Matches { ranked: List<Partner>, others: List<Other> }
@@ -105,8 +109,7 @@ pub fn matches(db: State, user_id: Str, site_id: Str) -> Matches {
       if pairs.plan_of(db, pair) is some(plan) {
         partners.push(partner_in(db, pair, plan))
       } else {
-        minutes_over = essential_minutes(pairs.wanted(db, pair)) - bottom_minutes
-        others.push(Other { id, name, obstacle: :too_long(minutes_over) })
+        others.push(Other { id, name, obstacle: why_no_plan(db, pair, bottom_minutes) })
       }
     }
 
@@ -120,6 +123,12 @@ pub fn matches(db: State, user_id: Str, site_id: Str) -> Matches {
 
   // Those who save the same stay in order of name.
   Matches { ranked: partners.sorted_by(partner => -partner.plan.saved_minutes()), others }
+}
+
+fn why_no_plan(db: State, pair: Pair, bottom_minutes: Int) -> Obstacle {
+  names = pairs.blocker_names(db, pair)
+  if not names.is_empty() { return :out_of_service(names) }
+  :too_long(essential_minutes(pairs.wanted(db, pair)) - bottom_minutes)
 }
 
 fn partner_in(db: State, pair: Pair, plan: Plan) -> Partner {

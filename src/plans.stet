@@ -17,9 +17,10 @@ pub data PlanView {
   partner_id: Text,
   partner_name: Text,
   partners_goal: Text,
-  plan: Plan?,  // It's none if their essentials don't fit.
+  plan: Plan?,  // It's none if their essentials don't fit, or one is out of service.
   is_as_suggested: Bool,
   left_out: List<Step>,
+  out_of_service: List<Step>,  // These are among those left out.
   my_answer: Answer,
   their_answer: Answer,
   changes: List<Text>,  // Those since the viewer accepted it.
@@ -42,13 +43,15 @@ export query with_partner(user: User, db: State, site_id: Text, partner_id: Text
 
   pair = access.pair(db, user.id, site_id, partner_id)
   plan = pairs.plan_of(db, pair)
+  left_out = pairs.wanted(db, pair).filter(step => plan?.steps.has(step) != true)
   PlanView {
     site_id,
     partner_id,
     partner_name: account.name_of(db, partner_id),
     partners_goal: access.partners_goal(db, pair),
     is_as_suggested: plan is some(made) and made.task_ids() == edits.suggested(db, pair, made),
-    left_out: pairs.wanted(db, pair).filter(step => plan?.steps.has(step) != true),
+    out_of_service: left_out.filter(step => pairs.is_out_of_service(db, step)),
+    left_out,
     plan,
     my_answer: agreement.answer(db, pair),
     their_answer: agreement.answer(db, pair.reversed()),

@@ -1,6 +1,7 @@
 // The things that are waiting for a scientist.
 import avatar { Avatar }
 import calls
+import ../../share/wording { essential_but_out }
 import ../../src/answers
 import ../../src/done_tasks { Offer }
 import ../../src/notices { Notice }
@@ -78,7 +79,7 @@ view OfferButtons(offer: Offer) {
 }
 
 pub fn is_setback(notice: Notice) -> Bool {
-  notice.news is :withdrew | :left | :taken | :free_again | :too_long
+  notice.news is :withdrew | :left | :taken | :free_again | :too_long | :out_of_service(_)
 }
 
 pub fn is_about_a_day(notice: Notice) -> Bool { notice.news is :scheduled(_) | :made(_) }
@@ -102,6 +103,8 @@ fn sentence(notice: Notice) -> Text {
     :taken => "{partner} has agreed to dive with someone else at {site}."
     :free_again => "{partner} is free again at {site}. Accept your plan again, or drop it."
     :too_long => "Your essentials and {partner}'s no longer fit in one dive at {site}."
+    :out_of_service(names) =>
+      "You no longer have a plan with {partner} at {site}. {essential_but_out(names)}"
   }
 }
 

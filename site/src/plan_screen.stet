@@ -8,7 +8,7 @@ import ./answer_card { AnswerCard }
 import ./conversation_card { ConversationCard }
 import ./dates { written }
 import ./layout { BackLink, Shell }
-import ./step_lists { StepLists }
+import ./step_lists { OutOfServiceSteps, StepLists }
 import ./timeline { Legend, Timeline }
 
 view PlanScreen(site_id: Text, partner_id: Text) at "/sites/{site_id}/with/{partner_id}" in Shell {
@@ -45,6 +45,8 @@ view PlanScreen(site_id: Text, partner_id: Text) at "/sites/{site_id}/with/{part
       if @shown.plan is some(plan) {
         // The key locks it again each time that it's agreed.
         <StepLists key={@is_agreed} shown={@shown} plan={plan} is_agreed={@is_agreed}/>
+      } else if @shown.out_of_service.any(step => step.is_essential()) {
+        <Blocked shown={@shown}/>
       } else {
         <TooLong site={@site} shown={@shown}/>
       }
@@ -68,6 +70,17 @@ pub view Overview(plan: Plan, first_name: Str, second_name: Str) {
     </dl>
     <Timeline plan={plan} first_name={first_name} second_name={second_name}/>
     <Legend first_name={first_name} second_name={second_name}/>
+  </div>
+}
+
+view Blocked(shown: PlanView) {
+  <div class="card stack blocked">
+    <h2>"An essential task is out of service"</h2>
+    <p>
+      "A plan has to have all your essentials and theirs. So there's none until the task is put back, or is no longer essential to either of you."
+    </p>
+    <OutOfServiceSteps shown={shown}/>
+    <p><a class="button" href="/sites/{shown.site_id}/list">"Edit your tasks"</a></p>
   </div>
 }
 

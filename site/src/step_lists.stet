@@ -6,6 +6,7 @@ import ../../share/plan { Need, Plan, Step, minutes_of, moved }
 import ../../share/wording { clock, duration, first_name }
 import ../../src/edits
 import ../../src/plans { PlanView }
+import ./service_mark { ServiceMark }
 import ./task_icon { TaskIcon }
 import ./timeline { Lane }
 
@@ -46,6 +47,15 @@ pub view StepLists(shown: PlanView, plan: Plan, is_agreed: Bool) {
       }
     </ul>
   }
+}
+
+// For a pair who have no plan.
+pub view OutOfServiceSteps(shown: PlanView) {
+  <ul class="steps left-out">
+    for step in shown.out_of_service {
+      <LeftOutStep shown={shown} step={step} spare={0} may_edit={false}/>
+    }
+  </ul>
 }
 
 pub view FixedSteps(plan: Plan, first_name: Str, second_name: Str) {
@@ -119,7 +129,9 @@ view LeftOutStep(shown: PlanView, step: Step, spare: Int, may_edit: Bool) {
   <li>
     <div class="step">
       <StepText step={step} first_name="You" second_name={first_name(shown.partner_name)}/>
-      if step.minutes > spare {
+      if shown.out_of_service.has(step) {
+        <ServiceMark/>
+      } else if step.minutes > spare {
         <small class="muted shortfall">"Needs {duration(step.minutes - spare)} more"</small>
       } else if may_edit {
         <button
