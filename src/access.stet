@@ -112,7 +112,10 @@ pub fn partners_goal(db: State, own: Pair) -> Text {
 pub fn plan(db: State, own: Pair) -> Plan {
   if pairs.plan_of(db, own) is some(current) { return current }
   names = pairs.blocker_names(db, own)
-  if not names.is_empty() { fail calls.invalid("There's no plan. {essential_but_out(names)}") }
+  if not names.is_empty() {
+    fail calls.invalid("There's no plan. {essential_but_out(names)}")
+  }
+
   fail calls.invalid("Your essentials and theirs no longer fit in one dive.")
 }
 

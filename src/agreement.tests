@@ -48,6 +48,7 @@ type Model {
   clients: List<TestClient>,
   ids: List<Text>,
   minutes: List<Int> = [60, 70, 45, 35, 30],
+  is_out_of_service: List<Bool> = List.filled(5, false),
   agreements_seen: Int = 0,
   last_day: Int = 0,
   statuses_seen: Set<Status> = Set(),
@@ -59,11 +60,11 @@ test "whatever people do, plans keep the rules and need accepting after each cha
   var rng = random.new(each(0..8))
   play(() => {
     var model = new_model()
-    for _ in 0..120 {
+    for _ in 0..160 {
       (site, who, task) = (rng.below(2), rng.below(3), rng.below(5))
       partner = (who + 1 + rng.below(2)) % 3
       is_undone = rng.below(2) == 0
-      match rng.below(24) {
+      match rng.below(27) {
         0 | 1 => {
           was = model.sites[site].needs[who][task]
           model.mark(site, who, task, Need.all[rng.below(3)])
@@ -102,6 +103,11 @@ test "whatever people do, plans keep the rules and need accepting after each cha
           model.accept(site, partner, who)
         }
         16..=19 => model.accept(site, who, partner)
+        20 | 21 => {
+          model.set_out_of_service(task, true)
+          if is_undone { model.set_out_of_service(task, false) }
+        }
+        22 => for one in 0..5 { model.set_out_of_service(one, false) }
         else => for one in 0..3 { model.come_back(site, one) }
       }
 
@@ -232,17 +238,26 @@ fn Model.disable_and_enable(edit self, who: Int) {
   for edit site in @sites { site.lose(who) }
 }
 
-fn Model.set_minutes(edit self, task: Int, minutes: Int) {
+fn Model.cross_out_plans_with(edit self, task: Int) {
   for site in 0..2 {
     for who in 0..3 {
       partner = @sites[site].accepted[who] else continue
       is_planned = @plan(site, who, partner)?.steps.any(it => it.name == task_names[task]) == true
-      if is_planned and minutes != @minutes[task] { @sites[site].accepted[who] = none }
+      if is_planned { @sites[site].accepted[who] = none }
     }
   }
+}
 
+fn Model.set_minutes(edit self, task: Int, minutes: Int) {
+  if minutes != @minutes[task] { @cross_out_plans_with(task) }
   @sites[0].trip.set_minutes(task_names[task], minutes)
   @minutes[task] = minutes
+}
+
+fn Model.set_out_of_service(edit self, task: Int, is_out: Bool) {
+  if is_out { @cross_out_plans_with(task) }
+  @sites[0].trip.set_out_of_service(task_names[task], is_out)
+  @is_out_of_service[task] = is_out
 }
 
 fn Model.set_bottom_minutes(edit self, site: Int, minutes: Int) {
@@ -485,6 +500,10 @@ fn Model.essential_minutes(self, ones: [Need], others: [Need]) -> Int {
 
 fn Model.can_dive(self, site: Int, one: Int, other: Int) -> Bool {
   here = @sites[site]
+  for task, is_out in @is_out_of_service {
+    if is_out and [one, other].any(who => here.needs[who][task] == :essential) { return false }
+  }
+
   here.has_both(one, other)
     and @essential_minutes(here.needs[one], here.needs[other]) <= here.bottom_minutes
 }
@@ -501,6 +520,11 @@ fn Model.check_pair(self, site: Int, one: Int, other: Int) {
   expect (shown.my_answer == :accepted) == (here.accepted[one] == other)
   expect (shown.their_answer == :accepted) == (here.accepted[other] == one)
   expect (shown.plan is not none) == @can_dive(site, one, other)
+  for task, name in task_names {
+    is_wanted = here.needs[one][task] != :skip or here.needs[other][task] != :skip
+    expect shown.out_of_service.any(step => step.name == name)
+      == (is_wanted and @is_out_of_service[task])
+  }
 
   plan = shown.plan else return
   var total = 0, saved = 0
@@ -508,6 +532,7 @@ fn Model.check_pair(self, site: Int, one: Int, other: Int) {
     (ones, others) = (here.needs[one][task], here.needs[other][task])
     times_planned = plan.steps.count(step => step.name == name)
     if ones == :essential or others == :essential { expect times_planned == 1 }
+    if @is_out_of_service[task] { expect times_planned == 0 }
     if times_planned > 0 { total += @minutes[task] }
     if times_planned > 0 and ones != :skip and others != :skip { saved += @minutes[task] }
   }
@@ -521,6 +546,9 @@ fn Model.check_pair(self, site: Int, one: Int, other: Int) {
     expect tasks_in(plan) == @those_that_fit(site, one, other, picked)
   } else {
     expect shown.is_as_suggested
+    expect shown.left_out.all(
+      it => shown.out_of_service.has(it) or it.minutes > plan.spare_minutes()
+    )
   }
 }
 
@@ -530,7 +558,7 @@ fn Model.those_that_fit(self, site: Int, one: Int, other: Int, picked: [Int]) ->
   for task in picked {
     if ones[task] == :essential or others[task] == :essential {
       kept.push(task)
-    } else if @minutes[task] <= spare {
+    } else if @minutes[task] <= spare and not @is_out_of_service[task] {
       kept.push(task)
       spare -= @minutes[task]
     }

@@ -38,6 +38,7 @@ fn set_up_pair(name: Str) -> Customer {
   for minutes in [200, 180] { trip.set_bottom_minutes(minutes) }
   one = trip.diver(name, essential: ["Survey", "Cores"], optional: ["Mosaic"])
   other = trip.diver("pal-{name}", essential: ["Fluids"], optional: ["Survey", "Rocks"])
+  for is_out in [true, false] { trip.set_out_of_service("Rocks", is_out) }
   (site_id, rocks) = (copy trip.site_id, trip.standard("Rocks").id)
   one.client.send(Server.edits.remove_task(site_id, other.id, rocks))
   other.client.send(Server.edits.add_task(site_id, one.id, rocks))
