@@ -520,6 +520,8 @@ fn Model.check_pair(self, site: Int, one: Int, other: Int) {
   expect (shown.my_answer == :accepted) == (here.accepted[one] == other)
   expect (shown.their_answer == :accepted) == (here.accepted[other] == one)
   expect (shown.plan is not none) == @can_dive(site, one, other)
+  held = here.days.first_where(day => day.pair.has(one) and here.status_of(day) == :held)
+  expect shown.held_date == held.map(day => march(day.number))
   for task, name in task_names {
     is_wanted = here.needs[one][task] != :skip or here.needs[other][task] != :skip
     expect shown.out_of_service.any(step => step.name == name)

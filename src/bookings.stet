@@ -22,6 +22,12 @@ pub fn date_of(db: State, pair: Pair) -> Date? {
   if day.pair() == pair or day.pair() == pair.reversed() { date } else { none }
 }
 
+// The date that's held for someone at a site, whoever it's with.
+pub fn held_date(db: State, site_id: Str, scientist_id: Str) -> Date? {
+  (date, day) = try db.day_for(site_id, scientist_id)
+  if is_agreed(db, day) { none } else { date }
+}
+
 // ## What a leader does
 
 export mutation book(

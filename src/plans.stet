@@ -27,6 +27,7 @@ pub data PlanView {
   why_not_free: Text?,
   accepted_instead: Text?,  // The name of someone else here, whose plan the viewer has accepted.
   date: Date?,  // It's booked for them while they're agreed, and held for them otherwise.
+  held_date: Date?,  // It's held here for the viewer, with this partner or another.
 }
 
 export query with_partner(user: User, db: State, site_id: Text, partner_id: Text) -> PlanView {
@@ -59,6 +60,7 @@ export query with_partner(user: User, db: State, site_id: Text, partner_id: Text
     why_not_free: answers.why_not_free(db, pair),
     accepted_instead: accepted_instead(db, pair),
     date: bookings.date_of(db, pair),
+    held_date: bookings.held_date(db, site_id, user.id),
   }
 }
 

@@ -1,7 +1,7 @@
 import test_tabs { BrowserTab, css }
 import server/scenarios { becomes_true, wait }
 import ./answers { agree, ann_and_bo }
-import ./expedition { Diver, set_up }
+import ./expedition { Diver, cores_or_water, set_up }
 import ./main { play }
 
 with scenarios, test_tabs
@@ -127,5 +127,39 @@ test "someone who has to accept again is told what has changed" {
       == ["The tasks were edited, but the plan has come out the same."]
     tab.click("Accept this plan")
     expect tab.count(css(".changes")) == 0
+  })
+}
+
+fn warnings(diver: Diver, partner: Diver) -> List<Text> {
+  open_plan(diver, partner).texts(css(".held-day"))
+}
+
+test "while a scientist has a day held, their plans there warn of what agreeing does to it" {
+  play(() => {
+    (trip, ann, bo, cy) = cores_or_water()
+    agree(ann, bo)
+    trip.book(3, ann, bo)
+    expect warnings(ann, bo).is_empty() and warnings(ann, cy).is_empty()
+
+    ann.withdraw(bo)
+    advice = "If you've made that dive, have it logged first."
+    frees = "Agreeing this plan frees March 3, 2027, which is held for your other dive here."
+    replaces = "Agreeing this plan replaces the one held for March 3, 2027."
+    expect warnings(ann, cy) == ["{frees} {advice}"]
+    expect warnings(ann, bo) == ["{replaces} {advice}"]
+    expect warnings(bo, ann) == ["{replaces} {advice}"]
+    expect warnings(cy, ann).is_empty()
+
+    pit_id = trip.with_site("Snake Pit").site_id
+    at_pit = [copy ann, copy cy].map(diver => Diver { ..diver, site_id: pit_id })
+    for diver in at_pit { diver.mark(["Survey"]) }
+    expect warnings(at_pit[0], at_pit[1]).is_empty()
+
+    // It stays once she has accepted, since Cy's answer would then free the day.
+    open_plan(ann, cy).click("Accept this plan")
+    expect warnings(ann, cy) == ["{frees} {advice}"]
+    cy.accept(ann)
+    expect ann.answers(cy) == (:accepted, :accepted) and trip.schedule() == ["3 free"]
+    expect warnings(ann, cy).is_empty()
   })
 }

@@ -7,6 +7,7 @@ import ../../share/wording { first_name }
 import ../../src/agreement { Answer }
 import ../../src/answers
 import ../../src/plans { PlanView }
+import ./dates { written }
 
 pub view AnswerCard(shown: PlanView, plan: Plan, is_agreed: Bool) {
   live decision = calls.deciding_on(plan)
@@ -41,6 +42,7 @@ pub view AnswerCard(shown: PlanView, plan: Plan, is_agreed: Bool) {
         "Since you accepted, {@partner} agreed another dive here, which has been made or is now off."
       </p>
     }
+    <HeldDayWarning shown={shown}/>
     if shown.my_answer == :accepted {
       <button on.click={withdraw()}>"Withdraw"</button>
       <small class="muted">"If any task changes, you'll both be asked to accept again."</small>
@@ -66,6 +68,20 @@ fn headline(mine: Answer, theirs: Answer, partner: Str) -> Text {
     (:outdated, _) | (_, :outdated) => "The plan has changed"
     (:overtaken, _) => "This plan needs accepting again"
     else => "Does this plan work for you?"
+  }
+}
+
+// The app can't know that a dive was made until it's logged.
+view HeldDayWarning(shown: PlanView) {
+  if shown.held_date is some(date) {
+    <p class="alert warning held-day">
+      if shown.date == date {
+        "Agreeing this plan replaces the one held for {written(date)}."
+      } else {
+        "Agreeing this plan frees {written(date)}, which is held for your other dive here."
+      }
+      " If you've made that dive, have it logged first."
+    </p>
   }
 }
 
