@@ -140,9 +140,7 @@ pub fn Expedition.log(self, day: Int, done: [Str], note: Str = "") {
 }
 
 // A line for each day.
-pub fn Expedition.schedule(self) -> List<Text> {
-  @leader.send(Server.days.schedule()).map(summary)
-}
+pub fn Expedition.schedule(self) -> List<Text> { @leader.send(Server.days.schedule()).map(summary) }
 
 pub fn Expedition.entries(self) -> List<LogEntry> { @leader.send(Server.dive_log.entries()) }
 

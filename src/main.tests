@@ -76,3 +76,16 @@ test "the schedule, the log and their notices fit on a phone" with scenarios, te
     }
   })
 }
+
+test "on a desktop, the schedule has room for a dive of six tasks in three lines"
+    with scenarios, test_tabs {
+  set_time_limit(2m)
+  play(() => {
+    tab = busy_schedule().0.leader.open_tab("/schedule")
+    tab.resize(1280, 800)
+    expect tab.texts(css("#days .tasks"))[0].split(',').list().size == 6
+    line = tab.bounding_box(css("#days small", text: "Wednesday")).height
+    expect tab.bounding_boxes(css("#days .names"))[0].height < 1.5 * line
+    expect tab.bounding_boxes(css("#days .tasks"))[0].height < 2.5 * line
+  })
+}

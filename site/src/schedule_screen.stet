@@ -56,16 +56,23 @@ view NewDay(all_sites: List<Site>) {
   </form>
 }
 
+// The dive's column gets all the room that the others' widths leave.
 view DayTable(all_days: List<Day>, is_leader: Bool) {
   live columns = [
-    data_table.column("slot.date", "Date", sortable: false),
-    data_table.column("site_name", "Site", sortable: false, cell_class: "wrap"),
-    data_table.column("status", "Status", sortable: false),
+    data_table.column("slot.date", "Date", sortable: false, width: 160, cell_class: "wrap"),
+    data_table.column("site_name", "Site", sortable: false, width: 140, cell_class: "wrap"),
+    data_table.column("status", "Status", sortable: false, width: 136),
     data_table.column("dive", "Dive", cell_class: "wrap", has_data: false),
   ] + buttons_column(is_leader)
   live table = data_table.table(all_days, day => "{day.slot.date}", @columns, is_paged: false)
 
-  <data_table.Table id="days" table={@table} label="Dive days" empty="There are no dive days yet.">
+  <data_table.Table
+    id="days"
+    class="in-pane"
+    table={@table}
+    label="Dive days"
+    empty="There are no dive days yet."
+  >
     view cell(day, field) {
       match field {
         "slot.date" => {
@@ -98,7 +105,7 @@ view StatusBadge(status: Status) {
 view WaitingTable(waiting: List<WaitingDive>, all_days: List<Day>, is_leader: Bool) {
   live columns = [
     data_table.column("dive", "Dive", cell_class: "wrap", has_data: false),
-    data_table.column("site.details.name", "Site", sortable: false, cell_class: "wrap"),
+    data_table.column("site.details.name", "Site", sortable: false, width: 140, cell_class: "wrap"),
   ] + buttons_column(is_leader)
   live table =
     data_table.table(waiting, it => "{it.site.id} {it.dive.first.id}", @columns, is_paged: false)
@@ -122,7 +129,7 @@ view WaitingTable(waiting: List<WaitingDive>, all_days: List<Day>, is_leader: Bo
 }
 
 fn buttons_column(is_leader: Bool) -> List<data_table.Column> {
-  if is_leader { [data_table.actions_column("Actions", width: 200)] } else { [] }
+  if is_leader { [data_table.actions_column("Actions", width: 184)] } else { [] }
 }
 
 view DiveSummary(names: Str, plan: Plan) {
