@@ -213,7 +213,11 @@ test "a task that's out of service stays on a list, with the mark, and can still
 
     tab = ann.client.open_tab("/sites/{ann.site_id}/list")
     expect tab.texts(css(".choices li:has(.service-mark) strong")) == ["Cores", "Probe"]
+    warning = "You'll have no plan here until it's back, or isn't essential."
+    tab.click("Probe: essential")
+    expect tab.is_visible(warning)
     tab.click("Probe: optional")
+    expect not tab.is_visible(warning)
     tab.click("Save and find partners")
     expect tab.texts(css(".marked li"))
       == ["Survey 1 h", "Cores Out of service 35 min", "Probe Out of service 15 min"]

@@ -89,3 +89,24 @@ test "on a desktop, the schedule has room for a dive of six tasks in three lines
     expect tab.bounding_boxes(css("#days .tasks"))[0].height < 2.5 * line
   })
 }
+
+test "a task's mark and its button fit on a phone and on a tablet" with scenarios, test_tabs {
+  set_time_limit(2m)
+  play(() => {
+    (trip, team) = busy_schedule()
+    trip.set_out_of_service("Sediment cores", true)
+    setup = trip.leader.open_tab("/setup")
+    for width in [360, 790, 870] {
+      setup.resize(width, 900)
+      expect not setup.overflows_horizontally(css("#tasks td:has(.service-mark)"))
+    }
+
+    // It's optional for Tomasz, who has a day held with Marisol, and essential to Aiko.
+    tab = team[1].client.open_tab("/")
+    tab.resize(360, 740)
+    for rest in ["", "/list", "/with/{team[0].id}", "/with/{team[2].id}"] {
+      tab.visit("/sites/{trip.site_id}{rest}")
+      expect tab.is_visible("Out of service") and not tab.overflows_horizontally(css("html"))
+    }
+  })
+}

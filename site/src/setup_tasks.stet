@@ -17,9 +17,9 @@ pub view TaskTable(all_tasks: List<StandardTask>) {
   var edited_id: Text? = none
   live columns = [
     data_table.column("details.name", "Task", cell_class: "wrap"),
-    data_table.column("details.kind", "Kind"),
-    data_table.column("details.minutes", "Takes"),
-    data_table.column("is_out_of_service", "Service"),
+    data_table.column("details.kind", "Kind", width: 112),
+    data_table.column("details.minutes", "Takes", width: 112),
+    data_table.column("is_out_of_service", "Service", width: 240),
     data_table.actions_column("Actions", width: 104),
   ]
   live table = data_table.table(all_tasks, it => it.id, @columns, is_paged: false)
@@ -29,7 +29,7 @@ pub view TaskTable(all_tasks: List<StandardTask>) {
       <h2>"Standard tasks"</h2>
       <button on.click={@is_adding = true}><Icon name={icons.plus}/>"Add a task"</button>
     </header>
-    <data_table.Table table={@table} label="Standard tasks" empty="There are no tasks yet.">
+    <data_table.Table class="in-pane" table={@table} label="Standard tasks" empty="There are no tasks yet.">
       view cell(listed, field) {
         match field {
           "details.name" => <strong class="row">
