@@ -24,6 +24,13 @@ pub fn date_of(db: State, pair: Pair) -> Date? {
 
 // The date that's held for someone at a site, whoever it's with.
 pub fn held_date(db: State, site_id: Str, scientist_id: Str) -> Date? {
+  claim every date: Date {
+    (result == date)
+      == (db.days.row(date) is some(day)
+        and day.is_for(site_id, scientist_id)
+        and not is_as_accepted(db, day))
+  }
+
   (date, day) = try db.day_for(site_id, scientist_id)
   if is_agreed(db, day) { none } else { date }
 }

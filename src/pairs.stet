@@ -73,7 +73,14 @@ pub fn is_out_of_service(db: State, step: Step) -> Bool {
 }
 
 pub fn in_service(db: State, steps: [Step]) -> List<Step> {
+  // The claims on `plan_of` call this too, so only this one would notice a slip.
+  claim result == steps.filter(step => not is_marked_out(db, step.task_id))
+
   steps.filter(step => not is_out_of_service(db, step))
+}
+
+pub fn out_of_service(db: State, steps: [Step]) -> List<Step> {
+  steps.filter(step => is_out_of_service(db, step))
 }
 
 // The essentials that are out of service. A plan can neither have one nor go without it.
@@ -106,30 +113,45 @@ pub fn plan_of(db: State, pair: Pair) -> Plan? {
       and made.steps.sum(step => step.minutes) <= site.details.bottom_minutes
   }
 
+  claim if result is some(made) {
+    every step in made.steps { not is_marked_out(db, step.task_id) }
+  }
+
   claim result is none or have_both_chosen(db, pair)
 
-  // Two people who have chosen a site go without a plan only if their essentials are too long.
+  // Two people who have chosen a site go without a plan only if their essentials are too long, or
+  // one is out of service.
   claim if have_both_chosen(db, pair) and db.sites.row(pair.site_id) is some(site) {
-    (result is not none) == (essential_minutes(wanted(db, pair)) <= site.details.bottom_minutes)
+    (result is not none)
+      == (essential_minutes(wanted(db, pair)) <= site.details.bottom_minutes
+        and every task_id: Text {
+          not (is_essential_to_either(db, pair, task_id) and is_marked_out(db, task_id))
+        })
   }
 
-  // Unless an acceptance or an edit fixes its tasks, no other choice that fits would save more, and
-  // nothing is left out that there's time for.
+  // Unless an acceptance or an edit fixes its tasks, no other choice among those in service that
+  // fits would save more, and none of them is left out that there's time for.
   claim if result is some(made) and picks_of(db, pair) is none {
     (every other: [Text] {
-      if chosen_minutes(wanted(db, pair), other) <= made.bottom_minutes {
-        chosen_saving(wanted(db, pair), other) <= made.saved_minutes()
+      if chosen_minutes(in_service(db, wanted(db, pair)), other) <= made.bottom_minutes {
+        chosen_saving(in_service(db, wanted(db, pair)), other) <= made.saved_minutes()
       }
-    }) and every step in wanted(db, pair) { made.steps.has(step) or has_no_time_for(made, step) }
+    })
+      and every step in in_service(db, wanted(db, pair)) {
+        made.steps.has(step) or has_no_time_for(made, step)
+      }
   }
 
-  // If one does, it has those picks that there's time for, in order, and no other optional task.
+  // If one does, it has those picks that are in service and that there's time for, in order, and no
+  // other optional task.
   claim if result is some(made) and picks_of(db, pair) is some(picked) {
     (every step in wanted(db, pair) {
       if made.steps.has(step) {
         is_chosen(step, picked)
       } else {
-        not picked.has(step.task_id) or has_no_time_for(made, step)
+        not picked.has(step.task_id)
+          or has_no_time_for(made, step)
+          or is_marked_out(db, step.task_id)
       }
     })
       and every i in 1..made.steps.size {
@@ -238,6 +260,10 @@ pub spec fn is_essential_to_either(db: State, pair: Pair, task_id: Text) -> Bool
       or saved_need(db, pair.site_id, pair.second_id, task_id) == :essential)
 }
 
+pub spec fn is_marked_out(db: State, task_id: Text) -> Bool {
+  db.tasks.row(task_id)?.is_out_of_service == true
+}
+
 pub spec fn is_as_saved(db: State, pair: Pair, step: Step) -> Bool {
   db.tasks.row(step.task_id) is some(task)
     and task.details.name == step.name
@@ -272,11 +298,15 @@ pub spec fn is_pinned(db: State, pair: Pair, plan: Plan) -> Bool {
 
 // ## Lemmas
 
-// A plan that's pinned is the plan, as long as its tasks are as saved and it has every essential.
+// A plan that's pinned is the plan, as long as its tasks are as saved and in service, and it has
+// every essential.
 pub proof fn pinned_tasks_give_the_plan(db: State, pair: Pair, plan: Plan) {
   require is_pinned(db, pair, plan), have_both_chosen(db, pair)
   require db.sites.row(pair.site_id)?.details.bottom_minutes == plan.bottom_minutes
-  require every step in plan.steps { is_as_saved(db, pair, step) }
+  require every step in plan.steps {
+    is_as_saved(db, pair, step) and not is_marked_out(db, step.task_id)
+  }
+
   require every task_id: Text {
     if is_essential_to_either(db, pair, task_id) {
       any step in plan.steps { step.task_id == task_id }
@@ -285,7 +315,7 @@ pub proof fn pinned_tasks_give_the_plan(db: State, pair: Pair, plan: Plan) {
 
   claim if plan_of(db, pair) returns then { then == plan }
 
-  if wanted(db, pair) returns steps and picks_of(db, pair) is some(picked) {
+  if in_service(db, wanted(db, pair)) returns steps and picks_of(db, pair) is some(picked) {
     planner.picking_a_plan_gives_it(steps, plan, picked)
   }
 }

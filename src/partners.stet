@@ -101,6 +101,7 @@ pub fn matches(db: State, user_id: Str, site_id: Str) -> Matches {
     spec earlier = partners
     name = account.name_of(db, id)
     if agreement.agreed_partner(db, site_id, id) is some(taken_by) and taken_by != user_id {
+      prove not agreement.is_free(db, Pair { site_id, first_id: id, second_id: user_id })
       others.push(Other { id, name, obstacle: :diving_with(account.name_of(db, taken_by)) })
     } else if not has_list {
       others.push(Other { id, name, obstacle: :no_list_yet })

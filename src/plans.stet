@@ -42,6 +42,8 @@ export query with_partner(user: User, db: State, site_id: Text, partner_id: Text
       and (result.their_answer == :accepted) == agreement.has_accepted(db, own.reversed())
   }
 
+  claim if succeeds { result.held_date == bookings.held_date(db, site_id, user.id) }
+
   pair = access.pair(db, user.id, site_id, partner_id)
   plan = pairs.plan_of(db, pair)
   left_out = pairs.wanted(db, pair).filter(step => plan?.steps.has(step) != true)
@@ -51,7 +53,7 @@ export query with_partner(user: User, db: State, site_id: Text, partner_id: Text
     partner_name: account.name_of(db, partner_id),
     partners_goal: access.partners_goal(db, pair),
     is_as_suggested: plan is some(made) and made.task_ids() == edits.suggested(db, pair, made),
-    out_of_service: left_out.filter(step => pairs.is_out_of_service(db, step)),
+    out_of_service: pairs.out_of_service(db, left_out),
     left_out,
     plan,
     my_answer: agreement.answer(db, pair),

@@ -3,9 +3,12 @@
 //
 // The queries that list things aren't covered here, and access.tests compares those.
 import server/backend { User }
+import ../share/plan { Step }
 import ./agreement
 import ./answers
+import ./bookings
 import ./dives
+import ./edits
 import ./pairs { Pair }
 import ./plans
 import ./state { State }
@@ -68,8 +71,18 @@ pub fn edits_change_no_other_plan(
   prove agreement.agreed_partner(db, site_id, partner_id)
     == agreement.agreed_partner(was, site_id, partner_id)
   prove answers.why_not_free(db, own) == answers.why_not_free(was, own)
+  prove bookings.held_date(db, site_id, user.id) == bookings.held_date(was, site_id, user.id)
   prove if agreement.chosen_pair(db, site_id, user.id) is some(chosen) {
     agreement.answer(db, chosen) == agreement.answer(was, chosen)
+  }
+
+  prove identical(pairs.wanted(db, own), pairs.wanted(was, own))
+  prove every steps: [Step] {
+    identical(pairs.out_of_service(db, steps), pairs.out_of_service(was, steps))
+  }
+
+  prove if pairs.plan_of(db, own) is some(plan) {
+    identical(edits.suggested(db, own, plan), edits.suggested(was, own, plan))
   }
 
   after = outcome(() => plans.with_partner(user, db, site_id, partner_id))

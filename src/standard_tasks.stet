@@ -5,7 +5,10 @@ import server/backend { Staff, Tx, User }
 import ../share/catalog { TaskDetails }
 import ./access
 import ./account
+import ./agreement
+import ./lapsing
 import ./naming { reads_the_same }
+import ./pairs { Pair }
 import ./state { State, TaskRow }
 
 pub data StandardTask { key id: Text, details: TaskDetails, is_out_of_service: Bool }
@@ -51,6 +54,27 @@ export mutation update(
 }
 
 export mutation set_out_of_service(_: Staff, edit db: State, id: Text, is_out_of_service: Bool) {
+  claim succeeds == ((old db).tasks.row(id) is not none)
+  claim if succeeds { pairs.is_marked_out(db, id) == is_out_of_service }
+  claim db.tasks.differs_only_at((old db).tasks, id)
+
+  // It changes nobody's list or edits, no day and no logged dive.
+  claim identical(db.lists, (old db).lists)
+    and identical(db.picks, (old db).picks)
+    and identical(db.days, (old db).days)
+    and identical(db.log, (old db).log)
+
+  // Putting a task back ends no acceptance, and marking it ends only those of a plan that had it.
+  claim every pair: Pair {
+    if (old db).is_valid()
+        and agreement.has_accepted(old db, pair)
+        and pairs.plan_of(old db, pair) is some(plan)
+        and pairs.plan_of(db, pair) returns _ {
+      agreement.has_accepted(db, pair)
+        == (not is_out_of_service or every step in plan.steps { step.task_id != id })
+    }
+  }
+
   saved = access.standard_task(db, id)
 
   // Otherwise a second leader who put the task back would undo the dives agreed since the first
@@ -58,6 +82,19 @@ export mutation set_out_of_service(_: Staff, edit db: State, id: Text, is_out_of
   if saved.is_out_of_service == is_out_of_service { return }
   revision = db.next_revision()
   db.tasks.put(id, TaskRow { ..saved, revision, is_out_of_service })
+  prove every pair: Pair {
+    if (old db).is_valid()
+        and agreement.has_accepted(old db, pair)
+        and pairs.plan_of(old db, pair) is some(plan)
+        and (every step in plan.steps { step.task_id != id })
+        and pairs.plan_of(db, pair) returns _ {
+      agreement.has_accepted(db, pair)
+    }
+  } by {
+    if pairs.plan_of(old db, pair) is some(plan) {
+      lapsing.accepted_plan_stays(old db, db, pair, plan)
+    }
+  }
 }
 
 export mutation remove(staff: Staff, edit db: State, seen: Seen<StandardTask>) {

@@ -125,7 +125,9 @@ view ChoiceRow(choice: StandardTask, others: Int, need: Need, on.mark: Need) {
         if others > 0 { " · wanted by {others.with_noun("other", "others")}" }
       </small>
       if choice.is_out_of_service and need == :essential {
-        <small class="warning">"You'll have no plan here until it's back, or isn't essential."</small>
+        <small class="warning">
+          "You'll have no plan here until it's back, or isn't essential."
+        </small>
       }
     </div>
     if choice.is_out_of_service { <ServiceMark/> }

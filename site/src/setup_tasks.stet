@@ -29,7 +29,12 @@ pub view TaskTable(all_tasks: List<StandardTask>) {
       <h2>"Standard tasks"</h2>
       <button on.click={@is_adding = true}><Icon name={icons.plus}/>"Add a task"</button>
     </header>
-    <data_table.Table class="in-pane" table={@table} label="Standard tasks" empty="There are no tasks yet.">
+    <data_table.Table
+      class="in-pane"
+      table={@table}
+      label="Standard tasks"
+      empty="There are no tasks yet."
+    >
       view cell(listed, field) {
         match field {
           "details.name" => <strong class="row">
