@@ -1,12 +1,14 @@
 # Two Scientists, One Dive
 
-A web app for a submersible team. The expedition leader lists the dive sites and the standard tasks. Each scientist chooses a site and marks tasks as essential or optional. The app ranks their partners by the minutes that shared tasks save, and shows each pair a plan to adjust, discuss and accept. Agreed dives go on a board for the whole team, each with a sheet to print. The leader books them on dive days, in a schedule that can be printed too, and logs each once it's made.
+A web app for a submersible team. The expedition leader lists the dive sites and the standard tasks. Each scientist chooses a site and marks tasks as essential or optional. The app ranks their partners by the minutes that shared tasks save, and shows each pair a plan to adjust, discuss and accept. Agreed dives go on a board for the whole team, each with a sheet to print. The leader books them on dive days, in a schedule that can be printed too, and logs each once it's made. When equipment breaks, the leader marks its task out of service, and plans leave it out until it's put back.
 
     ADMIN_EMAIL=you@example.com ADMIN_PASSWORD=… stet run --watch
 
 Open http://127.0.0.1:8081, sign in as that admin, and go to Setup, where you can load some example sites and tasks. Scientists create their own accounts, with a code that `stet run` prints in place of mailing it. The admin can do all that a leader does, and makes other people leaders on the People screen. Admins can demote or disable each other. It needs Node 22.15 or later.
 
 Nobody can take another account's name, whatever its spacing or capitals. Look-alike letters aren't caught, so "Bo" with a Cyrillic "о" counts as a different name.
+
+The app can't know that a dive was made until it's logged, so **log each dive promptly**. If one of its scientists first leaves the site, is disabled or agrees another dive there, its day is freed or gets the new plan, and the dive can't be logged as it was made. The Leave dialog warns of that, and so do the plans of anyone who has a day held.
 
 NOTES.md has the rules, and who may do what.
 
@@ -15,12 +17,17 @@ NOTES.md has the rules, and who may do what.
 `stet prove` shows these of the server. It takes the store's own code on trust, and covers calls that return. Each stops at what an export returns, so what the page draws from that is only tested.
 
 **Plans**
-- Two scientists at a site have a plan exactly when their essentials fit.
+- Two scientists at a site have a plan exactly when their essentials fit, and none of those is out of service.
 - A list that's saved has each task as it was marked. That it has no others is only tested.
-- A plan has all of both scientists' essentials, whatever either has edited. It has no task twice, and fits in the time on the bottom at the leader's durations.
-- No other choice of tasks that has the essentials and fits would save more than the suggested plan, which leaves out nothing that there's time for. How it orders the tasks, and whose optional tasks get the spare time, is only tested.
+- A plan has all of both scientists' essentials, whatever either has edited. It has no task twice and none that's out of service, and fits in the time on the bottom at the leader's durations.
+- Among the tasks that are in service, no other choice that has the essentials and fits would save more than the suggested plan, which leaves out none that there's time for. How it orders the tasks, and whose optional tasks get the spare time, is only tested.
 - A plan that neither has edited, and for which neither's acceptance counts, is that suggestion. Accepting isn't an edit, and going back to the suggestion makes a plan unedited.
-- Once a pair has edited a plan, and while no acceptance counts, it has the tasks that they picked, in order, apart from any that there's no time for. That each edit picks what was asked for is only tested.
+- Once a pair has edited a plan, and while no acceptance counts, it has the tasks that they picked, in order, apart from any that are out of service or that there's no time for. That each edit picks what was asked for is only tested.
+
+**Tasks that are out of service**
+- Marking a task or putting it back sets its mark, and changes no other task, list, edit, day or logged dive. It's refused to a leader only if the task is gone.
+- Marking it ends exactly the acceptances of plans that had it. Putting it back ends none, and leaves each accepted plan as it is.
+- Showing the mark, keeping it when the task is edited, refusing to add the task to a plan, and the reasons given for having no plan are only tested.
 
 **Partners**
 - A scientist's ranking has everyone at the site who has a plan with them and no agreed dive there with another. It has each once, with that plan, and nobody else.
@@ -38,6 +45,7 @@ NOTES.md has the rules, and who may do what.
 **Days**
 - A day is only ever given a plan that both of its scientists have accepted at that site, or one that's moved there unchanged from another of the site's days.
 - The schedule has every day in date order, with its saved site, pair and plan. A day shows as booked exactly while both accept the plan that it shows. The names on it, the list of waiting dives, and the date on the board, the sheet and the plan are only tested.
+- The plan screen is sent a held date exactly when the caller has a day at that site that's no longer agreed. The warning that it draws from that is only tested.
 - Booking is refused exactly when the day isn't free at that site, or the dive isn't agreed or is found to have a day. Moving takes a booking to a free day at its site, and frees the old one. Booking, moving and freeing change no list, edit or acceptance. Only a free day can be removed on its own.
 
 **The log**
@@ -47,7 +55,7 @@ NOTES.md has the rules, and who may do what.
 - Taking the done tasks off removes the offer's tasks from the caller's list, and no others. That the offer has the tasks that were done, and who gets one, is only tested.
 
 **Who may do what**
-- No mutation lets anyone accept or withdraw for someone else, change another's list, edit another pair's plan, change another pair's conversation, or rewrite a line. Agreeing a dive may end someone else's acceptance, logging one uses up its pair's, a leader may remove a whole list, and a site's rows go with it. Only leaders change sites and tasks.
+- No mutation lets anyone accept or withdraw for someone else, change another's list, edit another pair's plan, change another pair's conversation, or rewrite a line. Agreeing a dive may end someone else's acceptance, logging one uses up its pair's, a leader may remove a whole list, and a site's rows go with it. Only leaders change sites and tasks, which includes marking a task out of service and putting it back.
 - Only leaders add, remove or book days, or write in the log. Anyone else's change can at most free a day or renew its pair's plan. Nobody dismisses someone else's notice about a booking or a dive.
 - No change gives an account a name that another has. Deciding which spellings are the same name, and that a free one is never refused, is only tested.
 - A message is saved as it was written, and no mutation removes one, except with its site. It's refused exactly when the two aren't a pair at that site, or its author has 200 counted in that conversation. That the count is of their own messages, and that the pair is shown them all, is only tested.
@@ -72,7 +80,7 @@ A change that breaks one of these is refused. The proofs above about essentials 
 ### Only tested
 `stet test --thorough --scripts` covers what's called tested above, and these.
 
-- Random histories at two sites are compared with a plain model of who has accepted, edited and booked what. People edit, start over, leave, are disabled and undo things, the leader books, moves, frees and logs days, and the server restarts.
+- Random histories at two sites are compared with a plain model of who has accepted, edited and booked what. People edit, start over, leave, are disabled and undo things, the leader marks tasks out of service and puts them back, and books, moves, frees and logs days, and the server restarts.
 - That no reply shows an outsider a member's email address, or what a pair says or does before agreeing, even while a day is held for them. Each scene is played with two different secrets, and outsiders try every route but the few that its notes name. That doesn't cover mail, or how long a reply takes.
 - That each role is kept to its own routes, and that someone who has been disabled can use none that needs signing in.
 - That no generated request breaks a rule or gets a 500. That's a short search, and its notes name the mutations that it never got to save anything.

@@ -1,5 +1,5 @@
 // Proves that after any change to a plan's tasks, both have to accept again, even if the change is
-// undone, and that an acceptance fixes those tasks only while it counts. Nothing calls this code.
+// undone, and that an acceptance fixes those tasks only while it counts. None of this code is run.
 //
 // `before`, `between` and `after` stand for any three moments, in that order. What's required of
 // them holds in every history:
