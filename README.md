@@ -14,55 +14,70 @@ NOTES.md has the rules, and who may do what.
 
 ## What's proved, and what's tested
 ### Proved
-`stet prove` shows these of the server. It takes the store's own code on trust, and covers calls that return. Each stops at what an export returns, so what the page draws from that is only tested.
+`stet prove` shows the rules below, of the server. These limits apply to all of them:
+
+- The page is only tested, both what it draws and that it sends what it showed.
+- The store and the sign-in code are taken on trust.
+- A rule that says when a request is refused covers that request's own code. A full disk, or one of the checks in the next section, could still refuse it.
+- Data that an earlier release saved isn't covered.
+
+An acceptance *counts* until something ends it, as "Agreeing" says.
 
 **Plans**
-- Two scientists at a site have a plan exactly when their essentials fit, and none of those is out of service.
-- A list that's saved has each task as it was marked. That it has no others is only tested.
-- A plan has all of both scientists' essentials, whatever either has edited. It has no task twice and none that's out of service, and fits in the time on the bottom at the leader's durations.
-- Among the tasks that are in service, no other choice that has the essentials and fits would save more than the suggested plan, which leaves out none that there's time for. How it orders the tasks, and whose optional tasks get the spare time, is only tested.
-- A plan that neither has edited, and for which neither's acceptance counts, is that suggestion. Accepting isn't an edit, and going back to the suggestion makes a plan unedited.
-- Once a pair has edited a plan, and while no acceptance counts, it has the tasks that they picked, in order, apart from any that are out of service or that there's no time for. That each edit picks what was asked for is only tested.
-
-**Tasks that are out of service**
-- Marking a task or putting it back sets its mark, and changes no other task, list, edit, day or logged dive. It's refused to a leader only if the task is gone.
-- Marking it ends exactly the acceptances of plans that had it. Putting it back ends none, and leaves each accepted plan as it is.
-- Showing the mark, keeping it when the task is edited, refusing to add the task to a plan, and the reasons given for having no plan are only tested.
+- Two scientists at a site have a plan exactly when their essentials fit, and none of those is out of service. The reason that they're given for having none is only tested.
+- A saved list has each task as it was marked. That it has no others is only tested.
+- A plan has all of both scientists' essentials, whatever either has edited. It has no task twice and none that's out of service, and fits in the time on the bottom.
+- The suggested plan saves as much as any plan could, and leaves out no task that's in service and that there's time for. Its order, and whose optional tasks get the spare time, are only tested.
+- A pair's plan is that suggestion, unless they've edited it or an acceptance of it counts. Accepting isn't an edit.
+- An edit lasts until either list changes, or they go back to the suggestion. While no acceptance counts, an edited plan has the tasks that they picked, in order, less any that are out of service or don't fit. That each edit does what was asked, or is refused for the right reason, is only tested.
 
 **Partners**
-- A scientist's ranking has everyone at the site who has a plan with them and no agreed dive there with another. It has each once, with that plan, and nobody else.
-- A plan's minutes saved are how much longer its tasks would take if each dived alone, and partners come in that order, most first. The order of a tie is only tested.
+- A scientist's ranking has exactly those who have a plan with them and no agreed dive at the site with someone else. Each is listed once, with that plan.
+- Partners are in order of minutes saved, most first. That's how much longer the plan's tasks would take if each dived alone. The order of a tie is only tested.
 
 **Agreeing**
-- A dive is agreed exactly when each has a saved acceptance of the plan as it is now, given at its latest revision and since their partner last agreed another dive there. The answers that the plan screen and the ranking are sent go by the same test. Both acceptances are of the same tasks, in the same order.
-- An acceptance never counts again once the plan has been any different, or its time on the bottom, the tasks on either list or a task that's in it has, even if that's undone. That covers leaving and coming back, and being disabled. That nothing but these, withdrawing, logging the dive and a partner's other dive cancels an acceptance is only tested.
-- When a dive is agreed, everyone else's acceptance of a plan there with either of its scientists stops counting, until its owner accepts again. No other acceptance is ended that way.
-- Only a request to `answers.accept` saves an acceptance, and it's of the plan that the caller sent as the one they saw. It's refused exactly when that isn't their plan with that partner, or it's empty, or either has agreed another dive there. That the page sends the plan that it shows is only tested.
-- Withdrawing is never refused, and takes back that acceptance and no other. Leaving a site or being disabled removes the list, and so the dive.
-- The board has every agreed dive and no other, and there's a sheet exactly for those. Each has the plan that was accepted. That no dive is listed twice, and who is listed as unpaired, is only tested.
+- A dive is agreed exactly while both scientists' acceptances count. Both are of the same tasks, in the same order.
+- A change to the plan, to a task in it, to the tasks on either list or to the time on the bottom ends an acceptance, even if the change is undone. So does leaving the site, or being disabled.
+- When a dive is agreed, anyone else who had accepted a plan there with either of its scientists has to accept again.
+- Withdrawing is never refused, and takes back that acceptance and no other.
+- Accepting another plan at the site, or logging the dive, also ends an acceptance. That nothing else does is only tested.
+- Nothing but a scientist's own request accepts a plan, and it's the plan that they saw. It's refused exactly when that isn't their plan with that partner, or it's empty, or either has agreed another dive there.
+- The plan screen and the ranking say truly whose acceptance counts.
+- The board and the sheets have every agreed dive and no other, each with the plan that was accepted. That no dive is listed twice, and who is listed as unpaired, are only tested.
 - Nobody has two agreed dives at one site.
 
+**Tasks that are out of service**
+- A leader can mark any standard task, or put it back. Neither changes another task, a list, an edit or a logged dive. That the mark is shown, and outlasts an edit of the task, is only tested.
+- Marking a task ends the acceptances of the plans that had it, and no others. A day that was booked for such a plan is then held, with the same pair and tasks.
+- Putting it back ends no acceptance, and changes no accepted plan.
+
 **Days**
-- A day is only ever given a plan that both of its scientists have accepted at that site, or one that's moved there unchanged from another of the site's days.
-- The schedule has every day in date order, with its saved site, pair and plan. A day shows as booked exactly while both accept the plan that it shows. The names on it, the list of waiting dives, and the date on the board, the sheet and the plan are only tested.
-- The plan screen is sent a held date exactly when the caller has a day at that site that's no longer agreed. The warning that it draws from that is only tested.
-- Booking is refused exactly when the day isn't free at that site, or the dive isn't agreed or is found to have a day. Moving takes a booking to a free day at its site, and frees the old one. Booking, moving and freeing change no list, edit or acceptance. Only a free day can be removed on its own.
+- A day only ever gets a plan that both of its scientists accepted at that site.
+- The schedule has every day in date order, with its site, pair and plan. A day shows as booked exactly while both accept the plan that it shows.
+- A scientist's plan screen is told of a held day exactly when they have one at that site.
+- A leader can book a dive exactly when it's agreed, no day is found for it, and the chosen day is free and at its site.
+- Moving takes a booking to a free day at its site, and frees the old one. Booking, moving and freeing change no list, edit or acceptance.
+- Only a free day can be removed, unless its whole site is.
+- Finding a dive's day, as for the board, the sheet, the plan and the list of waiting dives, is only tested. So are the names on the schedule.
 
 **The log**
-- No mutation removes a logged dive, or changes anything in it but its note. The log shows every entry as it was saved. The scientists' names and their counts of dives are only tested.
-- A new entry has the pair and the plan that its day had, which are those that the leader sent as the ones they saw. It has their ticks and note, and the site's name and depth. That the page sends what it shows, and that logging isn't refused without cause, is only tested.
-- Logging leaves neither scientist with an acceptance of a plan there with the other, and changes no list, edit or conversation.
-- Taking the done tasks off removes the offer's tasks from the caller's list, and no others. That the offer has the tasks that were done, and who gets one, is only tested.
+- A logged dive is never removed, and only its note can change. The log shows every entry as it was saved. The scientists' names and their counts of dives are only tested.
+- A new entry has its day's pair and plan, as the leader saw them, with the leader's ticks and note, and the site's name and depth. That logging isn't refused without cause is only tested.
+- Logging uses up the pair's acceptances of their plan, and changes no list, edit or conversation.
+- Taking the done tasks off a list removes the tasks that were offered, and no others. That those are the ones that were done, and who gets the offer, are only tested.
 
 **Who may do what**
-- No mutation lets anyone accept or withdraw for someone else, change another's list, edit another pair's plan, change another pair's conversation, or rewrite a line. Agreeing a dive may end someone else's acceptance, logging one uses up its pair's, a leader may remove a whole list, and a site's rows go with it. Only leaders change sites and tasks, which includes marking a task out of service and putting it back.
-- Only leaders add, remove or book days, or write in the log. Anyone else's change can at most free a day or renew its pair's plan. Nobody dismisses someone else's notice about a booking or a dive.
-- No change gives an account a name that another has. Deciding which spellings are the same name, and that a free one is never refused, is only tested.
-- A message is saved as it was written, and no mutation removes one, except with its site. It's refused exactly when the two aren't a pair at that site, or its author has 200 counted in that conversation. That the count is of their own messages, and that the pair is shown them all, is only tested.
-- A conversation is only ever opened for a caller who is one of its pair.
-- The plan that the plan screen is sent is the caller's own. The rest of that reply, such as what's left out and what has changed, is only tested. A pair's edits before they agree make no difference to anyone else's plan screen or to any sheet, refusals included. The same is only tested of the other replies.
+- Nobody accepts or withdraws for someone else, or changes another's list, or another pair's plan or conversation. Agreeing or logging a dive may end others' acceptances, as above, and a leader may remove a whole list, or a site and all that belongs to it.
+- Only leaders change the sites and tasks, mark a task out of service or put it back, add, remove or book days, or write in the log. What a scientist does can at most free a day, or give it the plan that its pair has newly agreed.
+- Who may make someone a leader, or invite or disable them, is only tested.
+- Nobody dismisses someone else's notice about a booking or a logged dive.
+- No account is given a name that another has. Which spellings count as the same name, and that a free name is never refused, are only tested.
+- A message is saved as it was written, and is never changed or removed, except with its site. It's refused exactly when the two aren't a pair at that site, or its author's count has reached 200. The counting is only tested.
+- Only its pair can open a conversation. That they're sent all of it is only tested, and it isn't proved that they can always get to it.
+- The plan screen is sent the caller's own plan. What it's sent as left out, or as changed, is only tested.
+- A pair's edits before they agree make no difference to anyone else's plan screen, or to any sheet. That they show nowhere else is only tested.
 
-src/lapsing.stet has the proofs about undoing, and about how long an acceptance fixes a plan's tasks, each for any two or three moments. That they fit every history rests on what src/rules.stet proves of each single change, and on the claims of `answers.accept`. Joining those is an argument in that file's comments. Rows that an upgrade converts, or that another release saved, aren't covered.
+Two things are proved only for any two or three moments: that undoing a change doesn't bring an acceptance back, and that an acceptance fixes a plan's tasks only while it counts. The step from there to every history is an argument in the comments of src/lapsing.stet, which the prover doesn't check.
 
 ### Checked on every change
 A change that breaks one of these is refused. The proofs above about essentials and undoing rely on the last two, which are also checked when a release first starts.
