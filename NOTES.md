@@ -1,7 +1,7 @@
 # Notes
 
 ## Open questions
-- What should happen when a task that's out of service is someone's essential? Plans leave such a task out, but rule 4 says that every plan has all the essentials. Today both hold: that scientist has no plan with anyone at the site until the task is put back, or they make it optional or take it off. So a dive that they had agreed is off, and its day is held.
+None.
 
 ## Rules that must always hold
 1. A task that both scientists want takes its time only once.
@@ -69,7 +69,7 @@
 - No plan has such a task, so it saves nothing. A suggestion gives its time to other tasks. An edited plan goes without it, and has it again once it's back, unless the pair has edited the plan since or an acceptance counts.
 - The plan screen lists it among the tasks left out, marked "Out of service". Adding it is refused, saying why.
 - It stays on people's lists, with that mark, and can still be chosen. As an essential, it still counts toward the time that a list has to fit in.
-- If it's essential to either of a pair, they have no plan and aren't suggested to each other. The site's screen, the plan screen and the notice to anyone who had accepted all name the task.
+- A scientist to whom it's essential has no plan at that site until it's back, or is no longer essential. So they aren't suggested to anyone, a dive that they had agreed is off, and its day is held. The site's screen, the plan screen and the notice to anyone who had accepted all name the task.
 - A plan that loses the task has to be accepted again, even once the task is back. Other agreed dives stay agreed, and putting it back disturbs none.
 - A held day still shows the plan that was last agreed, with the task, and can be logged with it.
 
