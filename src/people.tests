@@ -1,7 +1,7 @@
-import test_tabs { open_tab }
+import test_tabs { css, open_tab }
 import server/scenarios { TestClient, anonymous, checkpoint }
-import ./account { mailed_code, signed_in }
-import ./main { play }
+import ./account { mailed_code, sign_in_by_form, signed_in }
+import ./main { play, play_without_mail }
 import ./people
 import ./reset
 import ./roles { Role }
@@ -81,4 +81,32 @@ test "an admin who is added at start-up gets a name that nobody has" {
   db.names.put("squatter", " admin  2")
   name_admin(edit db, "second")
   expect db.names.get("first") == "Admin" and db.names.get("second") == "Admin 3"
+}
+
+// ## With no mail
+
+test "on a ship with no mail, a leader invites someone with a link that works once"
+    with scenarios, test_tabs {
+  play_without_mail(() => {
+    office = signed_in("admin").open_tab("/people")
+    office.type("Their name", "Dee")
+    office.type("Their email", "dee@example.com")
+    office.click("Invite")
+    expect office.count(css(".person")) == 2
+    address = office.texts(css(".handover code"))[0].strip_prefix("http://ship.lan:8080")
+      else panic("it leads to the ship")
+
+    tab = open_tab(address)
+    tab.type("Password", "a-password")
+    tab.click("Set password")
+    tab.click("Sign in with it")
+    sign_in_by_form(tab, "dee", "a-password")
+    expect tab.is_visible("Sign out") and not tab.is_visible("People")
+
+    again = open_tab(address, browser: "leader's phone")
+    again.type("Password", "the leader's choice")
+    again.click("Set password")
+    expect again.count(css(".form-error")) == 1
+    expect signed_in("dee").send(Server.account.my_name()) == "Dee"
+  })
 }
