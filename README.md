@@ -127,4 +127,9 @@ For a hosting service, run `stet release --verify --target x86_64-linux-gnu` and
 - DATA is the folder that it saves in, which has to be on a disk that lasts. After the first start, set DATA_THERE=1, so that it won't start empty if that disk is missing. Back it up with `out/backup --from FOLDER --to NEW_FOLDER`, and never with cp.
 - The data is also held in memory. A conversation takes up to about 2 MB, and each pair at each site can have one. There's no other quota for an account.
 - ADMIN_EMAIL and ADMIN_PASSWORD add an admin. Use an address that's yours, since its mail can reset the password. If no admin can sign in, a new address adds another.
-- SMTP is the mail relay's HOST:PORT, and SMTP_LOGIN is user:password@HOST if it needs a login. MAIL_FROM is the sender's address, and SITE_URL is where a mail's links lead. Nobody can join without mail, so on a ship that has none, set SMTP=log and pass on the codes and links that the server prints.
+- SMTP is the mail relay's HOST:PORT, and SMTP_LOGIN is user:password@HOST if it needs a login. MAIL_FROM is the sender's address, and SITE_URL is where a mail's links lead.
+
+### On a ship that has no mail
+Give it DATA and an admin as above, and these, with the server's own name in place of ship.lan.
+
+    HOST=0.0.0.0 HOSTS=ship.lan STET_BEHIND_PROXY=none SITE_URL=http://ship.lan:8080 SMTP=log
