@@ -22,6 +22,7 @@ None.
 16. A date has at most one dive, at that day's site. A dive has at most one day.
 17. A day only ever has a plan that both of its scientists accepted, and shows as booked only while they still do.
 18. Only a leader marks a task out of service, or puts it back. Doing either changes nobody's list, and no logged dive.
+19. A leader can't get into an account that someone else uses.
 
 ## Who may see and do what
 | Who | Sees | Does |
@@ -32,7 +33,8 @@ None.
 | An admin | What a leader does | What a leader does, and gives out roles |
 
 ## Other rules
-- Anyone with an email address may join, and is then a scientist.
+- If the server has mail, anyone with an email address may join, and is then a scientist.
+- A leader is shown an invitation's link only if the server can't send mail, and only once. Inviting that person again ends the link and gives another, until they've chosen a password. The link leads to SITE_URL, and inviting is refused if that isn't set.
 - Joining, inviting or renaming is refused if another account has that name, however it's spaced or capitalized, and the refusal suggests adding an initial. Invited and disabled accounts count. A newcomer is only told once they've entered their code, which then still works.
 - Anyone can respace or recapitalize their own name, and an invitation can be sent again. Accounts that already share a name keep it.
 - An admin who is added at start-up is called Admin, or if that's taken, Admin 2 and so on.

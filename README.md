@@ -130,6 +130,11 @@ For a hosting service, run `stet release --verify --target x86_64-linux-gnu` and
 - SMTP is the mail relay's HOST:PORT, and SMTP_LOGIN is user:password@HOST if it needs a login. MAIL_FROM is the sender's address, and SITE_URL is where a mail's links lead.
 
 ### On a ship that has no mail
-Give it DATA and an admin as above, and these, with the server's own name in place of ship.lan.
+Give it DATA and an admin as above, and these, with the server's own name in place of ship.lan. Leave SMTP unset.
 
-    HOST=0.0.0.0 HOSTS=ship.lan STET_BEHIND_PROXY=none SITE_URL=http://ship.lan:8080 SMTP=log
+    HOST=0.0.0.0 HOSTS=ship.lan STET_BEHIND_PROXY=none SITE_URL=http://ship.lan:8080
+
+A leader then invites each person on the People screen, and is shown a link to hand over, with which they choose a password. It works once, within a week. Their email address is only a name to sign in with.
+
+- **Nobody can join unasked, or reset a password,** and the page says so. Someone who forgets theirs needs a new account, under another address and name, and the leader disables the old one. If it's the only admin, a new ADMIN_EMAIL adds another.
+- **Nobody can get a link for an account that has been used.** But whoever holds a link could use it first, including the leader. So if someone says that theirs doesn't work, and People no longer shows them as invited, disable that account. Make someone a leader or an admin only once they've said that they're in.

@@ -24,6 +24,7 @@ import ./sites
 test "each route keeps users apart" with scenarios {
   set_time_limit(5m)
   access_test.run(play_with_expedition, set_up_users, [
+    :shared("/_calls/account/has_mail"),
     :shared("/_calls/account/join"),
     :shared("/_calls/days/schedule"),
     :shared("/_calls/days/waiting"),
@@ -73,6 +74,7 @@ test "only staff can tell what a member's email address is" with scenarios {
       _ = outsider.post_call(Server.bookings.move(free_day, march(3)))
       _ = outsider.post_call(Server.bookings.free(free_day))
       _ = outsider.post_call(Server.days.schedule())
+      _ = outsider.post_call(Server.people.invite_by_hand("Di", "ann@example.com", :scientist))
       _ = outsider.post_call(Server.dive_log.entries())
       _ = outsider.post_call(Server.dives.sheet(trip.site_id, bo.id, ann.id))
       _ = outsider.post_call(Server.plans.with_partner(trip.site_id, ann.id))
@@ -132,6 +134,7 @@ test "nobody else can tell what a pair says or does before they've agreed" with 
         and e.kind is :invalid
       _ = outsider.send(Server.account.rename(Edit.of(name, "bo {name}")))
       expect outsider.send(Server.examples.load()) fails e and e.kind is :forbidden | :invalid
+      _ = outsider.post_call(Server.people.invite_by_hand("Di", "di@example.com", :scientist))
       for (one_id, other_id) in [(copy ann.id, copy bo.id), (copy bo.id, copy ann.id)] {
         _ = outsider.send(Server.plans.with_partner(trip.site_id, one_id))
         expect outsider.send(Server.conversation.with_partner(trip.site_id, one_id)).is_empty()
@@ -155,13 +158,13 @@ test "nobody else can tell what a pair says or does before they've agreed" with 
 // List what a lower role may use after `except`, so that a route that's added later is refused too.
 const only_for_admins = """
   /_calls/people/* except /_calls/people/list /_calls/people/invite /_calls/people/withdraw
-  /_calls/people/set_disabled
+  /_calls/people/set_disabled /_calls/people/invite_by_hand /_calls/people/link_start
   """
 
 // A leaver may use what's `:shared`, so someone who has been disabled is tried on these too.
 const only_for_members = """
   /_calls/* except /_calls/account/join /_calls/account/sign_in /_calls/reset/* /_calls/session
-  /_calls/sign_out
+  /_calls/sign_out /_calls/account/has_mail
   """
 
 fn play_with_expedition(scene: fn()) {

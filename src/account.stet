@@ -46,6 +46,9 @@ pub fn set_name(edit db: State, user_id: Str, name: UserName) {
 export query is_leader(user: User) -> Bool { user.role >= Role.leader.rank() }
 export query is_admin(user: User) -> Bool { user.role >= Role.admin.rank() }
 
+// Without mail, nobody can join by themselves or reset a password, and leaders invite by hand.
+export query has_mail(_user: User?) -> Bool by anyone { account_mail.can_send() }
+
 // The page calls this twice: the first call mails a code, and the second brings it. Without that, a
 // stranger could take someone's address, and be given their records by staff who go by it. The
 // function that's passed last runs in the transaction that adds the user. It can refuse them or

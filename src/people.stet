@@ -4,14 +4,18 @@
 //
 // Nothing here sets a password or an address, since whoever can do that can sign in as anyone, and
 // read what's private to them. People choose their own passwords, by a link that's mailed to them.
+// If there's no mail, a leader is given that link, but only for an account that nobody has used.
+import calls
+import settings
 import time { Date }
-import server/backend { After, Staff, Tx }
+import server/backend { After, ShownOnce, Staff, Tx }
 import server/members
 import server/password_reset
 import ./account
 import ./account { UserName }
 import ./account_mail
 import ./lists
+import ./mail_settings
 import ./roles
 import ./roles { Role }
 import ./state { database, State }
@@ -74,11 +78,56 @@ data Invitation { name: UserName, email: Text, role: Role }
 
 Invitation is backend.Change {
   fn save(self, staff: Staff, edit db: State, edit tx: Tx) {
-    if @role is not :scientist { roles.check_at_least(staff.role, :admin) }
+    @check_role(staff)
     member = password_reset.invite(edit tx, @email, members.as_staff(staff), database)
-    members.set_role(edit tx, member.id, @role.rank(), members.as_staff(staff), database)
-    account.set_name(edit db, member.id, @name)
+    @set_up(staff, edit db, edit tx, member.id)
   }
+}
+
+fn Invitation.check_role(self, staff: Staff) {
+  if @role is not :scientist { roles.check_at_least(staff.role, :admin) }
+}
+
+fn Invitation.set_up(self, staff: Staff, edit db: State, edit tx: Tx, member_id: Str) {
+  members.set_role(edit tx, member_id, @role.rank(), members.as_staff(staff), database)
+  account.set_name(edit db, member_id, @name)
+}
+
+// The same for a server that has no mail. It returns the link's code, for the leader to hand over.
+// They could use that first, so this is refused wherever a link can be mailed.
+export mutation invite_by_hand(
+  _: Staff,
+  name: UserName,
+  email: Text,
+  role: Role,
+) -> After<Handover, ShownOnce> {
+  if account_mail.can_send() {
+    fail calls.invalid("This site sends its invitations by email.")
+  }
+
+  After(Handover { invitation: Invitation { name, email, role } })
+}
+
+data Handover { invitation: Invitation }
+
+Handover is backend.Change {
+  fn save(self, staff: Staff, edit db: State, edit tx: Tx) -> ShownOnce {
+    @invitation.check_role(staff)
+    (member, code) =
+      password_reset.invite_by_hand(edit tx, @invitation.email, members.as_staff(staff), database)
+    @invitation.set_up(staff, edit db, edit tx, member.id)
+    backend.show_once(code)
+  }
+}
+
+// What goes before such a code. The leader's own address for the server may not work for others.
+export query link_start(_: Staff) -> Text {
+  if not settings.has("SITE_URL") {
+    fail calls.invalid("Whoever runs this site has to set SITE_URL before it can give a link.")
+  }
+
+  link: Href = "{mail_settings.site_url()}/reset"
+  "{link}#"
 }
 
 // Removes someone who hasn't accepted, which ends their link and frees their address.

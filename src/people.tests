@@ -1,3 +1,4 @@
+import tasks
 import test_tabs { css, open_tab }
 import server/scenarios { TestClient, anonymous, checkpoint }
 import ./account { mailed_code, sign_in_by_form, signed_in }
@@ -108,5 +109,97 @@ test "on a ship with no mail, a leader invites someone with a link that works on
     again.click("Set password")
     expect again.count(css(".form-error")) == 1
     expect signed_in("dee").send(Server.account.my_name()) == "Dee"
+  })
+}
+
+// Returns the link's code.
+fn by_hand(staff: TestClient, name: Str, role: Role = :scientist) -> Text {
+  staff.send(Server.people.invite_by_hand(name, "{name}@example.com", role))
+}
+
+fn use_link(code: Str, password: Str = "a-password") {
+  anonymous().send(Server.reset.set_password(code, password))
+}
+
+fn joined_by_hand(name: Str, role: Role = :scientist) -> TestClient {
+  use_link(by_hand(signed_in("admin"), name, role))
+  signed_in(name)
+}
+
+test "nobody gets a link for an account that has been used, and no earlier link opens it"
+    with scenarios {
+  play_without_mail(() => {
+    (admin, leader) = (signed_in("admin"), joined_by_hand("lee", :leader))
+    codes = [by_hand(leader, "dee"), by_hand(leader, "dee")]
+    expect use_link(codes[0]) fails e and e.code == "bad-link"
+    use_link(codes[1])
+    dee_id = id_of(leader, "dee")
+
+    // Nothing that staff can do to an account makes it an invitation again.
+    for is_disabled in [false, true, false] {
+      leader.send(Server.people.set_disabled(dee_id, is_disabled))
+      expect leader.send(Server.people.withdraw(dee_id)) fails e and e.code == "in_use"
+      for staff in [leader, admin] {
+        for email in [
+          "dee@example.com", "DEE@Example.com", "lee@example.com", "admin@example.com",
+        ] {
+          expect staff.send(Server.people.invite_by_hand("New", email, :scientist)) fails e
+            and e.code == "taken"
+        }
+      }
+
+      for code in codes {
+        expect use_link(code, "the leader's choice") fails e and e.code == "bad-link"
+      }
+    }
+
+    expect signed_in("dee").send(Server.account.my_name()) == "dee"
+  })
+}
+
+test "if a link is used while the leader asks for another, only one of them opens the account"
+    with scenarios {
+  play_without_mail(() => {
+    admin = signed_in("admin")
+    code = by_hand(admin, "dee")
+    simulate(only: [], () => {
+      statuses = tasks.map_index(2, n => if n == 0 {
+        anonymous().post_call(Server.reset.set_password(code, "a-password")).status()
+      } else {
+        admin.post_call(Server.people.invite_by_hand("dee", "dee@example.com", :scientist)).status()
+      })
+
+      expect statuses.count(status => status == 200) == 1
+    })
+  })
+}
+
+test "a scientist gets no link, and a leader gets none with a role" with scenarios {
+  play_without_mail(() => {
+    (cy, leader) = (joined_by_hand("cy"), joined_by_hand("lee", :leader))
+    expect by_hand(cy, "dee") fails e and e.kind is :forbidden
+    role = each(Role.leader, :admin)
+    expect by_hand(leader, "dee", role) fails e and e.kind is :forbidden
+    _ = by_hand(signed_in("admin"), "dee", role)
+    expect by_hand(leader, "dee") fails e and e.kind is :forbidden
+  })
+}
+
+test "a server that has mail shows no link to anyone" with scenarios {
+  play(() => {
+    expect by_hand(signed_in("admin"), "dee") fails e
+      and e.message == "This site sends its invitations by email."
+  })
+}
+
+test "with no mail, the page says that nobody can join unasked or reset a password"
+    with scenarios, test_tabs {
+  play_without_mail(() => {
+    tab = open_tab("/")
+    expect tab.screen().contains("This site has no mail, so you can't create your own account.")
+    expect not tab.is_visible("Create an account")
+    tab.click("Forgot your password?")
+    expect tab.is_visible("This site has no mail, so a password can't be reset.")
+    expect not tab.is_visible("Send a link")
   })
 }

@@ -64,10 +64,23 @@ def invitation(name, role="scientist"):
     return {"name": name, "email": f"{name}@example.com", "role": role}
 
 
+def bring_in(staff, name, role="scientist"):
+    assert staff.call("people/link_start") == "http://ship.lan:8080/reset#"
+    code = staff.call("people/invite_by_hand", **invitation(name, role))
+    Browser().call("reset/set_password", code=code, password="a-password")
+    return signed_in(name), code
+
+
 def play():
-    admin = signed_in("admin")
-    admin.call("people/invite", **invitation("dee"))
-    assert len(admin.call("people/list")) == 2
+    """Returns the links' codes."""
+    leader, lee_code = bring_in(signed_in("admin"), "lee", "leader")
+    dee, dee_code = bring_in(leader, "dee")
+    assert dee.call("account/my_name") == "dee" and not dee.call("account/is_leader")
+    assert Browser().post("reset/set_password", code=dee_code, password="another-password")[0] == 400
+    assert leader.post("people/invite_by_hand", **invitation("dee"))[0] == 409
+    assert dee.post("people/invite_by_hand", **invitation("eve"))[0] == 403
+    signed_in("dee")
+    return [lee_code, dee_code]
 
 
 with tempfile.TemporaryDirectory() as data, tempfile.TemporaryFile("w+") as log:
@@ -77,7 +90,11 @@ with tempfile.TemporaryDirectory() as data, tempfile.TemporaryFile("w+") as log:
     server = subprocess.Popen([os.environ["PROGRAM"]], env=settings, stdout=log, stderr=log)
     try:
         wait_until_listening(server)
-        play()
+        codes = play()
     finally:
         server.kill()
         server.wait()
+
+    log.seek(0)
+    printed = log.read()
+    assert not any(code in printed for code in codes), "a code is in the server's log"

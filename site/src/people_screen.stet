@@ -9,6 +9,7 @@ import ./layout { Field, Shell }
 view PeopleScreen() at "/people" in Shell {
   live everyone = await Server.people.list()
   live is_admin = await Server.account.is_admin()
+  live has_mail = await Server.account.has_mail()
 
   <title>"People"</title>
   <h1>"People"</h1>
@@ -16,19 +17,32 @@ view PeopleScreen() at "/people" in Shell {
     <ul class="list">
       for person in @everyone { <PersonRow person={person} is_admin={@is_admin}/> }
     </ul>
-    <InvitationForm is_admin={@is_admin}/>
+    <InvitationForm is_admin={@is_admin} has_mail={@has_mail}/>
   </div>
 }
 
-view InvitationForm(is_admin: Bool) {
+data Handover { name: Text, link: Text }
+
+view InvitationForm(is_admin: Bool, has_mail: Bool) {
+  var handover: Handover? = none
+
+  fn invite_by_hand(name: account.UserName, email: Text, role: Role) {
+    start = await Server.people.link_start()
+    code = await Server.people.invite_by_hand(name, email, role)
+    @handover = Handover { name, link: start + code }
+  }
+
   <form
     class="card"
     on.submit={
-      await Server.people.invite(form)
+      if has_mail { await Server.people.invite(form) } else { await invite_by_hand(form) }
       form.reset()
     }
   >
     <h2>"Invite someone"</h2>
+    if not has_mail {
+      <p class="muted">"This site has no mail, so you'll be given a link to hand over."</p>
+    }
     <Field label="Their name" name="name" required autocomplete="off"/>
     <Field label="Their email" name="email" type="email" required autocomplete="off"/>
     <label>
@@ -43,6 +57,17 @@ view InvitationForm(is_admin: Bool) {
       <p class="muted">"An admin can demote or disable any other admin, including you."</p>
     }
     <button class="primary">"Invite"</button>
+    <div role="status">
+      if @handover is some(given) {
+        <div class="alert handover">
+          <p>"Give this link to {given.name}, and to nobody else."</p>
+          <code>{given.link}</code>
+          <p>
+            "It works once, within a week, and won't be shown again. If it's lost, invite them again."
+          </p>
+        </div>
+      }
+    </div>
   </form>
 }
 

@@ -1,13 +1,30 @@
 // A form that asks for a link by email, and the form that a reset link or an invitation opens.
 import router
+import ../../src/account
 import ../../src/reset
 import ./layout { Field, VisitorPage }
 
 view ForgotPassword() at "/forgot-password" in VisitorPage {
-  var is_sent = false
+  live has_mail = await Server.account.has_mail()
 
   <title>"Forgot your password?"</title>
   <h1>"Forgot your password?"</h1>
+  if @has_mail {
+    <LinkForm/>
+  } else {
+    <div class="card stack">
+      <p>"This site has no mail, so a password can't be reset."</p>
+      <p>
+        "An expedition leader can invite you to a new account. If you haven't chosen a password yet, ask them for a new link."
+      </p>
+      <a href="/">"Back"</a>
+    </div>
+  }
+}
+
+view LinkForm() {
+  var is_sent = false
+
   <form
     class="card"
     on.submit={
@@ -27,7 +44,7 @@ view ForgotPassword() at "/forgot-password" in VisitorPage {
   </form>
 }
 
-// The mailed link is /reset#CODE. Opening a second one in the same tab changes only the code.
+// The link is /reset#CODE. Opening a second one in the same tab changes only the code.
 view ChoosePassword() at "/reset" in VisitorPage {
   var is_set = false
 

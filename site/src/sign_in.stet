@@ -6,6 +6,7 @@ import ./layout { Field }
 
 pub view SignInForm() {
   var is_joining = false
+  live has_mail = Server.account.has_mail()
 
   <div class="card stack sign-in">
     <h2>"Welcome aboard"</h2>
@@ -26,7 +27,11 @@ pub view SignInForm() {
         <a href="/forgot-password" rel="external">"Forgot your password?"</a>
       </form>
     }
-    if anyone_may_join {
+    if @has_mail == false and not @is_joining {
+      <p class="muted">
+        "This site has no mail, so you can't create your own account. Ask an expedition leader to invite you."
+      </p>
+    } else if anyone_may_join {
       <button on.click={@is_joining = not @is_joining}>
         if @is_joining { "Back" } else { "Create an account" }
       </button>
