@@ -1,7 +1,8 @@
 import calls { Seen }
 import test_tabs { css }
-import server/scenarios
+import server/scenarios { kill, start }
 import ./answers { agree, ann_and_bo }
+import ./bookings { booked_beside_cy }
 import ./edits
 import ./expedition { Diver, Expedition, set_up, three_alike }
 import ./lists
@@ -164,6 +165,61 @@ test "a plan that has changed can be dropped, without first accepting it" {
     bo.mark(["Survey"], optional: ["Probe"])
     ann.client.open_tab("/").click("Drop Rainbow with bo")
     expect ann.answers(bo).0 == :not_yet and notices_for(ann).is_empty()
+  })
+}
+
+// ## Messages
+
+fn messages_for(diver: Diver) -> List<Text> {
+  notices_for(diver).filter(it => it.contains(" wrote about "))
+}
+
+test "someone who has an agreed dive is told of a message, and so is whoever they answer" {
+  play(() => {
+    (trip, ann, bo, cy) = booked_beside_cy()
+    cy.write(ann, "Dive with me?")
+    expect messages_for(ann) == ["cy wrote about Rainbow: “Dive with me?”"]
+    ann.write(cy, "I can swap to you. Shall I?")
+    expect messages_for(ann).is_empty()
+    expect notices_for(cy) == ["ann wrote about Rainbow: “I can swap to you. Shall I?”"]
+
+    both: List<Text> = ["Dive with me?", "I can swap to you. Shall I?"]
+    tab = cy.client.open_tab("/")
+    tab.click("Open the conversation with ann at Rainbow")
+    expect tab.texts(css(".is-message p")) == both
+    tab.click("Sites")
+    tab.click("Dismiss ann's message about Rainbow")
+    kill()
+    start([])
+    expect notices_for(cy).is_empty()
+
+    tab.visit("/sites/{trip.site_id}")
+    tab.click("Your conversation with ann")
+    expect tab.texts(css(".is-message p")) == both
+    expect messages_for(bo).is_empty()
+    expect bo.client.open_tab("/sites/{trip.site_id}").count(css(".conversations")) == 0
+  })
+}
+
+test "a message's notice stays beside one about the plan, until it's dismissed" {
+  play(() => {
+    (trip, ann, bo, _) = booked_beside_cy()
+    tab = ann.client.open_tab("/")
+    tab.click("Dismiss Rainbow with bo")  // That's the booking.
+    asking: Text = "bo wrote about Rainbow: “Can we drop cores?”"
+    changed: Text = "Your plan with bo at Rainbow has changed, and needs accepting again."
+    bo.write(ann, "Can we drop cores?")
+    expect notices_for(ann) == [asking]
+    bo.remove_task(ann, "Cores")
+    expect notices_for(ann) == [changed, asking]
+    bo.write(ann, "Done")
+    expect notices_for(ann) == [changed, "bo wrote about Rainbow: “Done”"]
+
+    tab.reload()
+    tab.click("Dismiss bo's message about Rainbow")
+    expect tab.texts(css(".notices p")) == [changed]
+    trip.log(3, [])
+    expect notices_for(ann).is_empty()
   })
 }
 
