@@ -18,17 +18,6 @@ pub fn play(scene: fn()) {
   scenarios.run(main, settings: settings, scene)
 }
 
-// The same on a ship that has no mail.
-pub fn play_without_mail(scene: fn()) {
-  settings: [Str] = [
-    "ADMIN_EMAIL=admin@example.com",
-    "ADMIN_PASSWORD=a-password",
-    "SITE_URL=http://ship.lan:8080",
-  ]
-
-  scenarios.run(main, settings: settings, scene)
-}
-
 test "each of a scientist's screens fits on a phone" with scenarios, test_tabs {
   set_time_limit(2m)
   play(() => {

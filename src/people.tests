@@ -2,7 +2,7 @@ import tasks
 import test_tabs { css, open_tab }
 import server/scenarios { TestClient, anonymous, checkpoint }
 import ./account { mailed_code, sign_in_by_form, signed_in }
-import ./main { play, play_without_mail }
+import ./main { play }
 import ./people
 import ./reset
 import ./roles { Role }
@@ -85,6 +85,16 @@ test "an admin who is added at start-up gets a name that nobody has" {
 }
 
 // ## With no mail
+
+fn play_without_mail(scene: fn()) {
+  settings: [Str] = [
+    "ADMIN_EMAIL=admin@example.com",
+    "ADMIN_PASSWORD=a-password",
+    "SITE_URL=http://ship.lan:8080",
+  ]
+
+  scenarios.run(main.main, settings: settings, scene)
+}
 
 test "on a ship with no mail, a leader invites someone with a link that works once"
     with scenarios, test_tabs {
