@@ -14,7 +14,7 @@ None.
 8. Nobody has two agreed dives at one site.
 9. Only you can change your list of tasks. A leader can only take it away whole, by removing the site or disabling your account.
 10. Only leaders change the sites and the standard tasks.
-11. Only its two scientists can change a plan, or see it before it's agreed. Only they can read their conversation.
+11. Only its two scientists can change a plan, or see it before it's agreed. Only they see their conversation, or a notice about it.
 12. What you write to your partner stays for as long as the site does, and you can both read all of it.
 13. Once your partner has agreed to dive at a site with someone else, you have no dive with them there until you accept again.
 14. Nobody can take a name that another account has.
@@ -23,6 +23,7 @@ None.
 17. A day only ever has a plan that both of its scientists accepted, and shows as booked only while they still do.
 18. Only a leader marks a task out of service, or puts it back. Doing either changes nobody's list, and no logged dive.
 19. A leader can't get into an account that someone else uses.
+20. While both have chosen the site, each scientist is told of the other's messages, and can get to all of them.
 
 ## Who may see and do what
 | Who | Sees | Does |
@@ -62,7 +63,9 @@ None.
 - Someone who has an agreed dive at a site isn't suggested to others there.
 - Each person may write 200 messages in a conversation. A further one is refused, saying why, and stays in its field. Their partner can still write.
 - A conversation keeps the latest 200 of the lines that record edits and answers, so it never stops an edit, an acceptance or a withdrawal.
-- A conversation can be opened only while both have chosen the site.
+- A conversation can be opened only while both have chosen the site. The site's screen then links to it, if it has a message.
+- A conversation that can be opened gives its reader one notice, with the partner's latest message, beside any others. It stays until the reader dismisses it or writes back, whatever either does to a plan. Reading it isn't enough. The partner's card shows the message for just as long.
+- That notice is hidden while either has left the site, and is back when they are. After an upgrade, each message that's still the last in its conversation has one.
 - Disabling an account deletes that person's lists, and enabling it doesn't bring them back.
 - A task can't be removed while it's on someone's list. Removing a site removes its lists, plans, conversations, notices and days, except the days that were made.
 

@@ -9,7 +9,7 @@ import ../share/plan { Plan }
 import ../share/wording { essential_but_out }
 import ./agreement
 import ./pairs { Pair }
-import ./state { DayNews, DayRow, EntryRow, ListRow, LogRow, OfferRow, SiteRow, State, TaskRow }
+import ./state { DayNews, DayRow, EntryRow, ListRow, LogRow, Message, OfferRow, SiteRow, State, TaskRow }
 
 // ## Sites and tasks
 // Everyone who is signed in may see every site and every standard task.
@@ -90,14 +90,20 @@ pub spec fn may_plan(db: State, pair: Pair) -> Bool {
     and pairs.have_both_chosen(db, pair)
 }
 
-// Their pair with each other scientist at a site, and with one whose plan they accepted and who has
-// since left.
+// Their pair with each other scientist at a site, if they've chosen it.
+pub fn open_pairs(db: State, user_id: Str, site_id: Str) -> List<Pair> {
+  claim every own in result { own.first_id == user_id }
+
+  if not db.lists.has((site_id, user_id)) { return [] }
+  others_at(db, user_id, site_id).map(id => Pair { site_id, first_id: user_id, second_id: id })
+}
+
+// The same, and their pair with one whose plan they accepted and who has since left.
 pub fn own_pairs(db: State, user_id: Str, site_id: Str) -> List<Pair> {
   claim every own in result { own.first_id == user_id }
 
   if not db.lists.has((site_id, user_id)) { return [] }
-  var found =
-    others_at(db, user_id, site_id).map(id => Pair { site_id, first_id: user_id, second_id: id })
+  var found = open_pairs(db, user_id, site_id)
   if agreement.chosen_pair(db, site_id, user_id) is some(chosen) and not found.has(chosen) {
     found.push(chosen)
   }
@@ -201,4 +207,17 @@ pub fn latest_entries(db: State, own: Pair, count: Size) -> List<EntryRow> {
   lines.sort_with((one, other) => one.0 > other.0)
   lines.truncate(count)
   lines.map(line => line.1)
+}
+
+// Gives its author's id too.
+pub fn latest_message(db: State, own: Pair) -> (Text, Message)? {
+  claim before private_rows.read_as(read_for) { read_for == owner(own) }
+
+  reader = private_rows.read_as(owner(own))
+  for line in db.messages.all().under(own.key()).reversed() {
+    row = line.value().read(reader) else panic("it's under this pair's key")
+    if row.event is :said(message) { return (row.author_id, message) }
+  }
+
+  none
 }

@@ -195,6 +195,7 @@ fn set_up_users(name: Str) -> Customer {
   (probe, survey) = (trip.standard("Probe").id, trip.standard("Survey").id)
   user.send(Server.edits.move_task(trip.site_id, partner.id, probe, survey))
   user.send(Server.conversation.send(trip.site_id, partner.id, "{name}'s message"))
+  partner.dismiss_message(diver)
   agree(diver, partner)
   _ = user.send(Server.dives.sheet(trip.site_id, diver.id, partner.id))
 

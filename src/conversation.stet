@@ -3,6 +3,8 @@ import calls
 import server/backend { Tx, User }
 import server/private_rows { Private }
 import ./access
+import ./account
+import ./dives { Scientist }
 import ./pairs { Pair }
 import ./state { Deed, DeedRow, EntryRow, LineKey, State, most_deeds, most_messages }
 
@@ -10,6 +12,9 @@ pub type Event = state.Event
 pub type Message = state.Message
 
 pub data Entry { is_mine: Bool, at: Moment, event: Event }
+
+// `number` counts its author's messages in the conversation, from 1.
+pub data Unanswered { number: Int, message: Text }
 
 // Gives every line that's kept, oldest first.
 export query with_partner(user: User, db: State, site_id: Text, partner_id: Text) -> List<Entry> {
@@ -19,6 +24,18 @@ export query with_partner(user: User, db: State, site_id: Text, partner_id: Text
   access.latest_entries(db, pair, db.messages.count_under(pair.key()) + most_deeds)
     .reversed()
     .map(row => Entry { is_mine: row.author_id == user.id, at: row.at, event: row.event })
+}
+
+// Those with whom the caller has a conversation at a site that has a message and can be opened.
+export query partners_at(user: User, db: State, site_id: Text) -> List<Scientist> {
+  ids = access.open_pairs(db, user.id, site_id)
+    .filter(pair => has_message(db, pair))
+    .map(pair => pair.second_id)
+  account.by_name(db, ids).map(id => dives.scientist(db, id))
+}
+
+fn has_message(db: State, pair: Pair) -> Bool {
+  db.messages_by(pair.key(), pair.first_id) > 0 or db.messages_by(pair.key(), pair.second_id) > 0
 }
 
 export mutation send(
@@ -89,9 +106,22 @@ pub fn has_partner_withdrawn(db: State, pair: Pair) -> Bool {
   false
 }
 
-// The partner's message, if it's the latest line.
-pub fn unanswered(db: State, pair: Pair) -> Text? {
-  latest = access.latest_entries(db, pair, 1)
-  row = try latest.first()
-  if row.author_id == pair.second_id and row.event is :said(message) { message } else { none }
+// The partner's latest message, until the first of the pair replies or dismisses it. Nothing that
+// happens to their plan makes any difference.
+pub fn unanswered(db: State, pair: Pair) -> Unanswered? {
+  number = db.messages_by(pair.key(), pair.second_id)
+  if number <= (db.dismissals.get((pair.site_id, pair.first_id, pair.second_id)) else 0) {
+    return none
+  }
+
+  (author_id, message) = try access.latest_message(db, pair)
+  if author_id == pair.second_id { Unanswered { number, message } } else { none }
+}
+
+// The message is named by its number, so that an old screen can't dismiss one that has come since.
+export mutation dismiss(edit db: State, edit tx: Tx, site_id: Text, partner_id: Text, number: Int) {
+  pair = access.pair(db, tx.user_id, site_id, partner_id)
+  if number == db.messages_by(pair.key(), partner_id) {
+    db.dismissals.put((site_id, tx.user_id, partner_id), number)
+  }
 }

@@ -37,6 +37,7 @@ test "a message shows on the partner's card until it's answered, and doesn't und
     expect bo.answers(ann).0 == :accepted
     expect ann.client.open_tab("/sites/{ann.site_id}").count(css(".last-word")) == 0
 
+    ann.reorder(bo)
     tab = bo.client.open_tab("/sites/{bo.site_id}")
     expect tab.texts(css(".last-word")) == ["Port window?"]
     bo.client.send(Server.conversation.send(bo.site_id, ann.id, "Yours."))
@@ -81,6 +82,7 @@ test "deeds that an earlier release saved among the messages are shown, and use 
   expect access.latest_entries(db, pair, 9).map(row => row.event)
     == [:withdrew, :accepted, :said("Hello")]
   expect db.messages_by(pair.key(), "ann") == 1
+  expect unanswered(db, pair.reversed()) == Unanswered { number: 1, message: "Hello" }
 }
 
 test "each may write 200 messages, and a full conversation stops nothing else" {

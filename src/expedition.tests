@@ -214,6 +214,15 @@ pub fn Diver.write(self, partner: Diver, message: Str) {
   @client.send(Server.conversation.send(@site_id, partner.id, message))
 }
 
+// Dismisses the notice of the partner's message, if there is one.
+pub fn Diver.dismiss_message(self, partner: Diver) {
+  for notice in @client.send(Server.notices.mine()) {
+    if (notice.site_id, notice.partner_id) == (@site_id, partner.id) and notice.news is :wrote(latest) {
+      @client.send(Server.conversation.dismiss(@site_id, partner.id, latest.number))
+    }
+  }
+}
+
 pub fn Diver.lines(self, partner: Diver) -> List<Event> {
   @client.send(Server.conversation.with_partner(@site_id, partner.id)).map(entry => entry.event)
 }

@@ -26,15 +26,11 @@ import ./routes
 import ./state { database }
 
 // No other code can look inside a conversation.
-claim never uses private_rows.read_as except [access.latest_entries]
+claim never uses private_rows.read_as except [access.latest_entries, access.latest_message]
 
-// Only these queries call that, and each claims that it reads only for its caller's own pairs.
-claim never uses access.latest_entries except [
-  conversation.with_partner,
-  notices.mine,
-  overview.mine,
-  partners.at_site,
-]
+// Only these queries call those, and each claims that it reads only for its caller's own pairs.
+claim never uses access.latest_entries except [conversation.with_partner, notices.mine]
+claim never uses access.latest_message except [notices.mine, overview.mine, partners.at_site]
 
 // Nothing accepts a plan, or renews an acceptance, as a side effect of something else.
 claim never uses state.State.save_acceptance except [answers.accept]

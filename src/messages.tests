@@ -1,6 +1,6 @@
 // Three scientists and a leader act at random at two sites. After each step, everyone's notices of
 // messages and links to conversations are compared with a plain model, which knows only who is at
-// each site and what they've written.
+// each site and what they've written and dismissed.
 import random
 import test_tabs { css }
 import server/scenarios { kill, start }
@@ -34,7 +34,7 @@ test "whatever people do, each is told of their partners' messages and nobody el
     for step in 1..=90 {
       (site, who) = (rng.below(2), rng.below(3))
       partner = (who + 1 + rng.below(2)) % 3
-      match rng.below(12) {
+      match rng.below(13) {
         0..=2 => model.write(site, who, partner, ["Yes", "No"][rng.below(2)])
         3 => model.leave(site, who)
         4 | 5 => model.choose(site, who)
@@ -42,6 +42,7 @@ test "whatever people do, each is told of their partners' messages and nobody el
           kill()
           start([])
         }
+        7 => model.dismiss(site, who, partner)
         else => model.change_plans(edit rng, site, who, partner)
       }
 
@@ -75,6 +76,12 @@ fn Model.write(edit self, site: Int, who: Int, partner: Int, message: Str) {
   @unanswered[(site, partner, who)] = message
   _ = @unanswered.swap_remove((site, who, partner))
   for key in [(site, who, partner), (site, partner, who)] { _ = @conversations.add(key) }
+}
+
+fn Model.dismiss(edit self, site: Int, who: Int, partner: Int) {
+  if not @are_present(site, who, partner) { return }
+  @diver(site, who).dismiss_message(@team[partner])
+  _ = @unanswered.swap_remove((site, who, partner))
 }
 
 // None of this makes any difference to the model.
@@ -119,7 +126,9 @@ fn Model.check_notices(self) {
 fn messages_for(client: scenarios.TestClient) -> List<(Text, Text, Text)> {
   var found = List<(Text, Text, Text)>()
   for notice in client.send(Server.notices.mine()) {
-    if notice.news is :wrote(message) { found.push((notice.site_id, notice.partner_id, message)) }
+    if notice.news is :wrote(latest) {
+      found.push((notice.site_id, notice.partner_id, latest.message))
+    }
   }
 
   found

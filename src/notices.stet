@@ -4,7 +4,7 @@ import ./access
 import ./account
 import ./agreement
 import ./answers
-import ./conversation
+import ./conversation { Unanswered }
 import ./done_tasks { Offer }
 import ./pairs { Pair }
 import ./sites { Site }
@@ -15,7 +15,7 @@ pub type DayNews = state.DayNews
 pub type News =
   | accepted  // The partner has, and is waiting.
   | changed   // The plan has, since the viewer accepted it.
-  | wrote(message: Text)
+  | wrote(Unanswered)
   | scheduled(DayNews)
   | made(Offer)
 
@@ -31,11 +31,17 @@ pub data Notice { site_id: Text, site_name: Text, partner_id: Text, partner_name
 
 export query mine(user: User, db: State) -> List<Notice> {
   claim before access.latest_entries(_, read_for, _) { read_for.first_id == user.id }
+  claim before access.latest_message(_, read_for) { read_for.first_id == user.id }
 
   var notices = List<Notice>()
   for site in sites.all(db) {
     for pair in access.own_pairs(db, user.id, site.id) {
       notices.push(notice_of(db, site, pair.second_id, news_of(db, pair) else continue))
+    }
+
+    for pair in access.open_pairs(db, user.id, site.id) {
+      latest = conversation.unanswered(db, pair) else continue
+      notices.push(notice_of(db, site, pair.second_id, :wrote(latest)))
     }
 
     for (partner_id, news) in access.own_day_news(db, user.id, site.id) {
@@ -81,8 +87,7 @@ fn news_of(db: State, pair: Pair) -> News? {
   if agreement.is_agreed(db, pair) or answers.why_not_free(db, pair) is not none { return none }
   if mine == :outdated { return :changed }
   if mine == :overtaken { return :free_again }
-  if theirs == :accepted { return :accepted }
-  :wrote(try conversation.unanswered(db, pair))
+  if theirs == :accepted { :accepted } else { none }
 }
 
 fn setback(db: State, pair: Pair) -> News? {

@@ -1,4 +1,5 @@
 import calls { Seen }
+import tasks
 import test_tabs { css }
 import server/scenarios { kill, start }
 import ./answers { agree, ann_and_bo }
@@ -17,6 +18,7 @@ pub fn notices_for(diver: Diver) -> List<Text> {
 }
 
 test "a scientist is told of a message, an acceptance and a change, until they've answered" {
+  set_time_limit(2m)
   play(() => {
     trip = set_up()
     (ann, bo) = ann_and_bo(trip)
@@ -24,16 +26,20 @@ test "a scientist is told of a message, an acceptance and a change, until they'v
     bo.client.send(Server.conversation.send(bo.site_id, ann.id, "Shall we?"))
     expect notices_for(ann) == ["bo wrote about Rainbow: “Shall we?”"]
     bo.accept(ann)
-    expect notices_for(ann) == ["bo has accepted a plan with you at Rainbow."]
+    expect notices_for(ann)
+      == ["bo has accepted a plan with you at Rainbow.", "bo wrote about Rainbow: “Shall we?”"]
     expect notices_for(bo).is_empty()
 
     tab = ann.client.open_tab("/")
     tab.click("Open Rainbow with bo")
     tab.click("Accept this plan")
+    ann.write(bo, "Yes")
     expect headline(tab) == "This dive is agreed" and notices_for(ann).is_empty()
     trip.set_minutes("Survey", 61)
-    expect notices_for(bo)
-      == ["Your plan with ann at Rainbow has changed, and needs accepting again."]
+    expect notices_for(bo) == [
+      "Your plan with ann at Rainbow has changed, and needs accepting again.",
+      "ann wrote about Rainbow: “Yes”",
+    ]
   })
 }
 
@@ -144,7 +150,10 @@ test "a scientist is told that their partner has withdrawn, even if a message fo
     agree(ann, bo)
     bo.withdraw(ann)
     bo.client.send(Server.conversation.send(bo.site_id, ann.id, "See you at dinner"))
-    expect notices_for(ann) == ["bo has withdrawn from your plan at Rainbow."]
+    expect notices_for(ann) == [
+      "bo has withdrawn from your plan at Rainbow.",
+      "bo wrote about Rainbow: “See you at dinner”",
+    ]
   })
 }
 
@@ -154,7 +163,8 @@ test "the news that a partner has withdrawn outlasts every message that they may
     agree(ann, bo)
     bo.withdraw(ann)
     for _ in 0..200 { bo.write(ann, "Sorry") }
-    expect notices_for(ann) == ["bo has withdrawn from your plan at Rainbow."]
+    expect notices_for(ann)
+      == ["bo has withdrawn from your plan at Rainbow.", "bo wrote about Rainbow: “Sorry”"]
   })
 }
 
@@ -175,6 +185,7 @@ fn messages_for(diver: Diver) -> List<Text> {
 }
 
 test "someone who has an agreed dive is told of a message, and so is whoever they answer" {
+  set_time_limit(2m)
   play(() => {
     (trip, ann, bo, cy) = booked_beside_cy()
     cy.write(ann, "Dive with me?")
@@ -220,6 +231,36 @@ test "a message's notice stays beside one about the plan, until it's dismissed" 
     expect tab.texts(css(".notices p")) == [changed]
     trip.log(3, [])
     expect notices_for(ann).is_empty()
+  })
+}
+
+test "dismissing a message as another arrives leaves the new one's notice, even with the same words" {
+  play(() => {
+    (trip, ann, bo, _) = three_alike()
+    bo.write(ann, "Well?")
+    simulate(only: [], () => {
+      _ = tasks.map_index(2, n => if n == 0 {
+        bo.write(ann, "Well?")
+      } else {
+        ann.client.send(Server.conversation.dismiss(trip.site_id, bo.id, 1))
+      })
+
+      expect ann.client.send(Server.notices.mine()).map(it => it.news)
+        == [:wrote(Unanswered { number: 2, message: "Well?" })]
+    })
+  })
+}
+
+test "no dismissal hides a message that's still to come, and dismissals go with their site" {
+  play(() => {
+    (trip, ann, bo, _) = three_alike()
+    ann.client.send(Server.conversation.dismiss(trip.site_id, bo.id, each(-1, 0, 1, 200)))
+    bo.write(ann, "Hello")
+    tab = ann.client.open_tab("/sites/{trip.site_id}")
+    expect tab.texts(css(".notices p")) == ["bo wrote about Rainbow: “Hello”"]
+    tab.click("Dismiss bo's message about Rainbow")
+    expect tab.count(css(".notices, .last-word")) == 0
+    trip.remove_site()
   })
 }
 

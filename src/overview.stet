@@ -18,7 +18,7 @@ pub type Progress =
 pub data SiteProgress { site: Site, scientists: Int, progress: Progress }
 
 export query mine(user: User, db: State) -> List<SiteProgress> {
-  claim before access.latest_entries(_, read_for, _) { read_for.first_id == user.id }
+  claim before access.latest_message(_, read_for) { read_for.first_id == user.id }
 
   sites.all(db).map(site => SiteProgress {
     scientists: access.scientists_at(db, site.id).size,

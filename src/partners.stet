@@ -32,7 +32,7 @@ pub data Matches { ranked: List<Partner>, others: List<Other> }
 export query at_site(user: User, db: State, site_id: Text) -> Matches {
   claim succeeds == (db.sites.row(site_id) is not none)
   claim if succeeds { identical(result, matches(db, user.id, site_id)) }
-  claim before access.latest_entries(_, read_for, _) { read_for.first_id == user.id }
+  claim before access.latest_message(_, read_for) { read_for.first_id == user.id }
 
   matches(db, user.id, site_id)
 }
@@ -140,7 +140,7 @@ fn partner_in(db: State, pair: Pair, plan: Plan) -> Partner {
     plan,
     my_answer: agreement.answer(db, pair),
     their_answer: agreement.answer(db, pair.reversed()),
-    unanswered: conversation.unanswered(db, pair),
+    unanswered: conversation.unanswered(db, pair)?.message,
   }
 }
 

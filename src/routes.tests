@@ -44,6 +44,8 @@ fn set_up_pair(name: Str) -> Customer {
   other.client.send(Server.edits.add_task(site_id, one.id, rocks))
   other.client.send(Server.edits.move_task(site_id, one.id, trip.standard("Survey").id, none))
   one.client.send(Server.edits.start_over(site_id, other.id, Seen.of(one.plan(other))))
+  one.write(other, "Shall we?")
+  other.dismiss_message(one)
   agree(one, other)
   _ = one.client.send(Server.account.rename(Edit.of(name, "Dr {name}")))
   leader.send(Server.people.set_role(other.id, :leader))

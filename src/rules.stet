@@ -20,6 +20,7 @@ pub State is saved_state.Stored {
       acceptances,
       messages,
       deeds,
+      dismissals,
       days,
       log,
       day_news,
@@ -188,8 +189,14 @@ pub State is saved_state.Stored {
       offer is not none or key.1 == tx.user_id or not lists.has((key.0, key.1))
     })
 
-    kept_news =
-      tx.keeps_rule("nobody dismisses someone else's notice", only_own_news and only_own_offers)
+    only_own_dismissals = dismissals.all_changes(before.dismissals, (key, _, count) => {
+      if count is none { not sites.has(key.0) } else { key.1 == tx.user_id }
+    })
+
+    kept_news = tx.keeps_rule(
+      "nobody dismisses someone else's notice",
+      only_own_news and only_own_offers and only_own_dismissals,
+    )
     proved require kept_news
 
     tx.guard_rule(
@@ -207,6 +214,7 @@ pub State is saved_state.Stored {
       acceptances,
       messages,
       deeds,
+      dismissals,
       days,
       log,
       day_news,
@@ -228,6 +236,7 @@ pub State is saved_state.Stored {
           and acceptances.count_under(id) == 0
           and messages.count_under(id) == 0
           and deeds.count_under(id) == 0
+          and dismissals.count_under(id) == 0
           and day_news.count_under(id) == 0
           and offers.count_under(id) == 0
           and not days.all().values().any(day => day.site_id == id))

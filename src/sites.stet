@@ -64,6 +64,7 @@ export mutation remove(_: Staff, edit db: State, seen: Seen<Site>) {
   _ = db.lists.remove_range(:under(id))
   _ = db.messages.remove_range(:under(id))
   _ = db.deeds.remove_range(:under(id))
+  _ = db.dismissals.remove_range(:under(id))
   _ = db.picks.remove_range(:under(id))
   _ = db.day_news.remove_range(:under(id))
   _ = db.offers.remove_range(:under(id))

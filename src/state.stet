@@ -168,6 +168,10 @@ pub type State {
     store.Table(),
   pub deeds: store.Table<LineKey, Private<DeedRow>> = store.Table(),
 
+  // By site, reader and partner. It's how many messages the partner had written when the reader
+  // last dismissed their notice.
+  pub dismissals: store.Table<(Text, Text, Text), Int> = store.Table(),
+
   // These two are by date. A day moves from the first to the second once its dive is made.
   pub days: store.Table<Date, DayRow, store.InMemory, DayIndexes> = store.Table(),
   pub log: store.Table<Date, LogRow> = store.Table(),

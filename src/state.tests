@@ -396,10 +396,10 @@ test "nobody dismisses someone else's notice" {
   before.day_news.put(("vent", "ann", "bo"), :freed(march(3)))
   before.offers.put(("vent", "ann", march(2)), OfferRow { partner_id: "bo", done_ids: ["cores"] })
   var after = copy before
-  if each(true, false) {
-    after.day_news.remove(("vent", "ann", "bo"))
-  } else {
-    after.offers.remove(("vent", "ann", march(2)))
+  match each(0..3) {
+    0 => after.day_news.remove(("vent", "ann", "bo"))
+    1 => after.offers.remove(("vent", "ann", march(2)))
+    else => after.dismissals.put(("vent", "ann", "bo"), 1)
   }
 
   expect rule_broken_between(before, after, "ann") == ""

@@ -8,7 +8,7 @@ import ../../src/plans { PlanView }
 pub view ConversationCard(shown: PlanView, entries: List<Entry>) {
   live partner = first_name(shown.partner_name)
 
-  <div class="card stack conversation">
+  <div id="conversation" class="card stack conversation">
     <h2>"Conversation"</h2>
     if entries.is_empty() {
       <p class="muted">"Only you and {@partner} can read what's written here."</p>

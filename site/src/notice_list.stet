@@ -3,6 +3,7 @@ import avatar { Avatar }
 import calls
 import ../../share/wording { essential_but_out }
 import ../../src/answers
+import ../../src/conversation
 import ../../src/done_tasks { Offer }
 import ../../src/notices { Notice }
 import ./dates { written }
@@ -22,6 +23,7 @@ fn topic(notice: Notice) -> Text {
   match notice.news {
     :scheduled(_) => "booking"
     :made(offer) => "dive {offer.date}"
+    :wrote(_) => "message"
     else => "plan"
   }
 }
@@ -36,6 +38,20 @@ view NoticeRow(notice: Notice) {
       <button
         aria-label="Dismiss {@about}"
         on.click={await Server.notices.dismiss(notice.site_id, notice.partner_id, news)}
+      >
+        "Dismiss"
+      </button>
+    } else if notice.news is :wrote(latest) {
+      <a
+        class="button"
+        href="/sites/{notice.site_id}/with/{notice.partner_id}#conversation"
+        aria-label="Open the conversation with {notice.partner_name} at {notice.site_name}"
+      >
+        "Open the conversation"
+      </a>
+      <button
+        aria-label="Dismiss {notice.partner_name}'s message about {notice.site_name}"
+        on.click={await Server.conversation.dismiss(notice.site_id, notice.partner_id, latest.number)}
       >
         "Dismiss"
       </button>
@@ -89,7 +105,7 @@ fn sentence(notice: Notice) -> Text {
   match notice.news {
     :accepted => "{partner} has accepted a plan with you at {site}."
     :changed => "Your plan with {partner} at {site} has changed, and needs accepting again."
-    :wrote(message) => "{partner} wrote about {site}: “{message}”"
+    :wrote(latest) => "{partner} wrote about {site}: “{latest.message}”"
     :scheduled(:booked(date)) =>
       "Your dive with {partner} at {site} was booked for {written(date)}."
     :scheduled(:moved(from, to)) =>

@@ -3,6 +3,8 @@
 .marked ul { margin: .25rem 0 0; padding: 0; list-style: none }
 .marked li { display: flex; justify-content: space-between; gap: 1rem; padding-block: .15rem }
 .marked li span { white-space: nowrap }
+.conversations ul { display: grid; gap: .5rem; margin: 0; padding: 0; list-style: none }
+.conversations li { display: flex; align-items: center; gap: .75rem; overflow-wrap: anywhere }
 
 .banner {
   --submersible-width: 13rem;

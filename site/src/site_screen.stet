@@ -1,6 +1,9 @@
 // One site, with the scientist's own list there and the partners that suit it.
+import avatar { Avatar }
 import ../../share/plan { Need }
 import ../../share/wording { duration }
+import ../../src/conversation
+import ../../src/dives { Scientist }
 import ../../src/lists { Mark, MyList }
 import ../../src/notices
 import ../../src/partners
@@ -17,6 +20,7 @@ view SiteScreen(site_id: Text) at "/sites/{site_id}" in Shell {
   live list = await Server.lists.mine(site_id)
   live my_notices = await Server.notices.mine()
   live matches = await Server.partners.at_site(site_id)
+  live talking_to = await Server.conversation.partners_at(site_id)
 
   <title>{@site.details.name}</title>
   <BackLink href="/">"All sites"</BackLink>
@@ -29,7 +33,7 @@ view SiteScreen(site_id: Text) at "/sites/{site_id}" in Shell {
   // The partners' cards show the other kinds of notice.
   <NoticeList
     notices={@my_notices.filter(
-      it => it.site_id == site_id and (is_setback(it) or is_about_a_day(it))
+      it => it.site_id == site_id and (is_setback(it) or is_about_a_day(it) or it.news is :wrote(_))
     )}
   />
   if @list.is_saved {
@@ -38,7 +42,10 @@ view SiteScreen(site_id: Text) at "/sites/{site_id}" in Shell {
         <PartnerList site_id={site_id} matches={@matches}/>
         <OthersHere site_id={site_id} others={@matches.others}/>
       </div>
-      <ListSummary site_id={site_id} list={@list}/>
+      <aside class="stack">
+        <ListSummary site_id={site_id} list={@list}/>
+        <Conversations site_id={site_id} partners={@talking_to}/>
+      </aside>
     </div>
   } else {
     <div class="empty">
@@ -52,7 +59,7 @@ view SiteScreen(site_id: Text) at "/sites/{site_id}" in Shell {
 }
 
 view ListSummary(site_id: Str, list: MyList) {
-  <aside class="card stack my-list">
+  <div class="card stack my-list">
     <div class="row">
       <h2>"Your tasks"</h2>
       <a class="button small end" href="/sites/{site_id}/list" aria-label="Edit your tasks">
@@ -62,7 +69,28 @@ view ListSummary(site_id: Str, list: MyList) {
     if not list.wishes.goal.is_blank() { <p class="muted">{list.wishes.goal}</p> }
     <MarkedTasks list={list} need={:essential}/>
     <MarkedTasks list={list} need={:optional}/>
-  </aside>
+  </div>
+}
+
+view Conversations(site_id: Str, partners: List<Scientist>) {
+  if not partners.is_empty() {
+    <div class="card stack conversations">
+      <h2>"Your conversations"</h2>
+      <ul>
+        for partner in partners key partner.id {
+          <li>
+            <Avatar name={partner.name}/>
+            <a
+              href="/sites/{site_id}/with/{partner.id}#conversation"
+              aria-label="Your conversation with {partner.name}"
+            >
+              {partner.name}
+            </a>
+          </li>
+        }
+      </ul>
+    </div>
+  }
 }
 
 view MarkedTasks(list: MyList, need: Need) {
