@@ -2,6 +2,7 @@ import test_tabs { css }
 import server/scenarios { becomes_true }
 import ../share/catalog { TaskDetails }
 import ./answers { agree, ann_and_bo }
+import ./bookings { booked_beside_cy }
 import ./expedition { set_up }
 import ./main { play }
 import ./people
@@ -136,6 +137,49 @@ test "a task that's marked but not yet saved isn't lost by a look at another scr
     tab.click("Dives")
     tab.back()
     expect tab.is_checked("Cores: essential")
+  })
+}
+
+test "unsaved marks outlast another device's taking one of their tasks off, and saving asks about it"
+    with test_tabs {
+  play(() => {
+    cy = booked_beside_cy().3
+    tab = cy.client.open_tab("/sites/{cy.site_id}/list")
+    for target in ["Cores: essential", "Water: essential", "Dives"] { tab.click(target) }
+    phone = cy.client.open_tab("/sites/{cy.site_id}/list", browser: "phone")
+    for target in ["Cores: skip", "Save and find partners"] { phone.click(target) }
+
+    tab.back()
+    expect tab.is_checked("Water: essential") and tab.is_checked("Cores: essential")
+    tab.click("Save and find partners")
+    expect tab.screen().contains("Cores: This changed to “Skip” while you were editing.")
+    for target in ["Keep mine", "Save and find partners"] { tab.click(target) }
+    expect tab.texts(css(".marked"))
+      == ["Essential · 2 h 10 min Survey 1 h Cores 40 min Water 30 min"]
+  })
+}
+
+test "unsaved marks and a goal outlast taking the done tasks off" with test_tabs {
+  play(() => {
+    (trip, ann, _, _) = booked_beside_cy()
+    trip.log(3, ["Survey", "Cores"])
+    tab = ann.client.open_tab("/sites/{ann.site_id}/list")
+    for target in ["Survey: optional", "Water: essential"] { tab.click(target) }
+    tab.type("Your goal", "Shrimp")
+    for target in [
+      "Sites",
+      "Take off the tasks done on March 3, 2027",
+      "Rainbow",
+      "Edit your tasks",
+    ] {
+      tab.click(target)
+    }
+
+    expect tab.is_checked("Water: essential") and tab.value("Your goal") == "Shrimp"
+    tab.click("Save and find partners")
+    expect tab.screen().contains("Survey: This changed to “Skip” while you were editing.")
+    for target in ["Use theirs", "Save and find partners"] { tab.click(target) }
+    expect tab.texts(css(".my-list > p, .marked")) == ["Shrimp", "Essential · 30 min Water 30 min"]
   })
 }
 
