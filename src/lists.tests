@@ -1,9 +1,10 @@
 import test_tabs { css }
 import server/scenarios { becomes_true }
 import ../share/catalog { TaskDetails }
+import ./account { signed_in }
 import ./answers { agree, ann_and_bo }
 import ./bookings { booked_beside_cy }
-import ./expedition { set_up }
+import ./expedition { Diver, Expedition, set_up }
 import ./main { play }
 import ./people
 import ./sites
@@ -228,6 +229,84 @@ test "whatever is changed on a list, and however it's left, the change is there 
     tab.click("Save and find partners")
     expect tab.texts(css(".my-list > p, .marked h3")).join(" | ") == expected
   })
+}
+
+// What may happen to Cores on the saved list, while a change to it is waiting on another device.
+type Meanwhile = skipped | optional | essential | done | left | disabled | task_removed
+
+test "whatever happens to a saved list, its unsaved marks come back and can be saved"
+    with test_tabs {
+  set_time_limit(5m)
+  saved = Need.all[each(0..3)]
+  unsaved = Need.all[(Int(saved) + each(1, 2)) % 3]
+  meanwhile = Meanwhile.all[each(0..Meanwhile.all.size)]
+  play(() => {
+    trip = set_up()
+    var ann = trip.diver("ann")
+    mark_cores(ann, saved)
+    tab = ann.client.open_tab("/sites/{ann.site_id}/list")
+    for target in ["Cores: {unsaved.name}", "Probe: optional", "Dives"] { tab.click(target) }
+    tab.close()
+    theirs = happen(meanwhile, trip, edit ann)
+
+    again = ann.client.open_tab("/sites/{ann.site_id}/list")
+    expect again.is_checked("Probe: optional")
+    expect meanwhile == :task_removed or again.is_checked("Cores: {unsaved.name}")
+
+    // She's asked exactly if the two changes differ, and keeps hers.
+    again.click("Save and find partners")
+    is_asked = again.is_visible("Keep mine")
+    expect is_asked == (meanwhile != :task_removed and theirs != saved and theirs != unsaved)
+    if is_asked { again.click("Keep mine") }
+    if again.is_visible("Save and find partners") { again.click("Save and find partners") }
+    expect need_of(ann, "Probe") == :optional
+    expect meanwhile == :task_removed or need_of(ann, "Cores") == unsaved
+  })
+}
+
+// Returns how Cores is then marked on her saved list.
+fn happen(meanwhile: Meanwhile, trip: Expedition, edit ann: Diver) -> Need {
+  match meanwhile {
+    :skipped => mark_cores(ann, :skip)
+    :optional => mark_cores(ann, :optional)
+    :essential => mark_cores(ann, :essential)
+    :done => {
+      bo = trip.diver("bo", essential: ["Cores"])
+      agree(ann, bo)
+      trip.add_day(3)
+      trip.book(3, ann, bo)
+      trip.log(3, ["Cores"])
+      for offer in ann.offers() { ann.take_off(offer) }
+    }
+    :left => ann.leave()
+    :disabled => {
+      for is_disabled in [true, false] {
+        trip.leader.send(Server.people.set_disabled(ann.id, is_disabled))
+      }
+
+      ann.client = signed_in("ann")
+    }
+    :task_removed => {
+      mark_cores(ann, :skip)
+      trip.leader.send(Server.standard_tasks.remove(Seen.of(trip.standard("Cores"))))
+    }
+  }
+
+  need_of(ann, "Cores")
+}
+
+fn mark_cores(diver: Diver, need: Need) {
+  match need {
+    :skip => diver.mark(["Survey"])
+    :optional => diver.mark(["Survey"], optional: ["Cores"])
+    :essential => diver.mark(["Survey", "Cores"])
+  }
+}
+
+fn need_of(diver: Diver, name: Str) -> Need {
+  list = diver.client.send(Server.lists.mine(diver.site_id))
+  id = list.choices.first_where(it => it.details.name == name)?.id
+  list.wishes.marks.first_where(it => it.task_id == id)?.need else :skip
 }
 
 test "a mark that's canceled is gone, and one that's put back leaves a dive agreed" with test_tabs {
