@@ -43,7 +43,7 @@ None.
 - A site is from 1 to 11,000 meters deep. The depth is only shown, and doesn't change the time.
 - No two sites, and no two tasks, have the same name, however it's spaced or capitalized.
 - A list needs at least one task, and is refused if its own essentials don't fit.
-- Unsaved changes to a list stay on the device, for that account, until they're saved, canceled or discarded. Changes from two devices are merged task by task, after asking.
+- Unsaved changes to a list stay on the device, for that account, until they're saved, canceled or discarded, whatever happens to the saved list meanwhile. The two are merged task by task. Saving first asks about each task that was changed differently in both, and names it if it had been on the list before.
 - The suggested plan has the essentials first. Then it has the shared optional tasks that save the most. What time is left goes to each scientist's own optional tasks, starting with whoever has had less time to themselves.
 - A plan labels its scientists by first name, or by their whole names if those would be the same.
 - A shared task that's left out of the plan saves nothing. A pair with nothing in common is suggested last, if their essentials fit.

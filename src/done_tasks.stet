@@ -63,8 +63,7 @@ export mutation take_off(edit db: State, edit tx: Tx, seen: Seen<Offer>) {
   }
 
   revision = db.next_revision()
-  db.lists.put((site_id, tx.user_id), ListRow { goal: list.goal, needs, revision })
-  drop_spent_offers(edit db, site_id, tx.user_id)
+  lists.put(edit db, site_id, tx.user_id, ListRow { goal: list.goal, needs, revision })
 }
 
 export mutation keep(edit db: State, edit tx: Tx, site_id: Text, date: Date) {

@@ -13,7 +13,9 @@ with scenarios, test_tabs
 fn listed_tasks(diver: Diver) -> List<Text> {
   list = diver.client.send(Server.lists.mine(diver.site_id))
   list.choices
-    .filter(choice => list.wishes.marks.any(mark => mark.task_id == choice.id))
+    .filter(
+      choice => list.wishes.marks.any(mark => mark.task_id == choice.id and mark.need != :skip)
+    )
     .map(choice => choice.details.name)
 }
 

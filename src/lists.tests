@@ -1,5 +1,5 @@
 import test_tabs { css }
-import server/scenarios { becomes_true }
+import server/scenarios { becomes_true, wait }
 import ../share/catalog { TaskDetails }
 import ./account { signed_in }
 import ./answers { agree, ann_and_bo }
@@ -73,7 +73,7 @@ test "a list that was changed on another device isn't overwritten or deleted uns
     expect ann.client.send(Server.lists.save(ann.site_id, late)) fails _
     expect ann.client.send(Server.lists.leave(ann.site_id, Seen.of(earlier))) fails e
       and e.code == "changed_elsewhere"
-    expect ann.wishes().marks.size == 1 and ann.wishes() != earlier
+    expect ann.wishes().marks.count(mark => mark.need != :skip) == 1 and ann.wishes() != earlier
   })
 }
 
@@ -240,16 +240,18 @@ test "whatever happens to a saved list, its unsaved marks come back and can be s
   saved = Need.all[each(0..3)]
   unsaved = Need.all[(Int(saved) + each(1, 2)) % 3]
   meanwhile = Meanwhile.all[each(0..Meanwhile.all.size)]
+  stays = meanwhile != :disabled and each(false, true)
   play(() => {
     trip = set_up()
     var ann = trip.diver("ann")
     mark_cores(ann, saved)
     tab = ann.client.open_tab("/sites/{ann.site_id}/list")
-    for target in ["Cores: {unsaved.name}", "Probe: optional", "Dives"] { tab.click(target) }
-    tab.close()
+    for target in ["Cores: {unsaved.name}", "Probe: optional"] { tab.click(target) }
+    if not stays { tab.close() }
     theirs = happen(meanwhile, trip, edit ann)
 
-    again = ann.client.open_tab("/sites/{ann.site_id}/list")
+    wait(20s)
+    again = if stays { tab } else { ann.client.open_tab("/sites/{ann.site_id}/list") }
     expect again.is_checked("Probe: optional")
     expect meanwhile == :task_removed or again.is_checked("Cores: {unsaved.name}")
 

@@ -138,7 +138,8 @@ test "a logged dive keeps the task, and a list that gains it plans it once it's 
     trip.set_out_of_service("Cores", true)
     expect trip.entries() == logged and names_in(logged[0].plan) == "Survey, Cores"
     cy.mark(["Survey"], optional: ["Cores", "Water"])
-    expect cy.wishes().marks.size == 3 and names_in(cy.plan(ann)) == "Survey, Water"
+    expect cy.wishes().marks.count(mark => mark.need != :skip) == 3
+      and names_in(cy.plan(ann)) == "Survey, Water"
     trip.set_out_of_service("Cores", false)
     expect names_in(cy.plan(ann)) == "Survey, Cores" and cy.plan(ann).saved_minutes() == 100
     expect trip.entries() == logged

@@ -16,6 +16,7 @@ pub State is saved_state.Stored {
       sites,
       tasks,
       lists,
+      once_listed,
       picks,
       acceptances,
       messages,
@@ -55,6 +56,15 @@ pub State is saved_state.Stored {
     kept_lists =
       tx.keeps_rule("only its owner changes a list, though a leader may remove it", only_own_lists)
     proved require kept_lists
+
+    none_forgotten = once_listed.all_changes(before.once_listed, (key, old_ids, ids) => {
+      not sites.has(key.0) or (old_ids else []).all(id => ids?.has(id) == true)
+    })
+
+    tx.guard_rule(
+      "a task that has been on a list is remembered",
+      none_forgotten and remembers_tasks_taken_off(before, after),
+    )
 
     // The next four let a row go when its site does.
     only_own_picks = picks.all_changes(before.picks, (key, _, row) => {
@@ -210,6 +220,7 @@ pub State is saved_state.Stored {
       sites,
       tasks,
       lists,
+      once_listed,
       picks,
       acceptances,
       messages,
@@ -232,6 +243,7 @@ pub State is saved_state.Stored {
     nothing_left = sites.all_changes(before.sites, (id, _, _) => {
       sites.has(id)
         or (lists.count_under(id) == 0
+          and once_listed.count_under(id) == 0
           and picks.count_under(id) == 0
           and acceptances.count_under(id) == 0
           and messages.count_under(id) == 0
@@ -281,6 +293,15 @@ fn is_wanted(db: State, task_id: Str) -> Bool {
   claim result or every key: (Text, Text) { db.lists.row(key)?.needs.has(task_id) != true }
 
   db.lists.all().values().any(list => list.needs.has(task_id))
+}
+
+fn remembers_tasks_taken_off(before: State, after: State) -> Bool {
+  after.lists.all_changes(before.lists, (key, old_list, list) => {
+    was = old_list else return true
+    remembered = after.once_listed.get(key) else []
+    not after.sites.has(key.0)
+      or was.needs.all((id, _) => list?.needs.has(id) == true or remembered.has(id))
+  })
 }
 
 // A new row among the messages has to be one of the caller's 200. Someone whom an earlier release

@@ -62,6 +62,7 @@ export mutation remove(_: Staff, edit db: State, seen: Seen<Site>) {
   seen.check_unchanged(Site { id, details: access.site(db, id).details })
   db.sites.remove(id)
   _ = db.lists.remove_range(:under(id))
+  _ = db.once_listed.remove_range(:under(id))
   _ = db.messages.remove_range(:under(id))
   _ = db.deeds.remove_range(:under(id))
   _ = db.dismissals.remove_range(:under(id))

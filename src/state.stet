@@ -158,6 +158,11 @@ pub type State {
   pub sites: store.Table<Text, SiteRow, store.InMemory, SiteIndexes> = store.Table(),  // by id
   pub tasks: store.Table<Text, TaskRow, store.InMemory, TaskIndexes> = store.Table(),  // by id
   pub lists: store.Table<(Text, Text), ListRow> = store.Table(),  // by site and scientist
+
+  // By site and scientist. The ids of the tasks that have been on their list, which `Wishes` needs.
+  // They outlast the list and the tasks.
+  pub once_listed: store.Table<(Text, Text), List<Text>> = store.Table(),
+
   pub picks: store.Table<(Text, Text, Text), PicksRow> = store.Table(),  // by Pair.key
 
   // By site and scientist, so there's no way to save two for one person at a site.

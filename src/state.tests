@@ -32,6 +32,8 @@ fn sample_state() -> State {
   for id in ["cores", "rocks"] { put_task(edit db, id, 30) }
   put_list(edit db, "ann", "cores", :essential)
   put_list(edit db, "bo", "rocks", :optional)
+  db.once_listed.put(("vent", "ann"), ["cores"])
+  db.once_listed.put(("vent", "bo"), ["rocks"])
   put_acceptance(edit db, pair("bo", "ann"))
   db.messages.insert(("vent", "ann", "bo", "1"), entry("Hello"))
   db.deeds.insert(("vent", "ann", "bo", "1"), deed(:accepted))
@@ -115,6 +117,20 @@ test "only its owner changes a list, though a leader may remove it" {
   expect broken_rule("bo", each(0, leader), db => put_list(edit db, "ann", "cores", :optional))
     .contains("its owner")
   expect broken_rule("bo", db => db.lists.remove(("vent", "ann"))).contains("its owner")
+}
+
+test "a task that has been on a list is remembered" {
+  var before = sample_state()
+  before.once_listed.remove(("vent", "ann"))
+  var after = copy before
+  if each(true, false) {
+    after.lists.remove(("vent", "ann"))
+  } else {
+    put_list(edit after, "ann", "rocks", :optional)
+  }
+
+  expect rule_broken_between(before, after, "ann").contains("remembered")
+  expect broken_rule("ann", db => db.once_listed.put(("vent", "ann"), [])).contains("remembered")
 }
 
 test "a list's site and tasks exist, and go on existing" {

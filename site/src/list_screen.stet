@@ -41,7 +41,7 @@ view ListForm(site: Site, list: MyList, popularity: Map<Text, Int>) {
   live needs = Map.of(@draft.marks.value() else [], it => (it.task_id, it.need))
 
   fn mark(task_id: Str, need: Need) {
-    if need == :skip {
+    if need == :skip and not list.wishes.marks.any(saved => saved.task_id == task_id) {
       @draft.marks.retain(row => row.task_id.value() != task_id)
     } else if @draft.marks.find_where(row => row.task_id.value() == task_id) is some(at) {
       @draft.marks[at].need.set(need)
@@ -52,7 +52,9 @@ view ListForm(site: Site, list: MyList, popularity: Map<Text, Int>) {
 
   // The leader may have removed a task since it was marked, and then it has no row to unmark it by.
   fn forget_removed_tasks() {
-    @draft.marks.retain(row => list.choices.any(choice => row.task_id.value() == choice.id))
+    for task_id in copy @needs.keys() {
+      if not list.choices.any(choice => choice.id == task_id) { mark(task_id, :skip) }
+    }
   }
 
   fn minutes_marked(need: Need) -> Int {
@@ -96,6 +98,15 @@ view ListForm(site: Site, list: MyList, popularity: Map<Text, Int>) {
           "If you change your tasks, your plans here are suggested afresh, and have to be accepted again."
         </small>
       }
+      // A question about a change from elsewhere is labeled by its field, so these name the task.
+      <div hidden>
+        for i, row in @draft.marks {
+          choice = list.choices.first_where(it => it.id == row.task_id.value()) else continue
+          <select aria-label={choice.details.name} value={edit @draft.marks[i].need}>
+            for option in Need.all { <option value={option.name}>{option.label}</option> }
+          </select>
+        }
+      </div>
       <drafts.Autosave name="list"/>
       <footer>
         <button
