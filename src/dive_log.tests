@@ -3,7 +3,7 @@ import test_tabs { css }
 import server/scenarios { anonymous, becomes_true, kill, start, wait }
 import ../share/catalog { SiteDetails, TaskDetails }
 import ./answers { agree, board }
-import ./bookings { one_booked_dive }
+import ./bookings { booked_beside_cy, one_booked_dive }
 import ./days { Cruise, march }
 import ./main { play }
 import ./notices
@@ -235,6 +235,33 @@ test "a leader ticks what was done and confirms, and everyone can then read the 
     expect reader.texts(css("#tallies td")) == ["ann", "1", "bo", "1", "cy", "0", "dee", "0"]
     reader.visit("/schedule")
     expect reader.texts(css("#days .badge")) == ["Made", "Free", "Free"]
+  })
+}
+
+test "Enter on a tick logs nothing, and backing out of the question keeps the ticks and the note"
+    with test_tabs {
+  play(() => {
+    trip = booked_beside_cy().0
+    tab = trip.leader.open_tab("/schedule/2027-03-03/log")
+    tab.click("Survey, 1 h")
+    tab.type("Note", "Pump failed")
+    tab.press_in("Cores, 40 min", "enter")
+    expect trip.entries().is_empty()
+
+    tab.click("Log as made")
+    expect tab.texts(css("dialog :is(h2, p)")) == [
+      "Log March 3, 2027 as made?",
+      "ann and bo at Rainbow. Done: Survey. Not done: Cores, Water. Only the note can be corrected afterward.",
+    ]
+
+    tab.click("Go back")
+    expect trip.entries().is_empty()
+    expect tab.is_checked("Survey, 1 h") and tab.value("Note") == "Pump failed"
+
+    for target in ["Cores, 40 min", "Log as made", "Log the dive"] { tab.click(target) }
+    [entry] = trip.entries() else panic("there's one")
+    expect entry.done_ids == ["Survey", "Cores"].map(name => trip.standard(name).id)
+    expect entry.note == "Pump failed"
   })
 }
 
