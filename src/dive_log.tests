@@ -265,6 +265,21 @@ test "Enter on a tick logs nothing, and backing out of the question keeps the ti
   })
 }
 
+test "no key logs a dive, wherever it's pressed and however often" with test_tabs {
+  set_time_limit(2m)
+  (control, key) = (each("Survey, 1 h", "Note", "Log as made"), each("enter", "space"))
+  play(() => {
+    trip = booked_beside_cy().0
+    tab = trip.leader.open_tab("/schedule/2027-03-03/log")
+    tab.focus(control)
+    for _ in 0..4 {
+      tab.press(key)
+      wait(2s)
+      expect trip.entries().is_empty()
+    }
+  })
+}
+
 test "a leader corrects a note, or clears it" with test_tabs {
   play(() => {
     trip = one_logged_dive().trip
