@@ -90,6 +90,7 @@ None.
 
 ### The log
 - A leader logs a booked or held day as made, with the plan that the day shows. They tick the tasks that were done, which may be none, and may add a note of up to 500 characters. It's refused if the day's pair or plan has changed since they saw it, or if it's already logged.
+- Logging first asks, giving the date, the pair, and which tasks were and weren't done. Backing out keeps the ticks and the note. Enter on a tick does nothing.
 - An entry keeps the date, the site's name and depth as they were when it was logged, and the plan's time on the bottom and tasks. Each task has its name, its minutes, how each scientist had marked it, and whether it was done. Scientists are shown by their present names. A leader can correct the note, and nothing else.
 - The log has the latest date first. It counts the dives of everyone who has made one or has chosen a site.
 - Logging uses up the pair's acceptances of their plan there, even of a newer plan than a held day shows, and doesn't tell them that it fell through. An acceptance of a plan with someone else stays. Both can then agree another dive at the site.

@@ -1,5 +1,5 @@
 import tasks
-import test_tabs { css }
+import test_tabs { BrowserTab, css }
 import server/scenarios { anonymous, becomes_true, kill, start, wait }
 import ../share/catalog { SiteDetails, TaskDetails }
 import ./answers { agree, board }
@@ -206,6 +206,10 @@ test "logging that races with a new agreement or another leader makes one entry,
 
 // ## On the page
 
+fn log_as_made(tab: BrowserTab) {
+  for target in ["Log as made", "Log the dive"] { tab.click(target) }
+}
+
 test "a leader ticks what was done and confirms, and everyone can then read the entry"
     with test_tabs {
   play(() => {
@@ -220,7 +224,7 @@ test "a leader ticks what was done and confirms, and everyone can then read the 
     expect tab.is_visible("Keep the note to 500 characters.")
     tab.type("Note", "Pump failed")
     tab.set_network(each(:ok, :lost_reply(1)))
-    tab.click("Log as made")
+    log_as_made(tab)
     expect becomes_true(20s, () => tab.address() == "/log")
 
     reader.reload()
@@ -309,13 +313,28 @@ test "confirming is refused if the plan or the pair has changed, and the note st
     }
 
     wait(each(0s, 20s))  // The page may or may not have heard.
-    tab.click("Log as made")
+    log_as_made(tab)
     expect trip.entries().is_empty() and tab.value("Note") == "Pump failed"
     expect tab.count(css(".form-error")) == 1
 
     // They've now been shown the change, and can go on.
-    tab.click("Log as made")
+    log_as_made(tab)
     expect trip.entries().map(entry => (entry.note, entry.done_ids.size)) == [("Pump failed", 0)]
+  })
+}
+
+test "a plan that changes while the leader is being asked isn't logged" with test_tabs {
+  play(() => {
+    (trip, ann, bo, _) = booked_beside_cy()
+    tab = trip.leader.open_tab("/schedule/2027-03-03/log")
+    tab.click("Log as made")
+    ann.remove_task(bo, "Water")
+    agree(ann, bo)
+    wait(each(0s, 20s))  // The page may or may not have heard.
+    tab.click("Log the dive")
+    expect trip.entries().is_empty() and tab.count(css(".form-error")) == 1
+    tab.click("Log as made")
+    expect tab.has_text(css("dialog"), "Done: none. Not done: Survey, Cores.")
   })
 }
 
@@ -332,7 +351,7 @@ test "a held day can be logged from its screen, but not a free one, nor by a sci
     tab.visit("/schedule/2027-03-03/log")
     ann.mark([], optional: ["Water"])
     expect becomes_true(20s, () => tab.screen().contains("No longer agreed"))
-    tab.click("Log as made")
+    log_as_made(tab)
     expect tab.texts(css(".outcome")) == ["Not done", "Not done", "Not done"]
   })
 }

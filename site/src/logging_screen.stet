@@ -2,7 +2,8 @@
 import calls
 import router
 import time { Date }
-import ../../share/plan { Plan }
+import widgets/dialog
+import ../../share/plan { Plan, Step }
 import ../../share/wording { duration }
 import ../../src/account
 import ../../src/days { Day }
@@ -31,15 +32,27 @@ view LoggingScreen(date: Date) at "/schedule/{date}/log" in Shell {
 view LoggingForm(day: Day) {
   live decision = calls.deciding_on(day.slot)
 
-  <form
-    class="card logging"
-    on.submit={
-      await Server.dive_log.record(@decision.seen, form)
-      router.push("/log")
-    }
-  >
+  fn log(done_ids: List<Text>, note: dive_log.Note) {
+    // A free day has nothing to ask about, and the server says why it can't be logged.
     if day.slot.booking is some(booking) {
-      <h2>"{day.names.join(" and ")} at {day.site_name}"</h2>
+      is_sure = await dialog.confirm(
+        "Log {written(day.slot.date)} as made?",
+        detail: "{who_dived(day)}. {outcome(booking.plan, done_ids)} Only the note can be corrected afterward.",
+        accept: "Log the dive",
+        decline: "Go back",
+        is_destructive: true,
+      )
+
+      if not is_sure { return }
+    }
+
+    await Server.dive_log.record(@decision.seen, done_ids, note)
+    router.push("/log")
+  }
+
+  <form class="card logging" on.submit={await log(form)}>
+    if day.slot.booking is some(booking) {
+      <h2>{who_dived(day)}</h2>
       if day.status == :held {
         <p class="alert warning">"No longer agreed. This is the plan that they last agreed."</p>
       }
@@ -64,8 +77,21 @@ view LoggingForm(day: Day) {
   </form>
 }
 
+fn who_dived(day: Day) -> Text { "{day.names.join(" and ")} at {day.site_name}" }
+
+fn outcome(plan: Plan, done_ids: [Text]) -> Text {
+  done = plan.steps.filter(step => done_ids.has(step.task_id))
+  not_done = plan.steps.filter(step => not done_ids.has(step.task_id))
+  "Done: {names_of(done)}. Not done: {names_of(not_done)}."
+}
+
+fn names_of(steps: [Step]) -> Text {
+  if steps.is_empty() { "none" } else { steps.map(step => step.name).join(", ") }
+}
+
 view DoneTasks(plan: Plan) {
-  <fieldset>
+  // Enter on a tick is a slip for the space bar, so it doesn't send the form.
+  <fieldset on.keydown.enter.prevent={}>
     <legend>"Tick the tasks that were done"</legend>
     for step in plan.steps {
       <label>
