@@ -2,8 +2,12 @@ import test_tabs { BrowserTab, css }
 import server/scenarios { wait }
 import ./answers { agree }
 import ./bookings { booked_beside_cy }
+import ./days
+import ./expedition { Diver, Expedition }
 import ./main { play }
 import ./notices { notices_for }
+import ./partners
+import ./sites
 
 with scenarios, test_tabs
 
@@ -65,4 +69,78 @@ test "disabling an account and removing a site warn of a booked or held day, unt
     setup.click("Remove site")
     expect not setup.is_visible("Rainbow") and trip.entries().size == 1
   })
+}
+
+// ## Whatever is booked, and whenever
+
+type Way = taking_off | disabling | removing
+type Timing = before_opening | before_pressing | while_asked
+
+// Bo has a list that's all done at Rainbow, and an agreed dive with Cy there and at Snake Pit.
+// Ann and Dee have a day too.
+test "no booked or held day is lost unless the last question named it, and no other is named" {
+  set_time_limit(5m)
+  (way, timing) = (Way.all[each(0..3)], Timing.all[each(0..3)])
+  (is_held, had_one) = (each(false, true), each(false, true))
+  play(() => {
+    (trip, ann, bo, cy) = booked_beside_cy()
+    trip.log(3, ["Survey", "Cores", "Water"])
+    pit = trip.with_site("Snake Pit")
+    (pit_bo, pit_cy) = (Diver { ..bo, site_id: pit.site_id }, Diver { ..cy, site_id: pit.site_id })
+    for diver in [pit_bo, pit_cy] { diver.mark(["Survey"]) }
+    pit.add_day(5)
+    for day in [6, 7] { trip.add_day(day) }
+    agree(pit_bo, pit_cy)
+    pit.book(5, pit_bo, pit_cy)
+    dee = trip.diver("dee", essential: ["Survey"])
+    agree(ann, dee)
+    trip.book(7, ann, dee)
+    agree(bo, cy)
+    if had_one { trip.book(6, bo, cy) }
+
+    if timing == :before_opening { give_the_fourth(trip, bo, cy, had_one, is_held) }
+    (tab, button, accept) = match way {
+      :taking_off => (bo.client.open_tab("/"), take_off, "Leave")
+      :disabling => (trip.leader.open_tab("/people"), "Disable bo@example.com", "Disable account")
+      :removing => (trip.leader.open_tab("/setup"), "Remove Rainbow", "Remove site")
+    }
+
+    if timing == :before_pressing { give_the_fourth(trip, bo, cy, had_one, is_held) }
+    for attempt in 0..2 {
+      var had = taken_days(trip)
+      tab.click(button)
+      (asked, is_asked) = (question(tab), tab.count(css("dialog")) == 1)
+      if is_asked and attempt == 0 and timing == :while_asked {
+        give_the_fourth(trip, bo, cy, had_one, is_held)
+        had = taken_days(trip)
+      }
+
+      if is_asked { tab.click(accept) }
+      lost = had.filter(day => not taken_days(trip).has(day))
+      if not has_chosen(trip, bo) {
+        expect [3, 4, 5, 6, 7].filter(day => asked.contains("March {day}, 2027")) == lost
+        return
+      }
+
+      expect lost.is_empty()
+    }
+
+    panic("a second try goes through")
+  })
+}
+
+fn give_the_fourth(trip: Expedition, bo: Diver, cy: Diver, had_one: Bool, is_held: Bool) {
+  if had_one { trip.move(6, 4) } else { trip.book(4, bo, cy) }
+  if is_held { cy.withdraw(bo) }
+}
+
+fn taken_days(trip: Expedition) -> List<Int> {
+  trip.leader.send(Server.days.schedule())
+    .filter(day => day.status is :booked | :held)
+    .map(day => day.slot.date.day)
+}
+
+fn has_chosen(trip: Expedition, diver: Diver) -> Bool {
+  if trip.leader.send(Server.sites.list()).all(site => site.id != trip.site_id) { return false }
+  trip.leader.send(Server.partners.at_site(trip.site_id)).others.any(it => it.id == diver.id)
 }
