@@ -86,6 +86,7 @@ None.
 - If a booked dive stops being agreed, its day is held for the pair and marked "No longer agreed". It shows the plan that they last agreed, and nothing that they've done since. When they agree again, it's booked again, with the new plan.
 - While a scientist has a day held at a site, each of their plans there warns that agreeing frees that day, or with the same partner replaces its plan, so a dive that was made should be logged first. It doesn't stop them, and a partner who has no day isn't warned.
 - A day becomes free when either scientist agrees a dive there with someone else, leaves the site or is disabled. Undoing that doesn't bring the booking back.
+- "Take off and leave", disabling an account and removing a site first name each booked or held day that they would free or remove, and say that a dive that was made should be logged first. Backing out changes nothing. If another day has joined those since the question, the change is refused, and the next press names it.
 - Both scientists get a notice when their dive is booked or moved, or its day becomes free for any reason. It stays until they dismiss it, or a later one about that pair's booking there takes its place.
 
 ### The log

@@ -8,7 +8,7 @@ Open http://127.0.0.1:8081, sign in as that admin, and go to Setup, where you ca
 
 Nobody can take another account's name, whatever its spacing or capitals. Look-alike letters aren't caught, so "Bo" with a Cyrillic "о" counts as a different name.
 
-The app can't know that a dive was made until it's logged, so **log each dive promptly**. If one of its scientists first leaves the site, is disabled or agrees another dive there, its day is freed or gets the new plan, and the dive can't be logged as it was made. The Leave dialog warns of that, and so do the plans of anyone who has a day held.
+The app can't know that a dive was made until it's logged, so **log each dive promptly**. If one of its scientists first leaves the site, is disabled or agrees another dive there, its day is freed or gets the new plan, and the dive can't be logged as it was made. Removing its site loses it too. Leaving, disabling and removing all warn of that first, and so do the plans of anyone who has a day held.
 
 NOTES.md has the rules, and who may do what.
 

@@ -38,6 +38,7 @@ test "each route keeps users apart" with scenarios {
     :shared("/_calls/sites/list"),
     :shared("/_calls/sites/one"),
     :shared("/_calls/standard_tasks/list"),
+    :shared("/_calls/unlogged/dates"),
 
     // Any two scientists at a site have a plan, so anyone there may be named as a partner, and
     // their plan shows that person's name and list.

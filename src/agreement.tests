@@ -230,9 +230,7 @@ fn Model.leave(edit self, site: Int, who: Int) {
 }
 
 fn Model.disable_and_enable(edit self, who: Int) {
-  for is_disabled in [true, false] {
-    @sites[0].trip.leader.send(Server.people.set_disabled(@ids[who], is_disabled))
-  }
+  for is_disabled in [true, false] { @sites[0].trip.set_disabled(@ids[who], is_disabled) }
 
   @clients[who] = signed_in(names[who])
   for edit site in @sites { site.lose(who) }

@@ -108,9 +108,7 @@ test "leaving or being disabled frees a day for good" {
       one.leave()
     } else {
       name = one.client.send(Server.account.my_name())
-      for is_off in [true, false] {
-        cruise.trip.leader.send(Server.people.set_disabled(one.id, is_off))
-      }
+      for is_off in [true, false] { cruise.trip.set_disabled(one.id, is_off) }
 
       one.client = signed_in(name)
     }

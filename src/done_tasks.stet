@@ -7,6 +7,7 @@ import ./answers
 import ./lists
 import ./pairs { Pair }
 import ./state { ListRow, OfferRow, State }
+import ./unlogged
 
 // It names the done tasks that are on their list now.
 pub data Offer { site_id: Text, date: Date, task_names: List<Text>, is_whole_list: Bool }
@@ -34,7 +35,9 @@ fn still_wanted(db: State, site_id: Str, scientist_id: Str, done_ids: [Text]) ->
 
 // Unlike saving a list, this is allowed if the essentials that remain are too long, since it can
 // only shorten them.
-export mutation take_off(edit db: State, edit tx: Tx, seen: Seen<Offer>) {
+export mutation take_off(edit db: State, edit tx: Tx, seen: Seen<Offer>, warned: List<Date> = []) {
+  claim if succeeds { unlogged.loses_only(old db, db, warned) }
+
   // Their list loses the done tasks and nothing else, and only goes if that's all of it.
   spec own_key = (seen.value.site_id, old tx.user_id)
   claim if succeeds {
@@ -58,6 +61,7 @@ export mutation take_off(edit db: State, edit tx: Tx, seen: Seen<Offer>) {
   var needs = copy list.needs
   needs.retain((task_id, _) => not row.done_ids.has(task_id))
   if needs.is_empty() {
+    unlogged.check_warned(db, tx.user_id, :leaving(site_id), warned)
     answers.withdraw_any(edit db, edit tx, site_id)
     return lists.remove(edit db, site_id, tx.user_id)
   }

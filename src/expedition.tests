@@ -21,6 +21,7 @@ import ./people { invited }
 import ./plans { PlanView }
 import ./sites
 import ./standard_tasks { StandardTask }
+import ./unlogged
 
 const task_minutes = [
   ("Survey", 60),
@@ -114,7 +115,13 @@ pub fn Expedition.set_bottom_minutes(self, bottom_minutes: Int) {
 }
 
 pub fn Expedition.remove_site(self) {
-  @leader.send(Server.sites.remove(Seen.of(@leader.send(Server.sites.one(@site_id)))))
+  warned = @leader.send(Server.unlogged.dates(:removing(@site_id)))
+  @leader.send(Server.sites.remove(Seen.of(@leader.send(Server.sites.one(@site_id))), warned))
+}
+
+pub fn Expedition.set_disabled(self, id: Str, is_disabled: Bool) {
+  warned = @leader.send(Server.unlogged.dates(:disabling(id)))
+  @leader.send(Server.people.set_disabled(id, is_disabled, warned))
 }
 
 // Here and below, a day is one in March 2027.
@@ -174,7 +181,8 @@ pub fn Diver.offers(self) -> List<Offer> {
 }
 
 pub fn Diver.take_off(self, offer: Offer) {
-  @client.send(Server.done_tasks.take_off(Seen.of(offer)))
+  warned = @client.send(Server.unlogged.dates(:leaving(offer.site_id)))
+  @client.send(Server.done_tasks.take_off(Seen.of(offer), warned))
 }
 
 pub fn Diver.plan_view(self, partner: Diver) -> PlanView {

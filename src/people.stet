@@ -19,6 +19,7 @@ import ./mail_settings
 import ./roles
 import ./roles { Role }
 import ./state { database, State }
+import ./unlogged
 
 // If the role went to whoever joined first, a stranger could take over a new server. If no admin
 // can sign in, a new ADMIN_EMAIL adds another, who can then disable the old ones.
@@ -149,7 +150,9 @@ export mutation set_disabled(
   edit tx: Tx,
   id: Text,
   is_disabled: Bool,
+  warned: List<Date> = [],
 ) {
+  claim if succeeds { unlogged.loses_only(old db, db, warned) }
   claim if succeeds and is_disabled {
     every site_id: Text {
       db.sites.row(site_id) is none or db.lists.row((site_id, id)) is none
@@ -158,6 +161,7 @@ export mutation set_disabled(
 
   if is_disabled {
     members.disable(edit tx, id, members.as_staff(staff), database)
+    unlogged.check_warned(db, staff.id, :disabling(id), warned)
     for site_id in db.sites.all().keys() {
       invariant every date: Date {
         identical(db.days.row(date), (old db).days.row(date))

@@ -22,6 +22,7 @@ import ./reset
 import ./sites
 import ./standard_tasks
 import ./state { database }
+import ./unlogged
 
 // To keep one user from filling the server, add `calls_per_tenant` (`stet doc OVERLOAD`).
 pub fn config() -> http.Config {
@@ -51,6 +52,7 @@ pub fn add(edit router: backend.Router) {
   reset.add_routes(edit router)
   sites.add_routes(edit router)
   standard_tasks.add_routes(edit router)
+  unlogged.add_routes(edit router)
   backend.add_sign_out(edit router, database)
   router.background(() => account_mail.send_codes(database))
   router.background(() => account_mail.send_links(database))

@@ -7,6 +7,7 @@ import ../share/catalog { SiteDetails }
 import ./access
 import ./naming { reads_the_same }
 import ./state { SiteRow, State }
+import ./unlogged
 
 pub data Site { key id: Text, details: SiteDetails }
 
@@ -57,9 +58,12 @@ export mutation update(
   details
 }
 
-export mutation remove(_: Staff, edit db: State, seen: Seen<Site>) {
+export mutation remove(staff: Staff, edit db: State, seen: Seen<Site>, warned: List<Date> = []) {
+  claim if succeeds { unlogged.loses_only(old db, db, warned) }
+
   id = seen.value.id
   seen.check_unchanged(Site { id, details: access.site(db, id).details })
+  unlogged.check_warned(db, staff.id, :removing(id), warned)
   db.sites.remove(id)
   _ = db.lists.remove_range(:under(id))
   _ = db.once_listed.remove_range(:under(id))

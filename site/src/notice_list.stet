@@ -1,12 +1,14 @@
 // The things that are waiting for a scientist.
 import avatar { Avatar }
 import calls
+import widgets/dialog
 import ../../share/wording { essential_but_out }
 import ../../src/answers
 import ../../src/conversation
 import ../../src/done_tasks { Offer }
 import ../../src/notices { Notice }
-import ./dates { written }
+import ../../src/unlogged
+import ./dates { unlogged_warning, written }
 
 pub view NoticeList(notices: List<Notice>) {
   if not notices.is_empty() {
@@ -56,7 +58,7 @@ view NoticeRow(notice: Notice) {
         "Dismiss"
       </button>
     } else if notice.news is :made(offer) {
-      <OfferButtons offer={offer}/>
+      <OfferButtons offer={offer} site_name={notice.site_name}/>
     } else if notice.news is not :left {
       <a
         class="button"
@@ -77,12 +79,25 @@ view NoticeRow(notice: Notice) {
   </li>
 }
 
-view OfferButtons(offer: Offer) {
+view OfferButtons(offer: Offer, site_name: Str) {
   live decision = calls.deciding_on(offer)
+
+  fn take_off() {
+    dates = if offer.is_whole_list { await Server.unlogged.dates(:leaving(offer.site_id)) } else { [] }
+    if dates.is_empty()
+        or await dialog.confirm(
+          "Leave {site_name}?",
+          detail: unlogged_warning("frees", dates),
+          accept: "Leave",
+          is_destructive: true,
+        ) {
+      await Server.done_tasks.take_off(@decision.seen, dates)
+    }
+  }
 
   <button
     aria-label="Take off the tasks done on {written(offer.date)}"
-    on.click={await Server.done_tasks.take_off(@decision.seen)}
+    on.click={await take_off()}
   >
     if offer.is_whole_list { "Take off and leave" } else { "Take them off" }
   </button>

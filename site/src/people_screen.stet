@@ -4,6 +4,8 @@ import widgets/dialog
 import ../../src/account
 import ../../src/people { Person }
 import ../../src/roles { Role }
+import ../../src/unlogged
+import ./dates { unlogged_warning }
 import ./layout { Field, Shell }
 
 view PeopleScreen() at "/people" in Shell {
@@ -75,14 +77,15 @@ view PersonRow(person: Person, is_admin: Bool) {
   action disable() {
     skip if running
 
-    detail = "They'll be signed out, their task lists will be deleted, and their dives will be off."
+    dates = await Server.unlogged.dates(:disabling(person.id))
+    detail = "They'll be signed out, their task lists will be deleted, and their dives will be off. {unlogged_warning("frees", dates)}"
     if await dialog.confirm(
       "Disable {person.name}?",
       detail: detail,
       accept: "Disable account",
       is_destructive: true,
     ) {
-      await Server.people.set_disabled(person.id, true)
+      await Server.people.set_disabled(person.id, true, dates)
     }
   }
 

@@ -7,6 +7,8 @@ import widgets/dialog
 import ../../share/catalog { SiteDetails }
 import ../../share/wording { duration }
 import ../../src/sites { Site }
+import ../../src/unlogged
+import ./dates { unlogged_warning }
 import ./layout { Field }
 import ./setup_parts { FormButtons, RowButtons }
 
@@ -50,14 +52,15 @@ view SiteButtons(site: Site, on.change) {
   action remove() {
     skip if running
 
-    detail = "Its dive days, and everyone's lists and plans for it, go with it. The dives that were made stay in the log."
+    dates = await Server.unlogged.dates(:removing(site.id))
+    detail = "Its dive days, and everyone's lists and plans for it, go with it. Dives that are already logged stay in the log. {unlogged_warning("removes the booking for", dates)}"
     if await dialog.confirm(
       "Remove {@name}?",
       detail: detail,
       accept: "Remove site",
       is_destructive: true,
     ) {
-      await Server.sites.remove(@decision.seen)
+      await Server.sites.remove(@decision.seen, dates)
     }
   }
 
