@@ -3,6 +3,7 @@ import calls
 import router
 import time { Date }
 import widgets/dialog
+import ../../share/booking { Slot }
 import ../../share/plan { Plan, Step }
 import ../../share/wording { duration }
 import ../../src/account
@@ -32,7 +33,7 @@ view LoggingScreen(date: Date) at "/schedule/{date}/log" in Shell {
 view LoggingForm(day: Day) {
   live decision = calls.deciding_on(day.slot)
 
-  fn log(done_ids: List<Text>, note: dive_log.Note) {
+  fn log(seen: calls.Seen<Slot>, done_ids: List<Text>, note: dive_log.Note) {
     // A free day has nothing to ask about, and the server says why it can't be logged.
     if day.slot.booking is some(booking) {
       is_sure = await dialog.confirm(
@@ -46,11 +47,11 @@ view LoggingForm(day: Day) {
       if not is_sure { return }
     }
 
-    await Server.dive_log.record(@decision.seen, done_ids, note)
+    await Server.dive_log.record(seen, done_ids, note)
     router.push("/log")
   }
 
-  <form class="card logging" on.submit={await log(form)}>
+  <form class="card logging" on.submit={await log(@decision.seen, form)}>
     if day.slot.booking is some(booking) {
       <h2>{who_dived(day)}</h2>
       if day.status == :held {
