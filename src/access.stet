@@ -9,7 +9,9 @@ import ../share/plan { Plan }
 import ../share/wording { essential_but_out }
 import ./agreement
 import ./pairs { Pair }
-import ./state { DayNews, DayRow, EntryRow, ListRow, LogRow, Message, OfferRow, SiteRow, State, TaskRow }
+import ./state {
+  DayNews, DayRow, EntryRow, ListRow, LogRow, Message, OfferRow, SiteRow, State, TaskRow,
+}
 
 // ## Sites and tasks
 // Everyone who is signed in may see every site and every standard task.
@@ -92,7 +94,12 @@ pub spec fn may_plan(db: State, pair: Pair) -> Bool {
 
 // Their pair with each other scientist at a site, if they've chosen it.
 pub fn open_pairs(db: State, user_id: Str, site_id: Str) -> List<Pair> {
-  claim every own in result { own.first_id == user_id }
+  claim every own: Pair {
+    result.has(own)
+      == ((own.site_id, own.first_id) == (site_id, user_id)
+        and own.second_id != user_id
+        and pairs.have_both_chosen(db, own))
+  }
 
   if not db.lists.has((site_id, user_id)) { return [] }
   others_at(db, user_id, site_id).map(id => Pair { site_id, first_id: user_id, second_id: id })

@@ -43,7 +43,9 @@ fn send_code(mailer: Mailer, address: smtp.Address, code: Str) {
 // Sends the links to choose a password until the server stops.
 pub fn send_links<D: members.Database>(database: D) {
   (mailer, site_url) = read_settings() catch e {
-    logging.warn("invitations are by hand, and nobody can join or reset a password, since mail can't be sent: {e}")
+    logging.warn(
+      "invitations are by hand, and nobody can join or reset a password, since mail can't be sent: {e}"
+    )
     return
   }
 

@@ -14,7 +14,6 @@ import ./edits
 import ./expedition { Diver, Expedition, set_up }
 import ./main { play }
 import ./partners
-import ./people
 
 const names: [Str] = ["ann", "bo", "cy"]
 const task_names: [Str] = ["Survey", "Mosaic", "Fluids", "Cores", "Rocks"]

@@ -8,7 +8,6 @@ import ./expedition { Diver, Expedition, three_alike }
 import ./main { play }
 import ./notices { notices_for }
 import ./plans { open_plan }
-import ./people
 
 with scenarios, test_tabs
 

@@ -28,10 +28,24 @@ export query with_partner(user: User, db: State, site_id: Text, partner_id: Text
 
 // Those with whom the caller has a conversation at a site that has a message and can be opened.
 export query partners_at(user: User, db: State, site_id: Text) -> List<Scientist> {
-  ids = access.open_pairs(db, user.id, site_id)
-    .filter(pair => has_message(db, pair))
-    .map(pair => pair.second_id)
-  account.by_name(db, ids).map(id => dives.scientist(db, id))
+  claim succeeds and every id: Text {
+    (any partner in result { partner.id == id })
+      == (pairs.have_both_chosen(db, Pair { site_id, first_id: user.id, second_id: id })
+        and id != user.id
+        and has_message(db, Pair { site_id, first_id: user.id, second_id: id }))
+  }
+
+  if not db.lists.has((site_id, user.id)) { return [] }
+  ids = account.by_name(db, access.others_at(db, user.id, site_id))
+    .filter(id => has_message(db, Pair { site_id, first_id: user.id, second_id: id }))
+  prove every id: Text {
+    ids.has(id)
+      == (id != user.id
+        and db.lists.row((site_id, id)) is not none
+        and has_message(db, Pair { site_id, first_id: user.id, second_id: id }))
+  }
+
+  ids.map(id => dives.scientist(db, id))
 }
 
 fn has_message(db: State, pair: Pair) -> Bool {

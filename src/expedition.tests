@@ -225,7 +225,8 @@ pub fn Diver.write(self, partner: Diver, message: Str) {
 // Dismisses the notice of the partner's message, if there is one.
 pub fn Diver.dismiss_message(self, partner: Diver) {
   for notice in @client.send(Server.notices.mine()) {
-    if (notice.site_id, notice.partner_id) == (@site_id, partner.id) and notice.news is :wrote(latest) {
+    if (notice.site_id, notice.partner_id) == (@site_id, partner.id)
+        and notice.news is :wrote(latest) {
       @client.send(Server.conversation.dismiss(@site_id, partner.id, latest.number))
     }
   }

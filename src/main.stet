@@ -10,6 +10,7 @@ import server/compression
 import server/config
 import server/earlier_pages
 import server/http
+import server/members
 import server/private_rows
 import server/rules
 import server/saved_state
@@ -31,6 +32,9 @@ claim never uses private_rows.read_as except [access.latest_entries, access.late
 // Only these queries call those, and each claims that it reads only for its caller's own pairs.
 claim never uses access.latest_entries except [conversation.with_partner, notices.mine]
 claim never uses access.latest_message except [notices.mine, overview.mine, partners.at_site]
+
+// Staff never choose someone's password.
+claim never uses members.set_password
 
 // Nothing accepts a plan, or renews an acceptance, as a side effect of something else.
 claim never uses state.State.save_acceptance except [answers.accept]

@@ -33,25 +33,60 @@ export query mine(user: User, db: State) -> List<Notice> {
   claim before access.latest_entries(_, read_for, _) { read_for.first_id == user.id }
   claim before access.latest_message(_, read_for) { read_for.first_id == user.id }
 
+  // Whatever has become of their plan, a message that's unanswered has its notice.
+  claim succeeds and every pair: Pair {
+    if is_open_to(db, user.id, pair) and conversation.unanswered(db, pair) returns some(latest) {
+      tells_of(result, pair, latest)
+    }
+  }
+
+  all_sites = sites.all(db)
   var notices = List<Notice>()
-  for site in sites.all(db) {
-    for pair in access.own_pairs(db, user.id, site.id) {
-      notices.push(notice_of(db, site, pair.second_id, news_of(db, pair) else continue))
+  for at, site in all_sites {
+    invariant every pair: Pair {
+      if is_open_to(db, user.id, pair)
+          and (any done in all_sites[..at] { done.id == pair.site_id })
+          and conversation.unanswered(db, pair) returns some(latest) {
+        tells_of(notices, pair, latest)
+      }
     }
 
-    for pair in access.open_pairs(db, user.id, site.id) {
-      latest = conversation.unanswered(db, pair) else continue
-      notices.push(notice_of(db, site, pair.second_id, :wrote(latest)))
-    }
+    notices.append(about_plans(db, user.id, site))
+    notices.append(about_messages(db, user.id, site))
+    notices.append(about_days(db, user.id, site))
+  }
 
-    for (partner_id, news) in access.own_day_news(db, user.id, site.id) {
-      notices.push(notice_of(db, site, partner_id, :scheduled(news)))
-    }
+  notices
+}
 
-    for (date, row) in access.own_offers(db, user.id, site.id) {
-      offer = done_tasks.shown(db, user.id, site.id, date, row)
-      notices.push(notice_of(db, site, row.partner_id, :made(offer)))
+fn about_plans(db: State, user_id: Str, site: Site) -> List<Notice> {
+  access.own_pairs(db, user_id, site.id)
+    .filter_map(pair => some(notice_of(db, site, pair.second_id, try news_of(db, pair))))
+}
+
+fn about_messages(db: State, user_id: Str, site: Site) -> List<Notice> {
+  claim every pair: Pair {
+    if is_open_to(db, user_id, pair)
+        and pair.site_id == site.id
+        and conversation.unanswered(db, pair) returns some(latest) {
+      tells_of(result, pair, latest)
     }
+  }
+
+  access.open_pairs(db, user_id, site.id).filter_map(
+    pair => some(notice_of(db, site, pair.second_id, :wrote(try conversation.unanswered(db, pair))))
+  )
+}
+
+fn about_days(db: State, user_id: Str, site: Site) -> List<Notice> {
+  var notices = List<Notice>()
+  for (partner_id, news) in access.own_day_news(db, user_id, site.id) {
+    notices.push(notice_of(db, site, partner_id, :scheduled(news)))
+  }
+
+  for (date, row) in access.own_offers(db, user_id, site.id) {
+    offer = done_tasks.shown(db, user_id, site.id, date, row)
+    notices.push(notice_of(db, site, row.partner_id, :made(offer)))
   }
 
   notices
@@ -101,4 +136,17 @@ fn setback(db: State, pair: Pair) -> News? {
   // If they withdrew to dive with someone else, what matters now is to accept again.
   if agreement.acceptance_of(db, pair)?.is_overtaken == true { return none }
   if conversation.has_partner_withdrawn(db, pair) { :withdrew } else { none }
+}
+
+// ## What the claims above mean
+
+spec fn is_open_to(db: State, user_id: Text, pair: Pair) -> Bool {
+  pair.first_id == user_id and access.may_plan(db, pair)
+}
+
+spec fn tells_of(notices: [Notice], pair: Pair, latest: Unanswered) -> Bool {
+  any notice in notices {
+    (notice.site_id, notice.partner_id) == (pair.site_id, pair.second_id)
+      and notice.news == :wrote(latest)
+  }
 }

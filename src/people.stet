@@ -165,7 +165,7 @@ export mutation set_disabled(
     for site_id in db.sites.all().keys() {
       invariant every date: Date {
         identical(db.days.row(date), (old db).days.row(date))
-          or (db.days.row(date) is some(day) and day.booking is none)
+          or (db.days.row(date) is some(day) and day.booking is none and warned.has(date))
       }
 
       invariant every key: (Text, Text, Date) {

@@ -14,16 +14,23 @@ export query dates(user: User, db: State, cause: Cause) -> List<Date> {
 }
 
 pub fn check_warned(db: State, user_id: Str, cause: Cause, warned: [Date]) {
+  claim succeeds == every date: Date {
+    if db.days.row(date) is some(day) and is_lost(day, user_id, cause) { warned.has(date) }
+  }
+
   if not lost_to(db, user_id, cause).all(date => warned.has(date)) {
     fail calls.invalid("The schedule has changed since you were asked. Press again to see how.")
   }
 }
 
 fn lost_to(db: State, user_id: Str, cause: Cause) -> List<Date> {
+  claim every date: Date {
+    result.has(date) == (db.days.row(date) is some(day) and is_lost(day, user_id, cause))
+  }
+
   db.days.all()
-    .to_list()
-    .filter(((_, day)) => is_lost(day, user_id, cause))
-    .map(((date, _)) => date)
+    .keys()
+    .filter(date => db.days.get(date) is some(day) and is_lost(day, user_id, cause))
 }
 
 fn is_lost(day: DayRow, user_id: Str, cause: Cause) -> Bool {

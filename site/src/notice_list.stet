@@ -53,7 +53,9 @@ view NoticeRow(notice: Notice) {
       </a>
       <button
         aria-label="Dismiss {notice.partner_name}'s message about {notice.site_name}"
-        on.click={await Server.conversation.dismiss(notice.site_id, notice.partner_id, latest.number)}
+        on.click={
+          await Server.conversation.dismiss(notice.site_id, notice.partner_id, latest.number)
+        }
       >
         "Dismiss"
       </button>
@@ -83,7 +85,12 @@ view OfferButtons(offer: Offer, site_name: Str) {
   live decision = calls.deciding_on(offer)
 
   fn take_off() {
-    dates = if offer.is_whole_list { await Server.unlogged.dates(:leaving(offer.site_id)) } else { [] }
+    dates = if offer.is_whole_list {
+      await Server.unlogged.dates(:leaving(offer.site_id))
+    } else {
+      []
+    }
+
     if dates.is_empty()
         or await dialog.confirm(
           "Leave {site_name}?",
@@ -95,10 +102,7 @@ view OfferButtons(offer: Offer, site_name: Str) {
     }
   }
 
-  <button
-    aria-label="Take off the tasks done on {written(offer.date)}"
-    on.click={await take_off()}
-  >
+  <button aria-label="Take off the tasks done on {written(offer.date)}" on.click={await take_off()}>
     if offer.is_whole_list { "Take off and leave" } else { "Take them off" }
   </button>
   <button
