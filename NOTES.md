@@ -28,7 +28,7 @@ None.
 ## Who may see and do what
 | Who | Sees | Does |
 |-|-|-|
-| A visitor | The sign-in form | Joins, or signs in |
+| A visitor | The sign-in form, and whether the server has mail | Joins, or signs in |
 | A scientist | The sites, the standard tasks, who has chosen each site, how many want each task there, the agreed dives, the schedule, the log and how many dives each scientist has made. At a site that they've chosen, their plan with each other scientist, which shows that person's list | Keeps a list at each site. Changes, accepts and discusses their own plans |
 | A leader | The same, and everyone's email address | The same. Lists the sites and tasks, marks tasks out of service, changes the schedule, logs dives, and invites and disables scientists |
 | An admin | What a leader does | What a leader does, and gives out roles |

@@ -4,7 +4,7 @@ A web app for a submersible team. The expedition leader lists the dive sites and
 
     ADMIN_EMAIL=you@example.com ADMIN_PASSWORD=… stet run --watch
 
-Open http://127.0.0.1:8081, sign in as that admin, and go to Setup, where you can load some example sites and tasks. Scientists create their own accounts, with a code that `stet run` prints in place of mailing it. The admin can do all that a leader does, and makes other people leaders on the People screen. Admins can demote or disable each other. It needs Node 22.15 or later.
+Open http://127.0.0.1:8081, sign in as that admin, and go to Setup, where you can load some example sites and tasks. Scientists create their own accounts, with a code that `stet run` prints in place of mailing it. On a ship that has no mail, a leader invites them instead (below). The admin can do all that a leader does, and makes other people leaders on the People screen. Admins can demote or disable each other. It needs Node 22.15 or later.
 
 Nobody can take another account's name, whatever its spacing or capitals. Look-alike letters aren't caught, so "Bo" with a Cyrillic "о" counts as a different name.
 
@@ -58,6 +58,7 @@ An acceptance *counts* until something ends it, as "Agreeing" says.
 - A leader can book a dive exactly when it's agreed, no day is found for it, and the chosen day is free and at its site.
 - Moving takes a booking to a free day at its site, and frees the old one. Booking, moving and freeing change no list, edit or acceptance.
 - Only a free day can be removed, unless its whole site is.
+- Taking off the done tasks, disabling an account and removing a site lose no booked or held day whose date didn't come with the request. That those are the dates that the question named, and that the request then goes through, are only tested.
 - Finding a dive's day, as for the board, the sheet, the plan and the list of waiting dives, is only tested. So are the names on the schedule.
 
 **The log**
@@ -69,11 +70,13 @@ An acceptance *counts* until something ends it, as "Agreeing" says.
 **Who may do what**
 - Nobody accepts or withdraws for someone else, or changes another's list, or another pair's plan or conversation. Agreeing or logging a dive may end others' acceptances, as above, and a leader may remove a whole list, or a site and all that belongs to it.
 - Only leaders change the sites and tasks, mark a task out of service or put it back, add, remove or book days, or write in the log. What a scientist does can at most free a day, or give it the plan that its pair has newly agreed.
-- Who may make someone a leader, or invite or disable them, is only tested.
-- Nobody dismisses someone else's notice about a booking or a logged dive.
+- Who may make someone a leader, or invite or disable them, is only tested. So is that an invitation's link works once, and never opens an account that has been used.
+- Nobody dismisses someone else's notice about a message, a booking or a logged dive.
 - No account is given a name that another has. Which spellings count as the same name, and that a free name is never refused, are only tested.
 - A message is saved as it was written, and is never changed or removed, except with its site. It's refused exactly when the two aren't a pair at that site, or its author's count has reached 200. The counting is only tested.
-- Only its pair can open a conversation. That they're sent all of it is only tested, and it isn't proved that they can always get to it.
+- Only its pair can open a conversation, or be sent its words in a notice. That they're sent all of it is only tested.
+- While both have chosen the site, a message that's found to be unanswered has a notice, whatever has become of their plan. Finding it, and so when a notice comes and goes, is only tested.
+- A site's screen is sent a link for exactly those conversations of the viewer's that have a message and whose two scientists have both chosen the site. Counting the messages is only tested.
 - The plan screen is sent the caller's own plan. What it's sent as left out, or as changed, is only tested.
 - A pair's edits before they agree make no difference to anyone else's plan screen, or to any sheet. That they show nowhere else is only tested.
 
@@ -87,6 +90,7 @@ A change that breaks one of these is refused. The proofs above about essentials 
 - An agreed dive ends everyone else's acceptance of its scientists, and nothing else marks one that way.
 - A date has one day or one entry in the log, and nobody has two days booked or held at one site.
 - A new agreement books its pair's held day with the new plan, and frees one that either had with someone else. No day is kept for someone who has left its site. Only a leader frees a day for any other reason.
+- A task that's taken off a list is remembered, so that an unsaved change to it can come back.
 - A site's rows are removed with it, apart from its logged dives.
 - A conversation doesn't grow past 200 messages from each person, and 200 lines that record edits and answers. It loses one of the latter only once it has 200 newer ones.
 - A list's site and tasks exist, and a task stays while someone wants it.
@@ -101,6 +105,9 @@ A change that breaks one of these is refused. The proofs above about essentials 
 - That no generated request breaks a rule or gets a 500. That's a short search, and its notes name the mutations that it never got to save anything.
 - That each start ends the rival acceptances of dives that an earlier release agreed, and that an admin who is added then gets a free name. Those tests call the functions, and don't start a server.
 - That someone is told when their dive is off, and can take back an acceptance, after any two things that their partner or the leader does.
+- Other random histories compare everyone's notices of messages, and links to conversations, with a plain model of who has written and dismissed what.
+- That unsaved marks come back, whatever has happened to the saved list.
+- That the built server lets a leader bring someone in with the settings below for a ship that has no mail. That test stays on the loopback address.
 - Everything on the page, along with the notices, stale screens, lost replies and restarts. People acting at once are tried in only a few orders.
 
 ## Finding your way around
@@ -127,7 +134,7 @@ For a hosting service, run `stet release --verify --target x86_64-linux-gnu` and
 - DATA is the folder that it saves in, which has to be on a disk that lasts. After the first start, set DATA_THERE=1, so that it won't start empty if that disk is missing. Back it up with `out/backup --from FOLDER --to NEW_FOLDER`, and never with cp.
 - The data is also held in memory. A conversation takes up to about 2 MB, and each pair at each site can have one. There's no other quota for an account.
 - ADMIN_EMAIL and ADMIN_PASSWORD add an admin. Use an address that's yours, since its mail can reset the password. If no admin can sign in, a new address adds another.
-- SMTP is the mail relay's HOST:PORT, and SMTP_LOGIN is user:password@HOST if it needs a login. MAIL_FROM is the sender's address, and SITE_URL is where a mail's links lead.
+- SMTP is the mail relay's HOST:PORT, and SMTP_LOGIN is user:password@HOST if it needs a login. MAIL_FROM is the sender's address, and SITE_URL is where links lead. SMTP=log is only for a trial on your own machine.
 
 ### On a ship that has no mail
 Give it DATA and an admin as above, and these, with the server's own name in place of ship.lan. Leave SMTP unset.
