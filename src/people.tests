@@ -167,6 +167,19 @@ test "nobody gets a link for an account that has been used, and no earlier link 
   })
 }
 
+test "a link that's sent again with its first password doesn't bring that password back"
+    with scenarios {
+  play_without_mail(() => {
+    code = by_hand(signed_in("admin"), "dee")
+    use_link(code)
+    (earlier, dee) = (signed_in("dee"), signed_in("dee"))
+    dee.send(Server.account.change_password("a-password", "known only to her"))
+    expect use_link(code) fails e and e.code == "bad-link"
+    expect anonymous().send(Server.account.sign_in("dee@example.com", "a-password")) fails _
+    expect earlier.send(Server.account.my_name()) fails e and e.kind is :signed_out
+  })
+}
+
 test "if a link is used while the leader asks for another, only one of them opens the account"
     with scenarios {
   play_without_mail(() => {
