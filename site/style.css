@@ -11,6 +11,8 @@
 .sign-in-again::backdrop { background: var(--background) }
 fieldset[name=code] { display: contents }
 
+dialog.confirm p { white-space: pre-line }
+
 .account-link { display: flex; align-items: center; gap: .5rem; color: inherit; text-decoration: none }
 .short-form { max-width: 28rem }
 .field-pair { display: grid; grid-template-columns: 1fr 1fr; gap: 1rem }

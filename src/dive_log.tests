@@ -334,7 +334,7 @@ test "a plan that changes while the leader is being asked isn't logged" with tes
     tab.click("Log the dive")
     expect trip.entries().is_empty() and tab.count(css(".form-error")) == 1
     tab.click("Log as made")
-    expect tab.has_text(css("dialog"), "Done: none. Not done: Survey, Cores.")
+    expect tab.texts(css("dialog p"))[0].contains("Done: none. Not done: Survey, Cores.")
   })
 }
 

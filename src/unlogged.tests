@@ -27,7 +27,7 @@ test "taking off a whole list warns of the day that it frees, if there is one" {
 
     tab.click(take_off)
     expect question(tab)
-      == "That frees March 4, 2027. If that dive was made, it should be logged first."
+      == "Going on frees March 4, 2027. If that dive was made, it should be logged first."
     tab.click("Cancel")
     expect (bo.wishes(), notices_for(bo), trip.schedule()) == was
     for target in [take_off, "Leave"] { tab.click(target) }
@@ -51,13 +51,13 @@ test "disabling an account and removing a site warn of a booked or held day, unt
     people.click("Disable bo@example.com")
     disabling =
       "They'll be signed out, their task lists will be deleted, and their dives will be off."
-    expect question(people) == "{disabling} That frees {advice}"
+    expect question(people) == "{disabling} Going on frees {advice}"
     people.click("Cancel")
 
     setup = trip.leader.open_tab("/setup")
     setup.click("Remove Rainbow")
     removing = "Its dive days, and everyone's lists and plans for it, go with it. Dives that are already logged stay in the log."
-    expect question(setup) == "{removing} That removes the booking for {advice}"
+    expect question(setup) == "{removing} Going on removes the booking for {advice}"
     setup.click("Cancel")
     expect (bo.wishes(), trip.schedule()) == was
 

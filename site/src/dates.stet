@@ -9,5 +9,5 @@ pub fn written(date: Date) -> Text { locale.date(date, style: :long) }
 pub fn unlogged_warning(verb: Str, dates: [Date]) -> Text {
   if dates.is_empty() { return "" }
   dive = if dates.size == 1 { "that dive" } else { "any of those dives" }
-  "That {verb} {dates.map(written).join("; ")}. If {dive} was made, it should be logged first."
+  "Going on {verb} {dates.map(written).join("; ")}. If {dive} was made, it should be logged first."
 }

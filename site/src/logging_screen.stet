@@ -38,7 +38,7 @@ view LoggingForm(day: Day) {
     if day.slot.booking is some(booking) {
       is_sure = await dialog.confirm(
         "Log {written(day.slot.date)} as made?",
-        detail: "{who_dived(day)}. {outcome(booking.plan, done_ids)} Only the note can be corrected afterward.",
+        detail: "{who_dived(day)}.\n\n{outcome(booking.plan, done_ids)}\n\nOnly the note can be corrected afterward.",
         accept: "Log the dive",
         decline: "Go back",
         is_destructive: true,
@@ -83,7 +83,7 @@ fn who_dived(day: Day) -> Text { "{day.names.join(" and ")} at {day.site_name}" 
 fn outcome(plan: Plan, done_ids: [Text]) -> Text {
   done = plan.steps.filter(step => done_ids.has(step.task_id))
   not_done = plan.steps.filter(step => not done_ids.has(step.task_id))
-  "Done: {names_of(done)}. Not done: {names_of(not_done)}."
+  "Done: {names_of(done)}.\nNot done: {names_of(not_done)}."
 }
 
 fn names_of(steps: [Step]) -> Text {

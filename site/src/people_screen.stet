@@ -78,10 +78,10 @@ view PersonRow(person: Person, is_admin: Bool) {
     skip if running
 
     dates = await Server.unlogged.dates(:disabling(person.id))
-    detail = "They'll be signed out, their task lists will be deleted, and their dives will be off. {unlogged_warning("frees", dates)}"
+    detail = "They'll be signed out, their task lists will be deleted, and their dives will be off.\n\n{unlogged_warning("frees", dates)}"
     if await dialog.confirm(
       "Disable {person.name}?",
-      detail: detail,
+      detail: detail.trim(),
       accept: "Disable account",
       is_destructive: true,
     ) {

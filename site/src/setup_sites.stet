@@ -53,10 +53,10 @@ view SiteButtons(site: Site, on.change) {
     skip if running
 
     dates = await Server.unlogged.dates(:removing(site.id))
-    detail = "Its dive days, and everyone's lists and plans for it, go with it. Dives that are already logged stay in the log. {unlogged_warning("removes the booking for", dates)}"
+    detail = "Its dive days, and everyone's lists and plans for it, go with it. Dives that are already logged stay in the log.\n\n{unlogged_warning("removes the booking for", dates)}"
     if await dialog.confirm(
       "Remove {@name}?",
-      detail: detail,
+      detail: detail.trim(),
       accept: "Remove site",
       is_destructive: true,
     ) {
