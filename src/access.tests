@@ -9,7 +9,7 @@ import ./conversation
 import ./days { march }
 import ./dive_log
 import ./dives
-import ./done_tasks
+import ./done_tasks { Offer }
 import ./edits
 import ./examples
 import ./expedition { Diver, Expedition }
@@ -136,6 +136,8 @@ test "nobody else can tell what a pair says or does before they've agreed" with 
       _ = outsider.send(Server.account.rename(Edit.of(name, "bo {name}")))
       expect outsider.send(Server.examples.load()) fails e and e.kind is :forbidden | :invalid
       _ = outsider.post_call(Server.people.invite_by_hand("Di", "di@example.com", :scientist))
+      made_up = Offer { site_id: trip.site_id, date: march(3), task_names: [], is_whole_list: true }
+      _ = outsider.post_call(Server.done_tasks.take_off(Seen.of(made_up), [march(3)]))
       for (one_id, other_id) in [(copy ann.id, copy bo.id), (copy bo.id, copy ann.id)] {
         _ = outsider.send(Server.plans.with_partner(trip.site_id, one_id))
         expect outsider.send(Server.conversation.with_partner(trip.site_id, one_id)).is_empty()
@@ -196,7 +198,6 @@ fn set_up_users(name: Str) -> Customer {
   (probe, survey) = (trip.standard("Probe").id, trip.standard("Survey").id)
   user.send(Server.edits.move_task(trip.site_id, partner.id, probe, survey))
   user.send(Server.conversation.send(trip.site_id, partner.id, "{name}'s message"))
-  partner.dismiss_message(diver)
   agree(diver, partner)
   _ = user.send(Server.dives.sheet(trip.site_id, diver.id, partner.id))
 
