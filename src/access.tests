@@ -3,21 +3,21 @@ import server/access_test { Customer }
 import server/scenarios { Reply, anonymous }
 import server/two_worlds
 import ./account { joined, signed_in }
-import ./answers { agree }
 import ./bookings
 import ./conversation
-import ./days { march }
 import ./dive_log
 import ./dives
 import ./done_tasks { Offer }
 import ./edits
 import ./examples
-import ./expedition { Diver, Expedition }
+import ./expedition { Diver, Expedition, agree, march, play_with_expedition }
 import ./main { play }
 import ./partners
 import ./people { invited }
 import ./plans
 import ./sites
+import ./answers
+import ./days
 
 // This fails if a user can see or change what's another's, or use what's only for staff. It finds
 // each export by itself. What the app is meant to share is listed here.
@@ -169,13 +169,6 @@ const only_for_members = """
   /_calls/* except /_calls/account/join /_calls/account/sign_in /_calls/reset/* /_calls/session
   /_calls/sign_out /_calls/account/has_mail
   """
-
-fn play_with_expedition(scene: fn()) {
-  play(() => {
-    _ = expedition.set_up()
-    scene()
-  })
-}
 
 // This is called for each of two users, on one server. If the test can't make an export work, it
 // prints a line to add here, and a release waits for that.

@@ -8,10 +8,10 @@ import ../share/plan { Need, Plan }
 import ./account { signed_in }
 import ./answers
 import ./conversation
-import ./days { Status, march }
+import ./days { Status }
 import ./dives
 import ./edits
-import ./expedition { Diver, Expedition, set_up }
+import ./expedition { Diver, Expedition, march, set_up }
 import ./main { play }
 import ./partners
 

@@ -3,8 +3,7 @@ import tasks
 import server/scenarios { kill, start }
 import ../share/catalog { SiteDetails, TaskDetails }
 import ./account { signed_in }
-import ./dives
-import ./expedition { Diver, Expedition, set_up, three_alike }
+import ./expedition { Diver, agree, ann_and_bo, board, set_up, three_alike }
 import ./main { play }
 import ./sites
 import ./lists
@@ -13,19 +12,6 @@ import ./people
 import ./standard_tasks
 
 with scenarios
-
-// Their plan is the survey, the fluids, the cores and the rocks, with no time for Ann's mosaic.
-pub fn ann_and_bo(trip: Expedition) -> (Diver, Diver) {
-  (
-    trip.diver("ann", essential: ["Survey", "Cores"], optional: ["Mosaic"]),
-    trip.diver("bo", essential: ["Survey", "Fluids"], optional: ["Rocks"]),
-  )
-}
-
-pub fn agree(one: Diver, other: Diver) {
-  one.accept(other)
-  other.accept(one)
-}
 
 test "a dive is agreed once both have accepted, and until either withdraws" {
   play(() => {
@@ -159,11 +145,6 @@ test "nobody has two dives at one site" {
     agree(cy, ann)
     expect ann.answers(cy) == (:accepted, :accepted)
   })
-}
-
-pub fn board(viewer: Diver) -> List<Text> {
-  listed = viewer.client.send(Server.dives.board()).flat_map(site => site.dives)
-  listed.map(dive => "{dive.first.name} and {dive.second.name}")
 }
 
 test "once a partner has agreed another dive, there's no dive with them until one accepts again" {

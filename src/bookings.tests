@@ -2,33 +2,17 @@ import tasks
 import test_tabs { css }
 import server/scenarios
 import ./account { signed_in }
-import ./answers { agree }
-import ./days { Cruise, march, two_agreed_dives }
-import ./expedition { Diver, Expedition, three_alike }
+import ./expedition {
+  Cruise, Diver, agree, march, notices_for, one_booked_dive, open_plan, two_agreed_dives,
+}
 import ./main { play }
-import ./notices { notices_for }
-import ./plans { open_plan }
+import ./days
+import ./notices
 
 with scenarios, test_tabs
 
 const booked = "3 booked ann and bo: Survey, Cores, Water"
 const held = "3 held ann and bo: Survey, Cores, Water"
-
-// Rainbow has days on 3 and 4 March. Ann and Bo have the first, and Cy has no dive.
-pub fn booked_beside_cy() -> (Expedition, Diver, Diver, Diver) {
-  (trip, ann, bo, cy) = three_alike()
-  for day in [3, 4] { trip.add_day(day) }
-  agree(ann, bo)
-  trip.book(3, ann, bo)
-  (trip, ann, bo, cy)
-}
-
-// Ann and Bo have 3 March.
-pub fn one_booked_dive() -> Cruise {
-  cruise = two_agreed_dives()
-  cruise.trip.book(3, cruise.ann, cruise.bo)
-  cruise
-}
 
 test "a waiting dive is booked on a free day at its site, and stays agreed" {
   play(() => {

@@ -2,11 +2,9 @@ import tasks
 import test_tabs { css }
 import server/saved_state
 import server/scenarios { becomes_true, kill, start, wait }
-import ./answers { ann_and_bo }
 import ./edits
-import ./expedition { set_up, three_alike }
+import ./expedition { ann_and_bo, open_plan, set_up, three_alike }
 import ./main { play }
-import ./plans { open_plan }
 
 with scenarios, test_tabs
 

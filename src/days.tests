@@ -1,42 +1,9 @@
 import test_tabs { css }
 import server/scenarios { anonymous }
-import ./answers { agree }
-import ./expedition { Diver, Expedition, three_alike }
+import ./expedition { march, two_agreed_dives }
 import ./main { play }
 
 with scenarios, test_tabs
-
-pub data Cruise { trip: Expedition, pit_id: Text, ann: Diver, bo: Diver, cy: Diver, dee: Diver }
-
-pub fn march(day: Int) -> Date { Date.of(2027, 3, day) else panic("March has 31 days") }
-
-// Ann and Bo have agreed a dive at Rainbow, and so have Cy and Dee. The days are 3 and 4 March
-// there, and 5 March at Snake Pit.
-pub fn two_agreed_dives() -> Cruise {
-  (trip, ann, bo, cy) = three_alike()
-  dee = trip.diver("dee", essential: ["Survey"], optional: ["Cores", "Water"])
-  agree(ann, bo)
-  agree(cy, dee)
-  pit = trip.with_site("Snake Pit")
-  for day in [3, 4] { trip.add_day(day) }
-  pit.add_day(5)
-  Cruise { trip, pit_id: pit.site_id, ann, bo, cy, dee }
-}
-
-pub fn Cruise.pit(self) -> Expedition { Expedition { ..@trip, site_id: @pit_id } }
-
-// A line for each day, as Cy is sent it.
-pub fn Cruise.days(self) -> List<Text> { @cy.client.send(Server.days.schedule()).map(summary) }
-
-pub fn summary(day: Day) -> Text {
-  booking = day.slot.booking else return "{day.slot.date.day} {day.status.name}"
-  tasks = booking.plan.steps.map(step => step.name).join(", ")
-  "{day.slot.date.day} {day.status.name} {day.names.join(" and ")}: {tasks}"
-}
-
-pub fn Cruise.waiting(self) -> List<Text> {
-  @cy.client.send(Server.days.waiting()).map(it => "{it.dive.first.name} and {it.dive.second.name}")
-}
 
 test "a leader adds and removes days, which are listed in date order" {
   play(() => {

@@ -2,23 +2,17 @@ import tasks
 import test_tabs { BrowserTab, css }
 import server/scenarios { anonymous, becomes_true, kill, start, wait }
 import ../share/catalog { SiteDetails, TaskDetails }
-import ./answers { agree, board }
-import ./bookings { booked_beside_cy, one_booked_dive }
-import ./days { Cruise, march }
+import ./expedition {
+  Cruise, agree, board, booked_beside_cy, march, one_booked_dive, one_logged_dive,
+}
 import ./main { play }
 import ./notices
 import ./people
 import ./sites
 import ./standard_tasks
+import ./days
 
 with scenarios
-
-// Ann and Bo dived on 3 March, and didn't get to the water.
-pub fn one_logged_dive() -> Cruise {
-  cruise = one_booked_dive()
-  cruise.trip.log(3, ["Survey", "Cores"], note: "Pump failed")
-  cruise
-}
 
 fn tasks_of(entry: LogEntry) -> List<Text> {
   entry.plan.steps.map(step => {

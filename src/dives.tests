@@ -1,8 +1,7 @@
 import calls { Edit }
 import test_tabs { css }
 import server/scenarios { becomes_true }
-import ./answers { agree, ann_and_bo }
-import ./expedition { set_up }
+import ./expedition { agree, ann_and_bo, set_up }
 import ./main { play }
 
 with scenarios, test_tabs

@@ -1,12 +1,7 @@
 import test_tabs { css }
 import server/scenarios
-import ./answers { agree }
-import ./bookings { one_booked_dive }
-import ./days { Cruise, march }
-import ./dive_log { one_logged_dive }
-import ./expedition { Diver }
+import ./expedition { Cruise, Diver, agree, march, notices_for, one_booked_dive, one_logged_dive }
 import ./main { play }
-import ./notices { notices_for }
 
 with scenarios, test_tabs
 

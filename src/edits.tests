@@ -1,17 +1,12 @@
 import tasks
 import test_tabs { css }
 import server/scenarios { becomes_true }
-import ./answers { agree, ann_and_bo }
-import ./expedition { Diver, set_up, three_alike }
+import ./expedition {
+  agree, ann_and_bo, headline, names_in, open_plan, planned, ranking, set_up, three_alike,
+}
 import ./main { play }
-import ./partners
-import ./plans { headline, open_plan, planned }
 
 with scenarios
-
-fn names(diver: Diver, partner: Diver) -> Text {
-  diver.plan(partner).steps.map(step => step.name).join(", ")
-}
 
 test "a scientist swaps one optional task for another, and then goes back to the suggestion"
     with test_tabs {
@@ -25,7 +20,8 @@ test "a scientist swaps one optional task for another, and then goes back to the
 
     tab.click("Remove Mosaic")
     tab.click("Add Cores")
-    expect planned(tab) == "Survey, Fluids, Cores" and names(bo, ann) == "Survey, Fluids, Cores"
+    expect planned(tab) == "Survey, Fluids, Cores"
+      and names_in(bo.plan(ann)) == "Survey, Fluids, Cores"
     expect tab.texts(css(".stats dd")) == ["0 min", "2 h 20 min", "40 min", "3 h"]
 
     tab.click("Back to the suggestion")
@@ -73,7 +69,7 @@ test "moving a task changes the times, and needs accepting again" with test_tabs
     tab.press("up")
     tab.press("up")
     tab.press("space")
-    expect planned(tab) == "Survey, Rocks, Fluids, Cores" and names(bo, ann) == planned(tab)
+    expect planned(tab) == "Survey, Rocks, Fluids, Cores" and names_in(bo.plan(ann)) == planned(tab)
     expect tab.texts(css(".planned time")) == ["0:00", "1:00", "1:30", "2:15"]
     expect bo.answers(ann).0 == :outdated
   })
@@ -152,29 +148,30 @@ test "edits last through a leader's change, but a new list brings a fresh sugges
       and e.code == "changed_elsewhere"
 
     trip.set_minutes("Cores", 50)
-    expect names(ann, bo) == "Fluids, Cores, Survey"
+    expect names_in(ann.plan(bo)) == "Fluids, Cores, Survey"
     bo.mark(["Survey"], optional: ["Mosaic"])
-    expect names(ann, bo) == "Survey, Cores, Mosaic"
+    expect names_in(ann.plan(bo)) == "Survey, Cores, Mosaic"
   })
 }
 
 // ## How long a plan keeps its tasks
 
-fn ranking(diver: Diver) -> Text {
-  ranked = diver.client.send(Server.partners.at_site(diver.site_id)).ranked
-  ranked.map(it => "{it.name} {it.plan.saved_minutes()}").join(", ")
-}
+const both_have_it_all: List<Text> = [
+  "bo: Survey, Cores, Water, saving 130",
+  "cy: Survey, Cores, Water, saving 130",
+]
 
 test "once no acceptance counts, a plan that nobody has edited is today's suggestion" {
   play(() => {
     (trip, ann, bo, cy) = three_alike(bottom_minutes: 60)
     ann.accept(bo)
-    expect names(ann, bo) == "Survey"
+    expect names_in(ann.plan(bo)) == "Survey"
     had_agreed = each(false, true)
     if had_agreed { bo.accept(ann) } else { ann.withdraw(bo) }
     trip.set_bottom_minutes(130)
-    expect ranking(ann) == "bo 130, cy 130"
-    expect names(ann, bo) == "Survey, Cores, Water" and names(ann, cy) == names(ann, bo)
+    expect ranking(ann) == both_have_it_all
+    expect names_in(ann.plan(bo)) == "Survey, Cores, Water"
+      and names_in(ann.plan(cy)) == names_in(ann.plan(bo))
     expect ann.answers(bo) == if had_agreed { (:outdated, :outdated) } else { (:not_yet, :not_yet) }
   })
 }
@@ -184,17 +181,18 @@ test "an edited plan keeps its tasks, until it goes back to the suggestion" with
     (trip, ann, bo, _) = three_alike(bottom_minutes: 100)
     ann.client.send(Server.edits.remove_task(trip.site_id, bo.id, trip.standard("Cores").id))
     trip.set_bottom_minutes(130)
-    expect ranking(ann) == "cy 130, bo 60"
+    expect ranking(ann) == ["cy: Survey, Cores, Water, saving 130", "bo: Survey, saving 60"]
     open_plan(ann, bo).click("Back to the suggestion")
-    expect ranking(ann) == "bo 130, cy 130"
+    expect ranking(ann) == both_have_it_all
     trip.set_bottom_minutes(90)
-    expect ranking(ann) == "bo 90, cy 90" and names(ann, bo) == "Survey, Water"
+    expect ranking(ann) == ["bo: Survey, Water, saving 90", "cy: Survey, Water, saving 90"]
+    expect names_in(ann.plan(bo)) == "Survey, Water"
     trip.set_bottom_minutes(130)
-    expect ranking(ann) == "bo 130, cy 130"
+    expect ranking(ann) == both_have_it_all
     trip.set_bottom_minutes(100)
     trip.set_minutes("Water", 35)
     trip.set_minutes("Cores", 20)
-    expect names(ann, bo) == "Survey, Water"
+    expect names_in(ann.plan(bo)) == "Survey, Water"
   })
 }
 
@@ -203,11 +201,11 @@ test "a plan keeps its tasks for as long as either's acceptance counts" {
     (trip, ann, bo, _) = three_alike(bottom_minutes: 110)
     agree(ann, bo)
     trip.set_minutes("Water", 50)
-    expect ann.answers(bo) == (:accepted, :accepted) and names(ann, bo) == "Survey, Cores"
+    expect ann.answers(bo) == (:accepted, :accepted) and names_in(ann.plan(bo)) == "Survey, Cores"
     ann.withdraw(bo)
-    expect names(ann, bo) == "Survey, Cores" and names(bo, ann) == "Survey, Cores"
+    expect names_in(ann.plan(bo)) == "Survey, Cores" and names_in(bo.plan(ann)) == "Survey, Cores"
     bo.withdraw(ann)
-    expect names(ann, bo) == "Survey, Water" and names(bo, ann) == "Survey, Water"
+    expect names_in(ann.plan(bo)) == "Survey, Water" and names_in(bo.plan(ann)) == "Survey, Water"
   })
 }
 
@@ -217,9 +215,9 @@ test "accepting an edited plan doesn't lose a picked task that there was no time
     ann.reorder(bo)
     trip.set_bottom_minutes(100)
     ann.accept(bo)
-    expect names(bo, ann) == "Cores, Survey"
+    expect names_in(bo.plan(ann)) == "Cores, Survey"
     trip.set_bottom_minutes(130)
-    expect names(bo, ann) == "Cores, Water, Survey"
+    expect names_in(bo.plan(ann)) == "Cores, Water, Survey"
   })
 }
 
@@ -230,7 +228,7 @@ test "an acceptance stops fixing the tasks once its partner has agreed another d
     trip.set_minutes("Water", 50)
     agree(bo, cy)
     cy.withdraw(bo)
-    expect names(ann, bo) == "Survey, Water" and ann.answers(bo).0 == :outdated
+    expect names_in(ann.plan(bo)) == "Survey, Water" and ann.answers(bo).0 == :outdated
   })
 }
 
@@ -244,7 +242,7 @@ test "going back to the suggestion makes a plan unedited, even if its tasks are 
     ann.client.send(Server.edits.start_over(trip.site_id, bo.id, Seen.of(ann.plan(bo))))
     expect ann.answers(bo) == (:accepted, :accepted)
     trip.set_bottom_minutes(130)
-    expect ranking(ann) == "bo 130, cy 130"
+    expect ranking(ann) == both_have_it_all
   })
 }
 
@@ -254,8 +252,8 @@ test "going back to the suggestion from a plan that was only accepted needs acce
     agree(ann, bo)
     trip.set_minutes("Water", 50)
     ann.client.send(Server.edits.start_over(trip.site_id, bo.id, Seen.of(ann.plan(bo))))
-    expect names(ann, bo) == "Survey, Water"
+    expect names_in(ann.plan(bo)) == "Survey, Water"
     trip.set_minutes("Water", 30)
-    expect names(ann, bo) == "Survey, Cores" and ann.answers(bo) == (:outdated, :outdated)
+    expect names_in(ann.plan(bo)) == "Survey, Cores" and ann.answers(bo) == (:outdated, :outdated)
   })
 }

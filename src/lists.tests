@@ -2,9 +2,7 @@ import test_tabs { css }
 import server/scenarios { becomes_true, wait }
 import ../share/catalog { TaskDetails }
 import ./account { signed_in }
-import ./answers { agree, ann_and_bo }
-import ./bookings { booked_beside_cy }
-import ./expedition { Diver, Expedition, set_up }
+import ./expedition { Diver, Expedition, agree, ann_and_bo, booked_beside_cy, set_up }
 import ./main { play }
 import ./people
 import ./sites

@@ -2,8 +2,7 @@
 import test_tabs { css }
 import server/scenarios
 import ./account { joined, signed_in }  // so that stet eval has these
-import ./answers { agree }
-import ./expedition { Diver, Expedition, team_at_sea }
+import ./expedition { agree, busy_schedule, team_at_sea }
 
 // Starts the server and runs a scene. Put any settings that the server needs here, as in "LIMIT=5".
 pub fn play(scene: fn()) {
@@ -40,26 +39,6 @@ test "each of a scientist's screens fits on a phone" with scenarios, test_tabs {
       expect tab.is_visible("Sign out") and not tab.overflows_horizontally(css("html"))
     }
   })
-}
-
-// Marisol has made a dive with Tomasz, and has another day held with him. Aiko and Kwame are
-// waiting.
-pub fn busy_schedule() -> (Expedition, List<Diver>) {
-  team = team_at_sea()
-  trip = Expedition { leader: signed_in("admin"), site_id: team[0].site_id }
-  for day in 3..=5 { trip.add_day(day) }
-  agree(team[0], team[1])
-  trip.book(3, team[0], team[1])
-  trip.log(
-    3,
-    ["Vent survey", "Temperature probe"],
-    note: "The fluid sampler's pump failed at 1:20.",
-  )
-  agree(team[0], team[1])
-  trip.book(4, team[0], team[1])
-  team[1].withdraw(team[0])
-  agree(team[2], team[3])
-  (trip, team)
 }
 
 test "the schedule, the log and their notices fit on a phone" with scenarios, test_tabs {

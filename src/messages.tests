@@ -4,8 +4,7 @@
 import random
 import test_tabs { css }
 import server/scenarios { kill, start }
-import ./answers { agree }
-import ./expedition { Diver, Expedition, three_alike }
+import ./expedition { Diver, Expedition, agree, three_alike }
 import ./main { play }
 import ./notices
 

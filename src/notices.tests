@@ -2,20 +2,16 @@ import calls { Seen }
 import tasks
 import test_tabs { css }
 import server/scenarios { kill, start }
-import ./answers { agree, ann_and_bo }
-import ./bookings { booked_beside_cy }
 import ./edits
-import ./expedition { Diver, Expedition, set_up, three_alike }
+import ./expedition {
+  Diver, Expedition, agree, ann_and_bo, booked_beside_cy, headline, notices_for, open_plan, set_up,
+  three_alike,
+}
 import ./lists
 import ./main { play }
 import ./people
-import ./plans { headline, open_plan }
 
 with scenarios, test_tabs
-
-pub fn notices_for(diver: Diver) -> List<Text> {
-  diver.client.open_tab("/").texts(css(".notices p"))
-}
 
 test "a scientist is told of a message, an acceptance and a change, until they've answered" {
   set_time_limit(2m)

@@ -2,22 +2,12 @@
 import calls { Seen }
 import test_tabs { css }
 import server/scenarios { kill, start }
-import ./answers { agree }
 import ./edits
-import ./expedition { Diver, cores_or_water }
+import ./expedition { agree, cores_or_water, names_in, notices_for, open_plan, planned, ranking }
 import ./main { play }
-import ./notices { notices_for }
-import ./partners
-import ./plans { open_plan, planned }
+import ./answers
 
 with scenarios, test_tabs
-
-fn names_in(plan: Plan) -> Text { plan.steps.map(step => step.name).join(", ") }
-
-fn ranking(diver: Diver) -> List<Text> {
-  diver.client.send(Server.partners.at_site(diver.site_id)).ranked
-    .map(it => "{it.name}: {names_in(it.plan)}, saving {it.plan.saved_minutes()}")
-}
 
 test "a task that's out of service saves nothing, and its time goes to another until it's back" {
   play(() => {

@@ -1,17 +1,11 @@
 import test_tabs { BrowserTab, css }
 import server/scenarios { becomes_true, wait }
-import ./answers { agree, ann_and_bo }
-import ./expedition { Diver, cores_or_water, set_up }
+import ./expedition {
+  Diver, agree, ann_and_bo, cores_or_water, headline, open_plan, planned, set_up,
+}
 import ./main { play }
 
 with scenarios, test_tabs
-
-pub fn open_plan(diver: Diver, partner: Diver) -> BrowserTab {
-  diver.client.open_tab("/sites/{diver.site_id}/with/{partner.id}")
-}
-
-pub fn headline(tab: BrowserTab) -> Text { tab.texts(css(".answers h2")).join("") }
-pub fn planned(tab: BrowserTab) -> Text { tab.texts(css(".planned strong")).join(", ") }
 
 test "both see the same plan, each from their own side" {
   play(() => {

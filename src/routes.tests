@@ -5,11 +5,8 @@ import server/request_search
 import server/scenarios
 import ../share/catalog { TaskDetails }
 import ./account { signed_in }
-import ./answers { agree }
-import ./days { march }
 import ./done_tasks
-import ./expedition { Expedition, set_up }
-import ./main { play }
+import ./expedition { Expedition, agree, march, play_with_expedition }
 import ./notices
 
 // Some rules are only checked as each change is saved, and this looks for a call that breaks one.
@@ -22,13 +19,6 @@ test "no request breaks a rule, or gets a 500" with scenarios {
 test "nor does any request once there are days and a log" with scenarios {
   set_time_limit(5m)
   request_search.run(play_with_expedition, u8(each(0..2)), set_up_schedule)
-}
-
-fn play_with_expedition(scene: fn()) {
-  play(() => {
-    _ = set_up()
-    scene()
-  })
 }
 
 // The search replays parts of this as other people, in other orders and with other values.

@@ -2,10 +2,8 @@ import test_tabs { css }
 import server/scenarios { anonymous, becomes_true }
 import ../share/catalog { TaskDetails }
 import ./account { joined, signed_in }
-import ./answers { agree, ann_and_bo }
-import ./expedition { set_up }
+import ./expedition { agree, ann_and_bo, open_plan, set_up }
 import ./main { play }
-import ./plans { open_plan }
 import ./standard_tasks
 
 with scenarios

@@ -1,7 +1,7 @@
 // These tests break each rule in rules.stet on purpose. The mutations never do, so nothing else
 // would notice if a rule were weakened or removed.
 import ./answers
-import ./days { march }
+import ./expedition { march }
 
 const leader = Role.leader.rank()
 

@@ -1,11 +1,8 @@
 import test_tabs { BrowserTab, css }
 import server/scenarios { wait }
-import ./answers { agree }
-import ./bookings { booked_beside_cy }
 import ./days
-import ./expedition { Diver, Expedition }
+import ./expedition { Diver, Expedition, agree, booked_beside_cy, notices_for }
 import ./main { play }
-import ./notices { notices_for }
 import ./partners
 import ./sites
 
