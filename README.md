@@ -122,7 +122,7 @@ The page uses Stet's data table, sortable list, dialogs, saved drafts, toasts, t
 
 To take a screenshot with a realistic team:
 
-    stet eval src/main.stet 'team_at_sea()[0].client.open_tab("/").screenshot("home")'
+    stet eval src/main.stet 'team_at_sea().1.client.open_tab("/").screenshot("home")'
     stet eval src/main.stet 'busy_schedule().0.leader.open_tab("/schedule").screenshot("schedule")'
 
 ## Putting it online

@@ -3,7 +3,7 @@ import tasks
 import server/scenarios { kill, start }
 import ../share/catalog { SiteDetails, TaskDetails }
 import ./account { signed_in }
-import ./expedition { Diver, agree, ann_and_bo, board, set_up, three_alike }
+import ./expedition { agree, ann_and_bo, board, set_up, three_alike }
 import ./main { play }
 import ./sites
 import ./lists
@@ -15,7 +15,7 @@ with scenarios
 
 test "a dive is agreed once both have accepted, and until either withdraws" {
   play(() => {
-    (ann, bo) = ann_and_bo(set_up())
+    (_, ann, bo) = ann_and_bo()
     expect ann.answers(bo) == (:not_yet, :not_yet)
     ann.accept(bo)
     ann.accept(bo)
@@ -33,8 +33,7 @@ type Change = longer_task | shorter_dive | new_optional | weaker_essential
 
 test "after any change to the tasks both accept again, even if it's undone" {
   play(() => {
-    trip = set_up()
-    (ann, bo) = ann_and_bo(trip)
+    (trip, ann, bo) = ann_and_bo()
     agree(ann, bo)
     match each(Change.longer_task, :shorter_dive, :new_optional, :weaker_essential) {
       :longer_task => trip.set_minutes("Rocks", 31)
@@ -59,8 +58,7 @@ type Detour = leave | be_disabled | remove_and_add | move_and_start_over | renam
 
 test "a plan that comes back just as it was still has to be accepted again" {
   play(() => {
-    trip = set_up()
-    var (ann, bo) = ann_and_bo(trip)
+    var (trip, ann, bo) = ann_and_bo()
     agree(ann, bo)
     (plan, rocks) = (ann.plan(bo), trip.standard("Rocks"))
     match each(Detour.leave, :be_disabled, :remove_and_add, :move_and_start_over, :rename_task) {
@@ -96,8 +94,7 @@ test "a plan that comes back just as it was still has to be accepted again" {
 
 test "a change that isn't to their tasks leaves a dive agreed" {
   play(() => {
-    trip = set_up()
-    (ann, bo) = ann_and_bo(trip)
+    (trip, ann, bo) = ann_and_bo()
     agree(ann, bo)
     trip.set_minutes("Mosaic", 5)  // It would now fit, but it isn't what they agreed to.
     trip.set_minutes("Rocks", 30)
@@ -116,8 +113,7 @@ test "a change that isn't to their tasks leaves a dive agreed" {
 
 test "a plan isn't accepted if it has changed since it was seen, or no longer fits" {
   play(() => {
-    trip = set_up()
-    (ann, bo) = ann_and_bo(trip)
+    (trip, ann, bo) = ann_and_bo()
     late = Server.answers.accept(ann.site_id, bo.id, Seen.of(ann.plan(bo)))
     trip.set_minutes("Fluids", 50)
     expect ann.client.send(late) fails e and e.code == "changed_elsewhere"
@@ -129,8 +125,8 @@ test "a plan isn't accepted if it has changed since it was seen, or no longer fi
 
 test "nobody has two dives at one site" {
   play(() => {
-    trip = set_up()
-    ((ann, bo), cy) = (ann_and_bo(trip), trip.diver("cy", essential: ["Survey"]))
+    (trip, ann, bo) = ann_and_bo()
+    cy = trip.diver("cy", essential: ["Survey"])
     ann.accept(cy)
     ann.accept(bo)
     expect cy.answers(ann) == (:not_yet, :not_yet)
@@ -165,10 +161,9 @@ test "an acceptance outlasts a partner's offer to someone else, and their dive a
     (trip, ann, bo, cy) = three_alike()
     ann.accept(bo)
     bo.accept(cy)
-    pit_id = trip.with_site("Snake Pit").site_id
-    (bo_there, cy_there) = (Diver { ..bo, site_id: pit_id }, Diver { ..cy, site_id: pit_id })
-    for diver in [bo_there, cy_there] { diver.mark(["Survey"]) }
-    agree(bo_there, cy_there)
+    pit = trip.with_site("Snake Pit")
+    for diver in [bo, cy] { diver.at(pit).mark(["Survey"]) }
+    agree(bo.at(pit), cy.at(pit))
     bo.accept(ann)
     expect board(ann) == ["ann and bo", "bo and cy"]
   })
@@ -228,8 +223,7 @@ type Rival = edit_plan | change_task | break_task | leave
 test "an acceptance that races with a change never counts for the changed plan" {
   rival = each(Rival.edit_plan, :change_task, :break_task, :leave)
   play(() => {
-    trip = set_up()
-    (ann, bo) = ann_and_bo(trip)
+    (trip, ann, bo) = ann_and_bo()
     bo.accept(ann)
     (seen, rocks) = (Seen.of(ann.plan(bo)), trip.standard("Rocks").id)
     simulate(only: [], () => {
@@ -254,7 +248,7 @@ test "an acceptance that races with a change never counts for the changed plan" 
 
 test "nobody dives with themselves, or with someone who has left" {
   play(() => {
-    (ann, bo) = ann_and_bo(set_up())
+    (_, ann, bo) = ann_and_bo()
     agree(ann, bo)
     (seen, wishes) = (Seen.of(ann.plan(bo)), bo.wishes())
     expect ann.client.send(Server.answers.accept(ann.site_id, ann.id, seen)) fails e

@@ -2,9 +2,7 @@ import tasks
 import test_tabs { css }
 import server/scenarios
 import ./account { signed_in }
-import ./expedition {
-  Cruise, Diver, agree, march, notices_for, one_booked_dive, open_plan, two_agreed_dives,
-}
+import ./expedition { agree, march, notices_for, one_booked_dive, open_plan, two_agreed_dives }
 import ./main { play }
 import ./days
 import ./notices
@@ -16,9 +14,8 @@ const held = "3 held ann and bo: Survey, Cores, Water"
 
 test "a waiting dive is booked on a free day at its site, and stays agreed" {
   play(() => {
-    cruise = one_booked_dive()
-    Cruise { trip, ann, bo, cy, dee, .. } = cruise
-    expect cruise.days() == [booked, "4 free", "5 free"] and cruise.waiting() == ["cy and dee"]
+    (trip, ann, bo, cy, dee) = one_booked_dive()
+    expect cy.schedule() == [booked, "4 free", "5 free"] and cy.waiting_dives() == ["cy and dee"]
     expect ann.answers(bo) == (:accepted, :accepted)
 
     expect trip.book(3, cy, dee) fails e and e.message == "That day isn't free."
@@ -36,8 +33,7 @@ test "a waiting dive is booked on a free day at its site, and stays agreed" {
 
 test "a day is held with the plan that was last agreed, and booked again with the next" {
   play(() => {
-    cruise = one_booked_dive()
-    Cruise { trip, ann, bo, cy, dee, .. } = cruise
+    (trip, ann, bo, cy, dee) = one_booked_dive()
     ann.remove_task(bo, "Water")
     tab = cy.client.open_tab("/schedule")
     expect tab.texts(css("#days .badge")) == ["Held", "Free", "Free"]
@@ -47,82 +43,78 @@ test "a day is held with the plan that was last agreed, and booked again with th
 
     (one, other) = if each(true, false) { (ann, bo) } else { (bo, ann) }
     one.accept(other)
-    expect cruise.days()[0] == held
+    expect cy.schedule()[0] == held
     other.accept(one)
-    expect cruise.days()[0] == "3 booked ann and bo: Survey, Cores"
-    expect cruise.waiting() == ["cy and dee"]
+    expect cy.schedule()[0] == "3 booked ann and bo: Survey, Cores"
+    expect cy.waiting_dives() == ["cy and dee"]
   })
 }
 
 test "a leader's change holds a day, even if it's undone" {
   play(() => {
-    cruise = one_booked_dive()
-    seen = cruise.trip.seen_day(3).value
-    cruise.trip.set_minutes("Survey", 90)
-    expect cruise.days()[0] == held and cruise.trip.seen_day(3).value == seen
-    cruise.trip.set_minutes("Survey", 60)
-    expect cruise.days()[0] == held
+    (trip, _, _, cy, _) = one_booked_dive()
+    seen = trip.seen_day(3).value
+    trip.set_minutes("Survey", 90)
+    expect cy.schedule()[0] == held and trip.seen_day(3).value == seen
+    trip.set_minutes("Survey", 60)
+    expect cy.schedule()[0] == held
   })
 }
 
 test "agreeing with someone else frees a day, and undoing that doesn't bring the booking back" {
   play(() => {
-    cruise = one_booked_dive()
-    Cruise { trip, ann, bo, cy, dee, .. } = cruise
+    (trip, ann, bo, cy, dee) = one_booked_dive()
     if each(false, true) { trip.book(4, cy, dee) }
     bo.withdraw(ann)
     cy.withdraw(dee)
     bo.accept(cy)
-    expect cruise.days()[0] == held
+    expect cy.schedule()[0] == held
     cy.accept(bo)
-    expect cruise.days() == ["3 free", "4 free", "5 free"]
+    expect cy.schedule() == ["3 free", "4 free", "5 free"]
     bo.withdraw(cy)
     agree(bo, ann)
-    expect cruise.days()[0] == "3 free" and cruise.waiting() == ["ann and bo"]
+    expect cy.schedule()[0] == "3 free" and cy.waiting_dives() == ["ann and bo"]
   })
 }
 
 test "leaving or being disabled frees a day for good" {
   play(() => {
-    cruise = one_booked_dive()
-    var one = copy cruise.ann, other = copy cruise.bo
+    (trip, ann, bo, cy, _) = one_booked_dive()
+    var one = copy ann, other = copy bo
     if each(false, true) { swap(edit one, edit other) }
     if each(true, false) {
       one.leave()
     } else {
       name = one.client.send(Server.account.my_name())
-      for is_off in [true, false] { cruise.trip.set_disabled(one.id, is_off) }
+      for is_off in [true, false] { trip.set_disabled(one.id, is_off) }
 
       one.client = signed_in(name)
     }
 
-    expect cruise.days()[0] == "3 free"
+    expect cy.schedule()[0] == "3 free"
     one.mark(["Survey"], optional: ["Cores", "Water"])
     agree(one, other)
-    expect cruise.days()[0] == "3 free" and cruise.waiting() == ["ann and bo", "cy and dee"]
+    expect cy.schedule()[0] == "3 free" and cy.waiting_dives() == ["ann and bo", "cy and dee"]
   })
 }
 
 test "what someone does at another site leaves their day alone" {
   play(() => {
-    cruise = one_booked_dive()
-    (ann, cy) = (
-      Diver { ..cruise.ann, site_id: cruise.pit_id },
-      Diver { ..cruise.cy, site_id: cruise.pit_id },
-    )
-    for diver in [ann, cy] { diver.mark(["Survey"]) }
-    agree(ann, cy)
-    cruise.pit().book(5, ann, cy)
-    expect cruise.days() == [booked, "4 free", "5 booked ann and cy: Survey"]
-    ann.leave()
-    expect cruise.days() == [booked, "4 free", "5 free"]
+    (trip, ann, _, cy, _) = one_booked_dive()
+    pit = trip.at("Snake Pit")
+    for diver in [ann, cy] { diver.at(pit).mark(["Survey"]) }
+    agree(ann.at(pit), cy.at(pit))
+    pit.book(5, ann, cy)
+    expect cy.schedule() == [booked, "4 free", "5 booked ann and cy: Survey"]
+    ann.at(pit).leave()
+    expect cy.schedule() == [booked, "4 free", "5 free"]
   })
 }
 
 test "a leader books, moves and frees a dive from the schedule" {
   play(() => {
-    cruise = two_agreed_dives()
-    tab = cruise.trip.leader.open_tab("/schedule")
+    (trip, ann, bo, cy, _) = two_agreed_dives()
+    tab = trip.leader.open_tab("/schedule")
     tab.click("Book ann and bo at Rainbow")
     expect tab.texts(css(".free-days button")) == ["March 3, 2027", "March 4, 2027"]
     tab.click(css(".free-days button", text: "March 3, 2027"))
@@ -133,7 +125,7 @@ test "a leader books, moves and frees a dive from the schedule" {
     tab.click("Move March 3, 2027")
     expect tab.texts(css(".free-days button")) == ["March 4, 2027"]
     tab.click(css(".free-days button"))
-    expect cruise.days() == ["3 free", "4 booked ann and bo: Survey, Cores, Water", "5 free"]
+    expect cy.schedule() == ["3 free", "4 booked ann and bo: Survey, Cores, Water", "5 free"]
 
     tab.click("Book cy and dee at Rainbow")
     tab.click(css(".free-days button"))
@@ -144,34 +136,33 @@ test "a leader books, moves and frees a dive from the schedule" {
     tab.click("Free March 4, 2027")
     tab.click("Free the day")
     expect tab.texts(css("#days .badge")) == ["Booked", "Free", "Free"]
-    expect cruise.waiting() == ["ann and bo"]
-    expect cruise.ann.answers(cruise.bo) == (:accepted, :accepted)
+    expect cy.waiting_dives() == ["ann and bo"]
+    expect ann.answers(bo) == (:accepted, :accepted)
   })
 }
 
 test "a held booking moves with its plan, but only to a free day at its site" {
   play(() => {
-    cruise = one_booked_dive()
-    Cruise { trip, ann, bo, cy, dee, .. } = cruise
+    (trip, ann, bo, cy, dee) = one_booked_dive()
     ann.remove_task(bo, "Water")
     expect trip.move(3, 5) fails e and e.message == "That day is at another site."
     expect trip.move(3, 3) fails e and e.message == "That day isn't free."
     expect trip.move(4, 3) fails e and e.message == "No dive is booked on that day."
     trip.move(3, 4)
-    expect cruise.days() == ["3 free", "4 held ann and bo: Survey, Cores, Water", "5 free"]
+    expect cy.schedule() == ["3 free", "4 held ann and bo: Survey, Cores, Water", "5 free"]
     trip.book(3, cy, dee)
     expect trip.move(4, 3) fails e and e.message == "That day isn't free."
     trip.free(4)
-    expect cruise.days()[1] == "4 free" and cruise.waiting().is_empty()
+    expect cy.schedule()[1] == "4 free" and cy.waiting_dives().is_empty()
   })
 }
 
 test "an old screen can't move or free the dive that has since been given the day" {
   play(() => {
-    cruise = one_booked_dive()
-    (trip, seen) = (cruise.trip, cruise.trip.seen_day(3))
+    (trip, _, _, cy, dee) = one_booked_dive()
+    seen = trip.seen_day(3)
     trip.free(3)
-    trip.book(3, cruise.cy, cruise.dee)
+    trip.book(3, cy, dee)
     expect trip.leader.send(Server.bookings.free(seen)) fails e and e.code == "changed_elsewhere"
     expect trip.leader.send(Server.bookings.move(seen, march(4))) fails e
       and e.code == "changed_elsewhere"
@@ -180,8 +171,7 @@ test "an old screen can't move or free the dive that has since been given the da
 
 test "when both dives are booked on both days at once, each gets a day of its own" {
   play(() => {
-    cruise = two_agreed_dives()
-    Cruise { trip, ann, bo, cy, dee, .. } = cruise
+    (trip, ann, bo, cy, dee) = two_agreed_dives()
     simulate(only: [], () => {
       replies = tasks.map_index(4, n => {
         (first, second) = if n < 2 { (ann, bo) } else { (cy, dee) }
@@ -193,13 +183,13 @@ test "when both dives are booked on both days at once, each gets a day of its ow
       expect replies.map(reply => reply.status()).sorted() == [200, 200, 400, 400]
     })
 
-    expect cruise.waiting().is_empty()
+    expect cy.waiting_dives().is_empty()
   })
 }
 
 test "the board, the sheet and their plan show the date" {
   play(() => {
-    Cruise { trip, ann, bo, cy, .. } = one_booked_dive()
+    (trip, ann, bo, cy, _) = one_booked_dive()
     board = cy.client.open_tab("/dives")
     expect board.texts(css(".dive-date")) == ["Booked for March 3, 2027", "Waiting for a day"]
     board.click("Dive sheet for ann and bo")
@@ -215,7 +205,7 @@ test "the board, the sheet and their plan show the date" {
 
 test "both are told of a booking, a move and a freed day, each until they dismiss it" {
   play(() => {
-    Cruise { trip, ann, bo, cy, .. } = one_booked_dive()
+    (trip, ann, bo, cy, _) = one_booked_dive()
     expect notices_for(ann) == ["Your dive with bo at Rainbow was booked for March 3, 2027."]
     expect notices_for(cy).is_empty()
     ann.client.open_tab("/sites/{trip.site_id}").click("Dismiss Rainbow with bo")
@@ -238,7 +228,7 @@ test "both are told of a booking, a move and a freed day, each until they dismis
 
 test "someone whose partner has left isn't still told that they're booked" {
   play(() => {
-    Cruise { ann, bo, .. } = one_booked_dive()
+    (_, ann, bo, _, _) = one_booked_dive()
     bo.leave()
     expect notices_for(ann) == [
       "bo is no longer planning to dive at Rainbow.",

@@ -3,14 +3,14 @@ import test_tabs { css }
 import server/saved_state
 import server/scenarios { becomes_true, kill, start, wait }
 import ./edits
-import ./expedition { ann_and_bo, open_plan, set_up, three_alike }
+import ./expedition { ann_and_bo, open_plan, three_alike }
 import ./main { play }
 
 with scenarios, test_tabs
 
 test "a pair sees what each has said and done, in order" {
   play(() => {
-    (ann, bo) = ann_and_bo(set_up())
+    (_, ann, bo) = ann_and_bo()
     (anns, bos) = (open_plan(ann, bo), open_plan(bo, ann))
     anns.click("Remove Rocks")
     anns.type("Message", "Can the rocks wait?")
@@ -29,7 +29,7 @@ test "a pair sees what each has said and done, in order" {
 
 test "a message shows on the partner's card until it's answered, and doesn't undo an acceptance" {
   play(() => {
-    (ann, bo) = ann_and_bo(set_up())
+    (_, ann, bo) = ann_and_bo()
     bo.accept(ann)
     ann.client.send(Server.conversation.send(ann.site_id, bo.id, "Port window?"))
     expect bo.answers(ann).0 == :accepted
@@ -45,7 +45,7 @@ test "a message shows on the partner's card until it's answered, and doesn't und
 
 test "a message whose reply is lost is sent once, and a blank one is refused" {
   play(() => {
-    (ann, bo) = ann_and_bo(set_up())
+    (_, ann, bo) = ann_and_bo()
     tab = open_plan(ann, bo)
     tab.type("Message", " ")
     tab.click("Send")

@@ -7,8 +7,8 @@ with scenarios, test_tabs
 
 test "a leader adds and removes days, which are listed in date order" {
   play(() => {
-    cruise = two_agreed_dives()
-    tab = cruise.trip.leader.open_tab("/schedule")
+    (trip, _, _, cy, _) = two_agreed_dives()
+    tab = trip.leader.open_tab("/schedule")
     tab.type("Date", "2027-03-03")
     tab.type("Site", "Snake Pit")
     tab.click("Add a day")
@@ -22,13 +22,13 @@ test "a leader adds and removes days, which are listed in date order" {
       == ["Snake Pit", "Rainbow", "Rainbow", "Snake Pit"]
 
     tab.click("Remove March 4, 2027")
-    expect cruise.days() == ["2 free", "3 free", "5 free"]
+    expect cy.schedule() == ["2 free", "3 free", "5 free"]
   })
 }
 
 test "any real date can be a day, however long ago, and no other" {
   play(() => {
-    trip = two_agreed_dives().trip
+    trip = two_agreed_dives().0
     for (date, status) in [("2027-02-30", 400), ("0000-01-01", 200), ("9999-12-31", 200)] {
       body = "\{\"date\": \"{date}\", \"site_id\": \"{trip.site_id}\"}"
       expect trip.leader.post("/_calls/days/add", body).status() == status
@@ -41,16 +41,15 @@ test "any real date can be a day, however long ago, and no other" {
 
 test "a scientist sees the days and the waiting dives but can't change them, and a visitor can't see them" {
   play(() => {
-    cruise = two_agreed_dives()
-    cruise.trip.add_day(2)
-    (ann, site_id) = (cruise.ann.client, cruise.trip.site_id)
-    tab = ann.open_tab("/schedule")
+    (trip, ann, _, _, _) = two_agreed_dives()
+    trip.add_day(2)
+    tab = ann.client.open_tab("/schedule")
     expect tab.texts(css("#days .badge")) == ["Free", "Free", "Free", "Free"]
     expect tab.texts(css("#waiting .names")) == ["ann and bo", "cy and dee"]
     expect tab.texts(css("#waiting .tasks"))[0] == "Survey, Cores, Water · 2 h 10 min"
     expect tab.texts(css("main button")) == ["Print"] and tab.count(css("main form")) == 0
-    expect ann.send(Server.days.add(march(9), site_id)) fails e and e.kind is :forbidden
-    expect ann.send(Server.days.remove(cruise.trip.seen_day(3))) fails e and e.kind is :forbidden
+    expect ann.client.send(Server.days.add(march(9), trip.site_id)) fails e and e.kind is :forbidden
+    expect ann.client.send(Server.days.remove(trip.seen_day(3))) fails e and e.kind is :forbidden
 
     expect anonymous().send(Server.days.schedule()) fails e and e.kind is :signed_out
     expect anonymous().send(Server.days.waiting()) fails e and e.kind is :signed_out
@@ -68,26 +67,26 @@ test "a new expedition's schedule is empty" {
 
 test "an old screen can't remove a day that has since taken the date" {
   play(() => {
-    cruise = two_agreed_dives()
-    late = Server.days.remove(cruise.trip.seen_day(3))
-    cruise.trip.leader.send(late)
-    cruise.pit().add_day(3)
-    expect cruise.trip.leader.send(late) fails e and e.code == "changed_elsewhere"
+    (trip, _, _, _, _) = two_agreed_dives()
+    late = Server.days.remove(trip.seen_day(3))
+    trip.leader.send(late)
+    trip.at("Snake Pit").add_day(3)
+    expect trip.leader.send(late) fails e and e.code == "changed_elsewhere"
   })
 }
 
 test "a site's days are removed with it" {
   play(() => {
-    cruise = two_agreed_dives()
-    cruise.trip.remove_site()
-    expect cruise.days() == ["5 free"] and cruise.waiting().is_empty()
+    (trip, _, _, cy, _) = two_agreed_dives()
+    trip.remove_site()
+    expect cy.schedule() == ["5 free"] and cy.waiting_dives().is_empty()
   })
 }
 
 test "a printout has every day and waiting dive, and no controls" {
   set_time_limit(2m)
   play(() => {
-    trip = two_agreed_dives().trip
+    trip = two_agreed_dives().0
     for later in 3..100 {
       trip.leader.send(
         Server.days.add(march(3).plus_days(later) else panic("it's soon"), trip.site_id)

@@ -3,7 +3,7 @@ import test_tabs { BrowserTab, css }
 import server/scenarios { anonymous, becomes_true, kill, start, wait }
 import ../share/catalog { SiteDetails, TaskDetails }
 import ./expedition {
-  Cruise, agree, board, booked_beside_cy, march, one_booked_dive, one_logged_dive,
+  Diver, agree, board, booked_beside_cy, march, one_booked_dive, one_logged_dive,
 }
 import ./main { play }
 import ./notices
@@ -20,14 +20,13 @@ fn tasks_of(entry: LogEntry) -> List<Text> {
   })
 }
 
-fn Cruise.tallies(self) -> Text {
-  @cy.client.send(Server.dive_log.tallies()).map(it => "{it.name} {it.dives}").join(", ")
+fn tallies_for(viewer: Diver) -> Text {
+  viewer.client.send(Server.dive_log.tallies()).map(it => "{it.name} {it.dives}").join(", ")
 }
 
 test "logging a dive takes it off the board, changes no list, edit or message, and happens once" {
   play(() => {
-    cruise = one_booked_dive()
-    Cruise { trip, ann, bo, cy, .. } = cruise
+    (trip, ann, bo, cy, _) = one_booked_dive()
     ann.reorder(bo)
     agree(ann, bo)
     ann.write(bo, "See you on deck")
@@ -40,8 +39,8 @@ test "logging a dive takes it off the board, changes no list, edit or message, a
       and e.message == "That day's dive is already in the log."
 
     expect trip.entries().map(entry => entry.note) == ["Pump failed"]
-    expect cruise.days()[0] == "3 made ann and bo: Cores, Water, Survey"
-    expect board(cy) == ["cy and dee"] and cruise.tallies() == "ann 1, bo 1, cy 0, dee 0"
+    expect cy.schedule()[0] == "3 made ann and bo: Cores, Water, Survey"
+    expect board(cy) == ["cy and dee"] and tallies_for(cy) == "ann 1, bo 1, cy 0, dee 0"
     expect (ann.wishes(), bo.wishes(), ann.plan(bo), ann.lines(bo)) == before
     expect ann.answers(bo) == (:not_yet, :not_yet)
   })
@@ -49,8 +48,7 @@ test "logging a dive takes it off the board, changes no list, edit or message, a
 
 test "neither is told that a logged dive fell through, and both can dive there again" {
   play(() => {
-    cruise = one_booked_dive()
-    Cruise { trip, ann, bo, cy, dee, .. } = cruise
+    (trip, ann, bo, cy, dee) = one_booked_dive()
     if each(false, true) { bo.withdraw(ann) }
     trip.log(3, [])
     for diver in [ann, bo] {
@@ -63,13 +61,13 @@ test "neither is told that a logged dive fell through, and both can dive there a
     trip.book(4, ann, cy)
     trip.log(4, ["Water"])
     expect trip.entries().map(entry => entry.date.day) == [4, 3]
-    expect cruise.tallies() == "ann 2, bo 1, cy 1, dee 0"
+    expect tallies_for(cy) == "ann 2, bo 1, cy 1, dee 0"
   })
 }
 
 test "logging a held day uses up the pair's acceptances, and leaves one of a plan with someone else" {
   play(() => {
-    Cruise { trip, ann, bo, .. } = one_booked_dive()
+    (trip, ann, bo, _, _) = one_booked_dive()
     ed = trip.diver("ed", essential: ["Survey"])
     ann.remove_task(bo, "Water")
     ann.accept(bo)
@@ -81,7 +79,7 @@ test "logging a held day uses up the pair's acceptances, and leaves one of a pla
 
 test "a held day is logged with the plan that it shows" {
   play(() => {
-    Cruise { trip, ann, .. } = one_booked_dive()
+    (trip, ann, _, _, _) = one_booked_dive()
     seen = trip.seen_day(3)
     ann.mark([], optional: ["Water"])
     trip.set_bottom_minutes(200)
@@ -98,8 +96,7 @@ test "a held day is logged with the plan that it shows" {
 
 test "an entry outlasts its site, its tasks, its people and a restart" {
   play(() => {
-    cruise = one_logged_dive()
-    Cruise { trip, ann, bo, .. } = cruise
+    (trip, ann, bo, cy, _) = one_logged_dive()
     trip.set_minutes("Survey", 90)
     (cores, rainbow) = (trip.standard("Cores"), trip.leader.send(Server.sites.one(trip.site_id)))
     renamed = TaskDetails { ..cores.details, name: "Mud" }
@@ -123,16 +120,16 @@ test "an entry outlasts its site, its tasks, its people and a restart" {
       "Water 30 optional optional false",
     ]
 
-    expect cruise.days() == ["3 made Ann K and bo: Survey, Cores, Water", "5 free"]
-    expect cruise.tallies() == "Ann K 1, bo 1"
-    expect cruise.pit().add_day(3) fails e
+    expect cy.schedule() == ["3 made Ann K and bo: Survey, Cores, Water", "5 free"]
+    expect tallies_for(cy) == "Ann K 1, bo 1"
+    expect trip.at("Snake Pit").add_day(3) fails e
       and e.message == "There's already a dive day on that date."
   })
 }
 
 test "a day that was made can't be removed, freed, moved or booked" {
   play(() => {
-    Cruise { trip, cy, dee, .. } = one_logged_dive()
+    (trip, _, _, cy, dee) = one_logged_dive()
     refusal = "That day's dive is already in the log."
     expect trip.leader.send(Server.days.remove(trip.seen_day(3))) fails e and e.message == refusal
     expect trip.free(3) fails e and e.message == refusal
@@ -145,7 +142,7 @@ test "a day that was made can't be removed, freed, moved or booked" {
 
 test "logging is refused for a free day, another pair or plan, or a task that wasn't planned" {
   play(() => {
-    Cruise { trip, ann, bo, cy, dee, .. } = one_booked_dive()
+    (trip, ann, bo, cy, dee) = one_booked_dive()
     expect trip.log(4, []) fails e and e.message == "No dive is booked on that day."
     late = Server.dive_log.record(trip.seen_day(3), [], "")
     ann.remove_task(bo, "Water")
@@ -161,7 +158,7 @@ test "logging is refused for a free day, another pair or plan, or a task that wa
 
 test "only a leader writes in the log, and a visitor can't read it" {
   play(() => {
-    Cruise { trip, ann, cy, dee, .. } = one_logged_dive()
+    (trip, ann, _, cy, dee) = one_logged_dive()
     trip.book(4, cy, dee)
     expect cy.client.send(Server.dive_log.record(trip.seen_day(4), [], "")) fails e
       and e.kind is :forbidden
@@ -176,8 +173,7 @@ test "only a leader writes in the log, and a visitor can't read it" {
 
 test "logging that races with a new agreement or another leader makes one entry, of the plan seen" {
   play(() => {
-    cruise = one_booked_dive()
-    Cruise { trip, ann, bo, .. } = cruise
+    (trip, ann, bo, cy, _) = one_booked_dive()
     ann.remove_task(bo, "Water")
     ann.accept(bo)
     (seen, plan) = (trip.seen_day(3), Seen.of(bo.plan(ann)))
@@ -190,9 +186,9 @@ test "logging that races with a new agreement or another leader makes one entry,
 
       if statuses[1..].has(200) {
         expect statuses.sorted() == [200, 200, 400] and bo.answers(ann) == (:accepted, :not_yet)
-        expect cruise.days()[0] == "3 made ann and bo: Survey, Cores, Water"
+        expect cy.schedule()[0] == "3 made ann and bo: Survey, Cores, Water"
       } else {
-        expect cruise.days()[0] == "3 booked ann and bo: Survey, Cores"
+        expect cy.schedule()[0] == "3 booked ann and bo: Survey, Cores"
       }
     })
   })
@@ -207,7 +203,7 @@ fn log_as_made(tab: BrowserTab) {
 test "a leader ticks what was done and confirms, and everyone can then read the entry"
     with test_tabs {
   play(() => {
-    Cruise { trip, cy, .. } = one_booked_dive()
+    (trip, _, _, cy, _) = one_booked_dive()
     reader = cy.client.open_tab("/log")
     expect reader.is_visible("No dive has been logged yet.")
     tab = trip.leader.open_tab("/schedule")
@@ -280,7 +276,7 @@ test "no key logs a dive, wherever it's pressed and however often" with test_tab
 
 test "a leader corrects a note, or clears it" with test_tabs {
   play(() => {
-    trip = one_logged_dive().trip
+    trip = one_logged_dive().0
     (tab, note) = (trip.leader.open_tab("/log"), each("é".repeat(500), ""))
     tab.click("Correct the note for March 3, 2027")
     tab.type("Note", note)
@@ -293,7 +289,7 @@ test "confirming is refused if the plan or the pair has changed, and the note st
     with test_tabs {
   set_time_limit(2m)
   play(() => {
-    Cruise { trip, ann, bo, cy, dee, .. } = one_booked_dive()
+    (trip, ann, bo, cy, dee) = one_booked_dive()
     tab = trip.leader.open_tab("/schedule/2027-03-03/log")
     tab.click("Water, 30 min")
     tab.type("Note", "Pump failed")
@@ -335,7 +331,7 @@ test "a plan that changes while the leader is being asked isn't logged" with tes
 test "a held day can be logged from its screen, but not a free one, nor by a scientist"
     with test_tabs {
   play(() => {
-    Cruise { trip, ann, .. } = one_booked_dive()
+    (trip, ann, _, _, _) = one_booked_dive()
     expect ann.client.open_tab("/schedule/2027-03-03/log")
       .is_visible("Only an expedition leader can log a dive.")
     tab = trip.leader.open_tab("/schedule/2027-03-04/log")
@@ -353,7 +349,7 @@ test "a held day can be logged from its screen, but not a free one, nor by a sci
 test "a long log is drawn as it's scrolled to, and printed whole" with test_tabs {
   set_time_limit(2m)
   play(() => {
-    Cruise { trip, ann, bo, .. } = one_logged_dive()
+    (trip, ann, bo, _, _) = one_logged_dive()
     for day in 6..=31 {
       trip.add_day(day)
       agree(ann, bo)

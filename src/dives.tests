@@ -6,19 +6,21 @@ import ./main { play }
 
 with scenarios, test_tabs
 
+test "the board is empty until someone has chosen a site" {
+  play(() => {
+    expect set_up().leader.open_tab("/dives").is_visible("Nobody has chosen a site yet.")
+  })
+}
+
 test "the board lists each agreed dive once, and who is still looking" {
   play(() => {
-    trip = set_up()
-    tab = trip.leader.open_tab("/dives")
-    expect tab.is_visible("Nobody has chosen a site yet.")
-
-    (ann, bo) = ann_and_bo(trip)
+    (trip, ann, bo) = ann_and_bo()
     (cy, di) = (trip.diver("cy", essential: ["Cores"]), trip.diver("di", optional: ["Cores"]))
     (flo, ed) = (trip.diver("flo", essential: ["Probe"]), trip.diver("ed", essential: ["Probe"]))
     agree(bo, ann)
     agree(cy, di)
     ed.accept(flo)
-    tab.reload()
+    tab = trip.leader.open_tab("/dives")
     expect tab.texts(css(".stats dd")) == ["2", "95 min", "2"]
     expect tab.texts(css(".dive h3")) == ["ann and bo", "cy and di"]
     expect tab.texts(css(".dive small"))
@@ -33,8 +35,7 @@ test "the board lists each agreed dive once, and who is still looking" {
 
 test "a dive's sheet has its tasks in order, and only while it's agreed" {
   play(() => {
-    trip = set_up()
-    (ann, bo) = ann_and_bo(trip)
+    (trip, ann, bo) = ann_and_bo()
     agree(ann, bo)
     tab = trip.leader.open_tab("/dives")
     tab.click("Dive sheet for ann and bo")
@@ -50,7 +51,7 @@ test "a dive's sheet has its tasks in order, and only while it's agreed" {
 
 test "a sheet says whose each task is, even if they have the same first name" {
   play(() => {
-    (ann, bo) = ann_and_bo(set_up())
+    (_, ann, bo) = ann_and_bo()
     _ = ann.client.send(Server.account.rename(Edit.of("ann", "Ana Silva")))
     _ = bo.client.send(Server.account.rename(Edit.of("bo", "Ana Colaço")))
     agree(ann, bo)
@@ -66,7 +67,7 @@ test "two people with different names have different labels, wherever their plan
   at = each(0..names.size)
   (name, partners_name) = (names[at], names[(at + each(1..names.size)) % names.size])
   play(() => {
-    (ann, bo) = ann_and_bo(set_up())
+    (_, ann, bo) = ann_and_bo()
     _ = ann.client.send(Server.account.rename(Edit.of("ann", name)))
     _ = bo.client.send(Server.account.rename(Edit.of("bo", partners_name)))
     agree(ann, bo)

@@ -1,6 +1,6 @@
 import test_tabs { css }
 import server/scenarios
-import ./expedition { Cruise, Diver, agree, march, notices_for, one_booked_dive, one_logged_dive }
+import ./expedition { Diver, agree, march, notices_for, one_booked_dive, one_logged_dive }
 import ./main { play }
 
 with scenarios, test_tabs
@@ -16,8 +16,7 @@ fn listed_tasks(diver: Diver) -> List<Text> {
 
 test "one takes the done tasks off and the other keeps them, and they can then agree a second dive" {
   play(() => {
-    cruise = one_logged_dive()
-    Cruise { trip, ann, bo, cy, .. } = cruise
+    (trip, ann, bo, cy, _) = one_logged_dive()
     expect notices_for(ann)[1]
       == "Done at Rainbow on March 3, 2027: Survey, Cores. Take the done tasks off your list? Any plan there would need accepting again."
     expect cy.offers().is_empty()
@@ -32,13 +31,13 @@ test "one takes the done tasks off and the other keeps them, and they can then a
     expect trip.book(4, ann, bo) fails e and e.kind is :invalid
     bo.accept(ann)
     trip.book(4, ann, bo)
-    expect cruise.days()[1] == "4 booked ann and bo: Survey, Water, Cores"
+    expect cy.schedule()[1] == "4 booked ann and bo: Survey, Water, Cores"
   })
 }
 
 test "someone who takes off all of their list leaves the site" {
   play(() => {
-    Cruise { trip, ann, .. } = one_booked_dive()
+    (trip, ann, _, _, _) = one_booked_dive()
     ann.mark([], optional: ["Water"])
     trip.log(3, ["Survey", "Cores", "Water"])
     tab = ann.client.open_tab("/sites/{trip.site_id}")
@@ -51,7 +50,7 @@ test "someone who takes off all of their list leaves the site" {
 
 test "there's no offer for someone whose list has no done task" {
   play(() => {
-    Cruise { trip, ann, bo, .. } = one_booked_dive()
+    (trip, ann, bo, _, _) = one_booked_dive()
     ann.mark([], optional: ["Water"])
     trip.log(3, ["Survey"])
     ann.mark(["Survey"])
@@ -61,7 +60,7 @@ test "there's no offer for someone whose list has no done task" {
 
 test "an offer that has nothing left to take off doesn't come back" {
   play(() => {
-    Cruise { ann, .. } = one_logged_dive()
+    (_, ann, _, _, _) = one_logged_dive()
     offer = copy ann.offers()[0]
     if each(true, false) { ann.leave() } else { ann.mark(["Water"]) }
     ann.mark(["Survey"], optional: ["Cores", "Water"])
@@ -72,7 +71,7 @@ test "an offer that has nothing left to take off doesn't come back" {
 
 test "an old screen can't take someone off a site without having warned them" {
   play(() => {
-    Cruise { ann, .. } = one_logged_dive()
+    (_, ann, _, _, _) = one_logged_dive()
     offer = copy ann.offers()[0]
     ann.mark(["Survey"], optional: ["Cores"])
     expect ann.take_off(offer) fails e and e.code == "changed_elsewhere"
@@ -81,20 +80,19 @@ test "an old screen can't take someone off a site without having warned them" {
 
 test "taking tasks off is a change to the list, so their next day is held, or freed if they leave" {
   play(() => {
-    cruise = one_booked_dive()
-    Cruise { trip, ann, bo, .. } = cruise
+    (trip, ann, bo, cy, _) = one_booked_dive()
     (done, status) = each((1, "4 held"), (3, "4 free"))
     trip.log(3, ["Survey", "Cores", "Water"][..done])
     agree(ann, bo)
     trip.book(4, ann, bo)
     ann.take_off(ann.offers()[0])
-    expect cruise.days()[1].starts_with(status)
+    expect cy.schedule()[1].starts_with(status)
   })
 }
 
 test "each dive has its own offer, which works even if the essentials no longer fit" {
   play(() => {
-    Cruise { trip, ann, bo, .. } = one_booked_dive()
+    (trip, ann, bo, _, _) = one_booked_dive()
     trip.log(3, ["Cores"])
     agree(ann, bo)
     trip.book(4, ann, bo)

@@ -31,9 +31,8 @@ test "a scientist swaps one optional task for another, and then goes back to the
 
 test "a task that exactly fills the spare time can be added" with test_tabs {
   play(() => {
-    trip = set_up()
+    (trip, ann, bo) = ann_and_bo()
     trip.set_bottom_minutes(170)
-    (ann, bo) = ann_and_bo(trip)
     tab = open_plan(ann, bo)
     tab.click("Remove Rocks")
     tab.click("Add Rocks")
@@ -43,7 +42,7 @@ test "a task that exactly fills the spare time can be added" with test_tabs {
 
 test "an agreed plan is locked until someone chooses to change it" with test_tabs {
   play(() => {
-    (ann, bo) = ann_and_bo(set_up())
+    (_, ann, bo) = ann_and_bo()
     agree(ann, bo)
     (anns, bos) = (open_plan(ann, bo), open_plan(bo, ann))
     expect not anns.is_visible("Remove Rocks")
@@ -62,7 +61,7 @@ test "an agreed plan is locked until someone chooses to change it" with test_tab
 
 test "moving a task changes the times, and needs accepting again" with test_tabs {
   play(() => {
-    (ann, bo) = ann_and_bo(set_up())
+    (_, ann, bo) = ann_and_bo()
     bo.accept(ann)
     tab = open_plan(ann, bo)
     tab.press_in(css(".planned li:last-child button[aria-label*=Rocks]:not(.remove)"), "space")
@@ -77,8 +76,7 @@ test "moving a task changes the times, and needs accepting again" with test_tabs
 
 test "the server refuses to remove an essential, or to add what doesn't fit or isn't wanted" {
   play(() => {
-    trip = set_up()
-    (ann, bo) = ann_and_bo(trip)
+    (trip, ann, bo) = ann_and_bo()
     agree(ann, bo)
     for (name, message) in [
       ("Fluids", "Fluids is essential to bo, so you can't remove it."),
@@ -103,8 +101,7 @@ test "the server refuses to remove an essential, or to add what doesn't fit or i
 
 test "an edit that changes nothing leaves a dive agreed" {
   play(() => {
-    trip = set_up()
-    (ann, bo) = ann_and_bo(trip)
+    (trip, ann, bo) = ann_and_bo()
     agree(ann, bo)
     (rocks, mosaic) = (trip.standard("Rocks").id, trip.standard("Mosaic").id)
     ann.client.send(Server.edits.add_task(trip.site_id, bo.id, rocks))
@@ -140,8 +137,7 @@ test "if both add a task at once and only one fits, one of them is refused" {
 
 test "edits last through a leader's change, but a new list brings a fresh suggestion" {
   play(() => {
-    trip = set_up()
-    (ann, bo) = ann_and_bo(trip)
+    (trip, ann, bo) = ann_and_bo()
     stale = Seen.of(bo.plan(ann))
     ann.client.send(Server.edits.move_task(trip.site_id, bo.id, trip.standard("Survey").id, none))
     expect bo.client.send(Server.edits.start_over(trip.site_id, ann.id, stale)) fails e

@@ -79,13 +79,14 @@ pub fn play_with_expedition(scene: fn()) {
 }
 
 // ## Sample teams
+// Each is a tuple of the expedition and then its scientists, in the order Ann, Bo, Cy and Dee.
 
 // Their plan is the survey, the fluids, the cores and the rocks, with no time for Ann's mosaic.
-pub fn ann_and_bo(trip: Expedition) -> (Diver, Diver) {
-  (
-    trip.diver("ann", essential: ["Survey", "Cores"], optional: ["Mosaic"]),
-    trip.diver("bo", essential: ["Survey", "Fluids"], optional: ["Rocks"]),
-  )
+pub fn ann_and_bo() -> (Expedition, Diver, Diver) {
+  trip = set_up()
+  ann = trip.diver("ann", essential: ["Survey", "Cores"], optional: ["Mosaic"])
+  bo = trip.diver("bo", essential: ["Survey", "Fluids"], optional: ["Rocks"])
+  (trip, ann, bo)
 }
 
 // Ann, Bo and Cy have the very same list, of these three tasks.
@@ -117,41 +118,37 @@ pub fn booked_beside_cy() -> (Expedition, Diver, Diver, Diver) {
   (trip, ann, bo, cy)
 }
 
-pub data Cruise { trip: Expedition, pit_id: Text, ann: Diver, bo: Diver, cy: Diver, dee: Diver }
-
 // Ann and Bo have agreed a dive at Rainbow, and so have Cy and Dee. The days are 3 and 4 March
 // there, and 5 March at Snake Pit.
-pub fn two_agreed_dives() -> Cruise {
+pub fn two_agreed_dives() -> (Expedition, Diver, Diver, Diver, Diver) {
   (trip, ann, bo, cy) = three_alike()
   dee = trip.diver("dee", essential: ["Survey"], optional: ["Cores", "Water"])
   agree(ann, bo)
   agree(cy, dee)
-  pit = trip.with_site("Snake Pit")
   for day in [3, 4] { trip.add_day(day) }
-  pit.add_day(5)
-  Cruise { trip, pit_id: pit.site_id, ann, bo, cy, dee }
+  trip.with_site("Snake Pit").add_day(5)
+  (trip, ann, bo, cy, dee)
 }
 
-pub fn Cruise.pit(self) -> Expedition { Expedition { ..@trip, site_id: @pit_id } }
-
-// Ann and Bo have 3 March.
-pub fn one_booked_dive() -> Cruise {
-  cruise = two_agreed_dives()
-  cruise.trip.book(3, cruise.ann, cruise.bo)
-  cruise
+// The same, and Ann and Bo have 3 March.
+pub fn one_booked_dive() -> (Expedition, Diver, Diver, Diver, Diver) {
+  (trip, ann, bo, cy, dee) = two_agreed_dives()
+  trip.book(3, ann, bo)
+  (trip, ann, bo, cy, dee)
 }
 
 // Ann and Bo dived on 3 March, and didn't get to the water.
-pub fn one_logged_dive() -> Cruise {
-  cruise = one_booked_dive()
-  cruise.trip.log(3, ["Survey", "Cores"], note: "Pump failed")
-  cruise
+pub fn one_logged_dive() -> (Expedition, Diver, Diver, Diver, Diver) {
+  (trip, ann, bo, cy, dee) = one_booked_dive()
+  trip.log(3, ["Survey", "Cores"], note: "Pump failed")
+  (trip, ann, bo, cy, dee)
 }
 
-// The example sites, and a team that has chosen Lucky Strike. It's for screenshots (README.md).
-pub fn team_at_sea() -> List<Diver> {
+// The example sites, and a lifelike team that has chosen Lucky Strike, for layouts and screenshots.
+// It gives Marisol, Tomasz, Aiko and Kwame.
+pub fn team_at_sea() -> (Expedition, Diver, Diver, Diver, Diver) {
   trip = from_the_examples()
-  team: List<(Text, List<Str>, List<Str>, Text)> = [
+  lists: List<(Text, List<Str>, List<Str>, Text)> = [
     (
       "Marisol Vega",
       ["Vent survey", "Vent fluid samples"],
@@ -179,33 +176,34 @@ pub fn team_at_sea() -> List<Diver> {
     ),
   ]
 
-  team.map(((name, essential, optional, goal)) => {
+  team = lists.map(((name, essential, optional, goal)) => {
     short_name = first_name(name).lower_ascii()
     diver = trip.diver(short_name)
     _ = diver.client.send(Server.account.rename(Edit.of(short_name, name)))
     diver.mark(essential, optional: optional, goal: goal)
     diver
   })
+
+  (trip, team[0], team[1], team[2], team[3])
 }
 
 // Marisol has made a dive with Tomasz, and has another day held with him. Aiko and Kwame are
 // waiting.
-pub fn busy_schedule() -> (Expedition, List<Diver>) {
-  team = team_at_sea()
-  trip = Expedition { leader: signed_in("admin"), site_id: team[0].site_id }
+pub fn busy_schedule() -> (Expedition, Diver, Diver, Diver, Diver) {
+  (trip, marisol, tomasz, aiko, kwame) = team_at_sea()
   for day in 3..=5 { trip.add_day(day) }
-  agree(team[0], team[1])
-  trip.book(3, team[0], team[1])
+  agree(marisol, tomasz)
+  trip.book(3, marisol, tomasz)
   trip.log(
     3,
     ["Vent survey", "Temperature probe"],
     note: "The fluid sampler's pump failed at 1:20.",
   )
-  agree(team[0], team[1])
-  trip.book(4, team[0], team[1])
-  team[1].withdraw(team[0])
-  agree(team[2], team[3])
-  (trip, team)
+  agree(marisol, tomasz)
+  trip.book(4, marisol, tomasz)
+  tomasz.withdraw(marisol)
+  agree(aiko, kwame)
+  (trip, marisol, tomasz, aiko, kwame)
 }
 
 // ## What the leader does
@@ -222,6 +220,12 @@ pub fn Expedition.diver(self, name: Str, essential: [Str] = [], optional: [Str] 
 pub fn Expedition.with_site(self, name: Str) -> Expedition {
   details = SiteDetails { name, description: "", depth: 3_500, bottom_minutes: 180 }
   Expedition { site_id: @leader.send(Server.sites.add(details)), leader: copy @leader }
+}
+
+// The expedition as it is at another of its sites.
+pub fn Expedition.at(self, name: Str) -> Expedition {
+  site = @leader.send(Server.sites.list()).first_where(it => it.details.name == name)
+  Expedition { site_id: site?.id else panic("there's no such site"), leader: copy @leader }
 }
 
 pub fn Expedition.set_minutes(self, name: Str, minutes: Int) {
@@ -269,6 +273,9 @@ pub fn Expedition.log(self, day: Int, done: [Str], note: Str = "") {
 }
 
 // ## What a scientist does
+
+// The same scientist at another site.
+pub fn Diver.at(self, trip: Expedition) -> Diver { Diver { ..self, site_id: trip.site_id } }
 
 // Replaces their list.
 pub fn Diver.mark(self, essential: [Str], optional: [Str] = [], goal: Str = "") {
@@ -346,19 +353,17 @@ pub fn Expedition.seen_day(self, day: Int) -> Seen<Slot> {
   Seen.of(listed?.slot else panic("there's no such day"))
 }
 
-// A line for each day.
+// These give a line for each day, as the leader or a scientist is sent it.
 pub fn Expedition.schedule(self) -> List<Text> { @leader.send(Server.days.schedule()).map(summary) }
-
-// A line for each day, as Cy is sent it.
-pub fn Cruise.days(self) -> List<Text> { @cy.client.send(Server.days.schedule()).map(summary) }
+pub fn Diver.schedule(self) -> List<Text> { @client.send(Server.days.schedule()).map(summary) }
 
 fn summary(day: Day) -> Text {
   booking = day.slot.booking else return "{day.slot.date.day} {day.status.name}"
   "{day.slot.date.day} {day.status.name} {day.names.join(" and ")}: {names_in(booking.plan)}"
 }
 
-pub fn Cruise.waiting(self) -> List<Text> {
-  @cy.client.send(Server.days.waiting()).map(it => "{it.dive.first.name} and {it.dive.second.name}")
+pub fn Diver.waiting_dives(self) -> List<Text> {
+  @client.send(Server.days.waiting()).map(it => "{it.dive.first.name} and {it.dive.second.name}")
 }
 
 pub fn Expedition.entries(self) -> List<LogEntry> { @leader.send(Server.dive_log.entries()) }

@@ -311,7 +311,7 @@ fn need_of(diver: Diver, name: Str) -> Need {
 
 test "a mark that's canceled is gone, and one that's put back leaves a dive agreed" with test_tabs {
   play(() => {
-    (ann, bo) = ann_and_bo(set_up())
+    (_, ann, bo) = ann_and_bo()
     agree(ann, bo)
     tab = ann.client.open_tab("/sites/{ann.site_id}/list")
     for target in ["Probe: optional", "Cancel", "Edit your tasks"] { tab.click(target) }

@@ -20,16 +20,16 @@ pub fn play(scene: fn()) {
 test "each of a scientist's screens fits on a phone" with scenarios, test_tabs {
   set_time_limit(2m)
   play(() => {
-    team = team_at_sea()
-    agree(team[0], team[1])
-    (site_id, own_id, partner_id) = (team[0].site_id, team[0].id, team[1].id)
-    tab = team[0].client.open_tab("/")
+    (_, marisol, tomasz, aiko, _) = team_at_sea()
+    agree(marisol, tomasz)
+    (site_id, own_id, partner_id) = (marisol.site_id, marisol.id, tomasz.id)
+    tab = marisol.client.open_tab("/")
     tab.resize(360, 740)
     addresses: List<Text> = [
       "/",
       "/sites/{site_id}",
       "/sites/{site_id}/list",
-      "/sites/{site_id}/with/{team[2].id}",
+      "/sites/{site_id}/with/{aiko.id}",
       "/dives",
       "/dives/{site_id}/{own_id}/{partner_id}",
     ]
@@ -44,8 +44,8 @@ test "each of a scientist's screens fits on a phone" with scenarios, test_tabs {
 test "the schedule, the log and their notices fit on a phone" with scenarios, test_tabs {
   set_time_limit(2m)
   play(() => {
-    (trip, team) = busy_schedule()
-    for client in [copy trip.leader, copy team[0].client] {
+    (trip, marisol, _, _, _) = busy_schedule()
+    for client in [copy trip.leader, copy marisol.client] {
       tab = client.open_tab("/")
       tab.resize(360, 740)
       for address in ["/", "/schedule", "/schedule/2027-03-04/log", "/log"] {
@@ -72,7 +72,7 @@ test "on a desktop, the schedule has room for a dive of six tasks in three lines
 test "a task's mark and its button fit on a phone and on a tablet" with scenarios, test_tabs {
   set_time_limit(2m)
   play(() => {
-    (trip, team) = busy_schedule()
+    (trip, marisol, tomasz, aiko, _) = busy_schedule()
     trip.set_out_of_service("Sediment cores", true)
     setup = trip.leader.open_tab("/setup")
     for width in [360, 790, 870] {
@@ -81,9 +81,9 @@ test "a task's mark and its button fit on a phone and on a tablet" with scenario
     }
 
     // It's optional for Tomasz, who has a day held with Marisol, and essential to Aiko.
-    tab = team[1].client.open_tab("/")
+    tab = tomasz.client.open_tab("/")
     tab.resize(360, 740)
-    for rest in ["", "/list", "/with/{team[0].id}", "/with/{team[2].id}"] {
+    for rest in ["", "/list", "/with/{marisol.id}", "/with/{aiko.id}"] {
       tab.visit("/sites/{trip.site_id}{rest}")
       expect tab.is_visible("Out of service") and not tab.overflows_horizontally(css("html"))
     }

@@ -51,9 +51,7 @@ test "whatever people do, each is told of their partners' messages and nobody el
   })
 }
 
-fn Model.diver(self, site: Int, who: Int) -> Diver {
-  Diver { ..@team[who], site_id: @trips[site].site_id }
-}
+fn Model.diver(self, site: Int, who: Int) -> Diver { @team[who].at(@trips[site]) }
 
 fn Model.are_present(self, site: Int, one: Int, other: Int) -> Bool {
   @present.has((site, one)) and @present.has((site, other))

@@ -4,7 +4,7 @@ import test_tabs { css }
 import server/scenarios { kill, start }
 import ./edits
 import ./expedition {
-  Diver, Expedition, agree, ann_and_bo, booked_beside_cy, headline, notices_for, open_plan, set_up,
+  Diver, Expedition, agree, ann_and_bo, booked_beside_cy, headline, notices_for, open_plan,
   three_alike,
 }
 import ./lists
@@ -16,8 +16,7 @@ with scenarios, test_tabs
 test "a scientist is told of a message, an acceptance and a change, until they've answered" {
   set_time_limit(2m)
   play(() => {
-    trip = set_up()
-    (ann, bo) = ann_and_bo(trip)
+    (trip, ann, bo) = ann_and_bo()
     expect notices_for(ann).is_empty()
     bo.client.send(Server.conversation.send(bo.site_id, ann.id, "Shall we?"))
     expect notices_for(ann) == ["bo wrote about Rainbow: “Shall we?”"]
@@ -43,8 +42,7 @@ type Setback = withdraws | leaves | is_disabled | finds_another | needs_too_much
 
 test "a scientist is told why their dive is off, and can drop it" {
   play(() => {
-    trip = set_up()
-    (ann, bo) = ann_and_bo(trip)
+    (trip, ann, bo) = ann_and_bo()
     agree(ann, bo)
     expected = match each(
       Setback.withdraws, :leaves, :is_disabled, :finds_another, :needs_too_much,
@@ -131,8 +129,7 @@ test "if the tasks changed too while a partner was taken, the notice says so" {
 
 test "an offer stops waiting once its reader has agreed another dive" {
   play(() => {
-    trip = set_up()
-    (ann, bo) = ann_and_bo(trip)
+    (trip, ann, bo) = ann_and_bo()
     trip.diver("cy", essential: ["Survey"]).accept(ann)
     expect notices_for(ann).size == 1
     agree(ann, bo)
@@ -142,7 +139,7 @@ test "an offer stops waiting once its reader has agreed another dive" {
 
 test "a scientist is told that their partner has withdrawn, even if a message follows" {
   play(() => {
-    (ann, bo) = ann_and_bo(set_up())
+    (_, ann, bo) = ann_and_bo()
     agree(ann, bo)
     bo.withdraw(ann)
     bo.client.send(Server.conversation.send(bo.site_id, ann.id, "See you at dinner"))
@@ -155,7 +152,7 @@ test "a scientist is told that their partner has withdrawn, even if a message fo
 
 test "the news that a partner has withdrawn outlasts every message that they may write" {
   play(() => {
-    (ann, bo) = ann_and_bo(set_up())
+    (_, ann, bo) = ann_and_bo()
     agree(ann, bo)
     bo.withdraw(ann)
     for _ in 0..200 { bo.write(ann, "Sorry") }
@@ -166,7 +163,7 @@ test "the news that a partner has withdrawn outlasts every message that they may
 
 test "a plan that has changed can be dropped, without first accepting it" {
   play(() => {
-    (ann, bo) = ann_and_bo(set_up())
+    (_, ann, bo) = ann_and_bo()
     agree(ann, bo)
     bo.mark(["Survey"], optional: ["Probe"])
     ann.client.open_tab("/").click("Drop Rainbow with bo")
@@ -288,8 +285,8 @@ fn carry_out(deed: Deed, trip: Expedition, ann: Diver, bo: Diver, cy: Diver) {
 
 fn after_any_two_deeds(look: fn(Diver, Diver)) {
   play(() => {
-    trip = set_up()
-    ((ann, bo), cy) = (ann_and_bo(trip), trip.diver("cy", essential: ["Survey"]))
+    (trip, ann, bo) = ann_and_bo()
+    cy = trip.diver("cy", essential: ["Survey"])
     agree(ann, bo)
     for _ in 0..2 {
       carry_out(Deed.all[each(0..Deed.all.size)], trip, ann, bo, cy)

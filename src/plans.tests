@@ -1,15 +1,13 @@
 import test_tabs { BrowserTab, css }
 import server/scenarios { becomes_true, wait }
-import ./expedition {
-  Diver, agree, ann_and_bo, cores_or_water, headline, open_plan, planned, set_up,
-}
+import ./expedition { Diver, agree, ann_and_bo, cores_or_water, headline, open_plan, planned }
 import ./main { play }
 
 with scenarios, test_tabs
 
 test "both see the same plan, each from their own side" {
   play(() => {
-    (ann, bo) = ann_and_bo(set_up())
+    (_, ann, bo) = ann_and_bo()
     (anns, bos) = (open_plan(ann, bo), open_plan(bo, ann))
     for tab in [anns, bos] {
       expect tab.texts(css(".stats dd")) == ["60 min", "2 h 50 min", "10 min", "3 h"]
@@ -28,7 +26,7 @@ test "both see the same plan, each from their own side" {
 
 test "two scientists accept from their own screens, and one then calls it off" {
   play(() => {
-    (ann, bo) = ann_and_bo(set_up())
+    (_, ann, bo) = ann_and_bo()
     (anns, bos) = (open_plan(ann, bo), bo.client.open_tab("/sites/{bo.site_id}"))
     anns.click("Accept this plan")
     expect headline(anns) == "Waiting for bo"
@@ -46,8 +44,7 @@ test "two scientists accept from their own screens, and one then calls it off" {
 
 test "a plan that changes just before Accept is pressed isn't accepted unread" {
   play(() => {
-    trip = set_up()
-    (ann, bo) = ann_and_bo(trip)
+    (trip, ann, bo) = ann_and_bo()
     tab = open_plan(ann, bo)
     tab.hide()
     trip.set_minutes("Rocks", 40)
@@ -61,7 +58,7 @@ test "a plan that changes just before Accept is pressed isn't accepted unread" {
 
 test "an acceptance gets through a bad connection" {
   play(() => {
-    (ann, bo) = ann_and_bo(set_up())
+    (_, ann, bo) = ann_and_bo()
     bo.accept(ann)
     tab = open_plan(ann, bo)
     tab.set_network(each(:lost_request(1), :lost_reply(1), :repeat(5s)))
@@ -73,8 +70,8 @@ test "an acceptance gets through a bad connection" {
 
 test "someone who has agreed a dive isn't suggested to others, who are told why" {
   play(() => {
-    trip = set_up()
-    ((ann, bo), cy) = (ann_and_bo(trip), trip.diver("cy", essential: ["Survey"]))
+    (trip, ann, bo) = ann_and_bo()
+    cy = trip.diver("cy", essential: ["Survey"])
     cy.accept(bo)
     tab = open_plan(cy, ann)
     expect tab.is_visible("That takes back your acceptance of the plan with bo.")
@@ -91,8 +88,7 @@ test "someone who has agreed a dive isn't suggested to others, who are told why"
 
 test "a pair whose essentials no longer fit is shown why, and has nothing to accept" {
   play(() => {
-    trip = set_up()
-    (ann, bo) = ann_and_bo(trip)
+    (trip, ann, bo) = ann_and_bo()
     agree(ann, bo)
     trip.set_bottom_minutes(139)
     tab = ann.client.open_tab("/sites/{ann.site_id}")
@@ -108,8 +104,7 @@ test "a pair whose essentials no longer fit is shown why, and has nothing to acc
 
 test "someone who has to accept again is told what has changed" {
   play(() => {
-    trip = set_up()
-    (ann, bo) = ann_and_bo(trip)
+    (trip, ann, bo) = ann_and_bo()
     agree(ann, bo)
     trip.set_minutes("Cores", 50)
     tab = open_plan(bo, ann)
@@ -144,10 +139,9 @@ test "while a scientist has a day held, their plans there warn of what agreeing 
     expect warnings(bo, ann) == ["{replaces} {advice}"]
     expect warnings(cy, ann).is_empty()
 
-    pit_id = trip.with_site("Snake Pit").site_id
-    at_pit = [copy ann, copy cy].map(diver => Diver { ..diver, site_id: pit_id })
-    for diver in at_pit { diver.mark(["Survey"]) }
-    expect warnings(at_pit[0], at_pit[1]).is_empty()
+    pit = trip.with_site("Snake Pit")
+    for diver in [ann, cy] { diver.at(pit).mark(["Survey"]) }
+    expect warnings(ann.at(pit), cy.at(pit)).is_empty()
 
     // It stays once she has accepted, since Cy's answer would then free the day.
     open_plan(ann, cy).click("Accept this plan")

@@ -76,8 +76,7 @@ test "two sites can't share a name, and one that has changed isn't removed unsee
 
 test "a site can be removed with an agreed dive at it, whose scientists are told" with test_tabs {
   play(() => {
-    trip = set_up()
-    (ann, bo) = ann_and_bo(trip)
+    (trip, ann, bo) = ann_and_bo()
     agree(ann, bo)
     tab = open_plan(ann, bo)
     trip.leader.send(Server.sites.remove(Seen.of(trip.leader.send(Server.sites.one(trip.site_id)))))

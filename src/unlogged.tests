@@ -83,12 +83,11 @@ test "no booked or held day is lost unless the last question named it, and no ot
     (trip, ann, bo, cy) = booked_beside_cy()
     trip.log(3, ["Survey", "Cores", "Water"])
     pit = trip.with_site("Snake Pit")
-    (pit_bo, pit_cy) = (Diver { ..bo, site_id: pit.site_id }, Diver { ..cy, site_id: pit.site_id })
-    for diver in [pit_bo, pit_cy] { diver.mark(["Survey"]) }
+    for diver in [bo, cy] { diver.at(pit).mark(["Survey"]) }
     pit.add_day(5)
     for day in [6, 7] { trip.add_day(day) }
-    agree(pit_bo, pit_cy)
-    pit.book(5, pit_bo, pit_cy)
+    agree(bo.at(pit), cy.at(pit))
+    pit.book(5, bo, cy)
     dee = trip.diver("dee", essential: ["Survey"])
     agree(ann, dee)
     trip.book(7, ann, dee)
