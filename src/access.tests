@@ -97,7 +97,7 @@ fn ann_offers_a_dive(trip: Expedition, mailbox: Str, partner: Diver) -> Reply {
   ann = trip.diver(mailbox, essential: ["Vent survey"])
   _ = ann.client.send(Server.account.rename(Edit.of(mailbox, "Ann")))
   ann.accept(partner)
-  ann.client.send(Server.conversation.send(trip.site_id, partner.id, "Shall we?"))
+  ann.write(partner, "Shall we?")
 
   // Everyone in a scene starts with one password, and an outsider could sign in as her with that.
   ann.client.post_call(Server.account.change_password("a-password", "known only to her"))
@@ -153,7 +153,7 @@ test "nobody else can tell what a pair says or does before they've agreed" with 
       _ = trip.entries()
     }
 
-    cy.client.send(Server.edits.start_over(trip.site_id, ann.id, Seen.of(cy.plan(ann))))
+    cy.start_over(ann)
     cy.accept(ann)
   })
 }
@@ -190,16 +190,16 @@ fn set_up_users(name: Str) -> Customer {
   diver.mark(["Survey"], optional: ["Probe"], goal: "{name}'s goal")
   (probe, survey) = (trip.standard("Probe").id, trip.standard("Survey").id)
   user.send(Server.edits.move_task(trip.site_id, partner.id, probe, survey))
-  user.send(Server.conversation.send(trip.site_id, partner.id, "{name}'s message"))
+  diver.write(partner, "{name}'s message")
   agree(diver, partner)
   _ = user.send(Server.dives.sheet(trip.site_id, diver.id, partner.id))
 
   // The leaver has a list and a conversation to lose.
   leaving = Diver { client: copy leaver, id: leaver_id, site_id: trip.site_id }
   leaving.mark(["Survey"], optional: ["Probe"], goal: "left-{name}'s goal")
-  leaver.send(Server.conversation.send(trip.site_id, diver.id, "left-{name}'s message"))
-  user.send(Server.conversation.send(trip.site_id, leaver_id, "{name}'s reply"))
-  _ = leaver.send(Server.conversation.with_partner(trip.site_id, diver.id))
+  leaving.write(diver, "left-{name}'s message")
+  diver.write(leaving, "{name}'s reply")
+  _ = leaving.lines(diver)
 
   // They make one dive, and agree another.
   day = if name == access_test.names[0] { 1 } else { 11 }

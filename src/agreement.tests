@@ -7,7 +7,6 @@ import server/scenarios { TestClient, kill, start }
 import ../share/plan { Need, Plan }
 import ./account { signed_in }
 import ./answers
-import ./conversation
 import ./days { Status }
 import ./dives
 import ./edits
@@ -331,7 +330,7 @@ fn Model.withdraw(edit self, site: Int, who: Int, partner: Int) {
 
 fn Model.chat(self, site: Int, who: Int, partner: Int) {
   if not @sites[site].has_both(who, partner) { return }
-  @clients[who].send(Server.conversation.send(@sites[site].trip.site_id, @ids[partner], "Hello"))
+  @diver(site, who).write(@diver(site, partner), "Hello")
 }
 
 // ## Days and the log

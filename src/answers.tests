@@ -6,9 +6,7 @@ import ./account { signed_in }
 import ./expedition { agree, ann_and_bo, board, set_up, three_alike }
 import ./main { play }
 import ./sites
-import ./lists
 import ./edits
-import ./people
 import ./standard_tasks
 
 with scenarios
@@ -64,16 +62,16 @@ test "a plan that comes back just as it was still has to be accepted again" {
     match each(Detour.leave, :be_disabled, :remove_and_add, :move_and_start_over, :rename_task) {
       :leave => bo.leave()
       :be_disabled => {
-        for is_off in [true, false] { trip.leader.send(Server.people.set_disabled(bo.id, is_off)) }
+        for is_off in [true, false] { trip.set_disabled(bo.id, is_off) }
         bo.client = signed_in("bo")
       }
       :remove_and_add => {
-        bo.client.send(Server.edits.remove_task(trip.site_id, ann.id, rocks.id))
-        bo.client.send(Server.edits.add_task(trip.site_id, ann.id, rocks.id))
+        bo.remove_task(ann, "Rocks")
+        bo.add_task(ann, "Rocks")
       }
       :move_and_start_over => {
-        bo.client.send(Server.edits.move_task(trip.site_id, ann.id, plan.steps[0].task_id, none))
-        bo.client.send(Server.edits.start_over(trip.site_id, ann.id, Seen.of(bo.plan(ann))))
+        bo.reorder(ann)
+        bo.start_over(ann)
       }
       :rename_task => {
         (was, now) = (rocks.details, TaskDetails { ..rocks.details, name: "Stones" })
@@ -100,7 +98,7 @@ test "a change that isn't to their tasks leaves a dive agreed" {
     trip.set_minutes("Rocks", 30)
     bo.mark(["Survey", "Fluids"], optional: ["Rocks"], goal: "Iron")
     _ = trip.diver("cy", essential: ["Survey"])
-    _ = bo.client.send(Server.account.rename(Edit.of("bo", "Bodil")))
+    bo.rename("Bodil")
     was = trip.leader.send(Server.sites.one(trip.site_id)).details
     _ = trip.leader.send(Server.sites.update(trip.site_id, Edit.of(was, SiteDetails {
       ..was,
@@ -250,11 +248,11 @@ test "nobody dives with themselves, or with someone who has left" {
   play(() => {
     (_, ann, bo) = ann_and_bo()
     agree(ann, bo)
-    (seen, wishes) = (Seen.of(ann.plan(bo)), bo.wishes())
+    seen = Seen.of(ann.plan(bo))
     expect ann.client.send(Server.answers.accept(ann.site_id, ann.id, seen)) fails e
       and e.message == "A dive needs two scientists."
 
-    bo.client.send(Server.lists.leave(bo.site_id, Seen.of(wishes)))
+    bo.leave()
     expect ann.client.send(Server.answers.accept(ann.site_id, bo.id, seen)) fails e
       and e.kind is :not_found
     bo.mark(["Survey", "Fluids"], optional: ["Rocks"])
@@ -266,7 +264,7 @@ test "a plan with no tasks can't be accepted" {
   play(() => {
     trip = set_up()
     (ann, bo) = (trip.diver("ann", optional: ["Probe"]), trip.diver("bo", optional: ["Probe"]))
-    ann.client.send(Server.edits.remove_task(trip.site_id, bo.id, trip.standard("Probe").id))
+    ann.remove_task(bo, "Probe")
     expect bo.accept(ann) fails e and e.message == "There's nothing in this plan. Add a task first."
   })
 }

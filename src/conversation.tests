@@ -2,7 +2,6 @@ import tasks
 import test_tabs { css }
 import server/saved_state
 import server/scenarios { becomes_true, kill, start, wait }
-import ./edits
 import ./expedition { ann_and_bo, open_plan, three_alike }
 import ./main { play }
 
@@ -31,14 +30,14 @@ test "a message shows on the partner's card until it's answered, and doesn't und
   play(() => {
     (_, ann, bo) = ann_and_bo()
     bo.accept(ann)
-    ann.client.send(Server.conversation.send(ann.site_id, bo.id, "Port window?"))
+    ann.write(bo, "Port window?")
     expect bo.answers(ann).0 == :accepted
     expect ann.client.open_tab("/sites/{ann.site_id}").count(css(".last-word")) == 0
 
     ann.reorder(bo)
     tab = bo.client.open_tab("/sites/{bo.site_id}")
     expect tab.texts(css(".last-word")) == ["Port window?"]
-    bo.client.send(Server.conversation.send(bo.site_id, ann.id, "Yours."))
+    bo.write(ann, "Yours.")
     expect becomes_true(20s, () => tab.count(css(".last-word")) == 0)
   })
 }
@@ -115,7 +114,7 @@ test "a pair with 200 deeds can still edit, accept and withdraw" {
   play(() => {
     (trip, ann, bo, cy) = three_alike()
     for _ in 0..200 { ann.reorder(bo) }
-    bo.client.send(Server.edits.remove_task(trip.site_id, ann.id, trip.standard("Water").id))
+    bo.remove_task(ann, "Water")
     bo.accept(ann)
     bo.accept(cy)
     expect ann.lines(bo)

@@ -67,7 +67,7 @@ test "a new expedition's schedule is empty" {
 
 test "an old screen can't remove a day that has since taken the date" {
   play(() => {
-    (trip, _, _, _, _) = two_agreed_dives()
+    trip = two_agreed_dives().0
     late = Server.days.remove(trip.seen_day(3))
     trip.leader.send(late)
     trip.at("Snake Pit").add_day(3)

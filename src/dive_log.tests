@@ -83,7 +83,7 @@ test "a held day is logged with the plan that it shows" {
     seen = trip.seen_day(3)
     ann.mark([], optional: ["Water"])
     trip.set_bottom_minutes(200)
-    _ = ann.client.send(Server.account.rename(Edit.of("ann", "Zoe")))
+    ann.rename("Zoe")
     trip.leader.send(Server.dive_log.record(seen, seen.value.booking?.plan.task_ids() else [], ""))
     expect trip.entries()[0].plan.bottom_minutes == 130
     expect tasks_of(trip.entries()[0]) == [
@@ -103,11 +103,11 @@ test "an entry outlasts its site, its tasks, its people and a restart" {
     _ = trip.leader.send(Server.standard_tasks.update(cores.id, Edit.of(cores.details, renamed)))
     moved = SiteDetails { ..rainbow.details, name: "Arc", depth: 10 }
     _ = trip.leader.send(Server.sites.update(rainbow.id, Edit.of(rainbow.details, moved)))
-    trip.leader.send(Server.people.set_disabled(bo.id, true))
+    trip.set_disabled(bo.id, true)
     expect trip.leader.send(Server.people.withdraw(bo.id)) fails _
     trip.remove_site()
     trip.leader.send(Server.standard_tasks.remove(Seen.of(trip.standard("Water"))))
-    _ = ann.client.send(Server.account.rename(Edit.of("ann", "Ann K")))
+    ann.rename("Ann K")
     kill()
     start([])
 

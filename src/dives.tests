@@ -1,4 +1,3 @@
-import calls { Edit }
 import test_tabs { css }
 import server/scenarios { becomes_true }
 import ./expedition { agree, ann_and_bo, set_up }
@@ -52,8 +51,8 @@ test "a dive's sheet has its tasks in order, and only while it's agreed" {
 test "a sheet says whose each task is, even if they have the same first name" {
   play(() => {
     (_, ann, bo) = ann_and_bo()
-    _ = ann.client.send(Server.account.rename(Edit.of("ann", "Ana Silva")))
-    _ = bo.client.send(Server.account.rename(Edit.of("bo", "Ana Colaço")))
+    ann.rename("Ana Silva")
+    bo.rename("Ana Colaço")
     agree(ann, bo)
     tab = ann.client.open_tab("/dives/{ann.site_id}/{ann.id}/{bo.id}")
     expect tab.texts(css(".planned .want"))[2..]
@@ -68,8 +67,8 @@ test "two people with different names have different labels, wherever their plan
   (name, partners_name) = (names[at], names[(at + each(1..names.size)) % names.size])
   play(() => {
     (_, ann, bo) = ann_and_bo()
-    _ = ann.client.send(Server.account.rename(Edit.of("ann", name)))
-    _ = bo.client.send(Server.account.rename(Edit.of("bo", partners_name)))
+    ann.rename(name)
+    bo.rename(partners_name)
     agree(ann, bo)
     tab = ann.client.open_tab("/")
     addresses: List<Text> = [

@@ -109,7 +109,7 @@ test "an edit that changes nothing leaves a dive agreed" {
     ann.client.send(
       Server.edits.move_task(trip.site_id, bo.id, rocks, each(none, some(mosaic), some(rocks)))
     )
-    ann.client.send(Server.edits.start_over(trip.site_id, bo.id, Seen.of(ann.plan(bo))))
+    ann.start_over(bo)
     expect ann.answers(bo) == (:accepted, :accepted)
   })
 }
@@ -120,7 +120,7 @@ test "if both add a task at once and only one fits, one of them is refused" {
     ann = trip.diver("ann", essential: ["Survey"], optional: ["Cores"])
     bo = trip.diver("bo", essential: ["Mosaic"], optional: ["Rocks"])
     (cores, rocks) = (trip.standard("Cores").id, trip.standard("Rocks").id)
-    ann.client.send(Server.edits.remove_task(trip.site_id, bo.id, cores))
+    ann.remove_task(bo, "Cores")
     simulate(only: [], () => {
       replies = tasks.map_index(2, n => if n == 0 {
         ann.client.post_call(Server.edits.add_task(trip.site_id, bo.id, cores))
@@ -139,7 +139,7 @@ test "edits last through a leader's change, but a new list brings a fresh sugges
   play(() => {
     (trip, ann, bo) = ann_and_bo()
     stale = Seen.of(bo.plan(ann))
-    ann.client.send(Server.edits.move_task(trip.site_id, bo.id, trip.standard("Survey").id, none))
+    ann.reorder(bo)
     expect bo.client.send(Server.edits.start_over(trip.site_id, ann.id, stale)) fails e
       and e.code == "changed_elsewhere"
 
@@ -175,7 +175,7 @@ test "once no acceptance counts, a plan that nobody has edited is today's sugges
 test "an edited plan keeps its tasks, until it goes back to the suggestion" with test_tabs {
   play(() => {
     (trip, ann, bo, _) = three_alike(bottom_minutes: 100)
-    ann.client.send(Server.edits.remove_task(trip.site_id, bo.id, trip.standard("Cores").id))
+    ann.remove_task(bo, "Cores")
     trip.set_bottom_minutes(130)
     expect ranking(ann) == ["cy: Survey, Cores, Water, saving 130", "bo: Survey, saving 60"]
     open_plan(ann, bo).click("Back to the suggestion")
@@ -231,11 +231,10 @@ test "an acceptance stops fixing the tasks once its partner has agreed another d
 test "going back to the suggestion makes a plan unedited, even if its tasks are already those" {
   play(() => {
     (trip, ann, bo, _) = three_alike(bottom_minutes: 100)
-    cores = trip.standard("Cores").id
-    ann.client.send(Server.edits.remove_task(trip.site_id, bo.id, cores))
-    ann.client.send(Server.edits.add_task(trip.site_id, bo.id, cores))
+    ann.remove_task(bo, "Cores")
+    ann.add_task(bo, "Cores")
     agree(ann, bo)
-    ann.client.send(Server.edits.start_over(trip.site_id, bo.id, Seen.of(ann.plan(bo))))
+    ann.start_over(bo)
     expect ann.answers(bo) == (:accepted, :accepted)
     trip.set_bottom_minutes(130)
     expect ranking(ann) == both_have_it_all
@@ -247,7 +246,7 @@ test "going back to the suggestion from a plan that was only accepted needs acce
     (trip, ann, bo, _) = three_alike(bottom_minutes: 110)
     agree(ann, bo)
     trip.set_minutes("Water", 50)
-    ann.client.send(Server.edits.start_over(trip.site_id, bo.id, Seen.of(ann.plan(bo))))
+    ann.start_over(bo)
     expect names_in(ann.plan(bo)) == "Survey, Water"
     trip.set_minutes("Water", 30)
     expect names_in(ann.plan(bo)) == "Survey, Cores" and ann.answers(bo) == (:outdated, :outdated)

@@ -177,9 +177,8 @@ pub fn team_at_sea() -> (Expedition, Diver, Diver, Diver, Diver) {
   ]
 
   team = lists.map(((name, essential, optional, goal)) => {
-    short_name = first_name(name).lower_ascii()
-    diver = trip.diver(short_name)
-    _ = diver.client.send(Server.account.rename(Edit.of(short_name, name)))
+    diver = trip.diver(first_name(name).lower_ascii())
+    diver.rename(name)
     diver.mark(essential, optional: optional, goal: goal)
     diver
   })
@@ -277,6 +276,10 @@ pub fn Expedition.log(self, day: Int, done: [Str], note: Str = "") {
 // The same scientist at another site.
 pub fn Diver.at(self, trip: Expedition) -> Diver { Diver { ..self, site_id: trip.site_id } }
 
+pub fn Diver.rename(self, name: Str) {
+  _ = @client.send(Server.account.rename(Edit.of(@client.send(Server.account.my_name()), name)))
+}
+
 // Replaces their list.
 pub fn Diver.mark(self, essential: [Str], optional: [Str] = [], goal: Str = "") {
   list = @client.send(Server.lists.mine(@site_id))
@@ -325,6 +328,16 @@ pub fn Diver.reorder(self, partner: Diver) {
 pub fn Diver.remove_task(self, partner: Diver, name: Str) {
   step = @plan(partner).steps.first_where(it => it.name == name) else panic("it isn't in the plan")
   @client.send(Server.edits.remove_task(@site_id, partner.id, step.task_id))
+}
+
+pub fn Diver.add_task(self, partner: Diver, name: Str) {
+  step =
+    @plan_view(partner).left_out.first_where(it => it.name == name) else panic("it isn't left out")
+  @client.send(Server.edits.add_task(@site_id, partner.id, step.task_id))
+}
+
+pub fn Diver.start_over(self, partner: Diver) {
+  @client.send(Server.edits.start_over(@site_id, partner.id, Seen.of(@plan(partner))))
 }
 
 pub fn Diver.write(self, partner: Diver, message: Str) {

@@ -4,8 +4,6 @@ import ../share/catalog { TaskDetails }
 import ./account { signed_in }
 import ./expedition { Diver, Expedition, agree, ann_and_bo, booked_beside_cy, set_up }
 import ./main { play }
-import ./people
-import ./sites
 
 with scenarios
 
@@ -84,14 +82,7 @@ test "a task can't be removed while it's on a list, which goes with its site or 
       and e.message
         == "Cores can't be removed while someone wants it. Ask ann to take it off their list."
 
-    if each(true, false) {
-      trip.leader.send(Server.people.set_disabled(ann.id, true))
-    } else {
-      trip.leader.send(
-        Server.sites.remove(Seen.of(trip.leader.send(Server.sites.one(trip.site_id))))
-      )
-    }
-
+    if each(true, false) { trip.set_disabled(ann.id, true) } else { trip.remove_site() }
     trip.leader.send(removal)
   })
 }
@@ -280,10 +271,7 @@ fn happen(meanwhile: Meanwhile, trip: Expedition, edit ann: Diver) -> Need {
     }
     :left => ann.leave()
     :disabled => {
-      for is_disabled in [true, false] {
-        trip.leader.send(Server.people.set_disabled(ann.id, is_disabled))
-      }
-
+      for is_disabled in [true, false] { trip.set_disabled(ann.id, is_disabled) }
       ann.client = signed_in("ann")
     }
     :task_removed => {

@@ -2,14 +2,11 @@ import calls { Seen }
 import tasks
 import test_tabs { css }
 import server/scenarios { kill, start }
-import ./edits
 import ./expedition {
   Diver, Expedition, agree, ann_and_bo, booked_beside_cy, headline, notices_for, open_plan,
   three_alike,
 }
-import ./lists
 import ./main { play }
-import ./people
 
 with scenarios, test_tabs
 
@@ -18,7 +15,7 @@ test "a scientist is told of a message, an acceptance and a change, until they'v
   play(() => {
     (trip, ann, bo) = ann_and_bo()
     expect notices_for(ann).is_empty()
-    bo.client.send(Server.conversation.send(bo.site_id, ann.id, "Shall we?"))
+    bo.write(ann, "Shall we?")
     expect notices_for(ann) == ["bo wrote about Rainbow: “Shall we?”"]
     bo.accept(ann)
     expect notices_for(ann)
@@ -52,11 +49,11 @@ test "a scientist is told why their dive is off, and can drop it" {
         "bo has withdrawn from your plan at Rainbow."
       }
       :leaves => {
-        bo.client.send(Server.lists.leave(bo.site_id, Seen.of(bo.wishes())))
+        bo.leave()
         "bo is no longer planning to dive at Rainbow."
       }
       :is_disabled => {
-        trip.leader.send(Server.people.set_disabled(bo.id, true))
+        trip.set_disabled(bo.id, true)
         "bo is no longer planning to dive at Rainbow."
       }
       :finds_another => {
@@ -142,7 +139,7 @@ test "a scientist is told that their partner has withdrawn, even if a message fo
     (_, ann, bo) = ann_and_bo()
     agree(ann, bo)
     bo.withdraw(ann)
-    bo.client.send(Server.conversation.send(bo.site_id, ann.id, "See you at dinner"))
+    bo.write(ann, "See you at dinner")
     expect notices_for(ann) == [
       "bo has withdrawn from your plan at Rainbow.",
       "bo wrote about Rainbow: “See you at dinner”",
@@ -264,12 +261,9 @@ type Deed = write | withdraw | reorder | change_list | come_back | try_another |
 
 fn carry_out(deed: Deed, trip: Expedition, ann: Diver, bo: Diver, cy: Diver) {
   match deed {
-    :write => bo.client.send(Server.conversation.send(bo.site_id, ann.id, "Hello"))
+    :write => bo.write(ann, "Hello")
     :withdraw => bo.withdraw(ann)
-    :reorder => {
-      first_id = copy bo.plan(ann).steps[0].task_id
-      bo.client.send(Server.edits.move_task(bo.site_id, ann.id, first_id, none))
-    }
+    :reorder => bo.reorder(ann)
     :change_list => bo.mark(["Survey"], optional: ["Probe"])
     :come_back => {
       bo.leave()

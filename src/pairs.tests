@@ -2,7 +2,6 @@
 import calls { Seen }
 import test_tabs { css }
 import server/scenarios { kill, start }
-import ./edits
 import ./expedition { agree, cores_or_water, names_in, notices_for, open_plan, planned, ranking }
 import ./main { play }
 import ./answers
@@ -44,8 +43,7 @@ test "a task can't be added while it's out of service, even with time to spare" 
     expect ann.plan(bo).spare_minutes() == 40
     tab = open_plan(ann, bo)
     expect tab.is_visible("Add Water") and not tab.is_visible("Add Cores")
-    adding = Server.edits.add_task(trip.site_id, bo.id, trip.standard("Cores").id)
-    expect ann.client.send(adding) fails e
+    expect ann.add_task(bo, "Cores") fails e
       and e.message == "Cores is out of service, so it can't be added."
 
     trip.set_out_of_service("Cores", false)

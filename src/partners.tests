@@ -2,7 +2,6 @@ import test_tabs { css }
 import server/scenarios { becomes_true }
 import ./expedition { set_up }
 import ./main { play }
-import ./people
 
 with scenarios
 
@@ -71,7 +70,7 @@ test "a partner appears on an open screen, and goes when their account is disabl
     expect tab.has_text(css("main"), "You're the first to choose this site.")
     bo = trip.diver("bo", optional: ["Survey"])
     expect becomes_true(20s, () => tab.texts(css(".partner h3")) == ["bo"])
-    trip.leader.send(Server.people.set_disabled(bo.id, true))
+    trip.set_disabled(bo.id, true)
     expect becomes_true(20s, () => tab.count(css(".partner")) == 0)
   })
 }

@@ -33,7 +33,7 @@ fn set_up_pair(name: Str) -> Customer {
   one.client.send(Server.edits.remove_task(site_id, other.id, rocks))
   other.client.send(Server.edits.add_task(site_id, one.id, rocks))
   other.client.send(Server.edits.move_task(site_id, one.id, trip.standard("Survey").id, none))
-  one.client.send(Server.edits.start_over(site_id, other.id, Seen.of(one.plan(other))))
+  one.start_over(other)
   one.write(other, "Shall we?")
   other.dismiss_message(one)
   agree(one, other)

@@ -79,7 +79,7 @@ test "a site can be removed with an agreed dive at it, whose scientists are told
     (trip, ann, bo) = ann_and_bo()
     agree(ann, bo)
     tab = open_plan(ann, bo)
-    trip.leader.send(Server.sites.remove(Seen.of(trip.leader.send(Server.sites.one(trip.site_id)))))
+    trip.remove_site()
     expect becomes_true(20s, () => tab.is_visible("That dive site isn't on the list any more."))
   })
 }
