@@ -1,10 +1,10 @@
+// The notices about a plan. Those about a message are tested in conversation.tests.
 import calls { Seen }
 import tasks
 import test_tabs { css }
 import server/scenarios { kill, start }
 import ./expedition {
-  Diver, Expedition, agree, ann_and_bo, booked_beside_cy, headline, notices_for, open_plan,
-  three_alike,
+  Diver, Expedition, agree, ann_and_bo, headline, notices_for, open_plan, three_alike,
 }
 import ./main { play }
 
@@ -165,92 +165,6 @@ test "a plan that has changed can be dropped, without first accepting it" {
     bo.mark(["Survey"], optional: ["Probe"])
     ann.client.open_tab("/").click("Drop Rainbow with bo")
     expect ann.answers(bo).0 == :not_yet and notices_for(ann).is_empty()
-  })
-}
-
-// ## Messages
-
-fn messages_for(diver: Diver) -> List<Text> {
-  notices_for(diver).filter(it => it.contains(" wrote about "))
-}
-
-test "someone who has an agreed dive is told of a message, and so is whoever they answer" {
-  set_time_limit(2m)
-  play(() => {
-    (trip, ann, bo, cy) = booked_beside_cy()
-    cy.write(ann, "Dive with me?")
-    expect messages_for(ann) == ["cy wrote about Rainbow: “Dive with me?”"]
-    ann.write(cy, "I can swap to you. Shall I?")
-    expect messages_for(ann).is_empty()
-    expect notices_for(cy) == ["ann wrote about Rainbow: “I can swap to you. Shall I?”"]
-
-    both: List<Text> = ["Dive with me?", "I can swap to you. Shall I?"]
-    tab = cy.client.open_tab("/")
-    tab.click("Open the conversation with ann at Rainbow")
-    expect tab.texts(css(".is-message p")) == both
-    tab.click("Sites")
-    tab.click("Dismiss ann's message about Rainbow")
-    kill()
-    start([])
-    expect notices_for(cy).is_empty()
-
-    tab.visit("/sites/{trip.site_id}")
-    tab.click("Your conversation with ann")
-    expect tab.texts(css(".is-message p")) == both
-    expect messages_for(bo).is_empty()
-    expect bo.client.open_tab("/sites/{trip.site_id}").count(css(".conversations")) == 0
-  })
-}
-
-test "a message's notice stays beside one about the plan, until it's dismissed" {
-  play(() => {
-    (trip, ann, bo, _) = booked_beside_cy()
-    tab = ann.client.open_tab("/")
-    tab.click("Dismiss Rainbow with bo")  // That's the booking.
-    asking: Text = "bo wrote about Rainbow: “Can we drop cores?”"
-    changed: Text = "Your plan with bo at Rainbow has changed, and needs accepting again."
-    bo.write(ann, "Can we drop cores?")
-    expect notices_for(ann) == [asking]
-    bo.remove_task(ann, "Cores")
-    expect notices_for(ann) == [changed, asking]
-    bo.write(ann, "Done")
-    expect notices_for(ann) == [changed, "bo wrote about Rainbow: “Done”"]
-
-    tab.reload()
-    tab.click("Dismiss bo's message about Rainbow")
-    expect tab.texts(css(".notices p")) == [changed]
-    trip.log(3, [])
-    expect notices_for(ann).is_empty()
-  })
-}
-
-test "dismissing a message as another arrives leaves the new one's notice, even with the same words" {
-  play(() => {
-    (trip, ann, bo, _) = three_alike()
-    bo.write(ann, "Well?")
-    simulate(only: [], () => {
-      _ = tasks.map_index(2, n => if n == 0 {
-        bo.write(ann, "Well?")
-      } else {
-        ann.client.send(Server.conversation.dismiss(trip.site_id, bo.id, 1))
-      })
-
-      expect ann.client.send(Server.notices.mine()).map(it => it.news)
-        == [:wrote(Unanswered { number: 2, message: "Well?" })]
-    })
-  })
-}
-
-test "no dismissal hides a message that's still to come, and dismissals go with their site" {
-  play(() => {
-    (trip, ann, bo, _) = three_alike()
-    ann.client.send(Server.conversation.dismiss(trip.site_id, bo.id, each(-1, 0, 1, 200)))
-    bo.write(ann, "Hello")
-    tab = ann.client.open_tab("/sites/{trip.site_id}")
-    expect tab.texts(css(".notices p")) == ["bo wrote about Rainbow: “Hello”"]
-    tab.click("Dismiss bo's message about Rainbow")
-    expect tab.count(css(".notices, .last-word")) == 0
-    trip.remove_site()
   })
 }
 

@@ -2,9 +2,9 @@
 import calls { Seen }
 import test_tabs { css }
 import server/scenarios { kill, start }
+import ./answers
 import ./expedition { agree, cores_or_water, names_in, notices_for, open_plan, planned, ranking }
 import ./main { play }
-import ./answers
 
 with scenarios, test_tabs
 
