@@ -222,6 +222,32 @@ test "a message's notice stays beside one about the plan, until it's dismissed" 
   })
 }
 
+test "a conversation is closed while one of them has left the site, and is back when they are" {
+  play(() => {
+    (trip, ann, _, cy) = booked_beside_cy()
+    cy.write(ann, "Dive with me?")
+    cy.leave()
+    tab = ann.client.open_tab("/sites/{trip.site_id}")
+    expect messages_for(ann).is_empty() and not tab.is_visible("Your conversation with cy")
+
+    cy.mark(["Water"])
+    expect messages_for(ann) == ["cy wrote about Rainbow: “Dive with me?”"]
+    tab.reload()
+    tab.click("Your conversation with cy")
+    expect tab.texts(css(".is-message p")) == ["Dive with me?"]
+  })
+}
+
+test "a site's screen links to its conversations in order of name" {
+  play(() => {
+    (trip, ann, bo, cy) = three_alike()
+    for partner in [bo, cy] { ann.write(partner, "Hello") }
+    bo.rename("Zoe")
+    tab = ann.client.open_tab("/sites/{trip.site_id}")
+    expect tab.texts(css(".conversations a")) == ["cy", "Zoe"]
+  })
+}
+
 test "dismissing a message as another arrives leaves the new one's notice, even with the same words" {
   play(() => {
     (trip, ann, bo, _) = three_alike()

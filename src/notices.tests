@@ -1,10 +1,11 @@
 // The notices about a plan. Those about a message are tested in conversation.tests.
 import calls { Seen }
 import tasks
-import test_tabs { css }
+import test_tabs { BrowserTab, css }
 import server/scenarios { kill, start }
 import ./expedition {
-  Diver, Expedition, agree, ann_and_bo, headline, notices_for, open_plan, three_alike,
+  Diver, Expedition, agree, ann_and_bo, booked_beside_cy, headline, notices_for, open_plan,
+  three_alike,
 }
 import ./main { play }
 
@@ -68,7 +69,8 @@ test "a scientist is told why their dive is off, and can drop it" {
     }
 
     tab = ann.client.open_tab("/sites/{ann.site_id}")
-    expect tab.texts(css(".notices p")) == [expected]
+    expect tab.texts(css(".notices p")) == [expected] and tab.count(css(".is-setback")) == 1
+    expect tab.is_visible("Open Rainbow with bo") == not expected.contains("no longer planning")
     tab.click("Drop Rainbow with bo")
     expect tab.count(css(".notices")) == 0
   })
@@ -165,6 +167,54 @@ test "a plan that has changed can be dropped, without first accepting it" {
     bo.mark(["Survey"], optional: ["Probe"])
     ann.client.open_tab("/").click("Drop Rainbow with bo")
     expect ann.answers(bo).0 == :not_yet and notices_for(ann).is_empty()
+  })
+}
+
+// ## Each kind's look, buttons and screens
+
+// A line for each notice, with its words and its buttons.
+fn notices_on(tab: BrowserTab) -> List<Text> {
+  List.filled_by(
+    tab.count(css(".notices li")),
+    at => tab.texts(css(".notices li:nth-child({at + 1}) > :is(p, a, button)")).join(" | "),
+  )
+}
+
+test "the first screen has every notice, and a site's leaves out those that its cards show" {
+  play(() => {
+    (trip, ann, bo, cy) = booked_beside_cy()
+    bo.write(ann, "Can we drop cores?")
+    bo.remove_task(ann, "Cores")
+    cy.accept(ann)
+    expected: List<Text> = [
+      "Your plan with bo at Rainbow has changed, and needs accepting again. | Open the plan | Drop this plan",
+      "cy has accepted a plan with you at Rainbow. | Open the plan",
+      "bo wrote about Rainbow: “Can we drop cores?” | Open the conversation | Dismiss",
+      "Your dive with bo at Rainbow was booked for March 3, 2027. | Dismiss",
+    ]
+
+    tab = ann.client.open_tab("/")
+    expect notices_on(tab) == expected and tab.count(css(".is-setback")) == 0
+    expect tab.texts(css(".is-whole p"))
+      == ["Your dive with bo at Rainbow was booked for March 3, 2027."]
+
+    tab.visit("/sites/{trip.site_id}")
+    expect notices_on(tab) == expected[2..]
+    expect tab.texts(css(".partner :is(h3, .last-word, .badge)"))
+      == ["cy", "Waiting for you", "bo", "Can we drop cores?", "Changed: accept again"]
+  })
+}
+
+test "each dive's offer has a notice of its own, which is never cut short" {
+  play(() => {
+    (trip, ann, bo, _) = booked_beside_cy()
+    trip.log(3, ["Cores"])
+    agree(ann, bo)
+    trip.book(4, ann, bo)
+    trip.log(4, ["Water"])
+    tab = ann.client.open_tab("/sites/{trip.site_id}")
+    expect tab.texts(css(".is-whole button"))
+      == ["Dismiss", "Take them off", "Keep them", "Take them off", "Keep them"]
   })
 }
 

@@ -3,7 +3,11 @@ import calls { Seen }
 import test_tabs { css }
 import server/scenarios { kill, start }
 import ./answers
-import ./expedition { agree, cores_or_water, names_in, notices_for, open_plan, planned, ranking }
+import ./edits
+import ./expedition {
+  Diver, agree, booked_beside_cy, cores_or_water, names_in, notices_for, open_plan, planned,
+  ranking,
+}
 import ./main { play }
 
 with scenarios, test_tabs
@@ -177,4 +181,40 @@ test "a pair has no plan while an essential is out of service, and is told why" 
 
     expect notices_for(ann)[0] == has_changed
   })
+}
+
+test "if the essentials are too long as well, the reason that's given is the one out of service" {
+  set_time_limit(2m)
+  play(() => {
+    (trip, ann, bo, _) = booked_beside_cy()
+    bo.mark(["Survey", "Cores", "Water"])
+    agree(ann, bo)
+    late = Server.edits.move_task(trip.site_id, bo.id, trip.standard("Survey").id, none)
+    trip.set_bottom_minutes(100)
+    too_long: List<Text> = [
+      "Your essentials and bo's no longer fit in one dive at Rainbow.",
+      "Your essentials and theirs are 30 min too long for one dive.",
+      "Your essentials and theirs don't fit in one dive",
+    ]
+    expect reasons_shown(ann, bo) == too_long
+
+    trip.set_out_of_service("Cores", true)
+    why = "Essential, but out of service: Cores."
+    expect reasons_shown(ann, bo) == [
+      "You no longer have a plan with bo at Rainbow. {why}",
+      why,
+      "An essential task is out of service",
+    ]
+    expect ann.client.send(late) fails e and e.message == "There's no plan. {why}"
+
+    trip.set_out_of_service("Cores", false)
+    expect reasons_shown(ann, bo) == too_long
+  })
+}
+
+// What their notice, the site's screen and the plan's screen each give for having no plan.
+fn reasons_shown(diver: Diver, partner: Diver) -> List<Text> {
+  [notices_for(diver)[0]]
+    + diver.client.open_tab("/sites/{diver.site_id}").texts(css(".others span + small"))
+    + open_plan(diver, partner).texts(css(":is(.blocked, .too-long) h2"))
 }

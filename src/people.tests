@@ -1,6 +1,6 @@
 import tasks
 import test_tabs { css, open_tab }
-import server/scenarios { TestClient, anonymous, checkpoint }
+import server/scenarios { TestClient, anonymous, checkpoint, kill, start }
 import ./account { mailed_code, sign_in_by_form, signed_in }
 import ./main { play }
 import ./people
@@ -86,14 +86,11 @@ test "an admin who is added at start-up gets a name that nobody has" {
 
 // ## With no mail
 
-fn play_without_mail(scene: fn()) {
-  settings: [Str] = [
-    "ADMIN_EMAIL=admin@example.com",
-    "ADMIN_PASSWORD=a-password",
-    "SITE_URL=http://ship.lan:8080",
-  ]
+fn play_without_mail(scene: fn()) { play_with(["SITE_URL=http://ship.lan:8080"], scene) }
 
-  scenarios.run(main.main, settings: settings, scene)
+fn play_with(settings: List<Str>, scene: fn()) {
+  admin: List<Str> = ["ADMIN_EMAIL=admin@example.com", "ADMIN_PASSWORD=a-password"]
+  scenarios.run(main.main, settings: admin + settings, scene)
 }
 
 test "on a ship with no mail, a leader invites someone with a link that works once"
@@ -164,6 +161,38 @@ test "nobody gets a link for an account that has been used, and no earlier link 
     }
 
     expect signed_in("dee").send(Server.account.my_name()) == "dee"
+  })
+}
+
+test "a link outlasts a restart, but not its account's being disabled or deleted" with scenarios {
+  play_without_mail(() => {
+    leader = joined_by_hand("lee", :leader)
+    code = by_hand(leader, "dee")
+    kill()
+    start([])
+    use_link(code)
+    expect signed_in("dee").send(Server.account.my_name()) == "dee"
+
+    codes = [by_hand(leader, "fay"), by_hand(leader, "gus")]
+    leader.send(Server.people.set_disabled(id_of(leader, "fay"), true))
+    leader.send(Server.people.withdraw(id_of(leader, "gus")))
+    for ended in codes {
+      expect use_link(ended) fails e and e.message == "This link has been used or has expired."
+    }
+  })
+}
+
+test "with no SITE_URL, the People screen says so and invites nobody" with scenarios, test_tabs {
+  play_with(["HOSTS=ship.lan", "STET_BEHIND_PROXY=none"], () => {
+    admin = signed_in("admin")
+    office = admin.open_tab("/people")
+    office.type("Their name", "Dee")
+    office.type("Their email", "dee@example.com")
+    office.click("Invite")
+    expect office.is_visible(
+      "Whoever runs this site has to set SITE_URL before it can give a link."
+    )
+    expect admin.send(Server.people.list()).map(it => it.name) == ["Admin"]
   })
 }
 

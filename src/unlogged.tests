@@ -1,7 +1,7 @@
 import test_tabs { BrowserTab, css }
 import server/scenarios { wait }
 import ./days
-import ./expedition { Diver, Expedition, agree, booked_beside_cy, notices_for }
+import ./expedition { Diver, Expedition, agree, booked_beside_cy, notices_for, one_booked_dive }
 import ./main { play }
 import ./partners
 import ./sites
@@ -65,6 +65,35 @@ test "disabling an account and removing a site warn of a booked or held day, unt
     expect question(setup) == removing
     setup.click("Remove site")
     expect not setup.is_visible("Rainbow") and trip.entries().size == 1
+  })
+}
+
+test "removing a site names a booked day and a held one together" {
+  play(() => {
+    (trip, _, _, cy, dee) = one_booked_dive()
+    trip.book(4, cy, dee)
+    cy.withdraw(dee)
+    setup = trip.leader.open_tab("/setup")
+    setup.click("Remove Rainbow")
+    expect question(setup).ends_with(
+      "Going on removes the booking for March 3, 2027; March 4, 2027. If any of those dives was made, it should be logged first."
+    )
+  })
+}
+
+test "leaving a site warns that its day is freed, and the partner is then told" {
+  play(() => {
+    (trip, ann, bo, _) = booked_beside_cy()
+    tab = bo.client.open_tab("/sites/{trip.site_id}/list")
+    tab.click("Leave this site")
+    expect question(tab)
+      == "Your list here is deleted, any dive that you've agreed here is off, and its day is freed. If you've made that dive, have it logged first."
+    tab.click("Leave")
+    expect trip.schedule() == ["3 free", "4 free"]
+    expect notices_for(ann) == [
+      "bo is no longer planning to dive at Rainbow.",
+      "Your dive with bo at Rainbow is no longer on March 3, 2027.",
+    ]
   })
 }
 
