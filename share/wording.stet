@@ -10,11 +10,6 @@ pub fn duration(minutes: Int) -> Text {
 
 expect [0, 59, 60, 135].map(duration) == ["0 min", "59 min", "1 h", "2 h 15 min"]
 
-// Why a pair has no plan, if some of their essentials are out of service.
-pub fn essential_but_out(task_names: [Text]) -> Text {
-  "Essential, but out of service: {task_names.join(", ")}."
-}
-
 // The time since landing on the bottom.
 pub fn clock(minutes: Int) -> Text { "{minutes / 60}:{(minutes % 60).zero_pad(2)}" }
 

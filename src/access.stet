@@ -6,7 +6,6 @@ import server/backend { Staff }
 import server/private_rows
 import ../share/booking { Booking, Slot }
 import ../share/plan { Plan }
-import ../share/wording { essential_but_out }
 import ./agreement
 import ./pairs { Pair }
 import ./state {
@@ -123,13 +122,7 @@ pub fn partners_goal(db: State, own: Pair) -> Text {
 }
 
 pub fn plan(db: State, own: Pair) -> Plan {
-  if pairs.plan_of(db, own) is some(current) { return current }
-  names = pairs.blocker_names(db, own)
-  if not names.is_empty() {
-    fail calls.invalid("There's no plan. {essential_but_out(names)}")
-  }
-
-  fail calls.invalid("Your essentials and theirs no longer fit in one dive.")
+  pairs.plan_of(db, own) else fail calls.invalid(pairs.why_no_plan(db, own).refusal())
 }
 
 // Returns the plan, for a decision about it, if it's still the one on the person's screen.

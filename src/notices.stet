@@ -1,5 +1,6 @@
 // What needs a scientist's attention, at every site.
 import server/backend { Tx, User }
+import ../share/no_plan { NoPlan }
 import ./access
 import ./account
 import ./agreement
@@ -24,8 +25,7 @@ pub type News =
   | left
   | taken
   | free_again  // The partner was taken, and the plan is still as it was.
-  | too_long
-  | out_of_service(essential_names: List<Text>)
+  | no_plan(NoPlan)
 
 pub data Notice { site_id: Text, site_name: Text, partner_id: Text, partner_name: Text, news: News }
 
@@ -128,10 +128,7 @@ fn news_of(db: State, pair: Pair) -> News? {
 fn setback(db: State, pair: Pair) -> News? {
   if not access.scientists_at(db, pair.site_id).has(pair.second_id) { return :left }
   if agreement.other_partner(db, pair.reversed()) is not none { return :taken }
-  if pairs.plan_of(db, pair) is none {
-    names = pairs.blocker_names(db, pair)
-    return if names.is_empty() { :too_long } else { :out_of_service(names) }
-  }
+  if pairs.plan_of(db, pair) is none { return :no_plan(pairs.why_no_plan(db, pair)) }
 
   // If they withdrew to dive with someone else, what matters now is to accept again.
   if agreement.acceptance_of(db, pair)?.is_overtaken == true { return none }

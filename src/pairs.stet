@@ -1,5 +1,6 @@
 // What follows from the saved rows for two scientists at a site. A plan isn't saved, but is worked
 // out each time, so it can't fall behind their lists or the leader's durations.
+import ../share/no_plan { NoPlan }
 import ../share/plan { Need, Plan, Step, essential_minutes }
 import ./agreement
 import ./planner { chosen_minutes, chosen_saving, is_chosen, place }
@@ -84,12 +85,8 @@ pub fn out_of_service(db: State, steps: [Step]) -> List<Step> {
 }
 
 // The essentials that are out of service. A plan can neither have one nor go without it.
-pub fn blockers(db: State, steps: [Step]) -> List<Step> {
+fn blockers(db: State, steps: [Step]) -> List<Step> {
   steps.filter(step => step.is_essential() and is_out_of_service(db, step))
-}
-
-pub fn blocker_names(db: State, pair: Pair) -> List<Text> {
-  blockers(db, wanted(db, pair)).map(step => step.name)
 }
 
 // Returns none if either hasn't chosen the site, or if their essentials don't fit or aren't all in
@@ -175,6 +172,16 @@ pub fn plan_of(db: State, pair: Pair) -> Plan? {
   }
 
   plan
+}
+
+// For two who have both chosen the site, and to whom `plan_of` gives none. If both reasons apply,
+// it gives the tasks that are out of service.
+pub fn why_no_plan(db: State, pair: Pair) -> NoPlan {
+  steps = wanted(db, pair)
+  blocking = blockers(db, steps)
+  if not blocking.is_empty() { return :out_of_service(blocking.map(step => step.name)) }
+  site = db.sites.get(pair.site_id) else panic("a list's site exists")
+  :too_long(essential_minutes(steps) - site.details.bottom_minutes)
 }
 
 // The tasks that their plan is held to, or none if it's today's suggestion. A suggestion could

@@ -1,6 +1,7 @@
 // Who a scientist could dive with at a site.
 import server/backend { User }
-import ../share/plan { Plan, essential_minutes }
+import ../share/no_plan { NoPlan }
+import ../share/plan { Plan }
 import ./access
 import ./account
 import ./agreement { Answer }
@@ -20,11 +21,7 @@ pub data Partner {
 }
 
 // Why someone who has chosen the site isn't suggested.
-pub type Obstacle =
-  | no_list_yet
-  | too_long(minutes_over: Int)
-  | out_of_service(essential_names: List<Text>)
-  | diving_with(name: Text)
+pub type Obstacle = no_list_yet | no_plan(NoPlan) | diving_with(name: Text)
 
 pub data Other { key id: Text, name: Text, obstacle: Obstacle }
 pub data Matches { ranked: List<Partner>, others: List<Other> }
@@ -69,7 +66,6 @@ pub fn matches(db: State, user_id: Str, site_id: Str) -> Matches {
     }
   }
 
-  bottom_minutes = access.site(db, site_id).details.bottom_minutes
   has_list = access.own_list(db, user_id, site_id) is not none
   var partners = List<Partner>(), others = List<Other>()
   ids = account.by_name(db, access.others_at(db, user_id, site_id))
@@ -110,7 +106,7 @@ pub fn matches(db: State, user_id: Str, site_id: Str) -> Matches {
       if pairs.plan_of(db, pair) is some(plan) {
         partners.push(partner_in(db, pair, plan))
       } else {
-        others.push(Other { id, name, obstacle: why_no_plan(db, pair, bottom_minutes) })
+        others.push(Other { id, name, obstacle: :no_plan(pairs.why_no_plan(db, pair)) })
       }
     }
 
@@ -124,12 +120,6 @@ pub fn matches(db: State, user_id: Str, site_id: Str) -> Matches {
 
   // Those who save the same stay in order of name.
   Matches { ranked: partners.sorted_by(partner => -partner.plan.saved_minutes()), others }
-}
-
-fn why_no_plan(db: State, pair: Pair, bottom_minutes: Int) -> Obstacle {
-  names = pairs.blocker_names(db, pair)
-  if not names.is_empty() { return :out_of_service(names) }
-  :too_long(essential_minutes(pairs.wanted(db, pair)) - bottom_minutes)
 }
 
 fn partner_in(db: State, pair: Pair, plan: Plan) -> Partner {

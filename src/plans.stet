@@ -1,6 +1,7 @@
 // A pair's plan, as one of them sees it. They're first in its steps.
 import time { Date }
 import server/backend { User }
+import ../share/no_plan { NoPlan }
 import ../share/plan { Plan, Step }
 import ./access
 import ./account
@@ -17,7 +18,8 @@ pub data PlanView {
   partner_id: Text,
   partner_name: Text,
   partners_goal: Text,
-  plan: Plan?,  // It's none if their essentials don't fit, or one is out of service.
+  plan: Plan?,
+  why_no_plan: NoPlan?,  // It's given exactly when `plan` isn't.
   is_as_suggested: Bool,
   left_out: List<Step>,
   out_of_service: List<Step>,  // These are among those left out.
@@ -56,6 +58,7 @@ export query with_partner(user: User, db: State, site_id: Text, partner_id: Text
     out_of_service: pairs.out_of_service(db, left_out),
     left_out,
     plan,
+    why_no_plan: if plan is none { pairs.why_no_plan(db, pair) } else { none },
     my_answer: agreement.answer(db, pair),
     their_answer: agreement.answer(db, pair.reversed()),
     changes: changes_since_accepted(db, pair, plan),

@@ -2,7 +2,6 @@
 import avatar { Avatar }
 import calls
 import widgets/dialog
-import ../../share/wording { essential_but_out }
 import ../../src/answers
 import ../../src/conversation
 import ../../src/done_tasks { Offer }
@@ -114,7 +113,7 @@ view OfferButtons(offer: Offer, site_name: Str) {
 }
 
 pub fn is_setback(notice: Notice) -> Bool {
-  notice.news is :withdrew | :left | :taken | :free_again | :too_long | :out_of_service(_)
+  notice.news is :withdrew | :left | :taken | :free_again | :no_plan(_)
 }
 
 pub fn is_about_a_day(notice: Notice) -> Bool { notice.news is :scheduled(_) | :made(_) }
@@ -137,9 +136,7 @@ fn sentence(notice: Notice) -> Text {
     :left => "{partner} is no longer planning to dive at {site}."
     :taken => "{partner} has agreed to dive with someone else at {site}."
     :free_again => "{partner} is free again at {site}. Accept your plan again, or drop it."
-    :too_long => "Your essentials and {partner}'s no longer fit in one dive at {site}."
-    :out_of_service(names) =>
-      "You no longer have a plan with {partner} at {site}. {essential_but_out(names)}"
+    :no_plan(why) => why.notice(partner, site)
   }
 }
 

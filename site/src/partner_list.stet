@@ -1,7 +1,7 @@
 // The scientists at a site, with the best partner first.
 import avatar { Avatar }
 import icons { Icon }
-import ../../share/wording { duration, essential_but_out, first_name }
+import ../../share/wording { duration, first_name }
 import ../../src/partners { Matches, Other, Partner }
 import ./answer_card { AnswerBadge }
 import ./timeline { Legend, Timeline }
@@ -85,13 +85,10 @@ pub view OthersHere(site_id: Str, others: List<Other>) {
             match other.obstacle {
               :diving_with(name) => <small>"Diving with {name}."</small>
               :no_list_yet => <small>"Looking for a partner."</small>
-              :too_long(over) => <small>
-                "Your essentials and theirs are {duration(over)} too long for one dive."
-              </small>
-              :out_of_service(names) => <small>{essential_but_out(names)}</small>
+              :no_plan(why) => <small>{why.summary()}</small>
             }
           </div>
-          if other.obstacle is :too_long(_) | :out_of_service(_) {
+          if other.obstacle is :no_plan(_) {
             <a
               href="/sites/{site_id}/with/{other.id}"
               aria-label="See why {other.name} doesn't fit"

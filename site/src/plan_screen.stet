@@ -45,10 +45,11 @@ view PlanScreen(site_id: Text, partner_id: Text) at "/sites/{site_id}/with/{part
       if @shown.plan is some(plan) {
         // The key locks it again each time that it's agreed.
         <StepLists key={@is_agreed} shown={@shown} plan={plan} is_agreed={@is_agreed}/>
-      } else if @shown.out_of_service.any(step => step.is_essential()) {
-        <Blocked shown={@shown}/>
-      } else {
-        <TooLong site={@site} shown={@shown}/>
+      } else if @shown.why_no_plan is some(why) {
+        match why {
+          :too_long(_) => <TooLong site={@site} shown={@shown}/>
+          :out_of_service(_) => <Blocked shown={@shown}/>
+        }
       }
     </div>
     <aside class="stack">
