@@ -111,7 +111,7 @@ A change that breaks one of these is refused. The proofs above about essentials 
 - Everything on the page, along with the notices, stale screens, lost replies and restarts. People acting at once are tried in only a few orders.
 
 ## Finding your way around
-- src/state.stet has the saved data, src/rules.stet the rules for changing it, and src/access.stet who may see what.
+- src/state.stet has the saved data, src/rules/ the rules for changing it, and src/access.stet who may see what.
 - A plan isn't saved. src/pairs.stet works it out from the lists, with src/suggestion.stet to propose tasks and src/planner.stet to fit them. src/agreement.stet says whether it's agreed.
 - A day saves a copy of the plan that its pair last agreed, and src/bookings.stet works out whether it's booked or only held. Logging moves that copy to the log.
 - src/lapsing.stet, src/privacy.stet and src/proofs/ have only proofs.

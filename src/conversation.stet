@@ -64,7 +64,7 @@ export mutation send(
   claim succeeds
     == (access.may_plan(old db, own) and (old db).messages_by(own.key(), own.first_id) < 200)
 
-  // It's saved as it was written, in the table from which rules.stet lets nothing go.
+  // It's saved as it was written, in the table from which rules/conversations.stet lets nothing go.
   spec sent = EntryRow { author_id: own.first_id, at: old tx.now, event: :said(message) }
   claim if succeeds {
     any key: LineKey {

@@ -6,8 +6,9 @@
 // - rules.stet proves that each change leaves the data valid, and that it `follows` the data
 //   before. By `following_adds_up`, it then follows the data of any earlier moment.
 // - Only `answers.accept` saves an acceptance (main.stet), and it claims that a new one counts.
-//   Nothing else changes that row, except to remove it or mark it as overtaken (rules.stet). So if
-//   it hasn't been given again, and still counts, it has been the same row all along.
+//   Nothing else changes that row, except to remove it or mark it as overtaken
+//   (rules/agreeing.stet). So if it hasn't been given again, and still counts, it has been the same
+//   row all along.
 import ../share/plan { Plan, Step }
 import ./agreement { has_accepted, stands }
 import ./pairs { Pair }

@@ -1,6 +1,8 @@
 // What the server saves. Rows are held in memory, and each change is synced to a log on disk before
 // the reply is sent.
 part rules
+part rules/agreeing, rules/catalog, rules/conversations, rules/days, rules/lists, rules/log
+part rules/names, rules/notices, rules/revisions
 
 import time { Date }
 import unicode
