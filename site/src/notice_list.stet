@@ -5,79 +5,132 @@ import widgets/dialog
 import ../../src/answers
 import ../../src/conversation
 import ../../src/done_tasks { Offer }
-import ../../src/notices { Notice }
+import ../../src/notices { DayNews, Notice }
 import ../../src/unlogged
 import ./dates { unlogged_warning, written }
+
+// How one kind of notice is shown. A pair can have one notice on each `topic` at once.
+data Kind {
+  topic: Text,
+  buttons: Buttons,
+  is_on_card: Bool = false,  // At its site, the partner's card shows it instead.
+  is_setback: Bool = false,  // It's colored as a warning.
+  is_whole: Bool = false,    // It's never cut short.
+}
+
+type Buttons =
+  | plan(can_open: Bool, can_drop: Bool)
+  | message(number: Int)
+  | booking(DayNews)
+  | offer(Offer)
+
+fn kind_of(notice: Notice) -> Kind {
+  match notice.news {
+    :accepted => Kind {
+      topic: "plan",
+      buttons: :plan(can_open: true, can_drop: false),
+      is_on_card: true,
+    }
+    :changed => Kind {
+      topic: "plan",
+      buttons: :plan(can_open: true, can_drop: true),
+      is_on_card: true,
+    }
+    :withdrew | :taken | :free_again | :no_plan(_) => Kind {
+      topic: "plan",
+      buttons: :plan(can_open: true, can_drop: true),
+      is_setback: true,
+    }
+    :left => Kind {
+      topic: "plan",
+      buttons: :plan(can_open: false, can_drop: true),
+      is_setback: true,
+    }
+    :wrote(latest) => Kind { topic: "message", buttons: :message(latest.number) }
+    :scheduled(news) => Kind { topic: "booking", buttons: :booking(news), is_whole: true }
+    :made(offer) => Kind { topic: "dive {offer.date}", buttons: :offer(offer), is_whole: true }
+  }
+}
 
 pub view NoticeList(notices: List<Notice>) {
   if not notices.is_empty() {
     <ul class="notices" aria-label="Waiting for you">
-      for notice in notices key (notice.site_id, notice.partner_id, topic(notice)) {
+      for notice in notices key (notice.site_id, notice.partner_id, kind_of(notice).topic) {
         <NoticeRow notice={notice}/>
       }
     </ul>
   }
 }
 
-// A pair can have a notice on each of these at once.
-fn topic(notice: Notice) -> Text {
-  match notice.news {
-    :scheduled(_) => "booking"
-    :made(offer) => "dive {offer.date}"
-    :wrote(_) => "message"
-    else => "plan"
-  }
+// Those of them that go on one site's screen.
+pub view SiteNotices(site_id: Str, notices: List<Notice>) {
+  <NoticeList notices={notices.filter(it => it.site_id == site_id and not kind_of(it).is_on_card)}/>
 }
 
 view NoticeRow(notice: Notice) {
-  live about = "{notice.site_name} with {notice.partner_name}"
+  live kind = kind_of(notice)
 
-  <li class.is-setback={is_setback(notice)} class.is-whole={is_about_a_day(notice)}>
+  <li class.is-setback={@kind.is_setback} class.is-whole={@kind.is_whole}>
     <Avatar name={notice.partner_name}/>
     <p>{sentence(notice)}</p>
-    if notice.news is :scheduled(news) {
-      <button
-        aria-label="Dismiss {@about}"
-        on.click={await Server.notices.dismiss(notice.site_id, notice.partner_id, news)}
-      >
-        "Dismiss"
-      </button>
-    } else if notice.news is :wrote(latest) {
-      <a
-        class="button"
-        href="/sites/{notice.site_id}/with/{notice.partner_id}#conversation"
-        aria-label="Open the conversation with {notice.partner_name} at {notice.site_name}"
-      >
-        "Open the conversation"
-      </a>
-      <button
-        aria-label="Dismiss {notice.partner_name}'s message about {notice.site_name}"
-        on.click={
-          await Server.conversation.dismiss(notice.site_id, notice.partner_id, latest.number)
-        }
-      >
-        "Dismiss"
-      </button>
-    } else if notice.news is :made(offer) {
-      <OfferButtons offer={offer} site_name={notice.site_name}/>
-    } else if notice.news is not :left {
-      <a
-        class="button"
-        href="/sites/{notice.site_id}/with/{notice.partner_id}"
-        aria-label="Open {@about}"
-      >
-        "Open the plan"
-      </a>
-    }
-    if is_setback(notice) or notice.news is :changed {
-      <button
-        aria-label="Drop {@about}"
-        on.click={await Server.answers.withdraw(notice.site_id, notice.partner_id)}
-      >
-        "Drop this plan"
-      </button>
+    match @kind.buttons {
+      :plan(can_open, can_drop) => <PlanButtons
+        notice={notice}
+        can_open={can_open}
+        can_drop={can_drop}
+      />
+      :message(number) => <MessageButtons notice={notice} number={number}/>
+      :booking(news) => <BookingButton notice={notice} news={news}/>
+      :offer(offer) => <OfferButtons offer={offer} site_name={notice.site_name}/>
     }
   </li>
+}
+
+fn about(notice: Notice) -> Text { "{notice.site_name} with {notice.partner_name}" }
+
+view PlanButtons(notice: Notice, can_open: Bool, can_drop: Bool) {
+  if can_open {
+    <a
+      class="button"
+      href="/sites/{notice.site_id}/with/{notice.partner_id}"
+      aria-label="Open {about(notice)}"
+    >
+      "Open the plan"
+    </a>
+  }
+  if can_drop {
+    <button
+      aria-label="Drop {about(notice)}"
+      on.click={await Server.answers.withdraw(notice.site_id, notice.partner_id)}
+    >
+      "Drop this plan"
+    </button>
+  }
+}
+
+view MessageButtons(notice: Notice, number: Int) {
+  <a
+    class="button"
+    href="/sites/{notice.site_id}/with/{notice.partner_id}#conversation"
+    aria-label="Open the conversation with {notice.partner_name} at {notice.site_name}"
+  >
+    "Open the conversation"
+  </a>
+  <button
+    aria-label="Dismiss {notice.partner_name}'s message about {notice.site_name}"
+    on.click={await Server.conversation.dismiss(notice.site_id, notice.partner_id, number)}
+  >
+    "Dismiss"
+  </button>
+}
+
+view BookingButton(notice: Notice, news: DayNews) {
+  <button
+    aria-label="Dismiss {about(notice)}"
+    on.click={await Server.notices.dismiss(notice.site_id, notice.partner_id, news)}
+  >
+    "Dismiss"
+  </button>
 }
 
 view OfferButtons(offer: Offer, site_name: Str) {
@@ -111,12 +164,6 @@ view OfferButtons(offer: Offer, site_name: Str) {
     "Keep them"
   </button>
 }
-
-pub fn is_setback(notice: Notice) -> Bool {
-  notice.news is :withdrew | :left | :taken | :free_again | :no_plan(_)
-}
-
-pub fn is_about_a_day(notice: Notice) -> Bool { notice.news is :scheduled(_) | :made(_) }
 
 fn sentence(notice: Notice) -> Text {
   (partner, site) = (notice.partner_name, notice.site_name)

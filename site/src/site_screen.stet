@@ -9,7 +9,7 @@ import ../../src/notices
 import ../../src/partners
 import ../../src/sites
 import ./layout { BackLink, Shell }
-import ./notice_list { NoticeList, is_about_a_day, is_setback }
+import ./notice_list { SiteNotices }
 import ./partner_list { OthersHere, PartnerList }
 import ./seascape { Seascape }
 import ./service_mark { ServiceMark }
@@ -29,13 +29,7 @@ view SiteScreen(site_id: Text) at "/sites/{site_id}" in Shell {
     <p>{@site.details.description}</p>
     <SiteFacts details={@site.details}/>
   </Seascape>
-
-  // The partners' cards show the other kinds of notice.
-  <NoticeList
-    notices={@my_notices.filter(
-      it => it.site_id == site_id and (is_setback(it) or is_about_a_day(it) or it.news is :wrote(_))
-    )}
-  />
+  <SiteNotices site_id={site_id} notices={@my_notices}/>
   if @list.is_saved {
     <div class="with-aside">
       <div class="stack">
