@@ -59,8 +59,8 @@ test "only staff can tell what a member's email address is" with scenarios {
     _ = worlds.secretly_either(
       owner: trip.leader,
       outsiders: [copy bo.client, anonymous()],
-      () => ann_offers_a_dive(trip, "ann", bo),
-      () => ann_offers_a_dive(trip, "amy", bo),
+      () => ann_accepts_a_plan(trip, "ann", bo),
+      () => ann_accepts_a_plan(trip, "amy", bo),
     )
 
     ann = bo.client.send(Server.partners.at_site(trip.site_id)).ranked[0]
@@ -93,7 +93,7 @@ test "only staff can tell what a member's email address is" with scenarios {
 
 // Her address is `mailbox` at example.com. She's a partner, so she's on each of a scientist's
 // screens.
-fn ann_offers_a_dive(trip: Expedition, mailbox: Str, partner: Diver) -> Reply {
+fn ann_accepts_a_plan(trip: Expedition, mailbox: Str, partner: Diver) -> Reply {
   ann = trip.diver(mailbox, essential: ["Vent survey"])
   _ = ann.client.send(Server.account.rename(Edit.of(mailbox, "Ann")))
   ann.accept(partner)

@@ -100,12 +100,12 @@ pub spec fn is_free(db: State, pair: Pair) -> Bool {
   }
 }
 
-// A third scientist is first in `offer`, and one of the two in `dive` is second.
-pub spec fn is_rival_of(offer: Pair, dive: Pair) -> Bool {
-  offer.site_id == dive.site_id
-    and offer.first_id != dive.first_id
-    and offer.first_id != dive.second_id
-    and (offer.second_id == dive.first_id or offer.second_id == dive.second_id)
+// A third scientist is first in `other`, and one of the two in `dive` is second.
+pub spec fn is_rival_of(other: Pair, dive: Pair) -> Bool {
+  other.site_id == dive.site_id
+    and other.first_id != dive.first_id
+    and other.first_id != dive.second_id
+    and (other.second_id == dive.first_id or other.second_id == dive.second_id)
 }
 
 pub proof fn nobody_has_two_dives_at_a_site(db: State, one: Pair, other: Pair) {

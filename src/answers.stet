@@ -42,8 +42,8 @@ export mutation accept(
 
   // Once they've agreed, nobody else is down for a dive here with either of them.
   claim if succeeds and not identical(db, old db) and agreement.both_have_accepted(db, own) {
-    every offer: Pair {
-      if agreement.is_rival_of(offer, own) { not agreement.has_accepted(db, offer) }
+    every other: Pair {
+      if agreement.is_rival_of(other, own) { not agreement.has_accepted(db, other) }
     }
   }
 
@@ -105,15 +105,15 @@ pub fn overtake_rivals(edit db: State, dive: Pair) {
       )
     }
 
-    offer = agreement.chosen_pair(db, site_id, id) else continue
-    if dive.has(offer.second_id) and not dive.has(id) { db.overtake_acceptance(site_id, id) }
+    chosen = agreement.chosen_pair(db, site_id, id) else continue
+    if dive.has(chosen.second_id) and not dive.has(id) { db.overtake_acceptance(site_id, id) }
   }
 }
 
 spec fn marked_if_rival(db: State, key: (Text, Text), dive: Pair) -> Acceptance? {
   saved = try db.acceptances.row(key)
-  offer = Pair { site_id: key.0, first_id: key.1, second_id: saved.partner_id }
-  if agreement.is_rival_of(offer, dive) {
+  chosen = Pair { site_id: key.0, first_id: key.1, second_id: saved.partner_id }
+  if agreement.is_rival_of(chosen, dive) {
     Acceptance { ..saved, is_overtaken: true }
   } else {
     saved

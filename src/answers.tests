@@ -154,7 +154,7 @@ test "once a partner has agreed another dive, there's no dive with them until on
   })
 }
 
-test "an acceptance outlasts a partner's offer to someone else, and their dive at another site" {
+test "an acceptance outlasts a partner's accepting another plan, and their dive at another site" {
   play(() => {
     (trip, ann, bo, cy) = three_alike()
     ann.accept(bo)
@@ -196,7 +196,7 @@ test "when four people all accept each other at once, each has at most one dive"
   })
 }
 
-test "an offer that races with its partner's other dive is refused, or has to be made again" {
+test "an acceptance that races with its partner's other dive is refused, or has to be given again" {
   play(() => {
     (trip, ann, bo, cy) = three_alike()
     bo.accept(cy)

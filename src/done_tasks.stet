@@ -1,4 +1,5 @@
 // After a dive, each scientist chooses whether to take the tasks that were done off their list.
+// That's the only thing that's called an offer.
 import calls { Seen }
 import time { Date }
 import server/backend { Tx }

@@ -126,7 +126,7 @@ test "if the tasks changed too while a partner was taken, the notice says so" {
   })
 }
 
-test "an offer stops waiting once its reader has agreed another dive" {
+test "an acceptance stops waiting once its reader has agreed another dive" {
   play(() => {
     (trip, ann, bo) = ann_and_bo()
     trip.diver("cy", essential: ["Survey"]).accept(ann)

@@ -78,11 +78,11 @@ fn leaves_no_rival(before: State, after: State) -> Bool {
   after.acceptances.all_changes(before.acceptances, (key, _, _) => {
     partner_id = agreement.agreed_partner(after, key.0, key.1) else return true
     after.acceptances.all().under(key.0).keys().all(((site_id, id)) => {
-      offer = agreement.chosen_pair(after, site_id, id) else return true
+      chosen = agreement.chosen_pair(after, site_id, id) else return true
       id == key.1
         or id == partner_id
-        or (offer.second_id != key.1 and offer.second_id != partner_id)
-        or agreement.answer(after, offer) != :accepted
+        or (chosen.second_id != key.1 and chosen.second_id != partner_id)
+        or agreement.answer(after, chosen) != :accepted
     })
   })
 }
