@@ -5,9 +5,9 @@ import ../../share/wording { duration, first_name }
 import ../../src/dives { Dive, SiteDives }
 import ../../src/sites
 import ./dates { written }
+import ./facts { SiteFacts }
 import ./layout { BackLink, Shell }
-import ./plan_screen { Overview }
-import ./sites_screen { SiteFacts }
+import ./plan_overview { Overview }
 import ./step_lists { FixedSteps }
 import ./timeline { Timeline }
 

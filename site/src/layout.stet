@@ -1,4 +1,4 @@
-// What the screens share.
+// What goes around the screens.
 import avatar { Avatar }
 import drafts
 import icons { Icon }
@@ -85,7 +85,3 @@ view NavLink(is_current: Bool, children: view(), ...a) {
 pub view BackLink(children: view(), ...a) {
   <a class="back-link" ...><Icon name={icons.chevron_left}/>children()</a>
 }
-
-// An input and its label. If what's typed is refused, Stet puts the reason after the label, inside
-// the div.
-pub view Field(label: Str, ...input) {<div><label>{label} <input .../></label></div>}

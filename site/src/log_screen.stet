@@ -7,9 +7,9 @@ import ../../share/wording { first_name }
 import ../../src/account
 import ../../src/dive_log { LogEntry, Tally }
 import ./dates { written }
+import ./facts { DiveFacts }
+import ./form_parts { FormButtons }
 import ./layout { Shell }
-import ./setup_parts { FormButtons }
-import ./sites_screen { DiveFacts }
 import ./step_lists { StepText }
 
 view LogScreen() at "/log" in Shell {

@@ -6,7 +6,8 @@ import ../../src/people { Person }
 import ../../src/roles { Role }
 import ../../src/unlogged
 import ./dates { unlogged_warning }
-import ./layout { Field, Shell }
+import ./form_parts { Field }
+import ./layout { Shell }
 
 view PeopleScreen() at "/people" in Shell {
   live everyone = await Server.people.list()

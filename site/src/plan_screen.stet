@@ -8,8 +8,8 @@ import ./answer_card { AnswerCard }
 import ./conversation_card { ConversationCard }
 import ./dates { written }
 import ./layout { BackLink, Shell }
+import ./plan_overview { Overview }
 import ./step_lists { OutOfServiceSteps, StepLists }
-import ./timeline { Legend, Timeline }
 
 view PlanScreen(site_id: Text, partner_id: Text) at "/sites/{site_id}/with/{partner_id}" in Shell {
   live site = await Server.sites.one(site_id)
@@ -58,19 +58,6 @@ view PlanScreen(site_id: Text, partner_id: Text) at "/sites/{site_id}/with/{part
       }
       <ConversationCard shown={@shown} entries={@entries}/>
     </aside>
-  </div>
-}
-
-pub view Overview(plan: Plan, first_name: Str, second_name: Str) {
-  <div class="card stack overview">
-    <dl class="stats">
-      <div><dt>"Saved by sharing"</dt><dd class="lane-both">"{plan.saved_minutes()} min"</dd></div>
-      <div><dt>"Planned"</dt><dd>{duration(plan.minutes())}</dd></div>
-      <div><dt>"Spare"</dt><dd>{duration(plan.spare_minutes())}</dd></div>
-      <div><dt>"On the bottom"</dt><dd>{duration(plan.bottom_minutes)}</dd></div>
-    </dl>
-    <Timeline plan={plan} first_name={first_name} second_name={second_name}/>
-    <Legend first_name={first_name} second_name={second_name}/>
   </div>
 }
 

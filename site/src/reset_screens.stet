@@ -2,7 +2,8 @@
 import router
 import ../../src/account
 import ../../src/reset
-import ./layout { Field, VisitorPage }
+import ./form_parts { Field }
+import ./layout { VisitorPage }
 
 view ForgotPassword() at "/forgot-password" in VisitorPage {
   live has_mail = await Server.account.has_mail()

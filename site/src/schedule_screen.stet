@@ -12,7 +12,8 @@ import ../../src/sites { Site }
 import ./dates { written }
 import ./day_buttons { BookButton, DayButtons }
 import ./dives_screen { names_of }
-import ./layout { Field, Shell }
+import ./form_parts { Field }
+import ./layout { Shell }
 
 view ScheduleScreen() at "/schedule" in Shell {
   live all_days = await Server.days.schedule()

@@ -11,10 +11,3 @@ pub view RowButtons(name: Str, on.change, on.remove) {
     </button>
   </span>
 }
-
-pub view FormButtons(on.cancel) {
-  <footer>
-    <button type="button" on.click={on.cancel()}>"Cancel"</button>
-    <button class="primary">"Save"</button>
-  </footer>
-}

@@ -9,8 +9,8 @@ import ../../share/wording { duration }
 import ../../src/sites { Site }
 import ../../src/unlogged
 import ./dates { unlogged_warning }
-import ./layout { Field }
-import ./setup_parts { FormButtons, RowButtons }
+import ./form_parts { Field, FormButtons }
+import ./setup_parts { RowButtons }
 
 pub view SiteTable(all_sites: List<Site>) {
   var is_adding = false

@@ -7,9 +7,9 @@ import widgets/dialog
 import ../../share/catalog { TaskDetails, TaskKind }
 import ../../share/wording { duration }
 import ../../src/standard_tasks { StandardTask }
-import ./layout { Field }
+import ./form_parts { Field, FormButtons }
 import ./service_mark { ServiceMark }
-import ./setup_parts { FormButtons, RowButtons }
+import ./setup_parts { RowButtons }
 import ./task_icon { TaskIcon }
 
 pub view TaskTable(all_tasks: List<StandardTask>) {

@@ -8,12 +8,12 @@ import ../../src/lists { Mark, MyList }
 import ../../src/notices
 import ../../src/partners
 import ../../src/sites
+import ./facts { SiteFacts }
 import ./layout { BackLink, Shell }
 import ./notice_list { SiteNotices }
 import ./partner_list { OthersHere, PartnerList }
 import ./seascape { Seascape }
 import ./service_mark { ServiceMark }
-import ./sites_screen { SiteFacts }
 
 view SiteScreen(site_id: Text) at "/sites/{site_id}" in Shell {
   live site = await Server.sites.one(site_id)

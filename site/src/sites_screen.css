@@ -8,7 +8,7 @@
 
 .site-card { position: relative; display: flex; flex-direction: column; gap: .5rem; padding: 0 1.25rem 1rem; overflow: hidden; overflow-wrap: anywhere }
 .site-card:hover { border-color: var(--primary) }
-.site-card > * { margin: 0 }
+.site-card > :global(*) { margin: 0 }
 .site-card > .picture { height: 8rem; margin: 0 -1.25rem .5rem }
 .site-card h2 { font-size: 1.25rem }
 .site-card h2 a { color: inherit; text-decoration: none }

@@ -1,10 +1,8 @@
 // The first screen, which has every dive site.
-import icons { Icon }
-import ../../share/catalog { SiteDetails }
-import ../../share/wording { duration }
 import ../../src/account
 import ../../src/notices
 import ../../src/overview { Progress, SiteProgress }
+import ./facts { SiteFacts }
 import ./layout { Shell }
 import ./notice_list { NoticeList }
 import ./seascape { Seascape }
@@ -60,15 +58,4 @@ view ProgressBadge(progress: Progress) {
     :waiting(name) => <span class="badge warning">"Waiting for {name}"</span>
     :agreed(name) => <span class="badge success">"Diving with {name}"</span>
   }
-}
-
-pub view SiteFacts(details: SiteDetails) {
-  <DiveFacts depth={details.depth} bottom_minutes={details.bottom_minutes}/>
-}
-
-pub view DiveFacts(depth: Int, bottom_minutes: Int) {
-  <p class="facts">
-    <span><Icon name={icons.arrow_down_to_line}/>"{depth.with_commas()} m deep"</span>
-    <span><Icon name={icons.timer}/>"{duration(bottom_minutes)} on the bottom"</span>
-  </p>
 }
