@@ -1,8 +1,7 @@
 // The notices about a plan. Those about a message are tested in conversation.tests.
-import calls { Seen }
 import tasks
 import test_tabs { BrowserTab, css }
-import server/scenarios { kill, start }
+import server/scenarios
 import ./expedition {
   Diver, Expedition, agree, ann_and_bo, booked_beside_cy, headline, notices_for, open_plan,
   three_alike,

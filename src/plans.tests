@@ -1,4 +1,4 @@
-import test_tabs { BrowserTab, css }
+import test_tabs { css }
 import server/scenarios { becomes_true, wait }
 import ./expedition { Diver, agree, ann_and_bo, cores_or_water, headline, open_plan, planned }
 import ./main { play }

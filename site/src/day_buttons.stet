@@ -5,13 +5,13 @@ import widgets/dialog
 import ../../src/bookings
 import ../../src/days { Day, WaitingDive }
 import ./dates { written }
-import ./dives_screen { names_of }
+import ./pair_names { names_of, together }
 
 pub view DayButtons(day: Day, all_days: List<Day>) {
   var is_moving = false
   live decision = calls.deciding_on(day.slot)
   live date = written(day.slot.date)
-  live names = day.names.join(" and ")
+  live names = together(day.names)
 
   action free() {
     skip if running

@@ -1,12 +1,13 @@
 // The agreed dives, and a sheet for each that can be printed and taken down.
 import avatar { Avatar }
 import icons { Icon }
-import ../../share/wording { duration, first_name }
+import ../../share/wording { duration }
 import ../../src/dives { Dive, SiteDives }
 import ../../src/sites
 import ./dates { written }
 import ./facts { SiteFacts }
 import ./layout { BackLink, Shell }
+import ./pair_names { labels_of, names_of }
 import ./plan_overview { Overview }
 import ./step_lists { FixedSteps }
 import ./timeline { Timeline }
@@ -51,8 +52,6 @@ view SiteSection(at_site: SiteDives) {
   </section>
 }
 
-pub fn names_of(dive: Dive) -> Text { "{dive.first.name} and {dive.second.name}" }
-
 view DiveCard(site_id: Str, dive: Dive) {
   live names = names_of(dive)
 
@@ -74,11 +73,7 @@ view DiveCard(site_id: Str, dive: Dive) {
         "Dive sheet"
       </a>
     </div>
-    <Timeline
-      plan={dive.plan}
-      first_name={first_name(dive.first.name, beside: dive.second.name)}
-      second_name={first_name(dive.second.name, beside: dive.first.name)}
-    />
+    <Timeline plan={dive.plan} labels={labels_of(dive.first.name, dive.second.name)}/>
   </div>
 }
 
@@ -99,9 +94,8 @@ view DiveSheet(
 ) at "/dives/{site_id}/{first_id}/{second_id}" in Shell {
   live site = await Server.sites.one(site_id)
   live dive = await Server.dives.sheet(site_id, first_id, second_id)
-  live heading = "{@site.details.name}: {@dive.first.name} and {@dive.second.name}"
-  live first = first_name(@dive.first.name, beside: @dive.second.name)
-  live second = first_name(@dive.second.name, beside: @dive.first.name)
+  live heading = "{@site.details.name}: {names_of(@dive)}"
+  live labels = labels_of(@dive.first.name, @dive.second.name)
 
   <title>{@heading}</title>
   <BackLink href="/dives">"Agreed dives"</BackLink>
@@ -115,6 +109,6 @@ view DiveSheet(
       <Icon name={icons.printer}/>"Print"
     </button>
   </header>
-  <Overview plan={@dive.plan} first_name={@first} second_name={@second}/>
-  <FixedSteps plan={@dive.plan} first_name={@first} second_name={@second}/>
+  <Overview plan={@dive.plan} labels={@labels}/>
+  <FixedSteps plan={@dive.plan} labels={@labels}/>
 }

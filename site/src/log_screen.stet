@@ -3,13 +3,13 @@ import editing { Draft }
 import icons { Icon }
 import extra/data_table
 import widgets/dialog
-import ../../share/wording { first_name }
 import ../../src/account
 import ../../src/dive_log { LogEntry, Tally }
 import ./dates { written }
 import ./facts { DiveFacts }
 import ./form_parts { FormButtons }
 import ./layout { Shell }
+import ./pair_names { labels_of, together }
 import ./step_lists { StepText }
 
 view LogScreen() at "/log" in Shell {
@@ -30,19 +30,18 @@ view LogScreen() at "/log" in Shell {
 
 view EntryCard(entry: LogEntry, is_leader: Bool) {
   var is_correcting = false
-  live first = first_name(entry.first.name, beside: entry.second.name)
-  live second = first_name(entry.second.name, beside: entry.first.name)
+  live labels = labels_of(entry.first.name, entry.second.name)
 
   <div class="card stack entry">
     <hgroup>
       <h2>"{written(entry.date)}: {entry.site_name}"</h2>
-      <p class="names">"{entry.first.name} and {entry.second.name}"</p>
+      <p class="names">{together([entry.first.name, entry.second.name])}</p>
       <DiveFacts depth={entry.depth} bottom_minutes={entry.plan.bottom_minutes}/>
     </hgroup>
     <ol class="logged-steps">
       for step in entry.plan.steps {
         <li>
-          <StepText step={step} first_name={@first} second_name={@second}/>
+          <StepText step={step} labels={@labels}/>
           if entry.done_ids.has(step.task_id) {
             <span class="outcome success"><Icon name={icons.circle_check}/>"Done"</span>
           } else {

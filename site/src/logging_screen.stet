@@ -11,6 +11,7 @@ import ../../src/days { Day }
 import ../../src/dive_log
 import ./dates { written }
 import ./layout { BackLink, Shell }
+import ./pair_names { together }
 
 view LoggingScreen(date: Date) at "/schedule/{date}/log" in Shell {
   live all_days = await Server.days.schedule()
@@ -78,15 +79,15 @@ view LoggingForm(day: Day) {
   </form>
 }
 
-fn who_dived(day: Day) -> Text { "{day.names.join(" and ")} at {day.site_name}" }
+fn who_dived(day: Day) -> Text { "{together(day.names)} at {day.site_name}" }
 
 fn outcome(plan: Plan, done_ids: [Text]) -> Text {
   done = plan.steps.filter(step => done_ids.has(step.task_id))
   not_done = plan.steps.filter(step => not done_ids.has(step.task_id))
-  "Done: {names_of(done)}.\nNot done: {names_of(not_done)}."
+  "Done: {task_names(done)}.\nNot done: {task_names(not_done)}."
 }
 
-fn names_of(steps: [Step]) -> Text {
+fn task_names(steps: [Step]) -> Text {
   if steps.is_empty() { "none" } else { steps.map(step => step.name).join(", ") }
 }
 

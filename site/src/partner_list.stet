@@ -1,9 +1,10 @@
 // The scientists at a site, with the best partner first.
 import avatar { Avatar }
 import icons { Icon }
-import ../../share/wording { duration, first_name }
+import ../../share/wording { duration }
 import ../../src/partners { Matches, Other, Partner }
 import ./answer_card { AnswerBadge }
+import ./pair_names { Labels, you_and }
 import ./timeline { Legend, Timeline }
 
 pub view PartnerList(site_id: Str, matches: Matches) {
@@ -30,7 +31,7 @@ pub view PartnerList(site_id: Str, matches: Matches) {
 view PartnerCards(heading: Str, site_id: Str, partners: List<Partner>) {
   <div class="row">
     <h2>{heading}</h2>
-    <div class="end"><Legend first_name="You" second_name="Partner"/></div>
+    <div class="end"><Legend labels={Labels { first: "You", second: "Partner" }}/></div>
   </div>
   <ol class="partners">
     for partner in partners { <PartnerCard site_id={site_id} partner={partner}/> }
@@ -53,7 +54,7 @@ view PartnerCard(site_id: Str, partner: Partner) {
         " saved"
       </p>
     </div>
-    <Timeline plan={@plan} first_name="You" second_name={first_name(partner.name)}/>
+    <Timeline plan={@plan} labels={you_and(partner.name)}/>
     if partner.unanswered is some(message) {
       <p class="last-word"><Icon name={icons.message_circle}/><span>{message}</span></p>
     }

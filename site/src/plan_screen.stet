@@ -1,5 +1,5 @@
 // A pair's plan, for one of them to look over and accept.
-import ../../share/plan { Plan, essential_minutes }
+import ../../share/plan { essential_minutes }
 import ../../share/wording { duration, first_name }
 import ../../src/conversation
 import ../../src/plans { PlanView }
@@ -8,6 +8,7 @@ import ./answer_card { AnswerCard }
 import ./conversation_card { ConversationCard }
 import ./dates { written }
 import ./layout { BackLink, Shell }
+import ./pair_names { you_and }
 import ./plan_overview { Overview }
 import ./step_lists { OutOfServiceSteps, StepLists }
 
@@ -38,7 +39,7 @@ view PlanScreen(site_id: Text, partner_id: Text) at "/sites/{site_id}/with/{part
     </hgroup>
   </header>
   if @shown.plan is some(plan) {
-    <Overview plan={plan} first_name="You" second_name={first_name(@shown.partner_name)}/>
+    <Overview plan={plan} labels={you_and(@shown.partner_name)}/>
   }
   <div class="with-aside">
     <div class="stack">

@@ -11,9 +11,9 @@ import ../../src/days { Day, Status, WaitingDive }
 import ../../src/sites { Site }
 import ./dates { written }
 import ./day_buttons { BookButton, DayButtons }
-import ./dives_screen { names_of }
 import ./form_parts { Field }
 import ./layout { Shell }
+import ./pair_names { names_of, together }
 
 view ScheduleScreen() at "/schedule" in Shell {
   live all_days = await Server.days.schedule()
@@ -83,7 +83,7 @@ view DayTable(all_days: List<Day>, is_leader: Bool) {
         "site_name" => "{day.site_name}"
         "status" => <StatusBadge status={day.status}/>
         "dive" => if day.slot.booking is some(booking) {
-          <DiveSummary names={day.names.join(" and ")} plan={booking.plan}/>
+          <DiveSummary names={together(day.names)} plan={booking.plan}/>
         }
         else => <DayButtons day={day} all_days={all_days}/>
       }

@@ -3,9 +3,10 @@ import calls
 import icons { Icon }
 import extra/sortable { Sortable }
 import ../../share/plan { Need, Plan, Step, minutes_of, moved }
-import ../../share/wording { clock, duration, first_name }
+import ../../share/wording { clock, duration }
 import ../../src/edits
 import ../../src/plans { PlanView }
+import ./pair_names { Labels, you_and }
 import ./service_mark { ServiceMark }
 import ./task_icon { TaskIcon }
 import ./timeline { Lane }
@@ -37,7 +38,7 @@ pub view StepLists(shown: PlanView, plan: Plan, is_agreed: Bool) {
   } else if @may_edit {
     <EditableSteps shown={shown} plan={plan}/>
   } else {
-    <FixedSteps plan={plan} first_name="You" second_name={first_name(shown.partner_name)}/>
+    <FixedSteps plan={plan} labels={you_and(shown.partner_name)}/>
   }
   if not shown.left_out.is_empty() {
     <h2>"Left out"</h2>
@@ -58,13 +59,13 @@ pub view OutOfServiceSteps(shown: PlanView) {
   </ul>
 }
 
-pub view FixedSteps(plan: Plan, first_name: Str, second_name: Str) {
+pub view FixedSteps(plan: Plan, labels: Labels) {
   <ol class="steps planned">
     for step in plan.steps {
       <li>
         <div class="step">
           <StartTime steps={plan.steps} step={step}/>
-          <StepText step={step} first_name={first_name} second_name={second_name}/>
+          <StepText step={step} labels={labels}/>
         </div>
       </li>
     }
@@ -85,7 +86,7 @@ view EditableSteps(shown: PlanView, plan: Plan) {
     view row(step) {
       <div class="step">
         <StartTime steps={@steps} step={step}/>
-        <StepText step={step} first_name="You" second_name={first_name(shown.partner_name)}/>
+        <StepText step={step} labels={you_and(shown.partner_name)}/>
         <RemoveButton shown={shown} step={step}/>
       </div>
     }
@@ -128,7 +129,7 @@ view RemoveButton(shown: PlanView, step: Step) {
 view LeftOutStep(shown: PlanView, step: Step, spare: Int, may_edit: Bool) {
   <li>
     <div class="step">
-      <StepText step={step} first_name="You" second_name={first_name(shown.partner_name)}/>
+      <StepText step={step} labels={you_and(shown.partner_name)}/>
       if shown.out_of_service.has(step) {
         <ServiceMark/>
       } else if step.minutes > spare {
@@ -150,13 +151,13 @@ view StartTime(steps: List<Step>, step: Step) {
   <time class="muted">{clock(minutes_of(steps[..steps.find(step) else 0]))}</time>
 }
 
-pub view StepText(step: Step, first_name: Str, second_name: Str) {
+pub view StepText(step: Step, labels: Labels) {
   <TaskIcon kind={step.kind}/>
   <div class="step-text">
     <p><strong>{step.name}</strong>" "<span class="muted">{duration(step.minutes)}</span></p>
     <p class="wants">
-      <Want name={first_name} need={step.first} lane={:first}/>
-      <Want name={second_name} need={step.second} lane={:second}/>
+      <Want name={labels.first} need={step.first} lane={:first}/>
+      <Want name={labels.second} need={step.second} lane={:second}/>
     </p>
   </div>
 }

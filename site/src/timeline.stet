@@ -1,6 +1,7 @@
 // A plan drawn to scale. Each scientist has a lane, and a task that both want spans the two.
 import ../../share/plan { Plan, Step, minutes_of }
 import ../../share/wording { duration }
+import ./pair_names { Labels }
 
 pub table Lane | class: Literal {
   first        | "lane-first"
@@ -12,7 +13,7 @@ pub fn lane_of(step: Step) -> Lane {
   if step.is_shared() { :both } else if step.first != :skip { :first } else { :second }
 }
 
-pub view Timeline(plan: Plan, first_name: Str, second_name: Str) {
+pub view Timeline(plan: Plan, labels: Labels) {
   fn percent(minutes: Int) -> F64 {
     (F64(minutes) * 1000.0 / F64(plan.bottom_minutes)).round() / 10.0
   }
@@ -22,7 +23,7 @@ pub view Timeline(plan: Plan, first_name: Str, second_name: Str) {
     role="img"
     aria-label="{duration(plan.minutes())} of {duration(plan.bottom_minutes)}: {plan.steps.map(step => step.name).join(", ")}"
   >
-    <div class="lane-names"><span>{first_name}</span><span>{second_name}</span></div>
+    <div class="lane-names"><span>{labels.first}</span><span>{labels.second}</span></div>
     <div class="track">
       for at, step in plan.steps {
         <span
@@ -44,11 +45,11 @@ pub view Timeline(plan: Plan, first_name: Str, second_name: Str) {
   </div>
 }
 
-pub view Legend(first_name: Str, second_name: Str) {
+pub view Legend(labels: Labels) {
   <p class="legend">
     <span><i class="lane-both"></i>"Shared"</span>
-    <span><i class="lane-first"></i>{first_name}</span>
-    <span><i class="lane-second"></i>{second_name}</span>
+    <span><i class="lane-first"></i>{labels.first}</span>
+    <span><i class="lane-second"></i>{labels.second}</span>
     <span><i class="lane-both is-optional"></i>"Faded tasks are optional"</span>
   </p>
 }
