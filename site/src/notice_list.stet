@@ -1,13 +1,12 @@
 // The things that are waiting for a scientist.
 import avatar { Avatar }
 import calls
-import widgets/dialog
 import ../../src/answers
 import ../../src/conversation
 import ../../src/done_tasks { Offer }
 import ../../src/notices { DayNews, Notice }
-import ../../src/unlogged
-import ./dates { unlogged_warning, written }
+import ./dates { written }
+import ./unlogged_question { confirm_losing }
 
 // How one kind of notice is shown. A pair can have one notice on each `topic` at once.
 data Kind {
@@ -137,21 +136,13 @@ view OfferButtons(offer: Offer, site_name: Str) {
   live decision = calls.deciding_on(offer)
 
   fn take_off() {
-    dates = if offer.is_whole_list {
-      await Server.unlogged.dates(:leaving(offer.site_id))
+    warned = if offer.is_whole_list {
+      await confirm_losing(:leaving(offer.site_id), "Leave {site_name}?", "Leave") else return
     } else {
       []
     }
 
-    if dates.is_empty()
-        or await dialog.confirm(
-          "Leave {site_name}?",
-          detail: unlogged_warning("frees", dates),
-          accept: "Leave",
-          is_destructive: true,
-        ) {
-      await Server.done_tasks.take_off(@decision.seen, dates)
-    }
+    await Server.done_tasks.take_off(@decision.seen, warned)
   }
 
   <button aria-label="Take off the tasks done on {written(offer.date)}" on.click={await take_off()}>

@@ -1,13 +1,11 @@
 // The leaders' list of accounts. For anyone else the query is refused, and they get the error page.
 import avatar { Avatar }
-import widgets/dialog
 import ../../src/account
 import ../../src/people { Person }
 import ../../src/roles { Role }
-import ../../src/unlogged
-import ./dates { unlogged_warning }
 import ./form_parts { Field }
 import ./layout { Shell }
+import ./unlogged_question { confirm_losing }
 
 view PeopleScreen() at "/people" in Shell {
   live everyone = await Server.people.list()
@@ -78,16 +76,14 @@ view PersonRow(person: Person, is_admin: Bool) {
   action disable() {
     skip if running
 
-    dates = await Server.unlogged.dates(:disabling(person.id))
-    detail = "They'll be signed out, their task lists will be deleted, and their dives will be off.\n\n{unlogged_warning("frees", dates)}"
-    if await dialog.confirm(
+    warned = await confirm_losing(
+      :disabling(person.id),
       "Disable {person.name}?",
-      detail: detail.trim(),
-      accept: "Disable account",
-      is_destructive: true,
-    ) {
-      await Server.people.set_disabled(person.id, true, dates)
-    }
+      "Disable account",
+      detail: "They'll be signed out, their task lists will be deleted, and their dives will be off.",
+    ) else return
+
+    await Server.people.set_disabled(person.id, true, warned)
   }
 
   <li class="person" tabindex="-1">

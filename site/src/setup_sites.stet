@@ -7,10 +7,9 @@ import widgets/dialog
 import ../../share/catalog { SiteDetails }
 import ../../share/wording { duration }
 import ../../src/sites { Site }
-import ../../src/unlogged
-import ./dates { unlogged_warning }
 import ./form_parts { Field, FormButtons }
 import ./setup_parts { RowButtons }
+import ./unlogged_question { confirm_losing }
 
 pub view SiteTable(all_sites: List<Site>) {
   var is_adding = false
@@ -52,16 +51,14 @@ view SiteButtons(site: Site, on.change) {
   action remove() {
     skip if running
 
-    dates = await Server.unlogged.dates(:removing(site.id))
-    detail = "Its dive days, and everyone's lists and plans for it, go with it. Dives that are already logged stay in the log.\n\n{unlogged_warning("removes the booking for", dates)}"
-    if await dialog.confirm(
+    warned = await confirm_losing(
+      :removing(site.id),
       "Remove {@name}?",
-      detail: detail.trim(),
-      accept: "Remove site",
-      is_destructive: true,
-    ) {
-      await Server.sites.remove(@decision.seen, dates)
-    }
+      "Remove site",
+      detail: "Its dive days, and everyone's lists and plans for it, go with it. Dives that are already logged stay in the log.",
+    ) else return
+
+    await Server.sites.remove(@decision.seen, warned)
   }
 
   <RowButtons name={@name} on.change={on.change()} on.remove={remove()}/>
