@@ -3,7 +3,6 @@ import calls { Edit }
 import error
 import unicode
 import server/backend { Password, Session, Tx, User }
-import ../share/joining { anyone_may_join }
 import ./account_mail
 import ./naming { reads_the_same }
 import ./roles { Role }
@@ -50,9 +49,8 @@ export query is_admin(user: User) -> Bool { user.role >= Role.admin.rank() }
 export query has_mail(_user: User?) -> Bool by anyone { account_mail.can_send() }
 
 // The page calls this twice: the first call mails a code, and the second brings it. Without that, a
-// stranger could take someone's address, and be given their records by staff who go by it. The
-// function that's passed last runs in the transaction that adds the user. It can refuse them or
-// save rows.
+// stranger could take a colleague's address. The name is set in the transaction that adds the user,
+// so if it's taken, nobody is added.
 export mutation join(
   edit session: Session,
   name: UserName,
@@ -62,7 +60,6 @@ export mutation join(
 ) by anyone {
   safe to repeat
 
-  if not anyone_may_join { fail calls.forbidden("You need an invitation to join.") }
   account_mail.check_can_send()
   backend.sign_up_with_code(edit session, email, password, code, database, (draft, user) => {
     set_name(edit draft.state, user.id, name)

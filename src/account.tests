@@ -10,7 +10,6 @@ import ./people { invited }
 // `Server.FILE.NAME(…)` makes the call that the page would. A client's `send` sends it and returns
 // the result, or fails as it would on the page. `post_call` returns the whole reply.
 pub fn joined(name: Str) -> TestClient {
-  if not anyone_may_join { return invited(name).0 }
   since = checkpoint()
   _ = post_join(name, none)
   as_user(name).with_login(post_join(name, mailed_code(name, since)))
@@ -38,11 +37,6 @@ pub fn signed_in(name: Str) -> TestClient {
 }
 
 pub fn join_by_form(tab: BrowserTab, name: Str) {
-  if not anyone_may_join {
-    _ = invited(name)
-    return sign_in_by_form(tab, name, "a-password")
-  }
-
   tab.click("Create an account")
   tab.type("Email", "{name}@example.com")
   tab.type("Name", name)
@@ -77,9 +71,7 @@ test "nobody joins without the code that was mailed to their address" with scena
   play(() => {
     since = checkpoint()
     _ = post_join("ann", none)
-    code = if anyone_may_join { mailed_code("ann", since) } else { "" }
-    refusal = if anyone_may_join { "That code is wrong" } else { "You need an invitation" }
-    expect post_join("bo", code).contains(refusal)
+    expect post_join("bo", mailed_code("ann", since)).contains("That code is wrong")
     expect anonymous().send(Server.account.sign_in("bo@example.com", "a-password")) fails _
   })
 }
@@ -122,20 +114,18 @@ test "each form refuses a colleague's name, and takes it with an initial"
     office.click("Invite")
     expect office.is_visible(name_is_taken) and office.count(css(".person")) == 3
 
-    if anyone_may_join {
-      (door, since) = (open_tab("/"), checkpoint())
-      door.click("Create an account")
-      door.type("Email", "eve@example.com")
-      door.type("Name", "Bo")
-      door.type("Password", "a-password")
-      door.click("Join")
-      door.type("Code", mailed_code("eve", since))
-      door.click("Join")
-      expect door.is_visible(name_is_taken)
-      door.type("Name", "Bo E")
-      door.click("Join")
-      expect door.has_text(css(".account-link"), "Bo E")
-    }
+    (door, since) = (open_tab("/"), checkpoint())
+    door.click("Create an account")
+    door.type("Email", "eve@example.com")
+    door.type("Name", "Bo")
+    door.type("Password", "a-password")
+    door.click("Join")
+    door.type("Code", mailed_code("eve", since))
+    door.click("Join")
+    expect door.is_visible(name_is_taken)
+    door.type("Name", "Bo E")
+    door.click("Join")
+    expect door.has_text(css(".account-link"), "Bo E")
 
     expect post_rename(bo, "BO").status() == 200 and bo.send(Server.account.my_name()) == "BO"
   })
@@ -174,11 +164,9 @@ test "no spelling of another account's name can be had by joining, inviting or r
         admin.post_call(Server.people.invite(name, "di@example.com", :scientist)),
       ]
 
-      if anyone_may_join {
-        since = checkpoint()
-        _ = post_join_as(name, "eve{at}", none)
-        replies.push(post_join_as(name, "eve{at}", mailed_code("eve{at}", since)))
-      }
+      since = checkpoint()
+      _ = post_join_as(name, "eve{at}", none)
+      replies.push(post_join_as(name, "eve{at}", mailed_code("eve{at}", since)))
 
       for reply in replies {
         expect reply.status() == 400 and reply.contains(name_is_taken)

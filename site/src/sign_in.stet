@@ -1,6 +1,5 @@
 // Signing in and joining. Either one loads the page afresh, at the same address.
 import calls
-import ../../share/joining { anyone_may_join }
 import ../../src/account
 import ./form_parts { Field }
 
@@ -31,7 +30,7 @@ pub view SignInForm() {
       <p class="muted">
         "This site has no mail, so you can't create your own account. Ask an expedition leader to invite you."
       </p>
-    } else if anyone_may_join {
+    } else {
       <button on.click={@is_joining = not @is_joining}>
         if @is_joining { "Back" } else { "Create an account" }
       </button>
