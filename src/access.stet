@@ -1,5 +1,7 @@
-// Who may see and do what. Queries and mutations get their rows from these functions, and don't
-// test the user themselves. An export that's only for leaders takes `Staff` in place of `User`.
+// Who may see and do what. Whether someone may reach a pair's plan or conversation is decided only
+// here. An export may read for itself the rows that everyone may see, and those under its caller's
+// own id. One that's only for leaders takes `Staff` in place of `User`, and people.stet says whose
+// accounts they may change.
 import calls { Seen }
 import time { Date }
 import server/backend { Staff }

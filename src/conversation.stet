@@ -35,14 +35,10 @@ export query partners_at(user: User, db: State, site_id: Text) -> List<Scientist
         and has_message(db, Pair { site_id, first_id: user.id, second_id: id }))
   }
 
-  if not db.lists.has((site_id, user.id)) { return [] }
-  ids = account.by_name(db, access.others_at(db, user.id, site_id))
-    .filter(id => has_message(db, Pair { site_id, first_id: user.id, second_id: id }))
+  talking = access.open_pairs(db, user.id, site_id).filter(own => has_message(db, own))
+  ids = account.by_name(db, talking.map(own => own.second_id))
   prove every id: Text {
-    ids.has(id)
-      == (id != user.id
-        and db.lists.row((site_id, id)) is not none
-        and has_message(db, Pair { site_id, first_id: user.id, second_id: id }))
+    ids.has(id) == talking.has(Pair { site_id, first_id: user.id, second_id: id })
   }
 
   ids.map(id => dives.scientist(db, id))
