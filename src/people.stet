@@ -96,6 +96,9 @@ fn Invitation.set_up(self, staff: Staff, edit db: State, edit tx: Tx, member_id:
 
 // The same for a server that has no mail. It returns the link's code, for the leader to hand over.
 // They could use that first, so this is refused wherever a link can be mailed.
+//
+// The page has to call `link_start` first. Only that refuses when SITE_URL isn't set, and this
+// would then add someone for whom there's no link.
 export mutation invite_by_hand(
   _: Staff,
   name: UserName,
@@ -121,7 +124,8 @@ Handover is backend.Change {
   }
 }
 
-// What goes before such a code. The leader's own address for the server may not work for others.
+// What goes before such a code. The leader's own address for the server may not work for others, so
+// this fails without SITE_URL, which is what stops an invitation by hand.
 export query link_start(_: Staff) -> Text {
   if not settings.has("SITE_URL") {
     fail calls.invalid("Whoever runs this site has to set SITE_URL before it can give a link.")

@@ -28,6 +28,7 @@ view InvitationForm(is_admin: Bool, has_mail: Bool) {
   var handover: Handover? = none
 
   fn invite_by_hand(name: account.UserName, email: Text, role: Role) {
+    // This comes first, so that nobody is added if the server can't give a link.
     start = await Server.people.link_start()
     code = await Server.people.invite_by_hand(name, email, role)
     @handover = Handover { name, link: start + code }
