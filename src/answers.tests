@@ -102,7 +102,9 @@ test "a change that isn't to their tasks leaves a dive agreed" {
     was = trip.leader.send(Server.sites.one(trip.site_id)).details
     _ = trip.leader.send(Server.sites.update(trip.site_id, Edit.of(was, SiteDetails {
       ..was,
+      name: "Arc",
       description: "Hot",
+      depth: 10,
     })))
 
     expect ann.answers(bo) == (:accepted, :accepted)
