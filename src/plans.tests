@@ -124,6 +124,7 @@ fn warnings(diver: Diver, partner: Diver) -> List<Text> {
 }
 
 test "while a scientist has a day held, their plans there warn of what agreeing does to it" {
+  set_time_limit(2m)
   play(() => {
     (trip, ann, bo, cy) = cores_or_water()
     agree(ann, bo)
